@@ -1,0 +1,44 @@
+# Notes
+
+## Open questions
+The brief is silent on these. Each has the answer that the app gives today.
+
+- **Who chooses the next ink?** The member whose turn it is, from the inks that haven't been printed yet. Each ink is printed once, so finding a good order is the club's puzzle.
+- **Does a turn have to carve something?** No. A picture with no bare paper needs a first layer from the whole block, and a forced cut would spoil it.
+- **When is a color wrong?** When its red, green or blue differs from the target's by more than 12 in 255, which is about what an eye can tell.
+- **What if someone never takes their turn?** They can pass, and the host can skip them. After two days any member can, so that an absent host doesn't hold up the club.
+- **Does the host play?** Yes, in the same relay as everyone else.
+
+## Rules that always hold
+
+### The press
+- A cell that has been carved away never takes ink again.
+- A printed layer is never changed, moved or taken off. A new one goes on top.
+- Only the member whose turn it is can print. They print one layer, in their own name.
+- A layer is printed from the block as it stands. A screen that's out of date can't print.
+- Only the inks that the host chose are printed, and each only once.
+- A print's target and inks never change once it has begun, and a finished print never changes at all.
+- A print that has ink on it is only deleted along with its club.
+- The turn is always with someone who is in the club.
+
+### Who may see and do what
+| Who | May |
+|-|-|
+| A visitor | Read how to play, create an account and sign in. |
+| Anyone who is signed in | Found a club, and be its host. See a club's name, host and size if they have its current invitation link, and join by that link. |
+| A member | See the club, its members' names and its prints. Print or pass on their own turn. Skip a turn that has waited two days. Leave. |
+| The host | All that a member may. Start a print, finish one early, and discard one that has no ink on it. Skip any turn. Rename the club, order the relay, see and replace the invitation link, remove a member, and make another member the host. Close the club once nobody else is in it. |
+| The site's staff and admins | Look after accounts. Their role gives them no way into a club. |
+
+- Nobody outside a club sees its prints, or can change anything in it.
+- Only the host sees the invitation link.
+- Only the site's staff see email addresses.
+- A club always has one host, who is one of its members. Nobody is in a club twice.
+- Nobody is put in a club by someone else.
+
+## Other rules
+- The turn goes round the club in the relay's order. Newcomers join its end.
+- If someone leaves or is removed on their turn, it goes to the next member. Their layers stay, in their name.
+- Removing a member replaces the invitation link, so that they can't come back by it.
+- A print is finished when its last ink is printed, when nothing is left of the block, or when the host says so.
+- A picture is a square of 4 to 16 cells a side, and has 2 to 5 different inks.
