@@ -1,0 +1,57 @@
+// What happens to the block and the paper as layers are printed.
+import ./color { Rgb }
+import ./design { Design }
+import ./inks { Ink }
+
+// One pull of the press. `carved` is every cell that was gone from the block by then, and all the
+// others took the ink.
+pub data Impression { ink: Ink, carved: Set<Int> }
+
+// The cells that are gone from the block as it stands.
+pub fn carved_after(impressions: [Impression]) -> Set<Int> {
+  if impressions.last() is some(latest) { latest.carved } else { Set() }
+}
+
+// Carves `cuts` from the block as it stands, and prints `ink` from what's left.
+pub fn next_impression(impressions: [Impression], ink: Ink, cuts: Set<Int>) -> Impression {
+  claim result.ink == ink
+  claim every cell: Int {
+    result.carved.has(cell) == (carved_after(impressions).has(cell) or cuts.has(cell))
+  }
+
+  Impression { ink, carved: carved_after(impressions).union(cuts) }
+}
+
+pub fn color_at(impressions: [Impression], cell: Int) -> Rgb {
+  latest = impressions.last() else return color.paper
+  under = color_at(impressions[..impressions.size - 1], cell)
+  if latest.carved.has(cell) { under } else { color.overprint(under, latest.ink.color) }
+}
+
+// The color of each cell of the paper.
+pub fn picture(design: Design, impressions: [Impression]) -> List<Rgb> {
+  List.filled_by(design.target.size, cell => color_at(impressions, cell))
+}
+
+// The inks that haven't been printed yet, in the shelf's order, which gives no hint of a good one.
+pub fn inks_left(design: Design, impressions: [Impression]) -> List<Ink> {
+  Ink.all.filter(ink => design.inks.has(ink) and not impressions.any(it => it.ink == ink))
+}
+
+// Whatever the next player cuts and whichever ink they choose, a carved cell stays carved and keeps
+// its color. Any cell that's still on the block takes the ink.
+pub proof fn carved_cells_take_no_ink(
+  before: [Impression],
+  after: [Impression],
+  ink: Ink,
+  cuts: Set<Int>,
+  cell: Int,
+) {
+  require after.size == before.size + 1 and identical(after[..before.size], before)
+  require after[before.size] == next_impression(before, ink, cuts)
+  claim if carved_after(before).has(cell) or cuts.has(cell) {
+    carved_after(after).has(cell) and color_at(after, cell) == color_at(before, cell)
+  } else {
+    color_at(after, cell) == color.overprint(color_at(before, cell), ink.color)
+  }
+}
