@@ -1,0 +1,90 @@
+// How a print compares with its target.
+import ./color { Percent, Rgb }
+import ./design { Design }
+import ./inks { Ink }
+import ./press { Impression }
+
+// The average of the cells' closeness. It's rounded down, so one wrong cell keeps it under 100.
+pub fn likeness(target: [Rgb], picture: [Rgb]) -> Percent {
+  require target.size == picture.size and target.size > 0
+  claim (result == 100)
+    == every cell in 0..target.size { color.is_match(target[cell], picture[cell]) }
+
+  var total = 0
+  for cell in 0..target.size {
+    invariant 0 <= total <= 100 * cell
+    invariant (total == 100 * cell)
+      == every done in 0..cell { color.is_match(target[done], picture[done]) }
+
+    total += color.closeness(target[cell], picture[cell])
+  }
+
+  total / target.size
+}
+
+// The carved cells that are the wrong color. No more ink can reach them.
+pub fn stuck_cells(target: [Rgb], picture: [Rgb], carved: Set<Int>) -> Set<Int> {
+  require target.size == picture.size
+  claim every cell: Int {
+    result.has(cell)
+      == (carved.has(cell)
+        and 0 <= cell < target.size
+        and not color.is_match(target[cell], picture[cell]))
+  }
+
+  carved.filter(cell => 0 <= cell < target.size and not color.is_match(target[cell], picture[cell]))
+}
+
+// A print as it is after some layers. `right_count` is how many cells match, carved or not.
+pub data Assessment {
+  picture: List<Rgb>,
+  carved: Set<Int>,
+  stuck: Set<Int>,
+  right_count: Int,
+  likeness: Percent,
+}
+
+pub fn assess(design: Design, impressions: [Impression]) -> Assessment {
+  (target, picture) = (design.target, press.picture(design, impressions))
+  carved = press.carved_after(impressions)
+  var right_count = 0
+  for cell, wanted in target {
+    if color.is_match(wanted, picture[cell]) { right_count += 1 }
+  }
+
+  Assessment {
+    picture,
+    carved,
+    stuck: stuck_cells(target, picture, carved),
+    right_count,
+    likeness: likeness(target, picture),
+  }
+}
+
+// The likeness that a club would reach with the best order of inks, and each cell carved at its
+// best moment.
+pub fn best_likeness(design: Design) -> Percent {
+  var cell_counts = Map<Rgb, Int>()
+  for wanted in design.target { cell_counts.get_or_insert(wanted, 0) += 1 }
+
+  var best = 0
+  for order in orders_of(design.inks) {
+    shades = inks.ramp(order)
+    var total = 0
+    for wanted, count in cell_counts { total += count * nearest(shades, wanted) }
+    best = max(best, total)
+  }
+
+  best / design.target.size
+}
+
+fn nearest(shades: [Rgb], wanted: Rgb) -> Percent {
+  shades.map(shade => color.closeness(shade, wanted)).max() else panic("a ramp has the paper")
+}
+
+fn orders_of(choices: [Ink]) -> List<List<Ink>> {
+  if choices.is_empty() { return [[]] }
+  choices.flat_map(first => {
+    orders_of(choices.filter(ink => ink != first)).map(rest => [first] + rest)
+  })
+}
