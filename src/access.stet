@@ -1,6 +1,7 @@
 // Who may see and do what. Queries and mutations get their rows from these functions, and don't
 // test the user themselves.
 import calls
+import sha256
 import server/backend { User }
 import server/private_rows { Reader }
 import ./club { Club }
@@ -35,3 +36,27 @@ pub fn memberships(db: State, user: User) -> List<Membership> {
 }
 
 pub fn Membership.is_host(self) -> Bool { @club.host_id == @user_id }
+
+pub fn Membership.invitation_code(self) -> Text? {
+  claim (result is not none) == (@club.host_id == @user_id)
+
+  if @is_host() { @club.invitation_code } else { none }
+}
+
+// For what only a club's host may do.
+pub fn hosting(db: State, user: User, club_id: Str) -> Membership {
+  member = membership(db, user, club_id)
+  if not member.is_host() { fail calls.forbidden("Only the club's host can do that.") }
+  member
+}
+
+// Returns the club to someone who has its current invitation link.
+pub fn invited_club(db: State, club_id: Str, code: Str) -> Club {
+  if db.clubs.get(club_id) is some(stored)
+      and stored.read(private_rows.read_as(club_id)) is some(club)
+      and sha256.constant_time_eq(club.invitation_code, code) {
+    return club
+  }
+
+  fail calls.not_found("That invitation doesn't work any more. Ask the club's host for a new link.")
+}

@@ -2,6 +2,8 @@ import server/access_test { Customer }
 import server/scenarios { anonymous }
 import server/two_worlds
 import ./account { joined, signed_in }
+import ./clubs { code_of }
+import ./invitations
 import ./main { play }
 import ./people { invited }
 
@@ -12,6 +14,11 @@ test "each route keeps users apart" with scenarios {
   access_test.run(play, set_up_users, [
     :shared("/_calls/account/join"),
     :shared("/_calls/reset/*"),
+    // An invitation link works for whoever has it. invitations.tests tries wrong and old ones.
+    :shared_input("POST /_calls/invitations/preview", "club_id"),
+    :shared_input("POST /_calls/invitations/preview", "code"),
+    :shared_input("POST /_calls/invitations/accept", "club_id"),
+    :shared_input("POST /_calls/invitations/accept", "code"),
   ])
 }
 
@@ -43,8 +50,12 @@ fn set_up_users(name: Str) -> Customer {
   expect signed_out.post("/_calls/sign_out", "").status() == 204
   ((clerk, _), (leaver, leaver_id)) =
     (invited("clerk-{name}", :staff), invited("left-{name}", :staff))
+  club_id = user.send(Server.clubs.found("{name}'s club"))
+  member = joined("member-{name}")
+  _ = member.send(Server.invitations.preview(club_id, code_of(user, club_id)))
+  member.send(Server.invitations.accept(club_id, code_of(user, club_id)))
   Customer {
-    people: [user],
+    people: [user, member],
     staff: [copy admin, copy clerk],  // They may see every user's data.
     staff_only: ["/_calls/people/*"],
     refused: [(signed_out, "/_calls/account/my_name"), (clerk, only_for_admins)],

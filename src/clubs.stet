@@ -1,4 +1,4 @@
-// Founding a club, and listing one's own.
+// Founding a club, and looking at one.
 import server/backend { Tx, User }
 import server/private_rows { Private }
 import ./access
@@ -17,6 +17,33 @@ export query mine(user: User, db: State) -> List<ListedClub> {
     member_names: member.club.relay.map(id => account.name_of(db, id)),
     is_host: member.is_host(),
   })
+}
+
+pub data Member { key id: Text, name: Text, is_host: Bool, is_me: Bool }
+
+// `members` is in the relay's order. Only the host gets the `invitation_code`.
+pub data ShownClub {
+  id: Text,
+  name: ClubName,
+  members: List<Member>,
+  is_host: Bool,
+  invitation_code: Text?,
+}
+
+export query one(user: User, db: State, id: Text) -> ShownClub {
+  member = access.membership(db, user, id)
+  ShownClub {
+    id,
+    name: member.club.name,
+    members: member.club.relay.map(member_id => Member {
+      id: member_id,
+      name: account.name_of(db, member_id),
+      is_host: member_id == member.club.host_id,
+      is_me: member_id == user.id,
+    }),
+    is_host: member.is_host(),
+    invitation_code: member.invitation_code(),
+  }
 }
 
 // Returns the new club's id.

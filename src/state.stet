@@ -5,6 +5,7 @@ import server/private_rows { Private }
 import server/saved_state
 import server/store
 import ./club { Club }
+import ./club_rules
 import ./roles { Role }
 
 // A form shows the message that follows each `where`.
@@ -28,6 +29,8 @@ pub ClubIndexes is store.Indexes<Text, Private<Club>> {
   }
 }
 
+pub fn State.save_club(edit self, id: Str, take club: Club) { @clubs.put(id, Private(id, club)) }
+
 pub const database = saved_state.Database<State>.new()
 
 // Users sign in with an email address that they've shown is theirs. Their session is in a cookie.
@@ -49,7 +52,7 @@ pub State is saved_state.Stored {
   // This runs after every change, whichever mutation, job or sign-up made it. If a rule is broken,
   // nothing is saved. state.tests breaks each one on purpose.
   fn rules(before: State, after: State, edit tx: saved_state.Tx) {
-    State { names, clubs } = after
+    State { names, clubs: _ } = after
 
     only_own_name = names.all_changes(before.names, (member_id, _, _) => member_id == tx.user_id)
     tx.guard_rule(
@@ -57,13 +60,33 @@ pub State is saved_state.Stored {
       only_own_name or tx.role >= Role.staff.rank(),
     )
 
-    founds_own_club = clubs.all_changes(before.clubs, (_, old_row, new_row) => {
-      old_row is not none or (inside(new_row) is some(club) and club.relay == [tx.user_id])
-    })
+    by_consent = all_club_changes(
+      before,
+      after,
+      (was, now) => club_rules.adds_nobody_else(was, now, tx.user_id),
+    )
+    kept_by_consent = tx.keeps_rule("nobody is put in a club by someone else", by_consent)
+    proved require kept_by_consent
 
-    kept_founds_own_club = tx.keeps_rule("a new club has only its founder", founds_own_club)
-    proved require kept_founds_own_club
+    by_host = all_club_changes(
+      before,
+      after,
+      (was, now) => club_rules.is_hosts_change_or_own_seat(was, now, tx.user_id),
+    )
+    kept_by_host = tx.keeps_rule("only its host runs a club", by_host)
+    proved require kept_by_host
   }
+
+  // These are also tested on all the saved rows when a new release starts.
+  fn invariants(before: State, after: State, edit checks: saved_state.Checks) {
+    well_formed =
+      all_club_changes(before, after, (_, now) => club_rules.has_its_host_and_no_repeats(now))
+    checks.guard_rule("a club's host is in it, and nobody is in it twice", well_formed)
+  }
+}
+
+fn all_club_changes(before: State, after: State, is_allowed: fn(Club?, Club?) -> Bool) -> Bool {
+  after.clubs.all_changes(before.clubs, (_, was, now) => is_allowed(inside(was), inside(now)))
 }
 
 // Only the rules may call this, since it reads any club's row.

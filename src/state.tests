@@ -2,18 +2,22 @@
 // would notice if a rule were weakened or removed.
 
 // Returns whether the rules let `user_id` make this edit, starting from a State in which Ann hosts
-// a club.
+// a club that Bo is in.
 fn is_allowed(user_id: Str, role: Int = 0, make_edit: fn(edit State)) -> Bool {
   var before = State {}
-  before.clubs.insert("owls", club_of("owls", ["ann"]))
+  before.save_club("owls", owls(["ann", "bo"]))
   var after = copy before, tx = saved_state.fake_tx(user_id, Moment.epoch(), role)
   make_edit(edit after)
   saved_state.run_rules(before, after, edit tx)
   tx.broken_rule is none  // It's an Error, whose text() is the rule's message, or else its name.
 }
 
-fn club_of(id: Str, relay: List<Text>) -> Private<Club> {
-  Private(id, Club { name: "Owls", host_id: relay[0], relay, invitation_code: "code" })
+fn owls(relay: List<Text>) -> Club {
+  Club { name: "Owls", host_id: "ann", relay, invitation_code: "code" }
+}
+
+fn may_save(user_id: Str, changed: Club) -> Bool {
+  is_allowed(user_id, current => current.save_club("owls", changed))
 }
 
 test "only staff can set someone else's name" {
@@ -22,7 +26,24 @@ test "only staff can set someone else's name" {
   expect is_allowed("bo", Role.staff.rank(), current => current.names.put("ann", "Ann"))
 }
 
-test "a new club has only its founder" {
-  expect is_allowed("bo", current => current.clubs.put("new", club_of("new", ["bo"])))
-  expect not is_allowed("bo", current => current.clubs.put("new", club_of("new", ["bo", "cy"])))
+test "nobody is put in a club by someone else" {
+  expect may_save("cy", owls(["ann", "bo", "cy"]))
+  expect not may_save("ann", owls(["ann", "bo", "cy"]))
+  expect not is_allowed("ann", current => current.save_club("new", owls(["ann", "cy"])))
+}
+
+test "only its host runs a club" {
+  club = owls(["ann", "bo"])
+  changed = each(
+    Club { ..club, name: "Larks" },
+    Club { ..club, host_id: "bo" },
+    Club { ..club, invitation_code: "other" },
+  )
+  expect may_save("ann", changed) and not may_save("bo", changed)
+  expect may_save("bo", owls(["ann"])) and not may_save("cy", owls(["ann"]))
+  expect not is_allowed("bo", current => current.clubs.remove("owls"))
+}
+
+test "a club's host is in it, and nobody is in it twice" {
+  expect not may_save("ann", owls(each(["bo"], ["ann", "bo", "bo"])))
 }

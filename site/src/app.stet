@@ -4,7 +4,9 @@ import calls { CallError }
 import site
 import ./layout { Lobby }
 import ./account_screen
+import ./club_screen
 import ./home_screen
+import ./invitation
 import ./people_screen
 import ./reset_screens
 import ./sign_in { SignInForm }

@@ -1,4 +1,5 @@
 // The first screen has a person's clubs.
+import router
 import ../../src/clubs { ListedClub }
 import ./layout { Field, Shell }
 
@@ -18,7 +19,13 @@ view HomeScreen() at "/" in Shell {
       <ul>
         for club in @my_clubs { <ClubCard club={club}/> }
       </ul>
-      <form class="card" on.submit={_ = await Server.clubs.found(form)}>
+      <form
+        class="card"
+        on.submit={
+          id = await Server.clubs.found(form)
+          router.push("/clubs/{id}")
+        }
+      >
         <Field label="Club name" name="name" required autocomplete="off"/>
         <button>"Found a club"</button>
       </form>
@@ -27,9 +34,9 @@ view HomeScreen() at "/" in Shell {
 }
 
 view ClubCard(club: ListedClub) {
-  <li class="card">
-    <h3>{club.name}</h3>
-    <p class="muted">{club.member_names.size.with_noun("member", "members")}</p>
-    if club.is_host { <span class="badge">"Host"</span> }
+  <li class="card tile">
+    <h3><a href="/clubs/{club.id}">{club.name}</a></h3>
+    <p class="muted">{club.member_names.join(", ")}</p>
+    if club.is_host { <span class="badge">"You host"</span> }
   </li>
 }

@@ -1,0 +1,31 @@
+// Joining a club by its link.
+import server/backend { Tx, User }
+import ./access
+import ./account
+import ./club { Club }
+import ./state { State }
+
+pub data Invitation { club_name: Text, host_name: Text, member_count: Int, is_member: Bool }
+
+export query preview(user: User, db: State, club_id: Text, code: Text) -> Invitation {
+  invited = access.invited_club(db, club_id, code)
+  Invitation {
+    club_name: invited.name,
+    host_name: account.name_of(db, invited.host_id),
+    member_count: invited.relay.size,
+    is_member: invited.relay.has(user.id),
+  }
+}
+
+export mutation accept(user: User, edit db: State, club_id: Text, code: Text) {
+  var invited = access.invited_club(db, club_id, code)
+  if invited.relay.has(user.id) { return }
+  invited.relay.push(user.id)
+  db.save_club(club_id, invited)
+}
+
+// The old link stops working.
+export mutation replace_link(user: User, edit db: State, edit tx: Tx, club_id: Text) {
+  host = access.hosting(db, user, club_id)
+  db.save_club(club_id, Club { ..host.club, invitation_code: tx.new_id() })
+}
