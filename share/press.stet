@@ -23,6 +23,8 @@ pub fn next_impression(impressions: [Impression], ink: Ink, cuts: Set<Int>) -> I
 }
 
 pub fn color_at(impressions: [Impression], cell: Int) -> Rgb {
+  claim terminates
+
   latest = impressions.last() else return color.paper
   under = color_at(impressions[..impressions.size - 1], cell)
   if latest.carved.has(cell) { under } else { color.overprint(under, latest.ink.color) }

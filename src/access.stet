@@ -3,8 +3,9 @@
 import calls
 import sha256
 import server/backend { User }
-import server/private_rows { Reader }
+import server/private_rows { Private, Reader }
 import ./club { Club }
+import ./print { Print }
 import ./state { State }
 
 // Shows that a user is in a club. Only this module can make one, so a query can't skip the check.
@@ -59,4 +60,18 @@ pub fn invited_club(db: State, club_id: Str, code: Str) -> Club {
   }
 
   fail calls.not_found("That invitation doesn't work any more. Ask the club's host for a new link.")
+}
+
+// Returns a print, and the user's membership of its club. A stranger gets the same answer as for a
+// print that doesn't exist.
+pub fn print(db: State, user: User, id: Str) -> (Membership, Print) {
+  missing = calls.not_found("That print has been discarded, or you aren't in its club.")
+  stored = db.prints.get(id) else fail missing
+  member = membership(db, user, stored.owner) catch _ { fail missing }
+  saved = member.read(stored)
+  (member, saved)
+}
+
+fn Membership.read(self, stored: Private<Print>) -> Print {
+  stored.read(@reader) else panic("that's another club's print")
 }

@@ -1,11 +1,13 @@
 import server/access_test { Customer }
 import server/scenarios { anonymous }
 import server/two_worlds
+import ../share/press { meadow }
 import ./account { joined, signed_in }
-import ./clubs { code_of }
+import ./clubs { code_of, member_id }
 import ./invitations
 import ./main { play }
 import ./people { invited }
+import ./prints
 
 // This fails if a user can see or change what's another's, or use what's only for staff. It finds
 // each export by itself.
@@ -54,6 +56,8 @@ fn set_up_users(name: Str) -> Customer {
   member = joined("member-{name}")
   _ = member.send(Server.invitations.preview(club_id, code_of(user, club_id)))
   member.send(Server.invitations.accept(club_id, code_of(user, club_id)))
+  first = member_id(user, club_id, name)
+  _ = user.send(Server.prints.start(club_id, meadow(), "{name}'s print", first))
   Customer {
     people: [user, member],
     staff: [copy admin, copy clerk],  // They may see every user's data.

@@ -21,6 +21,11 @@ pub fn code_of(host: TestClient, club_id: Str) -> Text {
   host.send(Server.clubs.one(club_id)).invitation_code else panic("a host has the code")
 }
 
+pub fn member_id(member: TestClient, club_id: Str, name: Str) -> Text {
+  members = member.send(Server.clubs.one(club_id)).members
+  copy (members.first_where(it => it.name == name) else panic("they aren't in the club")).id
+}
+
 pub fn relay_of(member: TestClient, club_id: Str) -> List<Text> {
   member.send(Server.clubs.one(club_id)).members.map(it => it.name)
 }

@@ -17,7 +17,7 @@ import ./people
 import ./routes
 import ./state { database }
 
-// Only these can look inside a saved club.
+// Only these can look inside a saved club or print.
 claim never uses private_rows.read_as except [
   access.membership,
   access.invited_club,

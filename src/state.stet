@@ -6,6 +6,8 @@ import server/saved_state
 import server/store
 import ./club { Club }
 import ./club_rules
+import ./print { Print }
+import ./print_rules { PrintChange }
 import ./roles { Role }
 
 // A form shows the message that follows each `where`.
@@ -17,6 +19,7 @@ pub type State {
   // By user id. Show these to others, and not email addresses.
   pub names: store.Table<Text, UserName> = store.Table(),
   pub clubs: store.Table<Text, Private<Club>, store.InMemory, ClubIndexes> = store.Table(),
+  pub prints: store.Table<Text, Private<Print>> = store.Table(),
 }
 
 pub State is store.Tables
@@ -52,7 +55,7 @@ pub State is saved_state.Stored {
   // This runs after every change, whichever mutation, job or sign-up made it. If a rule is broken,
   // nothing is saved. state.tests breaks each one on purpose.
   fn rules(before: State, after: State, edit tx: saved_state.Tx) {
-    State { names, clubs: _ } = after
+    State { names, clubs: _, prints } = after
 
     only_own_name = names.all_changes(before.names, (member_id, _, _) => member_id == tx.user_id)
     tx.guard_rule(
@@ -75,6 +78,24 @@ pub State is saved_state.Stored {
     )
     kept_by_host = tx.keeps_rule("only its host runs a club", by_host)
     proved require kept_by_host
+
+    by_member = all_print_changes(before, after, tx.user_id, change => change.is_by_member())
+      and prints.all_changes(
+        before.prints,
+        (_, was, now) => was is none or now is none or was?.owner == now?.owner,
+      )
+    kept_by_member =
+      tx.keeps_rule("a print stays in its club, and only members change it", by_member)
+    proved require kept_by_member
+
+    hosted =
+      all_print_changes(before, after, tx.user_id, change => change.starts_or_deletes_as_host())
+    kept_hosted = tx.keeps_rule("only the host starts or deletes a print", hosted)
+    proved require kept_hosted
+
+    same_design = all_print_changes(before, after, tx.user_id, change => change.keeps_design())
+    kept_same_design = tx.keeps_rule("a print's target and inks never change", same_design)
+    proved require kept_same_design
   }
 
   // These are also tested on all the saved rows when a new release starts.
@@ -87,6 +108,19 @@ pub State is saved_state.Stored {
 
 fn all_club_changes(before: State, after: State, is_allowed: fn(Club?, Club?) -> Bool) -> Bool {
   after.clubs.all_changes(before.clubs, (_, was, now) => is_allowed(inside(was), inside(now)))
+}
+
+fn all_print_changes(
+  before: State,
+  after: State,
+  user_id: Str,
+  is_allowed: fn(PrintChange) -> Bool,
+) -> Bool {
+  after.prints.all_changes(before.prints, (_, was, now) => {
+    club_id = was?.owner else now?.owner else return true
+    club = inside(before.clubs.get(club_id))
+    is_allowed(PrintChange { before: inside(was), after: inside(now), club, user_id })
+  })
 }
 
 // Only the rules may call this, since it reads any club's row.

@@ -8,6 +8,7 @@ import ./club_screen
 import ./home_screen
 import ./invitation
 import ./people_screen
+import ./print_screen
 import ./reset_screens
 import ./sign_in { SignInForm }
 

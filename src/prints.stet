@@ -1,0 +1,73 @@
+// Starting a print, and looking at one.
+import calls
+import server/backend { Now, Tx, User }
+import server/private_rows { Private }
+import ../share/design { Design }
+import ../share/press { Impression }
+import ./access
+import ./account
+import ./print { Print, Turn }
+import ./state { State }
+
+pub type Title = print.Title
+
+pub data ShownLayer { impression: Impression, printer: Text, note: Text, printed_at: Moment }
+pub data ShownTurn { number: Int, player: Text, since: Moment, is_mine: Bool }
+
+// `turn` is none once it's finished.
+pub data ShownPrint {
+  id: Text,
+  club_id: Text,
+  club_name: Text,
+  title: Text,
+  design: Design,
+  layers: List<ShownLayer>,
+  turn: ShownTurn?,
+  is_host: Bool,
+}
+
+export query one(user: User, db: State, id: Text) -> ShownPrint {
+  (member, saved) = access.print(db, user, id)
+  ShownPrint {
+    id,
+    club_id: member.club_id,
+    club_name: member.club.name,
+    title: saved.title,
+    design: saved.design,
+    layers: saved.layers.map(layer => ShownLayer {
+      impression: layer.impression,
+      printer: account.name_of(db, layer.printer_id),
+      note: layer.note,
+      printed_at: layer.printed_at,
+    }),
+    turn: saved.turn().map(turn => ShownTurn {
+      number: turn.number,
+      player: account.name_of(db, turn.member_id),
+      since: turn.since,
+      is_mine: turn.member_id == user.id,
+    }),
+    is_host: member.is_host(),
+  }
+}
+
+// Returns the new print's id.
+export mutation start(
+  user: User,
+  now: Now,
+  edit db: State,
+  edit tx: Tx,
+  club_id: Text,
+  design: Design,
+  title: Title,
+  first_player: Text,
+) -> Text {
+  host = access.hosting(db, user, club_id)
+  if not host.club.relay.has(first_player) {
+    fail calls.invalid("They aren't in the club. Choose someone else.", field: "first_player")
+  }
+
+  id = tx.new_id()
+  first_turn = Turn { member_id: first_player, number: 1, since: now }
+  db.prints.insert(id, Private(club_id, Print { title, design, stage: :on_press(first_turn) }))
+  id
+}
