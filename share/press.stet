@@ -26,6 +26,8 @@ pub fn color_at(impressions: [Impression], cell: Int) -> Rgb {
   claim terminates
 
   latest = impressions.last() else return color.paper
+
+  // allow(deep-input): A print has at most one layer for each of its few inks.
   under = color_at(impressions[..impressions.size - 1], cell)
   if latest.carved.has(cell) { under } else { color.overprint(under, latest.ink.color) }
 }

@@ -8,6 +8,7 @@ import ./invitations
 import ./main { play }
 import ./people { invited }
 import ./prints
+import ./turns { move }
 
 // This fails if a user can see or change what's another's, or use what's only for staff. It finds
 // each export by itself.
@@ -57,7 +58,8 @@ fn set_up_users(name: Str) -> Customer {
   _ = member.send(Server.invitations.preview(club_id, code_of(user, club_id)))
   member.send(Server.invitations.accept(club_id, code_of(user, club_id)))
   first = member_id(user, club_id, name)
-  _ = user.send(Server.prints.start(club_id, meadow(), "{name}'s print", first))
+  print_id = user.send(Server.prints.start(club_id, meadow(), "{name}'s print", first))
+  user.send(Server.turns.play(print_id, move(1, :lemon, [0])))
   Customer {
     people: [user, member],
     staff: [copy admin, copy clerk],  // They may see every user's data.

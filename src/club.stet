@@ -5,3 +5,9 @@ pub type ClubName = Text
 
 // `relay` has the members' ids, in the order that they take turns.
 pub data Club { name: ClubName, host_id: Text, relay: List<Text>, invitation_code: Text }
+
+// Whose turn follows this member's. In a club of one, that's their own.
+pub fn Club.next_after(self, member_id: Str) -> Text {
+  seat = @relay.find(member_id) else panic("only a member has a turn")
+  @relay[(seat + 1) % @relay.size]
+}

@@ -1,5 +1,7 @@
-// A print, as it's saved.
+// A print, as it's saved, and what a turn does to it.
+import calls
 import ../share/design { Design }
+import ../share/inks { Ink }
 import ../share/press { Impression }
 
 pub type Title = Text
@@ -26,3 +28,59 @@ pub fn Print.finished_at(self) -> Moment? {
 }
 
 pub fn Print.impressions(self) -> List<Impression> { @layers.map(layer => layer.impression) }
+
+// What a player sends to the press. `turn_number` is that of the turn that they were shown.
+pub data Move { turn_number: Int, ink: Ink, cuts: Set<Int>, note: Note = "" }
+
+// Returns the turn, if it's still the one that the person was shown.
+pub fn Print.seen_turn(self, turn_number: Int) -> Turn {
+  :on_press(turn) = @stage else fail calls.invalid("This print is finished.")
+  if turn.number != turn_number {
+    fail calls.invalid("The turn has moved on since you saw it. Have another look at the block.")
+  }
+
+  turn
+}
+
+// Carves the block, prints a layer from what's left, and hands the turn to `next_id`.
+pub fn Print.play(edit self, player_id: Str, move: Move, next_id: Str, now: Moment) {
+  // The rules about saved prints would all hold if every move were refused, so this says exactly
+  // which are accepted.
+  claim succeeds
+    == (old @stage is :on_press(due)
+      and due.member_id == player_id
+      and due.number == move.turn_number
+      and @design.inks.has(move.ink)
+      and every layer in old @layers { layer.impression.ink != move.ink }
+      and every cut in move.cuts { 0 <= cut < @design.target.size })
+  claim if succeeds {
+    @layers.last() is some(top)
+      and top.impression == press.next_impression((old self).impressions(), move.ink, move.cuts)
+  }
+
+  turn = @seen_turn(move.turn_number)
+  if turn.member_id != player_id { fail calls.forbidden("It isn't your turn.") }
+  @check_ink(move.ink)
+  if not move.cuts.all(cut => 0 <= cut < @design.target.size) {
+    fail calls.invalid("That cell isn't on the block.")
+  }
+
+  impression = press.next_impression(@impressions(), move.ink, move.cuts)
+  is_last = @layers.size + 1 == @design.inks.size or impression.carved.size == @design.target.size
+  @layers.push(Layer { impression, printer_id: player_id, note: move.note, printed_at: now })
+  @stage = if is_last { :finished(now) } else { :on_press(turn.handed_to(next_id, now)) }
+}
+
+fn Print.check_ink(self, ink: Ink) {
+  if not @design.inks.has(ink) {
+    fail calls.invalid("{ink.label} isn't one of this print's inks.")
+  }
+
+  if @layers.any(layer => layer.impression.ink == ink) {
+    fail calls.invalid("{ink.label} has been printed already.")
+  }
+}
+
+pub fn Turn.handed_to(self, member_id: Str, now: Moment) -> Turn {
+  Turn { member_id, number: @number + 1, since: now }
+}

@@ -19,3 +19,40 @@ pub fn PrintChange.keeps_design(self) -> Bool {
   (some(was), some(now)) = (@before, @after) else return true
   now.design == was.design
 }
+
+pub fn PrintChange.leaves_finished_alone(self) -> Bool {
+  (some(was), some(now)) = (@before, @after) else return true
+  was.stage is :on_press(_) or now == was
+}
+
+pub fn PrintChange.keeps_layers_in_order(self) -> Bool {
+  (some(was), some(now)) = (@before, @after) else return true
+  was.layers.size <= now.layers.size and now.layers[..was.layers.size] == was.layers
+}
+
+fn PrintChange.layers_before(self) -> Int { @before?.layers.size else 0 }
+
+pub fn PrintChange.prints_only_in_turn(self) -> Bool {
+  now = @after else return true
+  if now.layers.size <= @layers_before() { return true }
+  @before?.stage is some(:on_press(turn))
+    and turn.member_id == @user_id
+    and now.layers.size == @layers_before() + 1
+    and now.layers.last()?.printer_id == @user_id
+}
+
+// Each layer is tested against the one under it as it's added, and so against all of them.
+pub fn PrintChange.keeps_carved_cells_bare(self) -> Bool {
+  now = @after else return true
+  every new in max(@layers_before(), 1)..now.layers.size {
+    now.layers[new].impression.carved.has_all(now.layers[new - 1].impression.carved)
+  }
+}
+
+pub fn PrintChange.uses_each_ink_once(self) -> Bool {
+  now = @after else return true
+  every new in @layers_before()..now.layers.size {
+    ink = now.layers[new].impression.ink
+    now.design.inks.has(ink) and not now.layers[..new].any(layer => layer.impression.ink == ink)
+  }
+}

@@ -34,6 +34,10 @@ pub ClubIndexes is store.Indexes<Text, Private<Club>> {
 
 pub fn State.save_club(edit self, id: Str, take club: Club) { @clubs.put(id, Private(id, club)) }
 
+pub fn State.save_print(edit self, id: Str, club_id: Str, take print: Print) {
+  @prints.put(id, Private(club_id, print))
+}
+
 pub const database = saved_state.Database<State>.new()
 
 // Users sign in with an email address that they've shown is theirs. Their session is in a cookie.
@@ -79,7 +83,7 @@ pub State is saved_state.Stored {
     kept_by_host = tx.keeps_rule("only its host runs a club", by_host)
     proved require kept_by_host
 
-    by_member = all_print_changes(before, after, tx.user_id, change => change.is_by_member())
+    by_member = all_print_changes(before, after, tx.user_id, it => it.is_by_member())
       and prints.all_changes(
         before.prints,
         (_, was, now) => was is none or now is none or was?.owner == now?.owner,
@@ -88,14 +92,33 @@ pub State is saved_state.Stored {
       tx.keeps_rule("a print stays in its club, and only members change it", by_member)
     proved require kept_by_member
 
-    hosted =
-      all_print_changes(before, after, tx.user_id, change => change.starts_or_deletes_as_host())
+    hosted = all_print_changes(before, after, tx.user_id, it => it.starts_or_deletes_as_host())
     kept_hosted = tx.keeps_rule("only the host starts or deletes a print", hosted)
     proved require kept_hosted
 
-    same_design = all_print_changes(before, after, tx.user_id, change => change.keeps_design())
+    same_design = all_print_changes(before, after, tx.user_id, it => it.keeps_design())
     kept_same_design = tx.keeps_rule("a print's target and inks never change", same_design)
     proved require kept_same_design
+
+    stays_done = all_print_changes(before, after, tx.user_id, it => it.leaves_finished_alone())
+    kept_stays_done = tx.keeps_rule("a finished print never changes", stays_done)
+    proved require kept_stays_done
+
+    in_order = all_print_changes(before, after, tx.user_id, it => it.keeps_layers_in_order())
+    kept_in_order = tx.keeps_rule("printed layers never change or change order", in_order)
+    proved require kept_in_order
+
+    in_turn = all_print_changes(before, after, tx.user_id, it => it.prints_only_in_turn())
+    kept_in_turn = tx.keeps_rule("only the member whose turn it is can print", in_turn)
+    proved require kept_in_turn
+
+    stays_bare = all_print_changes(before, after, tx.user_id, it => it.keeps_carved_cells_bare())
+    kept_stays_bare = tx.keeps_rule("a carved cell never takes ink again", stays_bare)
+    proved require kept_stays_bare
+
+    fresh_ink = all_print_changes(before, after, tx.user_id, it => it.uses_each_ink_once())
+    kept_fresh_ink = tx.keeps_rule("only the host's inks are printed, each once", fresh_ink)
+    proved require kept_fresh_ink
   }
 
   // These are also tested on all the saved rows when a new release starts.
