@@ -23,7 +23,7 @@ pub fn drawn(tab: BrowserTab, figure: Str) -> Text {
       "#faf5ebff" => "P"
       "#fbe668ff" => "Y"
       "#9dca82ff" => "G"
-      "#9dd4e8ff" => "B"
+      "#9cd4e8ff" => "B"
       else => "?"
     })
   }

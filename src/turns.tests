@@ -1,10 +1,11 @@
 import tasks
-import server/scenarios { TestClient, anonymous, kill, start }
+import test_tabs { BrowserTab, css }
+import server/scenarios { TestClient, anonymous, becomes_true, kill, start, wait }
 import ../share/inks { Ink }
 import ./account { joined }
 import ./clubs { night_owls }
 import ./main
-import ./prints { start_meadow }
+import ./prints { drawn, scores, start_meadow }
 
 with scenarios
 
@@ -109,5 +110,106 @@ test "a layer is printed once, even if the server crashes or its disk fails" {
     kill()
     start([])
     expect layer_count(owls.cy, id) == 1 and whose_turn(owls.cy, id) == "cy"
+  })
+}
+
+// ## Through the page
+
+fn tick(tab: BrowserTab, cells: [(Int, Int)]) {
+  for (row, column) in cells { tab.click("Row {row}, column {column}") }
+}
+
+fn ticked(tab: BrowserTab) -> Int { tab.count(css(".cell[aria-checked=true]")) }
+
+test "a player ticks, previews and prints, and the next carves on from there" with test_tabs {
+  main.play(() => {
+    owls = night_owls()
+    path = "/prints/{start_meadow(owls)}"
+    (bo, cy) = (owls.bo.open_tab(path), owls.cy.open_tab(path, browser: "cy"))
+    expect cy.count(css(".cell")) == 0
+
+    // Bo misses the top right corner, and cuts the bottom right one by mistake.
+    tick(bo, [(1, 1), (1, 2), (1, 3), (4, 4)])
+    bo.click("Sky")
+    expect drawn(bo, ".preview") == "PPPB BBBB BBBB BBBP"
+    bo.click("Lemon")
+    expect drawn(bo, ".preview") == "PPPY YYYY YYYY YYYP"
+    expect drawn(bo, ".print") == "PPPP PPPP PPPP PPPP"
+    expect scores(bo) == ["46%", "7 of 16", "1", "12"]
+    expect bo.is_visible("You'll carve away 4 cells, and leave 1 stuck at the wrong color.")
+    bo.click("Print in Lemon")
+    bo.click("Not yet")
+    expect drawn(cy, ".print") == "PPPP PPPP PPPP PPPP"
+    bo.click("Print in Lemon")
+    bo.click("Carve and print")
+
+    expect drawn(bo, ".print") == "PPPY YYYY YYYY YYYP" and bo.count(css(".block rect")) == 12
+    expect bo.attribute(css(".print .stuck"), "transform") == "translate(3 3)"
+    expect becomes_true(10s, () => cy.is_visible("Print in Sky"))
+    expect cy.texts(css(".ink-choices button")) == ["Sky"] and cy.count(css(".cell.carved")) == 4
+
+    // The first of these is carved already, so it can't be ticked.
+    tick(cy, [(1, 1), (2, 1), (2, 2), (2, 3), (2, 4)])
+    expect cy.is_visible("You'll carve away 4 cells.")
+    cy.click("Print in Sky")
+    cy.click("Carve and print")
+    expect drawn(cy, ".print") == "PPPG YYYY GGGG GGGP"
+    expect scores(cy) == ["87%", "14 of 16", "1", "8"]
+  })
+}
+
+test "cells are ticked by the patch, by dragging and by the keys, and undone" with test_tabs {
+  main.play(() => {
+    owls = night_owls()
+    tab = owls.bo.open_tab("/prints/{start_meadow(owls)}")
+    tab.click("Dot the cells that are right already")
+    expect tab.count(css(".cell.hint")) == 4 and tab.is_visible(css("#cell-3.hint"))
+
+    tab.drag("Row 1, column 1", "Row 4, column 4")
+    expect drawn(tab, ".preview") == "PYYY YPYY YYPY YYYP"
+    tab.click("Undo")
+    expect ticked(tab) == 0
+
+    tab.click("Patch")
+    tick(tab, [(3, 1)])
+    expect drawn(tab, ".preview") == "YYYY YYYY PPPP PPPP"
+    tab.click("Cell")
+    tab.press_in("Row 3, column 1", "right")
+    tab.press("space")
+    expect drawn(tab, ".preview") == "YYYY YYYY PYPP PPPP"
+    tab.press("ctrl+z")
+    expect ticked(tab) == 8
+    tab.click("Redo")
+    expect ticked(tab) == 7
+    tab.click("Clear")
+    expect ticked(tab) == 0
+  })
+}
+
+test "a layer is printed once, whatever the network does" with test_tabs {
+  main.play(() => {
+    owls = night_owls()
+    id = start_meadow(owls)
+    tab = owls.bo.open_tab("/prints/{id}")
+    tab.click("Print in Lemon")
+    tab.set_network(each(:lost_request(1), :lost_reply(1), :repeat(5s)))
+    tab.click("Carve and print")
+    wait(45s)
+    expect layer_count(owls.ann, id) == 1 and drawn(tab, ".print") == "YYYY YYYY YYYY YYYY"
+    expect not tab.screen().contains("moved on")
+  })
+}
+
+test "a print that's overtaken by one from another device is refused, and says so" with test_tabs {
+  main.play(() => {
+    owls = night_owls()
+    id = start_meadow(owls)
+    tab = owls.bo.open_tab("/prints/{id}")
+    tab.click("Print in Lemon")
+    tab.set_network(:late_request(1s))
+    tab.click("Carve and print")
+    owls.bo.send(Server.turns.play(id, move(1, :sky, [0])))
+    expect becomes_true(10s, () => tab.screen().contains("The turn has moved on since you saw it."))
+    expect drawn(tab, ".print") == "PBBB BBBB BBBB BBBB"
   })
 }

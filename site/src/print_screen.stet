@@ -5,6 +5,7 @@ import ../../src/prints { ShownPrint }
 import ./drawings { Block, Sheet }
 import ./layout { Shell }
 import ./scores { Scores }
+import ./workbench { Workbench }
 
 view PrintScreen(id: Text) at "/prints/{id}" in Shell {
   live print = await Server.prints.one(id)
@@ -18,7 +19,11 @@ view PrintScreen(id: Text) at "/prints/{id}" in Shell {
       <h1>{@print.title}</h1>
     </div>
   </header>
-  <Easel print={@print}/>
+  if @print.turn is some(turn) and turn.is_mine {
+    <Workbench key={turn.number} print={@print} turn_number={turn.number}/>
+  } else {
+    <Easel print={@print}/>
+  }
 }
 
 view Easel(print: ShownPrint) {

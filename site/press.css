@@ -1,0 +1,58 @@
+/* Paper, wood and ink keep their own colors in dark mode, since the game is to judge them. */
+:root {
+  --paper: #faf5eb;
+  --wood: #c69a62;
+  --dark-wood: #7a5230;
+  --gouges: repeating-linear-gradient(115deg, #0000 0 3px, #5d3a1a38 3px 5px);
+}
+
+figure { display: grid; gap: 0.5rem; align-content: start; margin: 0; min-width: 0 }
+figcaption { color: var(--muted-foreground); font-size: 0.9rem; text-align: center }
+
+.sheet, .block { padding: 5%; border-radius: 2px; box-shadow: 0 0 0 1px #3b2a1a1f, 0 2px 8px #3b2a1a26 }
+.sheet { background: var(--paper) }
+.sheet svg, .block svg { display: block; width: 100%; height: auto }
+.sheet rect, .block rect { shape-rendering: crispEdges }
+.sheet .stuck { fill: none; stroke: #b3141c; stroke-width: 0.11; stroke-linecap: round }
+.sheet .halo { stroke: white; stroke-width: 0.26 }
+
+.block { background: var(--dark-wood); border-radius: 6px }
+.block svg { background: var(--gouges), var(--wood); fill: #3f3a38 }
+
+.dab { flex: none; display: inline-block; width: 1.15em; height: 1.15em; border-radius: 50% 45% 55% 40%; box-shadow: inset 0 0 0 1px #0002 }
+
+/* The bench has the main picture on one side, and all that goes with it on the other. */
+.bench { display: grid; grid-template-columns: minmax(0, 30rem) minmax(0, 1fr); gap: 2.5rem; align-items: start }
+.bench h2 { display: flex; gap: 0.6rem; align-items: center; font-size: 1.1rem }
+.bench form input { flex: 1 1 12rem; width: auto }
+.step { flex: none; display: grid; place-items: center; width: 1.5rem; height: 1.5rem; border-radius: 50%; background: var(--foreground); color: var(--background); font: 600 0.8rem var(--font-sans) }
+.pair { display: grid; grid-template-columns: 1fr 1fr; gap: 1.25rem }
+.trio { display: grid; grid-template-columns: 1fr 1.35fr 1fr; gap: 1rem; align-items: end }
+.trio .preview figcaption { color: var(--foreground); font-weight: 600 }
+.ink-choices, .toolbar { --gap: 0.5rem }
+.ink-choices [aria-pressed=true] { border-color: var(--foreground); box-shadow: 0 0 0 1px var(--foreground) }
+
+.scores { display: grid; grid-template-columns: repeat(4, auto); gap: 1rem; margin: 0; padding-block: 0.75rem; border-block: 1px solid var(--border) }
+.scores dt { color: var(--muted-foreground); font-size: 0.85rem }
+.scores dd { margin: 0; font: 600 1.6rem/1.2 var(--font-heading); font-variant-numeric: tabular-nums }
+.scores small { color: var(--muted-foreground); font: 0.85rem var(--font-sans) }
+
+@media (width < 60rem) {
+  .bench { grid-template-columns: minmax(0, 36rem); justify-content: center; gap: 1.5rem }
+  .trio { gap: 0.5rem }
+}
+
+/* The grid that's carved or drawn on. */
+.cell-frame { padding: 3%; border-radius: 8px; background: var(--dark-wood); box-shadow: 0 2px 8px #3b2a1a40 }
+.cells { display: grid; touch-action: none; user-select: none }
+.cell { position: relative; width: 100%; min-width: 0; height: auto; min-height: 0; aspect-ratio: 1; padding: 0; border-radius: 0; box-shadow: inset -1px -1px 0 #0000001f; cursor: crosshair; transition: none }
+.cell:hover { outline: 2px solid #1c1917; outline-offset: -2px }
+.cell:focus-visible { z-index: 1; outline: 2px solid #1c1917; outline-offset: 0; box-shadow: 0 0 0 4px white }
+.cell::before, .cell::after { position: absolute; inset: 0; background: center / 80% no-repeat }
+.cell.hint::after { content: ""; inset: 36%; border-radius: 50%; background: #1c1917; box-shadow: 0 0 0 1.5px white }
+.cell.carved { opacity: 1; cursor: not-allowed }
+.cell.carved::before { content: ""; background: var(--gouges), var(--wood) }
+.cell[aria-checked=true]::before { content: ""; background: var(--gouges), #c69a6280 }
+.cell[aria-checked=true]::after, .cell.stuck::after { content: ""; inset: 0; border-radius: 0; box-shadow: none }
+.cell[aria-checked=true]::after { background: url(/tick.svg) center / 80% no-repeat }
+.cell.cell.stuck::after { background: url(/cross.svg) center / 80% no-repeat }

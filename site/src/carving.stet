@@ -1,0 +1,84 @@
+// The block, for the player whose turn it is to tick cells on. The target is traced on it.
+import extra/undo
+import widgets/shortcuts
+import ../../share/color
+import ../../share/design { Design }
+import ../../share/scoring { Assessment }
+import ./cell_grid { CellGrid, GridCell }
+import ./grid
+import ./toolbar { Step, Tool, Toolbar }
+
+// `so_far` is the print before this turn, and `stuck` is what would be stuck after it.
+pub view Carving(design: Design, so_far: Assessment, stuck: Set<Int>, edit cuts: Set<Int>) {
+  var tool = Tool.cell
+  var shows_hints = false
+  var history = undo.History<Set<Int>>.new()
+  var listener = shortcuts.Listener()
+
+  // A stroke ticks if it begins on a cell that isn't ticked, and otherwise takes ticks off.
+  var is_ticking = true
+
+  live squares = List.filled_by(design.target.size, cell => GridCell {
+    shade: design.target[cell],
+    is_ticked: @cuts.has(cell),
+    is_carved: so_far.carved.has(cell),
+    is_stuck: stuck.has(cell),
+    has_hint: @shows_hints and is_ready(design, so_far, cell),
+  })
+
+  fn mark(touched: [Int]) {
+    for cell in touched {
+      if so_far.carved.has(cell) { continue }
+      if @is_ticking { @cuts.add(cell) } else { @cuts.swap_remove(cell) }
+    }
+  }
+
+  fn begin_stroke(cell: Int) {
+    @history.record(@cuts)
+    @is_ticking = not @cuts.has(cell)
+    if @tool is :patch { mark(grid.patch(design.side, design.target, cell)) } else { mark([cell]) }
+  }
+
+  fn take_step(step: Step) {
+    match step {
+      :undo => @history.undo(edit @cuts)
+      :redo => @history.redo(edit @cuts)
+    }
+  }
+
+  <div
+    class="stack carving"
+    on.keydown={if @listener.press(event, toolbar.step_keys) is some(step) { take_step(step) }}
+  >
+    <Toolbar
+      tool={edit @tool}
+      can_undo={@history.can_undo()}
+      can_redo={@history.can_redo()}
+      on.step={take_step(value)}
+    >
+      <button
+        class="ghost end"
+        disabled={@cuts.is_empty()}
+        on.click={@history.change(edit @cuts, it => it.clear())}
+      >
+        "Clear"
+      </button>
+    </Toolbar>
+    <CellGrid
+      side={design.side}
+      squares={@squares}
+      label="The block"
+      on.press={begin_stroke(value)}
+      on.drag={if @tool is :cell { mark(value) }}
+    />
+    <label>
+      <input type="checkbox" role="switch" checked={edit @shows_hints}/>
+      "Dot the cells that are right already"
+    </label>
+  </div>
+}
+
+// Whether a cell is still on the block, and has reached its color.
+fn is_ready(design: Design, so_far: Assessment, cell: Int) -> Bool {
+  not so_far.carved.has(cell) and color.is_match(design.target[cell], so_far.picture[cell])
+}

@@ -1,0 +1,45 @@
+// The tools that go with a grid.
+import icons { Icon }
+import widgets/shortcuts { Command }
+
+// `cell` works on each cell that's touched, and `patch` on a whole area of one color.
+pub type Tool = cell | patch
+
+pub type Step = undo | redo
+
+pub const step_keys: List<Command<Step>> = [
+  Command { id: Step.undo, label: "Undo", keys: "mod+z" },
+  Command { id: Step.redo, label: "Redo", keys: "mod+shift+z" },
+]
+
+pub view Toolbar(edit tool: Tool, can_undo: Bool, can_redo: Bool, on.step: Step, children: view()) {
+  <div class="row toolbar">
+    <div class="segmented" role="group" aria-label="Tool">
+      <button type="button" aria-pressed={@tool is :cell} on.click={@tool = :cell}>
+        <Icon name={icons.pencil}/>"Cell"
+      </button>
+      <button type="button" aria-pressed={@tool is :patch} on.click={@tool = :patch}>
+        <Icon name={icons.paint_bucket}/>"Patch"
+      </button>
+    </div>
+    <button
+      type="button"
+      class="ghost icon"
+      aria-label="Undo"
+      disabled={not can_undo}
+      on.click={on.step(:undo)}
+    >
+      <Icon name={icons.undo_2}/>
+    </button>
+    <button
+      type="button"
+      class="ghost icon"
+      aria-label="Redo"
+      disabled={not can_redo}
+      on.click={on.step(:redo)}
+    >
+      <Icon name={icons.redo_2}/>
+    </button>
+    children()
+  </div>
+}

@@ -1,0 +1,112 @@
+// Where a player takes their turn. Nothing leaves the page until they print.
+import icons { Icon }
+import widgets/dialog
+import ../../share/press
+import ../../share/scoring
+import ../../src/prints { ShownPrint }
+import ../../src/turns { Move }
+import ./carving { Carving }
+import ./drawings { InkDab, Sheet }
+import ./scores { Scores }
+
+pub view Workbench(print: ShownPrint, turn_number: Int) {
+  live design = print.design
+  live printed = print.layers.map(layer => layer.impression)
+  live inks_left = press.inks_left(@design, @printed)
+
+  var cuts = Set<Int>()
+  var ink = @inks_left.first() else panic("a print on the press has an ink left")
+  var note = ""
+
+  live so_far = scoring.assess(@design, @printed)
+  live preview = scoring.assess(@design, @printed + [press.next_impression(@printed, @ink, @cuts)])
+  live outcome = describe(
+    @cuts.size,
+    @preview.stuck.size - @so_far.stuck.size,
+    @design.target.size - @preview.carved.size,
+  )
+
+  fn pull_the_press() {
+    move = Move { turn_number, ink: @ink, cuts: @cuts, note: @note.trim() }
+    detail = "{@outcome} This can't be undone."
+    if await dialog.confirm(
+      "Print in {@ink.label}?",
+      detail,
+      accept: "Carve and print",
+      decline: "Not yet",
+    ) {
+      await Server.turns.play(print.id, move)
+    }
+  }
+
+  <div class="bench">
+    <div class="stack">
+      <h2><span class="step">"1"</span>"Tick the cells to carve away"</h2>
+      <Carving design={@design} so_far={@so_far} stuck={@preview.stuck} cuts={edit @cuts}/>
+    </div>
+    <div class="stack">
+      <h2><span class="step">"2"</span>"Choose an ink, and see how it prints"</h2>
+      <div class="row ink-choices" role="group" aria-label="Ink">
+        for choice in @inks_left {
+          <button aria-pressed={choice == @ink} on.click={@ink = choice}>
+            <InkDab ink={choice}/>{choice.label}
+          </button>
+        }
+      </div>
+      <div class="trio">
+        <figure class="print">
+          <Sheet
+            side={@design.side}
+            picture={@so_far.picture}
+            stuck={@so_far.stuck}
+            label="The print so far"
+          />
+          <figcaption>"So far · {@so_far.likeness}%"</figcaption>
+        </figure>
+        <figure class="preview">
+          <Sheet
+            side={@design.side}
+            picture={@preview.picture}
+            stuck={@preview.stuck}
+            label="The preview"
+          />
+          <figcaption>"Preview with {@ink.label}"</figcaption>
+        </figure>
+        <figure class="target">
+          <Sheet side={@design.side} picture={@design.target} label="The target"/>
+          <figcaption>"The target"</figcaption>
+        </figure>
+      </div>
+      <Scores of={@preview}/>
+      <h2><span class="step">"3"</span>"Pull the press"</h2>
+      <form on.submit={await pull_the_press()}>
+        <p class="outcome" role="status">{@outcome}</p>
+        <div class="row">
+          <input
+            aria-label="Note"
+            placeholder="A note for the club, if you like"
+            maxlength="200"
+            value={edit @note}
+          />
+          <button class="primary"><Icon name={icons.stamp}/>"Print in {@ink.label}"</button>
+        </div>
+      </form>
+    </div>
+  </div>
+}
+
+fn describe(cut_count: Int, newly_stuck: Int, cells_left: Int) -> Text {
+  if cut_count == 0 {
+    return "Nothing is ticked, so all that's on the block takes the ink."
+  }
+
+  carving = "You'll carve away {cut_count.with_noun("cell", "cells")}"
+  harm = if newly_stuck == 0 { "." } else { ", and leave {newly_stuck} stuck at the wrong color." }
+  ending = if cells_left == 0 {
+    " Nothing will be left to take ink, so the print ends here."
+  } else {
+    ""
+  }
+
+  "{carving}{harm}{ending}"
+}
