@@ -37,9 +37,9 @@ pub fn picture(design: Design, impressions: [Impression]) -> List<Rgb> {
   List.filled_by(design.target.size, cell => color_at(impressions, cell))
 }
 
-// The inks that haven't been printed yet, in the shelf's order, which gives no hint of a good one.
+// The inks that haven't been printed yet. They're by name, which gives no hint of a good order.
 pub fn inks_left(design: Design, impressions: [Impression]) -> List<Ink> {
-  Ink.all.filter(ink => design.inks.has(ink) and not impressions.any(it => it.ink == ink))
+  design.inks.filter(ink => not impressions.any(it => it.ink == ink)).sorted_by(ink => ink.label)
 }
 
 // Whatever the next player cuts and whichever ink they choose, a carved cell stays carved and keeps

@@ -24,7 +24,9 @@ figcaption { color: var(--muted-foreground); font-size: 0.9rem; text-align: cent
 /* The bench has the main picture on one side, and all that goes with it on the other. */
 .bench { display: grid; grid-template-columns: minmax(0, 30rem) minmax(0, 1fr); gap: 2.5rem; align-items: start }
 .bench h2 { display: flex; gap: 0.6rem; align-items: center; font-size: 1.1rem }
-.bench form input { flex: 1 1 12rem; width: auto }
+.bench form { gap: 0.75rem }
+.bench form > * { margin-block: 0 }
+.bench form .row input { flex: 1 1 12rem; width: auto }
 .step { flex: none; display: grid; place-items: center; width: 1.5rem; height: 1.5rem; border-radius: 50%; background: var(--foreground); color: var(--background); font: 600 0.8rem var(--font-sans) }
 .pair { display: grid; grid-template-columns: 1fr 1fr; gap: 1.25rem }
 .trio { display: grid; grid-template-columns: 1fr 1.35fr 1fr; gap: 1rem; align-items: end }
@@ -34,8 +36,8 @@ figcaption { color: var(--muted-foreground); font-size: 0.9rem; text-align: cent
 
 .scores { display: grid; grid-template-columns: repeat(4, auto); gap: 1rem; margin: 0; padding-block: 0.75rem; border-block: 1px solid var(--border) }
 .scores dt { color: var(--muted-foreground); font-size: 0.85rem }
-.scores dd { margin: 0; font: 600 1.6rem/1.2 var(--font-heading); font-variant-numeric: tabular-nums }
-.scores small { color: var(--muted-foreground); font: 0.85rem var(--font-sans) }
+.scores dd { display: block; margin: 0; font: 600 1.6rem/1.2 var(--font-heading); font-variant-numeric: tabular-nums }
+.scores small { display: inline; color: var(--muted-foreground); font: 0.85rem var(--font-sans) }
 
 @media (width < 60rem) {
   .bench { grid-template-columns: minmax(0, 36rem); justify-content: center; gap: 1.5rem }
@@ -56,3 +58,19 @@ figcaption { color: var(--muted-foreground); font-size: 0.9rem; text-align: cent
 .cell[aria-checked=true]::after, .cell.stuck::after { content: ""; inset: 0; border-radius: 0; box-shadow: none }
 .cell[aria-checked=true]::after { background: url(/tick.svg) center / 80% no-repeat }
 .cell.cell.stuck::after { background: url(/cross.svg) center / 80% no-repeat }
+
+/* The host's paints and inks. */
+.paints { display: grid; grid-auto-flow: column; grid-auto-columns: 1fr; gap: 0.5rem }
+.paints > * { display: grid; gap: 0.35rem; justify-content: stretch; align-content: start; min-width: 0; padding: 0; color: var(--muted-foreground); font-size: 0.8rem; font-weight: 400; text-align: center }
+.paints .swatch { display: block; width: 100%; height: 2.25rem; padding: 0; border: 0; border-radius: 4px; box-shadow: inset 0 0 0 1px #0003; overflow: hidden; cursor: pointer }
+.paints ::-webkit-color-swatch-wrapper { padding: 0 }
+.paints ::-webkit-color-swatch { border: 0 }
+.paints :is([aria-pressed=true], .chosen) { background: none; color: var(--foreground) }
+.paints :is([aria-pressed=true], .chosen) .swatch { outline: 2px solid var(--foreground); outline-offset: 2px }
+.toolbar select { width: auto }
+.ink-order .dab { margin-inline-end: 0.3rem; vertical-align: -0.2em }
+.shelf { display: grid; grid-template-columns: repeat(auto-fill, minmax(8rem, 1fr)); gap: 0.4rem }
+.shelf button { justify-content: start }
+.examples { --gap: 0.6rem }
+.examples p { flex: 0 1 7rem }
+.examples button { display: block; width: 4rem; padding: 0 }

@@ -1,5 +1,6 @@
 import test_tabs { BrowserTab, css }
 import server/scenarios
+import ../share/color { Rgb }
 import ../share/press { meadow }
 import ./account { joined, signed_in }
 import ./clubs { Owls, member_id, night_owls }
@@ -80,5 +81,59 @@ test "a stranger or an admin can't tell a club's print from one that doesn't exi
           and e.message == "That print has been discarded, or you aren't in its club."
       }
     }
+  })
+}
+
+test "the host colors a target, chooses inks and starts the print" with scenarios, test_tabs {
+  play(() => {
+    Owls { id, ann, cy, .. } = night_owls()
+    tab = ann.open_tab("/clubs/{id}")
+    tab.click("New print")
+    expect tab.is_disabled("Start the print")
+    tab.type("Size", "8 × 8")
+    tab.click(css(".shelf button", text: "Rose"))
+    expect tab.is_disabled(css(".shelf button", text: "Sky"))
+
+    tab.click("Patch")
+    tab.click("Row 1, column 1")
+    tab.click("Cell")
+    tab.click("2 layers")
+    tab.click("Row 1, column 2")
+    tab.click("Row 1, column 3")
+    tab.click("Undo")
+    tab.reload()
+    expect tab.is_visible("These inks can print your picture exactly.")
+    tab.type("Any color", "#000000")
+    tab.click("Row 8, column 8")
+    expect tab.is_visible(
+      "These inks can't match every cell. The best that the club can do is 98%."
+    )
+
+    tab.type("Title", "Dots")
+    tab.type("Who goes first", "cy")
+    tab.click("Start the print")
+    started = cy.send(Server.prints.one(tab.address().strip_prefix("/prints/") else ""))
+    var target: List<Rgb> = List.filled(64, 0xfbe668)
+    (target[1], target[63]) = (0x9dca82, 0x000000)
+    expect started.design == Design { side: 8, target, inks: [:lemon, :sky] }
+    expect started.title == "Dots" and started.turn?.is_mine == true
+
+    tab.visit("/clubs/{id}/new")
+    expect tab.is_disabled("Start the print")
+  })
+}
+
+test "an example replaces the host's picture and inks, until it's undone"
+    with scenarios, test_tabs {
+  play(() => {
+    Owls { id, ann, bo, .. } = night_owls()
+    tab = ann.open_tab("/clubs/{id}/new")
+    tab.click(css("button[aria-label=Sailboat]"))
+    expect tab.count(css(".cell")) == 64
+      and tab.texts(css(".ink-order li")) == ["Sky", "Teal", "Violet"]
+    tab.click("Undo")
+    expect tab.count(css(".cell")) == 144
+    expect bo.open_tab("/clubs/{id}/new", browser: "bo")
+      .is_visible("Only the club's host can start a print.")
   })
 }

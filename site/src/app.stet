@@ -5,6 +5,7 @@ import site
 import ./layout { Lobby }
 import ./account_screen
 import ./club_screen
+import ./design_screen
 import ./home_screen
 import ./invitation
 import ./people_screen

@@ -39,12 +39,7 @@ pub view Carving(design: Design, so_far: Assessment, stuck: Set<Int>, edit cuts:
     if @tool is :patch { mark(grid.patch(design.side, design.target, cell)) } else { mark([cell]) }
   }
 
-  fn take_step(step: Step) {
-    match step {
-      :undo => @history.undo(edit @cuts)
-      :redo => @history.redo(edit @cuts)
-    }
-  }
+  fn take_step(step: Step) { step.apply(edit @history, edit @cuts) }
 
   <div
     class="stack carving"

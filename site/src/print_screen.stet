@@ -12,12 +12,12 @@ view PrintScreen(id: Text) at "/prints/{id}" in Shell {
 
   <title>{@print.title}</title>
   <header>
-    <div>
+    <hgroup>
       <a class="back" href="/clubs/{@print.club_id}">
         <Icon name={icons.arrow_left}/>{@print.club_name}
       </a>
       <h1>{@print.title}</h1>
-    </div>
+    </hgroup>
   </header>
   if @print.turn is some(turn) and turn.is_mine {
     <Workbench key={turn.number} print={@print} turn_number={turn.number}/>

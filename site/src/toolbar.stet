@@ -1,11 +1,19 @@
 // The tools that go with a grid.
 import icons { Icon }
+import extra/undo { History }
 import widgets/shortcuts { Command }
 
 // `cell` works on each cell that's touched, and `patch` on a whole area of one color.
 pub type Tool = cell | patch
 
 pub type Step = undo | redo
+
+pub fn Step.apply<T>(self, edit history: History<T>, edit value: T) {
+  match self {
+    :undo => history.undo(edit value)
+    :redo => history.redo(edit value)
+  }
+}
 
 pub const step_keys: List<Command<Step>> = [
   Command { id: Step.undo, label: "Undo", keys: "mod+z" },

@@ -1,0 +1,137 @@
+// Where a host designs a print and starts it.
+import icons { Icon }
+import router
+import storage
+import extra/undo
+import widgets/shortcuts
+import ../../share/scoring
+import ../../src/clubs { ShownClub }
+import ../../src/prints { Title }
+import ./drawing_board { DrawingBoard, SizeSelect }
+import ./drawings { Sheet }
+import ./examples { Example }
+import ./ink_shelf { InkShelf }
+import ./layout { Field, Shell }
+import ./sketch { Sketch }
+import ./toolbar { Step, Tool, Toolbar }
+
+view DesignScreen(id: Text) at "/clubs/{id}/new" in Shell {
+  live club = await Server.clubs.one(id)
+
+  <title>"A new print"</title>
+  <header>
+    <hgroup>
+      <a class="back" href="/clubs/{id}"><Icon name={icons.arrow_left}/>{@club.name}</a>
+      <h1>"A new print"</h1>
+    </hgroup>
+  </header>
+  if @club.is_host {
+    <Designer club={@club}/>
+  } else {
+    <p class="empty">"Only the club's host can start a print."</p>
+  }
+}
+
+fn fresh_sketch() -> Sketch { sketch.blank(12, [:lemon, :rose, :sky]) }
+
+view Designer(club: ShownClub) {
+  // A copy is kept on the device, since a picture can take a while to color.
+  live kept = storage.slot("sketch {club.id}", fresh_sketch())
+  var drawing = @kept.value
+  var tool = Tool.cell
+  var history = undo.History<Sketch>.new()
+  var listener = shortcuts.Listener()
+
+  task keep {
+    restart on @drawing
+
+    @kept.set(@drawing)
+  }
+
+  fn replace_with(other: Sketch) { @history.change(edit @drawing, it => it = copy other) }
+
+  fn start(title: Title, first_player: Text) {
+    id = await Server.prints.start(club.id, @drawing.design(), title, first_player)
+    @kept.set(fresh_sketch())
+    router.push("/prints/{id}")
+  }
+
+  <div
+    class="bench"
+    on.keydown={
+      if @listener.press(event, toolbar.step_keys) is some(step) {
+        step.apply(edit @history, edit @drawing)
+      }
+    }
+  >
+    <div class="stack">
+      <h2><span class="step">"1"</span>"Color the target"</h2>
+      <Toolbar
+        tool={edit @tool}
+        can_undo={@history.can_undo()}
+        can_redo={@history.can_redo()}
+        on.step={value.apply(edit @history, edit @drawing)}
+      >
+        <SizeSelect side={@drawing.side} on.choose={replace_with(@drawing.resized(value))}/>
+        <button class="ghost" on.click={replace_with(sketch.blank(@drawing.side, @drawing.order))}>
+          "Clear"
+        </button>
+      </Toolbar>
+      <DrawingBoard sketch={edit @drawing} tool={@tool} on.begin={@history.record(@drawing)}/>
+    </div>
+    <div class="stack">
+      <Examples on.choose={replace_with(value)}/>
+      <h2><span class="step">"2"</span>"Choose two to five inks"</h2>
+      <InkShelf sketch={edit @drawing} on.begin={@history.record(@drawing)}/>
+      <h2><span class="step">"3"</span>"Hand it to the club"</h2>
+      <form on.submit={await start(form)}>
+        <p class="outcome" role="status">{outlook(@drawing)}</p>
+        <div class="pair">
+          <Field label="Title" name="title" required autocomplete="off"/>
+          <FirstPlayer club={club}/>
+        </div>
+        <footer>
+          <button class="primary" disabled={is_blank(@drawing)}>"Start the print"</button>
+        </footer>
+      </form>
+    </div>
+  </div>
+}
+
+view Examples(on.choose: Sketch) {
+  <div class="row examples" role="group" aria-label="Examples">
+    <p class="muted">"Or start from one of ours"</p>
+    for example in Example.all {
+      <button class="plain" aria-label={example.title} on.click={on.choose(example.sketch())}>
+        <Sheet
+          side={example.sketch().side}
+          picture={example.sketch().picture()}
+          label={example.title}
+        />
+      </button>
+    }
+  </div>
+}
+
+view FirstPlayer(club: ShownClub) {
+  <div>
+    <label>
+      "Who goes first"
+      <select name="first_player">
+        for member in club.members { <option value={member.id}>{member.name}</option> }
+      </select>
+    </label>
+  </div>
+}
+
+fn is_blank(drawing: Sketch) -> Bool { drawing.cells.all(paint => paint == :layers(0)) }
+
+fn outlook(drawing: Sketch) -> Text {
+  if is_blank(drawing) {
+    return "The paper is still blank, so there's nothing to print yet."
+  }
+
+  best = scoring.best_likeness(drawing.design())
+  if best == 100 { return "These inks can print your picture exactly." }
+  "These inks can't match every cell. The best that the club can do is {best}%."
+}
