@@ -74,3 +74,9 @@ figcaption { color: var(--muted-foreground); font-size: 0.9rem; text-align: cent
 .examples { --gap: 0.6rem }
 .examples p { flex: 0 1 7rem }
 .examples button { display: block; width: 4rem; padding: 0 }
+
+.turn-bar { padding: 0.5rem 0.9rem; border: 1px solid var(--border); border-radius: var(--radius); background: var(--card); --gap: 0.6rem }
+.turn-bar.mine { border-color: var(--primary) }
+.turn-bar.mine strong { color: var(--primary-text) }
+.whose-turn { display: grid; flex: 1 1 auto; line-height: 1.3 }
+.whose-turn small { color: var(--muted-foreground) }

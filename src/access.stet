@@ -5,7 +5,7 @@ import sha256
 import server/backend { User }
 import server/private_rows { Private, Reader }
 import ./club { Club }
-import ./print { Print }
+import ./print { Print, Turn, patience }
 import ./state { State }
 
 // Shows that a user is in a club. Only this module can make one, so a query can't skip the check.
@@ -47,8 +47,12 @@ pub fn Membership.invitation_code(self) -> Text? {
 // For what only a club's host may do.
 pub fn hosting(db: State, user: User, club_id: Str) -> Membership {
   member = membership(db, user, club_id)
-  if not member.is_host() { fail calls.forbidden("Only the club's host can do that.") }
+  member.check_is_host()
   member
+}
+
+pub fn Membership.check_is_host(self) {
+  if not @is_host() { fail calls.forbidden("Only the club's host can do that.") }
 }
 
 // Returns the club to someone who has its current invitation link.
@@ -74,4 +78,9 @@ pub fn print(db: State, user: User, id: Str) -> (Membership, Print) {
 
 fn Membership.read(self, stored: Private<Print>) -> Print {
   stored.read(@reader) else panic("that's another club's print")
+}
+
+// Whether this member may hand a turn on without a layer being printed.
+pub fn Membership.may_skip(self, turn: Turn, now: Moment) -> Bool {
+  turn.member_id == @user_id or @is_host() or now - turn.since >= patience
 }

@@ -60,6 +60,9 @@ fn set_up_users(name: Str) -> Customer {
   first = member_id(user, club_id, name)
   print_id = user.send(Server.prints.start(club_id, meadow(), "{name}'s print", first))
   user.send(Server.turns.play(print_id, move(1, :lemon, [0])))
+  member.send(Server.turns.skip(print_id, 2))
+  user.send(Server.turns.end_early(print_id, 3))
+  _ = user.send(Server.prints.start(club_id, meadow(), "{name}'s next print", first))
   Customer {
     people: [user, member],
     staff: [copy admin, copy clerk],  // They may see every user's data.

@@ -14,6 +14,9 @@ pub data Layer { impression: Impression, printer_id: Text, note: Note, printed_a
 // `number` goes up whenever the turn moves, so it tells whether a screen is out of date.
 pub data Turn { member_id: Text, number: Int, since: Moment }
 
+// After this long, any member may skip a turn.
+pub const patience = 48h
+
 pub type Stage = on_press(Turn) | finished(Moment)
 
 // The first layer is the one on the paper, and the last is on top.
@@ -83,4 +86,8 @@ fn Print.check_ink(self, ink: Ink) {
 
 pub fn Turn.handed_to(self, member_id: Str, now: Moment) -> Turn {
   Turn { member_id, number: @number + 1, since: now }
+}
+
+pub fn Print.hand_on(edit self, next_id: Str, now: Moment) {
+  if @stage is :on_press(turn) { @stage = :on_press(turn.handed_to(next_id, now)) }
 }

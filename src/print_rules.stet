@@ -1,11 +1,11 @@
 // How a saved print may change. State.rules asks each of these about every print that a change
 // touches. They don't share the mutations' helpers, so that a slip there is caught here.
 import ./club { Club }
-import ./print { Print }
+import ./print { Print, patience }
 
 // `before` is none for a print that's starting, and `after` for one that's being deleted. `club` is
 // the print's club, as it was before.
-pub data PrintChange { before: Print?, after: Print?, club: Club?, user_id: Text }
+pub data PrintChange { before: Print?, after: Print?, club: Club?, user_id: Text, time: Moment }
 
 pub fn PrintChange.is_by_member(self) -> Bool { @club is some(club) and club.relay.has(@user_id) }
 
@@ -55,4 +55,11 @@ pub fn PrintChange.uses_each_ink_once(self) -> Bool {
     ink = now.layers[new].impression.ink
     now.design.inks.has(ink) and not now.layers[..new].any(layer => layer.impression.ink == ink)
   }
+}
+
+// Otherwise anyone could take the turn for themselves, and then print.
+pub fn PrintChange.moves_turn_by_right(self) -> Bool {
+  (some(:on_press(turn)), some(stage)) = (@before?.stage, @after?.stage) else return true
+  if stage == :on_press(turn) or turn.member_id == @user_id or @is_by_host() { return true }
+  stage is :on_press(_) and @time - turn.since >= patience
 }

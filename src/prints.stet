@@ -4,7 +4,7 @@ import server/backend { Now, Tx, User }
 import server/private_rows { Private }
 import ../share/design { Design }
 import ../share/press { Impression }
-import ./access
+import ./access { Membership }
 import ./account
 import ./print { Print, Turn }
 import ./state { State }
@@ -12,7 +12,16 @@ import ./state { State }
 pub type Title = print.Title
 
 pub data ShownLayer { impression: Impression, printer: Text, note: Text, printed_at: Moment }
-pub data ShownTurn { number: Int, player: Text, since: Moment, is_mine: Bool }
+
+// `next_player` is none in a club of one.
+pub data ShownTurn {
+  number: Int,
+  player: Text,
+  next_player: Text?,
+  since: Moment,
+  is_mine: Bool,
+  may_skip: Bool,
+}
 
 // `turn` is none once it's finished.
 pub data ShownPrint {
@@ -26,7 +35,7 @@ pub data ShownPrint {
   is_host: Bool,
 }
 
-export query one(user: User, db: State, id: Text) -> ShownPrint {
+export query one(user: User, now: Now, db: State, id: Text) -> ShownPrint {
   (member, saved) = access.print(db, user, id)
   ShownPrint {
     id,
@@ -40,13 +49,20 @@ export query one(user: User, db: State, id: Text) -> ShownPrint {
       note: layer.note,
       printed_at: layer.printed_at,
     }),
-    turn: saved.turn().map(turn => ShownTurn {
-      number: turn.number,
-      player: account.name_of(db, turn.member_id),
-      since: turn.since,
-      is_mine: turn.member_id == user.id,
-    }),
+    turn: saved.turn().map(turn => shown_turn(db, member, turn, now)),
     is_host: member.is_host(),
+  }
+}
+
+fn shown_turn(db: State, member: Membership, turn: Turn, now: Moment) -> ShownTurn {
+  next_id = member.club.next_after(turn.member_id)
+  ShownTurn {
+    number: turn.number,
+    player: account.name_of(db, turn.member_id),
+    next_player: if next_id != turn.member_id { account.name_of(db, next_id) } else { none },
+    since: turn.since,
+    is_mine: turn.member_id == member.user_id,
+    may_skip: member.may_skip(turn, now),
   }
 }
 

@@ -83,7 +83,7 @@ pub State is saved_state.Stored {
     kept_by_host = tx.keeps_rule("only its host runs a club", by_host)
     proved require kept_by_host
 
-    by_member = all_print_changes(before, after, tx.user_id, it => it.is_by_member())
+    by_member = all_print_changes(before, after, tx, it => it.is_by_member())
       and prints.all_changes(
         before.prints,
         (_, was, now) => was is none or now is none or was?.owner == now?.owner,
@@ -92,33 +92,44 @@ pub State is saved_state.Stored {
       tx.keeps_rule("a print stays in its club, and only members change it", by_member)
     proved require kept_by_member
 
-    hosted = all_print_changes(before, after, tx.user_id, it => it.starts_or_deletes_as_host())
+    hosted = all_print_changes(before, after, tx, it => it.starts_or_deletes_as_host())
     kept_hosted = tx.keeps_rule("only the host starts or deletes a print", hosted)
     proved require kept_hosted
 
-    same_design = all_print_changes(before, after, tx.user_id, it => it.keeps_design())
+    same_design = all_print_changes(before, after, tx, it => it.keeps_design())
     kept_same_design = tx.keeps_rule("a print's target and inks never change", same_design)
     proved require kept_same_design
 
-    stays_done = all_print_changes(before, after, tx.user_id, it => it.leaves_finished_alone())
+    stays_done = all_print_changes(before, after, tx, it => it.leaves_finished_alone())
     kept_stays_done = tx.keeps_rule("a finished print never changes", stays_done)
     proved require kept_stays_done
 
-    in_order = all_print_changes(before, after, tx.user_id, it => it.keeps_layers_in_order())
+    in_order = all_print_changes(before, after, tx, it => it.keeps_layers_in_order())
     kept_in_order = tx.keeps_rule("printed layers never change or change order", in_order)
     proved require kept_in_order
 
-    in_turn = all_print_changes(before, after, tx.user_id, it => it.prints_only_in_turn())
+    in_turn = all_print_changes(before, after, tx, it => it.prints_only_in_turn())
     kept_in_turn = tx.keeps_rule("only the member whose turn it is can print", in_turn)
     proved require kept_in_turn
 
-    stays_bare = all_print_changes(before, after, tx.user_id, it => it.keeps_carved_cells_bare())
+    stays_bare = all_print_changes(before, after, tx, it => it.keeps_carved_cells_bare())
     kept_stays_bare = tx.keeps_rule("a carved cell never takes ink again", stays_bare)
     proved require kept_stays_bare
 
-    fresh_ink = all_print_changes(before, after, tx.user_id, it => it.uses_each_ink_once())
+    fresh_ink = all_print_changes(before, after, tx, it => it.uses_each_ink_once())
     kept_fresh_ink = tx.keeps_rule("only the host's inks are printed, each once", fresh_ink)
     proved require kept_fresh_ink
+
+    by_right = all_print_changes(before, after, tx, it => it.moves_turn_by_right())
+    kept_by_right = tx.keeps_rule("only its player or the host ends a turn early", by_right)
+    proved require kept_by_right
+
+    ink_stays = prints.all_changes(before.prints, (_, was, now) => {
+      now is not none or inside(was)?.layers.size == 0 or not after.clubs.has(was?.owner else "")
+    })
+
+    kept_ink_stays = tx.keeps_rule("a print that has ink only goes with its club", ink_stays)
+    proved require kept_ink_stays
   }
 
   // These are also tested on all the saved rows when a new release starts.
@@ -136,13 +147,19 @@ fn all_club_changes(before: State, after: State, is_allowed: fn(Club?, Club?) ->
 fn all_print_changes(
   before: State,
   after: State,
-  user_id: Str,
+  tx: saved_state.Tx,
   is_allowed: fn(PrintChange) -> Bool,
 ) -> Bool {
   after.prints.all_changes(before.prints, (_, was, now) => {
     club_id = was?.owner else now?.owner else return true
     club = inside(before.clubs.get(club_id))
-    is_allowed(PrintChange { before: inside(was), after: inside(now), club, user_id })
+    is_allowed(PrintChange {
+      before: inside(was),
+      after: inside(now),
+      club,
+      user_id: tx.user_id,
+      time: tx.now,
+    })
   })
 }
 

@@ -3,13 +3,14 @@
 import ../share/design { Design }
 import ../share/inks { Ink }
 import ../share/press { Impression, meadow }
-import ./print { Layer, Turn }
+import ./print { Layer, Stage, Turn }
 
-// Ann hosts a club that Bo is in. It's Bo's turn at one print, and another is finished.
+// Ann hosts a club that Bo and Ed are in. It's Bo's turn at two prints, and a third is finished.
 fn sample_state() -> State {
   var sample = State {}
-  sample.save_club("owls", owls(["ann", "bo"]))
+  sample.save_club("owls", owls(["ann", "bo", "ed"]))
   sample.save_print("meadow", "owls", bos_turn())
+  sample.save_print("blank", "owls", unprinted())
   sample.save_print("done", "owls", Print { ..bos_turn(), stage: :finished(Moment.epoch()) })
   sample
 }
@@ -72,20 +73,20 @@ test "only staff can set someone else's name" {
 }
 
 test "nobody is put in a club by someone else" {
-  expect may_save("cy", owls(["ann", "bo", "cy"]))
+  expect may_save("cy", owls(["ann", "bo", "ed", "cy"]))
   expect not may_save("ann", owls(["ann", "bo", "cy"]))
   expect not is_allowed("ann", current => current.save_club("new", owls(["ann", "cy"])))
 }
 
 test "only its host runs a club" {
-  club = owls(["ann", "bo"])
+  club = owls(["ann", "bo", "ed"])
   changed = each(
     Club { ..club, name: "Larks" },
     Club { ..club, host_id: "bo" },
     Club { ..club, invitation_code: "other" },
   )
   expect may_save("ann", changed) and not may_save("bo", changed)
-  expect may_save("bo", owls(["ann"])) and not may_save("cy", owls(["ann"]))
+  expect may_save("ed", owls(["ann", "bo"])) and not may_save("bo", owls(["ann", "bo"]))
   expect not is_allowed("bo", current => current.clubs.remove("owls"))
 }
 
@@ -106,7 +107,7 @@ test "only the host starts or deletes a print" {
   user_id = each("ann", "bo")
   is_host = user_id == "ann"
   expect is_allowed(user_id, current => current.save_print("new", "owls", unprinted())) == is_host
-  expect is_allowed(user_id, current => current.prints.remove("meadow")) == is_host
+  expect is_allowed(user_id, current => current.prints.remove("blank")) == is_host
 }
 
 test "a print's target and inks never change" {
@@ -143,4 +144,14 @@ test "a carved cell never takes ink again" {
 test "only the host's inks are printed, each once" {
   added = layer(each(Ink.lemon, Ink.sky, Ink.umber), [0])
   expect rule_against_adding("bo", [added]) == "only the host's inks are printed, each once"
+}
+
+test "only its player or the host ends a turn early" {
+  eds_turn = Stage.on_press(Turn { member_id: "ed", number: 4, since: Moment.epoch() })
+  changed = Print { ..bos_turn(), stage: each(eds_turn, :finished(Moment.epoch())) }
+  expect may_put("bo", changed) and may_put("ann", changed) and not may_put("ed", changed)
+}
+
+test "a print that has ink only goes with its club" {
+  expect not is_allowed("ann", current => current.prints.remove(each("meadow", "done")))
 }

@@ -1,7 +1,8 @@
-// Taking a turn at the press.
+// Taking a turn at the press, or going without one.
+import calls
 import server/backend { Now, User }
 import ./access
-import ./print
+import ./print { Print }
 import ./state { State }
 
 pub type Move = print.Move
@@ -11,4 +12,29 @@ export mutation play(user: User, now: Now, edit db: State, id: Text, move: Move)
   var played = saved
   played.play(user.id, move, member.club.next_after(user.id), now)
   db.save_print(id, member.club_id, played)
+}
+
+// Passes one's own turn, or skips someone else's.
+export mutation skip(user: User, now: Now, edit db: State, id: Text, turn_number: Int) {
+  (member, saved) = access.print(db, user, id)
+  turn = saved.seen_turn(turn_number)
+  if not member.may_skip(turn, now) {
+    fail calls.forbidden("Only the host can skip someone's turn before it has waited two days.")
+  }
+
+  var skipped = saved
+  skipped.hand_on(member.club.next_after(turn.member_id), now)
+  db.save_print(id, member.club_id, skipped)
+}
+
+// Ends a print with the layers that it has. One that has none is discarded.
+export mutation end_early(user: User, now: Now, edit db: State, id: Text, turn_number: Int) {
+  (member, saved) = access.print(db, user, id)
+  member.check_is_host()
+  _ = saved.seen_turn(turn_number)
+  if saved.layers.is_empty() {
+    db.prints.remove(id)
+  } else {
+    db.save_print(id, member.club_id, Print { ..saved, stage: :finished(now) })
+  }
 }

@@ -113,6 +113,67 @@ test "a layer is printed once, even if the server crashes or its disk fails" {
   })
 }
 
+test "Bo can pass, the host can skip anyone, and others have to wait two days" {
+  main.play(() => {
+    owls = night_owls()
+    id = start_meadow(owls)
+    owls.bo.send(Server.turns.skip(id, 1))
+    owls.ann.send(Server.turns.skip(id, 2))
+    expect whose_turn(owls.bo, id) == "ann"
+
+    wait(47h + 59m)
+    expect owls.cy.send(Server.prints.one(id)).turn?.may_skip == false
+    expect owls.cy.send(Server.turns.skip(id, 3)) fails e and e.message.contains("two days")
+    wait(1m)
+    expect owls.cy.send(Server.prints.one(id)).turn?.may_skip == true
+    owls.cy.send(Server.turns.skip(id, 3))
+    expect whose_turn(owls.bo, id) == "bo"
+    expect owls.cy.send(Server.turns.skip(id, 4)) fails e and e.kind is :forbidden
+  })
+}
+
+test "a screen from Bo's last turn can't print on this one" {
+  main.play(() => {
+    owls = night_owls()
+    id = start_meadow(owls)
+    owls.bo.send(Server.turns.skip(id, 1))
+    owls.cy.send(Server.turns.play(id, move(2, :lemon, [0])))
+    owls.ann.send(Server.turns.skip(id, 3))
+    expect whose_turn(owls.bo, id) == "bo"
+    expect owls.bo.send(Server.turns.play(id, move(1, :sky, []))) fails e
+      and e.message.contains("The turn has moved on")
+  })
+}
+
+test "if the host skips Bo just as Bo prints, only one of those happens" {
+  main.play(() => {
+    owls = night_owls()
+    id = start_meadow(owls)
+    simulate(only: [], () => {
+      replies = tasks.map_index(2, i => match i {
+        0 => owls.bo.post_call(Server.turns.play(id, move(1, :lemon, [])))
+        else => owls.ann.post_call(Server.turns.skip(id, 1))
+      })
+
+      expect replies.count(reply => reply.status() == 200) == 1
+      expect whose_turn(owls.ann, id) == "cy"
+      expect (layer_count(owls.ann, id) == 1) == (replies[0].status() == 200)
+    })
+  })
+}
+
+test "only the host ends a print early, and can't discard a layer unseen" {
+  main.play(() => {
+    owls = night_owls()
+    id = start_meadow(owls)
+    expect owls.bo.send(Server.turns.end_early(id, 1)) fails e and e.kind is :forbidden
+    owls.bo.send(Server.turns.play(id, move(1, :lemon, [])))
+    expect owls.ann.send(Server.turns.end_early(id, 1)) fails e and e.message.contains("moved on")
+    owls.ann.send(Server.turns.end_early(id, 2))
+    expect whose_turn(owls.bo, id) is none and layer_count(owls.bo, id) == 1
+  })
+}
+
 // ## Through the page
 
 fn tick(tab: BrowserTab, cells: [(Int, Int)]) {
@@ -211,5 +272,27 @@ test "a print that's overtaken by one from another device is refused, and says s
     owls.bo.send(Server.turns.play(id, move(1, :sky, [0])))
     expect becomes_true(10s, () => tab.screen().contains("The turn has moved on since you saw it."))
     expect drawn(tab, ".print") == "PBBB BBBB BBBB BBBB"
+  })
+}
+
+test "a player passes, and the host skips the next and then discards the print" with test_tabs {
+  main.play(() => {
+    owls = night_owls()
+    path = "/prints/{start_meadow(owls)}"
+    bo = owls.bo.open_tab(path)
+    expect bo.texts(css(".whose-turn strong")) == ["Your turn"]
+    bo.click("Pass")
+    bo.click("Pass to cy")
+    expect bo.texts(css(".whose-turn strong")) == ["cy's turn"]
+      and bo.count(css(".turn-bar button")) == 0
+
+    host = owls.ann.open_tab(path, browser: "ann")
+    host.click("Skip cy")
+    host.click("Hand it to ann")
+    expect host.is_visible("Print in Lemon")
+    host.click("Discard")
+    host.click("Discard it")
+    expect host.address() == "/clubs/{owls.id}"
+    expect becomes_true(10s, () => bo.screen().contains("That print has been discarded"))
   })
 }

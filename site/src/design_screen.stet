@@ -84,6 +84,7 @@ view Designer(club: ShownClub) {
       <h2><span class="step">"2"</span>"Choose two to five inks"</h2>
       <InkShelf sketch={edit @drawing} on.begin={@history.record(@drawing)}/>
       <h2><span class="step">"3"</span>"Hand it to the club"</h2>
+      // allow(unchecked-edit): This only adds a print, and replaces nothing.
       <form on.submit={await start(form)}>
         <p class="outcome" role="status">{outlook(@drawing)}</p>
         <div class="pair">

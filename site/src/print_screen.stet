@@ -5,6 +5,7 @@ import ../../src/prints { ShownPrint }
 import ./drawings { Block, Sheet }
 import ./layout { Shell }
 import ./scores { Scores }
+import ./turn_bar { TurnBar }
 import ./workbench { Workbench }
 
 view PrintScreen(id: Text) at "/prints/{id}" in Shell {
@@ -18,6 +19,7 @@ view PrintScreen(id: Text) at "/prints/{id}" in Shell {
       </a>
       <h1>{@print.title}</h1>
     </hgroup>
+    if @print.turn is some(turn) { <TurnBar print={@print} turn={turn}/> }
   </header>
   if @print.turn is some(turn) and turn.is_mine {
     <Workbench key={turn.number} print={@print} turn_number={turn.number}/>

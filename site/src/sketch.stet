@@ -48,8 +48,8 @@ pub fn Sketch.resized(self, side: Side) -> Sketch {
 
 // Adds an ink or puts it back, unless that would make too many or too few.
 pub fn Sketch.toggle(edit self, ink: Ink) {
-  chosen = if @order.has(ink) { @order.filter(other => other != ink) } else { @order + [ink] }
-  @order = InkSet.of(chosen) else return
+  if not @can_toggle(ink) { return }
+  if @order.has(ink) { @order.retain(other => other != ink) } else { @order.push(ink) }
 }
 
 pub fn Sketch.can_toggle(self, ink: Ink) -> Bool {
