@@ -5,6 +5,7 @@ import ../share/press { meadow }
 import ./account { joined, signed_in }
 import ./clubs { Owls, member_id, night_owls }
 import ./main { play }
+import ./turns { Move, move }
 
 // Ann starts a print of the meadow, and Bo goes first. Returns its id.
 pub fn start_meadow(owls: Owls) -> Text {
@@ -135,5 +136,36 @@ test "an example replaces the host's picture and inks, until it's undone"
     expect tab.count(css(".cell")) == 144
     expect bo.open_tab("/clubs/{id}/new", browser: "bo")
       .is_visible("Only the club's host can start a print.")
+  })
+}
+
+test "a finished print tells its story, peels back, and can be downloaded"
+    with scenarios, test_tabs {
+  play(() => {
+    owls = night_owls()
+    id = start_meadow(owls)
+    owls.bo.send(Server.turns.play(id, Move { ..move(1, :lemon, [0, 1, 2, 15]), note: "Oops" }))
+    owls.cy.send(Server.turns.play(id, move(2, :sky, [3, 4, 5, 6, 7, 8])))
+
+    tab = owls.ann.open_tab("/prints/{id}")
+    expect drawn(tab, ".print") == "PPPY YYYY YGGG GGGP" and tab.count(css(".print .stuck")) == 3
+    expect tab.is_visible("A good likeness")
+      and tab.is_visible("Finished at 81%, of a possible 100%")
+    expect tab.texts(css(".layers h3")) == ["1. Lemon", "2. Sky"]
+    expect tab.texts(css(".layers .work"))
+      == ["bo carved 4 cells, 1 stuck", "cy carved 6 cells, 2 stuck"]
+    expect tab.texts(css(".layers .gain")) == ["25% → 46%", "46% → 81%"]
+    expect tab.texts(css(".layers q")) == ["Oops"]
+    expect drawn(tab, ".layers li:first-child") == "PPPY YYYY YYYY YYYP"
+
+    tab.type("Layers shown", "1")
+    expect drawn(tab, ".print") == "PPPY YYYY YYYY YYYP"
+      and scores(tab) == ["46%", "7 of 16", "1", "12"]
+    tab.click("Cross the stuck cells")
+    expect tab.count(css(".print .stuck")) == 0
+
+    tab.click("Download")
+    file = copy tab.downloads()[0]
+    expect file.name == "Meadow.svg" and file.text().split_text("#9dca82").size == 7
   })
 }
