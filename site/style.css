@@ -31,3 +31,27 @@ fieldset[name=code] { display: contents }
 .tile h3 a { color: inherit; text-decoration: none }
 .tile h3 a::after { content: ""; position: absolute; inset: 0 }
 .tile:hover h3 a { color: var(--primary-text) }
+
+/* A wall of prints. One that's on the press has its target pinned to a corner. */
+.wall { display: grid; grid-template-columns: repeat(auto-fill, minmax(min(10.5rem, 40%), 1fr)); gap: 1.75rem 1.5rem; padding: 0; list-style: none }
+.wall li { display: grid; gap: 0.15rem; align-content: start; margin: 0; overflow-wrap: anywhere }
+.wall h3 { margin-top: 0.7rem; font: 600 1.1rem/1.25 var(--font-heading) }
+.wall .badge { justify-self: start; max-width: 100%; margin-top: 0.25rem; white-space: normal }
+.mount { position: relative }
+.mount .sheet + .sheet { position: absolute; inset: auto -3% -3% auto; width: 42%; padding: 2%; rotate: 3deg }
+
+.clubs { display: grid; grid-template-columns: minmax(0, 1fr) 18rem; gap: 1.5rem; align-items: start }
+.clubs ul { display: grid; grid-template-columns: repeat(auto-fill, minmax(15rem, 1fr)); gap: 1rem; padding: 0; list-style: none }
+.clubs li { display: grid; gap: 0.4rem; align-content: start; justify-items: start; margin: 0; overflow-wrap: anywhere }
+.clubs h3 { font: 600 1.2rem/1.25 var(--font-heading) }
+
+.with-sidebar { display: grid; grid-template-columns: minmax(0, 1fr) 19rem; gap: 3rem; align-items: start }
+.with-sidebar > * { gap: 2rem }
+.relay { display: grid; gap: 0.5rem; padding: 0; list-style: none }
+.relay li { margin: 0 }
+.member-row { display: flex; flex: 1; gap: 0.6rem; align-items: center; min-width: 0 }
+.member { display: grid; flex: 1; line-height: 1.25; overflow-wrap: anywhere }
+
+@media (width < 52rem) {
+  .clubs, .with-sidebar { grid-template-columns: minmax(0, 1fr); gap: 1.5rem }
+}

@@ -76,7 +76,7 @@ pub fn print(db: State, user: User, id: Str) -> (Membership, Print) {
   (member, saved)
 }
 
-fn Membership.read(self, stored: Private<Print>) -> Print {
+pub fn Membership.read(self, stored: Private<Print>) -> Print {
   stored.read(@reader) else panic("that's another club's print")
 }
 

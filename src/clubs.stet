@@ -19,7 +19,8 @@ export query mine(user: User, db: State) -> List<ListedClub> {
   })
 }
 
-pub data Member { key id: Text, name: Text, is_host: Bool, is_me: Bool }
+// `print_count` is how many of the club's prints they have a layer in.
+pub data Member { key id: Text, name: Text, print_count: Int, is_host: Bool, is_me: Bool }
 
 // `members` is in the relay's order. Only the host gets the `invitation_code`.
 pub data ShownClub {
@@ -38,6 +39,7 @@ export query one(user: User, db: State, id: Text) -> ShownClub {
     members: member.club.relay.map(member_id => Member {
       id: member_id,
       name: account.name_of(db, member_id),
+      print_count: db.prints.count_by(it => it.printer, (id, member_id)),
       is_host: member_id == member.club.host_id,
       is_me: member_id == user.id,
     }),

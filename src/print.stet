@@ -26,10 +26,6 @@ pub fn Print.turn(self) -> Turn? {
   if @stage is :on_press(turn) { turn } else { none }
 }
 
-pub fn Print.finished_at(self) -> Moment? {
-  if @stage is :finished(at) { at } else { none }
-}
-
 pub fn Print.impressions(self) -> List<Impression> { @layers.map(layer => layer.impression) }
 
 // What a player sends to the press. `turn_number` is that of the turn that they were shown.

@@ -4,6 +4,7 @@ import server/http
 import ./account
 import ./account_mail
 import ./clubs
+import ./gallery
 import ./invitations
 import ./people
 import ./prints
@@ -22,6 +23,7 @@ pub fn config() -> http.Config {
 pub fn add(edit router: backend.Router) {
   account.add_routes(edit router)
   clubs.add_routes(edit router)
+  gallery.add_routes(edit router)
   invitations.add_routes(edit router)
   people.add_routes(edit router)
   prints.add_routes(edit router)

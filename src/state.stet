@@ -19,7 +19,7 @@ pub type State {
   // By user id. Show these to others, and not email addresses.
   pub names: store.Table<Text, UserName> = store.Table(),
   pub clubs: store.Table<Text, Private<Club>, store.InMemory, ClubIndexes> = store.Table(),
-  pub prints: store.Table<Text, Private<Print>> = store.Table(),
+  pub prints: store.Table<Text, Private<Print>, store.InMemory, PrintIndexes> = store.Table(),
 }
 
 pub State is store.Tables
@@ -29,6 +29,25 @@ pub data ClubIndexes { member: store.Index<Text> }
 pub ClubIndexes is store.Indexes<Text, Private<Club>> {
   fn add_keys(edit self, _id: Text, stored: Private<Club>) {
     for member_id in stored.read_for_index(@member).relay { @member.add(member_id) }
+  }
+}
+
+// Each of these keys begins with the club's id.
+pub data PrintIndexes {
+  on_press: store.Index<Text>,
+  finished: store.Index<(Text, Moment)>,
+  printer: store.Index<(Text, Text)>,
+}
+
+pub PrintIndexes is store.Indexes<Text, Private<Print>> {
+  fn add_keys(edit self, _id: Text, stored: Private<Print>) {
+    print = stored.read_for_index(@on_press)
+    match print.stage {
+      :on_press(_) => @on_press.add(stored.owner)
+      :finished(at) => @finished.add((stored.owner, at))
+    }
+
+    for layer in print.layers { @printer.add((stored.owner, layer.printer_id)) }
   }
 }
 

@@ -114,11 +114,14 @@ view Examples(on.choose: Sketch) {
   </div>
 }
 
+// It suggests whoever has printed least, since a big club has more members than a print has inks.
 view FirstPlayer(club: ShownClub) {
+  var suggested = club.members.min_by(member => member.print_count)?.id else ""
+
   <div>
     <label>
       "Who goes first"
-      <select name="first_player">
+      <select name="first_player" value={@suggested}>
         for member in club.members { <option value={member.id}>{member.name}</option> }
       </select>
     </label>

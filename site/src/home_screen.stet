@@ -1,13 +1,32 @@
-// The first screen has a person's clubs.
+// The first screen has the prints that are waiting for a person, and their clubs.
 import router
 import ../../src/clubs { ListedClub }
+import ../../src/gallery
 import ./layout { Field, Shell }
+import ./print_cards { PrintCards }
 
 view HomeScreen() at "/" in Shell {
   live my_clubs = await Server.clubs.mine()
+  live on_press = await Server.gallery.on_my_presses()
+  live waiting_count = @on_press.count(print => print.is_my_turn)
 
   <title>"Your studio"</title>
-  <h1>"Your studio"</h1>
+  <hgroup>
+    <h1>"Your studio"</h1>
+    <p>
+      match @waiting_count {
+        0 => "Nothing is waiting for you."
+        1 => "It's your turn at 1 print."
+        else => "It's your turn at {@waiting_count} prints."
+      }
+    </p>
+  </hgroup>
+  if not @on_press.is_empty() {
+    <section>
+      <h2>"On the press"</h2>
+      <PrintCards prints={@on_press.sorted_by(print => not print.is_my_turn)} names_club={true}/>
+    </section>
+  }
   <section>
     <h2>"Your clubs"</h2>
     if @my_clubs.is_empty() {

@@ -13,9 +13,12 @@ pub view Relay(club: ShownClub) {
 
 view MemberRow(member: Member) {
   <Avatar name={member.name}/>
-  <span class="member-name">
-    {member.name}
-    if member.is_me { <span class="muted">" (you)"</span> }
-  </span>
+  <div class="member">
+    <span class="member-name">
+      {member.name}
+      if member.is_me { <span class="muted">" (you)"</span> }
+    </span>
+    <small class="muted">{member.print_count.with_noun("print", "prints")}</small>
+  </div>
   if member.is_host { <span class="badge">"Host"</span> }
 }
