@@ -82,9 +82,13 @@ fn nearest(shades: [Rgb], wanted: Rgb) -> Percent {
   shades.map(shade => color.closeness(shade, wanted)).max() else panic("a ramp has the paper")
 }
 
+// Every order that the inks could be printed in.
 fn orders_of(choices: [Ink]) -> List<List<Ink>> {
-  if choices.is_empty() { return [[]] }
-  choices.flat_map(first => {
-    orders_of(choices.filter(ink => ink != first)).map(rest => [first] + rest)
-  })
+  var orders: List<List<Ink>> = [[]]
+  for _ in choices {
+    orders =
+      orders.flat_map(begun => choices.filter(ink => not begun.has(ink)).map(ink => begun + [ink]))
+  }
+
+  orders
 }

@@ -1,5 +1,5 @@
 import server/access_test { Customer }
-import server/scenarios { anonymous }
+import server/scenarios { TestClient, anonymous }
 import server/two_worlds
 import ../share/press { meadow }
 import ./account { joined, signed_in }
@@ -8,6 +8,7 @@ import ./invitations
 import ./main { play }
 import ./people { invited }
 import ./prints
+import ./relay
 import ./turns { move }
 
 // This fails if a user can see or change what's another's, or use what's only for staff. It finds
@@ -46,28 +47,40 @@ const only_for_admins = """
   /_calls/people/set_disabled
   """
 
-// This is called for each of two users, on one server. If the test can't make an export work, it
-// prints a line to add here, and a release waits for that.
+// This is called for each of two users, on one server.
 fn set_up_users(name: Str) -> Customer {
   (user, signed_out, admin) = (joined(name), joined("old-{name}"), signed_in("admin"))
   expect signed_out.post("/_calls/sign_out", "").status() == 204
   ((clerk, _), (leaver, leaver_id)) =
     (invited("clerk-{name}", :staff), invited("left-{name}", :staff))
-  club_id = user.send(Server.clubs.found("{name}'s club"))
-  member = joined("member-{name}")
-  _ = member.send(Server.invitations.preview(club_id, code_of(user, club_id)))
-  member.send(Server.invitations.accept(club_id, code_of(user, club_id)))
-  first = member_id(user, club_id, name)
-  print_id = user.send(Server.prints.start(club_id, meadow(), "{name}'s print", first))
-  user.send(Server.turns.play(print_id, move(1, :lemon, [0])))
-  member.send(Server.turns.skip(print_id, 2))
-  user.send(Server.turns.end_early(print_id, 3))
-  _ = user.send(Server.prints.start(club_id, meadow(), "{name}'s next print", first))
+  (member, removed) = (joined("member-{name}"), joined("removed-{name}"))
+  set_up_club(name, user, member, removed)
   Customer {
     people: [user, member],
-    staff: [copy admin, copy clerk],  // They may see every user's data.
+    staff: [copy admin, copy clerk],
     staff_only: ["/_calls/people/*"],
-    refused: [(signed_out, "/_calls/account/my_name"), (clerk, only_for_admins)],
+    refused: [
+      (signed_out, "/_calls/account/my_name"),
+      (clerk, only_for_admins),
+      (removed, "/_calls/prints/* /_calls/turns/* /_calls/relay/* /_calls/clubs/one"),
+    ],
     leavers: [(leaver, admin.new_call(Server.people.set_disabled(leaver_id, true)))],
   }
+}
+
+// Leaves a club with one print finished and another on the press.
+fn set_up_club(name: Str, host: TestClient, member: TestClient, removed: TestClient) {
+  club_id = host.send(Server.clubs.found("{name}'s club"))
+  code = code_of(host, club_id)
+  _ = member.send(Server.invitations.preview(club_id, code))
+  member.send(Server.invitations.accept(club_id, code))
+  removed.send(Server.invitations.accept(club_id, code))
+  host.send(Server.relay.remove(club_id, member_id(host, club_id, "removed-{name}")))
+
+  first = member_id(host, club_id, name)
+  print_id = host.send(Server.prints.start(club_id, meadow(), "{name}'s print", first))
+  host.send(Server.turns.play(print_id, move(1, :lemon, [0])))
+  member.send(Server.turns.skip(print_id, 2))
+  host.send(Server.turns.end_early(print_id, 3))
+  _ = host.send(Server.prints.start(club_id, meadow(), "{name}'s next print", first))
 }

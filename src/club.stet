@@ -1,4 +1,5 @@
 // A club, as it's saved.
+import calls
 
 pub type ClubName = Text
   where not it.is_blank() and it.char_count() <= 60, "Enter a name of up to 60 characters."
@@ -10,4 +11,12 @@ pub data Club { name: ClubName, host_id: Text, relay: List<Text>, invitation_cod
 pub fn Club.next_after(self, member_id: Str) -> Text {
   seat = @relay.find(member_id) else panic("only a member has a turn")
   @relay[(seat + 1) % @relay.size]
+}
+
+pub fn Club.check_has(self, member_id: Str) {
+  if not @relay.has(member_id) { fail calls.not_found("They aren't in the club any more.") }
+}
+
+pub fn Club.without(self, member_id: Str) -> Club {
+  Club { ..self, relay: @relay.filter(id => id != member_id) }
 }

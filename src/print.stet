@@ -83,7 +83,3 @@ fn Print.check_ink(self, ink: Ink) {
 pub fn Turn.handed_to(self, member_id: Str, now: Moment) -> Turn {
   Turn { member_id, number: @number + 1, since: now }
 }
-
-pub fn Print.hand_on(edit self, next_id: Str, now: Moment) {
-  if @stage is :on_press(turn) { @stage = :on_press(turn.handed_to(next_id, now)) }
-}

@@ -8,6 +8,7 @@ import ./gallery
 import ./invitations
 import ./people
 import ./prints
+import ./relay
 import ./reset
 import ./state { database }
 import ./turns
@@ -27,6 +28,7 @@ pub fn add(edit router: backend.Router) {
   invitations.add_routes(edit router)
   people.add_routes(edit router)
   prints.add_routes(edit router)
+  relay.add_routes(edit router)
   reset.add_routes(edit router)
   turns.add_routes(edit router)
   backend.add_sign_out(edit router, database)

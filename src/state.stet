@@ -156,7 +156,23 @@ pub State is saved_state.Stored {
     well_formed =
       all_club_changes(before, after, (_, now) => club_rules.has_its_host_and_no_repeats(now))
     checks.guard_rule("a club's host is in it, and nobody is in it twice", well_formed)
+
+    // This can be broken by changing a print, or by changing its club.
+    has_players = after.prints.all_changes(before.prints, (_, _, row) => after.has_player_for(row))
+      and after.clubs.all_changes(before.clubs, (id, _, _) => {
+        after.prints
+          .all_with_key(it => it.on_press, id)
+          .values()
+          .all(row => after.has_player_for(row))
+      })
+
+    checks.guard_rule("the turn is with someone who is in the club", has_players)
   }
+}
+
+fn State.has_player_for(self, row: Private<Print>?) -> Bool {
+  (some(stored), some(:on_press(turn))) = (row, inside(row)?.stage) else return true
+  inside(@clubs.get(stored.owner)) is some(club) and club.relay.has(turn.member_id)
 }
 
 fn all_club_changes(before: State, after: State, is_allowed: fn(Club?, Club?) -> Bool) -> Bool {

@@ -91,7 +91,7 @@ test "only its host runs a club" {
 }
 
 test "a club's host is in it, and nobody is in it twice" {
-  expect not may_save("ann", owls(each(["bo"], ["ann", "bo", "bo"])))
+  expect not may_save("ann", owls(each(["bo", "ed"], ["ann", "bo", "bo"])))
 }
 
 test "a print stays in its club, and only members change it" {
@@ -154,4 +154,10 @@ test "only its player or the host ends a turn early" {
 
 test "a print that has ink only goes with its club" {
   expect not is_allowed("ann", current => current.prints.remove(each("meadow", "done")))
+}
+
+test "the turn is with someone who is in the club" {
+  expect may_save("ann", owls(["ann", "bo"])) and not may_save("ann", owls(["ann", "ed"]))
+  strangers_turn = Turn { member_id: "di", number: 4, since: Moment.epoch() }
+  expect not may_put("ann", Print { ..bos_turn(), stage: :on_press(strangers_turn) })
 }

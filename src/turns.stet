@@ -22,9 +22,8 @@ export mutation skip(user: User, now: Now, edit db: State, id: Text, turn_number
     fail calls.forbidden("Only the host can skip someone's turn before it has waited two days.")
   }
 
-  var skipped = saved
-  skipped.hand_on(member.club.next_after(turn.member_id), now)
-  db.save_print(id, member.club_id, skipped)
+  next_turn = turn.handed_to(member.club.next_after(turn.member_id), now)
+  db.save_print(id, member.club_id, Print { ..saved, stage: :on_press(next_turn) })
 }
 
 // Ends a print with the layers that it has. One that has none is discarded.

@@ -5,7 +5,7 @@ import ../../src/gallery { FinishedPage }
 import ./invitation { InvitationLink }
 import ./layout { Shell }
 import ./print_cards { PrintCards }
-import ./relay { Relay }
+import ./relay { LeaveButton, Relay }
 
 view ClubScreen(id: Text, before: Text? = none) at "/clubs/{id}" in Shell {
   live club = await Server.clubs.one(id)
@@ -38,6 +38,7 @@ view ClubScreen(id: Text, before: Text? = none) at "/clubs/{id}" in Shell {
     <aside class="stack">
       <Relay club={@club}/>
       if @club.invitation_code is some(code) { <InvitationLink club_id={id} code={code}/> }
+      if not @club.is_host { <LeaveButton club={@club}/> }
     </aside>
   </div>
 }

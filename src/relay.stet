@@ -1,0 +1,79 @@
+// Changing who is in a club, who hosts it, and the order that they take turns in.
+import calls
+import server/backend { Now, Tx, User }
+import server/private_rows { Private }
+import ./access { Membership }
+import ./club { Club }
+import ./print { Print }
+import ./state { State }
+
+export mutation leave(user: User, now: Now, edit db: State, club_id: Text) {
+  member = access.membership(db, user, club_id)
+  if member.is_host() {
+    fail calls.invalid("Make someone else the host before you leave.")
+  }
+
+  hand_on_turns(edit db, member, user.id, now)
+  db.save_club(club_id, member.club.without(user.id))
+}
+
+// The invitation link is replaced too, or they could come straight back by it.
+export mutation remove(
+  user: User,
+  now: Now,
+  edit db: State,
+  edit tx: Tx,
+  club_id: Text,
+  member_id: Text,
+) {
+  host = access.hosting(db, user, club_id)
+  host.club.check_has(member_id)
+  if member_id == user.id {
+    fail calls.invalid("Make someone else the host before you leave.")
+  }
+
+  hand_on_turns(edit db, host, member_id, now)
+  db.save_club(club_id, Club { ..host.club.without(member_id), invitation_code: tx.new_id() })
+}
+
+// No print is left waiting for someone who has gone.
+fn hand_on_turns(edit db: State, member: Membership, leaver_id: Str, now: Moment) {
+  claim every key: Text { has_same_work((old db).prints.row(key), db.prints.row(key)) }
+
+  next_id = member.club.next_after(leaver_id)
+  before = copy db.prints
+  for id in before.all_with_key(it => it.on_press, member.club_id).keys() {
+    invariant every key: Text { has_same_work(before.row(key), db.prints.row(key)) }
+
+    waiting = member.read(before.get(id) else continue)
+    if waiting.stage is :on_press(turn) and turn.member_id == leaver_id {
+      next_turn = turn.handed_to(next_id, now)
+      db.save_print(id, member.club_id, Print { ..waiting, stage: :on_press(next_turn) })
+    }
+  }
+}
+
+// The proofs of the rules about layers need to know that handing on a turn leaves these alone.
+spec fn has_same_work(was: Private<Print>?, now: Private<Print>?) -> Bool {
+  (some(a), some(b)) = (was, now) else return was is none and now is none
+  a.read(private_rows.read_as(a.owner)) is some(first)
+    and b.read(private_rows.read_as(b.owner)) is some(second)
+    and identical(first.design, second.design)
+    and identical(first.layers, second.layers)
+}
+
+export mutation make_host(user: User, edit db: State, club_id: Text, member_id: Text) {
+  host = access.hosting(db, user, club_id)
+  host.club.check_has(member_id)
+  db.save_club(club_id, Club { ..host.club, host_id: member_id })
+}
+
+// Puts a member just before another in the relay, or else last. Turns that have begun stay put.
+export mutation move(user: User, edit db: State, club_id: Text, member_id: Text, before: Text?) {
+  host = access.hosting(db, user, club_id)
+  host.club.check_has(member_id)
+  var reordered = host.club.without(member_id)
+  seat = reordered.relay.find_where(id => id == before) else reordered.relay.size
+  reordered.relay.insert(seat, member_id)
+  db.save_club(club_id, reordered)
+}

@@ -1,0 +1,108 @@
+import test_tabs { css }
+import server/scenarios
+import ./clubs { Owls, code_of, member_id, night_owls, relay_of }
+import ./main { play }
+import ./prints { start_meadow }
+import ./turns { whose_turn }
+import ./invitations
+
+with scenarios
+
+test "someone who leaves hands on their turns, and their layers stay" with test_tabs {
+  play(() => {
+    owls = night_owls()
+    (printed, waiting) = (start_meadow(owls), start_meadow(owls))
+    owls.bo.send(Server.turns.play(printed, turns.move(1, :lemon, [])))
+    owls.cy.send(Server.turns.skip(printed, 2))
+
+    tab = owls.bo.open_tab("/clubs/{owls.id}")
+    expect not tab.is_visible("New print") and not tab.is_visible("More for cy")
+    tab.click("Leave the club")
+    tab.click("Leave it")
+    expect tab.address() == "/" and tab.count(css(".clubs li")) == 0
+    expect whose_turn(owls.ann, waiting) == "cy" and whose_turn(owls.ann, printed) == "ann"
+    expect owls.ann.send(Server.prints.one(printed)).layers[0].printer == "bo"
+  })
+}
+
+test "someone who is removed can't print, look or come back by the old link" with test_tabs {
+  play(() => {
+    owls = night_owls()
+    (id, old_code) = (start_meadow(owls), code_of(owls.ann, owls.id))
+    host = owls.ann.open_tab("/clubs/{owls.id}")
+    host.click("More for bo")
+    host.click("Remove from the club")
+    host.click("Remove them")
+    expect host.texts(css(".member-name")) == ["ann (you)", "cy"]
+      and whose_turn(owls.ann, id) == "cy"
+
+    expect owls.bo.send(Server.turns.play(id, turns.move(1, :lemon, []))) fails e
+      and e.kind is :not_found
+    expect owls.bo.send(Server.prints.one(id)) fails e and e.kind is :not_found
+    expect owls.bo.send(Server.invitations.accept(owls.id, old_code)) fails e
+      and e.kind is :not_found
+  })
+}
+
+test "the host can only leave after handing the club over" with test_tabs {
+  play(() => {
+    Owls { id, ann, bo, .. } = night_owls()
+    for leaving in [Server.relay.leave(id), Server.relay.remove(id, member_id(ann, id, "ann"))] {
+      expect ann.send(leaving) fails e
+        and e.message == "Make someone else the host before you leave."
+    }
+
+    tab = ann.open_tab("/clubs/{id}")
+    tab.click("More for bo")
+    tab.click("Make host")
+    tab.click("Hand it over")
+    expect not tab.is_visible("Copy link") and bo.send(Server.clubs.one(id)).is_host
+    ann.send(Server.relay.leave(id))
+    expect relay_of(bo, id) == ["bo", "cy"]
+  })
+}
+
+test "the host reorders the relay, and turns follow the new order" with test_tabs {
+  play(() => {
+    owls = night_owls()
+    id = start_meadow(owls)
+    tab = owls.ann.open_tab("/clubs/{owls.id}")
+    tab.press_in(css(".relay li:last-child > button"), "space")
+    tab.press("up")
+    tab.press("space")
+    expect tab.texts(css(".member-name")) == ["ann (you)", "cy", "bo"]
+    expect relay_of(owls.bo, owls.id) == ["ann", "cy", "bo"]
+    owls.bo.send(Server.turns.play(id, turns.move(1, :lemon, [])))
+    expect whose_turn(owls.bo, id) == "ann"
+  })
+}
+
+test "only the host changes other members, and only while they're in the club" {
+  play(() => {
+    Owls { id, ann, bo, cy } = night_owls()
+    cy_id = member_id(ann, id, "cy")
+    changes = [
+      Server.relay.remove(id, cy_id),
+      Server.relay.make_host(id, cy_id),
+      Server.relay.move(id, cy_id, none),
+    ]
+    for change in changes { expect bo.send(change) fails e and e.kind is :forbidden }
+    cy.send(Server.relay.leave(id))
+    for change in changes {
+      expect ann.send(change) fails e and e.message == "They aren't in the club any more."
+    }
+  })
+}
+
+test "a club of one plays every turn, and has nobody to pass to" {
+  play(() => {
+    owls = night_owls()
+    id = start_meadow(owls)
+    owls.bo.send(Server.relay.leave(owls.id))
+    owls.cy.send(Server.relay.leave(owls.id))
+    owls.ann.send(Server.turns.play(id, turns.move(3, :lemon, [])))
+    expect owls.ann.send(Server.prints.one(id)).turn is some(turn)
+      and turn.is_mine
+      and turn.next_player is none
+  })
+}
