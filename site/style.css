@@ -24,6 +24,7 @@ fieldset[name=code] { display: contents }
 .back { display: inline-flex; gap: 0.3rem; align-items: center; color: var(--muted-foreground); text-decoration: none }
 .back:hover { color: var(--primary-text) }
 .eyebrow { color: var(--muted-foreground); font-size: 0.8rem; letter-spacing: 0.08em; text-transform: uppercase }
+.slim { width: 100%; max-width: 28rem; margin-inline: auto }
 .notice { width: 100%; max-width: 28rem; margin-inline: auto; padding: 2rem; text-align: center }
 
 /* A whole tile follows the link in its heading. */

@@ -1,4 +1,5 @@
-// Founding a club, and looking at one.
+// Founding, looking at, renaming and closing a club.
+import calls { Edit }
 import server/backend { Tx, User }
 import server/private_rows { Private }
 import ./access
@@ -54,4 +55,28 @@ export mutation found(user: User, edit db: State, edit tx: Tx, name: ClubName) -
   founded = Club { name, host_id: user.id, relay: [user.id], invitation_code: tx.new_id() }
   db.clubs.insert(id, Private(id, founded))
   id
+}
+
+export mutation rename(user: User, edit db: State, id: Text, name: Edit<ClubName>) -> ClubName {
+  host = access.hosting(db, user, id)
+  new_name = name.over(host.club.name)
+  db.save_club(id, Club { ..host.club, name: new_name })
+  new_name
+}
+
+// Deletes the club and its prints. The host has to be alone in it, so nobody's gallery is taken
+// away by one press of a button.
+export mutation close(user: User, edit db: State, id: Text) {
+  host = access.hosting(db, user, id)
+  if host.club.relay.size > 1 {
+    fail calls.invalid("A club can't close while others are in it.")
+  }
+
+  on_press = db.prints.all_with_key(it => it.on_press, id).keys()
+  finished = db.prints.all_by(it => it.finished).under(id).keys()
+  for print_id in on_press + finished {
+    if db.prints.get(print_id)?.owner == id { db.prints.remove(print_id) }
+  }
+
+  db.clubs.remove(id)
 }

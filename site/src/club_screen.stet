@@ -2,6 +2,7 @@
 import icons { Icon }
 import ../../src/clubs
 import ../../src/gallery { FinishedPage }
+import ./club_settings { ClubSettings }
 import ./invitation { InvitationLink }
 import ./layout { Shell }
 import ./print_cards { PrintCards }
@@ -16,6 +17,7 @@ view ClubScreen(id: Text, before: Text? = none) at "/clubs/{id}" in Shell {
   <header>
     <h1>{@club.name}</h1>
     if @club.is_host {
+      <ClubSettings club={@club}/>
       <a class="button primary" href="/clubs/{id}/new"><Icon name={icons.plus}/>"New print"</a>
     }
   </header>
