@@ -78,7 +78,7 @@ figcaption { color: var(--muted-foreground); font-size: 0.9rem; text-align: cent
 .turn-bar { padding: 0.5rem 0.9rem; border: 1px solid var(--border); border-radius: var(--radius); background: var(--card); --gap: 0.6rem }
 .turn-bar.mine { border-color: var(--primary) }
 .turn-bar.mine strong { color: var(--primary-text) }
-.whose-turn { display: grid; flex: 1 1 auto; line-height: 1.3 }
+.whose-turn { display: grid; flex: 1 1 auto; margin: 0; overflow-wrap: anywhere; line-height: 1.3 }
 .whose-turn small { color: var(--muted-foreground) }
 .rosette { width: 1.75rem; height: 1.75rem; color: var(--primary-text) }
 .ink { display: inline-flex; gap: 0.4rem; align-items: center }
@@ -87,10 +87,14 @@ figcaption { color: var(--muted-foreground); font-size: 0.9rem; text-align: cent
 
 .layers { display: grid; grid-template-columns: repeat(auto-fill, minmax(12rem, 1fr)); gap: 1.5rem; padding: 0; list-style: none }
 .layers li { display: grid; gap: 0.75rem; align-content: start; margin: 0; overflow-wrap: anywhere }
+.layers h3 { margin-bottom: 0.25rem }
 .layers q { display: block; margin-top: 0.35rem; font: italic 1rem/1.35 var(--font-heading) }
 
 @media (width < 36rem) {
   .layers { grid-template-columns: 1fr; gap: 1rem }
   .layers li { grid-template-columns: 6rem 1fr; align-items: start }
-  .turn-bar { width: 100% }
+  .turn-bar { width: 100%; --gap: 0.4rem }
+  .toolbar { --gap: 0.1rem }
+  .examples p { flex-basis: 100% }
+  .paints > * { font-size: 0.7rem }
 }

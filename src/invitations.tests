@@ -14,6 +14,9 @@ test "a visitor follows the host's link, makes an account and joins" with scenar
     expect host.copied() is some(link) and link.starts_with("http") and link.ends_with(path)
 
     guest = open_tab(path, browser: "phone")
+    expect guest.is_visible(
+      "You've been invited to a club. Sign in or create an account to join it."
+    )
     join_by_form(guest, "bo")
     expect guest.is_visible("Hosted by ann · 1 member")
     guest.click("Join the club")

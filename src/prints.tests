@@ -92,7 +92,7 @@ test "the host colors a target, chooses inks and starts the print" with scenario
     tab.click("New print")
     expect tab.is_disabled("Start the print")
     tab.type("Size", "8 × 8")
-    tab.click(css(".shelf button", text: "Rose"))
+    tab.click(css(".shelf button", text: "Ultramarine"))
     expect tab.is_disabled(css(".shelf button", text: "Sky"))
 
     tab.click("Patch")

@@ -287,7 +287,7 @@ test "a player passes, and the host skips the next and then discards the print" 
       and bo.count(css(".turn-bar button")) == 0
 
     host = owls.ann.open_tab(path, browser: "ann")
-    host.click("Skip cy")
+    host.click("Skip")
     host.click("Hand it to ann")
     expect host.is_visible("Print in Lemon")
     host.click("Discard")

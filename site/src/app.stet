@@ -2,7 +2,7 @@
 // import that file here.
 import calls { CallError }
 import site
-import ./layout { Lobby }
+import ./layout { Lobby, VisitorFrame }
 import ./account_screen
 import ./club_screen
 import ./design_screen
@@ -11,7 +11,7 @@ import ./invitation
 import ./people_screen
 import ./print_screen
 import ./reset_screens
-import ./sign_in { SignInForm }
+import ./welcome { Welcome }
 
 // The page's settings.
 const config = site.Config {}
@@ -21,9 +21,12 @@ const config = site.Config {}
 view ErrorPage(error: CallError) at else in Lobby {
   // If a session has just ended, the layout is already offering a sign-in.
   if error.kind is :signed_out and not Server.session_ended {
-    <SignInForm/>
+    // The refusal came from Shell, so there's no frame round this yet.
+    <VisitorFrame><Welcome/></VisitorFrame>
   } else {
-    <h1>{error.message}</h1>
-    <a href="/">"Go to your studio"</a>
+    <div class="card stack notice">
+      <h1>{error.message}</h1>
+      <a href="/">"Go to your studio"</a>
+    </div>
   }
 }

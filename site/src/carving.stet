@@ -66,6 +66,9 @@ pub view Carving(design: Design, so_far: Assessment, stuck: Set<Int>, edit cuts:
       on.press={begin_stroke(value)}
       on.drag={if @tool is :cell { mark(value) }}
     />
+    <p class="muted">
+      "The target is traced on the block. A cell that you carve keeps the color that it has so far."
+    </p>
     <label>
       <input type="checkbox" role="switch" checked={edit @shows_hints}/>
       "Dot the cells that are right already"

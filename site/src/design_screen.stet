@@ -32,7 +32,7 @@ view DesignScreen(id: Text) at "/clubs/{id}/new" in Shell {
   }
 }
 
-fn fresh_sketch() -> Sketch { sketch.blank(12, [:lemon, :rose, :sky]) }
+fn fresh_sketch() -> Sketch { sketch.blank(12, [:lemon, :sky, :ultramarine]) }
 
 view Designer(club: ShownClub) {
   // A copy is kept on the device, since a picture can take a while to color.
@@ -73,8 +73,13 @@ view Designer(club: ShownClub) {
         on.step={value.apply(edit @history, edit @drawing)}
       >
         <SizeSelect side={@drawing.side} on.choose={replace_with(@drawing.resized(value))}/>
-        <button class="ghost" on.click={replace_with(sketch.blank(@drawing.side, @drawing.order))}>
-          "Clear"
+        <button
+          class="ghost icon"
+          aria-label="Clear"
+          data-tip="Clear"
+          on.click={replace_with(sketch.blank(@drawing.side, @drawing.order))}
+        >
+          <Icon name={icons.eraser}/>
         </button>
       </Toolbar>
       <DrawingBoard sketch={edit @drawing} tool={@tool} on.begin={@history.record(@drawing)}/>

@@ -2,6 +2,7 @@
 import router
 import ../../src/clubs { ListedClub }
 import ../../src/gallery
+import ./how_to_play { HowToPlay }
 import ./layout { Field, Shell }
 import ./print_cards { PrintCards }
 
@@ -29,15 +30,16 @@ view HomeScreen() at "/" in Shell {
   }
   <section>
     <h2>"Your clubs"</h2>
-    if @my_clubs.is_empty() {
-      <p class="muted">
-        "You aren't in a club yet. Found one, or ask a host for their invitation link."
-      </p>
-    }
     <div class="clubs">
-      <ul>
-        for club in @my_clubs { <ClubCard club={club}/> }
-      </ul>
+      if @my_clubs.is_empty() {
+        <p class="empty">
+          "You aren't in a club yet. Found one, or ask a host for their invitation link."
+        </p>
+      } else {
+        <ul>
+          for club in @my_clubs { <ClubCard club={club}/> }
+        </ul>
+      }
       <form
         class="card"
         on.submit={
@@ -50,6 +52,7 @@ view HomeScreen() at "/" in Shell {
       </form>
     </div>
   </section>
+  <HowToPlay/>
 }
 
 view ClubCard(club: ListedClub) {

@@ -4,6 +4,7 @@ import icons { Icon }
 import router
 import widgets/dialog
 import widgets/toasts
+import widgets/tooltips
 import ../../src/account
 import ./sign_in { SignInAgain }
 
@@ -16,13 +17,16 @@ pub view Layout(children: view()) {
   <div class.signed-out={Server.session_ended}>children()</div>
   <dialog.ConfirmDialog/>
   <toasts.ToastList/>
+  <tooltips.Tooltips/>
 
   // The last title wins, and the screen's may be private.
   if Server.session_ended { <title>"Sign in again"</title> }
 }
 
 // Goes around the screens that a visitor can see.
-pub view Lobby(children: view()) in Layout {
+pub view Lobby(children: view()) in Layout { <VisitorFrame>children()</VisitorFrame> }
+
+pub view VisitorFrame(children: view()) {
   <div class="shell">
     <header><Brand/></header>
     <main class="flow">children()</main>
@@ -45,6 +49,10 @@ pub view Shell(children: view()) in Layout {
           <Icon name={icons.stamp}/>
           "Studio"
         </a>
+        <a href="/account" aria-current={if @section == "account" { "page" }}>
+          <Icon name={icons.user}/>
+          "Account"
+        </a>
         if @is_staff {
           <a href="/people" aria-current={if @section == "people" { "page" }}>
             <Icon name={icons.users}/>
@@ -53,10 +61,8 @@ pub view Shell(children: view()) in Layout {
         }
       </nav>
       <div class="row me">
-        <a href="/account" class="row" aria-label="Your account">
-          <Avatar name={@name}/>
-          <span class="wide-only">{@name}</span>
-        </a>
+        <Avatar name={@name}/>
+        <span class="wide-only">{@name}</span>
         <button class="ghost small" on.click={Server.sign_out("/")}>"Sign out"</button>
       </div>
     </header>

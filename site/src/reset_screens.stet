@@ -7,9 +7,9 @@ view ForgotPassword() at "/forgot-password" in Lobby {
   var is_sent = false
 
   <title>"Forgot your password?"</title>
-  <h1>"Forgot your password?"</h1>
+  <h1 class="slim">"Forgot your password?"</h1>
   <form
-    class="card"
+    class="card slim"
     on.submit={
       @is_sent = false
       await Server.reset.send_link(form)
@@ -32,14 +32,14 @@ view ChoosePassword() at "/reset" in Lobby {
   var is_set = false
 
   <title>"Choose a password"</title>
-  <h1>"Choose a password"</h1>
+  <h1 class="slim">"Choose a password"</h1>
   if @is_set and router.fragment().is_empty() {
     <p role="status">"Your password has been set."</p>
     // Someone else may be signed in on this browser.
     <button class="primary" autofocus on.click={Server.sign_out("/")}>"Sign in with it"</button>
   } else {
     <form
-      class="card"
+      class="card slim"
       on.submit={
         await Server.reset.set_password(router.fragment(), form)
         @is_set = true

@@ -23,10 +23,20 @@ pub const step_keys: List<Command<Step>> = [
 pub view Toolbar(edit tool: Tool, can_undo: Bool, can_redo: Bool, on.step: Step, children: view()) {
   <div class="row toolbar">
     <div class="segmented" role="group" aria-label="Tool">
-      <button type="button" aria-pressed={@tool is :cell} on.click={@tool = :cell}>
+      <button
+        type="button"
+        data-tip="Each cell that you press or drag over"
+        aria-pressed={@tool is :cell}
+        on.click={@tool = :cell}
+      >
         <Icon name={icons.pencil}/>"Cell"
       </button>
-      <button type="button" aria-pressed={@tool is :patch} on.click={@tool = :patch}>
+      <button
+        type="button"
+        data-tip="A whole area of one color"
+        aria-pressed={@tool is :patch}
+        on.click={@tool = :patch}
+      >
         <Icon name={icons.paint_bucket}/>"Patch"
       </button>
     </div>
@@ -34,6 +44,7 @@ pub view Toolbar(edit tool: Tool, can_undo: Bool, can_redo: Bool, on.step: Step,
       type="button"
       class="ghost icon"
       aria-label="Undo"
+      data-tip="Undo"
       disabled={not can_undo}
       on.click={on.step(:undo)}
     >
@@ -43,6 +54,7 @@ pub view Toolbar(edit tool: Tool, can_undo: Bool, can_redo: Bool, on.step: Step,
       type="button"
       class="ghost icon"
       aria-label="Redo"
+      data-tip="Redo"
       disabled={not can_redo}
       on.click={on.step(:redo)}
     >

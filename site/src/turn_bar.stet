@@ -49,19 +49,19 @@ pub view TurnBar(print: ShownPrint, turn: ShownTurn) {
         if turn.is_mine { "Your turn" } else { "{turn.player}'s turn" }
       </strong>
       <small>
-        "Layer {print.layers.size + 1} of {print.design.inks.size} · began "
+        "Layer {print.layers.size + 1} of {print.design.inks.size} · "
         <RelativeTime at={turn.since} is_past={true}/>
       </small>
     </p>
     if turn.may_skip and turn.next_player is some(next) {
       <button class="ghost small" on.click={await skip_to(next)}>
-        if turn.is_mine { "Pass" } else { "Skip {turn.player}" }
+        if turn.is_mine { "Pass" } else { "Skip" }
       </button>
     }
     if print.is_host and print.layers.is_empty() {
       <button class="ghost small" on.click={await discard()}>"Discard"</button>
     } else if print.is_host {
-      <button class="ghost small" on.click={await finish()}>"Finish early"</button>
+      <button class="ghost small" on.click={await finish()}>"Finish"</button>
     }
   </div>
 }

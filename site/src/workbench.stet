@@ -70,7 +70,7 @@ pub view Workbench(print: ShownPrint, turn_number: Int) {
             stuck={@preview.stuck}
             label="The preview"
           />
-          <figcaption>"Preview with {@ink.label}"</figcaption>
+          <figcaption>"Preview"</figcaption>
         </figure>
         <figure class="target">
           <Sheet side={@design.side} picture={@design.target} label="The target"/>
@@ -84,7 +84,7 @@ pub view Workbench(print: ShownPrint, turn_number: Int) {
         <div class="row">
           <input
             aria-label="Note"
-            placeholder="A note for the club, if you like"
+            placeholder="A note for the club"
             maxlength="200"
             value={edit @note}
           />
