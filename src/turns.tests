@@ -296,3 +296,20 @@ test "a player passes, and the host skips the next and then discards the print" 
     expect becomes_true(10s, () => bo.screen().contains("That print has been discarded"))
   })
 }
+
+test "ticks outlast a reload, but not a change to the block" with test_tabs {
+  main.play(() => {
+    owls = night_owls()
+    id = start_meadow(owls)
+    tab = owls.bo.open_tab("/prints/{id}")
+    tick(tab, [(1, 1), (1, 2)])
+    tab.reload()
+    expect drawn(tab, ".preview") == "PPYY YYYY YYYY YYYY"
+
+    owls.ann.send(Server.turns.skip(id, 1))
+    expect becomes_true(10s, () => tab.is_visible("cy's turn")) and tab.count(css(".cell")) == 0
+    owls.cy.send(Server.turns.play(id, move(2, :lemon, [0])))
+    owls.ann.send(Server.turns.skip(id, 3))
+    expect becomes_true(10s, () => tab.is_visible("Your turn")) and ticked(tab) == 0
+  })
+}

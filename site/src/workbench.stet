@@ -1,5 +1,7 @@
 // Where a player takes their turn. Nothing leaves the page until they print.
 import icons { Icon }
+import json { Json }
+import storage
 import widgets/dialog
 import ../../share/press
 import ../../share/scoring
@@ -9,12 +11,18 @@ import ./carving { Carving }
 import ./drawings { InkDab, Sheet }
 import ./scores { Scores }
 
+// The cells that a player has ticked, on a block that has had this many layers.
+data Ticks { layer_count: Int = 0, cuts: Set<Int> = Set() }
+Ticks is Json
+
 pub view Workbench(print: ShownPrint, turn_number: Int) {
   live design = print.design
   live printed = print.layers.map(layer => layer.impression)
   live inks_left = press.inks_left(@design, @printed)
 
-  var cuts = Set<Int>()
+  // The ticks outlast a reload or a look at another screen, until the block itself changes.
+  live kept = storage.slot("ticks {print.id}", Ticks {}, area: :session)
+  var cuts = if @kept.value.layer_count == @printed.size { @kept.value.cuts } else { Set() }
   var ink = @inks_left.first() else panic("a print on the press has an ink left")
   var note = ""
 
@@ -25,6 +33,12 @@ pub view Workbench(print: ShownPrint, turn_number: Int) {
     @preview.stuck.size - @so_far.stuck.size,
     @design.target.size - @preview.carved.size,
   )
+
+  task keep {
+    restart on @cuts
+
+    @kept.set(Ticks { layer_count: @printed.size, cuts: @cuts })
+  }
 
   fn pull_the_press() {
     move = Move { turn_number, ink: @ink, cuts: @cuts, note: @note.trim() }
