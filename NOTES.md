@@ -41,4 +41,5 @@ The brief is silent on these. Each has the answer that the app gives today.
 - If someone leaves or is removed on their turn, it goes to the next member. Their layers stay, in their name.
 - Removing a member replaces the invitation link, so that they can't come back by it.
 - A print is finished when its last ink is printed, when nothing is left of the block, or when the host says so.
+- A player is emailed once when their turn has waited 15 minutes, unless they've turned that off.
 - A picture is a square of 4 to 16 cells a side, and has 2 to 5 different inks.

@@ -84,3 +84,11 @@ pub fn Membership.read(self, stored: Private<Print>) -> Print {
 pub fn Membership.may_skip(self, turn: Turn, now: Moment) -> Bool {
   turn.member_id == @user_id or @is_host() or now - turn.since >= patience
 }
+
+// Returns a print's title, for a mail to the person who has that turn at it now.
+pub fn title_for_reminder(db: State, member_id: Str, print_id: Str, turn_number: Int) -> Text? {
+  stored = try db.prints.get(print_id)
+  waiting = try stored.read(private_rows.read_as(stored.owner))
+  turn = try waiting.turn()
+  if turn.member_id == member_id and turn.number == turn_number { waiting.title } else { none }
+}

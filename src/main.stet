@@ -21,6 +21,7 @@ import ./state { database }
 claim never uses private_rows.read_as except [
   access.membership,
   access.invited_club,
+  access.title_for_reminder,
   state.State.rules,
   state.State.invariants,
 ]

@@ -7,6 +7,7 @@ import ../share/press { Impression }
 import ./access { Membership }
 import ./account
 import ./print { Print, Turn }
+import ./reminders
 import ./state { State }
 
 pub type Title = print.Title
@@ -85,5 +86,6 @@ export mutation start(
   id = tx.new_id()
   first_turn = Turn { member_id: first_player, number: 1, since: now }
   db.prints.insert(id, Private(club_id, Print { title, design, stage: :on_press(first_turn) }))
+  reminders.schedule(edit tx, id, first_turn)
   id
 }

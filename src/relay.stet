@@ -5,15 +5,16 @@ import server/private_rows { Private }
 import ./access { Membership }
 import ./club { Club }
 import ./print { Print }
+import ./reminders
 import ./state { State }
 
-export mutation leave(user: User, now: Now, edit db: State, club_id: Text) {
+export mutation leave(user: User, now: Now, edit db: State, edit tx: Tx, club_id: Text) {
   member = access.membership(db, user, club_id)
   if member.is_host() {
     fail calls.invalid("Make someone else the host before you leave.")
   }
 
-  hand_on_turns(edit db, member, user.id, now)
+  hand_on_turns(edit db, edit tx, member, user.id, now)
   db.save_club(club_id, member.club.without(user.id))
 }
 
@@ -32,12 +33,12 @@ export mutation remove(
     fail calls.invalid("Make someone else the host before you leave.")
   }
 
-  hand_on_turns(edit db, host, member_id, now)
+  hand_on_turns(edit db, edit tx, host, member_id, now)
   db.save_club(club_id, Club { ..host.club.without(member_id), invitation_code: tx.new_id() })
 }
 
 // No print is left waiting for someone who has gone.
-fn hand_on_turns(edit db: State, member: Membership, leaver_id: Str, now: Moment) {
+fn hand_on_turns(edit db: State, edit tx: Tx, member: Membership, leaver_id: Str, now: Moment) {
   claim every key: Text { has_same_work((old db).prints.row(key), db.prints.row(key)) }
 
   next_id = member.club.next_after(leaver_id)
@@ -49,6 +50,7 @@ fn hand_on_turns(edit db: State, member: Membership, leaver_id: Str, now: Moment
     if waiting.stage is :on_press(turn) and turn.member_id == leaver_id {
       next_turn = turn.handed_to(next_id, now)
       db.save_print(id, member.club_id, Print { ..waiting, stage: :on_press(next_turn) })
+      reminders.schedule(edit tx, id, next_turn)
     }
   }
 }

@@ -9,6 +9,7 @@ import ./invitations
 import ./people
 import ./prints
 import ./relay
+import ./reminders
 import ./reset
 import ./state { database }
 import ./turns
@@ -29,11 +30,13 @@ pub fn add(edit router: backend.Router) {
   people.add_routes(edit router)
   prints.add_routes(edit router)
   relay.add_routes(edit router)
+  reminders.add_routes(edit router)
   reset.add_routes(edit router)
   turns.add_routes(edit router)
   backend.add_sign_out(edit router, database)
   router.background(() => account_mail.send_codes(database))
   router.background(() => account_mail.send_links(database))
+  router.background(() => reminders.send_all())
 }
 
 // Says who sent each request.

@@ -18,6 +18,7 @@ pub type UserName = Text
 pub type State {
   // By user id. Show these to others, and not email addresses.
   pub names: store.Table<Text, UserName> = store.Table(),
+  pub unreminded: store.Table<Text, Bool> = store.Table(),  // the users who want no mail of turns
   pub clubs: store.Table<Text, Private<Club>, store.InMemory, ClubIndexes> = store.Table(),
   pub prints: store.Table<Text, Private<Print>, store.InMemory, PrintIndexes> = store.Table(),
 }
@@ -78,13 +79,16 @@ pub State is saved_state.Stored {
   // This runs after every change, whichever mutation, job or sign-up made it. If a rule is broken,
   // nothing is saved. state.tests breaks each one on purpose.
   fn rules(before: State, after: State, edit tx: saved_state.Tx) {
-    State { names, clubs: _, prints } = after
+    State { names, unreminded, clubs: _, prints } = after
 
     only_own_name = names.all_changes(before.names, (member_id, _, _) => member_id == tx.user_id)
     tx.guard_rule(
       "only staff can set someone else's name",
       only_own_name or tx.role >= Role.staff.rank(),
     )
+
+    only_own_choice = unreminded.all_changes(before.unreminded, (id, _, _) => id == tx.user_id)
+    tx.guard_rule("each person decides about their own mail", only_own_choice)
 
     by_consent = all_club_changes(
       before,

@@ -72,6 +72,11 @@ test "only staff can set someone else's name" {
   expect is_allowed("bo", Role.staff.rank(), current => current.names.put("ann", "Ann"))
 }
 
+test "each person decides about their own mail" {
+  expect is_allowed("bo", current => current.unreminded.put("bo", true))
+  expect not is_allowed("ann", current => current.unreminded.put("bo", true))
+}
+
 test "nobody is put in a club by someone else" {
   expect may_save("cy", owls(["ann", "bo", "ed", "cy"]))
   expect not may_save("ann", owls(["ann", "bo", "cy"]))

@@ -1,21 +1,30 @@
 // Taking a turn at the press, or going without one.
 import calls
-import server/backend { Now, User }
+import server/backend { Now, Tx, User }
 import ./access
 import ./print { Print }
+import ./reminders
 import ./state { State }
 
 pub type Move = print.Move
 
-export mutation play(user: User, now: Now, edit db: State, id: Text, move: Move) {
+export mutation play(user: User, now: Now, edit db: State, edit tx: Tx, id: Text, move: Move) {
   (member, saved) = access.print(db, user, id)
   var played = saved
   played.play(user.id, move, member.club.next_after(user.id), now)
+  if played.turn() is some(next_turn) { reminders.schedule(edit tx, id, next_turn) }
   db.save_print(id, member.club_id, played)
 }
 
 // Passes one's own turn, or skips someone else's.
-export mutation skip(user: User, now: Now, edit db: State, id: Text, turn_number: Int) {
+export mutation skip(
+  user: User,
+  now: Now,
+  edit db: State,
+  edit tx: Tx,
+  id: Text,
+  turn_number: Int,
+) {
   (member, saved) = access.print(db, user, id)
   turn = saved.seen_turn(turn_number)
   if not member.may_skip(turn, now) {
@@ -24,6 +33,7 @@ export mutation skip(user: User, now: Now, edit db: State, id: Text, turn_number
 
   next_turn = turn.handed_to(member.club.next_after(turn.member_id), now)
   db.save_print(id, member.club_id, Print { ..saved, stage: :on_press(next_turn) })
+  reminders.schedule(edit tx, id, next_turn)
 }
 
 // Ends a print with the layers that it has. One that has none is discarded.

@@ -2,15 +2,28 @@
 import editing { Draft }
 import widgets/toasts
 import ../../src/account { UserName }
+import ../../src/reminders
 import ./layout { Field, Shell }
 
 view AccountScreen() at "/account" in Shell {
   live name = await Server.account.my_name()
+  live wants_mail = await Server.reminders.is_wanted()
 
   <title>"Your account"</title>
   <div class="stack slim">
     <h1>"Your account"</h1>
     <NameForm name={@name}/>
+    <div class="card">
+      <label>
+        <input
+          type="checkbox"
+          role="switch"
+          checked={Server.reminders.set_wanted.pending.last()?.args.wanted else @wants_mail}
+          on.change={Server.reminders.set_wanted(checked)}
+        />
+        "Email me when a print is waiting for me"
+      </label>
+    </div>
     <PasswordForm/>
   </div>
 }
