@@ -15,3 +15,5 @@ pub type InkSet = List<Ink>
 // Cells are numbered from 0, a row at a time from the top left, and `target` has a color for each.
 pub data Design { side: Side, target: List<Rgb>, inks: InkSet }
   where target.size == side * side, "The picture has to fill its grid."
+
+pub fn Design.is_blank(self) -> Bool { @target.all(shade => shade == color.paper) }

@@ -20,7 +20,13 @@ export mutation rename(user: User, edit db: State, name: Edit<UserName>) -> User
   new_name
 }
 
-export query is_staff(user: User) -> Bool { user.role >= Role.staff.rank() }
+// What every screen's header shows.
+pub data Me { name: Text, is_staff: Bool }
+
+export query me(user: User, db: State) -> Me {
+  Me { name: name_of(db, user.id), is_staff: user.role >= Role.staff.rank() }
+}
+
 export query is_admin(user: User) -> Bool { user.role >= Role.admin.rank() }
 
 // The page calls this twice: the first call mails a code, and the second brings it. Without that, a

@@ -83,6 +83,10 @@ export mutation start(
     fail calls.invalid("They aren't in the club. Choose someone else.", field: "first_player")
   }
 
+  if design.is_blank() {
+    fail calls.invalid("The target is blank, so there's nothing to print.")
+  }
+
   id = tx.new_id()
   first_turn = Turn { member_id: first_player, number: 1, since: now }
   db.prints.insert(id, Private(club_id, Print { title, design, stage: :on_press(first_turn) }))

@@ -60,6 +60,10 @@ test "only the host starts a print, and a member goes first" with scenarios {
 test "a design that doesn't hold together is refused" with scenarios {
   play(() => {
     Owls { id, ann, .. } = night_owls()
+    blank = Design { ..meadow(), target: List.filled(16, color.paper) }
+    expect ann.send(Server.prints.start(id, blank, "Snow", member_id(ann, id, "bo"))) fails e
+      and e.message == "The target is blank, so there's nothing to print."
+
     call = Server.prints.start(id, meadow(), "Meadow", member_id(ann, id, "bo"))
     for (part, bad) in [
       (`"side":4`, `"side":5`),

@@ -100,6 +100,7 @@ test "a club of one plays every turn, and has nobody to pass to" {
     id = start_meadow(owls)
     owls.bo.send(Server.relay.leave(owls.id))
     owls.cy.send(Server.relay.leave(owls.id))
+    expect owls.ann.send(Server.turns.skip(id, 3)) fails e and e.message.contains("nobody else")
     owls.ann.send(Server.turns.play(id, turns.move(3, :lemon, [])))
     expect owls.ann.send(Server.prints.one(id)).turn is some(turn)
       and turn.is_mine

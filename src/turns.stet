@@ -31,6 +31,8 @@ export mutation skip(
     fail calls.forbidden("Only the host can skip someone's turn before it has waited two days.")
   }
 
+  if member.club.relay.size == 1 { fail calls.invalid("There's nobody else to take the turn.") }
+
   next_turn = turn.handed_to(member.club.next_after(turn.member_id), now)
   db.save_print(id, member.club_id, Print { ..saved, stage: :on_press(next_turn) })
   reminders.schedule(edit tx, id, next_turn)

@@ -97,7 +97,7 @@ view Designer(club: ShownClub) {
           <FirstPlayer club={club}/>
         </div>
         <footer>
-          <button class="primary" disabled={is_blank(@drawing)}>"Start the print"</button>
+          <button class="primary" disabled={@drawing.design().is_blank()}>"Start the print"</button>
         </footer>
       </form>
     </div>
@@ -133,10 +133,8 @@ view FirstPlayer(club: ShownClub) {
   </div>
 }
 
-fn is_blank(drawing: Sketch) -> Bool { drawing.cells.all(paint => paint == :layers(0)) }
-
 fn outlook(drawing: Sketch) -> Text {
-  if is_blank(drawing) {
+  if drawing.design().is_blank() {
     return "The paper is still blank, so there's nothing to print yet."
   }
 

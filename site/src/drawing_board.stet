@@ -49,6 +49,7 @@ pub view DrawingBoard(edit sketch: Sketch, tool: Tool, on.begin) {
     </label>
   </div>
   <CellGrid
+    key={@sketch.side}
     side={@sketch.side}
     squares={@picture.map(shade => GridCell { shade })}
     label="The target"

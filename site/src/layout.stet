@@ -35,8 +35,7 @@ pub view VisitorFrame(children: view()) {
 
 // Goes around the screens that need an account.
 pub view Shell(children: view()) in Layout {
-  live name = await Server.account.my_name()
-  live is_staff = await Server.account.is_staff()
+  live me = await Server.account.me()
   live section = router.segments().first() else ""
 
   task live { await Server.follow_changes() }
@@ -53,7 +52,7 @@ pub view Shell(children: view()) in Layout {
           <Icon name={icons.user}/>
           "Account"
         </a>
-        if @is_staff {
+        if @me.is_staff {
           <a href="/people" aria-current={if @section == "people" { "page" }}>
             <Icon name={icons.users}/>
             "People"
@@ -61,8 +60,8 @@ pub view Shell(children: view()) in Layout {
         }
       </nav>
       <div class="row me">
-        <Avatar name={@name}/>
-        <span class="wide-only">{@name}</span>
+        <Avatar name={@me.name}/>
+        <span class="wide-only">{@me.name}</span>
         <button class="ghost small" on.click={Server.sign_out("/")}>"Sign out"</button>
       </div>
     </header>
