@@ -27,7 +27,7 @@ The brief is silent on these. Each has the answer that the app gives today.
 | A visitor | Read how to play, create an account and sign in. |
 | Anyone who is signed in | Found a club, and be its host. See a club's name, host and size if they have its current invitation link, and join by that link. |
 | A member | See the club, its members' names and its prints. Print or pass on their own turn. Skip a turn that has waited two days. Leave. |
-| The host | All that a member may. Start a print, finish one early, and discard one that has no ink on it. Skip any turn. Rename the club, order the relay, see and replace the invitation link, remove a member, and make another member the host. Close the club once nobody else is in it. |
+| The host | All that a member may. Start a print, play a finished one again, finish one early, and discard one that has no ink on it. Skip any turn. Rename the club, order the relay, see and replace the invitation link, remove a member, and make another member the host. Close the club once nobody else is in it. |
 | The site's staff and admins | Look after accounts. Their role gives them no way into a club. |
 
 - Nobody outside a club sees its prints, or can change anything in it.

@@ -93,3 +93,19 @@ export mutation start(
   reminders.schedule(edit tx, id, first_turn)
   id
 }
+
+// Starts a print that has the same target and inks as another, and returns its id.
+export mutation start_again(user: User, now: Now, edit db: State, edit tx: Tx, id: Text) -> Text {
+  (member, earlier) = access.print(db, user, id)
+  member.check_is_host()
+  if earlier.turn() is not none { fail calls.invalid("This print isn't finished yet.") }
+
+  // The relay goes on from where it stopped, or from the top if that printer has left.
+  relay = member.club.relay
+  first_player = match earlier.layers.last()?.printer_id {
+    some(last) if relay.has(last) => member.club.next_after(last)
+    else => relay[0]
+  }
+
+  start(user, now, edit db, edit tx, member.club_id, earlier.design, earlier.title, first_player)
+}

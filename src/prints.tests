@@ -173,3 +173,22 @@ test "a finished print tells its story, peels back, and can be downloaded"
     expect file.name == "Meadow.svg" and file.text().split_text("#9dca82").size == 7
   })
 }
+
+test "the host plays a finished print again, on a new block" with scenarios, test_tabs {
+  play(() => {
+    owls = night_owls()
+    id = start_meadow(owls)
+    owls.bo.send(Server.turns.play(id, move(1, :sky, [15])))
+    expect owls.ann.send(Server.prints.start_again(id)) fails e
+      and e.message.contains("isn't finished")
+
+    tab = owls.ann.open_tab("/prints/{id}")
+    tab.click("Finish")
+    tab.click("Finish it")
+    expect owls.bo.send(Server.prints.start_again(id)) fails e and e.kind is :forbidden
+    tab.click("Play again")
+    expect tab.is_visible("cy's turn") and tab.count(css(".block rect")) == 16
+    expect drawn(tab, ".target") == "PPPP YYYY GGGG GGGG"
+    expect owls.ann.send(Server.prints.one(id)).layers.size == 1
+  })
+}

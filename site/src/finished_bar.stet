@@ -2,6 +2,7 @@
 import browser
 import icons { Icon }
 import markup
+import router
 import ../../share/color { Rgb }
 import ../../share/scoring
 import ../../src/prints { ShownPrint }
@@ -24,6 +25,17 @@ pub view FinishedBar(print: ShownPrint) {
     <button class="ghost small" on.click={download()}>
       <Icon name={icons.download}/>"Download"
     </button>
+    if print.is_host {
+      <button
+        class="ghost small"
+        on.click={
+          id = await Server.prints.start_again(print.id)
+          router.push("/prints/{id}")
+        }
+      >
+        <Icon name={icons.rotate_ccw}/>"Play again"
+      </button>
+    }
   </div>
 }
 
