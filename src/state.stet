@@ -1,5 +1,7 @@
-// What the server saves, and the rules that it follows. Rows are held in memory, and each change is
-// synced to a log on disk before the reply is sent.
+// What the server saves. Rows are held in memory, and each change is synced to a log on disk before
+// the reply is sent.
+part rules
+
 import server/members
 import server/private_rows { Private }
 import server/saved_state
@@ -66,144 +68,7 @@ pub const store_options: saved_state.Options = saved_state.Options {
     token_transport: :cookie,
     names: :confirmed_emails,
     // So that an admin who leaves can be removed by another. Any admin can then demote or disable
-    // the rest, so say that in your README.
+    // the rest.
     top_role: Role.admin.rank(),
   },
-}
-
-pub State is saved_state.Stored {
-  keeps_members = true
-  keeps_jobs = true
-  staff_role = Role.staff.rank()  // The lowest rank for an export that takes `Staff`.
-
-  // This runs after every change, whichever mutation, job or sign-up made it. If a rule is broken,
-  // nothing is saved. state.tests breaks each one on purpose.
-  fn rules(before: State, after: State, edit tx: saved_state.Tx) {
-    State { names, unreminded, clubs: _, prints } = after
-
-    only_own_name = names.all_changes(before.names, (member_id, _, _) => member_id == tx.user_id)
-    tx.guard_rule(
-      "only staff can set someone else's name",
-      only_own_name or tx.role >= Role.staff.rank(),
-    )
-
-    only_own_choice = unreminded.all_changes(before.unreminded, (id, _, _) => id == tx.user_id)
-    tx.guard_rule("each person decides about their own mail", only_own_choice)
-
-    by_consent = all_club_changes(
-      before,
-      after,
-      (was, now) => club_rules.adds_nobody_else(was, now, tx.user_id),
-    )
-    kept_by_consent = tx.keeps_rule("nobody is put in a club by someone else", by_consent)
-    proved require kept_by_consent
-
-    by_host = all_club_changes(
-      before,
-      after,
-      (was, now) => club_rules.is_hosts_change_or_own_seat(was, now, tx.user_id),
-    )
-    kept_by_host = tx.keeps_rule("only its host runs a club", by_host)
-    proved require kept_by_host
-
-    by_member = all_print_changes(before, after, tx, it => it.is_by_member())
-      and prints.all_changes(
-        before.prints,
-        (_, was, now) => was is none or now is none or was?.owner == now?.owner,
-      )
-    kept_by_member =
-      tx.keeps_rule("a print stays in its club, and only members change it", by_member)
-    proved require kept_by_member
-
-    hosted = all_print_changes(before, after, tx, it => it.starts_or_deletes_as_host())
-    kept_hosted = tx.keeps_rule("only the host starts or deletes a print", hosted)
-    proved require kept_hosted
-
-    same_design = all_print_changes(before, after, tx, it => it.keeps_design())
-    kept_same_design = tx.keeps_rule("a print's target and inks never change", same_design)
-    proved require kept_same_design
-
-    stays_done = all_print_changes(before, after, tx, it => it.leaves_finished_alone())
-    kept_stays_done = tx.keeps_rule("a finished print never changes", stays_done)
-    proved require kept_stays_done
-
-    in_order = all_print_changes(before, after, tx, it => it.keeps_layers_in_order())
-    kept_in_order = tx.keeps_rule("printed layers never change or change order", in_order)
-    proved require kept_in_order
-
-    in_turn = all_print_changes(before, after, tx, it => it.prints_only_in_turn())
-    kept_in_turn = tx.keeps_rule("only the member whose turn it is can print", in_turn)
-    proved require kept_in_turn
-
-    stays_bare = all_print_changes(before, after, tx, it => it.keeps_carved_cells_bare())
-    kept_stays_bare = tx.keeps_rule("a carved cell never takes ink again", stays_bare)
-    proved require kept_stays_bare
-
-    fresh_ink = all_print_changes(before, after, tx, it => it.uses_each_ink_once())
-    kept_fresh_ink = tx.keeps_rule("only the host's inks are printed, each once", fresh_ink)
-    proved require kept_fresh_ink
-
-    by_right = all_print_changes(before, after, tx, it => it.moves_turn_by_right())
-    kept_by_right = tx.keeps_rule("only its player or the host ends a turn early", by_right)
-    proved require kept_by_right
-
-    ink_stays = prints.all_changes(before.prints, (_, was, now) => {
-      now is not none or inside(was)?.layers.size == 0 or not after.clubs.has(was?.owner else "")
-    })
-
-    kept_ink_stays = tx.keeps_rule("a print that has ink only goes with its club", ink_stays)
-    proved require kept_ink_stays
-  }
-
-  // These are also tested on all the saved rows when a new release starts.
-  fn invariants(before: State, after: State, edit checks: saved_state.Checks) {
-    well_formed =
-      all_club_changes(before, after, (_, now) => club_rules.has_its_host_and_no_repeats(now))
-    checks.guard_rule("a club's host is in it, and nobody is in it twice", well_formed)
-
-    // This can be broken by changing a print, or by changing its club.
-    has_players = after.prints.all_changes(before.prints, (_, _, row) => after.has_player_for(row))
-      and after.clubs.all_changes(before.clubs, (id, _, _) => {
-        after.prints
-          .all_with_key(it => it.on_press, id)
-          .values()
-          .all(row => after.has_player_for(row))
-      })
-
-    checks.guard_rule("the turn is with someone who is in the club", has_players)
-  }
-}
-
-fn State.has_player_for(self, row: Private<Print>?) -> Bool {
-  (some(stored), some(:on_press(turn))) = (row, inside(row)?.stage) else return true
-  inside(@clubs.get(stored.owner)) is some(club) and club.relay.has(turn.member_id)
-}
-
-fn all_club_changes(before: State, after: State, is_allowed: fn(Club?, Club?) -> Bool) -> Bool {
-  after.clubs.all_changes(before.clubs, (_, was, now) => is_allowed(inside(was), inside(now)))
-}
-
-fn all_print_changes(
-  before: State,
-  after: State,
-  tx: saved_state.Tx,
-  is_allowed: fn(PrintChange) -> Bool,
-) -> Bool {
-  after.prints.all_changes(before.prints, (_, was, now) => {
-    club_id = was?.owner else now?.owner else return true
-    club = inside(before.clubs.get(club_id))
-    is_allowed(PrintChange {
-      before: inside(was),
-      after: inside(now),
-      club,
-      user_id: tx.user_id,
-      time: tx.now,
-    })
-  })
-}
-
-// Only the rules may call this, since it reads any club's row.
-fn inside<T: Copy>(row: Private<T>?) -> T? {
-  stored = try row
-  stored.read(private_rows.read_as(stored.owner))
 }

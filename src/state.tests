@@ -151,7 +151,7 @@ test "only the host's inks are printed, each once" {
   expect rule_against_adding("bo", [added]) == "only the host's inks are printed, each once"
 }
 
-test "only its player or the host ends a turn early" {
+test "for two days, only its player or the host ends a turn" {
   eds_turn = Stage.on_press(Turn { member_id: "ed", number: 4, since: Moment.epoch() })
   changed = Print { ..bos_turn(), stage: each(eds_turn, :finished(Moment.epoch())) }
   expect may_put("bo", changed) and may_put("ann", changed) and not may_put("ed", changed)
