@@ -59,3 +59,19 @@ pub proof fn carved_cells_take_no_ink(
     color_at(after, cell) == color.overprint(color_at(before, cell), ink.color)
   }
 }
+
+// The server's rules keep each layer's cuts in the next. This is why that's enough: once a cell is
+// carved, it's the same color after any number of further layers.
+pub proof fn carved_cells_keep_their_color(impressions: [Impression], carved_at: Int, cell: Int) {
+  require 0 <= carved_at < impressions.size and impressions[carved_at].carved.has(cell)
+  require every i in 1..impressions.size {
+    impressions[i].carved.has_all(impressions[i - 1].carved)
+  }
+
+  claim carved_after(impressions).has(cell)
+  claim color_at(impressions, cell) == color_at(impressions[..carved_at], cell)
+
+  if carved_at < impressions.size - 1 {
+    carved_cells_keep_their_color(impressions[..impressions.size - 1], carved_at, cell)
+  }
+}

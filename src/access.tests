@@ -1,15 +1,16 @@
 import server/access_test { Customer }
+import server/request_search
 import server/scenarios { TestClient, anonymous }
 import server/two_worlds
 import ../share/press { meadow }
 import ./account { joined, signed_in }
-import ./clubs { code_of, member_id }
+import ./clubs { code_of, member_id, night_owls }
 import ./invitations
 import ./main { play }
 import ./people { invited }
-import ./prints
+import ./prints { start_meadow }
 import ./relay
-import ./turns { move }
+import ./turns { Move, move }
 
 // This fails if a user can see or change what's another's, or use what's only for staff. It finds
 // each export by itself.
@@ -39,6 +40,42 @@ test "only staff can tell what a member's email address is" with scenarios {
       () => admin.post_call(Server.people.invite("Ann", "amy@example.com", :member)),
     )
   })
+}
+
+// This hands the outsiders every id and code in the scene, and the real link is meant to let them
+// in.
+test "outsiders can't tell what a club is printing" with scenarios {
+  set_time_limit(5m)
+  two_worlds.run(
+    play,
+    worlds => {
+      (owls, di) = (night_owls(), joined("di"))
+      id = start_meadow(owls)
+      _ = worlds.secretly_either(
+        owner: owls.bo,
+        outsiders: [di, signed_in("admin"), anonymous()],
+        () => owls.bo.post_call(Server.turns.play(id, Move {
+          ..move(1, :lemon, [0]),
+          note: "Hello",
+        })),
+        () => owls.bo.post_call(Server.turns.play(id, Move {
+          ..move(1, :sky, [1, 2]),
+          note: "Oops",
+        })),
+      )
+
+      _ = di.post_call(Server.turns.play(id, move(2, :lemon, [])))
+      _ = di.post_call(
+        Server.prints.start(owls.id, meadow(), "Mine", member_id(owls.bo, owls.id, "bo"))
+      )
+    },
+    except: ["POST /_calls/invitations/accept"],
+  )
+}
+
+test "no request breaks a rule" (seed: request_search.Seed) with scenarios {
+  set_time_limit(5m)
+  request_search.run(play, seed, set_up_users)
 }
 
 // List what a lower role may use after `except`, so that a route that's added later is refused too.
@@ -74,6 +111,8 @@ fn set_up_club(name: Str, host: TestClient, member: TestClient, removed: TestCli
   code = code_of(host, club_id)
   _ = member.send(Server.invitations.preview(club_id, code))
   member.send(Server.invitations.accept(club_id, code))
+  removed.send(Server.invitations.accept(club_id, code))
+  removed.send(Server.relay.leave(club_id))
   removed.send(Server.invitations.accept(club_id, code))
   host.send(Server.relay.remove(club_id, member_id(host, club_id, "removed-{name}")))
 

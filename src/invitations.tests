@@ -3,6 +3,7 @@ import server/scenarios { becomes_true }
 import ./account { join_by_form, joined }
 import ./clubs { Owls, code_of, night_owls, relay_of }
 import ./main { play }
+import ./prints { start_meadow }
 
 test "a visitor follows the host's link, makes an account and joins" with scenarios, test_tabs {
   play(() => {
@@ -23,6 +24,19 @@ test "a visitor follows the host's link, makes an account and joins" with scenar
     expect guest.address() == "/clubs/{id}" and not guest.is_visible("Copy link")
     expect not guest.screen().contains("/join/")
     expect becomes_true(10s, () => host.texts(css(".member-name")) == ["ann (you)", "bo"])
+  })
+}
+
+test "the link is never sent to a member's browser" with scenarios, test_tabs {
+  play(() => {
+    owls = night_owls()
+    tab = owls.bo.open_tab("/")
+    for path in ["/clubs/{owls.id}", "/clubs/{owls.id}/new", "/prints/{start_meadow(owls)}"] {
+      tab.visit(path)
+    }
+
+    expect tab.received_text().contains("Night Owls")
+    expect not tab.received_text().contains(code_of(owls.ann, owls.id))
   })
 }
 

@@ -105,5 +105,7 @@ test "a club of one plays every turn, and has nobody to pass to" {
     expect owls.ann.send(Server.prints.one(id)).turn is some(turn)
       and turn.is_mine
       and turn.next_player is none
+    owls.ann.send(Server.turns.play(id, turns.move(4, :sky, [])))
+    expect owls.ann.send(Server.clubs.one(owls.id)).members[0].print_count == 1
   })
 }

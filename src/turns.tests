@@ -313,3 +313,28 @@ test "ticks outlast a reload, but not a change to the block" with test_tabs {
     expect becomes_true(10s, () => tab.is_visible("Your turn")) and ticked(tab) == 0
   })
 }
+
+test "on a phone, a finger ticks a cell once and drags along a row" with test_tabs {
+  main.play(() => {
+    owls = night_owls()
+    tab = owls.bo.open_tab("/prints/{start_meadow(owls)}")
+    tab.resize(360, 800)
+    expect not tab.overflows_horizontally(css("html"))
+    tab.tap("Row 4, column 4")
+    tab.finger_down(css(".cells"), 10.0, 10.0)
+    tab.finger_move(css(".cells"), 200.0, 10.0)
+    tab.finger_up()
+    expect drawn(tab, ".preview") == "PPPY YYYY YYYY YYYP"
+  })
+}
+
+test "no screen breaks under random use" with test_tabs {
+  set_time_limit(3m)
+  main.play(() => {
+    owls = night_owls()
+    id = start_meadow(owls)
+    owls.bo.send(Server.turns.skip(id, 1))
+    owls.cy.send(Server.turns.play(id, move(2, :lemon, [0])))
+    owls.ann.open_tab(each("/prints/{id}", "/clubs/{owls.id}/new")).run_random_steps(40)
+  })
+}
