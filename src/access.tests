@@ -112,8 +112,6 @@ fn set_up_club(name: Str, host: TestClient, member: TestClient, removed: TestCli
   _ = member.send(Server.invitations.preview(club_id, code))
   member.send(Server.invitations.accept(club_id, code))
   removed.send(Server.invitations.accept(club_id, code))
-  removed.send(Server.relay.leave(club_id))
-  removed.send(Server.invitations.accept(club_id, code))
   host.send(Server.relay.remove(club_id, member_id(host, club_id, "removed-{name}")))
 
   first = member_id(host, club_id, name)
@@ -122,4 +120,6 @@ fn set_up_club(name: Str, host: TestClient, member: TestClient, removed: TestCli
   member.send(Server.turns.skip(print_id, 2))
   host.send(Server.turns.end_early(print_id, 3))
   _ = host.send(Server.prints.start(club_id, meadow(), "{name}'s next print", first))
+  member.send(Server.relay.leave(club_id))
+  member.send(Server.invitations.accept(club_id, code_of(host, club_id)))
 }
