@@ -7,6 +7,7 @@ The brief is silent on these. Each has the answer that the app gives today.
 - **Does a turn have to carve something?** No. A picture with no bare paper needs a first layer from the whole block, and a forced cut would spoil it.
 - **When is a color wrong?** When its red, green or blue differs from the target's by more than 12 in 255, which is about what an eye can tell.
 - **What if someone never takes their turn?** They can pass, and the host can skip them. After two days any member can, so that an absent host doesn't hold up the club.
+- **What if a host stops coming, or their account is disabled?** The club can finish its prints, but nobody else can take it over or start one. Its members would found a new club.
 - **Does the host play?** Yes, in the same relay as everyone else.
 
 ## Rules that always hold
@@ -32,14 +33,17 @@ The brief is silent on these. Each has the answer that the app gives today.
 
 - Nobody outside a club sees its prints, or can change anything in it.
 - Only the host sees the invitation link.
-- Only the site's staff see email addresses.
+- Only the site's staff and admins see email addresses.
 - A club always has one host, who is one of its members. Nobody is in a club twice.
 - Nobody is put in a club by someone else.
 
 ## Other rules
 - The turn goes round the club in the relay's order. Newcomers join its end.
 - If someone leaves or is removed on their turn, it goes to the next member. Their layers stay, in their name.
+- A member whose account is disabled stays in the relay until the host removes them.
 - Removing a member replaces the invitation link, so that they can't come back by it.
 - A print is finished when its last ink is printed, when nothing is left of the block, or when the host says so.
 - A player is emailed once when their turn has waited 15 minutes, unless they've turned that off.
-- A picture is a square of 4 to 16 cells a side, and has 2 to 5 different inks.
+- A picture is a square of 4 to 16 cells a side, isn't all bare paper, and has 2 to 5 different inks. The page offers 8, 12 and 16.
+- A host's unfinished picture is kept on their device, and a player's ticks in their tab. Nobody else sees either.
+- A print that's played again begins with the member after its last printer.
