@@ -192,3 +192,18 @@ test "the host plays a finished print again, on a new block" with scenarios, tes
     expect owls.ann.send(Server.prints.one(id)).layers.size == 1
   })
 }
+
+test "the host's paints follow the order of their inks" with scenarios, test_tabs {
+  play(() => {
+    Owls { id, ann, .. } = night_owls()
+    tab = ann.open_tab("/clubs/{id}/new")
+    tab.click("Row 1, column 1")
+    tab.press_in(css(".ink-order li:first-child > button"), "space")
+    tab.press("right")
+    tab.press("space")
+    expect tab.texts(css(".ink-order li")) == ["Sky", "Lemon", "Ultramarine"]
+    tab.type("Title", "Dot")
+    tab.click("Start the print")
+    expect drawn(tab, ".target") == "BPPP PPPP PPPP PPPP"
+  })
+}

@@ -198,6 +198,9 @@ test "a player ticks, previews and prints, and the next carves on from there" wi
     expect drawn(bo, ".print") == "PPPP PPPP PPPP PPPP"
     expect scores(bo) == ["46%", "7 of 16", "1", "12"]
     expect bo.is_visible("You'll carve away 4 cells, and leave 1 stuck at the wrong color.")
+    expect bo.is_visible("So far · 25%") and bo.attribute(css(".cell.stuck"), "id") == "cell-15"
+    expect (bo.attribute(css("#cell-8"), "style") else "").contains("157, 202, 130")
+    bo.type("Note", "Mind the corner")
     bo.click("Print in Lemon")
     bo.click("Not yet")
     expect drawn(cy, ".print") == "PPPP PPPP PPPP PPPP"
@@ -205,6 +208,11 @@ test "a player ticks, previews and prints, and the next carves on from there" wi
     bo.click("Carve and print")
 
     expect drawn(bo, ".print") == "PPPY YYYY YYYY YYYP" and bo.count(css(".block rect")) == 12
+    expect bo.count(css(".block rect[x='1'][y='0']")) == 0
+      and bo.count(css(".block rect[x='0'][y='1']")) == 1
+    expect bo.has_text(css(".whose-turn"), "Layer 2 of 2")
+      and bo.texts(css(".inks-left .ink")) == ["Sky"]
+    expect bo.texts(css(".layers q")) == ["Mind the corner"]
     expect bo.attribute(css(".print .stuck"), "transform") == "translate(3 3)"
     expect becomes_true(10s, () => cy.is_visible("Print in Sky"))
     expect cy.texts(css(".ink-choices button")) == ["Sky"] and cy.count(css(".cell.carved")) == 4
