@@ -26,9 +26,20 @@ main.flow > section:not(.stack) > h2 { margin-bottom: 1rem }
 fieldset[name=code] { display: contents }
 
 /* Small things that several screens use. */
-.back { display: inline-flex; gap: 0.3rem; align-items: center; color: var(--muted-foreground); text-decoration: none }
+.back {
+  display: inline-flex;
+  gap: 0.3rem;
+  align-items: center;
+  color: var(--muted-foreground);
+  text-decoration: none;
+}
 .back:hover { color: var(--primary-text) }
-.eyebrow { color: var(--muted-foreground); font-size: 0.8rem; letter-spacing: 0.08em; text-transform: uppercase }
+.eyebrow {
+  color: var(--muted-foreground);
+  font-size: 0.8rem;
+  letter-spacing: 0.08em;
+  text-transform: uppercase;
+}
 .slim { width: 100%; max-width: 28rem; margin-inline: auto }
 .notice h1 { font-size: 1.5rem; overflow-wrap: anywhere }
 .notice { width: 100%; max-width: 28rem; margin-inline: auto; padding: 2rem; text-align: center }
@@ -40,7 +51,13 @@ fieldset[name=code] { display: contents }
 .tile:hover h3 a { color: var(--primary-text) }
 
 /* A wall of prints. One that's on the press has its target pinned to a corner. */
-.wall { display: grid; grid-template-columns: repeat(auto-fill, minmax(min(13rem, 40%), 1fr)); gap: 1.75rem 1.5rem; padding: 0; list-style: none }
+.wall {
+  display: grid;
+  grid-template-columns: repeat(auto-fill, minmax(min(13rem, 40%), 1fr));
+  gap: 1.75rem 1.5rem;
+  padding: 0;
+  list-style: none;
+}
 .wall li { display: grid; gap: 0.15rem; align-content: start; margin: 0; overflow-wrap: anywhere }
 .wall li > p, .clubs li > p, .layers p, .with-sidebar section > p { margin: 0 }
 .wall h3 { margin-top: 0.7rem; font: 600 1.1rem/1.25 var(--font-heading) }
@@ -52,10 +69,22 @@ fieldset[name=code] { display: contents }
 .clubs ul { display: contents }
 .clubs .empty { grid-column: 1 / -2; margin: 0 }
 .clubs form { gap: 0.75rem; margin: 0; border-style: dashed; background: none }
-.clubs li { display: grid; gap: 0.4rem; align-content: start; justify-items: start; margin: 0; overflow-wrap: anywhere }
+.clubs li {
+  display: grid;
+  gap: 0.4rem;
+  align-content: start;
+  justify-items: start;
+  margin: 0;
+  overflow-wrap: anywhere;
+}
 .clubs h3 { font: 600 1.2rem/1.25 var(--font-heading) }
 
-.with-sidebar { display: grid; grid-template-columns: minmax(0, 1fr) 19rem; gap: 3rem; align-items: start }
+.with-sidebar {
+  display: grid;
+  grid-template-columns: minmax(0, 1fr) 19rem;
+  gap: 3rem;
+  align-items: start;
+}
 .with-sidebar > * { gap: 2.25rem }
 .with-sidebar section { gap: 0.75rem }
 .relay { display: grid; gap: 0.5rem; padding: 0; list-style: none }
@@ -63,10 +92,21 @@ fieldset[name=code] { display: contents }
 .member-row { display: flex; flex: 1; gap: 0.6rem; align-items: center; min-width: 0 }
 .member { display: grid; flex: 1; line-height: 1.25; overflow-wrap: anywhere }
 
-.welcome { display: grid; grid-template-columns: minmax(0, 1fr) 24rem; gap: 4rem; align-items: center }
+.welcome {
+  display: grid;
+  grid-template-columns: minmax(0, 1fr) 24rem;
+  gap: 4rem;
+  align-items: center;
+}
 .welcome h1 { font-size: clamp(2rem, 5vw, 3.4rem); line-height: 1.05 }
 .welcome .muted:not(small) { max-width: 34rem; font-size: 1.1rem }
-.demo { display: grid; grid-template-columns: repeat(4, 1fr); gap: 2rem; padding: 0; list-style: none }
+.demo {
+  display: grid;
+  grid-template-columns: repeat(4, 1fr);
+  gap: 2rem;
+  padding: 0;
+  list-style: none;
+}
 .demo li { display: grid; gap: 0.75rem; margin: 0 }
 .how-to-play p:not(.ink) { color: var(--muted-foreground) }
 
