@@ -15,7 +15,11 @@ pub fn red(color: Rgb) -> u8 { u8(color / 0x10000) }
 pub fn green(color: Rgb) -> u8 { u8(color / 0x100 % 0x100) }
 pub fn blue(color: Rgb) -> u8 { u8(color % 0x100) }
 
-pub fn rgb(r: Channel, g: Channel, b: Channel) -> Rgb { r * 0x10000 + g * 0x100 + b }
+pub fn rgb(r: Channel, g: Channel, b: Channel) -> Rgb {
+  claim red(result) == r and green(result) == g and blue(result) == b
+
+  r * 0x10000 + g * 0x100 + b
+}
 
 // The color that's seen when a translucent `ink` is printed on `under`.
 pub fn overprint(under: Rgb, ink: Rgb) -> Rgb {
@@ -41,8 +45,16 @@ fn difference(a: Rgb, b: Rgb) -> Int {
   max(reds, max(greens, blues))
 }
 
+// The claims from here on spell out their numbers, so that a slip in `tolerance` can't hide.
+spec fn is_within(steps: Int, a: Rgb, b: Rgb) -> Bool {
+  -steps <= Int(red(a)) - red(b) <= steps
+    and -steps <= Int(green(a)) - green(b) <= steps
+    and -steps <= Int(blue(a)) - blue(b) <= steps
+}
+
 pub fn is_match(a: Rgb, b: Rgb) -> Bool {
   claim if a == b { result }
+  claim result == is_within(12, a, b)
 
   difference(a, b) <= tolerance
 }
@@ -52,6 +64,8 @@ pub type Percent = Int where 0 <= it <= 100
 // A match gets full marks. Any other color loses one for each step that it's off by.
 pub fn closeness(a: Rgb, b: Rgb) -> Percent {
   claim (result == 100) == is_match(a, b)
+  claim if 0 < result < 100 { is_within(100 - result, a, b) }
+  claim if result < 100 { not is_within(99 - result, a, b) }
 
   if is_match(a, b) { 100 } else { max(0, 100 - difference(a, b)) }
 }

@@ -1,5 +1,5 @@
 // The shelf of inks that a host chooses from. A saved layer has only its ink's name, so to change
-// a color here would change the prints that have been made with it.
+// a color here would change the prints that have been made with it. inks.tests holds them still.
 import ./color { Rgb }
 
 pub table Ink | label: Str    | color: Rgb {
