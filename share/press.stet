@@ -9,6 +9,11 @@ pub data Impression { ink: Ink, carved: Set<Int> }
 
 // The cells that are gone from the block as it stands.
 pub fn carved_after(impressions: [Impression]) -> Set<Int> {
+  claim every cell: Int {
+    result.has(cell)
+      == (impressions.size > 0 and impressions[impressions.size - 1].carved.has(cell))
+  }
+
   if impressions.last() is some(latest) { latest.carved } else { Set() }
 }
 
@@ -24,6 +29,7 @@ pub fn next_impression(impressions: [Impression], ink: Ink, cuts: Set<Int>) -> I
 
 pub fn color_at(impressions: [Impression], cell: Int) -> Rgb {
   claim terminates
+  claim if impressions.is_empty() { result == color.paper }
 
   latest = impressions.last() else return color.paper
 
@@ -34,11 +40,18 @@ pub fn color_at(impressions: [Impression], cell: Int) -> Rgb {
 
 // The color of each cell of the paper.
 pub fn picture(design: Design, impressions: [Impression]) -> List<Rgb> {
+  claim result.size == design.target.size
+  claim every cell in 0..result.size { result[cell] == color_at(impressions, cell) }
+
   List.filled_by(design.target.size, cell => color_at(impressions, cell))
 }
 
 // The inks that haven't been printed yet. They're by name, which gives no hint of a good order.
 pub fn inks_left(design: Design, impressions: [Impression]) -> List<Ink> {
+  claim every ink: Ink {
+    result.has(ink) == (design.inks.has(ink) and every it in impressions { it.ink != ink })
+  }
+
   design.inks.filter(ink => not impressions.any(it => it.ink == ink)).sorted_by(ink => ink.label)
 }
 

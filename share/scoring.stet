@@ -4,15 +4,20 @@ import ./design { Design }
 import ./inks { Ink }
 import ./press { Impression }
 
+spec fn total_closeness(target: [Rgb], picture: [Rgb], cell_count: Int) -> Int {
+  range_list(0, cell_count).sum(cell => color.closeness(target[cell], picture[cell]))
+}
+
 // The average of the cells' closeness. It's rounded down, so one wrong cell keeps it under 100.
 pub fn likeness(target: [Rgb], picture: [Rgb]) -> Percent {
   require target.size == picture.size and target.size > 0
   claim (result == 100)
     == every cell in 0..target.size { color.is_match(target[cell], picture[cell]) }
+  claim result == total_closeness(target, picture, target.size) / target.size
 
   var total = 0
   for cell in 0..target.size {
-    invariant 0 <= total <= 100 * cell
+    invariant 0 <= total <= 100 * cell and total == total_closeness(target, picture, cell)
     invariant (total == 100 * cell)
       == every done in 0..cell { color.is_match(target[done], picture[done]) }
 
@@ -35,6 +40,10 @@ pub fn stuck_cells(target: [Rgb], picture: [Rgb], carved: Set<Int>) -> Set<Int> 
   carved.filter(cell => 0 <= cell < target.size and not color.is_match(target[cell], picture[cell]))
 }
 
+spec fn is_right(design: Design, impressions: [Impression], cell: Int) -> Bool {
+  color.is_match(design.target[cell], press.color_at(impressions, cell))
+}
+
 // A print as it is after some layers. `right_count` is how many cells match, carved or not.
 pub data Assessment {
   picture: List<Rgb>,
@@ -44,7 +53,24 @@ pub data Assessment {
   likeness: Percent,
 }
 
+// Every picture and figure that people see of a print comes from here.
 pub fn assess(design: Design, impressions: [Impression]) -> Assessment {
+  spec cell_count = design.target.size
+  claim result.picture.size == cell_count
+  claim every cell in 0..cell_count { result.picture[cell] == press.color_at(impressions, cell) }
+  claim result.carved == press.carved_after(impressions)
+  claim result.likeness == total_closeness(design.target, result.picture, cell_count) / cell_count
+  claim (result.likeness == 100)
+    == every cell in 0..cell_count { is_right(design, impressions, cell) }
+  claim result.right_count
+    == range_list(0, cell_count).count(cell => is_right(design, impressions, cell))
+  claim every cell: Int {
+    result.stuck.has(cell)
+      == (result.carved.has(cell)
+        and 0 <= cell < cell_count
+        and not is_right(design, impressions, cell))
+  }
+
   (target, picture) = (design.target, press.picture(design, impressions))
   carved = press.carved_after(impressions)
   var right_count = 0

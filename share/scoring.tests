@@ -40,3 +40,34 @@ test "no club beats the best likeness" (corner: Rgb, first: List<Cell>, second: 
   played = printed([(order[0], first.map(it => Int(it))), (order[1], second.map(it => Int(it)))])
   expect assess(design, played).likeness <= best_likeness(design)
 }
+
+test "a club can reach the best likeness" (corner: Rgb, edge: Rgb) {
+  var design = Design { ..meadow(), inks: [:lemon, :rose, :sky] }
+  (design.target[0], design.target[1], design.target[7]) = (corner, edge, edge)
+  orders: List<List<Ink>> = [
+    [:lemon, :rose, :sky],
+    [:lemon, :sky, :rose],
+    [:rose, :lemon, :sky],
+    [:rose, :sky, :lemon],
+    [:sky, :lemon, :rose],
+    [:sky, :rose, :lemon],
+  ]
+  expect orders.map(order => assess(design, played_well(design, order)).likeness).max()
+    == best_likeness(design)
+}
+
+// Prints the inks in this order, and carves each cell when it's nearest to its target.
+fn played_well(design: Design, order: [Ink]) -> List<Impression> {
+  uncarved = order.map(ink => Impression { ink, carved: Set() })
+  var turns = order.map(ink => (ink, List<Int>()))
+  for cell, wanted in design.target {
+    marks = List.filled_by(order.size + 1, depth => {
+      color.closeness(wanted, press.color_at(uncarved[..depth], cell))
+    })
+
+    best_depth = marks.find_where(mark => mark == marks.max()) else panic("one mark is highest")
+    if best_depth < order.size { turns[best_depth].1.push(cell) }
+  }
+
+  printed(turns)
+}
