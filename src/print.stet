@@ -26,7 +26,18 @@ pub fn Print.turn(self) -> Turn? {
   if @stage is :on_press(turn) { turn } else { none }
 }
 
-pub fn Print.impressions(self) -> List<Impression> { @layers.map(layer => layer.impression) }
+pub fn Print.impressions(self) -> List<Impression> {
+  claim result.size == @layers.size
+  claim every i, layer in @layers { identical(result[i], layer.impression) }
+
+  @layers.map(layer => layer.impression)
+}
+
+// Whether there are as many layers as inks, or as many carved cells as the block had.
+pub spec fn Print.is_spent(self) -> Bool {
+  @layers.size == @design.inks.size
+    or (@layers.last() is some(top) and top.impression.carved.size == @design.side * @design.side)
+}
 
 // What a player sends to the press. `turn_number` is that of the turn that they were shown.
 pub data Move { turn_number: Int, ink: Ink, cuts: Set<Int>, note: Note = "" }
@@ -52,10 +63,25 @@ pub fn Print.play(edit self, player_id: Str, move: Move, next_id: Str, now: Mome
       and @design.inks.has(move.ink)
       and every layer in old @layers { layer.impression.ink != move.ink }
       and every cut in move.cuts { 0 <= cut < @design.target.size })
+  claim if fails { identical(self, old self) }
+  claim identical(self, Print { ..old self, layers: @layers, stage: @stage })
+
+  // One layer goes on top. It's the block as it stood, less the cuts.
   claim if succeeds {
-    @layers.last() is some(top)
+    @layers.size == (old @layers).size + 1
+      and identical(@layers[..@layers.size - 1], old @layers)
+      and @layers.last() is some(top)
       and top.impression == press.next_impression((old self).impressions(), move.ink, move.cuts)
+      and (top.printer_id, top.note, top.printed_at) == (player_id, move.note, now)
   }
+
+  // The next player gets a turn that no screen has shown yet, and all of their two days.
+  claim if succeeds and @stage is :on_press(next) {
+    next.member_id == next_id and next.number == move.turn_number + 1 and next.since == now
+  }
+
+  claim if succeeds { (@stage == :finished(now)) == @is_spent() }
+  claim if succeeds { @stage is :on_press(_) or @stage == :finished(now) }
 
   turn = @seen_turn(move.turn_number)
   if turn.member_id != player_id { fail calls.forbidden("It isn't your turn.") }

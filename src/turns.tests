@@ -3,9 +3,11 @@ import test_tabs { BrowserTab, css }
 import server/scenarios { TestClient, anonymous, becomes_true, kill, start, wait }
 import ../share/inks { Ink }
 import ./account { joined }
-import ./clubs { night_owls }
+import ./clubs { code_of, member_id, night_owls }
+import ./invitations
 import ./main
 import ./prints { drawn, scores, start_meadow }
+import ./relay
 
 with scenarios
 
@@ -129,6 +131,28 @@ test "Bo can pass, the host can skip anyone, and others have to wait two days" {
     owls.cy.send(Server.turns.skip(id, 3))
     expect whose_turn(owls.bo, id) == "bo"
     expect owls.cy.send(Server.turns.skip(id, 4)) fails e and e.kind is :forbidden
+  })
+}
+
+test "however a turn reaches Cy, Cy has two days from then" {
+  main.play(() => {
+    (owls, di) = (night_owls(), joined("di"))
+    di.send(Server.invitations.accept(owls.id, code_of(owls.ann, owls.id)))
+    id = start_meadow(owls)
+    wait(47h)
+    match each("prints", "passes", "is skipped", "leaves", "is removed") {
+      "prints" => owls.bo.send(Server.turns.play(id, move(1, :lemon, [])))
+      "passes" => owls.bo.send(Server.turns.skip(id, 1))
+      "is skipped" => owls.ann.send(Server.turns.skip(id, 1))
+      "leaves" => owls.bo.send(Server.relay.leave(owls.id))
+      else => owls.ann.send(Server.relay.remove(owls.id, member_id(owls.ann, owls.id, "bo")))
+    }
+
+    wait(47h + 59m)
+    expect di.send(Server.turns.skip(id, 2)) fails e and e.message.contains("two days")
+    wait(1m)
+    di.send(Server.turns.skip(id, 2))
+    expect whose_turn(di, id) == "di"
   })
 }
 
