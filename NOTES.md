@@ -20,7 +20,11 @@ The brief is silent on these. Each has the answer that the app gives today.
 - Only the inks that the host chose are printed, and each only once.
 - A print's target and inks never change once it has begun, and a finished print never changes at all.
 - A print that has ink on it is only deleted along with its club.
-- The turn is always with someone who is in the club.
+- The turn is always with someone who is in the club, and goes to the next member in the relay.
+- The turn's number goes up whenever the turn or the block changes.
+- A player has two days, from when their turn begins, in which only they or the host can end it.
+- A print is finished when its last ink is printed, when nothing is left of the block, or when the host says so, and at no other time.
+- The paper, each ink and the way that they mix keep their colors, since a saved layer has only its ink's name.
 
 ### Who may see and do what
 | Who | May |
@@ -38,11 +42,10 @@ The brief is silent on these. Each has the answer that the app gives today.
 - Nobody is put in a club by someone else.
 
 ## Other rules
-- The turn goes round the club in the relay's order. Newcomers join its end.
+- Newcomers join the end of the relay.
 - If someone leaves or is removed on their turn, it goes to the next member. Their layers stay, in their name.
 - A member whose account is disabled stays in the relay until the host removes them.
 - Removing a member replaces the invitation link, so that they can't come back by it.
-- A print is finished when its last ink is printed, when nothing is left of the block, or when the host says so.
 - A player is emailed once when their turn has waited 15 minutes, unless they've turned that off.
 - A picture is a square of 4 to 16 cells a side, isn't all bare paper, and has 2 to 5 different inks. The page offers 8, 12 and 16.
 - A host's unfinished picture is kept on their device, and a player's ticks in their tab. Nobody else sees either.

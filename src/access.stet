@@ -14,7 +14,7 @@ pub check Membership {
   pub readonly user_id: Text,
   pub readonly club: Club,
   reader: Reader,
-}
+} where reader.owner == club_id and club.relay.has(user_id)
 
 // A stranger gets the same answer as for a club that doesn't exist.
 pub fn membership(db: State, user: User, club_id: Str) -> Membership {

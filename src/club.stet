@@ -10,9 +10,8 @@ pub data Club { name: ClubName, host_id: Text, relay: List<Text>, invitation_cod
 // Whose turn follows this member's. In a club of one, that's their own.
 pub fn Club.next_after(self, member_id: Str) -> Text {
   claim @relay.has(result)
-  claim any at, id in @relay {
-    id == member_id and result == if at + 1 < @relay.size { @relay[at + 1] } else { @relay[0] }
-  }
+  claim @relay.find(member_id) is some(at)
+    and result == if at + 1 < @relay.size { @relay[at + 1] } else { @relay[0] }
 
   seat = @relay.find(member_id) else panic("only a member has a turn")
   @relay[(seat + 1) % @relay.size]

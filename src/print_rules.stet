@@ -59,7 +59,49 @@ pub fn PrintChange.uses_each_ink_once(self) -> Bool {
 
 // Otherwise anyone could take the turn for themselves, and then print.
 pub fn PrintChange.moves_turn_by_right(self) -> Bool {
+  // A rule that allowed too much would be proved of every mutation too, so this says what it has to
+  // stop: another member can't cut a player's two days short, and can never finish the print.
+  claim if result and @before?.stage is some(:on_press(due)) and @after is some(now) {
+    due.member_id == @user_id
+      or @club?.host_id == @user_id
+      or now.stage == :on_press(due)
+      or (now.stage is :on_press(_) and @time - due.since >= 48h)
+  }
+
   (some(:on_press(turn)), some(stage)) = (@before?.stage, @after?.stage) else return true
   if stage == :on_press(turn) or turn.member_id == @user_id or @is_by_host() { return true }
   stage is :on_press(_) and @time - turn.since >= patience
+}
+
+// A move names the turn that its screen showed, so this is what makes an old screen's move fail.
+pub fn PrintChange.numbers_each_turn(self) -> Bool {
+  (some(was), some(now)) = (@before, @after) else return true
+  (:on_press(turn), :on_press(next)) = (was.stage, now.stage) else return true
+  next.number > turn.number or (next == turn and now.layers.size == was.layers.size)
+}
+
+// Otherwise a player's two days could be over before their turn began.
+pub fn PrintChange.times_turn_from_now(self) -> Bool {
+  some(:on_press(next)) = @after?.stage else return true
+  @before?.stage == some(:on_press(next)) or next.since == @time
+}
+
+pub fn PrintChange.follows_the_relay(self) -> Bool {
+  (some(:on_press(turn)), some(:on_press(next))) = (@before?.stage, @after?.stage) else return true
+  if next == turn { return true }
+  relay = @club?.relay else return false
+  seat = relay.find(turn.member_id) else return false
+  next.member_id == if seat + 1 < relay.size { relay[seat + 1] } else { relay[0] }
+}
+
+// A new layer finishes a print exactly when it uses up the inks or the block. With no new layer,
+// only the host can.
+pub fn PrintChange.finishes_when_due(self) -> Bool {
+  now = @after else return true
+  if @before?.stage is some(:finished(_)) { return true }
+  is_finished = now.stage is :finished(_)
+  if now.layers.size <= @layers_before() { return not is_finished or @is_by_host() }
+  is_finished
+    == (now.layers.size == now.design.inks.size
+      or now.layers.last()?.impression.carved.size == now.design.target.size)
 }

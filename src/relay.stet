@@ -39,29 +39,46 @@ export mutation remove(
 
 // No print is left waiting for someone who has gone.
 fn hand_on_turns(edit db: State, edit tx: Tx, member: Membership, leaver_id: Str, now: Moment) {
-  claim every key: Text { has_same_work((old db).prints.row(key), db.prints.row(key)) }
+  claim every key: Text {
+    is_same_or_handed_on((old db).prints.row(key), db.prints.row(key), member, leaver_id, now)
+  }
 
   next_id = member.club.next_after(leaver_id)
   before = copy db.prints
   for id in before.all_with_key(it => it.on_press, member.club_id).keys() {
-    invariant every key: Text { has_same_work(before.row(key), db.prints.row(key)) }
+    invariant every key: Text {
+      is_same_or_handed_on(before.row(key), db.prints.row(key), member, leaver_id, now)
+    }
 
     waiting = member.read(before.get(id) else continue)
     if waiting.stage is :on_press(turn) and turn.member_id == leaver_id {
       next_turn = turn.handed_to(next_id, now)
       db.save_print(id, member.club_id, Print { ..waiting, stage: :on_press(next_turn) })
+      prove is_same_or_handed_on(before.row(id), db.prints.row(id), member, leaver_id, now)
       reminders.schedule(edit tx, id, next_turn)
     }
   }
 }
 
-// The proofs of the rules about layers need to know that handing on a turn leaves these alone.
-spec fn has_same_work(was: Private<Print>?, now: Private<Print>?) -> Bool {
-  (some(a), some(b)) = (was, now) else return was is none and now is none
-  a.read(private_rows.read_as(a.owner)) is some(first)
-    and b.read(private_rows.read_as(b.owner)) is some(second)
-    and identical(first.design, second.design)
-    and identical(first.layers, second.layers)
+// The proofs of the rules about prints need to know that only the leaver's turns change.
+spec fn is_same_or_handed_on(
+  was: Private<Print>?,
+  now: Private<Print>?,
+  member: Membership,
+  leaver_id: Str,
+  time: Moment,
+) -> Bool {
+  if identical(was, now) { return true }
+  (some(a), some(b)) = (was, now) else return false
+  a.read(private_rows.read_as(member.club_id)) is some(first)
+    and b.read(private_rows.read_as(member.club_id)) is some(second)
+    and identical(second, Print { ..first, stage: second.stage })
+    and first.stage is :on_press(turn)
+    and second.stage is :on_press(next)
+    and turn.member_id == leaver_id
+    and next.member_id == member.club.next_after(leaver_id)
+    and next.number == turn.number + 1
+    and next.since == time
 }
 
 export mutation make_host(user: User, edit db: State, club_id: Text, member_id: Text) {

@@ -78,6 +78,22 @@ pub State is saved_state.Stored {
     kept_by_right = tx.keeps_rule("for two days, only its player or the host ends a turn", by_right)
     proved require kept_by_right
 
+    numbered = all_print_changes(before, after, tx, it => it.numbers_each_turn())
+    kept_numbered = tx.keeps_rule("the turn's number goes up with each turn or layer", numbered)
+    proved require kept_numbered
+
+    timed = all_print_changes(before, after, tx, it => it.times_turn_from_now())
+    kept_timed = tx.keeps_rule("a turn's two days run from when it begins", timed)
+    proved require kept_timed
+
+    in_relay = all_print_changes(before, after, tx, it => it.follows_the_relay())
+    kept_in_relay = tx.keeps_rule("the turn goes to the next member in the relay", in_relay)
+    proved require kept_in_relay
+
+    when_due = all_print_changes(before, after, tx, it => it.finishes_when_due())
+    kept_when_due = tx.keeps_rule("a print ends with its inks or block, or by its host", when_due)
+    proved require kept_when_due
+
     ink_stays = prints.all_changes(before.prints, (_, was, now) => {
       now is not none or inside(was)?.layers.size == 0 or not after.clubs.has(was?.owner else "")
     })

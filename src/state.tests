@@ -5,27 +5,34 @@ import ../share/inks { Ink }
 import ../share/press { Impression, meadow }
 import ./print { Layer, Stage, Turn }
 
-// Ann hosts a club that Bo and Ed are in. It's Bo's turn at two prints, and a third is finished.
+// Ann hosts a club that Bo and Ed are in. It's Bo's turn at three prints, and a fourth is finished.
 fn sample_state() -> State {
   var sample = State {}
   sample.save_club("owls", owls(["ann", "bo", "ed"]))
   sample.save_print("meadow", "owls", bos_turn())
+  sample.save_print("late", "owls", one_ink_left())
   sample.save_print("blank", "owls", unprinted())
   sample.save_print("done", "owls", Print { ..bos_turn(), stage: :finished(Moment.epoch()) })
   sample
 }
 
-// Returns the name of the rule that stops `user_id` from making this edit, if any does.
-fn broken_rule(user_id: Str, role: Int = 0, make_edit: fn(edit State)) -> Text? {
+// Returns the name of the rule that stops `user_id` from making this edit, if any does. Bo's turns
+// have `waited` that long.
+fn broken_rule(
+  user_id: Str,
+  role: Int = 0,
+  waited: Duration = 0s,
+  make_edit: fn(edit State),
+) -> Text? {
   before = sample_state()
-  var after = copy before, tx = saved_state.fake_tx(user_id, Moment.epoch(), role)
+  var after = copy before, tx = saved_state.fake_tx(user_id, Moment.epoch() + waited, role)
   make_edit(edit after)
   saved_state.run_rules(before, after, edit tx)
   tx.broken_rule.map(rule => "{rule.text()}")
 }
 
 fn is_allowed(user_id: Str, role: Int = 0, make_edit: fn(edit State)) -> Bool {
-  broken_rule(user_id, role, make_edit) is none
+  broken_rule(user_id, role, 0s, make_edit) is none
 }
 
 fn owls(relay: List<Text>) -> Club {
@@ -47,15 +54,26 @@ fn bos_turn() -> Print {
   Print { ..unprinted(), layers: [layer(:lemon, [0]), layer(:sky, [0])] }
 }
 
+fn one_ink_left() -> Print {
+  Print { ..bos_turn(), design: Design { ..meadow(), inks: [:lemon, :sky, :rose] } }
+}
+
 fn may_put(user_id: Str, changed: Print) -> Bool {
   is_allowed(user_id, current => current.save_print("meadow", "owls", changed))
 }
 
+fn rule_against(user_id: Str, changed: Print, waited: Duration = 0s) -> Text? {
+  broken_rule(user_id, waited: waited, current => current.save_print("meadow", "owls", changed))
+}
+
+fn turn_of(member_id: Str, number: Int = 4, waited: Duration = 0s) -> Stage {
+  :on_press(Turn { member_id, number, since: Moment.epoch() + waited })
+}
+
+fn at_stage(stage: Stage) -> Print { Print { ..bos_turn(), stage } }
+
 fn rule_against_layers(user_id: Str, layers: List<Layer>) -> Text? {
-  broken_rule(user_id, current => current.save_print("meadow", "owls", Print {
-    ..bos_turn(),
-    layers,
-  }))
+  rule_against(user_id, Print { ..at_stage(turn_of("ed")), layers })
 }
 
 fn rule_against_adding(user_id: Str, added: List<Layer>) -> Text? {
@@ -152,9 +170,54 @@ test "only the host's inks are printed, each once" {
 }
 
 test "for two days, only its player or the host ends a turn" {
-  eds_turn = Stage.on_press(Turn { member_id: "ed", number: 4, since: Moment.epoch() })
-  changed = Print { ..bos_turn(), stage: each(eds_turn, :finished(Moment.epoch())) }
-  expect may_put("bo", changed) and may_put("ann", changed) and not may_put("ed", changed)
+  waited = each(0s, 1h, 48h - 1ms, 48h, 1000h)
+  rule = "for two days, only its player or the host ends a turn"
+  skipped = at_stage(turn_of("ed", waited: waited))
+  expect rule_against(each("bo", "ann"), skipped, waited) is none
+  expect rule_against("ed", skipped, waited) == if waited < 48h { some(rule) } else { none }
+  expect rule_against("ed", at_stage(:finished(Moment.epoch() + waited)), waited) == rule
+}
+
+test "the turn's number goes up with each turn or layer" {
+  same_turn = Print { ..bos_turn(), layers: bos_turn().layers + [layer(:rose, [0])] }
+  changed = each(same_turn, at_stage(turn_of("ed", 3)), at_stage(turn_of("ed", 2)))
+  expect rule_against("bo", changed) == "the turn's number goes up with each turn or layer"
+}
+
+test "a turn's two days run from when it begins" {
+  rule = "a turn's two days run from when it begins"
+  expect rule_against("bo", at_stage(turn_of("ed", waited: each(0s, 2h))), 1h) == rule
+  expect broken_rule("ann", waited: 1h, current => current.save_print("new", "owls", unprinted()))
+    == rule
+}
+
+test "the turn goes to the next member in the relay" {
+  expect rule_against("ann", at_stage(turn_of(each("ann", "bo"))))
+    == "the turn goes to the next member in the relay"
+}
+
+test "a print ends with its inks or block, or by its host" {
+  (rule, finished) =
+    ("a print ends with its inks or block, or by its host", Stage.finished(Moment.epoch()))
+  expect rule_against("ann", at_stage(finished)) is none
+  expect rule_against("bo", at_stage(finished)) == rule
+
+  cut_count = each(15, 16)
+  layers = bos_turn().layers + [layer(:rose, List.filled_by(cut_count, cell => cell))]
+  (due, undue) = if cut_count == 16 { (finished, turn_of("ed")) } else { (turn_of("ed"), finished) }
+  expect rule_against("bo", Print { ..at_stage(due), layers }) is none
+  expect rule_against("bo", Print { ..at_stage(undue), layers }) == rule
+
+  expect rule_against_last_ink(finished) is none and rule_against_last_ink(turn_of("ed")) == rule
+}
+
+fn rule_against_last_ink(stage: Stage) -> Text? {
+  layers = one_ink_left().layers + [layer(:rose, [0])]
+  broken_rule("bo", current => current.save_print("late", "owls", Print {
+    ..one_ink_left(),
+    layers,
+    stage,
+  }))
 }
 
 test "a print that has ink only goes with its club" {
@@ -163,6 +226,8 @@ test "a print that has ink only goes with its club" {
 
 test "the turn is with someone who is in the club" {
   expect may_save("ann", owls(["ann", "bo"])) and not may_save("ann", owls(["ann", "ed"]))
-  strangers_turn = Turn { member_id: "di", number: 4, since: Moment.epoch() }
-  expect not may_put("ann", Print { ..bos_turn(), stage: :on_press(strangers_turn) })
+  expect not may_put("ann", at_stage(turn_of("di")))
+  strangers = Print { ..unprinted(), stage: turn_of("di") }
+  expect broken_rule("ann", current => current.save_print("new", "owls", strangers))
+    == "the turn is with someone who is in the club"
 }
