@@ -39,13 +39,13 @@ The brief is silent on these. Each has the answer that the app gives today.
 - Only the host sees the invitation link.
 - Only the site's staff and admins see email addresses.
 - A club always has one host, who is one of its members. Nobody is in a club twice.
-- Nobody is put in a club by someone else.
+- Nobody is put in a club by someone else. Newcomers join the end of the relay.
+- Removing a member replaces the invitation link, so that they can't come back by it.
+- A club only closes once its host is alone in it, and leaves no prints behind.
 
 ## Other rules
-- Newcomers join the end of the relay.
 - If someone leaves or is removed on their turn, it goes to the next member. Their layers stay, in their name.
 - A member whose account is disabled stays in the relay until the host removes them.
-- Removing a member replaces the invitation link, so that they can't come back by it.
 - A player is emailed once when their turn has waited 15 minutes, unless they've turned that off.
 - A picture is a square of 4 to 16 cells a side, isn't all bare paper, and has 2 to 5 different inks. The page offers 8, 12 and 16.
 - A host's unfinished picture is kept on their device, and a player's ticks in their tab. Nobody else sees either.

@@ -12,7 +12,7 @@ pub fn adds_nobody_else(before: Club?, after: Club?, user_id: Str) -> Bool {
   changed.relay.all(id => id == user_id or (before is some(club) and club.relay.has(id)))
 }
 
-// All that anyone but the host can do to a club is join it or leave it.
+// All that anyone but the host can do to a club is join the end of its relay, or leave it.
 pub fn is_hosts_change_or_own_seat(before: Club?, after: Club?, user_id: Str) -> Bool {
   club = before else return true
   if club.host_id == user_id { return true }
@@ -20,5 +20,19 @@ pub fn is_hosts_change_or_own_seat(before: Club?, after: Club?, user_id: Str) ->
   changed.name == club.name
     and changed.host_id == club.host_id
     and changed.invitation_code == club.invitation_code
-    and changed.relay.filter(id => id != user_id) == club.relay.filter(id => id != user_id)
+    and (changed.relay == club.relay
+      or changed.relay == club.relay.filter(id => id != user_id)
+      or (changed.relay == club.relay + [user_id] and not club.relay.has(user_id)))
+}
+
+pub fn closes_only_when_alone(before: Club?, after: Club?) -> Bool {
+  (some(club), none) = (before, after) else return true
+  club.relay.size <= 1
+}
+
+pub fn replaces_link_on_removal(before: Club?, after: Club?, user_id: Str) -> Bool {
+  (some(club), some(changed)) = (before, after) else return true
+  if changed.invitation_code != club.invitation_code { return true }
+  staying = Set.of(changed.relay)
+  club.relay.all(id => id == user_id or staying.has(id))
 }

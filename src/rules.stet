@@ -37,6 +37,18 @@ pub State is saved_state.Stored {
     kept_by_host = tx.keeps_rule("only its host runs a club", by_host)
     proved require kept_by_host
 
+    alone = all_club_changes(before, after, club_rules.closes_only_when_alone)
+    kept_alone = tx.keeps_rule("a club only closes once its host is alone", alone)
+    proved require kept_alone
+
+    // A proof doesn't know that a new id differs from the old code, so this is only guarded.
+    shut_out = all_club_changes(
+      before,
+      after,
+      (was, now) => club_rules.replaces_link_on_removal(was, now, tx.user_id),
+    )
+    tx.guard_rule("removing a member replaces the invitation link", shut_out)
+
     by_member = all_print_changes(before, after, tx, it => it.is_by_member())
       and prints.all_changes(
         before.prints,
@@ -118,12 +130,27 @@ pub State is saved_state.Stored {
       })
 
     checks.guard_rule("the turn is with someone who is in the club", has_players)
+
+    has_clubs = after.prints.all_new_values(
+      before.prints,
+      row => row.owner,
+      id => after.clubs.has(id),
+    )
+      and after.clubs.all_changes(before.clubs, (id, _, row) => {
+        row is not none or not after.has_finished_prints(id)
+      })
+
+    checks.guard_rule("a closed club leaves no prints behind", has_clubs)
   }
 }
 
 fn State.has_player_for(self, row: Private<Print>?) -> Bool {
   (some(stored), some(:on_press(turn))) = (row, inside(row)?.stage) else return true
   inside(@clubs.get(stored.owner)) is some(club) and club.relay.has(turn.member_id)
+}
+
+fn State.has_finished_prints(self, club_id: Str) -> Bool {
+  @prints.all_by(it => it.finished).under(club_id).limit(1).count() > 0
 }
 
 fn all_club_changes(before: State, after: State, is_allowed: fn(Club?, Club?) -> Bool) -> Bool {

@@ -6,6 +6,7 @@ import ../share/press { Impression, meadow }
 import ./print { Layer, Stage, Turn }
 
 // Ann hosts a club that Bo and Ed are in. It's Bo's turn at three prints, and a fourth is finished.
+// Ann is alone in a second club, which has one finished print.
 fn sample_state() -> State {
   var sample = State {}
   sample.save_club("owls", owls(["ann", "bo", "ed"]))
@@ -13,6 +14,8 @@ fn sample_state() -> State {
   sample.save_print("late", "owls", one_ink_left())
   sample.save_print("blank", "owls", unprinted())
   sample.save_print("done", "owls", Print { ..bos_turn(), stage: :finished(Moment.epoch()) })
+  sample.save_club("wrens", owls(["ann"]))
+  sample.save_print("solo", "wrens", at_stage(:finished(Moment.epoch())))
   sample
 }
 
@@ -38,6 +41,8 @@ fn is_allowed(user_id: Str, role: Int = 0, make_edit: fn(edit State)) -> Bool {
 fn owls(relay: List<Text>) -> Club {
   Club { name: "Owls", host_id: "ann", relay, invitation_code: "code" }
 }
+
+fn with_new_link(relay: List<Text>) -> Club { Club { ..owls(relay), invitation_code: "new" } }
 
 fn layer(ink: Ink, carved: [Int], printer_id: Str = "bo") -> Layer {
   impression = Impression { ink, carved: Set.of(carved) }
@@ -97,7 +102,7 @@ test "each person decides about their own mail" {
 
 test "nobody is put in a club by someone else" {
   expect may_save("cy", owls(["ann", "bo", "ed", "cy"]))
-  expect not may_save("ann", owls(["ann", "bo", "cy"]))
+  expect not may_save("ann", with_new_link(["ann", "bo", "cy"]))
   expect not is_allowed("ann", current => current.save_club("new", owls(["ann", "cy"])))
 }
 
@@ -110,11 +115,39 @@ test "only its host runs a club" {
   )
   expect may_save("ann", changed) and not may_save("bo", changed)
   expect may_save("ed", owls(["ann", "bo"])) and not may_save("bo", owls(["ann", "bo"]))
-  expect not is_allowed("bo", current => current.clubs.remove("owls"))
+  expect broken_rule("bo", current => current.clubs.remove("owls")) == "only its host runs a club"
+}
+
+test "nobody but the host chooses their own place in the relay" {
+  expect not may_save("ed", owls(["ann", "ed", "bo"]))
+  expect not may_save("cy", owls(["cy", "ann", "bo", "ed"]))
+  expect may_save("ann", owls(["ann", "ed", "bo"]))
+}
+
+test "a club only closes once its host is alone" {
+  expect broken_rule("ann", current => current.clubs.remove("owls"))
+    == "a club only closes once its host is alone"
+}
+
+test "a closed club leaves no prints behind" {
+  expect broken_rule("ann", current => current.clubs.remove("wrens"))
+    == "a closed club leaves no prints behind"
+  expect is_allowed("ann", current => {
+    current.clubs.remove("wrens")
+    current.prints.remove("solo")
+  })
+}
+
+test "removing a member replaces the invitation link" {
+  expect broken_rule("ann", current => current.save_club("owls", owls(["ann", "bo"])))
+    == "removing a member replaces the invitation link"
+  expect may_save("ann", with_new_link(["ann", "bo"]))
 }
 
 test "a club's host is in it, and nobody is in it twice" {
-  expect not may_save("ann", owls(each(["bo", "ed"], ["ann", "bo", "bo"])))
+  changed = with_new_link(each(["bo", "ed"], ["ann", "bo", "bo"]))
+  expect broken_rule("ann", current => current.save_club("owls", changed))
+    == "a club's host is in it, and nobody is in it twice"
 }
 
 test "a print stays in its club, and only members change it" {
@@ -225,7 +258,8 @@ test "a print that has ink only goes with its club" {
 }
 
 test "the turn is with someone who is in the club" {
-  expect may_save("ann", owls(["ann", "bo"])) and not may_save("ann", owls(["ann", "ed"]))
+  expect may_save("ann", with_new_link(["ann", "bo"]))
+  expect not may_save("ann", with_new_link(["ann", "ed"]))
   expect not may_put("ann", at_stage(turn_of("di")))
   strangers = Print { ..unprinted(), stage: turn_of("di") }
   expect broken_rule("ann", current => current.save_print("new", "owls", strangers))
