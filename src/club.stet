@@ -7,9 +7,12 @@ pub type ClubName = Text
 // `relay` has the members' ids, in the order that they take turns.
 pub data Club { name: ClubName, host_id: Text, relay: List<Text>, invitation_code: Text }
 
+pub spec fn Club.is_sound(self) -> Bool { @relay.has(@host_id) and @relay.all_distinct(it => it) }
+
 // Whose turn follows this member's. In a club of one, that's their own.
 pub fn Club.next_after(self, member_id: Str) -> Text {
   claim @relay.has(result)
+  claim if @is_sound() and member_id != @host_id { result != member_id }
   claim @relay.find(member_id) is some(at)
     and result == if at + 1 < @relay.size { @relay[at + 1] } else { @relay[0] }
 
@@ -22,5 +25,19 @@ pub fn Club.check_has(self, member_id: Str) {
 }
 
 pub fn Club.without(self, member_id: Str) -> Club {
+  claim every id: Text { result.relay.has(id) == (@relay.has(id) and id != member_id) }
+  claim if @is_sound() { result.relay.all_distinct(it => it) }
+
   Club { ..self, relay: @relay.filter(id => id != member_id) }
+}
+
+// Puts a member just before another in the relay, or else last.
+pub fn Club.with_moved(self, member_id: Str, before: Text?) -> Club {
+  claim every id: Text { result.relay.has(id) == (@relay.has(id) or id == member_id) }
+  claim if @is_sound() { result.is_sound() }
+
+  var reordered = @without(member_id)
+  seat = reordered.relay.find_where(id => id == before) else reordered.relay.size
+  reordered.relay.insert(seat, member_id)
+  reordered
 }

@@ -74,7 +74,13 @@ export mutation close(user: User, edit db: State, id: Text) {
 
   on_press = db.prints.all_with_key(it => it.on_press, id).keys()
   finished = db.prints.all_by(it => it.finished).under(id).keys()
-  for print_id in on_press + finished {
+  print_ids = on_press + finished
+  for done, print_id in print_ids {
+    invariant every i in 0..done { db.prints.row(print_ids[i])?.owner != id }
+    invariant every key: Text {
+      db.prints.row(key) is none or identical(db.prints.row(key), (old db).prints.row(key))
+    }
+
     if db.prints.get(print_id)?.owner == id { db.prints.remove(print_id) }
   }
 

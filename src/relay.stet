@@ -43,9 +43,20 @@ fn hand_on_turns(edit db: State, edit tx: Tx, member: Membership, leaver_id: Str
     is_same_or_handed_on((old db).prints.row(key), db.prints.row(key), member, leaver_id, now)
   }
 
+  claim every key: Text {
+    if is_waiting_for(db.prints.row(key), member.club_id, leaver_id) {
+      member.club.next_after(leaver_id) == leaver_id
+    }
+  }
+
   next_id = member.club.next_after(leaver_id)
   before = copy db.prints
-  for id in before.all_with_key(it => it.on_press, member.club_id).keys() {
+  ids = before.all_with_key(it => it.on_press, member.club_id).keys()
+  for done, id in ids {
+    invariant every i in 0..done {
+      if is_waiting_for(db.prints.row(ids[i]), member.club_id, leaver_id) { next_id == leaver_id }
+    }
+
     invariant every key: Text {
       is_same_or_handed_on(before.row(key), db.prints.row(key), member, leaver_id, now)
     }
@@ -57,7 +68,14 @@ fn hand_on_turns(edit db: State, edit tx: Tx, member: Membership, leaver_id: Str
       prove is_same_or_handed_on(before.row(id), db.prints.row(id), member, leaver_id, now)
       reminders.schedule(edit tx, id, next_turn)
     }
+
+    prove if is_waiting_for(db.prints.row(id), member.club_id, leaver_id) { next_id == leaver_id }
   }
+}
+
+spec fn is_waiting_for(row: Private<Print>?, club_id: Str, member_id: Str) -> Bool {
+  row?.read(private_rows.read_as(club_id))?.stage is some(:on_press(turn))
+    and turn.member_id == member_id
 }
 
 // The proofs of the rules about prints need to know that only the leaver's turns change.
@@ -87,12 +105,9 @@ export mutation make_host(user: User, edit db: State, club_id: Text, member_id: 
   db.save_club(club_id, Club { ..host.club, host_id: member_id })
 }
 
-// Puts a member just before another in the relay, or else last. Turns that have begun stay put.
+// Turns that have begun stay put.
 export mutation move(user: User, edit db: State, club_id: Text, member_id: Text, before: Text?) {
   host = access.hosting(db, user, club_id)
   host.club.check_has(member_id)
-  var reordered = host.club.without(member_id)
-  seat = reordered.relay.find_where(id => id == before) else reordered.relay.size
-  reordered.relay.insert(seat, member_id)
-  db.save_club(club_id, reordered)
+  db.save_club(club_id, host.club.with_moved(member_id, before))
 }

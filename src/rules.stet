@@ -112,6 +112,14 @@ pub State is saved_state.Stored {
 
     kept_ink_stays = tx.keeps_rule("a print that has ink only goes with its club", ink_stays)
     proved require kept_ink_stays
+
+    // The invariants below test this of whatever is saved. Here it's proved of every mutation.
+    if not tx.skips_proof {
+      proved require if before.has_sound_clubs() { after.has_sound_clubs() }
+      proved require if before.has_sound_clubs() and before.has_sound_turns() {
+        after.has_sound_turns()
+      }
+    }
   }
 
   // These are also tested on all the saved rows when a new release starts.
@@ -142,6 +150,26 @@ pub State is saved_state.Stored {
 
     checks.guard_rule("a closed club leaves no prints behind", has_clubs)
   }
+}
+
+// A club's host is in it, and nobody is in it twice.
+spec fn State.has_sound_clubs(self) -> Bool {
+  every id: Text {
+    if @saved_club(id) is some(club) { club.is_sound() }
+  }
+}
+
+// Each turn is with someone who is in that print's club.
+spec fn State.has_sound_turns(self) -> Bool {
+  every id: Text {
+    if @prints.row(id) is some(row) and @saved_print(id)?.stage is some(:on_press(turn)) {
+      @saved_club(row.owner) is some(club) and club.relay.has(turn.member_id)
+    }
+  }
+}
+
+pub proof fn new_state_is_sound() {
+  claim State {}.has_sound_clubs() and State {}.has_sound_turns()
 }
 
 fn State.has_player_for(self, row: Private<Print>?) -> Bool {

@@ -44,6 +44,12 @@ pub data PrintIndexes {
 
 pub PrintIndexes is store.Indexes<Text, Private<Print>> {
   fn add_keys(edit self, _id: Text, stored: Private<Print>) {
+    claim every club_id: Text {
+      @on_press.has(club_id)
+        == ((old @on_press).has(club_id)
+          or (club_id == stored.owner and stored.read_for_index(@on_press).stage is :on_press(_)))
+    }
+
     print = stored.read_for_index(@on_press)
     match print.stage {
       :on_press(_) => @on_press.add(stored.owner)
@@ -58,6 +64,16 @@ pub fn State.save_club(edit self, id: Str, take club: Club) { @clubs.put(id, Pri
 
 pub fn State.save_print(edit self, id: Str, club_id: Str, take print: Print) {
   @prints.put(id, Private(club_id, print))
+}
+
+// Claims read a row by these, whoever is asking. No code can call them.
+pub spec fn State.saved_club(self, id: Str) -> Club? {
+  (try @clubs.row(id)).read(private_rows.read_as(id))
+}
+
+pub spec fn State.saved_print(self, id: Str) -> Print? {
+  stored = try @prints.row(id)
+  stored.read(private_rows.read_as(stored.owner))
 }
 
 pub const database = saved_state.Database<State>.new()
