@@ -16,11 +16,19 @@ pub check Membership {
   reader: Reader,
 } where reader.owner == club_id and club.relay.has(user_id)
 
+// Whether it's this user's, and has the club as it's saved now.
+pub spec fn Membership.is_as_saved(self, db: State, user: User, club_id: Str) -> Bool {
+  @club_id == club_id and @user_id == user.id and identical(db.saved_club(club_id), some(@club))
+}
+
 // A stranger gets the same answer as for a club that doesn't exist.
 pub fn membership(db: State, user: User, club_id: Str) -> Membership {
   claim if succeeds {
     result.club.relay.has(user.id) and result.reader.owner == club_id
   }
+
+  claim succeeds == db.has_member(club_id, user.id)
+  claim if succeeds { result.is_as_saved(db, user, club_id) }
 
   reader = private_rows.read_as(club_id)
   if db.clubs.get(club_id) is some(stored)
@@ -46,6 +54,9 @@ pub fn Membership.invitation_code(self) -> Text? {
 
 // For what only a club's host may do.
 pub fn hosting(db: State, user: User, club_id: Str) -> Membership {
+  claim succeeds == (db.has_member(club_id, user.id) and db.saved_club(club_id)?.host_id == user.id)
+  claim if succeeds { result.is_as_saved(db, user, club_id) }
+
   member = membership(db, user, club_id)
   member.check_is_host()
   member
@@ -57,6 +68,9 @@ pub fn Membership.check_is_host(self) {
 
 // Returns the club to someone who has its current invitation link.
 pub fn invited_club(db: State, club_id: Str, code: Str) -> Club {
+  claim succeeds == (db.saved_club(club_id)?.invitation_code == code)
+  claim if succeeds { identical(db.saved_club(club_id), some(result)) }
+
   if db.clubs.get(club_id) is some(stored)
       and stored.read(private_rows.read_as(club_id)) is some(club)
       and sha256.constant_time_eq(club.invitation_code, code) {
@@ -69,6 +83,11 @@ pub fn invited_club(db: State, club_id: Str, code: Str) -> Club {
 // Returns a print, and the user's membership of its club. A stranger gets the same answer as for a
 // print that doesn't exist.
 pub fn print(db: State, user: User, id: Str) -> (Membership, Print) {
+  claim succeeds == db.shows_print_to(id, user.id)
+  claim if succeeds {
+    db.prints.row(id) is some(row) and result.0.is_as_saved(db, user, row.owner)
+  }
+
   missing = calls.not_found("That print has been discarded, or you aren't in its club.")
   stored = db.prints.get(id) else fail missing
   member = membership(db, user, stored.owner) catch _ { fail missing }
@@ -82,11 +101,23 @@ pub fn Membership.read(self, stored: Private<Print>) -> Print {
 
 // Whether this member may hand a turn on without a layer being printed.
 pub fn Membership.may_skip(self, turn: Turn, now: Moment) -> Bool {
+  claim result
+    == (@user_id == turn.member_id or @user_id == @club.host_id or now - turn.since >= 48h)
+
   turn.member_id == @user_id or @is_host() or now - turn.since >= patience
 }
 
 // Returns a print's title, for a mail to the person who has that turn at it now.
 pub fn title_for_reminder(db: State, member_id: Str, print_id: Str, turn_number: Int) -> Text? {
+  claim (result is not none)
+    == (db.saved_print(print_id)?.stage is some(:on_press(due))
+      and due.member_id == member_id
+      and due.number == turn_number)
+  claim if result is some(title) { db.saved_print(print_id)?.title == title }
+
+  // Someone who has left isn't told even that.
+  claim if result is not none and db.has_sound_turns() { db.shows_print_to(print_id, member_id) }
+
   stored = try db.prints.get(print_id)
   waiting = try stored.read(private_rows.read_as(stored.owner))
   turn = try waiting.turn()

@@ -8,6 +8,8 @@ import ./state { State }
 pub data Invitation { club_name: Text, host_name: Text, member_count: Int, is_member: Bool }
 
 export query preview(user: User, db: State, club_id: Text, code: Text) -> Invitation {
+  claim succeeds == (db.saved_club(club_id)?.invitation_code == code)
+
   invited = access.invited_club(db, club_id, code)
   Invitation {
     club_name: invited.name,
@@ -18,6 +20,10 @@ export query preview(user: User, db: State, club_id: Text, code: Text) -> Invita
 }
 
 export mutation accept(user: User, edit db: State, club_id: Text, code: Text) {
+  claim succeeds == ((old db).saved_club(club_id)?.invitation_code == code)
+  claim if succeeds { db.has_member(club_id, user.id) }
+  claim db.clubs.differs_only_at((old db).clubs, club_id)
+
   var invited = access.invited_club(db, club_id, code)
   if invited.relay.has(user.id) { return }
   invited.relay.push(user.id)

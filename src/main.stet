@@ -13,7 +13,9 @@ import server/http
 import server/private_rows
 import server/saved_state
 import ./access
+import ./invitations
 import ./people
+import ./reminders
 import ./routes
 import ./state { database }
 
@@ -25,6 +27,10 @@ claim never uses private_rows.read_as except [
   state.State.rules,
   state.State.invariants,
 ]
+
+// These two let in someone who needn't be a member, so no other feature may borrow them.
+claim never uses access.invited_club except [invitations.preview, invitations.accept]
+claim never uses access.title_for_reminder except [reminders.send_all]
 
 fn main() {
   system.private_file_modes()  // so that this machine's other users can't read what it saves

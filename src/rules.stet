@@ -160,7 +160,7 @@ spec fn State.has_sound_clubs(self) -> Bool {
 }
 
 // Each turn is with someone who is in that print's club.
-spec fn State.has_sound_turns(self) -> Bool {
+pub spec fn State.has_sound_turns(self) -> Bool {
   every id: Text {
     if @prints.row(id) is some(row) and @saved_print(id)?.stage is some(:on_press(turn)) {
       @saved_club(row.owner) is some(club) and club.relay.has(turn.member_id)

@@ -76,6 +76,14 @@ pub spec fn State.saved_print(self, id: Str) -> Print? {
   stored.read(private_rows.read_as(stored.owner))
 }
 
+pub spec fn State.has_member(self, club_id: Str, user_id: Str) -> Bool {
+  @saved_club(club_id) is some(club) and club.relay.has(user_id)
+}
+
+pub spec fn State.shows_print_to(self, id: Str, user_id: Str) -> Bool {
+  @prints.row(id) is some(row) and @has_member(row.owner, user_id)
+}
+
 pub const database = saved_state.Database<State>.new()
 
 // Users sign in with an email address that they've shown is theirs. Their session is in a cookie.
