@@ -33,6 +33,12 @@ pub data ShownClub {
 }
 
 export query one(user: User, db: State, id: Text) -> ShownClub {
+  claim succeeds == db.has_member(id, user.id)
+  claim if succeeds and db.saved_club(id) is some(club) {
+    result.invitation_code
+      == if club.host_id == user.id { some(club.invitation_code) } else { none }
+  }
+
   member = access.membership(db, user, id)
   ShownClub {
     id,

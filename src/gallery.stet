@@ -1,6 +1,7 @@
 // The lists of prints, on a club's screen and on a person's own.
 import server/backend { User }
 import ../share/color { Rgb }
+import ../share/press
 import ../share/scoring
 import ./access { Membership }
 import ./account
@@ -55,6 +56,10 @@ fn listed_on_press(db: State, member: Membership) -> List<ListedPrint> {
 }
 
 fn listed(db: State, member: Membership, id: Str, saved: Print) -> ListedPrint {
+  claim result.picture.size == saved.design.target.size and result.target == saved.design.target
+  claim every cell, shade in result.picture { shade == press.color_at(saved.impressions(), cell) }
+  claim result.likeness == scoring.likeness(saved.design.target, result.picture)
+
   so_far = scoring.assess(saved.design, saved.impressions())
   player_id = saved.turn()?.member_id
   ListedPrint {

@@ -42,6 +42,15 @@ pub spec fn Print.is_spent(self) -> Bool {
 // What a player sends to the press. `turn_number` is that of the turn that they were shown.
 pub data Move { turn_number: Int, ink: Ink, cuts: Set<Int>, note: Note = "" }
 
+pub spec fn Print.accepts(self, player_id: Str, move: Move) -> Bool {
+  @stage is :on_press(due)
+    and due.member_id == player_id
+    and due.number == move.turn_number
+    and @design.inks.has(move.ink)
+    and every layer in @layers { layer.impression.ink != move.ink }
+    and every cut in move.cuts { 0 <= cut < @design.target.size }
+}
+
 // Returns the turn, if it's still the one that the person was shown.
 pub fn Print.seen_turn(self, turn_number: Int) -> Turn {
   :on_press(turn) = @stage else fail calls.invalid("This print is finished.")
@@ -56,13 +65,7 @@ pub fn Print.seen_turn(self, turn_number: Int) -> Turn {
 pub fn Print.play(edit self, player_id: Str, move: Move, next_id: Str, now: Moment) {
   // The rules about saved prints would all hold if every move were refused, so this says exactly
   // which are accepted.
-  claim succeeds
-    == (old @stage is :on_press(due)
-      and due.member_id == player_id
-      and due.number == move.turn_number
-      and @design.inks.has(move.ink)
-      and every layer in old @layers { layer.impression.ink != move.ink }
-      and every cut in move.cuts { 0 <= cut < @design.target.size })
+  claim succeeds == (old self).accepts(player_id, move)
   claim if fails { identical(self, old self) }
   claim identical(self, Print { ..old self, layers: @layers, stage: @stage })
 

@@ -37,6 +37,18 @@ pub data ShownPrint {
 }
 
 export query one(user: User, now: Now, db: State, id: Text) -> ShownPrint {
+  claim succeeds == db.shows_print_to(id, user.id)
+
+  // The page draws and scores these, and its moves name this turn.
+  claim if succeeds {
+    db.saved_print(id) is some(it)
+      and result.design == it.design
+      and result.layers.size == it.layers.size
+      and every i, layer in it.layers { result.layers[i].impression == layer.impression }
+      and result.turn?.number == it.turn()?.number
+      and result.turn?.is_mine == it.turn().map(turn => turn.member_id == user.id)
+  }
+
   (member, saved) = access.print(db, user, id)
   ShownPrint {
     id,

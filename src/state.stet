@@ -76,6 +76,8 @@ pub spec fn State.saved_print(self, id: Str) -> Print? {
   stored.read(private_rows.read_as(stored.owner))
 }
 
+pub spec fn State.club_of_print(self, id: Str) -> Club? { @saved_club((try @prints.row(id)).owner) }
+
 pub spec fn State.has_member(self, club_id: Str, user_id: Str) -> Bool {
   @saved_club(club_id) is some(club) and club.relay.has(user_id)
 }
