@@ -5,6 +5,7 @@ import server/two_worlds
 import ../share/press { meadow }
 import ./account { joined, signed_in }
 import ./clubs { code_of, member_id, night_owls }
+import ./gallery
 import ./invitations
 import ./main { play }
 import ./people { invited }
@@ -71,6 +72,51 @@ test "outsiders can't tell what a club is printing" with scenarios {
     },
     except: ["POST /_calls/invitations/accept"],
   )
+}
+
+// two_worlds can't keep the link from a member, since it hands them all that the host is sent. And
+// in the test of addresses above, nobody shares a club.
+test "nothing that a member is sent has the link, or another member's address" with scenarios {
+  play(() => {
+    owls = night_owls()
+    (id, done) = (start_meadow(owls), start_meadow(owls))
+    owls.bo.send(Server.turns.play(done, move(1, :lemon, [0])))
+    owls.ann.send(Server.turns.end_early(done, 2))
+    (code, bo_id, cy) = (code_of(owls.ann, owls.id), member_id(owls.ann, owls.id, "bo"), owls.cy)
+    answers = [
+      cy.post_call(Server.account.me()),
+      cy.post_call(Server.clubs.mine()),
+      cy.post_call(Server.clubs.one(owls.id)),
+      cy.post_call(Server.gallery.on_my_presses()),
+      cy.post_call(Server.gallery.on_press(owls.id)),
+      cy.post_call(Server.gallery.finished(owls.id, none)),
+      cy.post_call(Server.prints.one(id)),
+      cy.post_call(Server.prints.one(done)),
+      cy.post_call(Server.invitations.preview(owls.id, code)),
+      cy.post_call(Server.invitations.accept(owls.id, code)),
+    ]
+    refusals = [
+      cy.post_call(Server.clubs.close(owls.id)),
+      cy.post_call(Server.invitations.preview(owls.id, "guess")),
+      cy.post_call(Server.invitations.accept(owls.id, "guess")),
+      cy.post_call(Server.invitations.replace_link(owls.id)),
+      cy.post_call(Server.prints.start(owls.id, meadow(), "Mine", bo_id)),
+      cy.post_call(Server.prints.start_again(done)),
+      cy.post_call(Server.relay.remove(owls.id, bo_id)),
+      cy.post_call(Server.relay.make_host(owls.id, bo_id)),
+      cy.post_call(Server.relay.move(owls.id, bo_id, none)),
+      cy.post_call(Server.turns.play(id, move(1, :lemon, []))),
+      cy.post_call(Server.turns.skip(id, 1)),
+      cy.post_call(Server.turns.end_early(id, 1)),
+    ]
+    for reply in answers {
+      expect reply.status() == 200 and not reply.contains(code) and not reply.contains("@")
+    }
+
+    for reply in refusals {
+      expect 400 <= reply.status() < 500 and not reply.contains(code) and not reply.contains("@")
+    }
+  })
 }
 
 test "no request breaks a rule" (seed: request_search.Seed) with scenarios {

@@ -15,6 +15,7 @@ import server/saved_state
 import ./access
 import ./invitations
 import ./people
+import ./privacy
 import ./reminders
 import ./routes
 import ./state { database }
