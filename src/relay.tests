@@ -1,5 +1,5 @@
 import test_tabs { css }
-import server/scenarios
+import server/scenarios { becomes_true }
 import ./clubs { Owls, code_of, member_id, night_owls, relay_of }
 import ./main { play }
 import ./prints { start_meadow }
@@ -41,6 +41,19 @@ test "someone who is removed can't print, look or come back by the old link" wit
     expect owls.bo.send(Server.prints.one(id)) fails e and e.kind is :not_found
     expect owls.bo.send(Server.invitations.accept(owls.id, old_code)) fails e
       and e.kind is :not_found
+  })
+}
+
+test "the host removes whom they were asked about, though the relay has changed" with test_tabs {
+  play(() => {
+    Owls { id, ann, .. } = night_owls()
+    host = ann.open_tab("/clubs/{id}")
+    host.click("More for bo")
+    host.click("Remove from the club")
+    ann.send(Server.relay.move(id, member_id(ann, id, "bo"), none))
+    expect becomes_true(10s, () => host.texts(css(".member-name")) == ["ann (you)", "cy", "bo"])
+    host.click("Remove them")
+    expect relay_of(ann, id) == ["ann", "cy"]
   })
 }
 

@@ -1,7 +1,9 @@
 import tasks
 import test_tabs { BrowserTab, css }
 import server/scenarios { TestClient, anonymous, becomes_true, kill, start, wait }
+import ../share/design { Design }
 import ../share/inks { Ink }
+import ../share/press { meadow }
 import ./account { joined }
 import ./clubs { code_of, member_id, night_owls }
 import ./invitations
@@ -18,6 +20,8 @@ pub fn move(turn_number: Int, ink: Ink, cuts: [Int]) -> Move {
 pub fn whose_turn(member: TestClient, id: Str) -> Text? {
   member.send(Server.prints.one(id)).turn?.player
 }
+
+pub fn three_inks() -> Design { Design { ..meadow(), inks: [:lemon, :rose, :sky] } }
 
 fn layer_count(member: TestClient, id: Str) -> Int {
   member.send(Server.prints.one(id)).layers.size
@@ -326,6 +330,57 @@ test "a player passes, and the host skips the next and then discards the print" 
     host.click("Discard it")
     expect host.address() == "/clubs/{owls.id}"
     expect becomes_true(10s, () => bo.screen().contains("That print has been discarded"))
+  })
+}
+
+// A question is withdrawn if the button that asked it has gone. Otherwise its answer is refused.
+fn answer_late(tab: BrowserTab, answer: Str, is_withdrawn: Bool) {
+  expect tab.is_visible(answer) != is_withdrawn
+  if is_withdrawn { return }
+  tab.click(answer)
+  expect becomes_true(10s, () => tab.screen().contains("The turn has moved on since you saw it."))
+}
+
+test "the host's answer about one turn isn't applied to the next" with test_tabs {
+  main.play(() => {
+    owls = night_owls()
+    id = owls.ann.send(
+      Server.prints.start(owls.id, three_inks(), "Meadow", member_id(owls.ann, owls.id, "ann"))
+    )
+    (button, answer, layers) =
+      each(("Skip", "Hand it to cy", 0), ("Discard", "Discard it", 0), ("Finish", "Finish it", 1))
+    if layers == 0 {
+      owls.ann.send(Server.turns.skip(id, 1))
+    } else {
+      owls.ann.send(Server.turns.play(id, move(1, :rose, [])))
+    }
+
+    host = owls.ann.open_tab("/prints/{id}")
+    host.click(button)
+    owls.bo.send(Server.turns.play(id, move(2, :lemon, [0])))
+    expect becomes_true(10s, () => host.texts(css(".whose-turn strong")) == ["cy's turn"])
+    answer_late(host, answer, is_withdrawn: button == "Discard")
+    expect whose_turn(owls.bo, id) == "cy" and layer_count(owls.bo, id) == layers + 1
+  })
+}
+
+test "a player's answer isn't applied once the turn has gone round to them again" with test_tabs {
+  main.play(() => {
+    owls = night_owls()
+    id = start_meadow(owls)
+    (button, answer) = each(("Print in Lemon", "Carve and print"), ("Pass", "Pass to cy"))
+    tab = owls.bo.open_tab("/prints/{id}")
+    tab.click(button)
+
+    // Bo's screen goes straight from one of Bo's turns to the next.
+    tab.set_network(:offline)
+    owls.ann.send(Server.turns.skip(id, 1))
+    owls.cy.send(Server.turns.play(id, move(2, :sky, [0])))
+    owls.ann.send(Server.turns.skip(id, 3))
+    tab.set_network(:ok)
+    expect becomes_true(1m, () => tab.count(css(".cell.carved")) == 1)
+    answer_late(tab, answer, is_withdrawn: button != "Pass")
+    expect whose_turn(owls.ann, id) == "bo" and layer_count(owls.ann, id) == 1
   })
 }
 

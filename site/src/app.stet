@@ -2,6 +2,11 @@
 // import that file here.
 import calls { CallError }
 import site
+import widgets/dialog
+import ../../src/clubs
+import ../../src/invitations
+import ../../src/relay
+import ../../src/turns
 import ./layout { Lobby, VisitorFrame }
 import ./account_screen
 import ./club_screen
@@ -12,6 +17,16 @@ import ./people_screen
 import ./print_screen
 import ./reset_screens
 import ./welcome { Welcome }
+
+// None of these can be undone, so no screen sends one until the person has said yes.
+claim before Server.turns.play(_, _) { dialog.confirm returned true }
+claim before Server.turns.skip(_, _) { dialog.confirm returned true }
+claim before Server.turns.end_early(_, _) { dialog.confirm returned true }
+claim before Server.relay.leave(_) { dialog.confirm returned true }
+claim before Server.relay.remove(_, _) { dialog.confirm returned true }
+claim before Server.relay.make_host(_, _) { dialog.confirm returned true }
+claim before Server.invitations.replace_link(_) { dialog.confirm returned true }
+claim before Server.clubs.close(_) { dialog.confirm returned true }
 
 // The page's settings.
 const config = site.Config {}
