@@ -1,9 +1,11 @@
 import test_tabs { BrowserTab, css }
 import server/scenarios
 import ../share/color { Rgb }
+import ../share/inks { Ink }
 import ../share/press { meadow }
 import ./account { joined, signed_in }
 import ./clubs { Owls, member_id, night_owls }
+import ./gallery
 import ./main { play }
 import ./turns { Move, move }
 
@@ -74,6 +76,48 @@ test "a design that doesn't hold together is refused" with scenarios {
       expect call.body.contains(part)
       expect ann.post(call.path, call.body.replace(part, bad)).status() == 400
     }
+  })
+}
+
+test "a design just past a limit is refused" with scenarios {
+  play(() => {
+    Owls { id, ann, .. } = night_owls()
+    call = Server.prints.start(id, largest(), "Stripes", member_id(ann, id, "bo"))
+    expect call.body.contains(`"umber"`)
+    expect ann.post(call.path, call.body.replace(`"umber"`, `"umber","teal"`)).status() == 400
+
+    (_, some(from_target)) = call.body.cut_text(`"target":[`) else panic("it has a target")
+    (target, _) = from_target.cut(']')
+    for side in [3, 4, 16, 17] {
+      resized = call.body
+        .replace(`"side":16`, "\"side\":{side}")
+        .replace(target, List.filled(side * side, "0").join(","))
+      expect ann.post(call.path, resized).status() == if side is 4 | 16 { 200 } else { 400 }
+    }
+  })
+}
+
+// Six stripes, each of which has one more ink than the last. The sixth is all the rest.
+fn largest() -> Design {
+  order: List<Ink> = [:rose, :sky, :marigold, :violet, :umber]
+  shades = inks.ramp(order)
+  Design { side: 16, target: List.filled_by(256, cell => shades[min(cell / 16, 5)]), inks: order }
+}
+
+test "the largest design can be printed exactly" with scenarios {
+  play(() => {
+    Owls { id: club_id, ann, bo, cy } = night_owls()
+    id = ann.send(
+      Server.prints.start(club_id, largest(), "Stripes", member_id(ann, club_id, "ann"))
+    )
+    for layer, ink in largest().inks {
+      row = List.filled_by(16, column => 16 * layer + column)
+      [copy ann, copy bo, copy cy][layer % 3].send(Server.turns.play(id, move(layer + 1, ink, row)))
+    }
+
+    expect cy.send(Server.gallery.finished(club_id, none)).prints
+        .map(it => (it.likeness, it.picture))
+      == [(100, largest().target)]
   })
 }
 

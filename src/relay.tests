@@ -1,5 +1,7 @@
+import tasks
 import test_tabs { css }
 import server/scenarios { becomes_true }
+import ./account { joined }
 import ./clubs { Owls, code_of, member_id, night_owls, relay_of }
 import ./main { play }
 import ./prints { start_meadow }
@@ -104,6 +106,41 @@ test "only the host changes other members, and only while they're in the club" {
     for change in changes {
       expect ann.send(change) fails e and e.message == "They aren't in the club any more."
     }
+  })
+}
+
+test "if the host removes Bo just as Bo prints, the turn only moves once" {
+  play(() => {
+    owls = night_owls()
+    (id, bo_id) = (start_meadow(owls), member_id(owls.ann, owls.id, "bo"))
+    simulate(only: [], () => {
+      replies = tasks.map_index(2, i => match i {
+        0 => owls.bo.post_call(Server.turns.play(id, turns.move(1, :lemon, [])))
+        else => owls.ann.post_call(Server.relay.remove(owls.id, bo_id))
+      })
+
+      shown = owls.ann.send(Server.prints.one(id))
+      expect replies[1].status() == 200 and shown.turn?.player == "cy" and shown.turn?.number == 2
+      expect (replies[0].status(), shown.layers.size) is (200, 1) | (404, 0)
+    })
+  })
+}
+
+test "if the host closes the club just as Bo joins, only one of those happens" {
+  play(() => {
+    (ann, bo) = (joined("ann"), joined("bo"))
+    id = ann.send(Server.clubs.found("Larks"))
+    code = code_of(ann, id)
+    simulate(only: [], () => {
+      replies = tasks.map_index(2, i => match i {
+        0 => bo.post_call(Server.invitations.accept(id, code))
+        else => ann.post_call(Server.clubs.close(id))
+      })
+
+      expect replies.count(reply => reply.status() == 200) == 1
+      club_count = if replies[0].status() == 200 { 1 } else { 0 }
+      expect [ann, bo].all(it => it.send(Server.clubs.mine()).size == club_count)
+    })
   })
 }
 

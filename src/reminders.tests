@@ -20,6 +20,8 @@ test "a player is mailed once, when their turn has waited a quarter of an hour" 
     (since, id) = (checkpoint(), start_meadow(owls))
     wait(14m)
     expect mail_counts(since) == [0, 0, 0]
+    wait(2m)
+    expect mail_counts(since) == [0, 1, 0]
     wait(3h)
     expect mail_counts(since) == [0, 1, 0]
     body = copy since.outgoing_calls("MAIL")[0].body
@@ -40,6 +42,19 @@ test "however the turn moves on, only its new player is mailed" {
     )
     wait(1h)
     expect mail_counts(since) == [0, 0, 1]
+  })
+}
+
+test "a turn that comes round again is mailed about once, by its own clock" {
+  play(() => {
+    owls = night_owls()
+    (since, id) = (checkpoint(), start_meadow(owls))
+    wait(10m)
+    for number in 1..=3 { owls.ann.send(Server.turns.skip(id, number)) }
+    wait(14m)
+    expect mail_counts(since) == [0, 0, 0]
+    wait(3h)
+    expect mail_counts(since) == [0, 1, 0]
   })
 }
 
