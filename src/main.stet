@@ -19,6 +19,7 @@ import ./privacy
 import ./reminders
 import ./routes
 import ./state { database }
+import ./turn_claims
 
 // Only these can look inside a saved club or print.
 claim never uses private_rows.read_as except [
