@@ -45,6 +45,7 @@ The brief is silent on these. Each has the answer that the app gives today.
 
 ## Other rules
 - If someone leaves or is removed on their turn, it goes to the next member. Their layers stay, in their name.
+- Someone who leaves can come back by the invitation link, until the host replaces it.
 - A member whose account is disabled stays in the relay until the host removes them.
 - A player is emailed once when their turn has waited 15 minutes, unless they've turned that off.
 - A picture is a square of 4 to 16 cells a side, isn't all bare paper, and has 2 to 5 different inks. The page offers 8, 12 and 16.

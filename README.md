@@ -12,29 +12,51 @@ It needs no settings and no data. Create an account with the code that `stet run
 A cell that's the right color scores 100. Any other scores 100 less the most that its red, green or blue is off by, and at least 0. The likeness is the average, rounded down. The host's paints are the colors that their inks make in one order, so a picture that uses only those can be printed exactly. The club isn't told that order.
 
 ## What's proved
-For every mutation, and also checked as each change is saved (src/rules.stet):
+The proofs take the store and the sign-in library at their word, and say nothing of a call that panics, which saves nothing.
+
+**For every mutation,** and also checked as each change is saved (src/rules.stet):
 - A new layer leaves bare every cell that was carved for the layer under it.
 - Printed layers are never changed, reordered or taken off. A print that has any is only deleted with its club.
 - Only the member whose turn it is adds a layer. It's one layer, in their own name, in one of the print's inks that hasn't been used.
-- Only its player or the host can end a turn, until it has waited two days.
+- While a print is on the press, the turn's number goes up with each new turn or layer.
+- A turn goes to the next member in the relay, and its time runs from that moment. Until it has waited two days, only its player or the host can end it.
+- A layer finishes a print exactly when it uses up the inks or the block. Without a layer, only the host can finish one.
 - A print's target and inks never change, and a finished print never changes at all.
 - Only a club's members change its prints, and only its host starts or deletes one.
-- Nobody is put in a club by someone else. All that anyone but its host can do to the club itself is join or leave.
+- Nobody is put in a club by someone else. All that anyone but its host can do to the club itself is join the end of the relay, or leave. It only closes once its host is alone.
+- A club's host is in it, nobody is in it twice, and each turn is with a member. These are proved from an empty store onward. Rows that another release saved are checked when the server starts.
 
-For the functions that decide:
-- A move is accepted exactly when it's that player's turn, it names the current turn, its ink is one of those left and its cuts are on the grid. Its layer is then the block as it stood, less those cuts (`Print.play`).
-- A carved cell keeps its color through any number of later layers, and a cell that's still on the block takes the ink (share/press.stet).
-- The likeness is 100% exactly when every cell matches, and the stuck cells are exactly the carved ones that don't (share/scoring.stet).
-- `access.membership` only lets in someone who is in that club. The compiler checks that nothing else can open a saved club or print, apart from the rules, the invitation link's lookup and the reminder's.
+**Which requests are accepted** (src/turn_claims.stet, src/invitations.stet):
+- A move is accepted exactly when it's that member's turn, it names the current turn, its ink is one of those left and its cuts are on the grid. The layer that's saved is the block as it stood, less those cuts. With the rule about the turn's number, this is why a screen that's out of date can't print.
+- A skip is accepted exactly when it names the current turn, the club has someone else to take it, and it comes from the player, the host, or any member after two days. Ending a print early is accepted exactly when it comes from the host and names the current turn.
+- An invitation is shown or accepted exactly when it has the club's current code.
+
+**Pictures and scores** (share/):
+- A carved cell keeps its color through any number of later layers, and a cell that's still on the block takes the ink.
+- Two colors match exactly when no channel is off by more than 12, and the likeness is worked out as above. It's 100% exactly when every cell matches.
+- `scoring.assess` gives the picture that the layers make, with that picture's likeness and count of right cells. Its stuck cells are exactly the carved ones that don't match.
+- A print's screen is sent the saved design, each layer's ink and cuts, and the turn's number. A card in a list has the picture and likeness of the print that it's made from. That the page passes these on and draws them correctly is only tested.
+
+**Who sees what** (src/access.stet, src/privacy.stet):
+- The compiler checks that only three functions and the rules can open a saved club or print. The first opens a club for its members, and the second for whoever has its current link. The third gives the reminder a print's title, and only for the member whose turn it is. Only invitations may use the second, and only reminders the third.
+- An outsider who asks for a club, its lists or one of its prints gets just what they would if it didn't exist.
+- The reply for a club's screen doesn't depend on the invitation code, for anyone but its host. Other replies are only tested for that. None of this covers how long a reply takes.
+
+**The page** (site/src/app.stet) only prints, skips, ends a print, leaves, removes a member, hands over or closes a club, or replaces its link after a yes in a dialog. What the dialog says, and what's then sent, are only tested.
+
+## What's checked as each change is saved, and isn't proved
+- Removing a member replaces the invitation link.
+- A closed club leaves no finished prints behind.
+- Only staff set someone else's name, and each person decides about their own mail.
 
 ## What's only tested
-- Who gets the next turn, when a print ends, and the reminder mail.
-- That joining takes the current link, that only the host is sent it, and that no reply tells an outsider what a club is printing.
-- How inks mix, which colors match, any likeness below 100%, the best that's possible, and that the scoring is given the right picture and block.
-- Two people acting at once, lost replies, and a crash or a failing disk while a layer is saved.
-- Accounts, and everything that the page shows and does.
-
-That a club's host is in it, that nobody is in it twice, and that each turn is with a member are checked as each change is saved, and aren't proved.
+- That the other requests are accepted when they should be, and do what was asked: founding, renaming, leaving, removing, reordering, starting a print and playing one again. src/routes.tests plays generated games against a plain model of a club.
+- That each rule about saved data refuses what it should (src/state.tests).
+- The colors of the paper and the inks, how they mix, and the best likeness that's possible.
+- Which prints are in each list, and when a reminder is mailed and to what address.
+- That no other reply tells an outsider what a club is printing, or gives a member the link or someone's email address. The test for members names each route, so a new one has to be added to it.
+- Two people acting at once, a question that's open while the turn moves, lost replies, and a crash or a failing disk while a layer is saved.
+- Accounts, and everything else that the page shows and does.
 
 ## The code
 - share/ is the game's arithmetic, which the page and the server both use.

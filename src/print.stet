@@ -63,8 +63,6 @@ pub fn Print.seen_turn(self, turn_number: Int) -> Turn {
 
 // Carves the block, prints a layer from what's left, and hands the turn to `next_id`.
 pub fn Print.play(edit self, player_id: Str, move: Move, next_id: Str, now: Moment) {
-  // The rules about saved prints would all hold if every move were refused, so this says exactly
-  // which are accepted.
   claim succeeds == (old self).accepts(player_id, move)
   claim if fails { identical(self, old self) }
   claim identical(self, Print { ..old self, layers: @layers, stage: @stage })

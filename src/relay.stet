@@ -43,6 +43,7 @@ fn hand_on_turns(edit db: State, edit tx: Tx, member: Membership, leaver_id: Str
     is_same_or_handed_on((old db).prints.row(key), db.prints.row(key), member, leaver_id, now)
   }
 
+  // The exception is a club of one, which its host can't leave.
   claim every key: Text {
     if is_waiting_for(db.prints.row(key), member.club_id, leaver_id) {
       member.club.next_after(leaver_id) == leaver_id
