@@ -38,7 +38,7 @@ The proofs take the store and the sign-in library at their word, and say nothing
 - A print's screen is sent the saved design, each layer's ink and cuts, and the turn's number. A card in a list has the picture and likeness of the print that it's made from. That the page passes these on and draws them correctly is only tested.
 
 **Who sees what** (src/access.stet, src/privacy.stet):
-- The compiler checks that only three functions and the rules can open a saved club or print. The first opens a club for its members, and the second for whoever has its current link. The third gives the reminder a print's title, and only for the member whose turn it is. Only invitations may use the second, and only reminders the third.
+- The compiler checks that only three functions can open a saved club or print, apart from the rules and the store's indexes. The first opens a club for its members, and the second for whoever has its current link. The third gives the reminder a print's title, and only for the member whose turn it is. Only invitations may use the second, and only reminders the third.
 - An outsider who asks for a club, its lists or one of its prints gets just what they would if it didn't exist.
 - The reply for a club's screen doesn't depend on the invitation code, for anyone but its host. Other replies are only tested for that. None of this covers how long a reply takes.
 
