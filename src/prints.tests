@@ -121,6 +121,31 @@ test "the largest design can be printed exactly" with scenarios {
   })
 }
 
+// Fifty lets each member of a large club have a print of their own.
+test "a host can't bury a member in prints, and a full press still works"
+    with scenarios, test_tabs {
+  play(() => {
+    owls = night_owls()
+    starting =
+      Server.prints.start(owls.id, largest(), "Stripes", member_id(owls.ann, owls.id, "bo"))
+    ids = List.filled_by(50, _ => owls.ann.send(starting))
+    full = "The press is full, with 50 prints. Finish or discard one first."
+    expect owls.ann.send(starting) fails e and e.message == full
+
+    // A finished print makes room, and can't be played again once that's taken.
+    owls.bo.send(Server.turns.play(ids[0], move(1, :rose, [])))
+    owls.ann.send(Server.turns.end_early(ids[0], 2))
+    _ = owls.ann.send(starting)
+    expect owls.ann.send(Server.prints.start_again(ids[0])) fails e and e.message == full
+
+    tab = owls.bo.open_tab("/clubs/{owls.id}")
+    expect tab.count(css("#on-press li")) == 50
+    tab.click("Leave the club")
+    tab.click("Leave it")
+    expect owls.cy.send(Server.gallery.on_press(owls.id)).count(it => it.is_my_turn) == 50
+  })
+}
+
 test "a stranger or an admin can't tell a club's print from one that doesn't exist" with scenarios {
   play(() => {
     id = start_meadow(night_owls())
