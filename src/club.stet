@@ -4,6 +4,9 @@ import calls
 pub type ClubName = Text
   where not it.is_blank() and it.char_count() <= 60, "Enter a name of up to 60 characters."
 
+// A club's screen draws every print that's on its press, and someone's leaving may change them all.
+pub const max_on_press = 50
+
 // `relay` has the members' ids, in the order that they take turns.
 pub data Club { name: ClubName, host_id: Text, relay: List<Text>, invitation_code: Text }
 

@@ -62,6 +62,14 @@ pub State is saved_state.Stored {
     kept_hosted = tx.keeps_rule("only the host starts or deletes a print", hosted)
     proved require kept_hosted
 
+    has_room = prints.all_new_values(
+      before.prints,
+      row => row.owner,
+      club_id => prints.count_by(it => it.on_press, club_id) <= max_on_press,
+    )
+    kept_has_room = tx.keeps_rule("a print only starts if its club's press has room", has_room)
+    proved require kept_has_room
+
     same_design = all_print_changes(before, after, tx, it => it.keeps_design())
     kept_same_design = tx.keeps_rule("a print's target and inks never change", same_design)
     proved require kept_same_design

@@ -6,7 +6,7 @@ import server/members
 import server/private_rows { Private }
 import server/saved_state
 import server/store
-import ./club { Club }
+import ./club { Club, max_on_press }
 import ./club_rules
 import ./print { Print }
 import ./print_rules { PrintChange }

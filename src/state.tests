@@ -166,6 +166,17 @@ test "only the host starts or deletes a print" {
   expect is_allowed(user_id, current => current.prints.remove("blank")) == is_host
 }
 
+// The sample has three on the press, and one that's finished.
+test "a print only starts if its club's press has room" {
+  added = each(47, 48)
+  broken = broken_rule("ann", current => {
+    for i in 0..added { current.save_print("new {i}", "owls", unprinted()) }
+  })
+
+  rule = "a print only starts if its club's press has room"
+  expect broken == if added == 48 { some(rule) } else { none }
+}
+
 test "a print's target and inks never change" {
   var changed = bos_turn()
   if each(true, false) { changed.design.target[0] = 0 } else { changed.design.inks.push(:umber) }
