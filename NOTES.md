@@ -19,6 +19,7 @@ The brief is silent on these. Each has the answer that the app gives today.
 - A layer is printed from the block as it stands. A screen that's out of date can't print.
 - Only the inks that the host chose are printed, and each only once.
 - A print's target and inks never change once it has begun, and a finished print never changes at all.
+- A print only starts while its club has fewer than 50 on the press.
 - A print that has ink on it is only deleted along with its club.
 - The turn is always with someone who is in the club, and goes to the next member in the relay.
 - The turn's number goes up whenever the turn or the block changes.

@@ -22,7 +22,7 @@ The proofs take the store and the sign-in library at their word, and say nothing
 - A turn goes to the next member in the relay, and its time runs from that moment. Until it has waited two days, only its player or the host can end it.
 - A layer finishes a print exactly when it uses up the inks or the block. Without a layer, only the host can finish one.
 - A print's target and inks never change, and a finished print never changes at all.
-- Only a club's members change its prints, and only its host starts or deletes one.
+- Only a club's members change its prints, and only its host starts or deletes one. None starts while the club has 50 on the press.
 - Nobody is put in a club by someone else. All that anyone but its host can do to the club itself is join the end of the relay, or leave. It only closes once its host is alone.
 - A club's host is in it, nobody is in it twice, and each turn is with a member. These are proved from an empty store onward. Rows that another release saved are checked when the server starts.
 

@@ -6,6 +6,7 @@ import ../share/design { Design }
 import ../share/press { Impression }
 import ./access { Membership }
 import ./account
+import ./club { max_on_press }
 import ./print { Print, Turn }
 import ./reminders
 import ./state { State }
@@ -97,6 +98,12 @@ export mutation start(
 
   if design.is_blank() {
     fail calls.invalid("The target is blank, so there's nothing to print.")
+  }
+
+  if db.prints.count_by(it => it.on_press, club_id) >= max_on_press {
+    fail calls.invalid(
+      "The press is full, with {max_on_press} prints. Finish or discard one first."
+    )
   }
 
   id = tx.new_id()
