@@ -1,8 +1,9 @@
 import test_tabs { css }
 import server/scenarios
 import ./account { joined }
-import ./clubs { Owls, member_id, night_owls }
+import ./clubs { Owls, code_of, member_id, night_owls }
 import ../share/press { meadow }
+import ./invitations
 import ./main { play }
 import ./prints { drawn, start_meadow }
 import ./turns { move }
@@ -41,6 +42,32 @@ test "the studio and the club list each print where it belongs" with scenarios, 
     // Cy has printed least, so is suggested to go first.
     host = owls.ann.open_tab("/clubs/{owls.id}/new", browser: "ann")
     expect host.value("Who goes first") == member_id(owls.ann, owls.id, "cy")
+  })
+}
+
+test "the studio shows fifty prints at most, and those that are waiting for you come first"
+    with scenarios, test_tabs {
+  play(() => {
+    owls = night_owls()
+    larks = Owls { ..owls, id: owls.ann.send(Server.clubs.found("Larks")) }
+    owls.bo.send(Server.invitations.accept(larks.id, code_of(owls.ann, larks.id)))
+    for _ in 0..50 { _ = start_titled(owls, "Ann's", "ann") }
+    for _ in 0..2 { _ = start_titled(larks, "Bo's", "bo") }
+    _ = start_titled(larks, "Ann's", "ann")
+
+    rest = "Your clubs have 3 more prints on the press."
+    bo = owls.bo.open_tab("/")
+    expect bo.texts(css(".wall h3"))
+      == List.filled(2, Text("Bo's")) + List.filled(48, Text("Ann's"))
+    expect bo.is_visible("It's your turn at 2 prints.") and bo.is_visible(rest)
+
+    ann = owls.ann.open_tab("/", browser: "ann")
+    expect ann.texts(css(".wall .badge")) == List.filled(50, Text("Your turn"))
+    expect ann.is_visible("It's your turn at 51 prints.") and ann.is_visible(rest)
+
+    // Cy is only in the first club.
+    cy = owls.cy.open_tab("/", browser: "cy")
+    expect cy.count(css(".wall li")) == 50 and not cy.screen().contains("Your clubs have")
   })
 }
 
