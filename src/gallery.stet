@@ -31,6 +31,8 @@ const page_size = 12
 
 // What's on the press in all of the user's clubs.
 export query on_my_presses(user: User, db: State) -> List<ListedPrint> {
+  claim if succeeds { result.size <= 50 }
+
   access.memberships(db, user).flat_map(member => listed_on_press(db, member))
 }
 
