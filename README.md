@@ -35,7 +35,7 @@ The proofs take the store and the sign-in library at their word, and say nothing
 - A carved cell keeps its color through any number of later layers, and a cell that's still on the block takes the ink.
 - Two colors match exactly when no channel is off by more than 12, and the likeness is worked out as above. It's 100% exactly when every cell matches.
 - `scoring.assess` gives the picture that the layers make, with that picture's likeness and count of right cells. Its stuck cells are exactly the carved ones that don't match.
-- A print's screen is sent the saved design, each layer's ink and cuts, and the turn's number. A card in a list has the picture and likeness of the print that it's made from. That the page passes these on and draws them correctly is only tested.
+- A print's screen is sent the saved design, each layer's ink and cuts, and the turn's number. A card in a list has the picture and likeness of the print that it's made from, and the studio is sent 50 cards at most. That the page passes these on and draws them correctly is only tested.
 
 **Who sees what** (src/access.stet, src/privacy.stet):
 - The compiler checks that only three functions can open a saved club or print, apart from the rules and the store's indexes. The first opens a club for its members, and the second for whoever has its current link. The third gives the reminder a print's title, and only for the member whose turn it is. Only invitations may use the second, and only reminders the third.

@@ -27,17 +27,40 @@ pub data ListedPrint {
 // `next` is what to pass as `before` for the following page, if there is one.
 pub data FinishedPage { prints: List<ListedPrint>, next: Text? }
 
+// `waiting_count` is how many prints it's the user's turn at, whether they're listed or not.
+pub data Studio { prints: List<ListedPrint>, waiting_count: Int, unlisted_count: Int }
+
 const page_size = 12
 
-// What's on the press in all of the user's clubs.
-export query on_my_presses(user: User, db: State) -> List<ListedPrint> {
-  claim if succeeds { result.size <= 50 }
+// A person can be in any number of clubs, and each card has two whole pictures.
+const studio_size = 50
 
-  access.memberships(db, user).flat_map(member => listed_on_press(db, member))
+// What's on the press in all of the user's clubs. Those where it's their turn come first.
+export query on_my_presses(user: User, db: State) -> Studio {
+  claim if succeeds { result.prints.size <= 50 }
+
+  var waiting = List<ListedPrint>(), others = List<ListedPrint>(), waiting_count = 0, total = 0
+  for member in access.memberships(db, user) {
+    for row in db.prints.all_with_key(it => it.on_press, member.club_id) {
+      saved = member.read(row.value())
+      is_waiting = saved.turn()?.member_id == member.user_id
+      total += 1
+      if is_waiting { waiting_count += 1 }
+      edit cards = if is_waiting { waiting } else { others }
+      if cards.size < studio_size { cards.push(listed(db, member, row.key(), saved)) }
+    }
+  }
+
+  var prints = waiting + others
+  prints.truncate(studio_size)
+  Studio { prints, waiting_count, unlisted_count: total - prints.size }
 }
 
 export query on_press(user: User, db: State, club_id: Text) -> List<ListedPrint> {
-  listed_on_press(db, access.membership(db, user, club_id))
+  member = access.membership(db, user, club_id)
+  db.prints
+    .all_with_key(it => it.on_press, club_id)
+    .map(row => listed(db, member, row.key(), member.read(row.value())))
 }
 
 // The most recently finished come first.
@@ -49,12 +72,6 @@ export query finished(user: User, db: State, club_id: Text, before: Text?) -> Fi
   })
 
   FinishedPage { prints: page.items, next: page.next }
-}
-
-fn listed_on_press(db: State, member: Membership) -> List<ListedPrint> {
-  db.prints
-    .all_with_key(it => it.on_press, member.club_id)
-    .map(row => { listed(db, member, row.key(), member.read(row.value())) })
 }
 
 fn listed(db: State, member: Membership, id: Str, saved: Print) -> ListedPrint {

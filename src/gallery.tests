@@ -92,7 +92,7 @@ test "another club's prints aren't listed" with scenarios {
     (owls, di) = (night_owls(), joined("di"))
     _ = start_meadow(owls)
     larks = di.send(Server.clubs.found("Larks"))
-    expect di.send(Server.gallery.on_my_presses()).is_empty()
+    expect di.send(Server.gallery.on_my_presses()).prints.is_empty()
     expect di.send(Server.gallery.on_press(larks)).is_empty()
     expect di.send(Server.gallery.on_press(owls.id)) fails e and e.kind is :not_found
     expect di.send(Server.gallery.finished(owls.id, none)) fails e and e.kind is :not_found

@@ -225,7 +225,7 @@ fn Game.compare_view(self, model: Model, person: Person) {
   client = @clients[Int(person)]
   if not model.relay.has(person) {
     expect client.send(Server.clubs.mine()).is_empty()
-    expect client.send(Server.gallery.on_my_presses()).is_empty()
+    expect client.send(Server.gallery.on_my_presses()).prints.is_empty()
     for print in model.prints {
       expect client.send(Server.prints.one(print.id)) fails e and e.kind is :not_found
     }

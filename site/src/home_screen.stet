@@ -8,24 +8,28 @@ import ./print_cards { PrintCards }
 
 view HomeScreen() at "/" in Shell {
   live my_clubs = await Server.clubs.mine()
-  live on_press = await Server.gallery.on_my_presses()
-  live waiting_count = @on_press.count(print => print.is_my_turn)
+  live studio = await Server.gallery.on_my_presses()
 
   <title>"Your studio"</title>
   <hgroup>
     <h1>"Your studio"</h1>
     <p>
-      match @waiting_count {
+      match @studio.waiting_count {
         0 => "Nothing is waiting for you."
         1 => "It's your turn at 1 print."
-        else => "It's your turn at {@waiting_count} prints."
+        else => "It's your turn at {@studio.waiting_count} prints."
       }
     </p>
   </hgroup>
-  if not @on_press.is_empty() {
+  if not @studio.prints.is_empty() {
     <section>
       <h2>"On the press"</h2>
-      <PrintCards prints={@on_press.sorted_by(print => not print.is_my_turn)} names_club={true}/>
+      <PrintCards prints={@studio.prints} names_club={true}/>
+      if @studio.unlisted_count > 0 {
+        <p class="muted">
+          "Your clubs have {@studio.unlisted_count.with_noun("more print", "more prints")} on the press."
+        </p>
+      }
     </section>
   }
   <section>
