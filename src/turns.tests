@@ -415,6 +415,41 @@ test "on a phone, a finger ticks a cell once and drags along a row" with test_ta
   })
 }
 
+test "a drag round the outside of the block doesn't tick across it" with test_tabs {
+  main.play(() => {
+    owls = night_owls()
+    tab = owls.bo.open_tab("/prints/{start_meadow(owls)}")
+    (cells, far) = (css(".cells"), tab.bounding_box(css(".cells")).width)
+    tab.point_at(cells, 10.0, 10.0)
+    tab.pointer_down()
+    for (x, y) in [
+      (10.0, -8.0),
+      (far + 8.0, -8.0),
+      (far + 8.0, far - 9.0),
+      (far - 9.0, far - 9.0),
+    ] {
+      tab.point_at(cells, x, y)
+    }
+
+    tab.pointer_up()
+    expect drawn(tab, ".preview") == "PYYY YYYY YYYY YYYP"
+  })
+}
+
+test "two fingers don't tick the cells between them" with test_tabs {
+  main.play(() => {
+    owls = night_owls()
+    tab = owls.bo.open_tab("/prints/{start_meadow(owls)}")
+    tab.resize(360, 800)
+    tab.finger_down(css(".cells"), 10.0, 10.0)
+    tab.finger_down(css(".cells"), 280.0, 280.0, finger: 2)
+    tab.finger_move(css(".cells"), 14.0, 14.0)
+    tab.finger_up()
+    tab.finger_up(2)
+    expect drawn(tab, ".preview") == "PYYY YYYY YYYY YYYP"
+  })
+}
+
 test "no screen breaks under random use" with test_tabs {
   set_time_limit(3m)
   main.play(() => {
