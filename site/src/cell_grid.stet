@@ -3,7 +3,7 @@
 import extra/data_table/cells
 import ../../share/color { Rgb }
 import ./drawings { css_color }
-import ./grid
+import ./grid { Spot }
 
 // `is_ticked` is none for a cell that isn't a checkbox.
 pub data GridCell {
@@ -14,23 +14,31 @@ pub data GridCell {
   has_hint: Bool = false,
 }
 
+// The pointer that's making a stroke, and where it last was. It's the one that pressed last.
+data Pen { pointer_id: Int, at: Spot }
+
 // `on.press` gets the cell where a stroke begins, and `on.drag` the cells that it then enters.
 pub view CellGrid(side: Int, squares: [GridCell], label: Str, on.press: Int, on.drag: List<Int>) {
   var tab_stop = 0
-  var under_pointer: Int? = none
+  var pen: Pen? = none
 
   fn begin(cell: Int, pointer: PointerEvent) {
     if pointer.button != 0 { return }
-    (@tab_stop, @under_pointer) = (cell, cell)
+    @tab_stop = cell
+    @pen = Pen { pointer_id: pointer.id, at: grid.spot_of(side, cell) }
     on.press(cell)
   }
 
   fn follow(pointer: PointerEvent) {
-    from = @under_pointer else return
-    to = grid.cell_at(side, pointer.x / pointer.width, pointer.y / pointer.height) else return
-    if to == from { return }
-    @under_pointer = to
-    on.drag(grid.stroke(side, from, to))
+    held = @pen else return
+    to = grid.spot_at(side, pointer.x / pointer.width, pointer.y / pointer.height)
+    if pointer.id != held.pointer_id or to == held.at { return }
+    @pen = Pen { ..held, at: to }
+    on.drag(grid.stroke(side, held.at, to))
+  }
+
+  fn lift(pointer: PointerEvent) {
+    if @pen?.pointer_id == pointer.id { @pen = none }
   }
 
   fn move_focus(key: KeyEvent) {
@@ -49,8 +57,8 @@ pub view CellGrid(side: Int, squares: [GridCell], label: Str, on.press: Int, on.
       aria-label={label}
       style.grid-template-columns="repeat({side}, 1fr)"
       on.pointermove={follow(event)}
-      on.pointerup={@under_pointer = none}
-      on.pointercancel={@under_pointer = none}
+      on.pointerup={lift(event)}
+      on.pointercancel={lift(event)}
       on.keydown={move_focus(event)}
     >
       for cell, square in squares key cell {

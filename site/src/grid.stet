@@ -1,21 +1,33 @@
 // Geometry on a square grid, whose cells are numbered a row at a time.
 import ../../share/color { Rgb }
 
-// The cell at a point, which is given as fractions of the grid's width and height.
-pub fn cell_at(side: Int, x: F64, y: F64) -> Int? {
-  if not (0.0 <= x < 1.0 and 0.0 <= y < 1.0) { return none }
-  column = (x * F64(side)).floor().to_int_clamped(0, side - 1)
-  row = (y * F64(side)).floor().to_int_clamped(0, side - 1)
-  row * side + column
+// Where a pointer is. Beyond the grid's edge, the columns and rows go on being counted.
+pub data Spot { column: Int, row: Int }
+
+pub fn spot_of(side: Int, cell: Int) -> Spot { Spot { column: cell % side, row: cell / side } }
+
+// The point is given as fractions of the grid's width and height.
+pub fn spot_at(side: Int, x: F64, y: F64) -> Spot {
+  Spot { column: lane(side, x), row: lane(side, y) }
+}
+
+// No screen is a thousand cells wide.
+fn lane(side: Int, fraction: F64) -> Int {
+  (fraction * F64(side)).floor().to_int_clamped(-1000, 1000)
 }
 
 // The cells that a straight stroke enters on its way to `to`. A quick hand jumps several at once.
-pub fn stroke(side: Int, from: Int, to: Int) -> List<Int> {
-  (across, down) = (to % side - from % side, to / side - from / side)
+pub fn stroke(side: Int, from: Spot, to: Spot) -> List<Int> {
+  (across, down) = (to.column - from.column, to.row - from.row)
   steps = max(across.abs(), down.abs())
-  List.filled_by(steps, i => {
-    from + rounded(down * (i + 1), steps) * side + rounded(across * (i + 1), steps)
-  })
+  var entered = List<Int>()
+  for step in 1..=steps {
+    column = from.column + rounded(across * step, steps)
+    row = from.row + rounded(down * step, steps)
+    if 0 <= column < side and 0 <= row < side { entered.push(row * side + column) }
+  }
+
+  entered
 }
 
 fn rounded(amount: Int, divisor: Int) -> Int { (2 * amount + divisor).floor_div(2 * divisor) }
@@ -43,8 +55,14 @@ fn neighbors(side: Int, cell: Int) -> List<Int> {
 
 pub fn cell_name(side: Int, cell: Int) -> Text { "Row {cell / side + 1}, column {cell % side + 1}" }
 
-expect cell_at(4, 0.3, 0.99) == 13 and cell_at(4, 1.0, 0.5) is none
-expect stroke(4, 0, 3) == [1, 2, 3] and stroke(4, 15, 0) == [10, 5, 0] and stroke(4, 6, 6) == []
+expect spot_at(4, 0.3, 0.99) == spot_of(4, 13)
+expect spot_at(4, 1.0, -0.01) == Spot { column: 4, row: -1 }
+expect stroke(4, spot_of(4, 0), spot_of(4, 3)) == [1, 2, 3]
+expect stroke(4, spot_of(4, 15), spot_of(4, 0)) == [10, 5, 0]
+expect stroke(4, spot_of(4, 6), spot_of(4, 6)) == []
+
+// A flick off the edge still gets the cells on its way.
+expect stroke(4, spot_of(4, 5), Spot { column: 9, row: 1 }) == [6, 7]
 
 // A patch doesn't wrap round an edge or cross a corner.
 expect patch(3, [0, 1, 1, 1, 0, 1, 0, 1, 0], 2).sorted() == [1, 2, 5]
