@@ -3,10 +3,11 @@ import server/scenarios
 import ../share/color { Rgb }
 import ../share/inks { Ink }
 import ../share/press { meadow }
-import ./account { joined, signed_in }
+import ./account { joined, sign_in_by_form, signed_in }
 import ./clubs { Owls, member_id, night_owls }
 import ./gallery
 import ./main { play }
+import ./relay
 import ./turns { Move, move }
 
 // Ann starts a print of the meadow, and Bo goes first. Returns its id.
@@ -210,6 +211,39 @@ test "an example replaces the host's picture and inks, until it's undone"
     expect bo.open_tab("/clubs/{id}/new", browser: "bo")
       .is_visible("Only the club's host can start a print.")
   })
+}
+
+test "a tab that was left open doesn't wipe the picture from another" with scenarios, test_tabs {
+  play(() => {
+    Owls { id, ann, .. } = night_owls()
+    (forgotten, tab) = (ann.open_tab("/clubs/{id}/new"), ann.open_tab("/clubs/{id}/new"))
+    tab.click(css("button[aria-label=Sailboat]"))
+    tab.close()
+    forgotten.click("Row 1, column 1")
+    forgotten.reload()
+    expect forgotten.texts(css(".ink-order li")) == ["Sky", "Teal", "Violet"]
+  })
+}
+
+test "the host's picture outlasts a sign-out, and isn't shown to the next host there"
+    with scenarios, test_tabs {
+  play(() => {
+    Owls { id, ann, bo, .. } = night_owls()
+    tab = ann.open_tab("/clubs/{id}/new")
+    tab.click(css("button[aria-label=Sailboat]"))
+    ann.send(Server.relay.make_host(id, member_id(ann, id, "bo")))
+    design_as(tab, "bo", id)
+    expect tab.count(css(".cell")) == 144
+    bo.send(Server.relay.make_host(id, member_id(bo, id, "ann")))
+    design_as(tab, "ann", id)
+    expect tab.texts(css(".ink-order li")) == ["Sky", "Teal", "Violet"]
+  })
+}
+
+fn design_as(tab: BrowserTab, name: Str, club_id: Str) {
+  tab.click("Sign out")
+  sign_in_by_form(tab, name, "a-password")
+  tab.visit("/clubs/{club_id}/new")
 }
 
 test "a finished print tells its story, peels back, and can be downloaded"
