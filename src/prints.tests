@@ -1,4 +1,4 @@
-import test_tabs { BrowserTab, css }
+import test_tabs { BrowserTab, css, open_tab }
 import server/scenarios
 import ../share/color { Rgb }
 import ../share/inks { Ink }
@@ -244,6 +244,56 @@ fn design_as(tab: BrowserTab, name: Str, club_id: Str) {
   tab.click("Sign out")
   sign_in_by_form(tab, name, "a-password")
   tab.visit("/clubs/{club_id}/new")
+}
+
+type WhichTab = left | right
+type Sitting = paint | undo | reload | reopen | sign_in_again
+type Sittings = List<(WhichTab, Sitting)> where it.size <= 12
+
+// Each stroke paints the next cell. A tab can undo its own strokes, until the other changes the
+// picture.
+test "the host has one picture, whichever tab they work in" (sittings: Sittings)
+    with scenarios, test_tabs {
+  set_time_limit(3m)
+  play(() => {
+    Owls { id, ann, .. } = night_owls()
+    path = "/clubs/{id}/new"
+    var tabs = [ann.open_tab(path), ann.open_tab(path)], undoable = [0, 0], painted = 0
+    for (which, sitting) in sittings + [(:left, :paint)] {
+      (this, other) = (Int(which), 1 - Int(which))
+      match sitting {
+        :paint => {
+          tabs[this].click(css("#cell-{painted}"))
+          (painted, undoable[this], undoable[other]) = (painted + 1, undoable[this] + 1, 0)
+        }
+        :undo => {
+          expect tabs[this].is_disabled("Undo") == (undoable[this] == 0)
+          if undoable[this] == 0 { continue }
+          tabs[this].click("Undo")
+          (painted, undoable[this]) = (painted - 1, undoable[this] - 1)
+        }
+        :reload => {
+          tabs[this].reload()
+          undoable[this] = 0
+        }
+        :reopen => {
+          tabs[this].close()
+          (tabs[this], undoable[this]) = (open_tab(path), 0)
+        }
+        :sign_in_again => {
+          design_as(tabs[this], "ann", id)
+          tabs[other].visit(path)
+          undoable = [0, 0]
+        }
+      }
+    }
+
+    tabs[1].type("Title", "Dots")
+    tabs[1].click("Start the print")
+    started = signed_in("ann").send(Server.gallery.on_press(id))
+    expect started.map(it => it.target)
+      == [List.filled_by(144, cell => if cell < painted { 0xfbe668 } else { color.paper })]
+  })
 }
 
 test "a finished print tells its story, peels back, and can be downloaded"
