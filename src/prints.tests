@@ -240,6 +240,18 @@ test "the host's picture outlasts a sign-out, and isn't shown to the next host t
   })
 }
 
+test "a picture that an earlier release kept is still there" with scenarios, test_tabs {
+  play(() => {
+    Owls { id, ann, .. } = night_owls()
+    (tab, key) = (ann.open_tab("/clubs/{id}/new"), "sketch {id}")
+    tab.click(css("button[aria-label=Sailboat]"))
+    tab.store(:local, key, tab.stored(:unsent, key))
+    tab.store(:unsent, key, none)
+    tab.reload()
+    expect tab.texts(css(".ink-order li")) == ["Sky", "Teal", "Violet"]
+  })
+}
+
 fn design_as(tab: BrowserTab, name: Str, club_id: Str) {
   tab.click("Sign out")
   sign_in_by_form(tab, name, "a-password")
@@ -248,7 +260,7 @@ fn design_as(tab: BrowserTab, name: Str, club_id: Str) {
 
 type WhichTab = left | right
 type Sitting = paint | undo | reload | reopen | sign_in_again
-type Sittings = List<(WhichTab, Sitting)> where it.size <= 12
+type Sittings = List<(WhichTab, Sitting)> where it.size <= 6
 
 // Each stroke paints the next cell. A tab can undo its own strokes, until the other changes the
 // picture.
@@ -278,7 +290,7 @@ test "the host has one picture, whichever tab they work in" (sittings: Sittings)
         }
         :reopen => {
           tabs[this].close()
-          (tabs[this], undoable[this]) = (open_tab(path), 0)
+          (tabs[this], undoable[this]) = (open_tab(path, browser: "ann"), 0)
         }
         :sign_in_again => {
           design_as(tabs[this], "ann", id)

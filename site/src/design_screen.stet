@@ -35,8 +35,15 @@ view DesignScreen(id: Text) at "/clubs/{id}/new" in Shell {
 fn fresh_sketch() -> Sketch { sketch.blank(12, [:lemon, :sky, :ultramarine]) }
 
 view Designer(club: ShownClub) {
-  // A copy is kept on the device, since a picture can take a while to color.
-  live kept = storage.slot("sketch {club.id}", fresh_sketch())
+  // A picture can take a while to color, so a copy is kept on the device for all of the host's tabs.
+  // Earlier releases kept it in the usual area, which a sign-out erases.
+  live kept_before = storage.slot("sketch {club.id}", fresh_sketch())
+  live kept = storage.slot(
+    "sketch {club.id}",
+    @kept_before.value,
+    area: :unsent,
+    on.outside_change: follow_other_tab(),
+  )
   var drawing = @kept.value
   var tool = Tool.cell
   var history = undo.History<Sketch>.new()
@@ -45,7 +52,13 @@ view Designer(club: ShownClub) {
   task keep {
     restart on @drawing
 
-    @kept.set(@drawing)
+    // Saving what another tab sent could overwrite the stroke that it has made since.
+    if @drawing != @kept.value { @kept.set(@drawing) }
+  }
+
+  fn follow_other_tab() {
+    @drawing = @kept.value
+    @history.clear()  // Undo would take back the other tab's work.
   }
 
   fn replace_with(other: Sketch) { @history.change(edit @drawing, it => it = copy other) }
