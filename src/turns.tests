@@ -364,6 +364,28 @@ test "the host's answer about one turn isn't applied to the next" with test_tabs
   })
 }
 
+test "a turn isn't handed to someone other than the question named" with test_tabs {
+  main.play(() => {
+    (owls, di) = (night_owls(), joined("di"))
+    di.send(Server.invitations.accept(owls.id, code_of(owls.ann, owls.id)))
+    id = start_meadow(owls)
+    (asked, button, answer) =
+      each((copy owls.bo, "Pass", "Pass to cy"), (copy owls.ann, "Skip", "Hand it to cy"))
+    tab = asked.open_tab("/prints/{id}")
+    tab.click(button)
+    if each(true, false) {
+      owls.cy.send(Server.relay.leave(owls.id))
+    } else {
+      owls.ann.send(Server.relay.move(owls.id, member_id(owls.ann, owls.id, "cy"), none))
+    }
+
+    wait(5s)
+    tab.click(answer)
+    expect whose_turn(owls.ann, id) == "bo"
+    expect tab.screen().contains("The relay has changed, and di is next now.")
+  })
+}
+
 test "a player's answer isn't applied once the turn has gone round to them again" with test_tabs {
   main.play(() => {
     owls = night_owls()
