@@ -25,7 +25,15 @@ pub fn play(user: User, now: Now, edit db: State, edit tx: Tx, id: Text, move: M
   turns.play(user, now, edit db, edit tx, id, move)
 }
 
-pub fn skip(user: User, now: Now, edit db: State, edit tx: Tx, id: Text, turn_number: Int) {
+pub fn skip(
+  user: User,
+  now: Now,
+  edit db: State,
+  edit tx: Tx,
+  id: Text,
+  turn_number: Int,
+  next_id: Text?,
+) {
   claim succeeds
     == ((old db).club_of_print(id) is some(club)
       and club.relay.has(user.id)
@@ -36,6 +44,9 @@ pub fn skip(user: User, now: Now, edit db: State, edit tx: Tx, id: Text, turn_nu
   claim if succeeds {
     db.saved_print(id)?.stage is some(:on_press(next)) and next.number == turn_number + 1
   }
+
+  // The turn never goes to anyone but the member whom the request names.
+  claim if succeeds and next_id is not none { db.saved_print(id)?.turn()?.member_id == next_id }
 
   turns.skip(user, now, edit db, edit tx, id, turn_number)
 }
