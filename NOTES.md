@@ -46,6 +46,7 @@ The brief is silent on these. Each has the answer that the app gives today.
 
 ## Other rules
 - If someone leaves or is removed on their turn, it goes to the next member. Their layers stay, in their name.
+- A pass or a skip is refused if the relay has changed, and the turn would go to someone other than the question named.
 - Someone who leaves can come back by the invitation link, until the host replaces it.
 - A member whose account is disabled stays in the relay until the host removes them.
 - A player is emailed once when their turn has waited 15 minutes, unless they've turned that off.

@@ -28,7 +28,7 @@ The proofs take the store and the sign-in library at their word, and say nothing
 
 **Which requests are accepted** (src/turn_claims.stet, src/invitations.stet):
 - A move is accepted exactly when it's that member's turn, it names the current turn, its ink is one of those left and its cuts are on the grid. The layer that's saved is the block as it stood, less those cuts. With the rule about the turn's number, this is why a screen that's out of date can't print.
-- A skip is accepted exactly when it names the current turn, the club has someone else to take it, and it comes from the player, the host, or any member after two days. Ending a print early is accepted exactly when it comes from the host and names the current turn.
+- A skip is accepted exactly when it names the current turn, the club has someone else to take it, any member that it names is the next one, and it comes from the player, the host, or any member after two days. Ending a print early is accepted exactly when it comes from the host and names the current turn.
 - An invitation is shown or accepted exactly when it has the club's current code.
 
 **Pictures and scores** (share/):
@@ -42,7 +42,7 @@ The proofs take the store and the sign-in library at their word, and say nothing
 - An outsider who asks for a club, its lists or one of its prints gets just what they would if it didn't exist.
 - The reply for a club's screen doesn't depend on the invitation code, for anyone but its host. Other replies are only tested for that. None of this covers how long a reply takes.
 
-**The page** (site/src/app.stet) only prints, skips, ends a print, leaves, removes a member, hands over or closes a club, or replaces its link after a yes in a dialog. What the dialog says, and what's then sent, are only tested.
+**The page** (site/src/app.stet) only prints, skips, ends a print, leaves, removes a member, hands over or closes a club, or replaces its link after a yes in a dialog. Its skips always name a next player. What the dialog says, and the rest of what's then sent, are only tested.
 
 ## What's checked as each change is saved, and isn't proved
 - Removing a member replaces the invitation link.

@@ -15,11 +15,13 @@ pub type Title = print.Title
 
 pub data ShownLayer { impression: Impression, printer: Text, note: Text, printed_at: Moment }
 
+pub data NextPlayer { id: Text, name: Text }
+
 // `next_player` is none in a club of one.
 pub data ShownTurn {
   number: Int,
   player: Text,
-  next_player: Text?,
+  next_player: NextPlayer?,
   since: Moment,
   is_mine: Bool,
   may_skip: Bool,
@@ -70,10 +72,11 @@ export query one(user: User, now: Now, db: State, id: Text) -> ShownPrint {
 
 fn shown_turn(db: State, member: Membership, turn: Turn, now: Moment) -> ShownTurn {
   next_id = member.club.next_after(turn.member_id)
+  next = NextPlayer { id: next_id, name: account.name_of(db, next_id) }
   ShownTurn {
     number: turn.number,
     player: account.name_of(db, turn.member_id),
-    next_player: if next_id != turn.member_id { account.name_of(db, next_id) } else { none },
+    next_player: if next_id != turn.member_id { next } else { none },
     since: turn.since,
     is_mine: turn.member_id == member.user_id,
     may_skip: member.may_skip(turn, now),

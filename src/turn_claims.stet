@@ -40,6 +40,7 @@ pub fn skip(
       and club.relay.size > 1
       and (old db).saved_print(id)?.stage is some(:on_press(due))
       and due.number == turn_number
+      and (next_id is none or next_id == club.next_after(due.member_id))
       and (user.id == due.member_id or user.id == club.host_id or now - due.since >= 48h))
   claim if succeeds {
     db.saved_print(id)?.stage is some(:on_press(next)) and next.number == turn_number + 1
@@ -48,7 +49,7 @@ pub fn skip(
   // The turn never goes to anyone but the member whom the request names.
   claim if succeeds and next_id is not none { db.saved_print(id)?.turn()?.member_id == next_id }
 
-  turns.skip(user, now, edit db, edit tx, id, turn_number)
+  turns.skip(user, now, edit db, edit tx, id, turn_number, next_id)
 }
 
 pub fn end_early(user: User, now: Now, edit db: State, id: Text, turn_number: Int) {

@@ -2,6 +2,7 @@
 import calls
 import server/backend { Now, Tx, User }
 import ./access
+import ./account
 import ./print { Print }
 import ./reminders
 import ./state { State }
@@ -16,7 +17,8 @@ export mutation play(user: User, now: Now, edit db: State, edit tx: Tx, id: Text
   db.save_print(id, member.club_id, played)
 }
 
-// Passes one's own turn, or skips someone else's.
+// Passes one's own turn, or skips someone else's. `next_id` is whom the person was told that it
+// would go to, which can change while the turn's number doesn't.
 export mutation skip(
   user: User,
   now: Now,
@@ -24,6 +26,7 @@ export mutation skip(
   edit tx: Tx,
   id: Text,
   turn_number: Int,
+  next_id: Text? = none,
 ) {
   (member, saved) = access.print(db, user, id)
   turn = saved.seen_turn(turn_number)
@@ -34,6 +37,11 @@ export mutation skip(
   if member.club.relay.size == 1 { fail calls.invalid("There's nobody else to take the turn.") }
 
   next_turn = turn.handed_to(member.club.next_after(turn.member_id), now)
+  if next_id is some(named) and named != next_turn.member_id {
+    name = account.name_of(db, next_turn.member_id)
+    fail calls.invalid("The relay has changed, and {name} is next now.")
+  }
+
   db.save_print(id, member.club_id, Print { ..saved, stage: :on_press(next_turn) })
   reminders.schedule(edit tx, id, next_turn)
 }

@@ -20,13 +20,16 @@ import ./welcome { Welcome }
 
 // None of these can be undone, so no screen sends one until the person has said yes.
 claim before Server.turns.play(_, _) { dialog.confirm returned true }
-claim before Server.turns.skip(_, _) { dialog.confirm returned true }
+claim before Server.turns.skip(_, _, _) { dialog.confirm returned true }
 claim before Server.turns.end_early(_, _) { dialog.confirm returned true }
 claim before Server.relay.leave(_) { dialog.confirm returned true }
 claim before Server.relay.remove(_, _) { dialog.confirm returned true }
 claim before Server.relay.make_host(_, _) { dialog.confirm returned true }
 claim before Server.invitations.replace_link(_) { dialog.confirm returned true }
 claim before Server.clubs.close(_) { dialog.confirm returned true }
+
+// A pass or a skip always says whom it's for, so that the server can refuse if that has changed.
+claim before Server.turns.skip(_, _, next_id) { next_id is not none }
 
 // The page's settings.
 const config = site.Config {}

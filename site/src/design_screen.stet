@@ -35,8 +35,8 @@ view DesignScreen(id: Text) at "/clubs/{id}/new" in Shell {
 fn fresh_sketch() -> Sketch { sketch.blank(12, [:lemon, :sky, :ultramarine]) }
 
 view Designer(club: ShownClub) {
-  // A picture can take a while to color, so a copy is kept on the device for all of the host's tabs.
-  // Earlier releases kept it in the usual area, which a sign-out erases.
+  // A picture can take a while to color, so a copy is kept on the device for all of the host's
+  // tabs. Earlier releases kept it in the usual area, which a sign-out erases.
   live kept_before = storage.slot("sketch {club.id}", fresh_sketch())
   live kept = storage.slot(
     "sketch {club.id}",

@@ -3,21 +3,21 @@ import avatar { Avatar }
 import router
 import widgets/dialog
 import widgets/relative_time { RelativeTime }
-import ../../src/prints { ShownPrint, ShownTurn }
+import ../../src/prints { NextPlayer, ShownPrint, ShownTurn }
 import ../../src/turns
 
 // Each of these reads the turn's number before it asks. If the turn moves while the question is
 // open, the server then refuses, and the answer isn't applied to someone else.
 pub view TurnBar(print: ShownPrint, turn: ShownTurn) {
-  fn skip_to(next: Str) {
+  fn skip_to(next: NextPlayer) {
     number = turn.number
     is_sure = if turn.is_mine {
-      await dialog.confirm("Pass your turn?", "Nothing will be carved.", accept: "Pass to {next}")
+      await dialog.confirm("Pass your turn?", "Nothing will be carved.", accept: "Pass to {next.name}")
     } else {
-      await dialog.confirm("Skip {turn.player}'s turn?", accept: "Hand it to {next}")
+      await dialog.confirm("Skip {turn.player}'s turn?", accept: "Hand it to {next.name}")
     }
 
-    if is_sure { await Server.turns.skip(print.id, number) }
+    if is_sure { await Server.turns.skip(print.id, number, next.id) }
   }
 
   fn discard() {
