@@ -102,3 +102,15 @@ test "a club only closes once its host is alone, and takes just its own prints"
     expect owls.ann.send(Server.prints.one(begun)) fails e and e.kind is :not_found
   })
 }
+
+test "a long name doesn't run off a phone's screen" with scenarios, test_tabs {
+  play(() => {
+    Owls { id, ann, .. } = night_owls()
+    _ = ann.send(
+      Server.clubs.rename(id, Edit.of("Night Owls", "Holzschnittfreundeskreisvereinigung"))
+    )
+    tab = ann.open_tab("/clubs/{id}")
+    tab.resize(360, 800)
+    expect not tab.overflows_horizontally(css("html"))
+  })
+}
