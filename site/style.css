@@ -41,8 +41,12 @@ fieldset[name=code] { display: contents }
   text-transform: uppercase;
 }
 .slim { width: 100%; max-width: 28rem; margin-inline: auto }
-.notice h1 { font-size: 1.5rem; overflow-wrap: anywhere }
+.notice h1 { font-size: 1.5rem }
 .notice { width: 100%; max-width: 28rem; margin-inline: auto; padding: 2rem; text-align: center }
+
+/* A name or a title can be one long word. */
+h1, .back, .notice, dialog { overflow-wrap: anywhere }
+dialog button { flex-basis: auto; max-width: 100%; height: auto; white-space: normal }
 
 /* A whole tile follows the link in its heading. */
 .tile { position: relative }
