@@ -30,6 +30,12 @@ claim never uses private_rows.read_as except [
   state.State.invariants,
 ]
 
+// This opens a row too, for whoever has an index, and a query is handed one in each `it => …`.
+claim never uses private_rows.Private.read_for_index except [
+  state.ClubIndexes.add_keys,
+  state.PrintIndexes.add_keys,
+]
+
 // These two let in someone who needn't be a member, so no other feature may borrow them.
 claim never uses access.invited_club except [invitations.preview, invitations.accept]
 claim never uses access.title_for_reminder except [reminders.send_all]

@@ -12,7 +12,11 @@ pub view TurnBar(print: ShownPrint, turn: ShownTurn) {
   fn skip_to(next: NextPlayer) {
     number = turn.number
     is_sure = if turn.is_mine {
-      await dialog.confirm("Pass your turn?", "Nothing will be carved.", accept: "Pass to {next.name}")
+      await dialog.confirm(
+        "Pass your turn?",
+        "Nothing will be carved.",
+        accept: "Pass to {next.name}",
+      )
     } else {
       await dialog.confirm("Skip {turn.player}'s turn?", accept: "Hand it to {next.name}")
     }
