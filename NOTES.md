@@ -3,11 +3,16 @@
 ## Open questions
 The brief is silent on these. Each has the answer that the app gives today.
 
+- **May someone change their seat by leaving and coming back?** They can, since they rejoin at the end. In a relay of Ann, Bo and Cy, Bo prints and rejoins, and then follows Cy in Ann's place. Two who keep that up can shut Ann out until the host replaces the link. The club could instead remember each leaver's seat.
+- **Should the host be able to shut out someone who has already left?** Only by replacing the link. A member who leaves just before they're removed keeps a link that works, and so does a former host. The link could instead be replaced whenever anyone leaves, which would end the invitations that others haven't used yet.
+- **How much may one account save?** There's no limit on clubs or finished prints, and anyone can join. A script can save 100,000 changes a day, which is about 200 MB of prints, and a full server refuses everyone's new layers. A quota would stop that, and so would `anyone_may_join = false`.
+- **Is 50 prints on a club's press enough?** A host can't start more. There has to be some limit, or a host could make a member's screens too large to open.
+- **May the invitation's code be in its link's path?** It is, so a proxy that logs paths would record it, though this server doesn't. It could follow a `#`, as a reset link's code does.
 - **Who chooses the next ink?** The member whose turn it is, from the inks that haven't been printed yet. Each ink is printed once, so finding a good order is the club's puzzle.
 - **Does a turn have to carve something?** No. A picture with no bare paper needs a first layer from the whole block, and a forced cut would spoil it.
 - **When is a color wrong?** When its red, green or blue differs from the target's by more than 12 in 255, which is about what an eye can tell.
 - **What if someone never takes their turn?** They can pass, and the host can skip them. After two days any member can, so that an absent host doesn't hold up the club.
-- **What if a host stops coming, or their account is disabled?** The club can finish its prints, but nobody else can take it over or start one. Its members would found a new club.
+- **What if a host stops coming, or their account is disabled?** The club can finish its prints, but nobody else can take it over or start one. Its link goes on working, and nobody can replace it or remove a newcomer. Its members would found a new club.
 - **Does the host play?** Yes, in the same relay as everyone else.
 
 ## Rules that always hold
@@ -51,6 +56,6 @@ The brief is silent on these. Each has the answer that the app gives today.
 - A member whose account is disabled stays in the relay until the host removes them.
 - A player is emailed once when their turn has waited 15 minutes, unless they've turned that off.
 - A picture is a square of 4 to 16 cells a side, isn't all bare paper, and has 2 to 5 different inks. The page offers 8, 12 and 16.
-- A host's unfinished picture is kept on their device, is the same in each of their tabs, and outlasts a sign-out. A player's ticks are kept in their tab. No other account is shown either.
+- A host's unfinished picture is kept on their device, is the same in each of their tabs, and outlasts a sign-out. A player's ticks are kept in their tab, but their choice of ink isn't. No other account is shown either.
 - The studio shows up to 50 of the prints on a person's presses, starting with those that wait for them. A club's screen has all of its own.
 - A print that's played again begins with the member after its last printer.

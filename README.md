@@ -23,7 +23,7 @@ The proofs take the store and the sign-in library at their word, and say nothing
 - A layer finishes a print exactly when it uses up the inks or the block. Without a layer, only the host can finish one.
 - A print's target and inks never change, and a finished print never changes at all.
 - Only a club's members change its prints, and only its host starts or deletes one. None starts while the club has 50 on the press.
-- Nobody is put in a club by someone else. All that anyone but its host can do to the club itself is join the end of the relay, or leave. It only closes once its host is alone.
+- Nobody is put in a club by someone else. All that anyone but its host can do to the club itself is join the end of the relay, or leave. Doing both changes their seat, and no rule stops that. It only closes once its host is alone.
 - A club's host is in it, nobody is in it twice, and each turn is with a member. These are proved from an empty store onward. Rows that another release saved are checked when the server starts.
 
 **Which requests are accepted** (src/turn_claims.stet, src/invitations.stet):
@@ -53,9 +53,10 @@ The proofs take the store and the sign-in library at their word, and say nothing
 - That the other requests are accepted when they should be, and do what was asked: founding, renaming, leaving, removing, reordering, starting a print and playing one again. src/routes.tests plays generated games against a plain model of a club.
 - That each rule about saved data refuses what it should (src/state.tests).
 - The colors of the paper and the inks, how they mix, and the best likeness that's possible.
-- Which prints are in each list, and when a reminder is mailed and to what address.
+- Which prints are in each list, the studio's counts, and when a reminder is mailed and to what address.
 - That no other reply tells an outsider what a club is printing, or gives a member the link or someone's email address. The test for members names each route, so a new one has to be added to it.
 - Two people acting at once, a question that's open while the turn moves, lost replies, and a crash or a failing disk while a layer is saved.
+- That a stroke marks just the cells that it passes over, and that a host's unfinished picture isn't lost. Both are tried on generated input.
 - Accounts, and everything else that the page shows and does.
 
 ## The code
