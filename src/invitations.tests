@@ -1,9 +1,12 @@
+import tasks
 import test_tabs { css, open_tab }
-import server/scenarios { becomes_true }
+import server/scenarios { TestClient, becomes_true, kill, start }
 import ./account { join_by_form, joined }
-import ./clubs { Owls, code_of, night_owls, relay_of }
+import ./clubs { Owls, code_of, member_id, night_owls, relay_of }
 import ./main { play }
 import ./prints { start_meadow }
+import ./relay
+import ./turns { move, three_inks, whose_turn }
 
 test "a visitor follows the host's link, makes an account and joins" with scenarios, test_tabs {
   play(() => {
@@ -66,5 +69,103 @@ test "only the host has the link, and one that's been replaced is refused"
     }
 
     expect di.send(Server.clubs.one(id)) fails e and e.kind is :not_found
+  })
+}
+
+// They can't see the invitation or accept it, and are told just what a replaced link would say.
+fn expect_refused(person: TestClient, club_id: Str, code: Str) {
+  why = "That invitation doesn't work any more. Ask the club's host for a new link."
+  expect person.send(Server.invitations.preview(club_id, code)) fails e
+    and (e.kind, e.message) == (:not_found, why)
+  expect person.send(Server.invitations.accept(club_id, code)) fails e
+    and (e.kind, e.message) == (:not_found, why)
+}
+
+test "Bo can't take Ann's turn by leaving and rejoining, and the link works for others"
+    with scenarios {
+  play(() => {
+    (Owls { id, ann, bo, cy }, di) = (night_owls(), joined("di"))
+    code = code_of(ann, id)
+    print_id = ann.send(Server.prints.start(id, three_inks(), "Meadow", member_id(ann, id, "bo")))
+    bo.send(Server.turns.play(print_id, move(1, :lemon, [])))
+    bo.send(Server.relay.leave(id))
+    expect_refused(bo, id, code)
+    cy.send(Server.turns.play(print_id, move(2, :rose, [])))
+    expect whose_turn(ann, print_id) == "ann"
+
+    di.send(Server.invitations.accept(id, code))
+    expect relay_of(ann, id) == ["ann", "cy", "di"]
+    kill()
+    start([])
+    expect_refused(bo, id, code)
+  })
+}
+
+test "a newer link lets a leaver back in at the end, until they leave again" with scenarios {
+  play(() => {
+    Owls { id, ann, bo, .. } = night_owls()
+    first = code_of(ann, id)
+    bo.send(Server.relay.leave(id))
+    ann.send(Server.invitations.replace_link(id))
+    second = code_of(ann, id)
+    for _ in 0..2 {
+      bo.send(Server.invitations.accept(id, second))
+      expect relay_of(ann, id) == ["ann", "cy", "bo"]
+    }
+
+    bo.send(Server.relay.leave(id))
+    expect_refused(bo, id, first)
+    expect_refused(bo, id, second)
+  })
+}
+
+test "a former host who leaves is refused, whoever hosts the club next" with scenarios {
+  play(() => {
+    (Owls { id, ann, bo, .. }, di) = (night_owls(), joined("di"))
+    code = code_of(ann, id)
+    ann.send(Server.relay.make_host(id, member_id(ann, id, "bo")))
+    ann.send(Server.relay.leave(id))
+    expect_refused(ann, id, code)
+    bo.send(Server.relay.make_host(id, member_id(bo, id, "cy")))
+    expect_refused(ann, id, code)
+    di.send(Server.invitations.accept(id, code))
+    expect relay_of(bo, id) == ["bo", "cy", "di"]
+  })
+}
+
+test "if Bo leaves and tries to rejoin just as the host removes him, he stays out" with scenarios {
+  play(() => {
+    Owls { id, ann, bo, .. } = night_owls()
+    (code, bo_id) = (code_of(ann, id), member_id(ann, id, "bo"))
+    simulate(only: [], () => {
+      _ = tasks.map_index(3, i => match i {
+        0 => bo.post_call(Server.relay.leave(id))
+        1 => ann.post_call(Server.relay.remove(id, bo_id))
+        else => bo.post_call(Server.invitations.accept(id, code))
+      })
+
+      expect_refused(bo, id, code)
+      expect relay_of(ann, id) == ["ann", "cy"]
+    })
+  })
+}
+
+test "the host's panel and the question before leaving both say what coming back takes"
+    with scenarios, test_tabs {
+  play(() => {
+    Owls { id, ann, bo, .. } = night_owls()
+    expect ann.open_tab("/clubs/{id}").is_visible(
+      "Anyone who has this link can join, but it stops working for someone who leaves. To come back they need a newer link, and they join the end of the relay."
+    )
+
+    tab = bo.open_tab("/clubs/{id}", browser: "bo")
+    tab.click("Leave the club")
+    expect tab.screen().contains(
+      "The current invitation link will stop working for you. To come back you'll need a newer one from the host, and you'll join the end of the relay."
+    )
+    tab.click("Leave it")
+    tab.visit("/join/{id}/{code_of(ann, id)}")
+    expect tab.texts(css("h1"))
+      == ["That invitation doesn't work any more. Ask the club's host for a new link."]
   })
 }
