@@ -7,8 +7,15 @@ pub type ClubName = Text
 // A club's screen draws every print that's on its press, and someone's leaving may change them all.
 pub const max_on_press = 50
 
-// `relay` has the members' ids, in the order that they take turns.
-pub data Club { name: ClubName, host_id: Text, relay: List<Text>, invitation_code: Text }
+// `relay` has the members' ids, in the order that they take turns. `leavers` has the ids of
+// those who have left since the invitation link was made, for whom it no longer works.
+pub data Club {
+  name: ClubName,
+  host_id: Text,
+  relay: List<Text>,
+  invitation_code: Text,
+  leavers: Set<Text> = Set(),
+}
 
 pub spec fn Club.is_sound(self) -> Bool { @relay.has(@host_id) and @relay.all_distinct(it => it) }
 

@@ -36,3 +36,19 @@ pub fn replaces_link_on_removal(before: Club?, after: Club?, user_id: Str) -> Bo
   staying = Set.of(changed.relay)
   club.relay.all(id => id == user_id or staying.has(id))
 }
+
+// A new link has no leavers. An old one keeps those it had, and gains just those who go.
+pub fn lists_the_links_leavers(before: Club?, after: Club?) -> Bool {
+  changed = after else return true
+  club = before else return changed.leavers.is_empty()
+  if changed.invitation_code != club.invitation_code { return changed.leavers.is_empty() }
+  staying = Set.of(changed.relay)
+  changed.leavers.has_all(club.leavers)
+    and club.relay.all(id => staying.has(id) or changed.leavers.has(id))
+    and changed.leavers.all(id => club.leavers.has(id) or (club.relay.has(id) and not staying.has(id)))
+}
+
+pub fn keeps_leavers_out(before: Club?, after: Club?) -> Bool {
+  (some(club), some(changed)) = (before, after) else return true
+  changed.relay.all(id => not club.leavers.has(id) or club.relay.has(id))
+}

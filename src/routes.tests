@@ -17,6 +17,7 @@ type Cuts = nothing | corner | top_row | all_but_corner
 type Step =
   | join(Person)
   | leave(Who)
+  | replace_link(Who)
   | remove(Who, Person)
   | make_host(Who, Person)
   | move_last(Who, Person)
@@ -44,8 +45,19 @@ data ModelPrint {
   layers: List<ModelLayer> = [],
 }
 
-// The steps are taken on the last of `prints`.
-data Model { host: Person, relay: List<Person>, prints: List<ModelPrint> = [] }
+// The steps are taken on the last of `prints`. `links` has every code that the club has had, and
+// `links_before_going` is how many there had been when each person last left or was removed.
+data Model {
+  host: Person,
+  relay: List<Person>,
+  prints: List<ModelPrint> = [],
+  links: List<Text> = [""],
+  links_before_going: Map<Person, Int> = Map(),
+}
+
+fn Model.link_works(self, link: Int, person: Person) -> Bool {
+  link == @links.size - 1 and link >= (@links_before_going.get(person) else 0)
+}
 
 fn Model.who(self, who: Who) -> Person {
   match who {
@@ -71,6 +83,7 @@ fn Model.take_out(edit self, person: Person) {
   }
 
   @relay.retain(other => other != person)
+  @links_before_going[person] = @links.size
 }
 
 fn ink_of(shade: Shade) -> Ink { Ink.from_name(shade.name) else panic("each shade is an ink") }
@@ -84,10 +97,17 @@ fn cells_of(cuts: Cuts) -> List<Int> {
   }
 }
 
-// Takes a step, and returns whether it's allowed. A new print's id is filled in afterwards.
+// Takes a step, and returns whether it's allowed. A new id or code is filled in afterwards.
 fn Model.apply(edit self, step: Step) -> Bool {
   match step {
-    :join(person) => if not @relay.has(person) { @relay.push(person) }
+    :join(person) => {
+      if not @link_works(@links.size - 1, person) { return false }
+      if not @relay.has(person) { @relay.push(person) }
+    }
+    :replace_link(who) => {
+      if @who(who) != @host { return false }
+      @links.push("")
+    }
     :leave(who) => {
       leaver = @who(who)
       if leaver == @host or not @relay.has(leaver) { return false }
@@ -96,6 +116,7 @@ fn Model.apply(edit self, step: Step) -> Bool {
     :remove(who, person) => {
       if @who(who) != @host or person == @host or not @relay.has(person) { return false }
       @take_out(person)
+      @links.push("")
     }
     :make_host(who, person)
         | :move_last(who, person)
@@ -168,6 +189,7 @@ fn Game.send(self, model: Model, step: Step) -> Int {
       @clients[Int(person)].post_call(Server.invitations.accept(@club_id, code))
     }
     :leave(who) => @client(model, who).post_call(Server.relay.leave(@club_id))
+    :replace_link(who) => @client(model, who).post_call(Server.invitations.replace_link(@club_id))
     :remove(who, person) =>
       @client(model, who).post_call(Server.relay.remove(@club_id, @ids[Int(person)]))
     :make_host(who, person) =>
@@ -215,6 +237,8 @@ fn Game.step(self, edit model: Model, step: Step) {
     if print.id == "" { print.id = on_press.max() else "" }
   }
 
+  if model.links.last() == "" { model.links[model.links.size - 1] = code_of(host, @club_id) }
+
   expect on_press.sorted()
     == model.prints.filter(it => it.player is not none).map(it => it.id).sorted()
   expect finished.sorted() == model.prints.filter(it => it.player is none).map(it => it.id).sorted()
@@ -223,6 +247,11 @@ fn Game.step(self, edit model: Model, step: Step) {
 
 fn Game.compare_view(self, model: Model, person: Person) {
   client = @clients[Int(person)]
+  for link, code in model.links {
+    expect client.post_call(Server.invitations.preview(@club_id, code)).status()
+      == if model.link_works(link, person) { 200 } else { 404 }
+  }
+
   if not model.relay.has(person) {
     expect client.send(Server.clubs.mine()).is_empty()
     expect client.send(Server.gallery.on_my_presses()).prints.is_empty()
@@ -276,6 +305,8 @@ test "it agrees when a print is played again after its last printer has left" wi
     :move_first(:host, :cy),
     :leave(:person(:di)),
     :start_again(:host),
+    :join(:di),
+    :replace_link(:host),
     :join(:di),
     :move_last(:host, :bo),
     :turn_to_other_print,

@@ -49,6 +49,14 @@ pub State is saved_state.Stored {
     )
     tx.guard_rule("removing a member replaces the invitation link", shut_out)
 
+    listed = all_club_changes(before, after, club_rules.lists_the_links_leavers)
+    kept_listed = tx.keeps_rule("a link's leavers are those who left while it was current", listed)
+    proved require kept_listed
+
+    stay_out = all_club_changes(before, after, club_rules.keeps_leavers_out)
+    kept_stay_out = tx.keeps_rule("a link's leavers don't come back by it", stay_out)
+    proved require kept_stay_out
+
     by_member = all_print_changes(before, after, tx, it => it.is_by_member())
       and prints.all_changes(
         before.prints,

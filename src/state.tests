@@ -6,7 +6,7 @@ import ../share/press { Impression, meadow }
 import ./print { Layer, Stage, Turn }
 
 // Ann hosts a club that Bo and Ed are in. It's Bo's turn at three prints, and a fourth is finished.
-// Ann is alone in a second club, which has one finished print.
+// Ann is alone in a second club, which Bo has left, and which has one finished print.
 fn sample_state() -> State {
   var sample = State {}
   sample.save_club("owls", owls(["ann", "bo", "ed"]))
@@ -14,7 +14,7 @@ fn sample_state() -> State {
   sample.save_print("late", "owls", one_ink_left())
   sample.save_print("blank", "owls", unprinted())
   sample.save_print("done", "owls", Print { ..bos_turn(), stage: :finished(Moment.epoch()) })
-  sample.save_club("wrens", owls(["ann"]))
+  sample.save_club("wrens", left_by(["bo"], owls(["ann"])))
   sample.save_print("solo", "wrens", at_stage(:finished(Moment.epoch())))
   sample
 }
@@ -43,6 +43,8 @@ fn owls(relay: List<Text>) -> Club {
 }
 
 fn with_new_link(relay: List<Text>) -> Club { Club { ..owls(relay), invitation_code: "new" } }
+
+fn left_by(leavers: [Text], club: Club) -> Club { Club { ..club, leavers: Set.of(leavers) } }
 
 fn layer(ink: Ink, carved: [Int], printer_id: Str = "bo") -> Layer {
   impression = Impression { ink, carved: Set.of(carved) }
@@ -114,7 +116,10 @@ test "only its host runs a club" {
     Club { ..club, invitation_code: "other" },
   )
   expect may_save("ann", changed) and not may_save("bo", changed)
-  expect may_save("ed", owls(["ann", "bo"])) and not may_save("bo", owls(["ann", "bo"]))
+  without_ed = left_by(["ed"], owls(["ann", "bo"]))
+  expect may_save("ed", without_ed)
+  expect broken_rule("bo", current => current.save_club("owls", without_ed))
+    == "only its host runs a club"
   expect broken_rule("bo", current => current.clubs.remove("owls")) == "only its host runs a club"
 }
 
@@ -142,6 +147,29 @@ test "removing a member replaces the invitation link" {
   expect broken_rule("ann", current => current.save_club("owls", owls(["ann", "bo"])))
     == "removing a member replaces the invitation link"
   expect may_save("ann", with_new_link(["ann", "bo"]))
+}
+
+test "a link's leavers are those who left while it was current" {
+  (user_id, club_id, changed) = each(
+    ("ed", "owls", owls(["ann", "bo"])),
+    ("ed", "owls", left_by(["ed", "di"], owls(["ann", "bo"]))),
+    ("ann", "owls", left_by(["ed"], owls(["ann", "bo", "ed"]))),
+    ("ann", "wrens", owls(["ann"])),
+    ("ann", "wrens", left_by(["bo"], with_new_link(["ann"]))),
+    ("ann", "larks", left_by(["bo"], owls(["ann"]))),
+  )
+  expect broken_rule(user_id, current => current.save_club(club_id, changed))
+    == "a link's leavers are those who left while it was current"
+  expect is_allowed("ann", current => current.save_club("wrens", with_new_link(["ann"])))
+}
+
+test "a link's leavers don't come back by it" {
+  expect is_allowed("cy", current => current.save_club("wrens", left_by(["bo"], owls([
+    "ann", "cy",
+  ]))))
+  expect broken_rule("bo", current => current.save_club("wrens", left_by(["bo"], owls([
+    "ann", "bo",
+  ])))) == "a link's leavers don't come back by it"
 }
 
 test "a club's host is in it, and nobody is in it twice" {
