@@ -3,8 +3,6 @@
 ## Open questions
 The brief is silent on these. Each has the answer that the app gives today.
 
-- **May someone change their seat by leaving and coming back?** They can, since they rejoin at the end. In a relay of Ann, Bo and Cy, Bo prints and rejoins, and then follows Cy in Ann's place. Two who keep that up can shut Ann out until the host replaces the link. The club could instead remember each leaver's seat.
-- **Should the host be able to shut out someone who has already left?** Only by replacing the link. A member who leaves just before they're removed keeps a link that works, and so does a former host. The link could instead be replaced whenever anyone leaves, which would end the invitations that others haven't used yet.
 - **How much may one account save?** There's no limit on clubs or finished prints, and anyone can join. A script can save 100,000 changes a day, which is about 200 MB of prints, and a full server refuses everyone's new layers. A quota would stop that, and so would `anyone_may_join = false`.
 - **Is 50 prints on a club's press enough?** A host can't start more. There has to be some limit, or a host could make a member's screens too large to open.
 - **May the invitation's code be in its link's path?** It is, so a proxy that logs paths would record it, though this server doesn't. It could follow a `#`, as a reset link's code does.
@@ -36,7 +34,7 @@ The brief is silent on these. Each has the answer that the app gives today.
 | Who | May |
 |-|-|
 | A visitor | Read how to play, create an account and sign in. |
-| Anyone who is signed in | Found a club, and be its host. See a club's name, host and size if they have its current invitation link, and join by that link. |
+| Anyone who is signed in | Found a club, and be its host. See a club's name, host and size if its invitation link works for them, and join by that link. |
 | A member | See the club, its members' names and its prints. Print or pass on their own turn. Skip a turn that has waited two days. Leave. |
 | The host | All that a member may. Start a print, play a finished one again, finish one early, and discard one that has no ink on it. Skip any turn. Rename the club, order the relay, see and replace the invitation link, remove a member, and make another member the host. Close the club once nobody else is in it. |
 | The site's staff and admins | Look after accounts. Their role gives them no way into a club. |
@@ -46,13 +44,14 @@ The brief is silent on these. Each has the answer that the app gives today.
 - Only the site's staff and admins see email addresses.
 - A club always has one host, who is one of its members. Nobody is in a club twice.
 - Nobody is put in a club by someone else. Newcomers join the end of the relay.
-- Removing a member replaces the invitation link, so that they can't come back by it.
+- Nobody who has left a club, or been removed from it, gets back in by a link from before they went.
+- Removing a member replaces the invitation link.
 - A club only closes once its host is alone in it, and leaves no prints behind.
 
 ## Other rules
 - If someone leaves or is removed on their turn, it goes to the next member. Their layers stay, in their name.
 - A pass or a skip is refused if the relay has changed, and the turn would go to someone other than the question named.
-- Someone who leaves can come back by the invitation link, until the host replaces it.
+- The link that's current when someone leaves stops working for that account alone, which is refused as for a replaced link. They can come back by a newer one. Those who left before the app kept track of this aren't shut out.
 - A member whose account is disabled stays in the relay until the host removes them.
 - A player is emailed once when their turn has waited 15 minutes, unless they've turned that off.
 - A picture is a square of 4 to 16 cells a side, isn't all bare paper, and has 2 to 5 different inks. The page offers 8, 12 and 16.

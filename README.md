@@ -8,6 +8,9 @@ A relay printmaking game for clubs. The host colors a small grid as the target a
 
 It needs no settings and no data. Create an account with the code that `stet run` prints in place of mailing it, found a club, and start a print from one of the examples. You can play alone, or send others the club's invitation link. NOTES.md has the rules, and who may do what.
 
+## What it can't stop
+A link stops working for an account that leaves its club. The app can't recognize a second account, so the same person could still join by that link under another address, until the host replaces it.
+
 ## How a print is scored
 A cell that's the right color scores 100. Any other scores 100 less the most that its red, green or blue is off by, and at least 0. The likeness is the average, rounded down. The host's paints are the colors that their inks make in one order, so a picture that uses only those can be printed exactly. The club isn't told that order.
 
@@ -23,13 +26,14 @@ The proofs take the store and the sign-in library at their word, and say nothing
 - A layer finishes a print exactly when it uses up the inks or the block. Without a layer, only the host can finish one.
 - A print's target and inks never change, and a finished print never changes at all.
 - Only a club's members change its prints, and only its host starts or deletes one. None starts while the club has 50 on the press.
-- Nobody is put in a club by someone else. All that anyone but its host can do to the club itself is join the end of the relay, or leave. Doing both changes their seat, and no rule stops that. It only closes once its host is alone.
+- Nobody is put in a club by someone else. All that anyone but its host can do to the club itself is join the end of the relay, or leave. It only closes once its host is alone.
+- Removing a member changes the link's code. Someone who leaves is listed as a leaver until the code changes, nobody else is, and no leaver joins. That a new code differs from the one before is checked on every call. That it's none of the club's earlier ones is left to the store's ids, and only tested.
 - A club's host is in it, nobody is in it twice, and each turn is with a member. These are proved from an empty store onward. Rows that another release saved are checked when the server starts.
 
 **Which requests are accepted** (src/turn_claims.stet, src/invitations.stet):
 - A move is accepted exactly when it's that member's turn, it names the current turn, its ink is one of those left and its cuts are on the grid. The layer that's saved is the block as it stood, less those cuts. With the rule about the turn's number, this is why a screen that's out of date can't print.
 - A skip is accepted exactly when it names the current turn, the club has someone else to take it, any member that it names is the next one, and it comes from the player, the host, or any member after two days. Ending a print early is accepted exactly when it comes from the host and names the current turn.
-- An invitation is shown or accepted exactly when it has the club's current code.
+- An invitation is shown or accepted exactly when it has the club's current code, and the person isn't one of that link's leavers.
 
 **Pictures and scores** (share/):
 - A carved cell keeps its color through any number of later layers, and a cell that's still on the block takes the ink.
@@ -38,14 +42,13 @@ The proofs take the store and the sign-in library at their word, and say nothing
 - A print's screen is sent the saved design, each layer's ink and cuts, and the turn's number. A card in a list has the picture and likeness of the print that it's made from, and the studio is sent 50 cards at most. That the page passes these on and draws them correctly is only tested.
 
 **Who sees what** (src/access.stet, src/privacy.stet):
-- The compiler checks that only three functions can open a saved club or print, apart from the rules and the store's indexes. The first opens a club for its members, and the second for whoever has its current link. The third gives the reminder a print's title, and only for the member whose turn it is. Only invitations may use the second, and only reminders the third.
+- The compiler checks that only three functions can open a saved club or print, apart from the rules and the store's indexes. The first opens a club for its members, and the second for whomever its link works for. The third gives the reminder a print's title, and only for the member whose turn it is. Only invitations may use the second, and only reminders the third.
 - An outsider who asks for a club, its lists or one of its prints gets just what they would if it didn't exist.
 - The reply for a club's screen doesn't depend on the invitation code, for anyone but its host. Other replies are only tested for that. None of this covers how long a reply takes.
 
 **The page** (site/src/app.stet) only prints, skips, ends a print, leaves, removes a member, hands over or closes a club, or replaces its link after a yes in a dialog. Its skips always name a next player. What the dialog says, and the rest of what's then sent, are only tested.
 
 ## What's checked as each change is saved, and isn't proved
-- Removing a member replaces the invitation link.
 - A closed club leaves no finished prints behind.
 - Only staff set someone else's name, and each person decides about their own mail.
 

@@ -66,14 +66,16 @@ pub fn Membership.check_is_host(self) {
   if not @is_host() { fail calls.forbidden("Only the club's host can do that.") }
 }
 
-// Returns the club to someone who has its current invitation link.
-pub fn invited_club(db: State, club_id: Str, code: Str) -> Club {
-  claim succeeds == (db.saved_club(club_id)?.invitation_code == code)
+// Returns the club to someone who has its current invitation link, and hasn't left it since that
+// link was made.
+pub fn invited_club(db: State, user: User, club_id: Str, code: Str) -> Club {
+  claim succeeds == (db.saved_club(club_id) is some(club) and club.invites(user.id, code))
   claim if succeeds { identical(db.saved_club(club_id), some(result)) }
 
   if db.clubs.get(club_id) is some(stored)
       and stored.read(private_rows.read_as(club_id)) is some(club)
-      and sha256.constant_time_eq(club.invitation_code, code) {
+      and sha256.constant_time_eq(club.invitation_code, code)
+      and not club.leavers.has(user.id) {
     return club
   }
 

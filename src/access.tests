@@ -167,5 +167,6 @@ fn set_up_club(name: Str, host: TestClient, member: TestClient, removed: TestCli
   host.send(Server.turns.end_early(print_id, 3))
   _ = host.send(Server.prints.start(club_id, meadow(), "{name}'s next print", first))
   member.send(Server.relay.leave(club_id))
+  host.send(Server.invitations.replace_link(club_id))
   member.send(Server.invitations.accept(club_id, code_of(host, club_id)))
 }

@@ -17,6 +17,10 @@ pub data Club {
   leavers: Set<Text> = Set(),
 }
 
+pub spec fn Club.invites(self, user_id: Str, code: Str) -> Bool {
+  @invitation_code == code and not @leavers.has(user_id)
+}
+
 pub spec fn Club.is_sound(self) -> Bool { @relay.has(@host_id) and @relay.all_distinct(it => it) }
 
 // Whose turn follows this member's. In a club of one, that's their own.
@@ -39,6 +43,13 @@ pub fn Club.without(self, member_id: Str) -> Club {
   claim if @is_sound() { result.relay.all_distinct(it => it) }
 
   Club { ..self, relay: @relay.filter(id => id != member_id) }
+}
+
+// The old link then works for nobody, and the new one for everyone.
+pub fn Club.with_new_link(self, code: Str) -> Club {
+  require code != @invitation_code
+
+  Club { ..self, invitation_code: code, leavers: Set() }
 }
 
 // Puts a member just before another in the relay, or else last.

@@ -45,7 +45,9 @@ pub fn lists_the_links_leavers(before: Club?, after: Club?) -> Bool {
   staying = Set.of(changed.relay)
   changed.leavers.has_all(club.leavers)
     and club.relay.all(id => staying.has(id) or changed.leavers.has(id))
-    and changed.leavers.all(id => club.leavers.has(id) or (club.relay.has(id) and not staying.has(id)))
+    and changed.leavers.all(
+      id => club.leavers.has(id) or (club.relay.has(id) and not staying.has(id))
+    )
 }
 
 pub fn keeps_leavers_out(before: Club?, after: Club?) -> Bool {

@@ -2,15 +2,14 @@
 import server/backend { Tx, User }
 import ./access
 import ./account
-import ./club { Club }
 import ./state { State }
 
 pub data Invitation { club_name: Text, host_name: Text, member_count: Int, is_member: Bool }
 
 export query preview(user: User, db: State, club_id: Text, code: Text) -> Invitation {
-  claim succeeds == (db.saved_club(club_id)?.invitation_code == code)
+  claim succeeds == (db.saved_club(club_id) is some(club) and club.invites(user.id, code))
 
-  invited = access.invited_club(db, club_id, code)
+  invited = access.invited_club(db, user, club_id, code)
   Invitation {
     club_name: invited.name,
     host_name: account.name_of(db, invited.host_id),
@@ -20,11 +19,11 @@ export query preview(user: User, db: State, club_id: Text, code: Text) -> Invita
 }
 
 export mutation accept(user: User, edit db: State, club_id: Text, code: Text) {
-  claim succeeds == ((old db).saved_club(club_id)?.invitation_code == code)
+  claim succeeds == ((old db).saved_club(club_id) is some(club) and club.invites(user.id, code))
   claim if succeeds { db.has_member(club_id, user.id) }
   claim db.clubs.differs_only_at((old db).clubs, club_id)
 
-  var invited = access.invited_club(db, club_id, code)
+  var invited = access.invited_club(db, user, club_id, code)
   if invited.relay.has(user.id) { return }
   invited.relay.push(user.id)
   db.save_club(club_id, invited)
@@ -33,5 +32,5 @@ export mutation accept(user: User, edit db: State, club_id: Text, code: Text) {
 // The old link stops working.
 export mutation replace_link(user: User, edit db: State, edit tx: Tx, club_id: Text) {
   host = access.hosting(db, user, club_id)
-  db.save_club(club_id, Club { ..host.club, invitation_code: tx.new_id() })
+  db.save_club(club_id, host.club.with_new_link(tx.new_id()))
 }

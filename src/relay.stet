@@ -8,6 +8,7 @@ import ./print { Print }
 import ./reminders
 import ./state { State }
 
+// The current link stops working for them, or they could change their seat or dodge a removal.
 export mutation leave(user: User, now: Now, edit db: State, edit tx: Tx, club_id: Text) {
   member = access.membership(db, user, club_id)
   if member.is_host() {
@@ -15,7 +16,9 @@ export mutation leave(user: User, now: Now, edit db: State, edit tx: Tx, club_id
   }
 
   hand_on_turns(edit db, edit tx, member, user.id, now)
-  db.save_club(club_id, member.club.without(user.id))
+  var smaller = member.club.without(user.id)
+  smaller.leavers.add(user.id)
+  db.save_club(club_id, smaller)
 }
 
 // The invitation link is replaced too, or they could come straight back by it.
@@ -34,7 +37,7 @@ export mutation remove(
   }
 
   hand_on_turns(edit db, edit tx, host, member_id, now)
-  db.save_club(club_id, Club { ..host.club.without(member_id), invitation_code: tx.new_id() })
+  db.save_club(club_id, host.club.without(member_id).with_new_link(tx.new_id()))
 }
 
 // No print is left waiting for someone who has gone.

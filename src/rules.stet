@@ -41,13 +41,13 @@ pub State is saved_state.Stored {
     kept_alone = tx.keeps_rule("a club only closes once its host is alone", alone)
     proved require kept_alone
 
-    // A proof doesn't know that a new id differs from the old code, so this is only guarded.
     shut_out = all_club_changes(
       before,
       after,
       (was, now) => club_rules.replaces_link_on_removal(was, now, tx.user_id),
     )
-    tx.guard_rule("removing a member replaces the invitation link", shut_out)
+    kept_shut_out = tx.keeps_rule("removing a member replaces the invitation link", shut_out)
+    proved require kept_shut_out
 
     listed = all_club_changes(before, after, club_rules.lists_the_links_leavers)
     kept_listed = tx.keeps_rule("a link's leavers are those who left while it was current", listed)

@@ -30,7 +30,9 @@ pub view InvitationLink(club_id: Text, code: Text) {
 
   <section class="stack">
     <h2>"Invite people"</h2>
-    <p class="muted">"Anyone who has this link can join."</p>
+    <p class="muted">
+      "Anyone who has this link can join, but it stops working for someone who leaves. To come back they need a newer link, and they join the end of the relay."
+    </p>
     <input aria-label="Invitation link" readonly value={@link}/>
     <div class="row">
       <button on.click={await copy_link()}><Icon name={icons.link}/>"Copy link"</button>

@@ -104,7 +104,7 @@ view MemberMenu(club_id: Text, member: Member) {
 
 pub view LeaveButton(club: ShownClub) {
   fn leave() {
-    detail = "Your layers stay, but you won't see the club's prints any more."
+    detail = "Your layers stay, but you won't see the club's prints any more. The current invitation link will stop working for you. To come back you'll need a newer one from the host, and you'll join the end of the relay."
     if await dialog.confirm(
       "Leave {club.name}?",
       detail,
