@@ -1,12 +1,13 @@
 import tasks
 import test_tabs { css, open_tab }
 import server/scenarios { TestClient, becomes_true, kill, start }
-import ./account { join_by_form, joined }
+import ./account { join_by_form, joined, signed_in }
 import ./clubs { Owls, code_of, member_id, night_owls, relay_of }
 import ./main { play }
 import ./prints { start_meadow }
 import ./relay
 import ./turns { move, three_inks, whose_turn }
+import ./people
 
 test "a visitor follows the host's link, makes an account and joins" with scenarios, test_tabs {
   play(() => {
@@ -167,5 +168,23 @@ test "the host's panel and the question before leaving both say what coming back
     tab.visit("/join/{id}/{code_of(ann, id)}")
     expect tab.texts(css("h1"))
       == ["That invitation doesn't work any more. Ask the club's host for a new link."]
+  })
+}
+
+test "a disabled host's link lets nobody in, until they're enabled" with scenarios {
+  play(() => {
+    (owls, di, admin) = (night_owls(), joined("di"), signed_in("admin"))
+    Owls { id, ann, bo, cy } = owls
+    (code, ann_id, print_id) = (code_of(ann, id), member_id(ann, id, "ann"), start_meadow(owls))
+    cy.send(Server.relay.leave(id))
+    admin.send(Server.people.set_disabled(ann_id, true))
+    expect_refused(di, id, code)
+    expect_refused(bo, id, code)
+    bo.send(Server.turns.play(print_id, move(1, :lemon, [])))
+
+    admin.send(Server.people.set_disabled(ann_id, false))
+    di.send(Server.invitations.accept(id, code))
+    expect_refused(cy, id, code)
+    expect relay_of(bo, id) == ["ann", "bo", "di"]
   })
 }
