@@ -1,5 +1,6 @@
 // How a saved club may change. State.rules asks each of these about every club that a change
 // touches. `before` is none for a club that's being founded, and `after` for one that's closing.
+import server/members { Members }
 import ./club { Club }
 
 pub fn has_its_host_and_no_repeats(after: Club?) -> Bool {
@@ -53,4 +54,10 @@ pub fn lists_the_links_leavers(before: Club?, after: Club?) -> Bool {
 pub fn keeps_leavers_out(before: Club?, after: Club?) -> Bool {
   (some(club), some(changed)) = (before, after) else return true
   changed.relay.all(id => not club.leavers.has(id) or club.relay.has(id))
+}
+
+// A disabled host couldn't remove a newcomer.
+pub fn grows_only_under_a_host(before: Club?, after: Club?, accounts: Members) -> Bool {
+  (some(club), some(changed)) = (before, after) else return true
+  accounts.get(club.host_id)?.disabled != true or changed.relay.all(id => club.relay.has(id))
 }

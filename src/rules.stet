@@ -57,6 +57,14 @@ pub State is saved_state.Stored {
     kept_stay_out = tx.keeps_rule("a link's leavers don't come back by it", stay_out)
     proved require kept_stay_out
 
+    has_host = all_club_changes(
+      before,
+      after,
+      (was, now) => club_rules.grows_only_under_a_host(was, now, tx.members),
+    )
+    kept_has_host = tx.keeps_rule("nobody joins a club while its host is disabled", has_host)
+    proved require kept_has_host
+
     by_member = all_print_changes(before, after, tx, it => it.is_by_member())
       and prints.all_changes(
         before.prints,

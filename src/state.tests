@@ -172,6 +172,24 @@ test "a link's leavers don't come back by it" {
   ])))) == "a link's leavers don't come back by it"
 }
 
+test "nobody joins a club while its host is disabled" {
+  is_disabled = each(true, false)
+  var tx = saved_state.fake_tx("cy", Moment.epoch())
+  host_id = members.add_account(edit tx, "ann", members.no_password(), database).id
+  if is_disabled {
+    members.disable(edit tx, host_id, members.allowed_by_app(), database)
+  }
+
+  club = Club { ..owls([host_id]), host_id }
+  var before = State {}
+  before.save_club("owls", club)
+  var after = copy before
+  after.save_club("owls", Club { ..club, relay: [host_id, "cy"] })
+  saved_state.run_rules(before, after, edit tx)
+  expect tx.broken_rule.map(rule => "{rule.text()}")
+    == if is_disabled { some("nobody joins a club while its host is disabled") } else { none }
+}
+
 test "a club's host is in it, and nobody is in it twice" {
   changed = with_new_link(each(["bo", "ed"], ["ann", "bo", "bo"]))
   expect broken_rule("ann", current => current.save_club("owls", changed))
