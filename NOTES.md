@@ -10,7 +10,7 @@ The brief is silent on these. Each has the answer that the app gives today.
 - **Does a turn have to carve something?** No. A picture with no bare paper needs a first layer from the whole block, and a forced cut would spoil it.
 - **When is a color wrong?** When its red, green or blue differs from the target's by more than 12 in 255, which is about what an eye can tell.
 - **What if someone never takes their turn?** They can pass, and the host can skip them. After two days any member can, so that an absent host doesn't hold up the club.
-- **What if a host stops coming, or their account is disabled?** The club can finish its prints, but nobody else can take it over or start one. Its link goes on working, and nobody can replace it or remove a newcomer. Its members would found a new club.
+- **What if a host stops coming, or their account is disabled?** The club can finish its prints, but nobody else can take it over or start one. Its members would found a new club.
 - **Does the host play?** Yes, in the same relay as everyone else.
 
 ## Rules that always hold
@@ -46,12 +46,14 @@ The brief is silent on these. Each has the answer that the app gives today.
 - Nobody is put in a club by someone else. Newcomers join the end of the relay.
 - Nobody who has left a club, or been removed from it, gets back in by a link from before they went.
 - Removing a member replaces the invitation link.
+- Nobody joins a club while its host is disabled.
 - A club only closes once its host is alone in it, and leaves no prints behind.
 
 ## Other rules
 - If someone leaves or is removed on their turn, it goes to the next member. Their layers stay, in their name.
 - A pass or a skip is refused if the relay has changed, and the turn would go to someone other than the question named.
 - The link that's current when someone leaves stops working for that account alone, which is refused as for a replaced link. They can come back by a newer one. Those who left before the app kept track of this aren't shut out.
+- While a club's host is disabled, everyone is refused its link as if it had been replaced, and the members play on. Once the host is enabled, the same link works again.
 - A member whose account is disabled stays in the relay until the host removes them.
 - A player is emailed once when their turn has waited 15 minutes, unless they've turned that off.
 - A picture is a square of 4 to 16 cells a side, isn't all bare paper, and has 2 to 5 different inks. The page offers 8, 12 and 16.

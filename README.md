@@ -28,12 +28,13 @@ The proofs take the store and the sign-in library at their word, and say nothing
 - Only a club's members change its prints, and only its host starts or deletes one. None starts while the club has 50 on the press.
 - Nobody is put in a club by someone else. All that anyone but its host can do to the club itself is join the end of the relay, or leave. It only closes once its host is alone.
 - Removing a member changes the link's code. Someone who leaves is listed as a leaver until the code changes, nobody else is, and no leaver joins. That a new code differs from the one before is checked on every call. That it's none of the club's earlier ones is left to the store's ids, and only tested.
+- Nobody joins a club while its host is disabled.
 - A club's host is in it, nobody is in it twice, and each turn is with a member. These are proved from an empty store onward. Rows that another release saved are checked when the server starts.
 
 **Which requests are accepted** (src/turn_claims.stet, src/invitations.stet):
 - A move is accepted exactly when it's that member's turn, it names the current turn, its ink is one of those left and its cuts are on the grid. The layer that's saved is the block as it stood, less those cuts. With the rule about the turn's number, this is why a screen that's out of date can't print.
 - A skip is accepted exactly when it names the current turn, the club has someone else to take it, any member that it names is the next one, and it comes from the player, the host, or any member after two days. Ending a print early is accepted exactly when it comes from the host and names the current turn.
-- An invitation is shown or accepted exactly when it has the club's current code, and the person isn't one of that link's leavers.
+- An invitation is shown or accepted exactly when it has the club's current code, the person isn't one of that link's leavers, and the host's account is enabled. That the preview is handed the current clubs and accounts is only tested.
 
 **Pictures and scores** (share/):
 - A carved cell keeps its color through any number of later layers, and a cell that's still on the block takes the ink.

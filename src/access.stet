@@ -3,6 +3,7 @@
 import calls
 import sha256
 import server/backend { User }
+import server/members { Members }
 import server/private_rows { Private, Reader }
 import ./club { Club }
 import ./print { Print, Turn, patience }
@@ -67,15 +68,16 @@ pub fn Membership.check_is_host(self) {
 }
 
 // Returns the club to someone who has its current invitation link, and hasn't left it since that
-// link was made.
-pub fn invited_club(db: State, user: User, club_id: Str, code: Str) -> Club {
-  claim succeeds == (db.saved_club(club_id) is some(club) and club.invites(user.id, code))
+// link was made. No link works while the host is disabled, since nobody could remove a newcomer.
+pub fn invited_club(db: State, accounts: Members, user: User, club_id: Str, code: Str) -> Club {
+  claim succeeds == (db.saved_club(club_id) is some(club) and club.invites(user.id, code, accounts))
   claim if succeeds { identical(db.saved_club(club_id), some(result)) }
 
   if db.clubs.get(club_id) is some(stored)
       and stored.read(private_rows.read_as(club_id)) is some(club)
       and sha256.constant_time_eq(club.invitation_code, code)
-      and not club.leavers.has(user.id) {
+      and not club.leavers.has(user.id)
+      and accounts.get(club.host_id)?.disabled == false {
     return club
   }
 

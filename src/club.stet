@@ -1,5 +1,6 @@
 // A club, as it's saved.
 import calls
+import server/members { Members }
 
 pub type ClubName = Text
   where not it.is_blank() and it.char_count() <= 60, "Enter a name of up to 60 characters."
@@ -17,8 +18,11 @@ pub data Club {
   leavers: Set<Text> = Set(),
 }
 
-pub spec fn Club.invites(self, user_id: Str, code: Str) -> Bool {
-  @invitation_code == code and not @leavers.has(user_id)
+pub spec fn Club.invites(self, user_id: Str, code: Str, accounts: Members) -> Bool {
+  @invitation_code == code
+    and not @leavers.has(user_id)
+    and accounts.get(@host_id) is some(host)
+    and not host.disabled
 }
 
 pub spec fn Club.is_sound(self) -> Bool { @relay.has(@host_id) and @relay.all_distinct(it => it) }

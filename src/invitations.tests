@@ -188,3 +188,20 @@ test "a disabled host's link lets nobody in, until they're enabled" with scenari
     expect relay_of(bo, id) == ["ann", "bo", "di"]
   })
 }
+
+test "an open invitation follows the account of whoever hosts the club now"
+    with scenarios, test_tabs {
+  play(() => {
+    (Owls { id, ann, .. }, di, admin) = (night_owls(), joined("di"), signed_in("admin"))
+    (code, ann_id, bo_id) = (code_of(ann, id), member_id(ann, id, "ann"), member_id(ann, id, "bo"))
+    ann.send(Server.relay.make_host(id, bo_id))
+    admin.send(Server.people.set_disabled(ann_id, true))
+    tab = di.open_tab("/join/{id}/{code}")
+    expect tab.is_visible("Join the club")
+    admin.send(Server.people.set_disabled(bo_id, true))
+    expect becomes_true(10s, () => tab.screen().contains("doesn't work any more"))
+    kill()
+    start([])
+    expect_refused(di, id, code)
+  })
+}
