@@ -423,6 +423,38 @@ test "ticks outlast a reload, but not a change to the block" with test_tabs {
   })
 }
 
+test "the ink and the note outlast a reload with the ticks, and go with them" with test_tabs {
+  main.play(() => {
+    owls = night_owls()
+    host = owls.ann.open_tab("/clubs/{owls.id}/new")
+    host.click(css("button[aria-label=Sunset]"))
+    host.type("Title", "Sunset")
+    host.type("Who goes first", "bo")
+    host.click("Start the print")
+    id = Text(host.address().strip_prefix("/prints/") else panic("it has started"))
+
+    tab = owls.bo.open_tab("/prints/{id}", browser: "bo")
+    tick(tab, [(7, 8)])
+    tab.click("Tangerine")
+    tab.type("Note", "Sun next")
+    tab.reload()
+    expect ticked(tab) == 1 and tab.is_checked("Row 7, column 8")
+    expect tab.is_visible("Print in Tangerine") and tab.value("Note") == "Sun next"
+    tab.click("Print in Tangerine")
+    tab.click("Carve and print")
+    expect owls.ann.send(Server.prints.one(id)).layers.map(it => (it.impression.ink, it.note))
+      == [(:tangerine, "Sun next")]
+
+    owls.cy.send(Server.turns.skip(id, 2))
+    owls.ann.send(Server.turns.skip(id, 3))
+    expect becomes_true(10s, () => tab.is_visible("Your turn"))
+    for _ in 0..2 {
+      expect ticked(tab) == 0 and tab.value("Note") == "" and tab.is_visible("Print in Lemon")
+      tab.reload()
+    }
+  })
+}
+
 test "on a phone, a finger ticks a cell once and drags along a row" with test_tabs {
   main.play(() => {
     owls = night_owls()
