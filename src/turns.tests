@@ -1,11 +1,11 @@
 import tasks
-import test_tabs { BrowserTab, css }
+import test_tabs { BrowserTab, TabStorageArea, css, open_tab }
 import server/scenarios { TestClient, anonymous, becomes_true, kill, start, wait }
 import ../share/design { Design }
 import ../share/inks { Ink }
 import ../share/press { meadow }
-import ./account { joined }
-import ./clubs { code_of, member_id, night_owls }
+import ./account { joined, sign_in_by_form }
+import ./clubs { Owls, code_of, member_id, night_owls }
 import ./invitations
 import ./main
 import ./prints { drawn, scores, start_meadow }
@@ -451,6 +451,109 @@ test "the ink and the note outlast a reload with the ticks, and go with them" wi
     for _ in 0..2 {
       expect ticked(tab) == 0 and tab.value("Note") == "" and tab.is_visible("Print in Lemon")
       tab.reload()
+    }
+  })
+}
+
+type Interruption = reload | link_back | go_back | reopen | sign_in_again
+type Meanwhile = nothing | all_pass | cy_prints
+type BenchStep = tick | choose_sky | write | interrupt(Interruption, Meanwhile)
+type BenchSteps = List<BenchStep> where it.size <= 6
+
+// The turn goes round to Bo again.
+fn go_round(owls: Owls, id: Str, meanwhile: Meanwhile) {
+  if meanwhile is :nothing { return }
+  number = owls.ann.send(Server.prints.one(id)).turn?.number else panic("it's on the press")
+  owls.bo.send(Server.turns.skip(id, number))
+  owls.cy.send(
+    if meanwhile is :cy_prints {
+      Server.turns.play(id, move(number + 1, :rose, []))
+    } else {
+      Server.turns.skip(id, number + 1)
+    }
+  )
+  owls.ann.send(Server.turns.skip(id, number + 2))
+}
+
+// Bo is away from the bench while the others play. Returns the tab that he comes back in.
+fn interrupt(tab: BrowserTab, how: Interruption, meanwhile: fn()) -> BrowserTab {
+  path = tab.address()
+  match how {
+    :reload => {}
+    :link_back | :go_back => tab.click("Night Owls")
+    :reopen => tab.close()
+    :sign_in_again => tab.click("Sign out")
+  }
+
+  meanwhile()
+  wait(2s)
+  match how {
+    :reload => tab.reload()
+    :link_back => tab.click("Meadow")
+    :go_back => tab.back()
+    :reopen => return open_tab(path, browser: "bo")
+    :sign_in_again => {
+      sign_in_by_form(tab, "bo", "a-password")
+      tab.visit(path)
+    }
+  }
+
+  tab
+}
+
+// Whether the text is stored anywhere that outlasts the tab, or that another account can read.
+fn is_on_device(tab: BrowserTab, text: Str) -> Bool {
+  areas: [TabStorageArea] = [:local, :device, :tab, :unsent]
+  areas.any(
+    area => tab.stored_keys(area).any(key => (tab.stored(area, key) else "").contains(text))
+  )
+}
+
+test "a player's ticks, ink and note stay in their tab until the block changes or they sign out" (
+  steps: BenchSteps,
+) with test_tabs {
+  set_time_limit(3m)
+  main.play(() => {
+    owls = night_owls()
+    bo_id = member_id(owls.ann, owls.id, "bo")
+    id = owls.ann.send(Server.prints.start(owls.id, three_inks(), "Meadow", bo_id))
+    var tab = owls.bo.open_tab("/prints/{id}"), has_rose = false
+    var ticks = 0, ink = Ink.lemon, note = ""
+    for step in [BenchStep.tick, :choose_sky, :write] + steps {
+      match step {
+        :tick => {
+          tab.click(css("#cell-{ticks}"))
+          ticks += 1
+        }
+        :choose_sky => {
+          tab.click("Sky")
+          ink = :sky
+        }
+        :write => {
+          note += "Psst"
+          tab.type("Note", note)
+        }
+        :interrupt(how, drawn_meanwhile) => {
+          // Rose can only be printed once.
+          meanwhile = if has_rose and drawn_meanwhile is :cy_prints {
+            :all_pass
+          } else {
+            drawn_meanwhile
+          }
+
+          tab = interrupt(tab, how, () => go_round(owls, id, meanwhile))
+          has_rose = has_rose or meanwhile is :cy_prints
+          if meanwhile is :cy_prints or how is :reopen | :sign_in_again {
+            (ticks, ink, note) = (0, :lemon, "")
+          }
+        }
+      }
+
+      wait(2s)
+      expect (ticked(tab), tab.value("Note")) == (ticks, note)
+      expect tab.is_visible("Print in {ink.label}")
+      expect not tab.screen().replace("<Note: \"{note}\">", "").contains("Psst")
+      expect not is_on_device(tab, "Psst")
     }
   })
 }
