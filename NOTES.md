@@ -57,6 +57,7 @@ The brief is silent on these. Each has the answer that the app gives today.
 - A member whose account is disabled stays in the relay until the host removes them.
 - A player is emailed once when their turn has waited 15 minutes, unless they've turned that off.
 - A picture is a square of 4 to 16 cells a side, isn't all bare paper, and has 2 to 5 different inks. The page offers 8, 12 and 16.
-- A host's unfinished picture is kept on their device, is the same in each of their tabs, and outlasts a sign-out. A player's ticks are kept in their tab, but their choice of ink isn't. No other account is shown either.
+- A host's unfinished picture is kept on their device, is the same in each of their tabs, and outlasts a sign-out. No other account is shown it.
+- A player's ticks, ink and note are kept in their tab, through a reload or a pass, until the block changes, the tab is closed or they sign out. No other tab or account is shown them. If the turn is taken from a page that's still open, a notice may quote the note until it's dismissed.
 - The studio shows up to 50 of the prints on a person's presses, starting with those that wait for them. A club's screen has all of its own.
 - A print that's played again begins with the member after its last printer.

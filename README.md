@@ -60,7 +60,7 @@ The proofs take the store and the sign-in library at their word, and say nothing
 - Which prints are in each list, the studio's counts, and when a reminder is mailed and to what address.
 - That no other reply tells an outsider what a club is printing, or gives a member the link or someone's email address. The test for members names each route, so a new one has to be added to it.
 - Two people acting at once, a question that's open while the turn moves, lost replies, and a crash or a failing disk while a layer is saved.
-- That a stroke marks just the cells that it passes over, and that a host's unfinished picture isn't lost. Both are tried on generated input.
+- That a stroke marks just the cells that it passes over, that a host's unfinished picture isn't lost, and that a player's ink and note last as long as their ticks. These are tried on generated input.
 - Accounts, and everything else that the page shows and does.
 
 ## The code

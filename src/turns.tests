@@ -464,7 +464,7 @@ type BenchSteps = List<BenchStep> where it.size <= 6
 fn go_round(owls: Owls, id: Str, meanwhile: Meanwhile) {
   if meanwhile is :nothing { return }
   number = owls.ann.send(Server.prints.one(id)).turn?.number else panic("it's on the press")
-  owls.bo.send(Server.turns.skip(id, number))
+  owls.ann.send(Server.turns.skip(id, number))
   owls.cy.send(
     if meanwhile is :cy_prints {
       Server.turns.play(id, move(number + 1, :rose, []))
@@ -545,6 +545,14 @@ test "a player's ticks, ink and note stay in their tab until the block changes o
           has_rose = has_rose or meanwhile is :cy_prints
           if meanwhile is :cy_prints or how is :reopen | :sign_in_again {
             (ticks, ink, note) = (0, :lemon, "")
+          }
+
+          // A page that has stayed open quotes any typing that it has to drop.
+          wait(2s)
+          if meanwhile is :cy_prints
+              and how is :link_back | :go_back
+              and tab.is_visible("Dismiss") {
+            tab.click("Dismiss")
           }
         }
       }

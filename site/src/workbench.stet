@@ -3,6 +3,7 @@ import icons { Icon }
 import json { Json }
 import storage
 import widgets/dialog
+import ../../share/inks { Ink }
 import ../../share/press
 import ../../share/scoring
 import ../../src/prints { ShownPrint }
@@ -11,8 +12,9 @@ import ./carving { Carving }
 import ./drawings { InkDab, Sheet }
 import ./scores { Scores }
 
-// The cells that a player has ticked, on a block that has had this many layers.
-data Ticks { layer_count: Int = 0, cuts: Set<Int> = Set() }
+// The cells that a player has ticked, with their ink and note, on a block that has had this many
+// layers.
+data Ticks { layer_count: Int = 0, cuts: Set<Int> = Set(), ink: Ink? = none, note: Text = "" }
 Ticks is Json
 
 pub view Workbench(print: ShownPrint, turn_number: Int) {
@@ -20,11 +22,12 @@ pub view Workbench(print: ShownPrint, turn_number: Int) {
   live printed = print.layers.map(layer => layer.impression)
   live inks_left = press.inks_left(@design, @printed)
 
-  // The ticks outlast a reload or a look at another screen, until the block itself changes.
+  // The choices outlast a reload or a look at another screen, until the block itself changes.
   live kept = storage.slot("ticks {print.id}", Ticks {}, area: :session)
-  var cuts = if @kept.value.layer_count == @printed.size { @kept.value.cuts } else { Set() }
-  var ink = @inks_left.first() else panic("a print on the press has an ink left")
-  var note = ""
+  live saved = if @kept.value.layer_count == @printed.size { @kept.value } else { Ticks {} }
+  var cuts = @saved.cuts
+  var ink = @saved.ink else @inks_left.first() else panic("a print on the press has an ink left")
+  var note = @saved.note
 
   live so_far = scoring.assess(@design, @printed)
   live preview = scoring.assess(@design, @printed + [press.next_impression(@printed, @ink, @cuts)])
@@ -35,9 +38,9 @@ pub view Workbench(print: ShownPrint, turn_number: Int) {
   )
 
   task keep {
-    restart on @cuts
+    restart on (@cuts, @ink, @note)
 
-    @kept.set(Ticks { layer_count: @printed.size, cuts: @cuts })
+    @kept.set(Ticks { layer_count: @printed.size, cuts: @cuts, ink: @ink, note: @note })
   }
 
   fn pull_the_press() {
@@ -93,7 +96,8 @@ pub view Workbench(print: ShownPrint, turn_number: Int) {
       </div>
       <Scores of={@preview}/>
       <h2><span class="step">"3"</span>"Pull the press"</h2>
-      <form on.submit={await pull_the_press()}>
+      // The page would otherwise keep its own copy of the note on the device, past a closed tab.
+      <form data-never-store="" on.submit={await pull_the_press()}>
         <p class="outcome" role="status">{@outcome}</p>
         <div class="row">
           <input
