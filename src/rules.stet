@@ -10,7 +10,7 @@ pub State is saved_state.Stored {
   // This runs after every change, whichever mutation, job or sign-up made it. If a rule is broken,
   // nothing is saved. state.tests breaks each one on purpose.
   fn rules(before: State, after: State, edit tx: saved_state.Tx) {
-    State { names, unreminded, clubs: _, prints } = after
+    State { names, unreminded, clubs, prints, tallies } = after
 
     only_own_name = names.all_changes(before.names, (member_id, _, _) => member_id == tx.user_id)
     tx.guard_rule(
@@ -137,6 +137,19 @@ pub State is saved_state.Stored {
     kept_ink_stays = tx.keeps_rule("a print that has ink only goes with its club", ink_stays)
     proved require kept_ink_stays
 
+    (so_far, today) = (before.tally(tx.user_id, tx.now), after.tally(tx.user_id, tx.now))
+    (founded, started) = (today.clubs - so_far.clubs, today.prints - so_far.prints)
+    counted = gains_rows(before.clubs, clubs, founded)
+      and gains_rows(before.prints, prints, started)
+      and tallies.all_changes(before.tallies, (key, _, _) => key == (tx.user_id, time.date(tx.now)))
+    kept_counted = tx.keeps_rule("a tally counts just its account's new clubs and prints", counted)
+    proved require kept_counted
+
+    allowed = (founded == 0 or today.clubs <= allowance.max_clubs)
+      and (started == 0 or today.prints <= allowance.max_prints)
+    kept_allowed = tx.keeps_rule("an account keeps to its limits for the day", allowed)
+    proved require kept_allowed
+
     // The invariants below test this of whatever is saved. Here it's proved of every mutation.
     if not tx.skips_proof {
       proved require if before.has_sound_clubs() { after.has_sound_clubs() }
@@ -203,6 +216,17 @@ fn State.has_player_for(self, row: Private<Print>?) -> Bool {
 
 fn State.has_finished_prints(self, club_id: Str) -> Bool {
   @prints.all_by(it => it.finished).under(club_id).limit(1).count() > 0
+}
+
+// Whether a change adds exactly this many rows. It mustn't hide one by removing another.
+fn gains_rows<V: Copy + Owned + Equal, By: store.Indexes<Text, V>>(
+  before: store.Table<Text, V, store.InMemory, By>,
+  after: store.Table<Text, V, store.InMemory, By>,
+  count: Int,
+) -> Bool {
+  if after.all_changes(before, (_, was, _) => was is not none) { return count == 0 }
+  after.all_changes(before, (_, _, now) => now is not none)
+    and count == after.size() - before.size()
 }
 
 fn all_club_changes(before: State, after: State, is_allowed: fn(Club?, Club?) -> Bool) -> Bool {

@@ -2,10 +2,12 @@
 // the reply is sent.
 part rules
 
+import time
 import server/members
 import server/private_rows { Private }
 import server/saved_state
 import server/store
+import ./allowance { Tally }
 import ./club { Club, max_on_press }
 import ./club_rules
 import ./print { Print }
@@ -23,6 +25,7 @@ pub type State {
   pub unreminded: store.Table<Text, Bool> = store.Table(),  // the users who want no mail of turns
   pub clubs: store.Table<Text, Private<Club>, store.InMemory, ClubIndexes> = store.Table(),
   pub prints: store.Table<Text, Private<Print>, store.InMemory, PrintIndexes> = store.Table(),
+  pub tallies: store.Table<(Text, time.Date), Tally> = store.Table(),  // by user id and day in UTC
 }
 
 pub State is store.Tables
@@ -64,6 +67,10 @@ pub fn State.save_club(edit self, id: Str, take club: Club) { @clubs.put(id, Pri
 
 pub fn State.save_print(edit self, id: Str, club_id: Str, take print: Print) {
   @prints.put(id, Private(club_id, print))
+}
+
+pub fn State.tally(self, user_id: Str, now: Moment) -> Tally {
+  @tallies.get((user_id, time.date(now))) else Tally {}
 }
 
 // Claims read a row by these, whoever is asking. No code can call them.

@@ -6,7 +6,8 @@ import ../share/press { Impression, meadow }
 import ./print { Layer, Stage, Turn }
 
 // Ann hosts a club that Bo and Ed are in. It's Bo's turn at three prints, and a fourth is finished.
-// Ann is alone in a second club, which Bo has left, and which has one finished print.
+// Ann is alone in a second club, which Bo has left, and which has one finished print. Today Di has
+// founded 19 clubs and started 7 prints, and Ann has started 150.
 fn sample_state() -> State {
   var sample = State {}
   sample.save_club("owls", owls(["ann", "bo", "ed"]))
@@ -16,7 +17,19 @@ fn sample_state() -> State {
   sample.save_print("done", "owls", Print { ..bos_turn(), stage: :finished(Moment.epoch()) })
   sample.save_club("wrens", left_by(["bo"], owls(["ann"])))
   sample.save_print("solo", "wrens", at_stage(:finished(Moment.epoch())))
+  sample.set_tally("di", Tally { clubs: 19, prints: 7 })
+  sample.set_tally("ann", Tally { prints: 150 })
   sample
+}
+
+fn State.set_tally(edit self, user_id: Str, tally: Tally) {
+  @tallies.put((user_id, time.date(Moment.epoch())), tally)
+}
+
+// Ann starts a print, and it's counted.
+fn State.start(edit self, id: Str, club_id: Str, take print: Print) {
+  @save_print(id, club_id, print)
+  @set_tally("ann", Tally { prints: @tally("ann", Moment.epoch()).prints + 1 })
 }
 
 // Returns the name of the rule that stops `user_id` from making this edit, if any does. Bo's turns
@@ -208,7 +221,7 @@ test "a print stays in its club, and only members change it" {
 test "only the host starts or deletes a print" {
   user_id = each("ann", "bo")
   is_host = user_id == "ann"
-  expect is_allowed(user_id, current => current.save_print("new", "owls", unprinted())) == is_host
+  expect is_allowed(user_id, current => current.start("new", "owls", unprinted())) == is_host
   expect is_allowed(user_id, current => current.prints.remove("blank")) == is_host
 }
 
@@ -216,11 +229,57 @@ test "only the host starts or deletes a print" {
 test "a print only starts if its club's press has room" {
   added = each(47, 48)
   broken = broken_rule("ann", current => {
-    for i in 0..added { current.save_print("new {i}", "owls", unprinted()) }
+    for i in 0..added { current.start("new {i}", "owls", unprinted()) }
   })
 
   rule = "a print only starts if its club's press has room"
   expect broken == if added == 48 { some(rule) } else { none }
+}
+
+test "a tally counts just its account's new clubs and prints" {
+  slip = each(0..8)
+  broken = broken_rule("ann", current => match slip {
+    0 => current.save_club("larks", owls(["ann"]))
+    1 => current.save_print("new", "owls", unprinted())
+    2 => {
+      current.start("new", "owls", unprinted())
+      current.save_print("uncounted", "owls", unprinted())
+    }
+    3 => {
+      current.save_print("new", "owls", unprinted())
+      current.prints.remove("blank")
+    }
+    4 => {
+      current.prints.remove("blank")
+      current.set_tally("ann", Tally { prints: 149 })
+    }
+    5 => current.set_tally("ann", Tally { prints: 151 })
+    6 => current.tallies.remove(("ann", time.date(Moment.epoch())))
+    else => current.set_tally("di", Tally {})
+  })
+
+  expect broken == "a tally counts just its account's new clubs and prints"
+}
+
+test "an account keeps to its limits for the day" {
+  extra = each(0, 1)
+  rule = if extra == 1 { some("an account keeps to its limits for the day") } else { none }
+  founding = broken_rule("di", current => {
+    for i in 0..=extra {
+      current.save_club("new {i}", Club { ..owls(["di"]), host_id: "di" })
+    }
+
+    current.set_tally("di", Tally { clubs: 20 + extra, prints: 7 })
+  })
+
+  anns_turn = Print { ..unprinted(), stage: turn_of("ann") }
+  starting = broken_rule("ann", current => {
+    for i in 0..50 + extra {
+      current.start("new {i}", ["owls", "wrens"][i % 2], anns_turn)
+    }
+  })
+
+  expect founding == rule and starting == rule
 }
 
 test "a print's target and inks never change" {
@@ -319,6 +378,6 @@ test "the turn is with someone who is in the club" {
   expect not may_save("ann", with_new_link(["ann", "ed"]))
   expect not may_put("ann", at_stage(turn_of("di")))
   strangers = Print { ..unprinted(), stage: turn_of("di") }
-  expect broken_rule("ann", current => current.save_print("new", "owls", strangers))
+  expect broken_rule("ann", current => current.start("new", "owls", strangers))
     == "the turn is with someone who is in the club"
 }
