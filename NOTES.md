@@ -3,7 +3,6 @@
 ## Open questions
 The brief is silent on these. Each has the answer that the app gives today.
 
-- **How much may one account save?** There's no limit on clubs or finished prints, and anyone can join. A script can save 100,000 changes a day, which is about 200 MB of prints, and a full server refuses everyone's new layers. A quota would stop that, and so would `anyone_may_join = false`.
 - **Is 50 prints on a club's press enough?** A host can't start more. There has to be some limit, or a host could make a member's screens too large to open.
 - **May the invitation's code be in its link's path?** It is, so a proxy that logs paths would record it, though this server doesn't. It could follow a `#`, as a reset link's code does.
 - **Who chooses the next ink?** The member whose turn it is, from the inks that haven't been printed yet. Each ink is printed once, so finding a good order is the club's puzzle.
@@ -29,6 +28,11 @@ The brief is silent on these. Each has the answer that the app gives today.
 - A player has two days, from when their turn begins, in which only they or the host can end it.
 - A print is finished when its last ink is printed, when nothing is left of the block, or when the host says so, and at no other time.
 - The paper, each ink and the way that they mix keep their colors, since a saved layer has only its ink's name.
+
+### Each day's limits
+- No account founds more than 20 clubs or starts more than 200 prints in a calendar day by UTC, over all of its clubs. Playing a print again is a start.
+- A refused request doesn't count. Discarding a print, closing or handing over a club, and a restart give nothing back.
+- The limits stop nothing else, so reaching one never costs anyone a turn.
 
 ### Who may see and do what
 | Who | May |
@@ -59,5 +63,6 @@ The brief is silent on these. Each has the answer that the app gives today.
 - A picture is a square of 4 to 16 cells a side, isn't all bare paper, and has 2 to 5 different inks. The page offers 8, 12 and 16.
 - A host's unfinished picture is kept on their device, is the same in each of their tabs, and outlasts a sign-out. No other account is shown it.
 - A player's ticks, ink and note are kept in their tab, through a reload or a pass, until the block changes, the tab is closed or they sign out. No other tab or account is shown them. If the turn is taken from a page that's still open, a notice may quote the note until it's dismissed.
+- A refusal for a day's limit names the limit and says when it lifts, and the host keeps their unfinished picture. Clubs and prints from before the app had limits stay, and count towards no day.
 - The studio shows up to 50 of the prints on a person's presses, starting with those that wait for them. A club's screen has all of its own.
 - A print that's played again begins with the member after its last printer.

@@ -11,6 +11,8 @@ It needs no settings and no data. Create an account with the code that `stet run
 ## What it can't stop
 A link stops working for an account that leaves its club. The app can't recognize a second account, so the same person could still join by that link under another address, until the host replaces it.
 
+An account can found 20 clubs and start 200 prints in a day. Someone with many accounts can still save more, and enough of that would fill the server. To stop strangers from making accounts, set `anyone_may_join` to false in share/joining.stet.
+
 ## How a print is scored
 A cell that's the right color scores 100. Any other scores 100 less the most that its red, green or blue is off by, and at least 0. The likeness is the average, rounded down. The host's paints are the colors that their inks make in one order, so a picture that uses only those can be printed exactly. The club isn't told that order.
 
@@ -29,12 +31,14 @@ The proofs take the store and the sign-in library at their word, and say nothing
 - Nobody is put in a club by someone else. All that anyone but its host can do to the club itself is join the end of the relay, or leave. It only closes once its host is alone.
 - Removing a member changes the link's code. Someone who leaves is listed as a leaver until the code changes, nobody else is, and no leaver joins. That a new code differs from the one before is checked on every call. That it's none of the club's earlier ones is left to the store's ids, and only tested.
 - Nobody joins a club while its host is disabled.
+- Each new club or print is counted for the account that made it, on that day in UTC. No count goes down, and none goes past 20 clubs or 200 prints.
 - A club's host is in it, nobody is in it twice, and each turn is with a member. These are proved from an empty store onward. Rows that another release saved are checked when the server starts.
 
-**Which requests are accepted** (src/turn_claims.stet, src/invitations.stet):
+**Which requests are accepted** (src/turn_claims.stet, src/invitations.stet, src/allowance.stet):
 - A move is accepted exactly when it's that member's turn, it names the current turn, its ink is one of those left and its cuts are on the grid. The layer that's saved is the block as it stood, less those cuts. With the rule about the turn's number, this is why a screen that's out of date can't print.
 - A skip is accepted exactly when it names the current turn, the club has someone else to take it, any member that it names is the next one, and it comes from the player, the host, or any member after two days. Ending a print early is accepted exactly when it comes from the host and names the current turn.
 - An invitation is shown or accepted exactly when it has the club's current code, the person isn't one of that link's leavers, and the host's account is enabled. That the preview is handed the current clubs and accounts is only tested.
+- None of those depends on a day's limits. A count refuses one more exactly when it has reached 20 clubs or 200 prints. That leaving goes on at the limit, and that founding and starting go on below it, are only tested.
 
 **Pictures and scores** (share/):
 - A carved cell keeps its color through any number of later layers, and a cell that's still on the block takes the ink.

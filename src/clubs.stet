@@ -1,6 +1,6 @@
 // Founding, looking at, renaming and closing a club.
 import calls { Edit }
-import server/backend { Tx, User }
+import server/backend { Now, Tx, User }
 import server/private_rows { Private }
 import ./access
 import ./account
@@ -56,7 +56,8 @@ export query one(user: User, db: State, id: Text) -> ShownClub {
 }
 
 // Returns the new club's id.
-export mutation found(user: User, edit db: State, edit tx: Tx, name: ClubName) -> Text {
+export mutation found(user: User, now: Now, edit db: State, edit tx: Tx, name: ClubName) -> Text {
+  db.save_tally(user.id, now, db.tally(user.id, now).with_club())
   id = tx.new_id()
   founded = Club { name, host_id: user.id, relay: [user.id], invitation_code: tx.new_id() }
   db.clubs.insert(id, Private(id, founded))

@@ -109,6 +109,7 @@ export mutation start(
     )
   }
 
+  db.save_tally(user.id, now, db.tally(user.id, now).with_print())
   id = tx.new_id()
   first_turn = Turn { member_id: first_player, number: 1, since: now }
   db.prints.insert(id, Private(club_id, Print { title, design, stage: :on_press(first_turn) }))

@@ -73,6 +73,10 @@ pub fn State.tally(self, user_id: Str, now: Moment) -> Tally {
   @tallies.get((user_id, time.date(now))) else Tally {}
 }
 
+pub fn State.save_tally(edit self, user_id: Str, now: Moment, tally: Tally) {
+  @tallies.put((user_id, time.date(now)), tally)
+}
+
 // Claims read a row by these, whoever is asking. No code can call them.
 pub spec fn State.saved_club(self, id: Str) -> Club? {
   (try @clubs.row(id)).read(private_rows.read_as(id))

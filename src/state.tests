@@ -23,7 +23,7 @@ fn sample_state() -> State {
 }
 
 fn State.set_tally(edit self, user_id: Str, tally: Tally) {
-  @tallies.put((user_id, time.date(Moment.epoch())), tally)
+  @save_tally(user_id, Moment.epoch(), tally)
 }
 
 // Ann starts a print, and it's counted.
