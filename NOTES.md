@@ -44,7 +44,7 @@ The brief is silent on these. Each has the answer that the app gives today.
 | The site's staff and admins | Look after accounts. Their role gives them no way into a club. |
 
 - Nobody outside a club sees its prints, or can change anything in it.
-- Only the host sees the invitation link.
+- Nobody but a club's host is ever sent its invitation link.
 - Only the site's staff and admins see email addresses.
 - A club always has one host, who is one of its members. Nobody is in a club twice.
 - Nobody is put in a club by someone else. Newcomers join the end of the relay.

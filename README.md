@@ -49,7 +49,7 @@ The proofs take the store and the sign-in library at their word, and say nothing
 **Who sees what** (src/access.stet, src/privacy.stet):
 - The compiler checks that only three functions can open a saved club or print, apart from the rules and the store's indexes. The first opens a club for its members, and the second for whomever its link works for. The third gives the reminder a print's title, and only for the member whose turn it is. Only invitations may use the second, and only reminders the third.
 - An outsider who asks for a club, its lists or one of its prints gets just what they would if it didn't exist.
-- The reply for a club's screen doesn't depend on the invitation code, for anyone but its host. Other replies are only tested for that. None of this covers how long a reply takes.
+- The compiler checks that no query or mutation, even a new one, can send or print a saved invitation code, other than by way of the reply for a club's screen (src/invitation_code.stet). That reply doesn't depend on the code, for anyone but the club's host. This doesn't cover what other code does with the host's reply, or how long a reply takes.
 
 **The page** (site/src/app.stet) only prints, skips, ends a print, leaves, removes a member, hands over or closes a club, or replaces its link after a yes in a dialog. Its skips always name a next player. What the dialog says, and the rest of what's then sent, are only tested.
 
@@ -62,7 +62,8 @@ The proofs take the store and the sign-in library at their word, and say nothing
 - That each rule about saved data refuses what it should (src/state.tests).
 - The colors of the paper and the inks, how they mix, and the best likeness that's possible.
 - Which prints are in each list, the studio's counts, and when a reminder is mailed and to what address.
-- That no other reply tells an outsider what a club is printing, or gives a member the link or someone's email address. The test for members names each route, so a new one has to be added to it.
+- That no other reply tells an outsider what a club is printing, or gives a member someone's email address. The test of addresses names each route, so a new one has to be added to it.
+- That the compiler does refuse exports which would give a member the link (test/leaks.sh).
 - Two people acting at once, a question that's open while the turn moves, lost replies, and a crash or a failing disk while a layer is saved.
 - That a stroke marks just the cells that it passes over, that a host's unfinished picture isn't lost, and that a player's ink and note last as long as their ticks. These are tried on generated input.
 - Accounts, and everything else that the page shows and does.
@@ -83,3 +84,5 @@ For a hosting service, run `stet release --verify --target x86_64-linux-gnu` and
 - DATA is the folder that it saves in, which has to be on a disk that lasts. After the first start, set DATA_THERE=1, so that it won't start empty if that disk is missing. Back it up with `out/backup --from FOLDER --to NEW_FOLDER`, and never with cp.
 - ADMIN_EMAIL and ADMIN_PASSWORD add an admin. Use an address that's yours, since its mail can reset the password. If no admin can sign in, a new address adds another.
 - SMTP is the mail relay's HOST:PORT, and SMTP_LOGIN is user:password@HOST if it needs a login. MAIL_FROM is the sender's address, and SITE_URL is where a mail's links lead.
+
+Take a backup before each upgrade. A release from before the daily limits can't open the data that this one saves.

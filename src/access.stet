@@ -1,7 +1,6 @@
 // Who may see and do what. Queries and mutations get their rows from these functions, and don't
 // test the user themselves.
 import calls
-import sha256
 import server/backend { User }
 import server/members { Members }
 import server/private_rows { Private, Reader }
@@ -50,7 +49,7 @@ pub fn Membership.is_host(self) -> Bool { @club.host_id == @user_id }
 pub fn Membership.invitation_code(self) -> Text? {
   claim (result is not none) == (@club.host_id == @user_id)
 
-  if @is_host() { @club.invitation_code } else { none }
+  if @is_host() { @club.invitation_code.expose() } else { none }
 }
 
 // For what only a club's host may do.
@@ -75,7 +74,7 @@ pub fn invited_club(db: State, accounts: Members, user: User, club_id: Str, code
 
   if db.clubs.get(club_id) is some(stored)
       and stored.read(private_rows.read_as(club_id)) is some(club)
-      and sha256.constant_time_eq(club.invitation_code, code)
+      and club.invitation_code.matches(code)
       and not club.leavers.has(user.id)
       and accounts.get(club.host_id)?.disabled == false {
     return club

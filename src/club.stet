@@ -1,6 +1,7 @@
 // A club, as it's saved.
 import calls
 import server/members { Members }
+import ./invitation_code { InvitationCode }
 
 pub type ClubName = Text
   where not it.is_blank() and it.char_count() <= 60, "Enter a name of up to 60 characters."
@@ -14,12 +15,12 @@ pub data Club {
   name: ClubName,
   host_id: Text,
   relay: List<Text>,
-  invitation_code: Text,
+  invitation_code: InvitationCode,
   leavers: Set<Text> = Set(),
 }
 
 pub spec fn Club.invites(self, user_id: Str, code: Str, accounts: Members) -> Bool {
-  @invitation_code == code
+  @invitation_code.expose() == code
     and not @leavers.has(user_id)
     and accounts.get(@host_id) is some(host)
     and not host.disabled
@@ -50,7 +51,7 @@ pub fn Club.without(self, member_id: Str) -> Club {
 }
 
 // The old link then works for nobody, and the new one for everyone.
-pub fn Club.with_new_link(self, code: Str) -> Club {
+pub fn Club.with_new_link(self, code: InvitationCode) -> Club {
   require code != @invitation_code
 
   Club { ..self, invitation_code: code, leavers: Set() }

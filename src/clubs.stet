@@ -5,6 +5,7 @@ import server/private_rows { Private }
 import ./access
 import ./account
 import ./club { Club }
+import ./invitation_code { InvitationCode }
 import ./state { State }
 
 pub type ClubName = club.ClubName
@@ -36,7 +37,7 @@ export query one(user: User, db: State, id: Text) -> ShownClub {
   claim succeeds == db.has_member(id, user.id)
   claim if succeeds and db.saved_club(id) is some(club) {
     result.invitation_code
-      == if club.host_id == user.id { some(club.invitation_code) } else { none }
+      == if club.host_id == user.id { some(club.invitation_code.expose()) } else { none }
   }
 
   member = access.membership(db, user, id)
@@ -59,7 +60,13 @@ export query one(user: User, db: State, id: Text) -> ShownClub {
 export mutation found(user: User, now: Now, edit db: State, edit tx: Tx, name: ClubName) -> Text {
   db.save_tally(user.id, now, db.tally(user.id, now).with_club())
   id = tx.new_id()
-  founded = Club { name, host_id: user.id, relay: [user.id], invitation_code: tx.new_id() }
+  founded = Club {
+    name,
+    host_id: user.id,
+    relay: [user.id],
+    invitation_code: InvitationCode(edit tx),
+  }
+
   db.clubs.insert(id, Private(id, founded))
   id
 }

@@ -3,6 +3,7 @@ import server/backend { Tx, User }
 import server/members { Members }
 import ./access
 import ./account
+import ./invitation_code { InvitationCode }
 import ./state { State, database }
 
 pub data Invitation { club_name: Text, host_name: Text, member_count: Int, is_member: Bool }
@@ -45,5 +46,5 @@ export mutation accept(user: User, edit db: State, edit tx: Tx, club_id: Text, c
 // The old link stops working.
 export mutation replace_link(user: User, edit db: State, edit tx: Tx, club_id: Text) {
   host = access.hosting(db, user, club_id)
-  db.save_club(club_id, host.club.with_new_link(tx.new_id()))
+  db.save_club(club_id, host.club.with_new_link(InvitationCode(edit tx)))
 }

@@ -13,6 +13,8 @@ import server/http
 import server/private_rows
 import server/saved_state
 import ./access
+import ./clubs
+import ./invitation_code { InvitationCode }
 import ./invitations
 import ./people
 import ./privacy
@@ -39,6 +41,10 @@ claim never uses private_rows.Private.read_for_index except [
 // These two let in someone who needn't be a member, so no other feature may borrow them.
 claim never uses access.invited_club except [invitations.preview, invitations.accept]
 claim never uses access.title_for_reminder except [reminders.send_all]
+
+// An invitation code only becomes text for its club's host, in the reply for the club's screen.
+claim never uses InvitationCode.expose except [access.Membership.invitation_code]
+claim never uses access.Membership.invitation_code except [clubs.one]
 
 fn main() {
   system.private_file_modes()  // so that this machine's other users can't read what it saves

@@ -6,6 +6,7 @@ import server/backend { Now, User }
 import ./club { Club }
 import ./clubs
 import ./gallery
+import ./invitation_code { InvitationCode }
 import ./prints
 import ./state { State }
 
@@ -68,7 +69,7 @@ pub fn only_the_host_learns_the_link(
   asked_id: Text,
   club_id: Text,
   club: Club,
-  other_code: Text,
+  other_code: InvitationCode,
 ) -> ProofOnly<Bool> fails nothing {
   claim result
 

@@ -4,6 +4,7 @@ import server/backend { Now, Tx, User }
 import server/private_rows { Private }
 import ./access { Membership }
 import ./club { Club }
+import ./invitation_code { InvitationCode }
 import ./print { Print }
 import ./reminders
 import ./state { State }
@@ -37,7 +38,7 @@ export mutation remove(
   }
 
   hand_on_turns(edit db, edit tx, host, member_id, now)
-  db.save_club(club_id, host.club.without(member_id).with_new_link(tx.new_id()))
+  db.save_club(club_id, host.club.without(member_id).with_new_link(InvitationCode(edit tx)))
 }
 
 // No print is left waiting for someone who has gone.

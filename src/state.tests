@@ -3,6 +3,7 @@
 import ../share/design { Design }
 import ../share/inks { Ink }
 import ../share/press { Impression, meadow }
+import ./invitation_code { fixed_code }
 import ./print { Layer, Stage, Turn }
 
 // Ann hosts a club that Bo and Ed are in. It's Bo's turn at three prints, and a fourth is finished.
@@ -52,10 +53,12 @@ fn is_allowed(user_id: Str, role: Int = 0, make_edit: fn(edit State)) -> Bool {
 }
 
 fn owls(relay: List<Text>) -> Club {
-  Club { name: "Owls", host_id: "ann", relay, invitation_code: "code" }
+  Club { name: "Owls", host_id: "ann", relay, invitation_code: fixed_code("code") }
 }
 
-fn with_new_link(relay: List<Text>) -> Club { Club { ..owls(relay), invitation_code: "new" } }
+fn with_new_link(relay: List<Text>) -> Club {
+  Club { ..owls(relay), invitation_code: fixed_code("new") }
+}
 
 fn left_by(leavers: [Text], club: Club) -> Club { Club { ..club, leavers: Set.of(leavers) } }
 
@@ -126,7 +129,7 @@ test "only its host runs a club" {
   changed = each(
     Club { ..club, name: "Larks" },
     Club { ..club, host_id: "bo" },
-    Club { ..club, invitation_code: "other" },
+    Club { ..club, invitation_code: fixed_code("other") },
   )
   expect may_save("ann", changed) and not may_save("bo", changed)
   without_ed = left_by(["ed"], owls(["ann", "bo"]))
