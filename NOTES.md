@@ -1,16 +1,7 @@
 # Notes
 
 ## Open questions
-The brief is silent on these. Each has the answer that the app gives today.
-
-- **Is 50 prints on a club's press enough?** A host can't start more. There has to be some limit, or a host could make a member's screens too large to open.
-- **May the invitation's code be in its link's path?** It is, so a proxy that logs paths would record it, though this server doesn't. It could follow a `#`, as a reset link's code does.
-- **Who chooses the next ink?** The member whose turn it is, from the inks that haven't been printed yet. Each ink is printed once, so finding a good order is the club's puzzle.
-- **Does a turn have to carve something?** No. A picture with no bare paper needs a first layer from the whole block, and a forced cut would spoil it.
-- **When is a color wrong?** When its red, green or blue differs from the target's by more than 12 in 255, which is about what an eye can tell.
-- **What if someone never takes their turn?** They can pass, and the host can skip them. After two days any member can, so that an absent host doesn't hold up the club.
-- **What if a host stops coming, or their account is disabled?** The club can finish its prints, but nobody else can take it over or start one. Its members would found a new club.
-- **Does the host play?** Yes, in the same relay as everyone else.
+There are none.
 
 ## Rules that always hold
 
@@ -54,6 +45,13 @@ The brief is silent on these. Each has the answer that the app gives today.
 - A club only closes once its host is alone in it, and leaves no prints behind.
 
 ## Other rules
+- The member whose turn it is chooses the next ink, from those that haven't been printed yet.
+- A turn needn't carve anything.
+- A color is wrong when its red, green or blue differs from the target's by more than 12 in 255.
+- The host plays in the same relay as everyone else.
+- Nobody takes over from a host who has stopped coming or been disabled. The club can finish its prints, but can't start more.
+- Names may repeat in a club.
+- The invitation's code is in its link's path. This server doesn't log it, but a proxy might.
 - If someone leaves or is removed on their turn, it goes to the next member. Their layers stay, in their name.
 - A pass or a skip is refused if the relay has changed, and the turn would go to someone other than the question named.
 - The link that's current when someone leaves stops working for that account alone, which is refused as for a replaced link. They can come back by a newer one. Those who left before the app kept track of this aren't shut out.
