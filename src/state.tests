@@ -121,7 +121,8 @@ test "each person decides about their own mail" {
 test "nobody is put in a club by someone else" {
   expect may_save("cy", owls(["ann", "bo", "ed", "cy"]))
   expect not may_save("ann", with_new_link(["ann", "bo", "cy"]))
-  expect not is_allowed("ann", current => current.save_club("new", owls(["ann", "cy"])))
+  expect broken_rule("ann", current => current.save_club("new", owls(["ann", "cy"])))
+    == "nobody is put in a club by someone else"
 }
 
 test "only its host runs a club" {
@@ -215,17 +216,19 @@ test "a club's host is in it, and nobody is in it twice" {
 test "a print stays in its club, and only members change it" {
   renamed = Print { ..bos_turn(), title: "Field" }
   expect may_put("ann", renamed) and not may_put("di", renamed)
-  expect not is_allowed("ann", current => {
+  moving = broken_rule("ann", current => {
     current.save_club("larks", owls(["ann"]))
     current.save_print("meadow", "larks", bos_turn())
   })
+
+  expect moving == "a print stays in its club, and only members change it"
 }
 
 test "only the host starts or deletes a print" {
   user_id = each("ann", "bo")
-  is_host = user_id == "ann"
-  expect is_allowed(user_id, current => current.start("new", "owls", unprinted())) == is_host
-  expect is_allowed(user_id, current => current.prints.remove("blank")) == is_host
+  rule = if user_id == "ann" { none } else { some("only the host starts or deletes a print") }
+  expect broken_rule(user_id, current => current.start("new", "owls", unprinted())) == rule
+  expect broken_rule(user_id, current => current.prints.remove("blank")) == rule
 }
 
 // The sample has three on the press, and one that's finished.
