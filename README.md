@@ -49,7 +49,7 @@ The proofs take the store and the sign-in library at their word, and say nothing
 **Who sees what** (src/access.stet, src/privacy.stet):
 - The compiler checks that only three functions can open a saved club or print, apart from the rules and the store's indexes. The first opens a club for its members, and the second for whomever its link works for. The third gives the reminder a print's title, and only for the member whose turn it is. Only invitations may use the second, and only reminders the third.
 - An outsider who asks for a club, its lists or one of its prints gets just what they would if it didn't exist.
-- The compiler checks that no query or mutation, even a new one, can send or print a saved invitation code, other than by way of the reply for a club's screen (src/invitation_code.stet). That reply doesn't depend on the code, for anyone but the club's host. This doesn't cover what other code does with the host's reply, or how long a reply takes.
+- The compiler checks that no query or mutation, even a new one, can send or print a saved invitation code, other than by way of the reply for a club's screen. That reply doesn't depend on the code, for anyone but the club's host. This doesn't cover a change to src/invitation_code.stet, which holds the code's text, or what other code does with the host's reply, or how long a reply takes.
 
 **The page** (site/src/app.stet) only prints, skips, ends a print, leaves, removes a member, hands over or closes a club, or replaces its link after a yes in a dialog. Its skips always name a next player. What the dialog says, and the rest of what's then sent, are only tested.
 
