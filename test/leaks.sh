@@ -1,6 +1,11 @@
 #!/bin/sh
 # Adds exports that would give a plain member the invitation code to a copy of the project, one at a
 # time, and fails unless the compiler refuses each for the reason that's given.
+
+# play.sh runs beside this and takes a few seconds. On a busy machine, it can fail to remove
+# Chromium's folder, so let it finish first.
+sleep 20
+
 cd "$(dirname "$0")/.." || exit
 copy=$(mktemp -d) || exit
 trap 'rm -rf "$copy"' EXIT
