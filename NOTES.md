@@ -20,6 +20,13 @@ There are none.
 - A print is finished when its last ink is printed, when nothing is left of the block, or when the host says so, and at no other time.
 - The paper, each ink and the way that they mix keep their colors, since a saved layer has only its ink's name.
 
+### Trials and pins
+- No trial or pin ever changes the block, the layers, whose turn it is or its two days.
+- Every pin has a step or more, and can be printed from the block as it stands. Printing its steps gives exactly the picture and likeness that it shows.
+- A pin is only put up in its author's own name, and keeps its author, note and time of pinning.
+- A pin only changes when a layer is printed. Otherwise it stays until its author or the host takes it down, its author replaces it or goes, or the print ends.
+- A print has 20 pins at most, one for each member. A finished print has none, and nor has anyone who isn't in the club.
+
 ### Each day's limits
 - No account founds more than 20 clubs or starts more than 200 prints in a calendar day by UTC, over all of its clubs. Playing a print again is a start.
 - A refused request doesn't count. Discarding a print, closing or handing over a club, and a restart give nothing back.
@@ -30,11 +37,11 @@ There are none.
 |-|-|
 | A visitor | Read how to play, create an account and sign in. |
 | Anyone who is signed in | Found a club, and be its host. See a club's name, host and size if its invitation link works for them, and join by that link. |
-| A member | See the club, its members' names and its prints. Print or pass on their own turn. Skip a turn that has waited two days. Leave. |
-| The host | All that a member may. Start a print, play a finished one again, finish one early, and discard one that has no ink on it. Skip any turn. Rename the club, order the relay, see and replace the invitation link, remove a member, and make another member the host. Close the club once nobody else is in it. |
+| A member | See the club, its members' names, its prints and their pins. Print or pass on their own turn. Skip a turn that has waited two days. Build a trial, pin it up, and take their own pin down. Leave. |
+| The host | All that a member may. Start a print, play a finished one again, finish one early, and discard one that has no ink on it. Skip any turn. Take down any pin. Rename the club, order the relay, see and replace the invitation link, remove a member, and make another member the host. Close the club once nobody else is in it. |
 | The site's staff and admins | Look after accounts. Their role gives them no way into a club. |
 
-- Nobody outside a club sees its prints, or can change anything in it.
+- Nobody outside a club sees its prints or pins, or can change anything in it.
 - Nobody but a club's host is ever sent its invitation link.
 - Only the site's staff and admins see email addresses.
 - A club always has one host, who is one of its members. Nobody is in a club twice.
@@ -61,6 +68,18 @@ There are none.
 - A picture is a square of 4 to 16 cells a side, isn't all bare paper, and has 2 to 5 different inks. The page offers 8, 12 and 16.
 - A host's unfinished picture is kept on their device, is the same in each of their tabs, and outlasts a sign-out. No other account is shown it.
 - A player's ticks, ink and note are kept in their tab, through a reload or a pass, until the block changes, the tab is closed or they sign out. No other tab or account is shown them. If the turn is taken from a page that's still open, a notice may quote the note until it's dismissed.
+- Wherever a turn or a step is previewed, and in the question before printing, a warning counts the cells that are the right color now and wouldn't be after this ink. The layer isn't refused, and nobody is told the best order.
+- On a phone, the preview and its likeness stay in view while cells are ticked, in a turn and in a trial.
+- Any member can build a trial on a print that's on the press. Each step follows a real layer's rules, and none follows once the inks or the block are used up. The last step is the one that's being worked on, and taking it back returns to the one before.
+- A trial and its note are separate from a player's ticks, but are kept as long and as privately. So a trial goes when a layer is printed, and only a pin carries on.
+- A pin's note has up to 200 characters. Pinning again replaces a member's pin, and counts as a new time of pinning. It's allowed on a print that has 20.
+- Pinning is refused if a layer has been printed since the member saw the block. A pass or a skip doesn't matter.
+- Pins are listed by their final likeness in whole percents, highest first, and among equals the earliest pinned first.
+- Copying a pin replaces the steps of the member's own trial, and keeps their note.
+- Using the first step of a pin or a trial replaces the player's ticks and ink, and keeps their note. Later changes to the pin leave the ticks alone.
+- When a layer is printed, a pin whose first step has that ink loses that step, and all other pins come down. The cuts of that step that weren't made move to its next one, and carved cells drop out. Steps after one that now uses up the block go, and a pin with no steps left comes down.
+- Taking a pin down asks first, and is refused if its author has replaced it since.
+- Pins send no mail and count towards no day's limit. A disabled member's pins stay up.
 - A refusal for a day's limit names the limit and says when it lifts, and the host keeps their unfinished picture. Clubs and prints from before the app had limits stay, and count towards no day.
 - The studio shows up to 50 of the prints on a person's presses, starting with those that wait for them. A club's screen has all of its own.
 - A print that's played again begins with the member after its last printer.
