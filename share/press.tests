@@ -14,6 +14,43 @@ pub fn meadow() -> Design {
   Design { side: 4, target: rows.flat_map(shade => List.filled(4, shade)), inks: [:sky, :lemon] }
 }
 
+// Each digit is how many layers a cell of the page's Night owl has.
+const owl_depths = """
+  3333333333333333
+  3033333333333313
+  3332333333332333
+  3332233333322333
+  3332222222222333
+  3322000220002233
+  3322030220302233
+  3322000110002233
+  3322222112222233
+  3322222222222233
+  3322121111212233
+  1322112112112233
+  3332211111122333
+  3333222222223330
+  2222211221122222
+  3333333333333333
+  """
+
+fn owl_depth(cell: Int) -> Int { owl_depths.lines()[cell / 16][cell % 16] - '0' }
+
+// Marigold, umber and then ultramarine print this exactly.
+pub fn night_owl() -> Design {
+  shades = inks.ramp([:marigold, :umber, :ultramarine])
+  target = List.filled_by(256, cell => shades[owl_depth(cell)])
+  Design { side: 16, target, inks: [:marigold, :ultramarine, :umber] }
+}
+
+pub type OwlColor = paper | gold | brown | dark
+
+pub fn owl_cells(shade: OwlColor) -> List<Int> {
+  List.filled_by(256, cell => cell).filter(cell => owl_depth(cell) == Int(shade))
+}
+
+expect OwlColor.all.map(shade => owl_cells(shade).size) == [18, 28, 90, 120]
+
 test "each cell keeps the color that it had when it was carved" {
   expect picture(meadow(), []) == List.filled(16, color.paper)
   expect picture(meadow(), printed([(:lemon, [0, 1, 2, 3]), (:sky, [4, 5, 6, 7])]))

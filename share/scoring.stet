@@ -87,6 +87,23 @@ pub fn assess(design: Design, impressions: [Impression]) -> Assessment {
   }
 }
 
+// How many cells are the right color in `before`, and no longer are in `after`.
+pub fn spoiled_count(target: [Rgb], before: [Rgb], after: [Rgb]) -> Int {
+  require target.size == before.size and target.size == after.size
+  claim result == range_list(0, target.size).count(cell => {
+    color.is_match(target[cell], before[cell]) and not color.is_match(target[cell], after[cell])
+  })
+
+  var count = 0
+  for cell, wanted in target {
+    if color.is_match(wanted, before[cell]) and not color.is_match(wanted, after[cell]) {
+      count += 1
+    }
+  }
+
+  count
+}
+
 // The likeness that a club would reach with the best order of inks, and each cell carved at its
 // best moment.
 pub fn best_likeness(design: Design) -> Percent {

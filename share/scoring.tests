@@ -17,6 +17,11 @@ test "a wrong cell is only stuck once it's carved" {
   expect second.stuck == Set.of([3, 15]) and second.likeness == 87
 }
 
+test "a cell is only spoiled if it was right, and the ink takes it out of the match" {
+  target: List<Rgb> = List.filled(5, 0)
+  expect spoiled_count(target, [0, 12, 0, 13, 13], [13, 13, 12, 0, 99]) == 2
+}
+
 test "one cell that's barely wrong keeps the largest picture under 100" {
   var picture: List<Rgb> = List.filled(256, 0)
   picture[255] = 13

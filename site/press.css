@@ -79,6 +79,7 @@ figcaption { color: var(--muted-foreground); font-size: 0.9rem; text-align: cent
   font-variant-numeric: tabular-nums;
 }
 .scores small { display: inline; color: var(--muted-foreground); font: 0.85rem var(--font-sans) }
+.ink-warning { min-height: 1lh; margin: 0; font-weight: 600 }
 
 @media (width < 60rem) {
   .bench { grid-template-columns: minmax(0, 36rem); justify-content: center; gap: 1.5rem }

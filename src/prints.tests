@@ -2,7 +2,7 @@ import test_tabs { BrowserTab, css, open_tab }
 import server/scenarios
 import ../share/color { Rgb }
 import ../share/inks { Ink }
-import ../share/press { meadow }
+import ../share/press { meadow, night_owl }
 import ./account { joined, sign_in_by_form, signed_in }
 import ./clubs { Owls, member_id, night_owls }
 import ./gallery
@@ -14,6 +14,12 @@ import ./turns { Move, move }
 pub fn start_meadow(owls: Owls) -> Text {
   owls.ann.send(
     Server.prints.start(owls.id, meadow(), "Meadow", member_id(owls.ann, owls.id, "bo"))
+  )
+}
+
+pub fn start_night_owl(owls: Owls) -> Text {
+  owls.ann.send(
+    Server.prints.start(owls.id, night_owl(), "Night owl", member_id(owls.ann, owls.id, "bo"))
   )
 }
 

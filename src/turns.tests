@@ -3,12 +3,12 @@ import test_tabs { BrowserTab, TabStorageArea, css, open_tab }
 import server/scenarios { TestClient, anonymous, becomes_true, kill, start, wait }
 import ../share/design { Design }
 import ../share/inks { Ink }
-import ../share/press { meadow }
+import ../share/press { OwlColor, meadow, owl_cells }
 import ./account { joined, sign_in_by_form }
 import ./clubs { Owls, code_of, member_id, night_owls }
 import ./invitations
 import ./main
-import ./prints { drawn, scores, start_meadow }
+import ./prints { drawn, scores, start_meadow, start_night_owl }
 import ./relay
 
 with scenarios
@@ -204,11 +204,23 @@ test "only the host ends a print early, and can't discard a layer unseen" {
 
 // ## Through the page
 
-fn tick(tab: BrowserTab, cells: [(Int, Int)]) {
+pub fn tick(tab: BrowserTab, cells: [(Int, Int)]) {
   for (row, column) in cells { tab.click("Row {row}, column {column}") }
 }
 
-fn ticked(tab: BrowserTab) -> Int { tab.count(css(".cell[aria-checked=true]")) }
+pub fn ticked(tab: BrowserTab) -> Int { tab.count(css(".cell[aria-checked=true]")) }
+
+// Ticks all of the Night owl's cells of one color, a patch at a time.
+pub fn tick_owl(tab: BrowserTab, shade: OwlColor) {
+  tab.click("Patch")
+  for cell in owl_cells(shade) {
+    if not tab.is_checked(css("#cell-{cell}")) { tab.click(css("#cell-{cell}")) }
+  }
+
+  tab.click("Cell")
+}
+
+pub fn warning(tab: BrowserTab) -> Text { tab.texts(css(".ink-warning")).join("") }
 
 test "a player ticks, previews and prints, and the next carves on from there" with test_tabs {
   main.play(() => {
@@ -252,6 +264,33 @@ test "a player ticks, previews and prints, and the next carves on from there" wi
     cy.click("Carve and print")
     expect drawn(cy, ".print") == "PPPG YYYY GGGG GGGP"
     expect scores(cy) == ["87%", "14 of 16", "1", "8"]
+  })
+}
+
+test "a player is warned of the cells that would lose their right color, and can still print"
+    with test_tabs {
+  main.play(() => {
+    owls = night_owls()
+    id = start_night_owl(owls)
+    bo = owls.bo.open_tab("/prints/{id}")
+    bo.click("Marigold")
+    expect warning(bo) == "18 cells will lose their right color."
+    bo.click("Print in Marigold")
+    expect bo.has_text(css("dialog[open]"), "18 cells will lose their right color.")
+    bo.click("Not yet")
+
+    tick_owl(bo, :paper)
+    bo.click("Print in Marigold")
+    expect not bo.screen().contains("will lose")
+    bo.click("Carve and print")
+
+    cy = owls.cy.open_tab("/prints/{id}", browser: "cy")
+    cy.click("Umber")
+    expect warning(cy) == "28 cells will lose their right color."
+    cy.click("Print in Umber")
+    expect cy.has_text(css("dialog[open]"), "28 cells will lose their right color.")
+    cy.click("Carve and print")
+    expect layer_count(owls.ann, id) == 2
   })
 }
 

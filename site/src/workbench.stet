@@ -10,7 +10,7 @@ import ../../src/prints { ShownPrint }
 import ../../src/turns { Move }
 import ./carving { Carving }
 import ./drawings { InkDab, Sheet }
-import ./scores { Scores }
+import ./scores { Scores, ink_warning }
 
 // The cells that a player has ticked, with their ink and note, on a block that has had this many
 // layers.
@@ -36,6 +36,7 @@ pub view Workbench(print: ShownPrint, turn_number: Int) {
     @preview.stuck.size - @so_far.stuck.size,
     @design.target.size - @preview.carved.size,
   )
+  live warning = ink_warning(@design, @so_far, @preview)
 
   task keep {
     restart on (@cuts, @ink, @note)
@@ -45,7 +46,8 @@ pub view Workbench(print: ShownPrint, turn_number: Int) {
 
   fn pull_the_press() {
     move = Move { turn_number, ink: @ink, cuts: @cuts, note: @note.trim() }
-    detail = "{@outcome} This can't be undone."
+    effects = if @warning is some(warning) { "{@outcome} {warning}" } else { @outcome }
+    detail = "{effects} This can't be undone."
     if await dialog.confirm(
       "Print in {@ink.label}?",
       detail,
@@ -95,6 +97,7 @@ pub view Workbench(print: ShownPrint, turn_number: Int) {
         </figure>
       </div>
       <Scores of={@preview}/>
+      <p class="danger ink-warning" role="status">{@warning else ""}</p>
       <h2><span class="step">"3"</span>"Pull the press"</h2>
       // The page would otherwise keep its own copy of the note on the device, past a closed tab.
       <form data-never-store="" on.submit={await pull_the_press()}>
