@@ -80,10 +80,29 @@ figcaption { color: var(--muted-foreground); font-size: 0.9rem; text-align: cent
 }
 .scores small { display: inline; color: var(--muted-foreground); font: 0.85rem var(--font-sans) }
 .ink-warning { min-height: 1lh; margin: 0; font-weight: 600 }
+.glance > :not(h2) { display: none }
 
 @media (width < 60rem) {
   .bench { grid-template-columns: minmax(0, 36rem); justify-content: center; gap: 1.5rem }
   .trio { gap: 0.5rem }
+  .block-side, .carving { gap: 0.5rem }
+
+  /* Its height is fixed, or a warning that came or went would move the block under a finger. */
+  .glance {
+    position: sticky;
+    top: 3.25rem;
+    z-index: 2;
+    display: grid;
+    grid-template: repeat(3, 1.5rem) / minmax(0, 1fr) 4.5rem;
+    align-items: center;
+    padding-block: 0.25rem;
+    background: var(--background);
+    white-space: nowrap;
+  }
+  .glance h2 { overflow: hidden; font-size: 1rem }
+  .glance > p { display: block; overflow: hidden; margin: 0; font-size: 0.85rem }
+  .glance > .sheet { display: block; grid-area: 1 / 2 / -1; padding: 3px }
+  .block-side .cell { scroll-margin-top: 8.5rem }
 }
 
 /* The grid that's carved or drawn on. */

@@ -8,9 +8,8 @@ import ../../share/press
 import ../../share/scoring
 import ../../src/prints { ShownPrint }
 import ../../src/turns { Move }
-import ./carving { Carving }
-import ./drawings { InkDab, Sheet }
-import ./scores { Scores, ink_warning }
+import ./bench { Bench }
+import ./scores { ink_warning }
 
 // The cells that a player has ticked, with their ink and note, on a block that has had this many
 // layers.
@@ -58,62 +57,29 @@ pub view Workbench(print: ShownPrint, turn_number: Int) {
     }
   }
 
-  <div class="bench">
-    <div class="stack">
-      <h2><span class="step">"1"</span>"Tick the cells to carve away"</h2>
-      <Carving design={@design} so_far={@so_far} stuck={@preview.stuck} cuts={edit @cuts}/>
-    </div>
-    <div class="stack">
-      <h2><span class="step">"2"</span>"Choose an ink, and see how it prints"</h2>
-      <div class="row ink-choices" role="group" aria-label="Ink">
-        for choice in @inks_left {
-          <button aria-pressed={choice == @ink} on.click={@ink = choice}>
-            <InkDab ink={choice}/>{choice.label}
-          </button>
-        }
+  <Bench
+    design={@design}
+    so_far={@so_far}
+    preview={@preview}
+    inks_left={@inks_left}
+    cuts={edit @cuts}
+    ink={edit @ink}
+  >
+    <h2><span class="step">"3"</span>"Pull the press"</h2>
+    // The page would otherwise keep its own copy of the note on the device, past a closed tab.
+    <form data-never-store="" on.submit={await pull_the_press()}>
+      <p class="outcome" role="status">{@outcome}</p>
+      <div class="row">
+        <input
+          aria-label="Note"
+          placeholder="A note for the club"
+          maxlength="200"
+          value={edit @note}
+        />
+        <button class="primary"><Icon name={icons.stamp}/>"Print in {@ink.label}"</button>
       </div>
-      <div class="trio">
-        <figure class="print">
-          <Sheet
-            side={@design.side}
-            picture={@so_far.picture}
-            stuck={@so_far.stuck}
-            label="The print so far"
-          />
-          <figcaption>"So far · {@so_far.likeness}%"</figcaption>
-        </figure>
-        <figure class="preview">
-          <Sheet
-            side={@design.side}
-            picture={@preview.picture}
-            stuck={@preview.stuck}
-            label="The preview"
-          />
-          <figcaption>"Preview"</figcaption>
-        </figure>
-        <figure class="target">
-          <Sheet side={@design.side} picture={@design.target} label="The target"/>
-          <figcaption>"The target"</figcaption>
-        </figure>
-      </div>
-      <Scores of={@preview}/>
-      <p class="danger ink-warning" role="status">{@warning else ""}</p>
-      <h2><span class="step">"3"</span>"Pull the press"</h2>
-      // The page would otherwise keep its own copy of the note on the device, past a closed tab.
-      <form data-never-store="" on.submit={await pull_the_press()}>
-        <p class="outcome" role="status">{@outcome}</p>
-        <div class="row">
-          <input
-            aria-label="Note"
-            placeholder="A note for the club"
-            maxlength="200"
-            value={edit @note}
-          />
-          <button class="primary"><Icon name={icons.stamp}/>"Print in {@ink.label}"</button>
-        </div>
-      </form>
-    </div>
-  </div>
+    </form>
+  </Bench>
 }
 
 fn describe(cut_count: Int, newly_stuck: Int, cells_left: Int) -> Text {
