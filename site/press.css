@@ -80,12 +80,13 @@ figcaption { color: var(--muted-foreground); font-size: 0.9rem; text-align: cent
 }
 .scores small { display: inline; color: var(--muted-foreground); font: 0.85rem var(--font-sans) }
 .ink-warning { min-height: 1lh; margin: 0; font-weight: 600 }
+.glance h2 { margin: 0 }
 .glance > :not(h2) { display: none }
 
 @media (width < 60rem) {
   .bench { grid-template-columns: minmax(0, 36rem); justify-content: center; gap: 1.5rem }
   .trio { gap: 0.5rem }
-  .block-side, .carving { gap: 0.5rem }
+  .places, .block-side, .carving { gap: 0.5rem }
 
   /* Its height is fixed, or a warning that came or went would move the block under a finger. */
   .glance {
@@ -215,8 +216,18 @@ figcaption { color: var(--muted-foreground); font-size: 0.9rem; text-align: cent
 .easel-controls { align-items: end; justify-content: space-between }
 .easel-controls label:first-child { flex: 0 1 16rem }
 
-/* The story of a print. */
-.layers {
+/* The press and a member's trial. */
+#places { scroll-margin-top: 4rem }
+.places [role=tabpanel] { display: grid; gap: 2rem; padding: 0 }
+.places .empty { justify-items: center }
+.places section > header { display: flex; flex-wrap: wrap; gap: 1rem; justify-content: space-between }
+.places section h2 { font: 600 1.3rem/1.2 var(--font-heading) }
+.trial-controls { --gap: 0.4rem }
+.step-card { display: grid; gap: 0.75rem; align-content: start }
+.step-card p, .trial-steps li { margin: 0 }
+
+/* The story of a print, or of a trial. */
+.layers, .trial-steps {
   display: grid;
   grid-template-columns: repeat(auto-fill, minmax(12rem, 1fr));
   gap: 1.5rem;
@@ -228,8 +239,8 @@ figcaption { color: var(--muted-foreground); font-size: 0.9rem; text-align: cent
 .layers q { display: block; margin-top: 0.35rem; font: italic 1rem/1.35 var(--font-heading) }
 
 @media (width < 36rem) {
-  .layers { grid-template-columns: 1fr; gap: 1rem }
-  .layers li { grid-template-columns: 6rem 1fr; align-items: start }
+  .layers, .trial-steps { grid-template-columns: 1fr; gap: 1rem }
+  .layers li, .trial-steps .step-card { grid-template-columns: 6rem 1fr; align-items: start }
   .turn-bar { width: 100%; --gap: 0.4rem }
   .toolbar { --gap: 0.1rem }
   .examples p { flex-basis: 100% }

@@ -23,7 +23,7 @@ pub fn whose_turn(member: TestClient, id: Str) -> Text? {
 
 pub fn three_inks() -> Design { Design { ..meadow(), inks: [:lemon, :rose, :sky] } }
 
-fn layer_count(member: TestClient, id: Str) -> Int {
+pub fn layer_count(member: TestClient, id: Str) -> Int {
   member.send(Server.prints.one(id)).layers.size
 }
 
@@ -494,13 +494,13 @@ test "the ink and the note outlast a reload with the ticks, and go with them" wi
   })
 }
 
-type Interruption = reload | link_back | go_back | reopen | sign_in_again
-type Meanwhile = nothing | all_pass | cy_prints
+pub type Interruption = reload | link_back | go_back | reopen | sign_in_again
+pub type Meanwhile = nothing | all_pass | cy_prints
 type BenchStep = tick | choose_sky | write | interrupt(Interruption, Meanwhile)
 type BenchSteps = List<BenchStep> where it.size <= 6
 
 // The turn goes round to Bo again.
-fn go_round(owls: Owls, id: Str, meanwhile: Meanwhile) {
+pub fn go_round(owls: Owls, id: Str, meanwhile: Meanwhile) {
   if meanwhile is :nothing { return }
   number = owls.ann.send(Server.prints.one(id)).turn?.number else panic("it's on the press")
   owls.ann.send(Server.turns.skip(id, number))
@@ -515,7 +515,7 @@ fn go_round(owls: Owls, id: Str, meanwhile: Meanwhile) {
 }
 
 // Bo is away from the bench while the others play. Returns the tab that he comes back in.
-fn interrupt(tab: BrowserTab, how: Interruption, meanwhile: fn()) -> BrowserTab {
+pub fn interrupt(tab: BrowserTab, how: Interruption, meanwhile: fn()) -> BrowserTab {
   path = tab.address()
   match how {
     :reload => {}
@@ -541,7 +541,7 @@ fn interrupt(tab: BrowserTab, how: Interruption, meanwhile: fn()) -> BrowserTab 
 }
 
 // Whether the text is stored anywhere that outlasts the tab, or that another account can read.
-fn is_on_device(tab: BrowserTab, text: Str) -> Bool {
+pub fn is_on_device(tab: BrowserTab, text: Str) -> Bool {
   areas: [TabStorageArea] = [:local, :device, :tab, :unsent]
   areas.any(
     area => tab.stored_keys(area).any(key => (tab.stored(area, key) else "").contains(text))

@@ -8,6 +8,7 @@ import ./scores { Scores, ink_warning }
 
 // `so_far` is the print before this layer, and `preview` is after it. The children come last.
 pub view Bench(
+  heading: Str,
   design: Design,
   so_far: Assessment,
   preview: Assessment,
@@ -19,10 +20,10 @@ pub view Bench(
   live warning = ink_warning(design, so_far, preview) else ""
 
   <div class="bench">
-    <div class="stack block-side">
+    <div id="block-side" class="stack block-side">
       // On a narrow screen the full preview is far below the block, so this has a small one.
       <div class="glance">
-        <h2><span class="step">"1"</span>"Tick the cells to carve away"</h2>
+        <h2><span class="step">"1"</span>{heading}</h2>
         <Sheet
           side={design.side}
           picture={preview.picture}

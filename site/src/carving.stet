@@ -1,4 +1,4 @@
-// The block, for the player whose turn it is to tick cells on. The target is traced on it.
+// The block, to tick cells on for a turn or for a trial's step. The target is traced on it.
 import extra/undo
 import widgets/shortcuts
 import ../../share/color
@@ -8,7 +8,7 @@ import ./cell_grid { CellGrid, GridCell }
 import ./grid
 import ./toolbar { Step, Tool, Toolbar }
 
-// `so_far` is the print before this turn, and `stuck` is what would be stuck after it.
+// `so_far` is the print before this layer, and `stuck` is what would be stuck after it.
 pub view Carving(design: Design, so_far: Assessment, stuck: Set<Int>, edit cuts: Set<Int>) {
   var tool = Tool.cell
   var shows_hints = false
@@ -25,6 +25,13 @@ pub view Carving(design: Design, so_far: Assessment, stuck: Set<Int>, edit cuts:
     is_stuck: stuck.has(cell),
     has_hint: @shows_hints and is_ready(design, so_far, cell),
   })
+
+  // Undo mustn't bring one step's ticks into another.
+  task forget {
+    restart on so_far
+
+    @history = undo.History<Set<Int>>.new()
+  }
 
   fn mark(touched: [Int]) {
     for cell in touched {

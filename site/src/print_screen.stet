@@ -1,15 +1,37 @@
 // One print: how it looks, how near it is to its target, and whose turn it is.
 import icons { Icon }
+import json { Json }
+import storage
+import widgets/tabs
+import ../../share/trial { TrialStep }
 import ../../src/prints
 import ./easel { Easel }
 import ./finished_bar { FinishedBar }
 import ./layers { Layers }
 import ./layout { Shell }
+import ./trial_bench { TrialBench }
 import ./turn_bar { TurnBar }
 import ./workbench { Workbench }
 
+table Place | label: Str {
+  press     | "The press"
+  trial     | "Your trial"
+}
+
+Place is Json
+
 view PrintScreen(id: Text) at "/prints/{id}" in Shell {
   live print = await Server.prints.one(id)
+  var used: TrialStep? = none
+
+  // This isn't in the address, since changing that would have the page quote a note as if it's lost.
+  live place = storage.slot("place {id}", Place.press, area: :session)
+
+  fn use_step(step: TrialStep) {
+    @used = step
+    @place.set(:press)
+    Window.scroll_to("places")
+  }
 
   <title>{@print.title}</title>
   <header>
@@ -25,8 +47,27 @@ view PrintScreen(id: Text) at "/prints/{id}" in Shell {
       <FinishedBar print={@print}/>
     }
   </header>
-  if @print.turn is some(turn) and turn.is_mine {
-    <Workbench key={turn.number} print={@print} turn_number={turn.number}/>
+  if @print.turn is some(turn) {
+    <div class="stack places">
+      <tabs.Tabs
+        id="places"
+        aria-label="Where to work"
+        items={Place.all}
+        selected={@place.value}
+        on.select={@place.set(value)}
+      >
+        view label(choice) { {choice.label} }
+      </tabs.Tabs>
+      <tabs.Panel id="places">
+        if @place.value is :trial {
+          <TrialBench key={@print.layers.size} print={@print} on.use={use_step(value)}/>
+        } else if turn.is_mine {
+          <Workbench key={turn.number} print={@print} turn_number={turn.number} used={edit @used}/>
+        } else {
+          <Easel print={@print}/>
+        }
+      </tabs.Panel>
+    </div>
   } else {
     <Easel print={@print}/>
   }

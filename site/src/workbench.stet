@@ -6,6 +6,7 @@ import widgets/dialog
 import ../../share/inks { Ink }
 import ../../share/press
 import ../../share/scoring
+import ../../share/trial { TrialStep }
 import ../../src/prints { ShownPrint }
 import ../../src/turns { Move }
 import ./bench { Bench }
@@ -16,7 +17,8 @@ import ./scores { ink_warning }
 data Ticks { layer_count: Int = 0, cuts: Set<Int> = Set(), ink: Ink? = none, note: Text = "" }
 Ticks is Json
 
-pub view Workbench(print: ShownPrint, turn_number: Int) {
+// A step that's put in `used` is taken out again, and replaces the ticks and the ink.
+pub view Workbench(print: ShownPrint, turn_number: Int, edit used: TrialStep?) {
   live design = print.design
   live printed = print.layers.map(layer => layer.impression)
   live inks_left = press.inks_left(@design, @printed)
@@ -43,6 +45,12 @@ pub view Workbench(print: ShownPrint, turn_number: Int) {
     @kept.set(Ticks { layer_count: @printed.size, cuts: @cuts, ink: @ink, note: @note })
   }
 
+  task take_up {
+    restart on @used
+
+    if @used.take() is some(step) { (@cuts, @ink) = (step.cuts, step.ink) }
+  }
+
   fn pull_the_press() {
     move = Move { turn_number, ink: @ink, cuts: @cuts, note: @note.trim() }
     effects = if @warning is some(warning) { "{@outcome} {warning}" } else { @outcome }
@@ -58,6 +66,7 @@ pub view Workbench(print: ShownPrint, turn_number: Int) {
   }
 
   <Bench
+    heading="Tick the cells to carve away"
     design={@design}
     so_far={@so_far}
     preview={@preview}

@@ -1,0 +1,87 @@
+// Where any member tries out the layers that are still to come. Nothing here changes the print.
+import icons { Icon }
+import json { Json }
+import storage
+import ../../share/press
+import ../../share/scoring
+import ../../share/trial { TrialStep }
+import ../../src/prints { ShownPrint }
+import ./bench { Bench }
+import ./step_card { StepCard }
+
+// A member's trial, from a block that has had this many layers.
+data KeptTrial { layer_count: Int = 0, steps: List<TrialStep> = [] }
+KeptTrial is Json
+
+// Give this a new key when a layer is printed. The tools work on the trial's last step.
+pub view TrialBench(print: ShownPrint, on.use: TrialStep) {
+  live design = print.design
+  live printed = print.layers.map(layer => layer.impression)
+
+  // It's kept just as a player's ticks are.
+  live kept = storage.slot("trial {print.id}", KeptTrial {}, area: :session)
+  live saved = if @kept.value.layer_count == @printed.size { @kept.value } else { KeptTrial {} }
+  var steps = @saved.steps
+
+  live pulled = trial.pulled(@printed, @steps)
+  live has_room = trial.has_room(@design, @printed, @steps)
+
+  task keep {
+    restart on @steps
+
+    @kept.set(KeptTrial { layer_count: @printed.size, steps: @steps })
+  }
+
+  fn add_step() {
+    if not @has_room { return }
+    ink = press.inks_left(@design, @pulled).first() else panic("there's room, so an ink is left")
+    @steps.push(TrialStep { ink, cuts: Set() })
+    Window.scroll_into_view("block-side")
+  }
+
+  if @steps.is_empty() {
+    <div class="empty stack">
+      <p>
+        "Try the remaining inks from the block as it stands, a step at a time. Nothing is carved or printed."
+      </p>
+      <button class="primary" on.click={add_step()}><Icon name={icons.plus}/>"Add a step"</button>
+    </div>
+    return
+  }
+
+  last = @steps.size - 1
+  under = @pulled[..@pulled.size - 1]
+
+  // allow(old-index): The steps never change places, and the tools don't wait before they write.
+  <Bench
+    heading="Tick the cells for step {@steps.size}"
+    design={@design}
+    so_far={scoring.assess(@design, under)}
+    preview={scoring.assess(@design, @pulled)}
+    inks_left={press.inks_left(@design, under)}
+    cuts={edit @steps[last].cuts}
+    ink={edit @steps[last].ink}
+  >
+    <h2><span class="step">"3"</span>"Go on, or go back"</h2>
+    <div class="row trial-controls">
+      <button disabled={not @has_room} on.click={add_step()}>
+        <Icon name={icons.plus}/>"Add a step"
+      </button>
+      <button class="ghost" on.click={_ = @steps.pop()}>"Take back the last step"</button>
+      <button class="ghost" on.click={@steps.clear()}>"Start afresh"</button>
+    </div>
+  </Bench>
+  <section>
+    <header>
+      <h2>"Your trial, step by step"</h2>
+      if print.turn?.is_mine == true {
+        <button on.click={on.use(@steps[0])}>"Use its first step"</button>
+      }
+    </header>
+    <ol class="trial-steps">
+      for number in 1..=@steps.size {
+        <li><StepCard design={@design} printed={@printed} steps={@steps} number={number}/></li>
+      }
+    </ol>
+  </section>
+}

@@ -1,0 +1,187 @@
+// Trials, which never leave the page until they're pinned up.
+import test_tabs { BrowserTab, css }
+import server/scenarios { becomes_true, stored_rows, wait }
+import ../share/inks { Ink }
+import ../share/press { OwlColor }
+import ./clubs { member_id, night_owls }
+import ./main { play }
+import ./prints { drawn, scores, start_meadow, start_night_owl }
+import ./turns {
+  Interruption, Meanwhile, go_round, interrupt, is_on_device, move, sees_block_and_preview,
+  three_inks, tick, tick_owl, ticked, warning,
+}
+
+with scenarios, test_tabs
+
+fn add_step(tab: BrowserTab, carved: OwlColor, ink: Ink) {
+  tab.click("Add a step")
+  tick_owl(tab, carved)
+  tab.click(ink.label)
+}
+
+pub fn build_good_trial(tab: BrowserTab) {
+  tab.click("Your trial")
+  add_step(tab, :paper, :marigold)
+  add_step(tab, :gold, :umber)
+  add_step(tab, :brown, :ultramarine)
+}
+
+pub fn build_rash_trial(tab: BrowserTab) {
+  tab.click("Your trial")
+  add_step(tab, :paper, :umber)
+}
+
+pub fn results(tab: BrowserTab) -> List<Text> { tab.texts(css(".trial-steps .result")) }
+
+test "a member builds a trial that nobody else sees, and it's apart from a player's ticks" {
+  play(() => {
+    owls = night_owls()
+    path = "/prints/{start_night_owl(owls)}"
+    saved = stored_rows().filter(row => row.table == "prints")
+    cy = owls.cy.open_tab(path, browser: "cy")
+    build_good_trial(cy)
+    for _ in 0..2 {
+      expect results(cy) == ["17% · 0 stuck", "56% · 0 stuck", "100% · 0 stuck"]
+      expect cy.is_disabled("Add a step") and not cy.is_visible("Use its first step")
+      cy.reload()
+    }
+
+    cy.click("Take back the last step")
+    expect results(cy) == ["17% · 0 stuck", "56% · 0 stuck"] and scores(cy)[0] == "56%"
+    expect stored_rows().filter(row => row.table == "prints") == saved
+
+    ann = owls.ann.open_tab(path, browser: "ann")
+    expect ann.is_visible("bo's turn") and ann.count(css(".block rect")) == 256
+    ann.click("Your trial")
+    expect results(ann).is_empty()
+
+    bo = owls.bo.open_tab(path, browser: "bo")
+    tick(bo, [(1, 1)])
+    build_rash_trial(bo)
+    expect results(bo) == ["30% · 0 stuck"] and ticked(bo) == 18
+    bo.click("The press")
+    expect ticked(bo) == 1
+      and bo.is_checked("Row 1, column 1")
+      and bo.is_visible("Print in Marigold")
+  })
+}
+
+test "each step of a trial has its picture, its stuck cells and its warning" {
+  play(() => {
+    owls = night_owls()
+    tab = owls.cy.open_tab("/prints/{start_meadow(owls)}")
+    tab.click("Your trial")
+    tab.click("Add a step")
+    tick(tab, [(1, 1), (1, 2), (1, 3), (4, 4)])
+    expect warning(tab) == "1 cell will lose its right color."
+    tab.click("Add a step")
+    expect tab.texts(css(".ink-choices button")) == ["Sky"] and tab.is_disabled("Undo")
+
+    // The first of these went in the step before.
+    tick(tab, [(1, 1), (2, 1), (2, 2)])
+    expect drawn(tab, ".trial-steps li:first-child .sheet") == "PPPY YYYY YYYY YYYP"
+    expect drawn(tab, ".trial-steps li:last-child .sheet") == "PPPG YYGG GGGG GGGP"
+    expect tab.texts(css(".trial-steps .work")) == ["Carves 4 cells", "Carves 2 cells"]
+    expect tab.count(css(".trial-steps .stuck")) == 2
+    expect tab.texts(css(".trial-steps .danger"))
+      == ["1 cell will lose its right color.", "2 cells will lose their right color."]
+
+    tab.click("Start afresh")
+    expect results(tab).is_empty()
+  })
+}
+
+test "no step follows one that carves the whole block" {
+  play(() => {
+    owls = night_owls()
+    tab = owls.cy.open_tab("/prints/{start_meadow(owls)}")
+    tab.click("Your trial")
+    tab.click("Add a step")
+    tab.click("Patch")
+    tick(tab, [(1, 1), (2, 1), (3, 1)])
+    expect tab.is_disabled("Add a step")
+    tick(tab, [(2, 1)])
+    expect tab.is_enabled("Add a step")
+    tab.click("Take back the last step")
+    expect results(tab).is_empty()
+  })
+}
+
+test "the player uses their trial's first step in place of their ticks, and keeps their note" {
+  play(() => {
+    owls = night_owls()
+    id = start_night_owl(owls)
+    bo = owls.bo.open_tab("/prints/{id}")
+    tick(bo, [(1, 1)])
+    bo.type("Note", "Thanks")
+    build_rash_trial(bo)
+    add_step(bo, :brown, :marigold)
+    expect not bo.screen().contains("Thanks")
+    bo.click("Use its first step")
+    for _ in 0..2 {
+      expect ticked(bo) == 18 and not bo.is_checked("Row 1, column 1")
+      expect bo.value("Note") == "Thanks" and bo.is_visible("Print in Umber")
+      bo.reload()
+    }
+
+    bo.click("Your trial")
+    expect results(bo).size == 2
+  })
+}
+
+test "a trial outlasts a pass on a page that stays open, and goes when a layer is printed" {
+  play(() => {
+    owls = night_owls()
+    id = start_night_owl(owls)
+    ann = owls.ann.open_tab("/prints/{id}")
+    build_rash_trial(ann)
+    owls.bo.send(Server.turns.skip(id, 1))
+    expect becomes_true(10s, () => ann.is_visible("cy's turn")) and results(ann).size == 1
+    owls.cy.send(Server.turns.play(id, move(2, :umber, [0])))
+    expect becomes_true(10s, () => ann.is_visible("Your turn")) and results(ann).is_empty()
+    ann.click("Add a step")
+    expect ann.texts(css(".ink-choices button")) == ["Marigold", "Ultramarine"]
+    expect ann.count(css(".cell.carved")) == 1
+  })
+}
+
+test "a trial stays in its tab until the block changes or its member signs out" {
+  set_time_limit(2m)
+  play(() => {
+    owls = night_owls()
+    bo_id = member_id(owls.ann, owls.id, "bo")
+    id = owls.ann.send(Server.prints.start(owls.id, three_inks(), "Meadow", bo_id))
+    first = owls.bo.open_tab("/prints/{id}")
+    first.click("Your trial")
+    first.click("Add a step")
+    tick(first, [(1, 1)])
+    first.click("Sky")
+
+    how = each(Interruption.reload, :link_back, :go_back, :reopen, :sign_in_again)
+    meanwhile = each(Meanwhile.all_pass, :cy_prints)
+    tab = interrupt(first, how, () => go_round(owls, id, meanwhile))
+    wait(2s)
+    tab.click("Your trial")
+    is_kept = meanwhile is :all_pass and how is :reload | :link_back | :go_back
+    expect tab.texts(css(".trial-steps h3")) == if is_kept { ["1. Sky"] } else { [] }
+    expect ticked(tab) == if is_kept { 1 } else { 0 }
+    expect not is_on_device(tab, "sky")
+  })
+}
+
+test "on a phone, a trial's block, preview and likeness are in view at once" {
+  play(() => {
+    owls = night_owls()
+    tab = owls.cy.open_tab("/prints/{start_night_owl(owls)}")
+    tab.resize(390, 800)
+    tab.click("Your trial")
+    tab.click("Add a step")
+    tick_owl(tab, :paper)
+    expect sees_block_and_preview(tab) and tab.has_text(css(".glance"), "likeness 17%")
+
+    // The button is far below the block, so the page goes back up.
+    tab.click("Add a step")
+    wait(2s)
+    expect sees_block_and_preview(tab) and tab.has_text(css(".glance"), "step 2")
+  })
+}
