@@ -42,3 +42,15 @@ pub fn is_printable(design: Design, printed: [Impression], steps: [TrialStep]) -
       and step.cuts.all(cut => 0 <= cut < design.target.size)
   }
 }
+
+// The steps, less any cuts that would be gone by then, and as far as the block lasts.
+pub fn fitted(design: Design, printed: [Impression], steps: [TrialStep]) -> List<TrialStep> {
+  var kept = List<TrialStep>()
+  for i, step in steps {
+    carved = carved_by(printed, steps[..i])
+    if carved.size == design.target.size { break }
+    kept.push(TrialStep { ink: step.ink, cuts: step.cuts.difference(carved) })
+  }
+
+  kept
+}

@@ -5,7 +5,7 @@ import server/backend { User }
 import server/members { Members }
 import server/private_rows { Private, Reader }
 import ./club { Club }
-import ./print { Print, Turn, patience }
+import ./print { Pin, Print, Turn, patience }
 import ./state { State }
 
 // Shows that a user is in a club. Only this module can make one, so a query can't skip the check.
@@ -109,6 +109,8 @@ pub fn Membership.may_skip(self, turn: Turn, now: Moment) -> Bool {
 
   turn.member_id == @user_id or @is_host() or now - turn.since >= patience
 }
+
+pub fn Membership.may_take_down(self, pin: Pin) -> Bool { pin.author_id == @user_id or @is_host() }
 
 // Returns a print's title, for a mail to the person who has that turn at it now.
 pub fn title_for_reminder(db: State, member_id: Str, print_id: Str, turn_number: Int) -> Text? {

@@ -3,12 +3,14 @@ import server/request_search
 import server/scenarios { TestClient, anonymous }
 import server/two_worlds
 import ../share/press { meadow }
+import ../share/trial { step_of }
 import ./account { joined, signed_in }
 import ./clubs { code_of, member_id, night_owls }
 import ./gallery
 import ./invitations
 import ./main { play }
 import ./people { invited }
+import ./pins { pin_id_of, proposal }
 import ./prints { start_meadow }
 import ./relay
 import ./turns { Move, move }
@@ -74,6 +76,33 @@ test "outsiders can't tell what a club is printing" with scenarios {
   )
 }
 
+test "outsiders can't tell what a club has pinned up" with scenarios {
+  set_time_limit(5m)
+  two_worlds.run(
+    play,
+    worlds => {
+      (owls, di) = (night_owls(), joined("di"))
+      id = start_meadow(owls)
+      _ = worlds.secretly_either(
+        owner: owls.cy,
+        outsiders: [di, signed_in("admin"), anonymous()],
+        () => owls.cy.post_call(
+          Server.pins.put_up(id, proposal(0, [step_of(:lemon, [0])], "Hello"))
+        ),
+        () => owls.cy.post_call(
+          Server.pins.put_up(id, proposal(0, [step_of(:sky, [1, 2])], "Oops"))
+        ),
+      )
+
+      _ = di.post_call(Server.pins.put_up(id, proposal(0, [step_of(:lemon, [])])))
+      _ = di.post_call(
+        Server.prints.start(owls.id, meadow(), "Mine", member_id(owls.bo, owls.id, "bo"))
+      )
+    },
+    except: ["POST /_calls/invitations/accept"],
+  )
+}
+
 // two_worlds can't keep the link from a member, since it hands them all that the host is sent. And
 // in the test of addresses above, nobody shares a club.
 test "nothing that a member is sent has the link, or another member's address" with scenarios {
@@ -83,7 +112,11 @@ test "nothing that a member is sent has the link, or another member's address" w
     owls.bo.send(Server.turns.play(done, move(1, :lemon, [0])))
     owls.ann.send(Server.turns.end_early(done, 2))
     (code, bo_id, cy) = (code_of(owls.ann, owls.id), member_id(owls.ann, owls.id, "bo"), owls.cy)
+    pinning = Server.pins.put_up(id, proposal(0, [step_of(:lemon, [0])]))
+    owls.bo.send(pinning)
     answers = [
+      cy.post_call(pinning),
+      cy.post_call(Server.pins.take_down(id, pin_id_of(cy, id, "cy"))),
       cy.post_call(Server.account.me()),
       cy.post_call(Server.clubs.mine()),
       cy.post_call(Server.clubs.one(owls.id)),
@@ -100,6 +133,8 @@ test "nothing that a member is sent has the link, or another member's address" w
       cy.post_call(Server.invitations.preview(owls.id, "guess")),
       cy.post_call(Server.invitations.accept(owls.id, "guess")),
       cy.post_call(Server.invitations.replace_link(owls.id)),
+      cy.post_call(Server.pins.put_up(done, proposal(1, [step_of(:sky, [])]))),
+      cy.post_call(Server.pins.take_down(id, pin_id_of(cy, id, "bo"))),
       cy.post_call(Server.prints.start(owls.id, meadow(), "Mine", bo_id)),
       cy.post_call(Server.prints.start_again(done)),
       cy.post_call(Server.relay.remove(owls.id, bo_id)),
@@ -145,13 +180,16 @@ fn set_up_users(name: Str) -> Customer {
     refused: [
       (signed_out, "/_calls/account/my_name"),
       (clerk, only_for_admins),
-      (removed, "/_calls/prints/* /_calls/turns/* /_calls/relay/* /_calls/clubs/one"),
+      (
+        removed,
+        "/_calls/prints/* /_calls/pins/* /_calls/turns/* /_calls/relay/* /_calls/clubs/one",
+      ),
     ],
     leavers: [(leaver, admin.new_call(Server.people.set_disabled(leaver_id, true)))],
   }
 }
 
-// Leaves a club with one print finished and another on the press.
+// Leaves a club with one print finished and another on the press, which has a pin.
 fn set_up_club(name: Str, host: TestClient, member: TestClient, removed: TestClient) {
   club_id = host.send(Server.clubs.found("{name}'s club"))
   code = code_of(host, club_id)
@@ -165,7 +203,12 @@ fn set_up_club(name: Str, host: TestClient, member: TestClient, removed: TestCli
   host.send(Server.turns.play(print_id, move(1, :lemon, [0])))
   member.send(Server.turns.skip(print_id, 2))
   host.send(Server.turns.end_early(print_id, 3))
-  _ = host.send(Server.prints.start(club_id, meadow(), "{name}'s next print", first))
+  next_id = host.send(Server.prints.start(club_id, meadow(), "{name}'s next print", first))
+  pinning = Server.pins.put_up(next_id, proposal(0, [step_of(:lemon, [0]), step_of(:sky, [4])]))
+  host.send(pinning)
+  host.send(Server.pins.take_down(next_id, pin_id_of(host, next_id, name)))
+  host.send(pinning)
+  member.send(pinning)
   member.send(Server.relay.leave(club_id))
   host.send(Server.invitations.replace_link(club_id))
   member.send(Server.invitations.accept(club_id, code_of(host, club_id)))

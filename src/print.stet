@@ -1,8 +1,9 @@
-// A print, as it's saved, and what a turn does to it.
+// A print, as it's saved, and what a turn or a pin does to it.
 import calls
 import ../share/design { Design }
 import ../share/inks { Ink }
 import ../share/press { Impression }
+import ../share/trial { TrialStep }
 
 pub type Title = Text
   where not it.is_blank() and it.char_count() <= 60, "Enter a title of up to 60 characters."
@@ -19,8 +20,20 @@ pub const patience = 48h
 
 pub type Stage = on_press(Turn) | finished(Moment)
 
-// The first layer is the one on the paper, and the last is on top.
-pub data Print { title: Title, design: Design, layers: List<Layer> = [], stage: Stage }
+// A trial that's up for the club to see. Its steps start from the block as it stands.
+pub data Pin { id: Text, author_id: Text, note: Note, steps: List<TrialStep>, pinned_at: Moment }
+
+pub const max_pins = 20
+
+// The first layer is the one on the paper, and the last is on top. The pins are in the order that
+// they were pinned.
+pub data Print {
+  title: Title,
+  design: Design,
+  layers: List<Layer> = [],
+  stage: Stage,
+  pins: List<Pin> = [],
+}
 
 pub fn Print.turn(self) -> Turn? {
   if @stage is :on_press(turn) { turn } else { none }
@@ -65,7 +78,7 @@ pub fn Print.seen_turn(self, turn_number: Int) -> Turn {
 pub fn Print.play(edit self, player_id: Str, move: Move, next_id: Str, now: Moment) {
   claim succeeds == (old self).accepts(player_id, move)
   claim if fails { identical(self, old self) }
-  claim identical(self, Print { ..old self, layers: @layers, stage: @stage })
+  claim identical(self, Print { ..old self, layers: @layers, stage: @stage, pins: @pins })
 
   // One layer goes on top. It's the block as it stood, less the cuts.
   claim if succeeds {
@@ -95,6 +108,7 @@ pub fn Print.play(edit self, player_id: Str, move: Move, next_id: Str, now: Mome
   is_last = @layers.size + 1 == @design.inks.size or impression.carved.size == @design.target.size
   @layers.push(Layer { impression, printer_id: player_id, note: move.note, printed_at: now })
   @stage = if is_last { :finished(now) } else { :on_press(turn.handed_to(next_id, now)) }
+  @pins = []
 }
 
 fn Print.check_ink(self, ink: Ink) {
@@ -109,4 +123,33 @@ fn Print.check_ink(self, ink: Ink) {
 
 pub fn Turn.handed_to(self, member_id: Str, now: Moment) -> Turn {
   Turn { member_id, number: @number + 1, since: now }
+}
+
+// What a member sends to be pinned up. `layer_count` is how many layers they were shown.
+pub data Proposal { layer_count: Int, steps: List<TrialStep>, note: Note = "" }
+
+// Adds a pin after all the others, in place of any that its author had.
+pub fn Print.pin_up(edit self, id: Str, author_id: Str, proposal: Proposal, now: Moment) {
+  if @stage is :finished(_) { fail calls.invalid("This print is finished.") }
+  if proposal.layer_count != @layers.size {
+    fail calls.invalid("A layer has been printed since you saw the block. Have another look at it.")
+  }
+
+  if proposal.steps.is_empty() { fail calls.invalid("A pin needs at least one step.") }
+  printed = @impressions()
+  if not trial.is_printable(@design, printed, proposal.steps) {
+    fail calls.invalid("That trial can't be printed from the block as it stands.")
+  }
+
+  others = @pins.filter(pin => pin.author_id != author_id)
+  if others.size >= max_pins {
+    fail calls.invalid("This print has {max_pins} pins, and there's no room for another.")
+  }
+
+  steps = trial.fitted(@design, printed, proposal.steps)
+  @pins = others + [Pin { id, author_id, note: proposal.note, steps, pinned_at: now }]
+}
+
+pub fn Print.without_pin_of(self, author_id: Str) -> Print {
+  Print { ..self, pins: @pins.filter(pin => pin.author_id != author_id) }
 }

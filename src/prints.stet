@@ -4,10 +4,12 @@ import server/backend { Now, Tx, User }
 import server/private_rows { Private }
 import ../share/design { Design }
 import ../share/press { Impression }
+import ../share/scoring
+import ../share/trial { TrialStep }
 import ./access { Membership }
 import ./account
 import ./club { max_on_press }
-import ./print { Print, Turn }
+import ./print { Pin, Print, Turn }
 import ./reminders
 import ./state { State }
 
@@ -27,7 +29,18 @@ pub data ShownTurn {
   may_skip: Bool,
 }
 
-// `turn` is none once it's finished.
+// `likeness` is what the print would have after all of the steps.
+pub data ShownPin {
+  key id: Text,
+  author: Text,
+  note: Text,
+  steps: List<TrialStep>,
+  likeness: Int,
+  pinned_at: Moment,
+  may_take_down: Bool,
+}
+
+// `turn` is none once it's finished. The best pin comes first, and among equals the earliest.
 pub data ShownPrint {
   id: Text,
   club_id: Text,
@@ -36,6 +49,7 @@ pub data ShownPrint {
   design: Design,
   layers: List<ShownLayer>,
   turn: ShownTurn?,
+  pins: List<ShownPin>,
   is_host: Bool,
 }
 
@@ -66,6 +80,7 @@ export query one(user: User, now: Now, db: State, id: Text) -> ShownPrint {
       printed_at: layer.printed_at,
     }),
     turn: saved.turn().map(turn => shown_turn(db, member, turn, now)),
+    pins: saved.pins.map(pin => shown_pin(db, member, saved, pin)).sorted_by(pin => -pin.likeness),
     is_host: member.is_host(),
   }
 }
@@ -80,6 +95,18 @@ fn shown_turn(db: State, member: Membership, turn: Turn, now: Moment) -> ShownTu
     since: turn.since,
     is_mine: turn.member_id == member.user_id,
     may_skip: member.may_skip(turn, now),
+  }
+}
+
+fn shown_pin(db: State, member: Membership, saved: Print, pin: Pin) -> ShownPin {
+  ShownPin {
+    id: pin.id,
+    author: account.name_of(db, pin.author_id),
+    note: pin.note,
+    steps: pin.steps,
+    likeness: scoring.assess(saved.design, trial.pulled(saved.impressions(), pin.steps)).likeness,
+    pinned_at: pin.pinned_at,
+    may_take_down: member.may_take_down(pin),
   }
 }
 

@@ -16,7 +16,7 @@ export mutation leave(user: User, now: Now, edit db: State, edit tx: Tx, club_id
     fail calls.invalid("Make someone else the host before you leave.")
   }
 
-  hand_on_turns(edit db, edit tx, member, user.id, now)
+  withdraw_from_prints(edit db, edit tx, member, user.id, now)
   var smaller = member.club.without(user.id)
   smaller.leavers.add(user.id)
   db.save_club(club_id, smaller)
@@ -37,12 +37,18 @@ export mutation remove(
     fail calls.invalid("Make someone else the host before you leave.")
   }
 
-  hand_on_turns(edit db, edit tx, host, member_id, now)
+  withdraw_from_prints(edit db, edit tx, host, member_id, now)
   db.save_club(club_id, host.club.without(member_id).with_new_link(InvitationCode(edit tx)))
 }
 
-// No print is left waiting for someone who has gone.
-fn hand_on_turns(edit db: State, edit tx: Tx, member: Membership, leaver_id: Str, now: Moment) {
+// No print is left waiting for someone who has gone, or keeps their pin.
+fn withdraw_from_prints(
+  edit db: State,
+  edit tx: Tx,
+  member: Membership,
+  leaver_id: Str,
+  now: Moment,
+) {
   claim every key: Text {
     is_same_or_handed_on((old db).prints.row(key), db.prints.row(key), member, leaver_id, now)
   }
@@ -66,12 +72,15 @@ fn hand_on_turns(edit db: State, edit tx: Tx, member: Membership, leaver_id: Str
       is_same_or_handed_on(before.row(key), db.prints.row(key), member, leaver_id, now)
     }
 
-    waiting = member.read(before.get(id) else continue)
-    if waiting.stage is :on_press(turn) and turn.member_id == leaver_id {
+    saved = member.read(before.get(id) else continue)
+    unpinned = saved.without_pin_of(leaver_id)
+    if saved.stage is :on_press(turn) and turn.member_id == leaver_id {
       next_turn = turn.handed_to(next_id, now)
-      db.save_print(id, member.club_id, Print { ..waiting, stage: :on_press(next_turn) })
+      db.save_print(id, member.club_id, Print { ..unpinned, stage: :on_press(next_turn) })
       prove is_same_or_handed_on(before.row(id), db.prints.row(id), member, leaver_id, now)
       reminders.schedule(edit tx, id, next_turn)
+    } else if saved.pins.any(pin => pin.author_id == leaver_id) {
+      db.save_print(id, member.club_id, unpinned)
     }
 
     prove if is_waiting_for(db.prints.row(id), member.club_id, leaver_id) { next_id == leaver_id }
@@ -83,7 +92,7 @@ spec fn is_waiting_for(row: Private<Print>?, club_id: Str, member_id: Str) -> Bo
     and turn.member_id == member_id
 }
 
-// The proofs of the rules about prints need to know that only the leaver's turns change.
+// The proofs of the rules about prints need to know that only the leaver's turns and pins change.
 spec fn is_same_or_handed_on(
   was: Private<Print>?,
   now: Private<Print>?,
@@ -95,13 +104,17 @@ spec fn is_same_or_handed_on(
   (some(a), some(b)) = (was, now) else return false
   a.read(private_rows.read_as(member.club_id)) is some(first)
     and b.read(private_rows.read_as(member.club_id)) is some(second)
-    and identical(second, Print { ..first, stage: second.stage })
+    and identical(second, Print { ..first, stage: second.stage, pins: second.pins })
+    and identical(second.pins, first.pins.filter(pin => pin.author_id != leaver_id))
     and first.stage is :on_press(turn)
     and second.stage is :on_press(next)
-    and turn.member_id == leaver_id
-    and next.member_id == member.club.next_after(leaver_id)
-    and next.number == turn.number + 1
-    and next.since == time
+    and if turn.member_id == leaver_id {
+      next.member_id == member.club.next_after(leaver_id)
+        and next.number == turn.number + 1
+        and next.since == time
+    } else {
+      next == turn
+    }
 }
 
 export mutation make_host(user: User, edit db: State, club_id: Text, member_id: Text) {

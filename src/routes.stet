@@ -7,6 +7,7 @@ import ./clubs
 import ./gallery
 import ./invitations
 import ./people
+import ./pins
 import ./prints
 import ./relay
 import ./reminders
@@ -28,6 +29,7 @@ pub fn add(edit router: backend.Router) {
   gallery.add_routes(edit router)
   invitations.add_routes(edit router)
   people.add_routes(edit router)
+  pins.add_routes(edit router)
   prints.add_routes(edit router)
   relay.add_routes(edit router)
   reminders.add_routes(edit router)

@@ -24,7 +24,8 @@ view PrintScreen(id: Text) at "/prints/{id}" in Shell {
   live print = await Server.prints.one(id)
   var used: TrialStep? = none
 
-  // This isn't in the address, since changing that would have the page quote a note as if it's lost.
+  // This isn't in the address, since changing that would have the page quote a note as if it's
+  // lost.
   live place = storage.slot("place {id}", Place.press, area: :session)
 
   fn use_step(step: TrialStep) {

@@ -1,0 +1,34 @@
+// Pinning a trial up for the club, and taking it down. turn_claims.stet has the claims about these.
+import calls
+import server/backend { Now, Tx, User }
+import ./access
+import ./print
+import ./state { State }
+
+pub type Proposal = print.Proposal
+
+export mutation put_up(
+  user: User,
+  now: Now,
+  edit db: State,
+  edit tx: Tx,
+  id: Text,
+  proposal: Proposal,
+) {
+  (member, saved) = access.print(db, user, id)
+  var pinned = saved
+  pinned.pin_up(tx.new_id(), user.id, proposal, now)
+  db.save_print(id, member.club_id, pinned)
+}
+
+// A pin that replaces another has a new id, so nobody takes down one that they haven't seen.
+export mutation take_down(user: User, edit db: State, id: Text, pin_id: Text) {
+  (member, saved) = access.print(db, user, id)
+  pin = saved.pins.first_where(it => it.id == pin_id)
+    else fail calls.invalid("That pin has been replaced or taken down since you saw it.")
+  if not member.may_take_down(pin) {
+    fail calls.forbidden("Only its author or the host can take a pin down.")
+  }
+
+  db.save_print(id, member.club_id, saved.without_pin_of(pin.author_id))
+}

@@ -1,0 +1,196 @@
+import tasks
+import server/scenarios { TestClient, checkpoint, kill, start, stored_rows, wait }
+import ../share/trial { TrialStep, all_cells, good_trial, rash_trial, step_of }
+import ./account { joined }
+import ./clubs { Owls, code_of, member_id, night_owls }
+import ./invitations
+import ./main { play }
+import ./prints { start_night_owl }
+import ./relay
+import ./turns { move }
+
+with scenarios
+
+pub fn proposal(layer_count: Int, steps: [TrialStep], note: Str = "") -> Proposal {
+  Proposal { layer_count, steps, note }
+}
+
+// Pins a trial of the uncarved block.
+pub fn pin(member: TestClient, id: Str, steps: [TrialStep], note: Str = "") {
+  member.send(Server.pins.put_up(id, proposal(0, steps, note)))
+}
+
+pub fn pin_id_of(member: TestClient, id: Str, author: Str) -> Text {
+  shown = member.send(Server.prints.one(id)).pins
+  copy (shown.first_where(it => it.author == author) else panic("they have no pin")).id
+}
+
+// Each pin's author and likeness.
+pub fn listed(member: TestClient, id: Str) -> List<Text> {
+  member.send(Server.prints.one(id)).pins.map(it => "{it.author} {it.likeness}%")
+}
+
+fn newcomer(owls: Owls, name: Str) -> TestClient {
+  client = joined(name)
+  client.send(Server.invitations.accept(owls.id, code_of(owls.ann, owls.id)))
+  client
+}
+
+test "a pin is refused if it's late or can't be printed, and that changes nothing" {
+  play(() => {
+    owls = night_owls()
+    id = start_night_owl(owls)
+    owls.bo.send(Server.turns.skip(id, 1))
+    pin(owls.cy, id, good_trial())
+    owls.cy.send(Server.turns.play(id, move(2, :marigold, [])))
+
+    saved = stored_rows().filter(row => row.table == "prints")
+    (umber, unprintable) =
+      (step_of(:umber, []), "That trial can't be printed from the block as it stands.")
+    refusals: [(Proposal, Str)] = [
+      (
+        proposal(0, [umber]),
+        "A layer has been printed since you saw the block. Have another look at it.",
+      ),
+      (proposal(1, []), "A pin needs at least one step."),
+      (proposal(1, [step_of(:marigold, [])]), unprintable),
+      (proposal(1, [umber, umber]), unprintable),
+      (proposal(1, [step_of(:teal, [])]), unprintable),
+      (proposal(1, [step_of(:umber, [256])]), unprintable),
+      (proposal(1, [step_of(:umber, [-1])]), unprintable),
+      (proposal(1, [step_of(:umber, all_cells(256)), step_of(:ultramarine, [])]), unprintable),
+    ]
+    for (refused, reason) in refusals {
+      expect owls.ann.send(Server.pins.put_up(id, refused)) fails e and e.message == reason
+    }
+
+    longest = Server.pins.put_up(id, proposal(1, [umber], "é".repeat(199) + "!"))
+    expect owls.ann.post(longest.path, longest.body.replace("!", "!!")).status() == 400
+    expect stored_rows().filter(row => row.table == "prints") == saved
+    owls.ann.send(longest)
+  })
+}
+
+test "a pin doesn't carve a cell twice" {
+  play(() => {
+    owls = night_owls()
+    id = start_night_owl(owls)
+    owls.bo.send(Server.turns.play(id, move(1, :marigold, [0])))
+    steps = [step_of(:umber, [0, 1]), step_of(:ultramarine, [0, 1, 2])]
+    owls.ann.send(Server.pins.put_up(id, proposal(1, steps)))
+    expect owls.bo.send(Server.prints.one(id)).pins[0].steps
+      == [step_of(:umber, [1]), step_of(:ultramarine, [2])]
+  })
+}
+
+test "who takes pins down, when they go, and how many a print holds" {
+  set_time_limit(2m)
+  play(() => {
+    (owls, di) = (night_owls(), joined("di"))
+    (ann, bo, cy, id) = (owls.ann, owls.bo, owls.cy, start_night_owl(owls))
+    for member in [copy ann, copy bo, copy cy] { pin(member, id, rash_trial()) }
+
+    cys = pin_id_of(ann, id, "cy")
+    expect bo.send(Server.pins.take_down(id, cys)) fails e and e.kind is :forbidden
+    for asked in [copy id, "none"] {
+      missing = "That print has been discarded, or you aren't in its club."
+      expect di.send(Server.prints.one(asked)) fails e and e.message == missing
+      expect pin(di, asked, rash_trial()) fails e and e.message == missing
+      expect di.send(Server.pins.take_down(asked, cys)) fails e and e.message == missing
+    }
+
+    ann.send(Server.pins.take_down(id, cys))
+    bo.send(Server.relay.leave(owls.id))
+    expect listed(ann, id) == ["ann 30%"]
+    ann.send(Server.invitations.replace_link(owls.id))
+    bo.send(Server.invitations.accept(owls.id, code_of(ann, owls.id)))
+    expect listed(bo, id) == ["ann 30%"]
+
+    for member in [copy bo] + List.filled_by(18, i => newcomer(owls, "new{i}")) {
+      pin(member, id, rash_trial())
+    }
+
+    expect pin(cy, id, rash_trial()) fails e
+      and e.message == "This print has 20 pins, and there's no room for another."
+    pin(ann, id, good_trial())
+    expect listed(cy, id).size == 20 and listed(cy, id)[0] == "ann 100%"
+
+    cy.send(Server.turns.play(id, move(2, :marigold, [])))
+    ann.send(Server.turns.end_early(id, 3))
+    expect listed(ann, id).is_empty()
+    expect ann.send(Server.pins.put_up(id, proposal(1, rash_trial()))) fails e
+      and e.message == "This print is finished."
+    expect listed(ann, ann.send(Server.prints.start_again(id))).is_empty()
+  })
+}
+
+test "someone who goes loses their pins in that club alone, whether or not it's their turn" {
+  play(() => {
+    owls = night_owls()
+    larks = Owls { ..owls, id: owls.ann.send(Server.clubs.found("Larks")) }
+    owls.bo.send(Server.invitations.accept(larks.id, code_of(owls.ann, larks.id)))
+    ids = [start_night_owl(owls), start_night_owl(owls), start_night_owl(larks)]
+    owls.bo.send(Server.turns.skip(ids[1], 1))
+    for id in ids {
+      pin(owls.bo, id, good_trial())
+      pin(owls.ann, id, rash_trial())
+    }
+
+    turn = owls.ann.send(Server.prints.one(ids[1])).turn
+    if each(true, false) {
+      owls.bo.send(Server.relay.leave(owls.id))
+    } else {
+      owls.ann.send(Server.relay.remove(owls.id, member_id(owls.ann, owls.id, "bo")))
+    }
+
+    expect ids.map(id => listed(owls.ann, id)) == [["ann 30%"], ["ann 30%"], ["bo 100%", "ann 30%"]]
+    expect owls.ann.send(Server.prints.one(ids[1])).turn == turn
+  })
+}
+
+test "the host can't take down a pin that has replaced the one they saw" {
+  play(() => {
+    owls = night_owls()
+    id = start_night_owl(owls)
+    pin(owls.cy, id, rash_trial())
+    seen = pin_id_of(owls.ann, id, "cy")
+    pin(owls.cy, id, good_trial())
+    expect owls.ann.send(Server.pins.take_down(id, seen)) fails e and e.message.contains("replaced")
+    expect listed(owls.bo, id) == ["cy 100%"]
+  })
+}
+
+test "pins outlast a restart, and leave the turn, the mail and the day's limits alone" {
+  play(() => {
+    owls = night_owls()
+    id = start_night_owl(owls)
+    wait(1h)
+    (since, turn) = (checkpoint(), owls.bo.send(Server.prints.one(id)).turn)
+    tallies = stored_rows().filter(row => row.table == "tallies")
+    for member in [copy owls.cy, copy owls.bo, copy owls.ann] { pin(member, id, good_trial()) }
+
+    owls.bo.send(Server.pins.take_down(id, pin_id_of(owls.bo, id, "bo")))
+    kill()
+    start([])
+    wait(1h)
+    expect listed(owls.bo, id) == ["cy 100%", "ann 100%"]
+    expect owls.bo.send(Server.prints.one(id)).turn == turn
+    expect since.outgoing_calls("MAIL").is_empty()
+    expect stored_rows().filter(row => row.table == "tallies") == tallies
+  })
+}
+
+test "if two members pin at once on a print that has room for one, one is refused" {
+  set_time_limit(2m)
+  play(() => {
+    owls = night_owls()
+    id = start_night_owl(owls)
+    for i in 0..19 { pin(newcomer(owls, "new{i}"), id, rash_trial()) }
+
+    (racers, pinning) = ([owls.bo, owls.cy], Server.pins.put_up(id, proposal(0, rash_trial())))
+    simulate(only: [], () => {
+      replies = tasks.map_index(2, i => racers[i].post_call(pinning))
+      expect replies.count(reply => reply.status() == 200) == 1 and listed(owls.ann, id).size == 20
+    })
+  })
+}
