@@ -54,3 +54,12 @@ pub fn fitted(design: Design, printed: [Impression], steps: [TrialStep]) -> List
 
   kept
 }
+
+// What's left of a trial once a real layer has taken the place of its first step. That layer is the
+// last of `printed`. Nothing is left if it's in another ink.
+pub fn carried_on(design: Design, printed: [Impression], steps: [TrialStep]) -> List<TrialStep> {
+  if steps.size < 2 or printed.last()?.ink != steps[0].ink { return [] }
+  var rest: List<TrialStep> = steps[1..]
+  rest[0].cuts.add_all(steps[0].cuts)
+  fitted(design, printed, rest)
+}

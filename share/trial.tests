@@ -48,3 +48,16 @@ test "each step follows a real layer's rules" {
   )
   expect not is_printable(night_owl(), marigold, refused)
 }
+
+test "a trial carries on only after a layer in its first ink, and only if it has another step" {
+  after = printed([(:marigold, owl_cells(:paper))])
+  expect carried_on(night_owl(), after, good_trial()) == good_trial()[1..]
+  expect carried_on(night_owl(), after, good_trial()[..1]).is_empty()
+  expect carried_on(night_owl(), after, good_trial().reversed()).is_empty()
+}
+
+test "cuts that weren't made move to the next step, and carved cells drop out of every step" {
+  steps = [step_of(:marigold, [0, 1]), step_of(:umber, [2, 3]), step_of(:ultramarine, [4, 5])]
+  expect carried_on(night_owl(), printed([(:marigold, [0, 2, 4, 6])]), steps)
+    == [step_of(:umber, [1, 3]), step_of(:ultramarine, [5])]
+}

@@ -1,5 +1,7 @@
 import tasks
 import server/scenarios { TestClient, checkpoint, kill, start, stored_rows, wait }
+import ../share/press { owl_cells }
+import ../share/scoring
 import ../share/trial { TrialStep, all_cells, good_trial, rash_trial, step_of }
 import ./account { joined }
 import ./clubs { Owls, code_of, member_id, night_owls }
@@ -83,6 +85,74 @@ test "a pin doesn't carve a cell twice" {
   })
 }
 
+// The likeness and the count of stuck cells after the print's layers, and then its first pin.
+fn ending(member: TestClient, id: Str) -> (Int, Int) {
+  shown = member.send(Server.prints.one(id))
+  steps = shown.pins.first()?.steps else []
+  pulled = trial.pulled(shown.layers.map(it => it.impression), steps)
+  end = scoring.assess(shown.design, pulled)
+  (end.likeness, end.stuck.size)
+}
+
+test "a pin follows a player who strays from its first step, and still prints as it shows" {
+  play(() => {
+    owls = night_owls()
+    id = start_night_owl(owls)
+    pin(owls.cy, id, good_trial(), "Gold first")
+    pinned_at = owls.ann.send(Server.prints.one(id)).pins[0].pinned_at
+    wait(1h)
+
+    // Cell 17 is row 2, column 2, and cell 30 is row 2, column 15.
+    cuts = owl_cells(:paper).filter(cell => cell != 17) + [0, 30]
+    owls.bo.send(Server.turns.play(id, move(1, :marigold, cuts)))
+    [carried] = owls.ann.send(Server.prints.one(id)).pins else panic("it's still up")
+    expect (carried.author, carried.note, carried.pinned_at) == ("cy", "Gold first", pinned_at)
+    expect carried.steps == [
+      step_of(:umber, owl_cells(:gold).filter(cell => cell != 30) + [17]),
+      step_of(:ultramarine, owl_cells(:brown)),
+    ]
+    expect carried.likeness == 98 and ending(owls.ann, id) == (98, 3)
+
+    for turn, player in [copy owls.cy, copy owls.ann] {
+      step = copy player.send(Server.prints.one(id)).pins[0].steps[0]
+      player.send(Server.turns.play(id, move(turn + 2, step.ink, step.cuts.keys())))
+    }
+
+    expect listed(owls.ann, id).is_empty() and ending(owls.ann, id) == (98, 3)
+  })
+}
+
+test "a pin loses the steps after one that now uses up the block" {
+  play(() => {
+    owls = night_owls()
+    id = start_night_owl(owls)
+    rest = all_cells(256)[1..].filter(cell => not owl_cells(:paper).has(cell))
+    pin(owls.cy, id, [copy good_trial()[0], step_of(:umber, rest), step_of(:ultramarine, [])])
+    owls.bo.send(Server.turns.play(id, move(1, :marigold, owl_cells(:paper) + [0])))
+    expect owls.ann.send(Server.prints.one(id)).pins.map(it => it.steps)
+      == [[step_of(:umber, rest)]]
+    expect rest.size == 237 and listed(owls.ann, id) == ["cy 17%"]
+    expect ending(owls.ann, id) == (17, 210)
+  })
+}
+
+test "a pin that races a layer is refused, or else carries on from it" {
+  play(() => {
+    owls = night_owls()
+    id = start_night_owl(owls)
+    simulate(only: [], () => {
+      replies = tasks.map_index(2, i => match i {
+        0 => owls.cy.post_call(Server.pins.put_up(id, proposal(0, good_trial())))
+        else => owls.bo.post_call(Server.turns.play(id, move(1, :marigold, owl_cells(:paper))))
+      })
+
+      steps = owls.ann.send(Server.prints.one(id)).pins.flat_map(it => it.steps)
+      expect replies[1].status() == 200
+      expect steps == good_trial()[if replies[0].status() == 200 { 1 } else { 3 }..]
+    })
+  })
+}
+
 test "who takes pins down, when they go, and how many a print holds" {
   set_time_limit(2m)
   play(() => {
@@ -116,6 +186,7 @@ test "who takes pins down, when they go, and how many a print holds" {
     expect listed(cy, id).size == 20 and listed(cy, id)[0] == "ann 100%"
 
     cy.send(Server.turns.play(id, move(2, :marigold, [])))
+    expect listed(ann, id).size == 1
     ann.send(Server.turns.end_early(id, 3))
     expect listed(ann, id).is_empty()
     expect ann.send(Server.pins.put_up(id, proposal(1, rash_trial()))) fails e

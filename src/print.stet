@@ -108,7 +108,14 @@ pub fn Print.play(edit self, player_id: Str, move: Move, next_id: Str, now: Mome
   is_last = @layers.size + 1 == @design.inks.size or impression.carved.size == @design.target.size
   @layers.push(Layer { impression, printer_id: player_id, note: move.note, printed_at: now })
   @stage = if is_last { :finished(now) } else { :on_press(turn.handed_to(next_id, now)) }
-  @pins = []
+  @pins = if is_last { [] } else { carried_pins(@design, @impressions(), @pins) }
+}
+
+// The pins that stay up after the last of `printed`, with the steps that they have left.
+fn carried_pins(design: Design, printed: [Impression], pins: [Pin]) -> List<Pin> {
+  pins
+    .map(pin => Pin { ..pin, steps: trial.carried_on(design, printed, pin.steps) })
+    .filter(pin => not pin.steps.is_empty())
 }
 
 fn Print.check_ink(self, ink: Ink) {
