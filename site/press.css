@@ -226,6 +226,28 @@ figcaption { color: var(--muted-foreground); font-size: 0.9rem; text-align: cent
 .step-card { display: grid; gap: 0.75rem; align-content: start }
 .step-card p, .trial-steps li { margin: 0 }
 
+/* The trials that are pinned up. */
+.pins {
+  display: grid;
+  grid-template-columns: repeat(auto-fill, minmax(min(20rem, 100%), 1fr));
+  gap: 1.75rem 2.5rem;
+  padding: 0;
+  list-style: none;
+}
+.pins > li {
+  display: grid;
+  grid-template-columns: 7rem minmax(0, 1fr);
+  gap: 0.6rem 1rem;
+  align-content: start;
+  align-items: start;
+  margin: 0;
+  overflow-wrap: anywhere;
+}
+.pins h3, .pins p { margin: 0 0 0.25rem }
+.pin-inks { gap: 0.1rem 0.75rem }
+.pin-buttons { grid-column: 1 / -1; --gap: 0.2rem }
+.stepper { width: 36rem }
+
 /* The story of a print, or of a trial. */
 .layers, .trial-steps {
   display: grid;
@@ -236,7 +258,7 @@ figcaption { color: var(--muted-foreground); font-size: 0.9rem; text-align: cent
 }
 .layers li { display: grid; gap: 0.75rem; align-content: start; margin: 0; overflow-wrap: anywhere }
 .layers h3 { margin-bottom: 0.25rem }
-.layers q { display: block; margin-top: 0.35rem; font: italic 1rem/1.35 var(--font-heading) }
+.layers q, .pins q { display: block; margin-top: 0.35rem; font: italic 1rem/1.35 var(--font-heading) }
 
 @media (width < 36rem) {
   .layers, .trial-steps { grid-template-columns: 1fr; gap: 1rem }

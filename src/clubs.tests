@@ -1,9 +1,11 @@
 import test_tabs { BrowserTab, css, open_tab }
 import server/scenarios { TestClient, stored_rows }
 import ../share/press { meadow }
+import ../share/trial { step_of }
 import ./account { join_by_form, joined }
 import ./invitations
 import ./main { play }
+import ./pins { pin }
 import ./prints { start_meadow }
 import ./relay
 import ./turns { Move, move }
@@ -131,6 +133,7 @@ test "every screen and question fits a phone, with the longest words that are ac
     }
 
     ann.send(Server.turns.end_early(prints[2], 2))
+    pin(bo, prints[0], [step_of(:lemon, []), step_of(:sky, [])], "W".repeat(200))
     (path, presses): (Text, List<Text>) = each(
       ("/", []),
       ("/account", []),
@@ -138,6 +141,8 @@ test "every screen and question fits a phone, with the longest words that are ac
       ("/clubs/{id}/new", []),
       ("/clubs/{id}", ["More for {name}", "Remove from the club"]),
       ("/prints/{prints[0]}", ["Pass"]),
+      ("/prints/{prints[0]}", ["Step through {name}'s pin"]),
+      ("/prints/{prints[0]}", ["Copy into your trial: {name}'s pin", "Take down {name}'s pin"]),
       ("/prints/{prints[1]}", ["Skip"]),
       ("/prints/{prints[2]}", []),
     )
@@ -145,6 +150,7 @@ test "every screen and question fits a phone, with the longest words that are ac
     tab.resize(360, 800)
     expect not tab.overflows_horizontally(css("html"))
     for press in presses { tab.click(press) }
+    expect not tab.overflows_horizontally(css("html"))
     if not presses.is_empty() { expect question_fits(tab) }
   })
 }

@@ -145,7 +145,7 @@ test "a trial outlasts a pass on a page that stays open, and goes when a layer i
   })
 }
 
-test "a trial stays in its tab until the block changes or its member signs out" {
+test "a trial and its note stay in their tab until the block changes or their member signs out" {
   set_time_limit(2m)
   play(() => {
     owls = night_owls()
@@ -156,6 +156,7 @@ test "a trial stays in its tab until the block changes or its member signs out" 
     first.click("Add a step")
     tick(first, [(1, 1)])
     first.click("Sky")
+    first.type("Note for the pin", "Psst")
 
     how = each(Interruption.reload, :link_back, :go_back, :reopen, :sign_in_again)
     meanwhile = each(Meanwhile.all_pass, :cy_prints)
@@ -165,7 +166,9 @@ test "a trial stays in its tab until the block changes or its member signs out" 
     is_kept = meanwhile is :all_pass and how is :reload | :link_back | :go_back
     expect tab.texts(css(".trial-steps h3")) == if is_kept { ["1. Sky"] } else { [] }
     expect ticked(tab) == if is_kept { 1 } else { 0 }
-    expect not is_on_device(tab, "sky")
+    if not is_kept { tab.click("Add a step") }
+    expect tab.value("Note for the pin") == if is_kept { "Psst" } else { "" }
+    expect not is_on_device(tab, "sky") and not is_on_device(tab, "Psst")
   })
 }
 

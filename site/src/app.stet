@@ -5,6 +5,7 @@ import site
 import widgets/dialog
 import ../../src/clubs
 import ../../src/invitations
+import ../../src/pins
 import ../../src/relay
 import ../../src/turns
 import ./layout { Lobby, VisitorFrame }
@@ -22,6 +23,7 @@ import ./welcome { Welcome }
 claim before Server.turns.play(_, _) { dialog.confirm returned true }
 claim before Server.turns.skip(_, _, _) { dialog.confirm returned true }
 claim before Server.turns.end_early(_, _) { dialog.confirm returned true }
+claim before Server.pins.take_down(_, _) { dialog.confirm returned true }
 claim before Server.relay.leave(_) { dialog.confirm returned true }
 claim before Server.relay.remove(_, _) { dialog.confirm returned true }
 claim before Server.relay.make_host(_, _) { dialog.confirm returned true }

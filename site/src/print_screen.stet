@@ -9,6 +9,7 @@ import ./easel { Easel }
 import ./finished_bar { FinishedBar }
 import ./layers { Layers }
 import ./layout { Shell }
+import ./pinboard { Pinboard }
 import ./trial_bench { TrialBench }
 import ./turn_bar { TurnBar }
 import ./workbench { Workbench }
@@ -23,15 +24,25 @@ Place is Json
 view PrintScreen(id: Text) at "/prints/{id}" in Shell {
   live print = await Server.prints.one(id)
   var used: TrialStep? = none
+  var borrowed: List<TrialStep>? = none
 
   // This isn't in the address, since changing that would have the page quote a note as if it's
   // lost.
   live place = storage.slot("place {id}", Place.press, area: :session)
 
+  fn go_to(next: Place) {
+    @place.set(next)
+    Window.scroll_to("places")
+  }
+
   fn use_step(step: TrialStep) {
     @used = step
-    @place.set(:press)
-    Window.scroll_to("places")
+    go_to(:press)
+  }
+
+  fn borrow(steps: [TrialStep]) {
+    @borrowed = steps
+    go_to(:trial)
   }
 
   <title>{@print.title}</title>
@@ -61,7 +72,12 @@ view PrintScreen(id: Text) at "/prints/{id}" in Shell {
       </tabs.Tabs>
       <tabs.Panel id="places">
         if @place.value is :trial {
-          <TrialBench key={@print.layers.size} print={@print} on.use={use_step(value)}/>
+          <TrialBench
+            key={@print.layers.size}
+            print={@print}
+            borrowed={edit @borrowed}
+            on.use={use_step(value)}
+          />
         } else if turn.is_mine {
           <Workbench key={turn.number} print={@print} turn_number={turn.number} used={edit @used}/>
         } else {
@@ -69,6 +85,12 @@ view PrintScreen(id: Text) at "/prints/{id}" in Shell {
         }
       </tabs.Panel>
     </div>
+    <Pinboard
+      key={@print.layers.size}
+      print={@print}
+      on.use={use_step(value)}
+      on.borrow={borrow(value)}
+    />
   } else {
     <Easel print={@print}/>
   }

@@ -1,20 +1,24 @@
-// Where any member tries out the layers that are still to come. Nothing here changes the print.
+// Where any member tries out the layers that are still to come. Nothing leaves the page until they
+// pin it up.
 import icons { Icon }
 import json { Json }
 import storage
+import widgets/toasts
 import ../../share/press
 import ../../share/scoring
 import ../../share/trial { TrialStep }
+import ../../src/pins { Proposal }
 import ../../src/prints { ShownPrint }
 import ./bench { Bench }
 import ./step_card { StepCard }
 
-// A member's trial, from a block that has had this many layers.
-data KeptTrial { layer_count: Int = 0, steps: List<TrialStep> = [] }
+// A member's trial and its note, from a block that has had this many layers.
+data KeptTrial { layer_count: Int = 0, steps: List<TrialStep> = [], note: Text = "" }
 KeptTrial is Json
 
-// Give this a new key when a layer is printed. The tools work on the trial's last step.
-pub view TrialBench(print: ShownPrint, on.use: TrialStep) {
+// Give this a new key when a layer is printed. The tools work on the trial's last step. Steps that
+// are put in `borrowed` are taken out again, and replace the trial's.
+pub view TrialBench(print: ShownPrint, edit borrowed: List<TrialStep>?, on.use: TrialStep) {
   live design = print.design
   live printed = print.layers.map(layer => layer.impression)
 
@@ -22,14 +26,27 @@ pub view TrialBench(print: ShownPrint, on.use: TrialStep) {
   live kept = storage.slot("trial {print.id}", KeptTrial {}, area: :session)
   live saved = if @kept.value.layer_count == @printed.size { @kept.value } else { KeptTrial {} }
   var steps = @saved.steps
+  var note = @saved.note
 
   live pulled = trial.pulled(@printed, @steps)
   live has_room = trial.has_room(@design, @printed, @steps)
 
   task keep {
-    restart on @steps
+    restart on (@steps, @note)
 
-    @kept.set(KeptTrial { layer_count: @printed.size, steps: @steps })
+    @kept.set(KeptTrial { layer_count: @printed.size, steps: @steps, note: @note })
+  }
+
+  task take_up {
+    restart on @borrowed
+
+    if @borrowed.take() is some(others) { @steps = others }
+  }
+
+  fn pin_up() {
+    proposal = Proposal { layer_count: @printed.size, steps: @steps, note: @note.trim() }
+    await Server.pins.put_up(print.id, proposal)
+    toasts.show("Your trial is pinned up.", kind: :success)
   }
 
   fn add_step() {
@@ -62,7 +79,7 @@ pub view TrialBench(print: ShownPrint, on.use: TrialStep) {
     cuts={edit @steps[last].cuts}
     ink={edit @steps[last].ink}
   >
-    <h2><span class="step">"3"</span>"Go on, or go back"</h2>
+    <h2><span class="step">"3"</span>"Go on, or pin it up"</h2>
     <div class="row trial-controls">
       <button disabled={not @has_room} on.click={add_step()}>
         <Icon name={icons.plus}/>"Add a step"
@@ -70,6 +87,19 @@ pub view TrialBench(print: ShownPrint, on.use: TrialStep) {
       <button class="ghost" on.click={_ = @steps.pop()}>"Take back the last step"</button>
       <button class="ghost" on.click={@steps.clear()}>"Start afresh"</button>
     </div>
+    // The page would otherwise keep its own copy of the note on the device, past a closed tab.
+    <form data-never-store="" on.submit={await pin_up()}>
+      <div class="row">
+        <input
+          aria-label="Note for the pin"
+          placeholder="A note for the club"
+          maxlength="200"
+          value={edit @note}
+        />
+        <button class="primary"><Icon name={icons.pin}/>"Pin it up"</button>
+      </div>
+      <p class="muted">"The club will see it, in place of any pin that you have on this print."</p>
+    </form>
   </Bench>
   <section>
     <header>

@@ -1,0 +1,167 @@
+// Pins, through the page.
+import test_tabs { BrowserTab, css }
+import server/scenarios { becomes_true, kill, start }
+import ../share/trial { good_trial, rash_trial, step_of }
+import ./clubs { night_owls }
+import ./main { play }
+import ./pins { listed, pin }
+import ./prints { drawn, start_meadow, start_night_owl }
+import ./trials { build_good_trial, build_rash_trial, results }
+import ./turns { layer_count, move, tick, ticked, warning }
+
+with scenarios, test_tabs
+
+fn comes_to_list(tab: BrowserTab, headings: [Text]) -> Bool {
+  becomes_true(30s, () => tab.texts(css(".pins > li > div > h3")) == headings)
+}
+
+fn print_in(tab: BrowserTab, ink: Str) {
+  tab.click("Print in {ink}")
+  tab.click("Carve and print")
+}
+
+test "an open page lists the best pin first, and among equals the earliest" {
+  play(() => {
+    owls = night_owls()
+    path = "/prints/{start_night_owl(owls)}"
+    ann = owls.ann.open_tab(path, browser: "ann")
+    (bo, cy) = (owls.bo.open_tab(path, browser: "bo"), owls.cy.open_tab(path, browser: "cy"))
+    build_rash_trial(ann)
+    ann.click("Pin it up")
+    build_good_trial(cy)
+    cy.type("Note for the pin", "Gold first")
+    cy.click("Pin it up")
+    expect comes_to_list(bo, ["cy · 100%", "ann · 30%"])
+    expect bo.texts(css(".pins q")) == ["Gold first"]
+    expect bo.texts(css(".pin-inks .ink"))
+      == ["1. Marigold", "2. Umber", "3. Ultramarine", "1. Umber"]
+
+    expect comes_to_list(ann, ["cy · 100%", "ann · 30%"])
+    ann.click("Copy into your trial: cy's pin")
+    expect results(ann) == results(cy)
+    ann.click("Pin it up")
+    expect comes_to_list(bo, ["cy · 100%", "ann · 100%"])
+    cy.click("Pin it up")
+    expect comes_to_list(bo, ["ann · 100%", "cy · 100%"])
+    kill()
+    start([])
+    bo.reload()
+    expect comes_to_list(bo, ["ann · 100%", "cy · 100%"])
+  })
+}
+
+test "a club follows a pin to a perfect print" {
+  play(() => {
+    owls = night_owls()
+    id = start_night_owl(owls)
+    pin(owls.ann, id, rash_trial())
+    pin(owls.cy, id, good_trial())
+    cy = owls.cy.open_tab("/prints/{id}", browser: "cy")
+    expect not cy.is_visible("Use the first step of cy's pin")
+
+    bo = owls.bo.open_tab("/prints/{id}", browser: "bo")
+    bo.click("Umber")
+    bo.type("Note", "Thanks")
+    bo.click("Use the first step of cy's pin")
+    expect ticked(bo) == 18 and bo.value("Note") == "Thanks" and layer_count(owls.bo, id) == 0
+    print_in(bo, "Marigold")
+    expect comes_to_list(cy, ["cy · 100%"])
+    expect cy.texts(css(".pin-inks .ink")) == ["1. Umber", "2. Ultramarine"]
+
+    cy.click("Use the first step of cy's pin")
+    print_in(cy, "Umber")
+    ann = owls.ann.open_tab("/prints/{id}", browser: "ann")
+    ann.click("Use the first step of cy's pin")
+    print_in(ann, "Ultramarine")
+    expect ann.is_visible("Finished at 100%, of a possible 100%")
+    expect not ann.is_visible("Pinned up") and not ann.is_visible("Your trial")
+    expect listed(owls.ann, id).is_empty()
+    expect owls.ann.send(Server.prints.one(id)).layers.map(it => (it.printer, it.note))
+      == [("bo", "Thanks"), ("cy", ""), ("ann", "")]
+  })
+}
+
+test "a player changes the step that they've used, and a later pin leaves their ticks alone" {
+  play(() => {
+    owls = night_owls()
+    id = start_night_owl(owls)
+    pin(owls.cy, id, good_trial())
+    bo = owls.bo.open_tab("/prints/{id}")
+    bo.click("Use the first step of cy's pin")
+    tick(bo, [(2, 2), (1, 1), (2, 15)])
+    pin(owls.cy, id, [step_of(:umber, [])])
+    expect becomes_true(10s, () => bo.texts(css(".pin-inks .ink")) == ["1. Umber"])
+    pin(owls.cy, id, good_trial())
+    expect comes_to_list(bo, ["cy · 100%"])
+    expect bo.is_visible("You'll carve away 19 cells, and leave 2 stuck at the wrong color.")
+    expect warning(bo) == "1 cell will lose its right color."
+
+    print_in(bo, "Marigold")
+    expect comes_to_list(bo, ["cy · 98%"])
+    bo.click("Copy into your trial: cy's pin")
+    expect bo.texts(css(".trial-steps .work")) == ["Carves 28 cells", "Carves 90 cells"]
+    expect results(bo)[1] == "98% · 3 stuck"
+  })
+}
+
+test "a member steps through a pin, until a layer changes its steps" {
+  play(() => {
+    owls = night_owls()
+    id = start_meadow(owls)
+    pin(owls.cy, id, [step_of(:lemon, [0, 1, 2, 15]), step_of(:sky, [4, 5, 6, 7])])
+    tab = owls.ann.open_tab("/prints/{id}")
+    expect drawn(tab, ".pins") == "PPPG YYYY GGGG GGGP"
+    tab.click("Step through cy's pin")
+    expect drawn(tab, ".stepper .sheet") == "PPPY YYYY YYYY YYYP" and tab.is_disabled("Previous")
+    expect tab.texts(css(".stepper p"))
+      == ["Carves 4 cells", "46% · 1 stuck", "1 cell will lose its right color."]
+    tab.click("Next")
+    expect drawn(tab, ".stepper .sheet") == "PPPG YYYY GGGG GGGP" and tab.is_disabled("Next")
+    expect tab.texts(css(".stepper p")) == ["Carves 4 cells", "87% · 1 stuck"]
+    expect tab.count(css(".stepper .block rect")) == 8
+
+    owls.bo.send(Server.turns.play(id, move(1, :lemon, [0, 1, 2, 3])))
+    expect becomes_true(10s, () => tab.count(css(".stepper")) == 0)
+    expect drawn(tab, ".pins") == "PPPP YYYY GGGG GGGY"
+  })
+}
+
+test "a pin's author and the host are offered to take it down, and are asked first" {
+  play(() => {
+    owls = night_owls()
+    id = start_night_owl(owls)
+    for member in [copy owls.bo, copy owls.cy] { pin(member, id, rash_trial()) }
+
+    bo = owls.bo.open_tab("/prints/{id}", browser: "bo")
+    expect not bo.is_visible("Take down cy's pin")
+    bo.click("Take down bo's pin")
+    expect listed(owls.ann, id).size == 2
+    bo.click("Take it down")
+    ann = owls.ann.open_tab("/prints/{id}", browser: "ann")
+    expect comes_to_list(ann, ["cy · 30%"])
+    ann.click("Take down cy's pin")
+    ann.click("Take it down")
+    expect comes_to_list(bo, [])
+  })
+}
+
+test "a pin is accepted after a pass, and one that's overtaken by a layer is refused" {
+  play(() => {
+    owls = night_owls()
+    id = start_night_owl(owls)
+    ann = owls.ann.open_tab("/prints/{id}", browser: "ann")
+    cy = owls.cy.open_tab("/prints/{id}", browser: "cy")
+    build_good_trial(cy)
+    build_rash_trial(ann)
+    cy.set_network(:late_request(1s))
+    cy.click("Pin it up")
+    owls.bo.send(Server.turns.skip(id, 1))
+    expect comes_to_list(ann, ["cy · 100%"])
+
+    ann.set_network(:late_request(1s))
+    ann.click("Pin it up")
+    owls.cy.send(Server.turns.play(id, move(2, :marigold, [])))
+    expect becomes_true(10s, () => ann.screen().contains("A layer has been printed since you saw"))
+    expect owls.bo.send(Server.prints.one(id)).pins.map(it => it.author) == ["cy"]
+  })
+}
