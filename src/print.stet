@@ -132,6 +132,17 @@ pub fn Turn.handed_to(self, member_id: Str, now: Moment) -> Turn {
   Turn { member_id, number: @number + 1, since: now }
 }
 
+// Whether a print that's on the press has no more pins than it holds, one for each author, and all
+// can be printed. A finished print has none.
+pub fn Print.has_sound_pins(self) -> Bool {
+  printed = @impressions()
+  (@stage is :on_press(_) or @pins.is_empty()) and @pins.size <= 20 and every i, pin in @pins {
+    not pin.steps.is_empty()
+      and trial.is_printable(@design, printed, pin.steps)
+      and every j in 0..i { @pins[j].author_id != pin.author_id }
+  }
+}
+
 // What a member sends to be pinned up. `layer_count` is how many layers they were shown.
 pub data Proposal { layer_count: Int, steps: List<TrialStep>, note: Note = "" }
 

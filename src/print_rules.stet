@@ -1,7 +1,7 @@
 // How a saved print may change. State.rules asks each of these about every print that a change
 // touches. They don't share the mutations' helpers, so that a slip there is caught here.
 import ./club { Club }
-import ./print { Print, patience }
+import ./print { Pin, Print, patience }
 
 // `before` is none for a print that's starting, and `after` for one that's being deleted. `club` is
 // the print's club, as it was before.
@@ -104,4 +104,26 @@ pub fn PrintChange.finishes_when_due(self) -> Bool {
   is_finished
     == (now.layers.size == now.design.inks.size
       or now.layers.last()?.impression.carved.size == now.design.target.size)
+}
+
+// A pin that isn't the user's own, put up now, was there before. Only a layer changes its steps.
+pub fn PrintChange.pins_in_own_name(self) -> Bool {
+  now = @after else return true
+  has_new_layer = now.layers.size > @layers_before()
+  now.pins.all(pin => {
+    (pin.author_id == @user_id and pin.pinned_at == @time)
+      or (@before is some(was)
+        and was.pins.any(it => is_same_pin(it, pin) and (has_new_layer or it.steps == pin.steps)))
+  })
+}
+
+fn is_same_pin(a: Pin, b: Pin) -> Bool {
+  a.id == b.id and a.author_id == b.author_id and a.note == b.note and a.pinned_at == b.pinned_at
+}
+
+// A layer, or the end of the print, may bring down anyone's pin.
+pub fn PrintChange.unpins_by_right(self) -> Bool {
+  (some(was), some(now)) = (@before, @after) else return true
+  if now.layers.size > was.layers.size or now.stage is :finished(_) or @is_by_host() { return true }
+  was.pins.all(pin => pin.author_id == @user_id or now.pins.has(pin))
 }

@@ -137,6 +137,14 @@ pub State is saved_state.Stored {
     kept_ink_stays = tx.keeps_rule("a print that has ink only goes with its club", ink_stays)
     proved require kept_ink_stays
 
+    own_name = all_print_changes(before, after, tx, it => it.pins_in_own_name())
+    kept_own_name = tx.keeps_rule("nobody pins or edits a pin in someone else's name", own_name)
+    proved require kept_own_name
+
+    unpinned = all_print_changes(before, after, tx, it => it.unpins_by_right())
+    kept_unpinned = tx.keeps_rule("only its author or the host takes a pin down", unpinned)
+    proved require kept_unpinned
+
     (so_far, today) = (before.tally(tx.user_id, tx.now), after.tally(tx.user_id, tx.now))
     (founded, started) = (today.clubs - so_far.clubs, today.prints - so_far.prints)
     counted = gains_rows(before.clubs, clubs, founded)
@@ -156,6 +164,13 @@ pub State is saved_state.Stored {
       proved require if before.has_sound_clubs() and before.has_sound_turns() {
         after.has_sound_turns()
       }
+
+      proved require if before.has_sound_pins() { after.has_sound_pins() }
+      proved require if before.has_sound_clubs()
+          and before.has_sound_pins()
+          and before.has_members_pins() {
+        after.has_members_pins()
+      }
     }
   }
 
@@ -165,16 +180,15 @@ pub State is saved_state.Stored {
       all_club_changes(before, after, (_, now) => club_rules.has_its_host_and_no_repeats(now))
     checks.guard_rule("a club's host is in it, and nobody is in it twice", well_formed)
 
-    // This can be broken by changing a print, or by changing its club.
-    has_players = after.prints.all_changes(before.prints, (_, _, row) => after.has_player_for(row))
-      and after.clubs.all_changes(before.clubs, (id, _, _) => {
-        after.prints
-          .all_with_key(it => it.on_press, id)
-          .values()
-          .all(row => after.has_player_for(row))
-      })
-
+    has_players = all_touched_prints(before, after, row => after.has_player_for(row))
     checks.guard_rule("the turn is with someone who is in the club", has_players)
+
+    has_authors = all_touched_prints(before, after, row => after.has_authors_for(row))
+    checks.guard_rule("a pin's author is in the club", has_authors)
+
+    sound_pins =
+      after.prints.all_changes(before.prints, (_, _, row) => inside(row)?.has_sound_pins() != false)
+    checks.guard_rule("a print on the press has up to 20 printable pins, one each", sound_pins)
 
     has_clubs = after.prints.all_new_values(
       before.prints,
@@ -205,13 +219,43 @@ pub spec fn State.has_sound_turns(self) -> Bool {
   }
 }
 
+pub spec fn State.has_sound_pins(self) -> Bool {
+  every id: Text {
+    if @saved_print(id) is some(it) { it.has_sound_pins() }
+  }
+}
+
+// Each pin's author is in that print's club.
+spec fn State.has_members_pins(self) -> Bool {
+  every id: Text {
+    if @prints.row(id) is some(row) and @saved_print(id) is some(it) {
+      every pin in it.pins { @has_member(row.owner, pin.author_id) }
+    }
+  }
+}
+
 pub proof fn new_state_is_sound() {
   claim State {}.has_sound_clubs() and State {}.has_sound_turns()
+  claim State {}.has_sound_pins() and State {}.has_members_pins()
 }
 
 fn State.has_player_for(self, row: Private<Print>?) -> Bool {
   (some(stored), some(:on_press(turn))) = (row, inside(row)?.stage) else return true
   inside(@clubs.get(stored.owner)) is some(club) and club.relay.has(turn.member_id)
+}
+
+fn State.has_authors_for(self, row: Private<Print>?) -> Bool {
+  (some(stored), some(pins)) = (row, inside(row)?.pins) else return true
+  if pins.is_empty() { return true }
+  inside(@clubs.get(stored.owner)) is some(club) and pins.all(pin => club.relay.has(pin.author_id))
+}
+
+// For a rule that can be broken by changing a print, or by changing its club.
+fn all_touched_prints(before: State, after: State, is_sound: fn(Private<Print>?) -> Bool) -> Bool {
+  after.prints.all_changes(before.prints, (_, _, row) => is_sound(row))
+    and after.clubs.all_changes(before.clubs, (id, _, _) => {
+      after.prints.all_with_key(it => it.on_press, id).values().all(row => is_sound(row))
+    })
 }
 
 fn State.has_finished_prints(self, club_id: Str) -> Bool {

@@ -3,8 +3,9 @@
 import ../share/design { Design }
 import ../share/inks { Ink }
 import ../share/press { Impression, meadow }
+import ../share/trial { all_cells, step_of }
 import ./invitation_code { fixed_code }
-import ./print { Layer, Stage, Turn }
+import ./print { Layer, Pin, Stage, Turn }
 
 // Ann hosts a club that Bo and Ed are in. It's Bo's turn at three prints, and a fourth is finished.
 // Ann is alone in a second club, which Bo has left, and which has one finished print. Today Di has
@@ -386,4 +387,93 @@ test "the turn is with someone who is in the club" {
   strangers = Print { ..unprinted(), stage: turn_of("di") }
   expect broken_rule("ann", current => current.start("new", "owls", strangers))
     == "the turn is with someone who is in the club"
+}
+
+fn pin_by(author_id: Str) -> Pin {
+  steps = [step_of(:rose, [1]), step_of(:teal, [2])]
+  Pin { id: "{author_id}'s", author_id, note: "", steps, pinned_at: Moment.epoch() }
+}
+
+fn with_pins(pins: List<Pin>) -> Print { Print { ..bos_turn(), pins } }
+
+// The club has grown by 20, whose ids are "0" to "19". An hour after `pins` went up on the meadow,
+// `user_id` makes an edit.
+fn rule_after_pinning(pins: List<Pin>, user_id: Str, make_edit: fn(edit State)) -> Text? {
+  var before = sample_state()
+  before.save_club("owls", owls(["ann", "bo", "ed"] + List.filled_by(20, i => "{i}")))
+  before.save_print("meadow", "owls", with_pins(pins))
+  var after = copy before, tx = saved_state.fake_tx(user_id, Moment.epoch() + 1h)
+  make_edit(edit after)
+  saved_state.run_rules(before, after, edit tx)
+  tx.broken_rule.map(rule => "{rule.text()}")
+}
+
+fn rule_against_pins(pins: List<Pin>, user_id: Str, changed: Print) -> Text? {
+  rule_after_pinning(pins, user_id, current => current.save_print("meadow", "owls", changed))
+}
+
+fn new_pin_by(author_id: Str) -> Pin {
+  Pin { ..pin_by(author_id), id: "new", pinned_at: Moment.epoch() + 1h }
+}
+
+// Bo has printed rose.
+fn after_rose(pins: List<Pin>) -> Print {
+  layers = bos_turn().layers + [layer(:rose, [0])]
+  Print { ..at_stage(turn_of("ed", waited: 1h)), layers, pins }
+}
+
+test "nobody pins or edits a pin in someone else's name" {
+  (rule, eds) = ("nobody pins or edits a pin in someone else's name", pin_by("ed"))
+  expect rule_against_pins([], "ed", with_pins([new_pin_by("ed")])) is none
+  expect rule_against_pins([], "ann", with_pins([new_pin_by("ed")])) == rule
+  expect rule_against_pins([], "ed", with_pins([eds])) == rule
+
+  edited = each(
+    Pin { ..eds, note: "Forged" },
+    Pin { ..eds, steps: eds.steps[1..] },
+    Pin { ..eds, author_id: "bo" },
+    Pin { ..eds, pinned_at: Moment.epoch() + 1h },
+  )
+  expect rule_against_pins([eds], "ann", with_pins([edited])) == rule
+
+  carried = Pin { ..eds, steps: eds.steps[1..] }
+  expect rule_against_pins([eds], "bo", after_rose([carried])) is none
+  expect rule_against_pins([eds], "bo", after_rose([Pin { ..carried, note: "Forged" }])) == rule
+}
+
+test "only its author or the host takes a pin down" {
+  expect rule_against_pins([pin_by("ed")], each("ed", "ann"), bos_turn()) is none
+  expect rule_against_pins([pin_by("ed")], "bo", after_rose([])) is none
+  expect rule_against_pins(
+    [pin_by("ed")],
+    "bo",
+    each(bos_turn(), at_stage(turn_of("ed", waited: 1h))),
+  ) == "only its author or the host takes a pin down"
+}
+
+test "a pin's author is in the club" {
+  smaller = with_new_link(["ann", "bo"])
+  expect rule_after_pinning([pin_by("bo")], "ann", current => current.save_club("owls", smaller))
+    is none
+  expect rule_after_pinning([pin_by("ed")], "ann", current => current.save_club("owls", smaller))
+    == "a pin's author is in the club"
+}
+
+test "a print on the press has up to 20 printable pins, one each" {
+  rule = "a print on the press has up to 20 printable pins, one each"
+  (eds, twenty) = (new_pin_by("ed"), List.filled_by(20, i => pin_by("{i}")))
+  expect rule_against_pins(twenty[1..], "ed", with_pins(twenty[1..] + [eds])) is none
+  expect rule_against_pins(twenty, "ed", with_pins(twenty + [eds])) == rule
+  expect rule_against_pins([pin_by("ed")], "ed", with_pins([pin_by("ed"), eds])) == rule
+  expect rule_against_pins([pin_by("ed")], "bo", after_rose([pin_by("ed")])) == rule
+
+  finished = Print { ..with_pins([pin_by("ed")]), stage: :finished(Moment.epoch() + 1h) }
+  expect rule_against_pins([pin_by("ed")], "ann", finished) == rule
+
+  unprintable = Pin {
+    ..eds,
+    steps: each([], [step_of(:sky, [])], [step_of(:rose, all_cells(16)), step_of(:teal, [])]),
+  }
+
+  expect rule_against_pins([], "ed", with_pins([unprintable])) == rule
 }
