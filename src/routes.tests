@@ -1,10 +1,13 @@
 // Plays generated games on the server and on a plain model, which is written from NOTES.md and uses
 // none of the server's code. They have to accept the same steps, and then show the same.
 import server/scenarios { TestClient, kill, start, wait }
+import ../share/color
 import ../share/inks { Ink }
+import ../share/trial { step_of }
 import ./account { joined }
 import ./clubs { code_of, member_id, night_owls }
 import ./main { play }
+import ./pins { proposal }
 import ./turns { move, three_inks }
 
 type Person = ann | bo | cy | di
@@ -13,6 +16,9 @@ type Person = ann | bo | cy | di
 type Who = host | player | person(Person)
 type Shade = lemon | rose | sky
 type Cuts = nothing | corner | top_row | all_but_corner
+
+// The inks follow on from `first` in the order of Shade, and a fourth would be the first again.
+data Plan { first: Shade, is_backward: Bool, cuts: List<Cuts> } where cuts.size <= 4
 
 type Step =
   | join(Person)
@@ -26,6 +32,9 @@ type Step =
   | start_again(Who)
   | print(Who, Shade, Cuts)
   | print_from_last_turn(Shade)
+  | pin(Who, Plan)
+  | pin_from_last_block(Who)
+  | take_down(Who, Person)
   | skip(Who)
   | end_early(Who)
   | turn_to_other_print
@@ -36,13 +45,16 @@ type Steps = List<Step> where it.size <= 24
 
 data ModelLayer { printer: Person, ink: Ink, carved: Set<Int> }
 
-// `player` is none once it's finished.
+data ModelPin { author: Person, steps: List<(Ink, List<Int>)> }
+
+// `player` is none once it's finished. The earliest of `pins` is first.
 data ModelPrint {
   id: Text,
   player: Person?,
   turn_number: Int = 1,
   days_waited: Int = 0,
   layers: List<ModelLayer> = [],
+  pins: List<ModelPin> = [],
 }
 
 // The steps are taken on the last of `prints`. `links` has every code that the club has had, and
@@ -80,6 +92,7 @@ fn Model.take_out(edit self, person: Person) {
   next = @after(person)
   for edit print in @prints {
     if print.player == person { print.hand_to(next) }
+    print.pins.retain(pin => pin.author != person)
   }
 
   @relay.retain(other => other != person)
@@ -95,6 +108,13 @@ fn cells_of(cuts: Cuts) -> List<Int> {
     :top_row => [0, 1, 2, 3]
     :all_but_corner => List.filled_by(15, cell => cell + 1)
   }
+}
+
+fn Plan.steps(self) -> List<(Ink, List<Int>)> {
+  stride = if @is_backward { 2 } else { 1 }
+  List.filled_by(@cuts.size, i => {
+    (ink_of(Shade.all[(Int(@first) + i * stride) % 3]), cells_of(@cuts[i]))
+  })
 }
 
 // Takes a step, and returns whether it's allowed. A new id or code is filled in afterwards.
@@ -139,7 +159,13 @@ fn Model.apply(edit self, step: Step) -> Bool {
       @prints.push(ModelPrint { id: "", player: first })
     }
     :print(who, shade, cuts) => return @print(@who(who), ink_of(shade), cells_of(cuts))
-    :print_from_last_turn(_) => return false
+    :print_from_last_turn(_) | :pin_from_last_block(_) => return false
+    :pin(who, plan) => return @pin(@who(who), plan.steps())
+    :take_down(who, author) => {
+      if @prints.last()?.pins.any(pin => pin.author == author) != true { return false }
+      if @who(who) != author and @who(who) != @host { return false }
+      @prints[@prints.size - 1].pins.retain(pin => pin.author != author)
+    }
     :skip(who) => {
       player = @prints.last()?.player else return false
       if @relay.size == 1 or not @may_skip(@who(who), @prints[@prints.size - 1]) { return false }
@@ -149,6 +175,7 @@ fn Model.apply(edit self, step: Step) -> Bool {
     :end_early(who) => {
       if @who(who) != @host or @prints.last()?.player is none { return false }
       @prints[@prints.size - 1].player = none
+      @prints[@prints.size - 1].pins = []
       @prints.retain(print => print.player is not none or not print.layers.is_empty())
     }
     :turn_to_other_print => @prints.reverse()
@@ -175,7 +202,56 @@ fn Model.print(edit self, printer: Person, ink: Ink, cuts: [Int]) -> Bool {
   is_last = print.layers.size == 2 or carved.size == 16
   print.layers.push(ModelLayer { printer, ink, carved })
   if is_last { print.player = none } else { print.hand_to(next) }
+  print.pins.retain(pin => pin.steps[0].0 == ink)
+  for edit pin in print.pins {
+    (_, planned) = pin.steps.remove(0)
+    if not pin.steps.is_empty() { pin.steps[0].1.extend(planned) }
+    pin.steps = within_block(carved, pin.steps)
+  }
+
+  print.pins.retain(pin => not pin.steps.is_empty())
   true
+}
+
+// The steps as far as the block lasts, each with just the cells that are there for it to carve.
+fn within_block(carved: Set<Int>, steps: [(Ink, List<Int>)]) -> List<(Ink, List<Int>)> {
+  var block = List.filled_by(16, cell => cell).filter(cell => not carved.has(cell))
+  var kept = List<(Ink, List<Int>)>()
+  for (ink, cuts) in steps {
+    if block.is_empty() { break }
+    kept.push((ink, block.filter(cell => cuts.has(cell))))
+    block.retain(cell => not cuts.has(cell))
+  }
+
+  kept
+}
+
+fn Model.pin(edit self, author: Person, steps: [(Ink, List<Int>)]) -> Bool {
+  if @prints.last()?.player is none or not @relay.has(author) { return false }
+  edit print = @prints[@prints.size - 1]
+  inks = print.layers.map(it => it.ink) + steps.map(it => it.0)
+  kept = within_block(print.layers.last()?.carved else Set(), steps)
+  if steps.is_empty() or Set.of(inks).size < inks.size or kept.size < steps.size { return false }
+  print.pins.retain(pin => pin.author != author)
+  print.pins.push(ModelPin { author, steps: kept })
+  true
+}
+
+// Inks each cell until it's carved, by the print's layers and then by the pin's steps.
+fn ModelPrint.likeness_after(self, pin: ModelPin) -> Int {
+  pulls = @layers.map(it => (it.ink, it.carved.keys())) + pin.steps
+  var total = 0
+  for cell, wanted in three_inks().target {
+    var shade = color.paper
+    for (ink, cuts) in pulls {
+      if cuts.has(cell) { break }
+      shade = color.overprint(shade, ink.color)
+    }
+
+    total += color.closeness(wanted, shade)
+  }
+
+  total / 16
 }
 
 data Game { club_id: Text, clients: List<TestClient>, ids: List<Text> }
@@ -183,6 +259,7 @@ data Game { club_id: Text, clients: List<TestClient>, ids: List<Text> }
 // Takes the same step on the server, and returns its status. `model` is as it was before the step.
 fn Game.send(self, model: Model, step: Step) -> Int {
   (id, number) = (model.prints.last()?.id else "none", model.prints.last()?.turn_number else 1)
+  layer_count = model.prints.last()?.layers.size else 0
   reply = match step {
     :join(person) => {
       code = code_of(@clients[Int(model.host)], @club_id)
@@ -207,6 +284,22 @@ fn Game.send(self, model: Model, step: Step) -> Int {
       .post_call(Server.turns.play(id, move(number, ink_of(shade), cells_of(cuts))))
     :print_from_last_turn(shade) =>
       @client(model, :player).post_call(Server.turns.play(id, move(number - 1, ink_of(shade), [])))
+    :pin(who, plan) => {
+      steps = plan.steps().map(((ink, cuts)) => step_of(ink, cuts))
+      @client(model, who).post_call(Server.pins.put_up(id, proposal(layer_count, steps)))
+    }
+    :pin_from_last_block(who) => @client(model, who)
+      .post_call(Server.pins.put_up(id, proposal(layer_count - 1, [step_of(:rose, [])])))
+    :take_down(who, author) => {
+      up = if model.prints.is_empty() {
+        []
+      } else {
+        @client(model, :host).send(Server.prints.one(id)).pins
+      }
+
+      pin_id = up.first_where(it => it.author == author.name)?.id else "none"
+      @client(model, who).post_call(Server.pins.take_down(id, pin_id))
+    }
     :skip(who) => @client(model, who).post_call(Server.turns.skip(id, number))
     :end_early(who) => @client(model, who).post_call(Server.turns.end_early(id, number))
     :turn_to_other_print => return 200
@@ -272,6 +365,17 @@ fn Game.compare_view(self, model: Model, person: Person) {
       == print.layers.map(it => (Text(it.printer.name), it.ink, it.carved))
     expect shown.turn.map(it => (it.player, it.number, it.may_skip))
       == print.player.map(it => (Text(it.name), print.turn_number, model.may_skip(person, print)))
+
+    ranked = print.pins.sorted_by(pin => 100 - print.likeness_after(pin))
+    expect shown.pins.map(it => (it.author, it.likeness, it.may_take_down)) == ranked.map(
+      it => (
+        Text(it.author.name),
+        print.likeness_after(it),
+        person == it.author or person == model.host,
+      )
+    )
+    expect shown.pins.map(it => it.steps.map(step => (step.ink, step.cuts.keys().sorted())))
+      == ranked.map(it => it.steps)
   }
 }
 
@@ -290,6 +394,28 @@ fn compare_with_model(steps: [Step]) {
 
 test "the server agrees with a plain model of a club" (steps: Steps) with scenarios {
   set_time_limit(5m)
+  compare_with_model(steps)
+}
+
+type Plans = List<(Person, Plan)> where it.size <= 6
+
+// Few of the games above have a pin up when a layer is printed, so these all begin with some.
+test "it agrees about the pins that carry on past each layer" (
+  plans: Plans,
+  played: Plan,
+  between: Step,
+) with scenarios {
+  set_time_limit(5m)
+  var steps: List<Step> = [
+    :pin(:host, Plan { ..played, cuts: [:top_row, :nothing, :all_but_corner] }),
+    :pin(:player, Plan { ..played, cuts: [:nothing, :all_but_corner, :corner] }),
+  ]
+  steps.extend(plans.map(((author, plan)) => Step.pin(:person(author), plan)))
+  for i, (ink, _) in played.steps() {
+    shade = Shade.from_name(ink.name) else panic("a plan has only shades")
+    steps.extend([:print(:player, shade, played.cuts[i]), between])
+  }
+
   compare_with_model(steps)
 }
 
