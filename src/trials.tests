@@ -1,5 +1,5 @@
 // Trials, which never leave the page until they're pinned up.
-import test_tabs { BrowserTab, css }
+import test_tabs { BrowserTab, css, open_tab }
 import server/scenarios { becomes_true, stored_rows, wait }
 import ../share/inks { Ink }
 import ../share/press { OwlColor }
@@ -186,5 +186,12 @@ test "on a phone, a trial's block, preview and likeness are in view at once" {
     tab.click("Add a step")
     wait(2s)
     expect sees_block_and_preview(tab) and tab.has_text(css(".glance"), "step 2")
+  })
+}
+
+test "how to play explains trials, to a visitor too" {
+  play(() => {
+    expect open_tab("/").texts(css(".how-to-play h3"))[3..]
+      == ["Try it first", "Pin it up", "Follow a pin"]
   })
 }

@@ -45,6 +45,26 @@ pub view HowToPlay() {
         </p>
       </div>
     </div>
+    <div class="columns">
+      <div>
+        <h3>"Try it first"</h3>
+        <p>
+          "The ink that previews best may not end best. On your turn or not, build a trial through the remaining inks, a step at a time. It's private, and changes nothing."
+        </p>
+      </div>
+      <div>
+        <h3>"Pin it up"</h3>
+        <p>
+          "Pin a trial up for the club to step through or copy. You have one pin on each print, and the best likeness is listed first."
+        </p>
+      </div>
+      <div>
+        <h3>"Follow a pin"</h3>
+        <p>
+          "On your turn, use the first step of a pin or of your trial, and change what you like. Pins that begin with the ink you print carry on, and the rest come down."
+        </p>
+      </div>
+    </div>
   </section>
 }
 
