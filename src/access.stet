@@ -110,7 +110,11 @@ pub fn Membership.may_skip(self, turn: Turn, now: Moment) -> Bool {
   turn.member_id == @user_id or @is_host() or now - turn.since >= patience
 }
 
-pub fn Membership.may_take_down(self, pin: Pin) -> Bool { pin.author_id == @user_id or @is_host() }
+pub fn Membership.may_take_down(self, pin: Pin) -> Bool {
+  claim result == (@user_id == pin.author_id or @user_id == @club.host_id)
+
+  pin.author_id == @user_id or @is_host()
+}
 
 // Returns a print's title, for a mail to the person who has that turn at it now.
 pub fn title_for_reminder(db: State, member_id: Str, print_id: Str, turn_number: Int) -> Text? {

@@ -17,6 +17,7 @@ import ./clubs
 import ./invitation_code { InvitationCode }
 import ./invitations
 import ./people
+import ./pin_claims
 import ./privacy
 import ./reminders
 import ./routes

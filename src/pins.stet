@@ -24,6 +24,7 @@ export mutation put_up(
 // A pin that replaces another has a new id, so nobody takes down one that they haven't seen.
 export mutation take_down(user: User, edit db: State, id: Text, pin_id: Text) {
   (member, saved) = access.print(db, user, id)
+  if saved.stage is :finished(_) { fail calls.invalid("This print is finished.") }
   pin = saved.pins.first_where(it => it.id == pin_id)
     else fail calls.invalid("That pin has been replaced or taken down since you saw it.")
   if not member.may_take_down(pin) {

@@ -1,4 +1,6 @@
-// A print, as it's saved, and what a turn or a pin does to it.
+// A print, as it's saved, and what a turn does to it.
+part print_pins
+
 import calls
 import ../share/design { Design }
 import ../share/inks { Ink }
@@ -97,6 +99,13 @@ pub fn Print.play(edit self, player_id: Str, move: Move, next_id: Str, now: Mome
   claim if succeeds { (@stage == :finished(now)) == @is_spent() }
   claim if succeeds { @stage is :on_press(_) or @stage == :finished(now) }
 
+  // A pin that stays up changes only in its steps.
+  claim every kept in @pins {
+    any pin in old @pins { identical(kept, Pin { ..pin, steps: kept.steps }) }
+  }
+
+  claim if succeeds and (old self).has_sound_pins() { @has_sound_pins() }
+
   turn = @seen_turn(move.turn_number)
   if turn.member_id != player_id { fail calls.forbidden("It isn't your turn.") }
   @check_ink(move.ink)
@@ -108,14 +117,21 @@ pub fn Print.play(edit self, player_id: Str, move: Move, next_id: Str, now: Mome
   is_last = @layers.size + 1 == @design.inks.size or impression.carved.size == @design.target.size
   @layers.push(Layer { impression, printer_id: player_id, note: move.note, printed_at: now })
   @stage = if is_last { :finished(now) } else { :on_press(turn.handed_to(next_id, now)) }
-  @pins = if is_last { [] } else { carried_pins(@design, @impressions(), @pins) }
-}
+  printed = @impressions()
+  @pins = if is_last { [] } else { carried_pins(@design, printed, @pins) }
+  prove every pin in old @pins {
+    can_print(@design, old @layers, pin.steps)
+      == (pin.steps.size >= 1
+        and trial.is_printable(@design, printed[..printed.size - 1], pin.steps))
+  } by {
+    printable_means_can_print(@design, old @layers, printed[..printed.size - 1], pin.steps)
+  }
 
-// The pins that stay up after the last of `printed`, with the steps that they have left.
-fn carried_pins(design: Design, printed: [Impression], pins: [Pin]) -> List<Pin> {
-  pins
-    .map(pin => Pin { ..pin, steps: trial.carried_on(design, printed, pin.steps) })
-    .filter(pin => not pin.steps.is_empty())
+  prove every pin in @pins {
+    can_print(@design, @layers, pin.steps) == trial.is_printable(@design, printed, pin.steps)
+  } by {
+    printable_means_can_print(@design, @layers, printed, pin.steps)
+  }
 }
 
 fn Print.check_ink(self, ink: Ink) {
@@ -130,44 +146,4 @@ fn Print.check_ink(self, ink: Ink) {
 
 pub fn Turn.handed_to(self, member_id: Str, now: Moment) -> Turn {
   Turn { member_id, number: @number + 1, since: now }
-}
-
-// Whether a print that's on the press has no more pins than it holds, one for each author, and all
-// can be printed. A finished print has none.
-pub fn Print.has_sound_pins(self) -> Bool {
-  printed = @impressions()
-  (@stage is :on_press(_) or @pins.is_empty()) and @pins.size <= 20 and every i, pin in @pins {
-    not pin.steps.is_empty()
-      and trial.is_printable(@design, printed, pin.steps)
-      and every j in 0..i { @pins[j].author_id != pin.author_id }
-  }
-}
-
-// What a member sends to be pinned up. `layer_count` is how many layers they were shown.
-pub data Proposal { layer_count: Int, steps: List<TrialStep>, note: Note = "" }
-
-// Adds a pin after all the others, in place of any that its author had.
-pub fn Print.pin_up(edit self, id: Str, author_id: Str, proposal: Proposal, now: Moment) {
-  if @stage is :finished(_) { fail calls.invalid("This print is finished.") }
-  if proposal.layer_count != @layers.size {
-    fail calls.invalid("A layer has been printed since you saw the block. Have another look at it.")
-  }
-
-  if proposal.steps.is_empty() { fail calls.invalid("A pin needs at least one step.") }
-  printed = @impressions()
-  if not trial.is_printable(@design, printed, proposal.steps) {
-    fail calls.invalid("That trial can't be printed from the block as it stands.")
-  }
-
-  others = @pins.filter(pin => pin.author_id != author_id)
-  if others.size >= max_pins {
-    fail calls.invalid("This print has {max_pins} pins, and there's no room for another.")
-  }
-
-  steps = trial.fitted(@design, printed, proposal.steps)
-  @pins = others + [Pin { id, author_id, note: proposal.note, steps, pinned_at: now }]
-}
-
-pub fn Print.without_pin_of(self, author_id: Str) -> Print {
-  Print { ..self, pins: @pins.filter(pin => pin.author_id != author_id) }
 }

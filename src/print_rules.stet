@@ -1,7 +1,8 @@
 // How a saved print may change. State.rules asks each of these about every print that a change
 // touches. They don't share the mutations' helpers, so that a slip there is caught here.
+import ../share/trial
 import ./club { Club }
-import ./print { Pin, Print, patience }
+import ./print { Pin, Print, max_pins, patience }
 
 // `before` is none for a print that's starting, and `after` for one that's being deleted. `club` is
 // the print's club, as it was before.
@@ -110,11 +111,12 @@ pub fn PrintChange.finishes_when_due(self) -> Bool {
 pub fn PrintChange.pins_in_own_name(self) -> Bool {
   now = @after else return true
   has_new_layer = now.layers.size > @layers_before()
-  now.pins.all(pin => {
+  every i in 0..now.pins.size {
+    pin = now.pins[i]
     (pin.author_id == @user_id and pin.pinned_at == @time)
       or (@before is some(was)
-        and was.pins.any(it => is_same_pin(it, pin) and (has_new_layer or it.steps == pin.steps)))
-  })
+        and (was.pins.has(pin) or (has_new_layer and was.pins.any(it => is_same_pin(it, pin)))))
+  }
 }
 
 fn is_same_pin(a: Pin, b: Pin) -> Bool {
@@ -126,4 +128,17 @@ pub fn PrintChange.unpins_by_right(self) -> Bool {
   (some(was), some(now)) = (@before, @after) else return true
   if now.layers.size > was.layers.size or now.stage is :finished(_) or @is_by_host() { return true }
   was.pins.all(pin => pin.author_id == @user_id or now.pins.has(pin))
+}
+
+// This is about one print, and does share a helper with the mutations. Print.has_sound_pins says
+// the same for proofs, without it.
+pub fn has_printable_pins_one_each(after: Print?) -> Bool {
+  now = after else return true
+  printed = now.impressions()
+  room = if now.stage is :on_press(_) { max_pins } else { 0 }
+  now.pins.size <= room
+    and Set.of(now.pins.map(pin => pin.author_id)).size == now.pins.size
+    and now.pins.all(
+      pin => not pin.steps.is_empty() and trial.is_printable(now.design, printed, pin.steps)
+    )
 }

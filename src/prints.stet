@@ -66,6 +66,16 @@ export query one(user: User, now: Now, db: State, id: Text) -> ShownPrint {
       and result.turn?.is_mine == it.turn().map(turn => turn.member_id == user.id)
   }
 
+  // Each pin is shown with its saved steps, and the likeness that they lead to. The best is first.
+  claim if succeeds {
+    db.saved_print(id) is some(it)
+      and result.pins.size == it.pins.size
+      and every shown in result.pins {
+        any pin in it.pins { is_shown_as(it, pin, shown) }
+      }
+      and every i in 1..result.pins.size { result.pins[i - 1].likeness >= result.pins[i].likeness }
+  }
+
   (member, saved) = access.print(db, user, id)
   ShownPrint {
     id,
@@ -98,7 +108,16 @@ fn shown_turn(db: State, member: Membership, turn: Turn, now: Moment) -> ShownTu
   }
 }
 
+spec fn is_shown_as(saved: Print, pin: Pin, shown: ShownPin) -> Bool {
+  shown.id == pin.id
+    and identical(shown.steps, pin.steps)
+    and shown.likeness
+      == scoring.assess(saved.design, trial.pulled(saved.impressions(), pin.steps)).likeness
+}
+
 fn shown_pin(db: State, member: Membership, saved: Print, pin: Pin) -> ShownPin {
+  claim is_shown_as(saved, pin, result)
+
   ShownPin {
     id: pin.id,
     author: account.name_of(db, pin.author_id),

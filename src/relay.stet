@@ -5,7 +5,7 @@ import server/private_rows { Private }
 import ./access { Membership }
 import ./club { Club }
 import ./invitation_code { InvitationCode }
-import ./print { Print }
+import ./print { Print, has_pin_by }
 import ./reminders
 import ./state { State }
 
@@ -60,12 +60,20 @@ fn withdraw_from_prints(
     }
   }
 
+  claim every key: Text {
+    not has_pin_of(db.prints.row(key), member.club_id, leaver_id)
+  }
+
   next_id = member.club.next_after(leaver_id)
   before = copy db.prints
   ids = before.all_with_key(it => it.on_press, member.club_id).keys()
   for done, id in ids {
     invariant every i in 0..done {
       if is_waiting_for(db.prints.row(ids[i]), member.club_id, leaver_id) { next_id == leaver_id }
+    }
+
+    invariant every i in 0..done {
+      not has_pin_of(db.prints.row(ids[i]), member.club_id, leaver_id)
     }
 
     invariant every key: Text {
@@ -79,17 +87,29 @@ fn withdraw_from_prints(
       db.save_print(id, member.club_id, Print { ..unpinned, stage: :on_press(next_turn) })
       prove is_same_or_handed_on(before.row(id), db.prints.row(id), member, leaver_id, now)
       reminders.schedule(edit tx, id, next_turn)
-    } else if saved.pins.any(pin => pin.author_id == leaver_id) {
+    } else if saved.stage is :on_press(_) and saved.is_pinned_by(leaver_id) {
       db.save_print(id, member.club_id, unpinned)
+      prove is_same_or_handed_on(before.row(id), db.prints.row(id), member, leaver_id, now)
     }
 
     prove if is_waiting_for(db.prints.row(id), member.club_id, leaver_id) { next_id == leaver_id }
+    prove not has_pin_of(db.prints.row(id), member.club_id, leaver_id)
+  }
+
+  prove every key: Text {
+    if has_pin_of(db.prints.row(key), member.club_id, leaver_id) { ids.has(key) }
   }
 }
 
 spec fn is_waiting_for(row: Private<Print>?, club_id: Str, member_id: Str) -> Bool {
   row?.read(private_rows.read_as(club_id))?.stage is some(:on_press(turn))
     and turn.member_id == member_id
+}
+
+spec fn has_pin_of(row: Private<Print>?, club_id: Str, member_id: Str) -> Bool {
+  row?.read(private_rows.read_as(club_id))?.stage is some(:on_press(_))
+    and row?.read(private_rows.read_as(club_id))?.pins is some(pins)
+    and has_pin_by(pins, member_id)
 }
 
 // The proofs of the rules about prints need to know that only the leaver's turns and pins change.
@@ -105,7 +125,7 @@ spec fn is_same_or_handed_on(
   a.read(private_rows.read_as(member.club_id)) is some(first)
     and b.read(private_rows.read_as(member.club_id)) is some(second)
     and identical(second, Print { ..first, stage: second.stage, pins: second.pins })
-    and identical(second.pins, first.pins.filter(pin => pin.author_id != leaver_id))
+    and second.is_unpinned(first, leaver_id)
     and first.stage is :on_press(turn)
     and second.stage is :on_press(next)
     and if turn.member_id == leaver_id {

@@ -166,11 +166,6 @@ pub State is saved_state.Stored {
       }
 
       proved require if before.has_sound_pins() { after.has_sound_pins() }
-      proved require if before.has_sound_clubs()
-          and before.has_sound_pins()
-          and before.has_members_pins() {
-        after.has_members_pins()
-      }
     }
   }
 
@@ -186,8 +181,10 @@ pub State is saved_state.Stored {
     has_authors = all_touched_prints(before, after, row => after.has_authors_for(row))
     checks.guard_rule("a pin's author is in the club", has_authors)
 
-    sound_pins =
-      after.prints.all_changes(before.prints, (_, _, row) => inside(row)?.has_sound_pins() != false)
+    sound_pins = after.prints.all_changes(
+      before.prints,
+      (_, _, row) => print_rules.has_printable_pins_one_each(inside(row)),
+    )
     checks.guard_rule("a print on the press has up to 20 printable pins, one each", sound_pins)
 
     has_clubs = after.prints.all_new_values(
@@ -225,18 +222,9 @@ pub spec fn State.has_sound_pins(self) -> Bool {
   }
 }
 
-// Each pin's author is in that print's club.
-spec fn State.has_members_pins(self) -> Bool {
-  every id: Text {
-    if @prints.row(id) is some(row) and @saved_print(id) is some(it) {
-      every pin in it.pins { @has_member(row.owner, pin.author_id) }
-    }
-  }
-}
-
 pub proof fn new_state_is_sound() {
   claim State {}.has_sound_clubs() and State {}.has_sound_turns()
-  claim State {}.has_sound_pins() and State {}.has_members_pins()
+  claim State {}.has_sound_pins()
 }
 
 fn State.has_player_for(self, row: Private<Print>?) -> Bool {

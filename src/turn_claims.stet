@@ -5,7 +5,9 @@
 // then stop looking inside those.
 import server/backend { Now, Tx, User }
 import ../share/press
-import ./print { Move }
+import ../share/trial
+import ./pins
+import ./print { Move, Print, Proposal }
 import ./state { State }
 import ./turns
 
@@ -64,4 +66,53 @@ pub fn end_early(user: User, now: Now, edit db: State, id: Text, turn_number: In
   }
 
   turns.end_early(user, now, edit db, id, turn_number)
+}
+
+pub fn put_up(user: User, now: Now, edit db: State, edit tx: Tx, id: Text, proposal: Proposal) {
+  spec was = (old db).saved_print(id)
+  claim succeeds
+    == ((old db).shows_print_to(id, user.id)
+      and was is some(it)
+      and it.accepts_pin(user.id, proposal))
+  claim if succeeds { changes_only_pins(old db, db, id) }
+  claim if succeeds {
+    was is some(earlier)
+      and db.saved_print(id)?.pins.last() is some(new)
+      and new.author_id == user.id
+      and new.note == proposal.note
+      and new.steps.size == proposal.steps.size
+      and trial.is_trimmed(new.steps, earlier.impressions(), proposal.steps)
+  }
+
+  pins.put_up(user, now, edit db, edit tx, id, proposal)
+  prove db.prints.differs_only_at((old db).prints, id)
+}
+
+pub fn take_down(user: User, edit db: State, id: Text, pin_id: Text) {
+  spec named = (old db).saved_print(id)?.pins.first_where(pin => pin.id == pin_id)
+  claim succeeds
+    == ((old db).club_of_print(id) is some(club)
+      and club.relay.has(user.id)
+      and (old db).saved_print(id)?.stage is some(:on_press(_))
+      and named is some(pin)
+      and (user.id == pin.author_id or user.id == club.host_id))
+  claim if succeeds { changes_only_pins(old db, db, id) }
+  claim if succeeds {
+    (old db).saved_print(id) is some(earlier)
+      and db.saved_print(id) is some(later)
+      and named is some(pin)
+      and later.is_unpinned(earlier, pin.author_id)
+  }
+
+  pins.take_down(user, edit db, id, pin_id)
+}
+
+// So the block, the layers, the turn and its two days, and the day's tallies all stay as they were.
+spec fn changes_only_pins(before: State, after: State, id: Str) -> Bool {
+  identical(after.clubs, before.clubs)
+    and identical(after.tallies, before.tallies)
+    and after.prints.differs_only_at(before.prints, id)
+    and before.saved_print(id) is some(earlier)
+    and after.saved_print(id) is some(later)
+    and identical(later, Print { ..earlier, pins: later.pins })
 }

@@ -87,7 +87,10 @@ view Stepper(print: ShownPrint, pin: ShownPin, on.close) {
     <div class="pair">
       <StepCard design={print.design} printed={@printed} steps={pin.steps} number={@number}/>
       <figure>
-        <Block side={print.design.side} carved={trial.carved_by(@printed, pin.steps[..@number])}/>
+        <Block
+          side={print.design.side}
+          carved={press.carved_after(trial.pulled(@printed, pin.steps[..@number]))}
+        />
         <figcaption>"The block"</figcaption>
       </figure>
     </div>
