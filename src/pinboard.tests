@@ -165,3 +165,47 @@ test "a pin is accepted after a pass, and one that's overtaken by a layer is ref
     expect owls.bo.send(Server.prints.one(id)).pins.map(it => it.author) == ["cy"]
   })
 }
+
+test "a pin that arrives leaves a member's ticks and their undo alone" {
+  play(() => {
+    owls = night_owls()
+    id = start_meadow(owls)
+    tab = owls.bo.open_tab("/prints/{id}")
+    if each(true, false) {
+      tab.click("Your trial")
+      tab.click("Add a step")
+    }
+
+    tick(tab, [(1, 1), (1, 2)])
+    pin(owls.cy, id, [step_of(:sky, [])])
+    expect becomes_true(10s, () => tab.count(css(".pins > li")) == 1) and ticked(tab) == 2
+    tab.click("Undo")
+    expect ticked(tab) == 1
+  })
+}
+
+test "a pin can be copied and used on a device whose storage is full" {
+  play(() => {
+    owls = night_owls()
+    id = start_night_owl(owls)
+    pin(owls.cy, id, rash_trial())
+    tab = owls.bo.open_tab("/prints/{id}")
+    tab.set_storage_full(true)
+    tab.click("Copy into your trial: cy's pin")
+    expect results(tab) == ["30% · 0 stuck"]
+    tab.click("Use the first step of cy's pin")
+    expect ticked(tab) == 18 and tab.is_visible("Print in Umber")
+  })
+}
+
+test "trials and pins don't break under random use" {
+  set_time_limit(3m)
+  play(() => {
+    owls = night_owls()
+    id = start_meadow(owls)
+    pin(owls.cy, id, [step_of(:lemon, [0]), step_of(:sky, [4])])
+    tab = owls.bo.open_tab("/prints/{id}")
+    tab.click("Copy into your trial: cy's pin")
+    tab.run_random_steps(40)
+  })
+}
