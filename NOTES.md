@@ -71,7 +71,7 @@ There are none.
 - Wherever a turn or a step is previewed, and in the question before printing, a warning counts the cells that are the right color now and wouldn't be after this ink. The layer isn't refused, and nobody is told the best order.
 - On a phone, the preview and its likeness stay in view while cells are ticked, in a turn and in a trial.
 - Any member can build a trial on a print that's on the press. Each step follows a real layer's rules, and none follows once the inks or the block are used up. The last step is the one that's being worked on, and taking it back returns to the one before.
-- A trial and its note are separate from a player's ticks, but are kept as long and as privately. So a trial goes when a layer is printed, and only a pin carries on.
+- A trial and its note are separate from a player's ticks, but are kept as long and as privately. So a trial goes when a layer is printed, and only a pin carries on. A tab also remembers whether it was showing the press or the trial.
 - A pin's note has up to 200 characters. Pinning again replaces a member's pin, and counts as a new time of pinning. It's allowed on a print that has 20.
 - Pinning is refused if a layer has been printed since the member saw the block. A pass or a skip doesn't matter.
 - Pins are listed by their final likeness in whole percents, highest first, and among equals the earliest pinned first.
