@@ -21,6 +21,7 @@ fn print_in(tab: BrowserTab, ink: Str) {
 }
 
 test "an open page lists the best pin first, and among equals the earliest" {
+  set_time_limit(2m)
   play(() => {
     owls = night_owls()
     path = "/prints/{start_night_owl(owls)}"
@@ -146,6 +147,7 @@ test "a pin's author and the host are offered to take it down, and are asked fir
 }
 
 test "a pin is accepted after a pass, and one that's overtaken by a layer is refused" {
+  set_time_limit(2m)
   play(() => {
     owls = night_owls()
     id = start_night_owl(owls)

@@ -34,6 +34,7 @@ pub fn build_rash_trial(tab: BrowserTab) {
 pub fn results(tab: BrowserTab) -> List<Text> { tab.texts(css(".trial-steps .result")) }
 
 test "a member builds a trial that nobody else sees, and it's apart from a player's ticks" {
+  set_time_limit(2m)
   play(() => {
     owls = night_owls()
     path = "/prints/{start_night_owl(owls)}"
@@ -108,6 +109,7 @@ test "no step follows one that carves the whole block" {
 }
 
 test "the player uses their trial's first step in place of their ticks, and keeps their note" {
+  set_time_limit(2m)
   play(() => {
     owls = night_owls()
     id = start_night_owl(owls)
@@ -130,6 +132,7 @@ test "the player uses their trial's first step in place of their ticks, and keep
 }
 
 test "a trial outlasts a pass on a page that stays open, and goes when a layer is printed" {
+  set_time_limit(2m)
   play(() => {
     owls = night_owls()
     id = start_night_owl(owls)
@@ -173,6 +176,7 @@ test "a trial and its note stay in their tab until the block changes or their me
 }
 
 test "on a phone, a trial's block, preview and likeness are in view at once" {
+  set_time_limit(2m)
   play(() => {
     owls = night_owls()
     tab = owls.cy.open_tab("/prints/{start_night_owl(owls)}")

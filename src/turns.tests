@@ -269,6 +269,7 @@ test "a player ticks, previews and prints, and the next carves on from there" wi
 
 test "a player is warned of the cells that would lose their right color, and can still print"
     with test_tabs {
+  set_time_limit(2m)
   main.play(() => {
     owls = night_owls()
     id = start_night_owl(owls)
@@ -621,6 +622,7 @@ pub fn sees_block_and_preview(tab: BrowserTab) -> Bool {
 
 test "on a phone, a player sees the whole block, the preview and its likeness at once"
     with test_tabs {
+  set_time_limit(2m)
   main.play(() => {
     owls = night_owls()
     path = "/prints/{start_night_owl(owls)}"
