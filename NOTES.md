@@ -24,6 +24,8 @@ There are none.
 - No trial or pin ever changes the block, the layers, whose turn it is or its two days.
 - Every pin has a step or more, and can be printed from the block as it stands. Printing its steps gives exactly the picture and likeness that it shows.
 - A pin is only put up in its author's own name, and keeps its author, note and time of pinning.
+- Only the person who took a pin down can put it back, and they can't alter it by doing so.
+- Putting a pin back never changes the block, the layers, whose turn it is or its two days.
 - A pin only changes when a layer is printed. Otherwise it stays until its author or the host takes it down, its author replaces it or goes, or the print ends.
 - A print has 20 pins at most, one for each member. A finished print has none, and nor has anyone who isn't in the club.
 
@@ -37,7 +39,7 @@ There are none.
 |-|-|
 | A visitor | Read how to play, create an account and sign in. |
 | Anyone who is signed in | Found a club, and be its host. See a club's name, host and size if its invitation link works for them, and join by that link. |
-| A member | See the club, its members' names, its prints and their pins. Print or pass on their own turn. Skip a turn that has waited two days. Build a trial, pin it up, and take their own pin down. Leave. |
+| A member | See the club, its members' names, its prints and their pins. Print or pass on their own turn. Skip a turn that has waited two days. Build a trial, pin it up, and take their own pin down. Put back the last pin that they took down. Leave. |
 | The host | All that a member may. Start a print, play a finished one again, finish one early, and discard one that has no ink on it. Skip any turn. Take down any pin. Rename the club, order the relay, see and replace the invitation link, remove a member, and make another member the host. Close the club once nobody else is in it. |
 | The site's staff and admins | Look after accounts. Their role gives them no way into a club. |
 
@@ -79,6 +81,11 @@ There are none.
 - Using the first step of a pin or a trial replaces the player's ticks and ink, and keeps their note. Later changes to the pin leave the ticks alone.
 - When a layer is printed, a pin whose first step has that ink loses that step, and all other pins come down. The cuts of that step that weren't made move to its next one, and carved cells drop out. Steps after one that now uses up the block go, and a pin with no steps left comes down.
 - Taking a pin down asks first, and is refused if its author has replaced it since.
+- For ten minutes, by the server's clock, whoever took a pin down is offered to put it back, through a reload or a restart. The offer is for the last that they took down on that print, and is used up by putting it back. It stays with them if the club has a new host. A pin that went in any other way gets none.
+- Putting a pin back doesn't ask first, and the pin has its old place in the list. Until then, nobody is sent its note or steps.
+- A pin that's down follows each layer just as it would have if it had stayed up. If that would have brought it down, it can't be put back.
+- Nor can a pin be put back while its author has another up or isn't in the club, while the print has 20, or once the print is finished. The offer is only shown while it would be accepted. A refused request says why, and doesn't use the offer up.
+- Beside the tabs at the top of a print, a link to the pins says how many there are and their highest likeness. It isn't there when there are none.
 - Pins send no mail and count towards no day's limit. A disabled member's pins stay up.
 - A refusal for a day's limit names the limit and says when it lifts, and the host keeps their unfinished picture. Clubs and prints from before the app had limits stay, and count towards no day.
 - The studio shows up to 50 of the prints on a person's presses, starting with those that wait for them. A club's screen has all of its own.
