@@ -5,7 +5,7 @@ import server/backend { User }
 import server/members { Members }
 import server/private_rows { Private, Reader }
 import ./club { Club }
-import ./print { Pin, Print, Turn, patience }
+import ./print { Pin, Print, TakenDown, Turn, patience }
 import ./state { State }
 
 // Shows that a user is in a club. Only this module can make one, so a query can't skip the check.
@@ -114,6 +114,11 @@ pub fn Membership.may_take_down(self, pin: Pin) -> Bool {
   claim result == (@user_id == pin.author_id or @user_id == @club.host_id)
 
   pin.author_id == @user_id or @is_host()
+}
+
+// Nobody else may put this pin back or is offered it, not even its author or the host.
+pub fn Membership.last_taken_down(self, saved: Print) -> TakenDown? {
+  saved.taken_down.first_where(it => it.taker_id == @user_id)
 }
 
 // Returns a print's title, for a mail to the person who has that turn at it now.

@@ -114,9 +114,10 @@ test "nothing that a member is sent has the link, or another member's address" w
     (code, bo_id, cy) = (code_of(owls.ann, owls.id), member_id(owls.ann, owls.id, "bo"), owls.cy)
     pinning = Server.pins.put_up(id, proposal(0, [step_of(:lemon, [0])]))
     owls.bo.send(pinning)
+    (pinned, cys) = (cy.post_call(pinning), pin_id_of(cy, id, "cy"))
     answers = [
-      cy.post_call(pinning),
-      cy.post_call(Server.pins.take_down(id, pin_id_of(cy, id, "cy"))),
+      pinned,
+      cy.post_call(Server.pins.take_down(id, cys)),
       cy.post_call(Server.account.me()),
       cy.post_call(Server.clubs.mine()),
       cy.post_call(Server.clubs.one(owls.id)),
@@ -125,6 +126,7 @@ test "nothing that a member is sent has the link, or another member's address" w
       cy.post_call(Server.gallery.finished(owls.id, none)),
       cy.post_call(Server.prints.one(id)),
       cy.post_call(Server.prints.one(done)),
+      cy.post_call(Server.pins.put_back(id, cys)),
       cy.post_call(Server.invitations.preview(owls.id, code)),
       cy.post_call(Server.invitations.accept(owls.id, code)),
     ]
@@ -135,6 +137,7 @@ test "nothing that a member is sent has the link, or another member's address" w
       cy.post_call(Server.invitations.replace_link(owls.id)),
       cy.post_call(Server.pins.put_up(done, proposal(1, [step_of(:sky, [])]))),
       cy.post_call(Server.pins.take_down(id, pin_id_of(cy, id, "bo"))),
+      cy.post_call(Server.pins.put_back(id, cys)),
       cy.post_call(Server.prints.start(owls.id, meadow(), "Mine", bo_id)),
       cy.post_call(Server.prints.start_again(done)),
       cy.post_call(Server.relay.remove(owls.id, bo_id)),
@@ -206,7 +209,9 @@ fn set_up_club(name: Str, host: TestClient, member: TestClient, removed: TestCli
   next_id = host.send(Server.prints.start(club_id, meadow(), "{name}'s next print", first))
   pinning = Server.pins.put_up(next_id, proposal(0, [step_of(:lemon, [0]), step_of(:sky, [4])]))
   host.send(pinning)
-  host.send(Server.pins.take_down(next_id, pin_id_of(host, next_id, name)))
+  pin_id = pin_id_of(host, next_id, name)
+  host.send(Server.pins.take_down(next_id, pin_id))
+  host.send(Server.pins.put_back(next_id, pin_id))
   host.send(pinning)
   member.send(pinning)
   member.send(Server.relay.leave(club_id))

@@ -1,4 +1,5 @@
-// Pinning a trial up for the club, and taking it down. turn_claims.stet has the claims about these.
+// Pinning a trial up for the club, taking it down and putting it back. turn_claims.stet has the
+// claims about these.
 import calls
 import server/backend { Now, Tx, User }
 import ./access
@@ -22,7 +23,7 @@ export mutation put_up(
 }
 
 // A pin that replaces another has a new id, so nobody takes down one that they haven't seen.
-export mutation take_down(user: User, edit db: State, id: Text, pin_id: Text) {
+export mutation take_down(user: User, now: Now, edit db: State, id: Text, pin_id: Text) {
   (member, saved) = access.print(db, user, id)
   if saved.stage is :finished(_) { fail calls.invalid("This print is finished.") }
   pin = saved.pins.first_where(it => it.id == pin_id)
@@ -31,5 +32,20 @@ export mutation take_down(user: User, edit db: State, id: Text, pin_id: Text) {
     fail calls.forbidden("Only its author or the host can take a pin down.")
   }
 
-  db.save_print(id, member.club_id, saved.without_pin_of(pin.author_id))
+  var unpinned = saved
+  unpinned.take_down(pin, user.id, now)
+  db.save_print(id, member.club_id, unpinned)
+}
+
+// The request only names the pin, so nothing about it can be altered.
+export mutation put_back(user: User, now: Now, edit db: State, id: Text, pin_id: Text) {
+  (member, saved) = access.print(db, user, id)
+  if saved.stage is :finished(_) { fail calls.invalid("This print is finished.") }
+  not_theirs = "You can only put back the last pin that you took down, once and within ten minutes."
+  taken = member.last_taken_down(saved) else fail calls.invalid(not_theirs)
+  if taken.pin.id != pin_id { fail calls.invalid(not_theirs) }
+
+  var restored = saved
+  restored.put_back(taken, member.club.relay, now)
+  db.save_print(id, member.club_id, restored)
 }

@@ -265,3 +265,67 @@ test "if two members pin at once on a print that has room for one, one is refuse
     })
   })
 }
+
+// Takes down an author's pin, and returns its id.
+pub fn take_down_pin_of(member: TestClient, id: Str, author: Str) -> Text {
+  pin_id = pin_id_of(member, id, author)
+  member.send(Server.pins.take_down(id, pin_id))
+  pin_id
+}
+
+pub const not_yours =
+  "You can only put back the last pin that you took down, once and within ten minutes."
+
+// Asks to put a pin back, expects that to be refused and change nothing, and returns the reason.
+pub fn refusal(member: TestClient, id: Str, pin_id: Str) -> Text {
+  saved = stored_rows().filter(row => row.table == "prints")
+  member.send(Server.pins.put_back(id, pin_id)) catch e {
+    expect stored_rows().filter(row => row.table == "prints") == saved
+    return e.message
+  }
+
+  "It was put back."
+}
+
+test "a pin that's put back leaves the print as it was, with no mail or count" {
+  play(() => {
+    owls = night_owls()
+    id = start_night_owl(owls)
+    wait(1h)
+    for member in [copy owls.cy, copy owls.bo, copy owls.ann] {
+      pin(member, id, good_trial(), "Gold first")
+    }
+
+    (since, shown) = (checkpoint(), owls.ann.send(Server.prints.one(id)))
+    tallies = stored_rows().filter(row => row.table == "tallies")
+    pin_id = take_down_pin_of(owls.ann, id, each("cy", "bo", "ann"))
+    wait(1m)
+    owls.ann.send(Server.pins.put_back(id, pin_id))
+    expect owls.ann.send(Server.prints.one(id)) == shown
+    wait(1h)
+    expect since.outgoing_calls("MAIL").is_empty()
+    expect stored_rows().filter(row => row.table == "tallies") == tallies
+  })
+}
+
+test "only whoever took a pin down can put it back, even under a new host" {
+  play(() => {
+    (owls, di) = (night_owls(), joined("di"))
+    id = start_night_owl(owls)
+    pin(owls.cy, id, good_trial())
+    cys = take_down_pin_of(owls.ann, id, "cy")
+    if each(false, true) {
+      owls.ann.send(Server.relay.make_host(owls.id, member_id(owls.ann, owls.id, "bo")))
+    }
+
+    expect refusal(owls.bo, id, cys) == not_yours and refusal(owls.cy, id, cys) == not_yours
+    for asked in [copy id, "none"] {
+      expect di.send(Server.pins.put_back(asked, cys)) fails e
+        and e.kind is :not_found
+        and e.message == "That print has been discarded, or you aren't in its club."
+    }
+
+    owls.ann.send(Server.pins.put_back(id, cys))
+    expect listed(owls.bo, id) == ["cy 100%"]
+  })
+}

@@ -27,14 +27,21 @@ pub data Pin { id: Text, author_id: Text, note: Note, steps: List<TrialStep>, pi
 
 pub const max_pins = 20
 
+// The last pin that someone took down. Its steps follow each layer as if it were still up, and
+// there are none left once it would have come down.
+pub data TakenDown { pin: Pin, taker_id: Text, taken_at: Moment }
+
+pub const time_to_put_back = 10m
+
 // The first layer is the one on the paper, and the last is on top. The pins are in the order that
-// they were pinned.
+// they were pinned, which is that of their ids.
 pub data Print {
   title: Title,
   design: Design,
   layers: List<Layer> = [],
   stage: Stage,
   pins: List<Pin> = [],
+  taken_down: List<TakenDown> = [],
 }
 
 pub fn Print.turn(self) -> Turn? {
@@ -80,7 +87,13 @@ pub fn Print.seen_turn(self, turn_number: Int) -> Turn {
 pub fn Print.play(edit self, player_id: Str, move: Move, next_id: Str, now: Moment) {
   claim succeeds == (old self).accepts(player_id, move)
   claim if fails { identical(self, old self) }
-  claim identical(self, Print { ..old self, layers: @layers, stage: @stage, pins: @pins })
+  claim identical(self, Print {
+    ..old self,
+    layers: @layers,
+    stage: @stage,
+    pins: @pins,
+    taken_down: @taken_down,
+  })
 
   // One layer goes on top. It's the block as it stood, less the cuts.
   claim if succeeds {
@@ -119,6 +132,7 @@ pub fn Print.play(edit self, player_id: Str, move: Move, next_id: Str, now: Mome
   @stage = if is_last { :finished(now) } else { :on_press(turn.handed_to(next_id, now)) }
   printed = @impressions()
   @pins = if is_last { [] } else { carried_pins(@design, printed, @pins) }
+  @taken_down = if is_last { [] } else { @taken_down.map(it => it.carried_on(@design, printed)) }
   prove every pin in old @pins {
     can_print(@design, old @layers, pin.steps)
       == (pin.steps.size >= 1

@@ -1,5 +1,7 @@
-// How a print's pins are put up, carried on and taken down.
+// How a print's pins are put up, carried on, taken down and put back.
 part of print
+
+const no_room = "This print has {max_pins} pins, and there's no room for another."
 
 // What a member sends to be pinned up. `layer_count` is how many layers they were shown.
 pub data Proposal { layer_count: Int, steps: List<TrialStep>, note: Note = "" }
@@ -45,9 +47,7 @@ pub fn Print.pin_up(edit self, id: Str, author_id: Str, proposal: Proposal, now:
   }
 
   others = @pins.filter(pin => pin.author_id != author_id)
-  if others.size >= max_pins {
-    fail calls.invalid("This print has {max_pins} pins, and there's no room for another.")
-  }
+  if others.size >= max_pins { fail calls.invalid(no_room) }
 
   steps = trial.fitted(@design, printed, proposal.steps)
   proof printable_means_can_print(@design, @layers, printed, steps)
@@ -82,6 +82,42 @@ pub fn Print.without_pin_of(self, author_id: Str) -> Print {
   claim every pin in @pins { pin.author_id == author_id or result.pins.has(pin) }
 
   Print { ..self, pins: @pins.filter(pin => pin.author_id != author_id) }
+}
+
+// Keeps the pin for `taker_id` to put back, in place of any that they took down before. Those that
+// it's too late to put back are dropped.
+pub fn Print.take_down(edit self, pin: Pin, taker_id: Str, now: Moment) {
+  @pins = @without_pin_of(pin.author_id).pins
+  others = @taken_down.filter(it => it.taker_id != taker_id and not it.is_too_late(now))
+  @taken_down = others + [TakenDown { pin, taker_id, taken_at: now }]
+}
+
+fn TakenDown.is_too_late(self, now: Moment) -> Bool { now - @taken_at >= time_to_put_back }
+
+fn TakenDown.carried_on(self, design: Design, printed: [Impression]) -> TakenDown {
+  TakenDown { ..self, pin: Pin { ..@pin, steps: trial.carried_on(design, printed, @pin.steps) } }
+}
+
+// Says why a pin can't be put back, or is none if it can. `relay` is the club's.
+pub fn Print.why_not_put_back(self, taken: TakenDown, relay: [Text], now: Moment) -> Text? {
+  pin = taken.pin
+  if taken.is_too_late(now) { return "A pin can only be put back within ten minutes." }
+  if not relay.has(pin.author_id) { return "That pin's author isn't in the club any more." }
+  if pin.steps.is_empty() or not trial.is_printable(@design, @impressions(), pin.steps) {
+    return "A layer has been printed since, and that pin doesn't carry on from it."
+  }
+
+  if @is_pinned_by(pin.author_id) { return "That pin's author has put up another since." }
+  if @pins.size >= max_pins { return no_room }
+  none
+}
+
+// Returns a pin to its old place, which uses up its taker's offer.
+pub fn Print.put_back(edit self, taken: TakenDown, relay: [Text], now: Moment) {
+  if @why_not_put_back(taken, relay, now) is some(reason) { fail calls.invalid(reason) }
+  place = @pins.find_where(it => it.id > taken.pin.id) else @pins.size
+  @pins.insert(place, taken.pin)
+  @taken_down = @taken_down.filter(it => it.taker_id != taken.taker_id)
 }
 
 // The pins that stay up after the last of `printed`, with the steps that they have left.

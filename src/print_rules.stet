@@ -2,7 +2,7 @@
 // touches. They don't share the mutations' helpers, so that a slip there is caught here.
 import ../share/trial
 import ./club { Club }
-import ./print { Pin, Print, max_pins, patience }
+import ./print { Pin, Print, max_pins, patience, time_to_put_back }
 
 // `before` is none for a print that's starting, and `after` for one that's being deleted. `club` is
 // the print's club, as it was before.
@@ -107,7 +107,8 @@ pub fn PrintChange.finishes_when_due(self) -> Bool {
       or now.layers.last()?.impression.carved.size == now.design.target.size)
 }
 
-// A pin that isn't the user's own, put up now, was there before. Only a layer changes its steps.
+// A pin that isn't the user's own, put up now, was there before or is being put back. Only a layer
+// changes its steps.
 pub fn PrintChange.pins_in_own_name(self) -> Bool {
   now = @after else return true
   has_new_layer = now.layers.size > @layers_before()
@@ -115,7 +116,35 @@ pub fn PrintChange.pins_in_own_name(self) -> Bool {
     pin = now.pins[i]
     (pin.author_id == @user_id and pin.pinned_at == @time)
       or (@before is some(was)
-        and (was.pins.has(pin) or (has_new_layer and was.pins.any(it => is_same_pin(it, pin)))))
+        and (was.pins.has(pin)
+          or (has_new_layer and was.pins.any(it => is_same_pin(it, pin)))
+          or @may_put_back(was, pin)))
+  }
+}
+
+fn PrintChange.may_put_back(self, was: Print, pin: Pin) -> Bool {
+  was.taken_down.any(
+    it => it.pin == pin and it.taker_id == @user_id and @time - it.taken_at < time_to_put_back
+  )
+}
+
+// Otherwise a pin could be forged or altered while it's down, and then put back. Only a layer
+// changes its steps.
+pub fn PrintChange.keeps_pins_as_taken_down(self) -> Bool {
+  now = @after else return true
+  was = @before else return now.taken_down.is_empty()
+  every i in 0..now.taken_down.size {
+    kept = now.taken_down[i]
+    was.taken_down.has(kept)
+      or (kept.taker_id == @user_id
+        and kept.taken_at == @time
+        and was.pins.has(kept.pin)
+        and not now.pins.has(kept.pin))
+      or (now.layers.size > was.layers.size and was.taken_down.any(it => {
+        it.taker_id == kept.taker_id
+          and it.taken_at == kept.taken_at
+          and is_same_pin(it.pin, kept.pin)
+      }))
   }
 }
 

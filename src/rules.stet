@@ -145,6 +145,10 @@ pub State is saved_state.Stored {
     kept_unpinned = tx.keeps_rule("only its author or the host takes a pin down", unpinned)
     proved require kept_unpinned
 
+    as_taken = all_print_changes(before, after, tx, it => it.keeps_pins_as_taken_down())
+    kept_as_taken = tx.keeps_rule("a pin that's down is kept as it was, for its taker", as_taken)
+    proved require kept_as_taken
+
     (so_far, today) = (before.tally(tx.user_id, tx.now), after.tally(tx.user_id, tx.now))
     (founded, started) = (today.clubs - so_far.clubs, today.prints - so_far.prints)
     counted = gains_rows(before.clubs, clubs, founded)

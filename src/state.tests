@@ -5,7 +5,7 @@ import ../share/inks { Ink }
 import ../share/press { Impression, meadow }
 import ../share/trial { all_cells, step_of }
 import ./invitation_code { fixed_code }
-import ./print { Layer, Pin, Stage, Turn }
+import ./print { Layer, Pin, Stage, TakenDown, Turn }
 
 // Ann hosts a club that Bo and Ed are in. It's Bo's turn at three prints, and a fourth is finished.
 // Ann is alone in a second club, which Bo has left, and which has one finished print. Today Di has
@@ -399,9 +399,13 @@ fn with_pins(pins: List<Pin>) -> Print { Print { ..bos_turn(), pins } }
 // The club has grown by 20, whose ids are "0" to "19". An hour after `pins` went up on the meadow,
 // `user_id` makes an edit.
 fn rule_after_pinning(pins: List<Pin>, user_id: Str, make_edit: fn(edit State)) -> Text? {
+  rule_an_hour_after(with_pins(pins), user_id, make_edit)
+}
+
+fn rule_an_hour_after(saved: Print, user_id: Str, make_edit: fn(edit State)) -> Text? {
   var before = sample_state()
   before.save_club("owls", owls(["ann", "bo", "ed"] + List.filled_by(20, i => "{i}")))
-  before.save_print("meadow", "owls", with_pins(pins))
+  before.save_print("meadow", "owls", saved)
   var after = copy before, tx = saved_state.fake_tx(user_id, Moment.epoch() + 1h)
   make_edit(edit after)
   saved_state.run_rules(before, after, edit tx)
@@ -449,6 +453,61 @@ test "only its author or the host takes a pin down" {
     "bo",
     each(bos_turn(), at_stage(turn_of("ed", waited: 1h))),
   ) == "only its author or the host takes a pin down"
+}
+
+fn rule_against_change(saved: Print, user_id: Str, changed: Print) -> Text? {
+  rule_an_hour_after(saved, user_id, current => current.save_print("meadow", "owls", changed))
+}
+
+fn with_taken_down(pin: Pin, taker_id: Str, ago: Duration) -> Print {
+  Print {
+    ..bos_turn(),
+    taken_down: [TakenDown { pin, taker_id, taken_at: Moment.epoch() + 1h - ago }],
+  }
+}
+
+// Bo prints rose, and leaves the pins that are down as they are in `changed`.
+fn rule_against_layer(saved: Print, changed: Print) -> Text? {
+  rule_against_change(saved, "bo", Print { ..after_rose([]), taken_down: changed.taken_down })
+}
+
+test "only its taker puts a pin back, unaltered and within ten minutes" {
+  (rule, eds) = ("nobody pins or edits a pin in someone else's name", pin_by("ed"))
+  down = with_taken_down(eds, "ann", 10m - 1ms)
+  expect rule_against_change(down, "ann", with_pins([eds])) is none
+  expect rule_against_change(down, each("ed", "bo"), with_pins([eds])) == rule
+  expect rule_against_change(with_taken_down(eds, "ann", 10m), "ann", with_pins([eds])) == rule
+
+  edited = each(Pin { ..eds, note: "Forged" }, Pin { ..eds, steps: eds.steps[1..] })
+  expect rule_against_change(down, "ann", with_pins([edited])) == rule
+}
+
+test "a pin that's down is kept as it was, for its taker" {
+  (rule, eds) = ("a pin that's down is kept as it was, for its taker", pin_by("ed"))
+  (carried, forged) = (Pin { ..eds, steps: eds.steps[1..] }, Pin { ..eds, note: "Forged" })
+  down = with_taken_down(eds, "ann", 0s)
+  expect rule_against_pins([eds], "ann", down) is none
+  for slip in [
+    with_taken_down(forged, "ann", 0s),
+    with_taken_down(eds, "ed", 0s),
+    with_taken_down(eds, "ann", 1m),
+    Print { ..down, pins: [eds] },
+  ] {
+    expect rule_against_pins([eds], "ann", slip) == rule
+  }
+
+  expect rule_against_change(down, "ann", with_taken_down(carried, "ann", 0s)) == rule
+  expect rule_against_layer(down, with_taken_down(carried, "ann", 0s)) is none
+  for slip in [
+    with_taken_down(forged, "ann", 0s),
+    with_taken_down(carried, "bo", 0s),
+    with_taken_down(carried, "ann", 1m),
+  ] {
+    expect rule_against_layer(down, slip) == rule
+  }
+
+  ready_made = Print { ..unprinted(), taken_down: down.taken_down }
+  expect broken_rule("ann", current => current.start("new", "owls", ready_made)) == rule
 }
 
 test "a pin's author is in the club" {

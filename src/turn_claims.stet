@@ -75,6 +75,7 @@ pub fn put_up(user: User, now: Now, edit db: State, edit tx: Tx, id: Text, propo
       and was is some(it)
       and it.accepts_pin(user.id, proposal))
   claim if succeeds { changes_only_pins(old db, db, id) }
+  claim if succeeds { identical(db.saved_print(id)?.taken_down, was?.taken_down) }
   claim if succeeds {
     was is some(earlier)
       and db.saved_print(id)?.pins.last() is some(new)
@@ -88,7 +89,7 @@ pub fn put_up(user: User, now: Now, edit db: State, edit tx: Tx, id: Text, propo
   prove db.prints.differs_only_at((old db).prints, id)
 }
 
-pub fn take_down(user: User, edit db: State, id: Text, pin_id: Text) {
+pub fn take_down(user: User, now: Now, edit db: State, id: Text, pin_id: Text) {
   spec named = (old db).saved_print(id)?.pins.first_where(pin => pin.id == pin_id)
   claim succeeds
     == ((old db).club_of_print(id) is some(club)
@@ -104,7 +105,7 @@ pub fn take_down(user: User, edit db: State, id: Text, pin_id: Text) {
       and later.is_unpinned(earlier, pin.author_id)
   }
 
-  pins.take_down(user, edit db, id, pin_id)
+  pins.take_down(user, now, edit db, id, pin_id)
 }
 
 // So the block, the layers, the turn and its two days, and the day's tallies all stay as they were.
@@ -114,5 +115,5 @@ spec fn changes_only_pins(before: State, after: State, id: Str) -> Bool {
     and after.prints.differs_only_at(before.prints, id)
     and before.saved_print(id) is some(earlier)
     and after.saved_print(id) is some(later)
-    and identical(later, Print { ..earlier, pins: later.pins })
+    and identical(later, Print { ..earlier, pins: later.pins, taken_down: later.taken_down })
 }

@@ -54,6 +54,7 @@ export mutation end_early(user: User, now: Now, edit db: State, id: Text, turn_n
   if saved.layers.is_empty() {
     db.prints.remove(id)
   } else {
-    db.save_print(id, member.club_id, Print { ..saved, stage: :finished(now), pins: [] })
+    finished = Print { ..saved, stage: :finished(now), pins: [], taken_down: [] }
+    db.save_print(id, member.club_id, finished)
   }
 }
