@@ -248,6 +248,20 @@ figcaption { color: var(--muted-foreground); font-size: 0.9rem; text-align: cent
 .pin-buttons { grid-column: 1 / -1; --gap: 0.2rem }
 .stepper { width: 36rem }
 
+/* It stays in view, since the pin may have been far down a long list. */
+.put-back {
+  position: sticky;
+  top: 4rem;
+  z-index: 1;
+  width: fit-content;
+  margin-bottom: 1rem;
+  padding: 0.5rem 0.9rem;
+  border: 1px solid var(--border);
+  border-radius: var(--radius);
+  background: var(--card);
+}
+.put-back p { margin: 0; overflow-wrap: anywhere }
+
 /* The story of a print, or of a trial. */
 .layers, .trial-steps {
   display: grid;
@@ -264,6 +278,7 @@ figcaption { color: var(--muted-foreground); font-size: 0.9rem; text-align: cent
   .layers, .trial-steps { grid-template-columns: 1fr; gap: 1rem }
   .layers li, .trial-steps .step-card { grid-template-columns: 6rem 1fr; align-items: start }
   .turn-bar { width: 100%; --gap: 0.4rem }
+  .put-back { width: auto; justify-content: space-between }
   .toolbar { --gap: 0.1rem }
   .examples p { flex-basis: 100% }
   .paints > * { font-size: 0.7rem }

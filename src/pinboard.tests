@@ -1,10 +1,10 @@
 // Pins, through the page.
 import test_tabs { BrowserTab, css }
-import server/scenarios { becomes_true, kill, start }
+import server/scenarios { becomes_true, kill, start, wait }
 import ../share/trial { good_trial, rash_trial, step_of }
 import ./clubs { night_owls }
 import ./main { play }
-import ./pins { listed, pin }
+import ./pins { listed, not_yours, pin, pin_id_of, refusal }
 import ./prints { drawn, start_meadow, start_night_owl }
 import ./trials { build_good_trial, build_rash_trial, results }
 import ./turns { layer_count, move, tick, ticked, warning }
@@ -197,6 +197,139 @@ test "a pin can be copied and used on a device whose storage is full" {
     expect results(tab) == ["30% · 0 stuck"]
     tab.click("Use the first step of cy's pin")
     expect ticked(tab) == 18 and tab.is_visible("Print in Umber")
+  })
+}
+
+fn take_down(tab: BrowserTab, author: Str) {
+  tab.click("Take down {author}'s pin")
+  tab.click("Take it down")
+}
+
+fn offers(tab: BrowserTab) -> List<Text> { tab.texts(css(".put-back p")) }
+
+test "a pin that's put back has its old place on everyone's page" {
+  play(() => {
+    owls = night_owls()
+    id = start_night_owl(owls)
+    pin(owls.cy, id, good_trial(), "Gold first")
+    pin(owls.ann, id, good_trial())
+    pin(owls.bo, id, rash_trial())
+    shown = owls.bo.send(Server.prints.one(id))
+    ann = owls.ann.open_tab("/prints/{id}", browser: "ann")
+    bo = owls.bo.open_tab("/prints/{id}", browser: "bo")
+    wait(1m)
+    take_down(ann, "cy")
+    expect comes_to_list(bo, ["ann · 100%", "bo · 30%"])
+    expect offers(ann) == ["You took down cy's pin."]
+    expect not ann.is_visible("Step through cy's pin")
+
+    ann.click("Put back cy's pin")
+    expect comes_to_list(bo, ["cy · 100%", "ann · 100%", "bo · 30%"]) and offers(ann).is_empty()
+    expect bo.texts(css(".pins q")) == ["Gold first"]
+    expect bo.texts(css(".pins > li:first-child .ink"))
+      == ["1. Marigold", "2. Umber", "3. Ultramarine"]
+    expect bo.is_visible("Your turn") and bo.count(css(".cell.carved")) == 0
+    expect owls.bo.send(Server.prints.one(id)) == shown
+  })
+}
+
+test "only its taker is offered a pin that's down, and nobody is sent its note" {
+  play(() => {
+    owls = night_owls()
+    id = start_night_owl(owls)
+    pin(owls.cy, id, good_trial(), "Gold first")
+    ann = owls.ann.open_tab("/prints/{id}", browser: "ann")
+    take_down(ann, "cy")
+    other = each(owls.bo, owls.cy).open_tab("/prints/{id}", browser: "other")
+    expect other.is_visible("Pinned up") and offers(other).is_empty()
+    expect not owls.ann.post_call(Server.prints.one(id)).contains("Gold first")
+    ann.click("Put back cy's pin")
+    expect comes_to_list(other, ["cy · 100%"])
+  })
+}
+
+test "the offer outlasts a restart and a reload, and leaves an open page after ten minutes" {
+  set_time_limit(2m)
+  play(() => {
+    owls = night_owls()
+    id = start_night_owl(owls)
+    pin(owls.cy, id, good_trial())
+    (cys, cy) = (pin_id_of(owls.cy, id, "cy"), owls.cy.open_tab("/prints/{id}"))
+    take_down(cy, "cy")
+    kill()
+    start([])
+    cy.reload()
+    wait(9m)
+    cy.click("Put back cy's pin")
+    expect comes_to_list(cy, ["cy · 100%"])
+
+    take_down(cy, "cy")
+    wait(590s)
+    expect offers(cy) == ["You took down cy's pin."]
+    wait(20s)
+    expect offers(cy).is_empty()
+    wait(50s)
+    expect refusal(owls.cy, id, cys) == "A pin can only be put back within ten minutes."
+    expect listed(owls.cy, id).is_empty()
+  })
+}
+
+test "the offer is for the last pin that was taken down, and is used up" {
+  play(() => {
+    owls = night_owls()
+    id = start_night_owl(owls)
+    pin(owls.bo, id, rash_trial())
+    pin(owls.cy, id, good_trial())
+    (bos, cys) = (pin_id_of(owls.ann, id, "bo"), pin_id_of(owls.ann, id, "cy"))
+    ann = owls.ann.open_tab("/prints/{id}")
+    take_down(ann, "bo")
+    take_down(ann, "cy")
+    expect offers(ann) == ["You took down cy's pin."] and refusal(owls.ann, id, bos) == not_yours
+    ann.click("Put back cy's pin")
+    expect offers(ann).is_empty()
+    expect refusal(owls.ann, id, cys) == not_yours and refusal(owls.ann, id, bos) == not_yours
+    expect listed(owls.ann, id) == ["cy 100%"]
+  })
+}
+
+test "a pin that had carried on is put back after a pass, and can be used" {
+  play(() => {
+    owls = night_owls()
+    id = start_night_owl(owls)
+    pin(owls.cy, id, good_trial())
+    bo = owls.bo.open_tab("/prints/{id}", browser: "bo")
+    bo.click("Use the first step of cy's pin")
+    print_in(bo, "Marigold")
+    ann = owls.ann.open_tab("/prints/{id}", browser: "ann")
+    take_down(ann, "cy")
+    owls.cy.send(Server.turns.skip(id, 2))
+    expect becomes_true(10s, () => ann.is_visible("Your turn"))
+    ann.click("Put back cy's pin")
+    expect comes_to_list(ann, ["cy · 100%"])
+    expect ann.texts(css(".pin-inks .ink")) == ["1. Umber", "2. Ultramarine"]
+    ann.click("Use the first step of cy's pin")
+    expect ticked(ann) == 28 and ann.is_visible("Print in Umber")
+  })
+}
+
+test "a press that's overtaken says why, and one whose reply is lost doesn't" {
+  play(() => {
+    owls = night_owls()
+    id = start_night_owl(owls)
+    pin(owls.cy, id, good_trial())
+    ann = owls.ann.open_tab("/prints/{id}")
+    take_down(ann, "cy")
+    ann.set_network(:lost_reply(1))
+    ann.click("Put back cy's pin")
+    wait(10s)
+    expect comes_to_list(ann, ["cy · 100%"]) and not ann.screen().contains(not_yours)
+
+    take_down(ann, "cy")
+    ann.set_network(:late_request(1s))
+    ann.click("Put back cy's pin")
+    pin(owls.cy, id, rash_trial())
+    expect becomes_true(10s, () => ann.screen().contains("author has put up another since."))
+    expect comes_to_list(ann, ["cy · 30%"]) and offers(ann).is_empty()
   })
 }
 

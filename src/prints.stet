@@ -40,6 +40,9 @@ pub data ShownPin {
   may_take_down: Bool,
 }
 
+// A pin that the user took down, and could put back now. Its note and steps aren't sent.
+pub data PutBackOffer { pin_id: Text, author: Text }
+
 // `turn` is none once it's finished. The best pin comes first, and among equals the earliest.
 pub data ShownPrint {
   id: Text,
@@ -50,6 +53,7 @@ pub data ShownPrint {
   layers: List<ShownLayer>,
   turn: ShownTurn?,
   pins: List<ShownPin>,
+  offer: PutBackOffer?,
   is_host: Bool,
 }
 
@@ -91,6 +95,7 @@ export query one(user: User, now: Now, db: State, id: Text) -> ShownPrint {
     }),
     turn: saved.turn().map(turn => shown_turn(db, member, turn, now)),
     pins: saved.pins.map(pin => shown_pin(db, member, saved, pin)).sorted_by(pin => -pin.likeness),
+    offer: put_back_offer(db, member, saved, now),
     is_host: member.is_host(),
   }
 }
@@ -127,6 +132,12 @@ fn shown_pin(db: State, member: Membership, saved: Print, pin: Pin) -> ShownPin 
     pinned_at: pin.pinned_at,
     may_take_down: member.may_take_down(pin),
   }
+}
+
+fn put_back_offer(db: State, member: Membership, saved: Print, now: Moment) -> PutBackOffer? {
+  taken = try member.last_taken_down(saved)
+  if saved.why_not_put_back(taken, member.club.relay, now) is not none { return none }
+  PutBackOffer { pin_id: taken.pin.id, author: account.name_of(db, taken.pin.author_id) }
 }
 
 // Returns the new print's id.

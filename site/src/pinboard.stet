@@ -12,6 +12,19 @@ import ./step_card { StepCard }
 pub view Pinboard(print: ShownPrint, on.use: TrialStep, on.borrow: List<TrialStep>) {
   <section>
     <h2>"Pinned up"</h2>
+    // The page follows the server's answer, so this goes by itself when its time is up.
+    if print.offer is some(offer) {
+      <div class="row put-back">
+        <p role="status">"You took down {offer.author}'s pin."</p>
+        <button
+          class="small"
+          aria-label="Put back {offer.author}'s pin"
+          on.click={await Server.pins.put_back(print.id, offer.pin_id)}
+        >
+          "Put back"
+        </button>
+      </div>
+    }
     if print.pins.is_empty() {
       <p class="muted">"Nothing is pinned up. Build a trial to show the club a way forward."</p>
     } else {
