@@ -329,3 +329,139 @@ test "only whoever took a pin down can put it back, even under a new host" {
     expect listed(owls.bo, id) == ["cy 100%"]
   })
 }
+
+fn offered(member: TestClient, id: Str) -> Text? {
+  member.send(Server.prints.one(id)).offer?.author
+}
+
+test "a pin that's down follows each layer, just as one that stayed up does" {
+  play(() => {
+    owls = night_owls()
+    id = start_night_owl(owls)
+    for member in [copy owls.cy, copy owls.bo] { pin(member, id, good_trial()) }
+
+    cys = take_down_pin_of(owls.ann, id, "cy")
+    cuts = owl_cells(:paper).filter(cell => cell != 17) + [0, 30]
+    owls.bo.send(Server.turns.play(id, move(1, :marigold, cuts)))
+    if each(false, true) {
+      owls.cy.send(Server.turns.play(id, move(2, :umber, owl_cells(:gold) + [17])))
+    }
+
+    owls.ann.send(Server.pins.put_back(id, cys))
+    shown = owls.ann.send(Server.prints.one(id)).pins
+    expect listed(owls.ann, id) == ["cy 98%", "bo 98%"] and shown[0].steps == shown[1].steps
+  })
+}
+
+type Since = other_ink | its_only_ink | author_left | author_removed | pinned_again | finished
+
+test "a pin isn't offered or put back where it couldn't have stayed up" {
+  play(() => {
+    owls = night_owls()
+    (ann, bo, cy, id) = (owls.ann, owls.bo, owls.cy, start_night_owl(owls))
+    bo.send(Server.turns.play(id, move(1, :marigold, [])))
+    bo.send(Server.pins.put_up(id, proposal(1, rash_trial())))
+    bos = take_down_pin_of(ann, id, "bo")
+    expect offered(ann, id) == "bo"
+
+    since = each(Since.all)
+    match since {
+      :other_ink => cy.send(Server.turns.play(id, move(2, :ultramarine, [])))
+      :its_only_ink => cy.send(Server.turns.play(id, move(2, :umber, [])))
+      :author_left => bo.send(Server.relay.leave(owls.id))
+      :author_removed => ann.send(Server.relay.remove(owls.id, member_id(ann, owls.id, "bo")))
+      :pinned_again => bo.send(Server.pins.put_up(id, proposal(1, good_trial()[1..])))
+      :finished => ann.send(Server.turns.end_early(id, 2))
+    }
+
+    reason = match since {
+      :other_ink | :its_only_ink =>
+        "A layer has been printed since, and that pin doesn't carry on from it."
+      :author_left | :author_removed => "That pin's author isn't in the club any more."
+      :pinned_again => "That pin's author has put up another since."
+      :finished => "This print is finished."
+    }
+
+    expect offered(ann, id) is none and refusal(ann, id, bos) == reason
+  })
+}
+
+test "a pin that's replaced, or goes with a layer or its author, gets no offer" {
+  play(() => {
+    owls = night_owls()
+    id = start_night_owl(owls)
+    pin(owls.cy, id, rash_trial())
+    cys = pin_id_of(owls.ann, id, "cy")
+    match each(0..3) {
+      0 => pin(owls.cy, id, good_trial())
+      1 => owls.bo.send(Server.turns.play(id, move(1, :marigold, [])))
+      else => {
+        owls.ann.send(Server.relay.remove(owls.id, member_id(owls.ann, owls.id, "cy")))
+        owls.cy.send(Server.invitations.accept(owls.id, code_of(owls.ann, owls.id)))
+      }
+    }
+
+    for member in [copy owls.ann, copy owls.bo, copy owls.cy] {
+      expect offered(member, id) is none and refusal(member, id, cys) == not_yours
+    }
+  })
+}
+
+test "each person has their own offer on each print" {
+  play(() => {
+    owls = night_owls()
+    (first, second) = (start_night_owl(owls), start_night_owl(owls))
+    for member in [copy owls.cy, copy owls.bo] { pin(member, first, good_trial()) }
+
+    pin(owls.bo, second, rash_trial())
+    cys = take_down_pin_of(owls.ann, first, "cy")
+    wait(9m)
+    bos = take_down_pin_of(owls.bo, first, "bo")
+    _ = take_down_pin_of(owls.ann, second, "bo")
+    expect refusal(owls.ann, second, cys) == not_yours
+    owls.ann.send(Server.pins.put_back(first, cys))
+    owls.bo.send(Server.pins.put_back(first, bos))
+    expect listed(owls.cy, first) == ["cy 100%", "bo 100%"] and offered(owls.ann, second) == "bo"
+  })
+}
+
+test "a pin isn't put back on a print that has 20, until there's room" {
+  set_time_limit(2m)
+  play(() => {
+    owls = night_owls()
+    id = start_night_owl(owls)
+    others = List.filled_by(19, i => newcomer(owls, "new{i}"))
+    for member in others + [owls.cy] { pin(member, id, rash_trial()) }
+
+    cys = take_down_pin_of(owls.ann, id, "cy")
+    pin(owls.bo, id, rash_trial())
+    expect refusal(owls.ann, id, cys) == "This print has 20 pins, and there's no room for another."
+    expect offered(owls.ann, id) is none
+    _ = take_down_pin_of(owls.bo, id, "bo")
+    owls.ann.send(Server.pins.put_back(id, cys))
+    expect listed(owls.ann, id).size == 20 and listed(owls.ann, id).last() == "cy 30%"
+  })
+}
+
+test "putting back races its own repeat, a layer and its author's new pin" {
+  play(() => {
+    owls = night_owls()
+    id = start_night_owl(owls)
+    pin(owls.cy, id, good_trial(), "Old")
+    cys = take_down_pin_of(owls.ann, id, "cy")
+    simulate(only: [], () => {
+      replies = tasks.map_index(4, i => match i {
+        0 | 1 => owls.ann.post_call(Server.pins.put_back(id, cys))
+        2 => owls.cy.post_call(Server.pins.put_up(id, proposal(0, good_trial(), "New")))
+        else => owls.bo.post_call(Server.turns.play(id, move(1, :marigold, owl_cells(:paper))))
+      })
+
+      [first, second, is_new, is_printed] =
+        replies.map(reply => reply.status() == 200) else panic("there are four")
+      expect is_printed and not (first and second) and (first or second or is_new)
+      expect replies.all(reply => reply.status() < 500)
+      expect owls.ann.send(Server.prints.one(id)).pins.map(it => (it.note, it.steps))
+        == [(if is_new { "New" } else { "Old" }, good_trial()[1..])]
+    })
+  })
+}
