@@ -7,7 +7,7 @@ import ../share/trial { step_of }
 import ./account { joined }
 import ./clubs { code_of, member_id, night_owls }
 import ./main { play }
-import ./pins { proposal }
+import ./pins { pin_id_of, proposal }
 import ./turns { move, three_inks }
 
 type Person = ann | bo | cy | di
@@ -35,9 +35,11 @@ type Step =
   | pin(Who, Plan)
   | pin_from_last_block(Who)
   | take_down(Who, Person)
+  | put_back(Who, Person)
   | skip(Who)
   | end_early(Who)
   | turn_to_other_print
+  | wait_six_minutes
   | wait_a_day
   | restart
 
@@ -45,7 +47,14 @@ type Steps = List<Step> where it.size <= 24
 
 data ModelLayer { printer: Person, ink: Ink, carved: Set<Int> }
 
-data ModelPin { author: Person, steps: List<(Ink, List<Int>)> }
+// A pin that's taken down keeps its place here, with its `taker`, while they may put it back.
+data ModelPin {
+  id: Text = "",
+  author: Person,
+  steps: List<(Ink, List<Int>)>,
+  taker: Person? = none,
+  minutes_down: Int = 0,
+}
 
 // `player` is none once it's finished. The earliest of `pins` is first.
 data ModelPrint {
@@ -88,11 +97,30 @@ fn ModelPrint.hand_to(edit self, player: Person) {
   (@player, @turn_number, @days_waited) = (some(player), @turn_number + 1, 0)
 }
 
+fn ModelPin.is_up_for(self, author: Person) -> Bool { @author == author and @taker is none }
+
+// The pin that this person could put back.
+fn Model.offer(self, print: ModelPrint, person: Person) -> ModelPin? {
+  pin = try print.pins.first_where(it => it.taker == person)
+  is_blocked = not @relay.has(pin.author) or print.pins.any(it => it.is_up_for(pin.author))
+  if @relay.has(person) and not is_blocked { pin } else { none }
+}
+
+fn Model.pass_time(edit self, minutes: Int) {
+  for edit print in @prints {
+    for edit pin in print.pins {
+      if pin.taker is not none { pin.minutes_down += minutes }
+    }
+
+    print.pins.retain(pin => pin.minutes_down < 10)
+  }
+}
+
 fn Model.take_out(edit self, person: Person) {
   next = @after(person)
   for edit print in @prints {
     if print.player == person { print.hand_to(next) }
-    print.pins.retain(pin => pin.author != person)
+    print.pins.retain(pin => not pin.is_up_for(person))
   }
 
   @relay.retain(other => other != person)
@@ -162,9 +190,22 @@ fn Model.apply(edit self, step: Step) -> Bool {
     :print_from_last_turn(_) | :pin_from_last_block(_) => return false
     :pin(who, plan) => return @pin(@who(who), plan.steps())
     :take_down(who, author) => {
-      if @prints.last()?.pins.any(pin => pin.author == author) != true { return false }
-      if @who(who) != author and @who(who) != @host { return false }
-      @prints[@prints.size - 1].pins.retain(pin => pin.author != author)
+      taker = @who(who)
+      if @prints.last()?.pins.any(pin => pin.is_up_for(author)) != true { return false }
+      if taker != author and taker != @host { return false }
+      edit pins = @prints[@prints.size - 1].pins
+      pins.retain(pin => pin.taker != taker)
+      for edit pin in pins {
+        if pin.is_up_for(author) { pin.taker = taker }
+      }
+    }
+    :put_back(who, author) => {
+      taker = @who(who)
+      print = @prints.last() else return false
+      if @offer(print, taker)?.author != author { return false }
+      for edit pin in @prints[@prints.size - 1].pins {
+        if pin.taker == taker { (pin.taker, pin.minutes_down) = (none, 0) }
+      }
     }
     :skip(who) => {
       player = @prints.last()?.player else return false
@@ -179,7 +220,9 @@ fn Model.apply(edit self, step: Step) -> Bool {
       @prints.retain(print => print.player is not none or not print.layers.is_empty())
     }
     :turn_to_other_print => @prints.reverse()
+    :wait_six_minutes => @pass_time(6)
     :wait_a_day => {
+      @pass_time(24 * 60)
       for edit print in @prints { print.days_waited += 1 }
     }
     :restart => {}
@@ -232,7 +275,7 @@ fn Model.pin(edit self, author: Person, steps: [(Ink, List<Int>)]) -> Bool {
   inks = print.layers.map(it => it.ink) + steps.map(it => it.0)
   kept = within_block(print.layers.last()?.carved else Set(), steps)
   if steps.is_empty() or Set.of(inks).size < inks.size or kept.size < steps.size { return false }
-  print.pins.retain(pin => pin.author != author)
+  print.pins.retain(pin => not pin.is_up_for(author))
   print.pins.push(ModelPin { author, steps: kept })
   true
 }
@@ -300,11 +343,17 @@ fn Game.send(self, model: Model, step: Step) -> Int {
       pin_id = up.first_where(it => it.author == author.name)?.id else "none"
       @client(model, who).post_call(Server.pins.take_down(id, pin_id))
     }
+    :put_back(who, author) => {
+      // It names the pin that they took down, or else someone else's, whether it's offered or not.
+      pins = (model.prints.last()?.pins else []).filter(it => it.author == author)
+      named = pins.first_where(it => it.taker == model.who(who)) else pins.first()
+      @client(model, who).post_call(Server.pins.put_back(id, named?.id else "none"))
+    }
     :skip(who) => @client(model, who).post_call(Server.turns.skip(id, number))
     :end_early(who) => @client(model, who).post_call(Server.turns.end_early(id, number))
     :turn_to_other_print => return 200
-    :wait_a_day => {
-      wait(24h)
+    :wait_six_minutes | :wait_a_day => {
+      wait(if step is :wait_a_day { 24h } else { 6m })
       return 200
     }
     :restart => {
@@ -328,6 +377,9 @@ fn Game.step(self, edit model: Model, step: Step) {
   finished = host.send(Server.gallery.finished(@club_id, none)).prints.map(it => it.id)
   for edit print in model.prints {
     if print.id == "" { print.id = on_press.max() else "" }
+    for edit pin in print.pins {
+      if pin.id == "" { pin.id = pin_id_of(host, print.id, pin.author.name) }
+    }
   }
 
   if model.links.last() == "" { model.links[model.links.size - 1] = code_of(host, @club_id) }
@@ -366,7 +418,11 @@ fn Game.compare_view(self, model: Model, person: Person) {
     expect shown.turn.map(it => (it.player, it.number, it.may_skip))
       == print.player.map(it => (Text(it.name), print.turn_number, model.may_skip(person, print)))
 
-    ranked = print.pins.sorted_by(pin => 100 - print.likeness_after(pin))
+    expect shown.offer.map(it => (it.pin_id, it.author))
+      == model.offer(print, person).map(it => (it.id, Text(it.author.name)))
+
+    ranked =
+      print.pins.filter(pin => pin.taker is none).sorted_by(pin => 100 - print.likeness_after(pin))
     expect shown.pins.map(it => (it.author, it.likeness, it.may_take_down)) == ranked.map(
       it => (
         Text(it.author.name),
@@ -414,6 +470,30 @@ test "it agrees about the pins that carry on past each layer" (
   for i, (ink, _) in played.steps() {
     shade = Shade.from_name(ink.name) else panic("a plan has only shades")
     steps.extend([:print(:player, shade, played.cuts[i]), between])
+  }
+
+  compare_with_model(steps)
+}
+
+type FewSteps = List<Step> where it.size <= 4
+
+// Nor do many put a pin back, so these take two down, and ask for them after some other steps.
+test "it agrees about the pins that are put back" (
+  plan: Plan,
+  meanwhile: FewSteps,
+  is_printed: Bool,
+) with scenarios {
+  set_time_limit(5m)
+  trial_plan = Plan { ..plan, cuts: [:top_row, :nothing, :corner] }
+  var steps = Person.all.map(author => Step.pin(:person(author), trial_plan))
+  steps.extend([:take_down(:host, :cy), :wait_six_minutes, :take_down(:person(:bo), :bo)])
+  if is_printed {
+    steps.push(:print(:player, plan.first, plan.cuts.first() else :nothing))
+  }
+
+  steps.extend(meanwhile)
+  for author in [Person.cy, :bo] {
+    steps.extend(Person.all.map(asker => Step.put_back(:person(asker), author)))
   }
 
   compare_with_model(steps)
