@@ -217,7 +217,7 @@ figcaption { color: var(--muted-foreground); font-size: 0.9rem; text-align: cent
 .easel-controls label:first-child { flex: 0 1 16rem }
 
 /* The press and a member's trial. */
-#places { scroll-margin-top: 4rem }
+#places, #pinboard { scroll-margin-top: 4rem }
 .places [role=tabpanel] { display: grid; gap: 2rem; padding: 0 }
 .places .empty button { margin-inline: auto }
 .places section > header { display: flex; flex-wrap: wrap; gap: 1rem; justify-content: space-between }
@@ -226,7 +226,11 @@ figcaption { color: var(--muted-foreground); font-size: 0.9rem; text-align: cent
 .step-card { display: grid; gap: 0.75rem; align-content: start }
 .step-card p, .trial-steps li { margin: 0 }
 
-/* The trials that are pinned up. */
+/* The trials that are pinned up. Their summary is at the end of the tabs' row and takes no room, so
+   the block doesn't move under a finger when a pin arrives. */
+.places { position: relative }
+.pin-summary { position: absolute; top: 0; inset-inline-end: 0; height: 2.25rem; font-weight: 600 }
+#pinboard:focus { outline: none }
 .pins {
   display: grid;
   grid-template-columns: repeat(auto-fill, minmax(min(20rem, 100%), 1fr));

@@ -7,7 +7,7 @@ import ./main { play }
 import ./pins { listed, not_yours, pin, pin_id_of, refusal }
 import ./prints { drawn, start_meadow, start_night_owl }
 import ./trials { build_good_trial, build_rash_trial, results }
-import ./turns { layer_count, move, tick, ticked, warning }
+import ./turns { layer_count, move, sees_block_and_preview, tick, ticked, warning }
 
 with scenarios, test_tabs
 
@@ -330,6 +330,59 @@ test "a press that's overtaken says why, and one whose reply is lost doesn't" {
     pin(owls.cy, id, rash_trial())
     expect becomes_true(10s, () => ann.screen().contains("author has put up another since."))
     expect comes_to_list(ann, ["cy · 30%"]) and offers(ann).is_empty()
+  })
+}
+
+// Whether all of it is between the top bar and the bottom of a window that's 800 high.
+fn is_in_view(tab: BrowserTab, selector: Str) -> Bool {
+  (bar, box) = (tab.bounding_box(css(".shell > header")), tab.bounding_box(css(selector)))
+  bar.y + bar.height <= box.y <= 800.0 - box.height
+}
+
+test "the top of a print says how many pins it has and their best, and leads to them" {
+  set_time_limit(2m)
+  play(() => {
+    owls = night_owls()
+    id = start_night_owl(owls)
+    bo = owls.bo.open_tab("/prints/{id}")
+    bo.resize(1280, 800)
+    block = bo.bounding_box(css(".cells"))
+    expect bo.count(css(".pin-summary")) == 0
+    pin(owls.ann, id, rash_trial())
+    expect becomes_true(10s, () => bo.is_visible("1 pin · best 30%"))
+    pin(owls.cy, id, good_trial())
+    expect becomes_true(10s, () => bo.is_visible("2 pins · best 100%"))
+    expect is_in_view(bo, ".pin-summary") and not is_in_view(bo, ".pins")
+    expect bo.bounding_box(css(".cells")) == block
+
+    tick(bo, [(1, 1), (1, 2)])
+    bo.type("Note", "Thanks")
+    bo.click("2 pins · best 100%")
+    wait(2s)
+    expect is_in_view(bo, ".pins") and bo.is_focused(css("#pinboard"))
+    expect ticked(bo) == 2 and bo.value("Note") == "Thanks"
+
+    // It's only in its field, and no notice quotes it as lost.
+    expect bo.screen().lines().count(line => line.contains("Thanks")) == 1
+  })
+}
+
+test "on a phone, the summary of pins is in view with the block, the preview and its likeness" {
+  set_time_limit(2m)
+  play(() => {
+    owls = night_owls()
+    id = start_night_owl(owls)
+    pin(owls.ann, id, rash_trial())
+    pin(owls.cy, id, good_trial())
+    bo = owls.bo.open_tab("/prints/{id}")
+    bo.resize(390, 800)
+    expect bo.texts(css(".pin-summary")) == ["2 pins · best 100%"]
+    expect is_in_view(bo, ".pin-summary") and sees_block_and_preview(bo)
+    summary = bo.bounding_box(css(".pin-summary"))
+    expect not bo.bounding_boxes(css("[role=tab], .glance")).any(it => it.overlaps(summary))
+    bo.click("2 pins · best 100%")
+    wait(2s)
+    expect is_in_view(bo, ".pins")
   })
 }
 

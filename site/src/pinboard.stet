@@ -8,9 +8,19 @@ import ../../src/prints { ShownPin, ShownPrint }
 import ./drawings { Block, InkDab, Sheet }
 import ./step_card { StepCard }
 
+// Leads to the Pinboard. It's a button, since a link that changed the address would have the page
+// quote a note as if it's lost.
+pub view PinSummary(print: ShownPrint) {
+  best = print.pins.first() else return
+
+  <button class="link pin-summary" on.click={Window.scroll_to("pinboard"); Window.focus("pinboard")}>
+    "{print.pins.size.with_noun("pin", "pins")} · best {best.likeness}%"
+  </button>
+}
+
 // Give this a new key when a layer is printed, since the pins then have other steps.
 pub view Pinboard(print: ShownPrint, on.use: TrialStep, on.borrow: List<TrialStep>) {
-  <section>
+  <section id="pinboard" tabindex="-1">
     <h2>"Pinned up"</h2>
     // The page follows the server's answer, so this goes by itself when its time is up.
     if print.offer is some(offer) {

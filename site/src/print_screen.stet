@@ -9,7 +9,7 @@ import ./easel { Easel }
 import ./finished_bar { FinishedBar }
 import ./layers { Layers }
 import ./layout { Shell }
-import ./pinboard { Pinboard }
+import ./pinboard { PinSummary, Pinboard }
 import ./trial_bench { TrialBench }
 import ./turn_bar { TurnBar }
 import ./workbench { Workbench }
@@ -70,6 +70,7 @@ view PrintScreen(id: Text) at "/prints/{id}" in Shell {
       >
         view label(choice) { {choice.label} }
       </tabs.Tabs>
+      <PinSummary print={@print}/>
       <tabs.Panel id="places">
         if @place.value is :trial {
           <TrialBench
