@@ -219,7 +219,7 @@ figcaption { color: var(--muted-foreground); font-size: 0.9rem; text-align: cent
 /* The press and a member's trial. */
 #places, #pinboard { scroll-margin-top: 4rem }
 .places [role=tabpanel] { display: grid; gap: 2rem; padding: 0 }
-.places .empty button { margin-inline: auto }
+.places .empty > * { margin-inline: auto }
 .places section > header { display: flex; flex-wrap: wrap; gap: 1rem; justify-content: space-between }
 .places section h2 { font: 600 1.3rem/1.2 var(--font-heading) }
 .trial-controls { --gap: 0.4rem }

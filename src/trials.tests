@@ -193,6 +193,20 @@ test "on a phone, a trial's block, preview and likeness are in view at once" {
   })
 }
 
+test "an empty trial's sentence is centered over its button" {
+  set_time_limit(2m)
+  play(() => {
+    owls = night_owls()
+    tab = owls.cy.open_tab("/prints/{start_meadow(owls)}")
+    tab.resize(1280, 800)
+    tab.click("Your trial")
+    for part in [".empty p", ".empty button"] {
+      box = tab.bounding_box(css(part))
+      expect (box.x + box.width / 2.0 - 640.0).abs() < 1.0
+    }
+  })
+}
+
 test "how to play explains trials, to a visitor too" {
   play(() => {
     expect open_tab("/").texts(css(".how-to-play h3"))[3..]
