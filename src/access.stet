@@ -118,6 +118,8 @@ pub fn Membership.may_take_down(self, pin: Pin) -> Bool {
 
 // Nobody else may put this pin back or is offered it, not even its author or the host.
 pub fn Membership.last_taken_down(self, saved: Print) -> TakenDown? {
+  claim identical(result, saved.taken_down_by(@user_id))
+
   saved.taken_down.first_where(it => it.taker_id == @user_id)
 }
 

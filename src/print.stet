@@ -117,6 +117,13 @@ pub fn Print.play(edit self, player_id: Str, move: Move, next_id: Str, now: Mome
     any pin in old @pins { identical(kept, Pin { ..pin, steps: kept.steps }) }
   }
 
+  // So does one that's down.
+  claim every kept in @taken_down {
+    any was in old @taken_down {
+      identical(kept, TakenDown { ..was, pin: Pin { ..was.pin, steps: kept.pin.steps } })
+    }
+  }
+
   claim if succeeds and (old self).has_sound_pins() { @has_sound_pins() }
 
   turn = @seen_turn(move.turn_number)

@@ -87,9 +87,21 @@ pub fn Print.without_pin_of(self, author_id: Str) -> Print {
 // Keeps the pin for `taker_id` to put back, in place of any that they took down before. Those that
 // it's too late to put back are dropped.
 pub fn Print.take_down(edit self, pin: Pin, taker_id: Str, now: Moment) {
+  claim identical(self, Print { ..old self, pins: @pins, taken_down: @taken_down })
+  claim @is_unpinned(old self, pin.author_id) and not @pins.has(pin)
+  claim every was in old @pins { was.author_id == pin.author_id or @pins.has(was) }
+  claim identical(@taken_down_by(taker_id), some(TakenDown { pin, taker_id, taken_at: now }))
+  claim every kept in @taken_down {
+    (old @taken_down).has(kept) or identical(kept, TakenDown { pin, taker_id, taken_at: now })
+  }
+
   @pins = @without_pin_of(pin.author_id).pins
   others = @taken_down.filter(it => it.taker_id != taker_id and not it.is_too_late(now))
   @taken_down = others + [TakenDown { pin, taker_id, taken_at: now }]
+}
+
+pub spec fn Print.taken_down_by(self, taker_id: Str) -> TakenDown? {
+  @taken_down.first_where(it => it.taker_id == taker_id)
 }
 
 fn TakenDown.is_too_late(self, now: Moment) -> Bool { now - @taken_at >= time_to_put_back }
@@ -98,12 +110,23 @@ fn TakenDown.carried_on(self, design: Design, printed: [Impression]) -> TakenDow
   TakenDown { ..self, pin: Pin { ..@pin, steps: trial.carried_on(design, printed, @pin.steps) } }
 }
 
+pub spec fn Print.accepts_back(self, taken: TakenDown, relay: [Text], now: Moment) -> Bool {
+  now - taken.taken_at < 10m
+    and relay.has(taken.pin.author_id)
+    and can_print(@design, @layers, taken.pin.steps)
+    and not has_pin_by(@pins, taken.pin.author_id)
+    and @pins.size < 20
+}
+
 // Says why a pin can't be put back, or is none if it can. `relay` is the club's.
 pub fn Print.why_not_put_back(self, taken: TakenDown, relay: [Text], now: Moment) -> Text? {
-  pin = taken.pin
+  claim (result is none) == @accepts_back(taken, relay, now)
+
+  (pin, printed) = (taken.pin, @impressions())
+  proof printable_means_can_print(@design, @layers, printed, pin.steps)
   if taken.is_too_late(now) { return "A pin can only be put back within ten minutes." }
   if not relay.has(pin.author_id) { return "That pin's author isn't in the club any more." }
-  if pin.steps.is_empty() or not trial.is_printable(@design, @impressions(), pin.steps) {
+  if pin.steps.is_empty() or not trial.is_printable(@design, printed, pin.steps) {
     return "A layer has been printed since, and that pin doesn't carry on from it."
   }
 
@@ -114,10 +137,23 @@ pub fn Print.why_not_put_back(self, taken: TakenDown, relay: [Text], now: Moment
 
 // Returns a pin to its old place, which uses up its taker's offer.
 pub fn Print.put_back(edit self, taken: TakenDown, relay: [Text], now: Moment) {
+  claim succeeds == (old self).accepts_back(taken, relay, now)
+  claim identical(self, Print { ..old self, pins: @pins, taken_down: @taken_down })
+  claim if succeeds { are_all_and_one(@pins, old @pins, taken.pin) }
+  claim if succeeds { @taken_down_by(taken.taker_id) is none }
+  claim every kept in @taken_down { (old @taken_down).has(kept) }
+  claim if succeeds and @stage is :on_press(_) and (old self).has_sound_pins() { @has_sound_pins() }
+
   if @why_not_put_back(taken, relay, now) is some(reason) { fail calls.invalid(reason) }
   place = @pins.find_where(it => it.id > taken.pin.id) else @pins.size
   @pins.insert(place, taken.pin)
   @taken_down = @taken_down.filter(it => it.taker_id != taken.taker_id)
+}
+
+pub spec fn are_all_and_one(more: [Pin], pins: [Pin], added: Pin) -> Bool {
+  more.has(added)
+    and every pin in pins { more.has(pin) }
+    and every pin in more { added == pin or pins.has(pin) }
 }
 
 // The pins that stay up after the last of `printed`, with the steps that they have left.

@@ -123,9 +123,9 @@ pub fn PrintChange.pins_in_own_name(self) -> Bool {
 }
 
 fn PrintChange.may_put_back(self, was: Print, pin: Pin) -> Bool {
-  was.taken_down.any(
-    it => it.pin == pin and it.taker_id == @user_id and @time - it.taken_at < time_to_put_back
-  )
+  was.taken_down.first_where(it => it.taker_id == @user_id) is some(taken)
+    and taken.pin == pin
+    and @time - taken.taken_at < time_to_put_back
 }
 
 // Otherwise a pin could be forged or altered while it's down, and then put back. Only a layer

@@ -80,6 +80,13 @@ export query one(user: User, now: Now, db: State, id: Text) -> ShownPrint {
       and every i in 1..result.pins.size { result.pins[i - 1].likeness >= result.pins[i].likeness }
   }
 
+  // Nobody is offered a pin that someone else took down, or after ten minutes.
+  claim if succeeds and result.offer is some(offer) {
+    db.saved_print(id)?.taken_down_by(user.id) is some(taken)
+      and taken.pin.id == offer.pin_id
+      and now - taken.taken_at < 10m
+  }
+
   (member, saved) = access.print(db, user, id)
   ShownPrint {
     id,

@@ -7,7 +7,7 @@ import server/backend { Now, Tx, User }
 import ../share/press
 import ../share/trial
 import ./pins
-import ./print { Move, Print, Proposal }
+import ./print { Move, Print, Proposal, TakenDown, are_all_and_one }
 import ./state { State }
 import ./turns
 
@@ -103,9 +103,37 @@ pub fn take_down(user: User, now: Now, edit db: State, id: Text, pin_id: Text) {
       and db.saved_print(id) is some(later)
       and named is some(pin)
       and later.is_unpinned(earlier, pin.author_id)
+      and identical(
+        later.taken_down_by(user.id),
+        some(TakenDown { pin, taker_id: user.id, taken_at: now }),
+      )
   }
 
   pins.take_down(user, now, edit db, id, pin_id)
+}
+
+pub fn put_back(user: User, now: Now, edit db: State, id: Text, pin_id: Text) {
+  spec was = (old db).saved_print(id)
+  claim succeeds
+    == ((old db).club_of_print(id) is some(club)
+      and club.relay.has(user.id)
+      and was is some(it)
+      and it.stage is :on_press(_)
+      and it.taken_down_by(user.id) is some(taken)
+      and taken.pin.id == pin_id
+      and it.accepts_back(taken, club.relay, now))
+  claim if succeeds { changes_only_pins(old db, db, id) }
+
+  // The pin returns as it's kept, every other pin stays as it is, and the offer is used up.
+  claim if succeeds {
+    was is some(earlier)
+      and db.saved_print(id) is some(later)
+      and earlier.taken_down_by(user.id) is some(taken)
+      and are_all_and_one(later.pins, earlier.pins, taken.pin)
+      and later.taken_down_by(user.id) is none
+  }
+
+  pins.put_back(user, now, edit db, id, pin_id)
 }
 
 // So the block, the layers, the turn and its two days, and the day's tallies all stay as they were.

@@ -13,7 +13,13 @@ import ./step_card { StepCard }
 pub view PinSummary(print: ShownPrint) {
   best = print.pins.first() else return
 
-  <button class="link pin-summary" on.click={Window.scroll_to("pinboard"); Window.focus("pinboard")}>
+  <button
+    class="link pin-summary"
+    on.click={
+      Window.scroll_to("pinboard")
+      Window.focus("pinboard")
+    }
+  >
     "{print.pins.size.with_noun("pin", "pins")} · best {best.likeness}%"
   </button>
 }
