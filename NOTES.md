@@ -82,7 +82,7 @@ There are none.
 - When a layer is printed, a pin whose first step has that ink loses that step, and all other pins come down. The cuts of that step that weren't made move to its next one, and carved cells drop out. Steps after one that now uses up the block go, and a pin with no steps left comes down.
 - Taking a pin down asks first, and is refused if its author has replaced it since.
 - For ten minutes, by the server's clock, whoever took a pin down is offered to put it back, through a reload or a restart. The offer is for the last that they took down on that print, and is used up by putting it back. It stays with them if the club has a new host. A pin that went in any other way gets none.
-- Putting a pin back doesn't ask first, and the pin has its old place in the list. Until then, nobody is sent its note or steps.
+- Putting a pin back doesn't ask first, and the pin has its old place in the list. Until then, nobody is sent its note or steps. If it isn't put back, it stays saved out of sight until its ten minutes are up and another pin is taken down there, or the print ends.
 - A pin that's down follows each layer just as it would have if it had stayed up. If that would have brought it down, it can't be put back.
 - Nor can a pin be put back while its author has another up or isn't in the club, while the print has 20, or once the print is finished. The offer is only shown while it would be accepted. A refused request says why, and doesn't use the offer up.
 - Beside the tabs at the top of a print, a link to the pins says how many there are and their highest likeness. It isn't there when there are none.

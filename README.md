@@ -1,6 +1,6 @@
 # One Block, Many Colors
 
-A relay printmaking game for clubs. The host colors a small grid as the target and chooses a few translucent inks. Members take turns to carve more from the same block and print another ink over all the earlier ones. The app shows the layered print, its likeness to the target, and the carved cells that are stuck at the wrong color. Any member can try the remaining inks in a private trial, and pin it up for the club to follow.
+A relay printmaking game for clubs. The host colors a small grid as the target and chooses a few translucent inks. Members take turns to carve more from the same block and print another ink over all the earlier ones. The app shows the layered print, its likeness to the target, and the carved cells that are stuck at the wrong color. Any member can try the remaining inks in a private trial, and pin it up for the club to follow. Whoever takes a pin down has ten minutes to put it back.
 
     stet run --watch    # serves it at http://127.0.0.1:8081, and needs Node 22.15 or later
     stet test           # runs the tests
@@ -33,12 +33,15 @@ The proofs take the store and the sign-in library at their word, and say nothing
 - Nobody joins a club while its host is disabled.
 - Each new club or print is counted for the account that made it, on that day in UTC. No count goes down, and none goes past 20 clubs or 200 prints.
 - Nobody puts up a pin in someone else's name, or changes the note or the time of another's. Another's steps only change when a layer is printed. Unless a layer is printed or the print ends, only its author or the host takes it down.
+- A pin that's down only returns at the request of whoever took it down, within ten minutes, and with its author, note and time of pinning. Its steps too only change when a layer is printed.
 - A club's host is in it, nobody is in it twice, and each turn is with a member. A print has 20 pins at most, each by a different author and each printable from the block as it stands, and a finished print has none. These are proved from an empty store onward. Rows that another release saved are checked when the server starts.
 
 **Which requests are accepted** (src/turn_claims.stet, src/invitations.stet, src/allowance.stet):
 - A move is accepted exactly when it's that member's turn, it names the current turn, its ink is one of those left and its cuts are on the grid. The layer that's saved is the block as it stood, less those cuts. With the rule about the turn's number, this is why a screen that's out of date can't print.
 - A skip is accepted exactly when it names the current turn, the club has someone else to take it, any member that it names is the next one, and it comes from the player, the host, or any member after two days. Ending a print early is accepted exactly when it comes from the host and names the current turn.
-- A pin is accepted exactly when it comes from a member, the print is on the press, it names the current count of layers, its steps follow a layer's rules and fewer than 20 others have pins. It's saved with the note and the steps that were sent, less any cuts that are gone by then. Taking one down is accepted exactly when it's still up and the request is its author's or the host's, and no other member's pin goes. Neither changes anything else about that print, or any other print, club or day's count.
+- A pin is accepted exactly when it comes from a member, the print is on the press, it names the current count of layers, its steps follow a layer's rules and fewer than 20 others have pins. It's saved with the note and the steps that were sent, less any cuts that are gone by then. Taking one down is accepted exactly when it's still up and the request is its author's or the host's, and no other member's pin goes.
+- Putting a pin back is accepted exactly when it comes from a member, names the last pin that they took down on that print less than ten minutes ago, and the print is on the press with fewer than 20 pins, the author is in the club with no other up, and the steps can be printed. Every other pin stays, and the offer is used up. That the pin has its old place, and that other people's offers stay, are only tested.
+- Pinning, taking down and putting back change nothing about that print but its pins, up or down, and no other print, club or day's count.
 - An invitation is shown or accepted exactly when it has the club's current code, the person isn't one of that link's leavers, and the host's account is enabled. That the preview is handed the current clubs and accounts is only tested.
 - None of those depends on a day's limits. A count refuses one more exactly when it has reached 20 clubs or 200 prints. That leaving goes on at the limit, and that founding and starting go on below it, are only tested.
 
@@ -50,13 +53,14 @@ The proofs take the store and the sign-in library at their word, and say nothing
 
 **Trials and pins** (share/trial.stet, src/print_pins.stet, src/pin_claims.stet):
 - If a saved pin's steps are played as turns, the press accepts each, and every cell ends in the color that's worked out for the pin. Each pin that a print's screen is sent has its saved steps and that picture's likeness, and the highest is first. That the page draws that picture, and that the earliest comes first among equals, are only tested.
-- `trial.carried_on` leaves nothing of a pin unless its first step has the layer's ink. Otherwise that step goes, the cuts that weren't made move to the next, carved cells drop out, and later steps only go where the block is used up. That printing a layer does just this to each pin is only tested.
+- `trial.carried_on` leaves nothing of a pin unless its first step has the layer's ink. Otherwise that step goes, the cuts that weren't made move to the next, carved cells drop out, and later steps only go where the block is used up. That printing a layer does just this to each pin, up or down, is only tested.
+- A print's screen only offers to put back the last pin that its own member took down, and for less than ten minutes. That the offer is there whenever it would be accepted, and at no other time, is only tested.
 - Withdrawing a member from a club's prints leaves none of their pins. That it's done whenever someone goes is checked as each change is saved.
 - The warning's count is that of the cells that match the target in one picture and not in the next. That the page gives it the right two pictures is only tested.
 
 **Who sees what** (src/access.stet, src/privacy.stet):
 - The compiler checks that only three functions can open a saved club or print, apart from the rules and the store's indexes. The first opens a club for its members, and the second for whomever its link works for. The third gives the reminder a print's title, and only for the member whose turn it is. Only invitations may use the second, and only reminders the third.
-- An outsider who asks for a club, its lists or one of its prints gets just what they would if it didn't exist. Pins are saved inside their print, so all of this covers them. That an outsider's attempt to pin or take down is refused in the same words is only tested.
+- An outsider who asks for a club, its lists or one of its prints gets just what they would if it didn't exist. Pins are saved inside their print, so all of this covers them. That an outsider's attempt to pin, take down or put back is refused in the same words is only tested.
 - The compiler checks that no query or mutation, even a new one, can send or print a saved invitation code, other than by way of the reply for a club's screen. That reply doesn't depend on the code, for anyone but the club's host. This doesn't cover a change to src/invitation_code.stet, which holds the code's text, or what other code does with the host's reply, or how long a reply takes.
 
 **The page** (site/src/app.stet) only prints, skips, ends a print, takes down a pin, leaves, removes a member, hands over or closes a club, or replaces its link after a yes in a dialog. Its skips always name a next player. What the dialog says, and the rest of what's then sent, are only tested.
@@ -75,7 +79,7 @@ The proofs take the store and the sign-in library at their word, and say nothing
 - That the compiler does refuse exports which would give a member the link (test/leaks.sh).
 - Two people acting at once, a question that's open while the turn moves, lost replies, and a crash or a failing disk while a layer is saved.
 - That a stroke marks just the cells that it passes over, that a host's unfinished picture isn't lost, and that a player's ink and note last as long as their ticks. These are tried on generated input.
-- That a trial stays in its tab and changes nothing, what using or copying a pin does, that pins send no mail, and that a phone shows the block and its preview at once.
+- That a trial stays in its tab and changes nothing, what using or copying a pin does, that pins send no mail, the summary of them at the top of a print, and that a phone shows the block and its preview at once.
 - Accounts, and everything else that the page shows and does.
 
 ## The code
@@ -83,7 +87,7 @@ The proofs take the store and the sign-in library at their word, and say nothing
 - src/ is the server. Start with state.stet, rules.stet and access.stet. Its .tests files play scenes with several people, through the real page.
 - site/ is the page, which starts in site/src/app.stet.
 
-The page uses Stet's look, dialogs, menus, tabs, toasts, tooltips, shortcuts, sortable lists and undo. The carving grid takes its arrow keys from extra/data_table, but isn't drawn by that package's `grid`, which edits rows of records as text. extra/zoomable is left out too, since it pans by the same drag that carves, and a picture is at most 16 cells wide.
+The page uses Stet's look, dialogs, menus, tabs, toasts, tooltips, shortcuts, sortable lists and undo. The carving grid takes its arrow keys from extra/data_table, but isn't drawn by that package's `grid`, which edits rows of records as text. extra/zoomable is left out too, since it pans by the same drag that carves, and a picture is at most 16 cells wide. The offer to put a pin back isn't a toast, since it belongs in the list of pins and has to outlast a reload.
 
 Anyone can create an account, by a code that's mailed to them. The site's staff can invite and disable members, and its admins give roles and can demote or disable each other. Neither role gives a way into a club.
 
@@ -95,4 +99,4 @@ For a hosting service, run `stet release --verify --target x86_64-linux-gnu` and
 - ADMIN_EMAIL and ADMIN_PASSWORD add an admin. Use an address that's yours, since its mail can reset the password. If no admin can sign in, a new address adds another.
 - SMTP is the mail relay's HOST:PORT, and SMTP_LOGIN is user:password@HOST if it needs a login. MAIL_FROM is the sender's address, and SITE_URL is where a mail's links lead.
 
-Take a backup before each upgrade. A release from before pins can't open the data that this one saves.
+Take a backup before each upgrade. A release from before pins could be put back can't open the data that this one saves.
