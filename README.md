@@ -40,7 +40,7 @@ The proofs take the store and the sign-in library at their word, and say nothing
 - A move is accepted exactly when it's that member's turn, it names the current turn, its ink is one of those left and its cuts are on the grid. The layer that's saved is the block as it stood, less those cuts. With the rule about the turn's number, this is why a screen that's out of date can't print.
 - A skip is accepted exactly when it names the current turn, the club has someone else to take it, any member that it names is the next one, and it comes from the player, the host, or any member after two days. Ending a print early is accepted exactly when it comes from the host and names the current turn.
 - A pin is accepted exactly when it comes from a member, the print is on the press, it names the current count of layers, its steps follow a layer's rules and fewer than 20 others have pins. It's saved with the note and the steps that were sent, less any cuts that are gone by then. Taking one down is accepted exactly when it's still up and the request is its author's or the host's, and no other member's pin goes.
-- Putting a pin back is accepted exactly when it comes from a member, names the last pin that they took down on that print less than ten minutes ago, and the print is on the press with fewer than 20 pins, the author is in the club with no other up, and the steps can be printed. Every other pin stays, and the offer is used up. That the pin has its old place, and that other people's offers stay, are only tested.
+- Putting a pin back is accepted exactly when it comes from a member, names the pin that's kept as the last that they took down on that print, less than ten minutes ago, and the print is on the press with fewer than 20 pins, the author is in the club with no other up, and the steps can be printed. Every other pin stays, and the offer is used up. That the pin has its old place, and that nothing else ends an offer early, are only tested.
 - Pinning, taking down and putting back change nothing about that print but its pins, up or down, and no other print, club or day's count.
 - An invitation is shown or accepted exactly when it has the club's current code, the person isn't one of that link's leavers, and the host's account is enabled. That the preview is handed the current clubs and accounts is only tested.
 - None of those depends on a day's limits. A count refuses one more exactly when it has reached 20 clubs or 200 prints. That leaving goes on at the limit, and that founding and starting go on below it, are only tested.
@@ -54,7 +54,7 @@ The proofs take the store and the sign-in library at their word, and say nothing
 **Trials and pins** (share/trial.stet, src/print_pins.stet, src/pin_claims.stet):
 - If a saved pin's steps are played as turns, the press accepts each, and every cell ends in the color that's worked out for the pin. Each pin that a print's screen is sent has its saved steps and that picture's likeness, and the highest is first. That the page draws that picture, and that the earliest comes first among equals, are only tested.
 - `trial.carried_on` leaves nothing of a pin unless its first step has the layer's ink. Otherwise that step goes, the cuts that weren't made move to the next, carved cells drop out, and later steps only go where the block is used up. That printing a layer does just this to each pin, up or down, is only tested.
-- A print's screen only offers to put back the last pin that its own member took down, and for less than ten minutes. That the offer is there whenever it would be accepted, and at no other time, is only tested.
+- A print's screen is only sent an offer to put back the last pin that its own member took down, and for less than ten minutes. That the offer is there whenever it would be accepted, and at no other time, is only tested.
 - Withdrawing a member from a club's prints leaves none of their pins. That it's done whenever someone goes is checked as each change is saved.
 - The warning's count is that of the cells that match the target in one picture and not in the next. That the page gives it the right two pictures is only tested.
 
