@@ -17,9 +17,9 @@ An account can found 20 clubs and start 200 prints in a day. Someone with many a
 A cell that's the right color scores 100. Any other scores 100 less the most that its red, green or blue is off by, and at least 0. The likeness is the average, rounded down. The host's paints are the colors that their inks make in one order, so a picture that uses only those can be printed exactly. The club isn't told that order.
 
 ## What's proved
-The proofs take the store and the sign-in library at their word, and say nothing of a call that panics, which saves nothing.
+The proofs take the store and the sign-in library at their word, and say nothing of a call that panics, which saves nothing. They cover who is saved as a layer's printer or a pin's author. That a screen shows the right name and note beside each is only tested.
 
-**For every mutation,** and also checked as each change is saved (src/rules.stet):
+**For every request that saves something,** and also checked as each change is saved (src/rules.stet):
 - A new layer leaves bare every cell that was carved for the layer under it.
 - Printed layers are never changed, reordered or taken off. A print that has any is only deleted with its club.
 - Only the member whose turn it is adds a layer. It's one layer, in their own name, in one of the print's inks that hasn't been used.
@@ -27,9 +27,9 @@ The proofs take the store and the sign-in library at their word, and say nothing
 - A turn goes to the next member in the relay, and its time runs from that moment. Until it has waited two days, only its player or the host can end it.
 - A layer finishes a print exactly when it uses up the inks or the block. Without a layer, only the host can finish one.
 - A print's target and inks never change, and a finished print never changes at all.
-- Only a club's members change its prints, and only its host starts or deletes one. None starts while the club has 50 on the press.
+- Only a club's members change its prints, and only its host starts or deletes one. None starts while the club's press is full. That it's full at 50 prints is only tested.
 - Nobody is put in a club by someone else. All that anyone but its host can do to the club itself is join the end of the relay, or leave. It only closes once its host is alone.
-- Removing a member changes the link's code. Someone who leaves is listed as a leaver until the code changes, nobody else is, and no leaver joins. That a new code differs from the one before is checked on every call. That it's none of the club's earlier ones is left to the store's ids, and only tested.
+- Removing a member replaces the invitation link. Someone who leaves can't join again until it's replaced. That a new link differs from the last is checked on every call, and that it differs from all earlier ones is only tested.
 - Nobody joins a club while its host is disabled.
 - Each new club or print is counted for the account that made it, on that day in UTC. No count goes down, and none goes past 20 clubs or 200 prints.
 - Nobody puts up a pin in someone else's name, or changes the note or the time of another's. Another's steps only change when a layer is printed. Unless a layer is printed or the print ends, only its author or the host takes it down.
@@ -40,22 +40,22 @@ The proofs take the store and the sign-in library at their word, and say nothing
 - A move is accepted exactly when it's that member's turn, it names the current turn, its ink is one of those left and its cuts are on the grid. The layer that's saved is the block as it stood, less those cuts. With the rule about the turn's number, this is why a screen that's out of date can't print.
 - A skip is accepted exactly when it names the current turn, the club has someone else to take it, any member that it names is the next one, and it comes from the player, the host, or any member after two days. Ending a print early is accepted exactly when it comes from the host and names the current turn.
 - A pin is accepted exactly when it comes from a member, the print is on the press, it names the current count of layers, its steps follow a layer's rules and fewer than 20 others have pins. It's saved with the note and the steps that were sent, less any cuts that are gone by then. Taking one down is accepted exactly when it's still up and the request is its author's or the host's, and no other member's pin goes.
-- Putting a pin back is accepted exactly when it comes from a member, names the pin that's kept as the last that they took down on that print, less than ten minutes ago, and the print is on the press with fewer than 20 pins, the author is in the club with no other up, and the steps can be printed. Every other pin stays, and the offer is used up. That the pin has its old place, and that nothing else ends an offer early, are only tested.
+- A member can put back the last pin that they took down on a print, for less than ten minutes. The print has to be on the press with fewer than 20 pins, the author has to be in the club with no other pin up, and the steps have to be printable still. It's accepted exactly then, every other pin stays, and the offer is used up. That the pin has its old place, and that nothing else ends an offer early, are only tested.
 - Pinning, taking down and putting back change nothing about that print but its pins, up or down, and no other print, club or day's count.
-- An invitation is shown or accepted exactly when it has the club's current code, the person isn't one of that link's leavers, and the host's account is enabled. That the preview is handed the current clubs and accounts is only tested.
-- None of those depends on a day's limits. A count refuses one more exactly when it has reached 20 clubs or 200 prints. That leaving goes on at the limit, and that founding and starting go on below it, are only tested.
+- An invitation is shown or accepted exactly when it has the club's current code, the person hasn't left the club since that link was made, and the host's account is enabled. That the preview is handed the current clubs and accounts is only tested.
+- A day's limits stop none of those requests. They stop an account's next club or print exactly when it has reached 20 or 200. That someone at a limit can still leave a club, and that nothing else wrongly stops a new club or print, are only tested.
 
 **Pictures and scores** (share/):
 - A carved cell keeps its color through any number of later layers, and a cell that's still on the block takes the ink.
 - Two colors match exactly when no channel is off by more than 12, and the likeness is worked out as above. It's 100% exactly when every cell matches.
-- `scoring.assess` gives the picture that the layers make, with that picture's likeness and count of right cells. Its stuck cells are exactly the carved ones that don't match.
+- The picture that's worked out for a print is the one that its layers make, and the likeness and the count of right cells are that picture's. The stuck cells are exactly the carved ones that don't match.
 - A print's screen is sent the saved design, each layer's ink and cuts, and the turn's number. A card in a list has the picture and likeness of the print that it's made from, and the studio is sent 50 cards at most. That the page passes these on and draws them correctly is only tested.
 
 **Trials and pins** (share/trial.stet, src/print_pins.stet, src/pin_claims.stet):
 - If a saved pin's steps are played as turns, the press accepts each, and every cell ends in the color that's worked out for the pin. Each pin that a print's screen is sent has its saved steps and that picture's likeness, and the highest is first. That the page draws that picture, and that the earliest comes first among equals, are only tested.
-- `trial.carried_on` leaves nothing of a pin unless its first step has the layer's ink. Otherwise that step goes, the cuts that weren't made move to the next, carved cells drop out, and later steps only go where the block is used up. That printing a layer does just this to each pin, up or down, is only tested.
+- What's left of a pin after a layer is worked out like this. If its first step has another ink, nothing is left. If it has that ink, the step goes, its cuts that weren't made move to the next, and carved cells drop out. Later steps only go if the block is used up before them. That printing a layer does just this to each pin, up or down, is only tested.
 - A print's screen is only sent an offer to put back the last pin that its own member took down, and for less than ten minutes. That the offer is there whenever it would be accepted, and at no other time, is only tested.
-- Withdrawing a member from a club's prints leaves none of their pins. That it's done whenever someone goes is checked as each change is saved.
+- Clearing a departing member from a club's prints leaves none of their pins up. That it's done whenever someone goes is checked as each change is saved. A pin of theirs that was already down can stay saved, out of sight.
 - The warning's count is that of the cells that match the target in one picture and not in the next. That the page gives it the right two pictures is only tested.
 
 **Who sees what** (src/access.stet, src/privacy.stet):
