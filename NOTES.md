@@ -28,6 +28,7 @@ There are none.
 - Putting a pin back never changes the block, the layers, whose turn it is or its two days.
 - A pin only changes when a layer is printed. Otherwise it stays until its author or the host takes it down, its author replaces it or goes, or the print ends.
 - A print has 20 pins at most, one for each member. A finished print has none, and nor has anyone who isn't in the club.
+- Undo brings back all that was replaced by using a step or copying a pin, and never a mix of old and new.
 
 ### Each day's limits
 - No account founds more than 20 clubs or starts more than 200 prints in a calendar day by UTC, over all of its clubs. Playing a print again is a start.
@@ -79,6 +80,9 @@ There are none.
 - Pins are listed by their final likeness in whole percents, highest first, and among equals the earliest pinned first.
 - Copying a pin replaces the steps of the member's own trial, and keeps their note.
 - Using the first step of a pin or a trial replaces the player's ticks and ink, and keeps their note. Later changes to the pin leave the ticks alone.
+- Using a first step is one change for Undo and Redo, and so is copying a pin, even into an empty trial. Undo brings back the ticks and ink, or the whole trial. A stroke or Clear is a change to the ticks alone, and choosing an ink isn't one. Notes are left alone.
+- The press and the trial each have their own Undo. It lasts through a look at the other or a pass, until a layer is printed or the print's screen is left or reloaded.
+- Adding a step, taking one back and starting afresh aren't changes for Undo. They end Redo, and Undo then goes straight to the trial that the last copied pin replaced, if there is one.
 - When a layer is printed, a pin whose first step has that ink loses that step, and all other pins come down. The cuts of that step that weren't made move to its next one, and carved cells drop out. Steps after one that now uses up the block go, and a pin with no steps left comes down.
 - Taking a pin down asks first, and is refused if its author has replaced it since.
 - For ten minutes, by the server's clock, whoever took a pin down is offered to put it back, through a reload or a restart. The offer is for the last that they took down on that print, and is used up by putting it back. It stays with them if the club has a new host. A pin that went in any other way gets none.
