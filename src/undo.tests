@@ -102,6 +102,39 @@ test "Undo goes on from a copied pin to the strokes before it, in their own ink"
   })
 }
 
+test "a pin that's copied into an empty trial is undone and redone by the keys" {
+  play(() => {
+    owls = night_owls()
+    id = start_night_owl(owls)
+    pin(owls.cy, id, rash_trial())
+    ann = owls.ann.open_tab("/prints/{id}")
+    ann.click("Copy into your trial: cy's pin")
+    ann.press_in("Row 1, column 1", "ctrl+z")
+    expect results(ann).is_empty()
+    ann.press("ctrl+shift+z")
+    expect results(ann) == ["30% · 0 stuck"]
+  })
+}
+
+test "Undo and a note come back with the turn, though the note is quoted when it's taken away" {
+  play(() => {
+    owls = night_owls()
+    id = start_night_owl(owls)
+    pin(owls.cy, id, good_trial())
+    bo = owls.bo.open_tab("/prints/{id}")
+    make_89_ticks(bo)
+    bo.click("Use the first step of cy's pin")
+    bo.type("Note", "Mine")
+    owls.ann.send(Server.turns.skip(id, 1))
+    wait(5s)
+    expect bo.is_visible("cy's turn") and bo.screen().contains("Mine")
+    for number in [2, 3] { owls.ann.send(Server.turns.skip(id, number)) }
+    wait(5s)
+    bo.click("Undo")
+    expect on_bench(bo) == "89 in Umber" and bo.value("Note") == "Mine"
+  })
+}
+
 // ## Against a plain model, which is written from NOTES.md
 
 type Cell = Int where 0 <= it < 6

@@ -5,6 +5,7 @@ import ../../share/scoring { Assessment }
 import ./carving { Carving }
 import ./drawings { InkDab, Sheet }
 import ./scores { Scores, ink_warning }
+import ./work { Work }
 
 // `so_far` is the print before this layer, and `preview` is after it. The children come last.
 pub view Bench(
@@ -13,10 +14,10 @@ pub view Bench(
   so_far: Assessment,
   preview: Assessment,
   inks_left: [Ink],
-  edit cuts: Set<Int>,
-  edit ink: Ink,
+  edit work: Work,
   children: view(),
 ) {
+  live ink = @work.last().ink
   live warning = ink_warning(design, so_far, preview) else ""
 
   <div class="bench">
@@ -36,13 +37,13 @@ pub view Bench(
         </p>
         <p class="danger">{@warning}</p>
       </div>
-      <Carving design={design} so_far={so_far} stuck={preview.stuck} cuts={edit @cuts}/>
+      <Carving design={design} so_far={so_far} stuck={preview.stuck} work={edit @work}/>
     </div>
     <div class="stack">
       <h2><span class="step">"2"</span>"Choose an ink, and see how it prints"</h2>
       <div class="row ink-choices" role="group" aria-label="Ink">
         for choice in inks_left {
-          <button aria-pressed={choice == @ink} on.click={@ink = choice}>
+          <button aria-pressed={choice == @ink} on.click={@work.choose(choice)}>
             <InkDab ink={choice}/>{choice.label}
           </button>
         }

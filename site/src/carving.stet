@@ -1,5 +1,4 @@
 // The block, to tick cells on for a turn or for a trial's step. The target is traced on it.
-import extra/undo
 import widgets/shortcuts
 import ../../share/color
 import ../../share/design { Design }
@@ -7,17 +6,18 @@ import ../../share/scoring { Assessment }
 import ./cell_grid { CellGrid, GridCell }
 import ./grid
 import ./toolbar { Step, Tool, Toolbar }
+import ./work { Work }
 
 // `so_far` is the print before this layer, and `stuck` is what would be stuck after it.
-pub view Carving(design: Design, so_far: Assessment, stuck: Set<Int>, edit cuts: Set<Int>) {
+pub view Carving(design: Design, so_far: Assessment, stuck: Set<Int>, edit work: Work) {
   var tool = Tool.cell
   var shows_hints = false
-  var history = undo.History<Set<Int>>.new()
   var listener = shortcuts.Listener()
 
   // A stroke ticks if it begins on a cell that isn't ticked, and otherwise takes ticks off.
   var is_ticking = true
 
+  live cuts = @work.last().cuts
   live squares = List.filled_by(design.target.size, cell => GridCell {
     shade: design.target[cell],
     is_ticked: @cuts.has(cell),
@@ -26,27 +26,24 @@ pub view Carving(design: Design, so_far: Assessment, stuck: Set<Int>, edit cuts:
     has_hint: @shows_hints and is_ready(design, so_far, cell),
   })
 
-  // Undo mustn't bring one step's ticks into another.
-  task forget {
-    restart on so_far
-
-    @history = undo.History<Set<Int>>.new()
-  }
-
   fn mark(touched: [Int]) {
     for cell in touched {
-      if so_far.carved.has(cell) { continue }
-      if @is_ticking { @cuts.add(cell) } else { @cuts.swap_remove(cell) }
+      if not so_far.carved.has(cell) { @work.mark(cell, @is_ticking) }
     }
   }
 
   fn begin_stroke(cell: Int) {
-    @history.record(@cuts)
+    @work.begin_stroke()
     @is_ticking = not @cuts.has(cell)
     if @tool is :patch { mark(grid.patch(design.side, design.target, cell)) } else { mark([cell]) }
   }
 
-  fn take_step(step: Step) { step.apply(edit @history, edit @cuts) }
+  fn take_step(step: Step) {
+    @work.go(step)
+
+    // The block goes with the last step, and the keys should still reach Redo.
+    if @work.steps().is_empty() { Window.focus("empty-trial") }
+  }
 
   <div
     class="stack carving"
@@ -54,15 +51,11 @@ pub view Carving(design: Design, so_far: Assessment, stuck: Set<Int>, edit cuts:
   >
     <Toolbar
       tool={edit @tool}
-      can_undo={@history.can_undo()}
-      can_redo={@history.can_redo()}
+      can_undo={@work.can_undo()}
+      can_redo={@work.can_redo()}
       on.step={take_step(value)}
     >
-      <button
-        class="ghost end"
-        disabled={@cuts.is_empty()}
-        on.click={@history.change(edit @cuts, it => it.clear())}
-      >
+      <button class="ghost end" disabled={@cuts.is_empty()} on.click={@work.clear_ticks()}>
         "Clear"
       </button>
     </Toolbar>

@@ -72,18 +72,21 @@ view PrintScreen(id: Text) at "/prints/{id}" in Shell {
       </tabs.Tabs>
       <PinSummary print={@print}/>
       <tabs.Panel id="places">
-        if @place.value is :trial {
-          <TrialBench
-            key={@print.layers.size}
-            print={@print}
-            borrowed={edit @borrowed}
-            on.use={use_step(value)}
-          />
-        } else if turn.is_mine {
-          <Workbench key={turn.number} print={@print} turn_number={turn.number} used={edit @used}/>
-        } else {
-          <Easel print={@print}/>
-        }
+        <TrialBench
+          key={@print.layers.size}
+          print={@print}
+          is_shown={@place.value is :trial}
+          borrowed={edit @borrowed}
+          on.use={use_step(value)}
+        />
+        <Workbench
+          key={@print.layers.size}
+          print={@print}
+          turn_number={turn.number}
+          is_shown={@place.value is :press and turn.is_mine}
+          used={edit @used}
+        />
+        if @place.value is :press and not turn.is_mine { <Easel print={@print}/> }
       </tabs.Panel>
     </div>
     <Pinboard

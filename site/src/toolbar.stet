@@ -40,26 +40,30 @@ pub view Toolbar(edit tool: Tool, can_undo: Bool, can_redo: Bool, on.step: Step,
         <Icon name={icons.paint_bucket}/>"Patch"
       </button>
     </div>
-    <button
-      type="button"
-      class="ghost icon"
-      aria-label="Undo"
-      data-tip="Undo"
-      disabled={not can_undo}
-      on.click={on.step(:undo)}
-    >
-      <Icon name={icons.undo_2}/>
-    </button>
-    <button
-      type="button"
-      class="ghost icon"
-      aria-label="Redo"
-      data-tip="Redo"
-      disabled={not can_redo}
-      on.click={on.step(:redo)}
-    >
-      <Icon name={icons.redo_2}/>
-    </button>
+    <UndoButtons can_undo={can_undo} can_redo={can_redo} on.step={on.step(value)}/>
     children()
   </div>
+}
+
+pub view UndoButtons(can_undo: Bool, can_redo: Bool, on.step: Step) {
+  <button
+    type="button"
+    class="ghost icon"
+    aria-label="Undo"
+    data-tip="Undo"
+    disabled={not can_undo}
+    on.click={on.step(:undo)}
+  >
+    <Icon name={icons.undo_2}/>
+  </button>
+  <button
+    type="button"
+    class="ghost icon"
+    aria-label="Redo"
+    data-tip="Redo"
+    disabled={not can_redo}
+    on.click={on.step(:redo)}
+  >
+    <Icon name={icons.redo_2}/>
+  </button>
 }

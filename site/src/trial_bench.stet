@@ -3,6 +3,7 @@
 import icons { Icon }
 import json { Json }
 import storage
+import widgets/shortcuts
 import widgets/toasts
 import ../../share/press
 import ../../share/scoring
@@ -11,27 +12,36 @@ import ../../src/pins { Proposal }
 import ../../src/prints { ShownPrint }
 import ./bench { Bench }
 import ./step_card { StepCard }
+import ./toolbar { UndoButtons }
+import ./work { Work }
 
 // A member's trial and its note, from a block that has had this many layers.
 data KeptTrial { layer_count: Int = 0, steps: List<TrialStep> = [], note: Text = "" }
 KeptTrial is Json
 
-// Give this a new key when a layer is printed. The tools work on the trial's last step. Steps that
-// are put in `borrowed` are taken out again, and replace the trial's.
-pub view TrialBench(print: ShownPrint, edit borrowed: List<TrialStep>?, on.use: TrialStep) {
+// Give this a new key when a layer is printed, and until then hide it by `is_shown`, so that Undo
+// lasts. Steps that are put in `borrowed` are taken out again, and replace the trial's.
+pub view TrialBench(
+  print: ShownPrint,
+  is_shown: Bool,
+  edit borrowed: List<TrialStep>?,
+  on.use: TrialStep,
+) {
   live design = print.design
   live printed = print.layers.map(layer => layer.impression)
 
   // It's kept just as a player's ticks are.
   live kept = storage.slot("trial {print.id}", KeptTrial {}, area: :session)
   live saved = if @kept.value.layer_count == @printed.size { @kept.value } else { KeptTrial {} }
-  var steps = @saved.steps
+  var work = Work(@saved.steps)
   var note = @saved.note
 
+  live steps = @work.steps()
   live pulled = trial.pulled(@printed, @steps)
   live has_room = trial.has_room(@design, @printed, @steps)
 
   task keep {
+    run while is_shown
     restart on (@steps, @note)
 
     @kept.set(KeptTrial { layer_count: @printed.size, steps: @steps, note: @note })
@@ -40,7 +50,7 @@ pub view TrialBench(print: ShownPrint, edit borrowed: List<TrialStep>?, on.use: 
   task take_up {
     restart on @borrowed
 
-    if @borrowed.take() is some(others) { @steps = others }
+    if @borrowed.take() is some(others) { @work.replace(others) }
   }
 
   fn pin_up() {
@@ -52,40 +62,36 @@ pub view TrialBench(print: ShownPrint, edit borrowed: List<TrialStep>?, on.use: 
   fn add_step() {
     if not @has_room { return }
     ink = press.inks_left(@design, @pulled).first() else panic("there's room, so an ink is left")
-    @steps.push(TrialStep { ink, cuts: Set() })
+    @work.add_step(ink)
     Window.scroll_into_view("block-side")
   }
 
+  if not is_shown { return }
+
   if @steps.is_empty() {
-    <div class="empty stack">
-      <p>
-        "Try the remaining inks from the block as it stands, a step at a time. Nothing is carved or printed."
-      </p>
-      <button class="primary" on.click={add_step()}><Icon name={icons.plus}/>"Add a step"</button>
-    </div>
+    <EmptyTrial work={edit @work} on.add={add_step()}/>
     return
   }
 
-  last = @steps.size - 1
   under = @pulled[..@pulled.size - 1]
 
-  // allow(old-index): The steps never change places, and the tools don't wait before they write.
   <Bench
     heading="Tick the cells for step {@steps.size}"
     design={@design}
     so_far={scoring.assess(@design, under)}
     preview={scoring.assess(@design, @pulled)}
     inks_left={press.inks_left(@design, under)}
-    cuts={edit @steps[last].cuts}
-    ink={edit @steps[last].ink}
+    work={edit @work}
   >
     <h2><span class="step">"3"</span>"Go on, or pin it up"</h2>
     <div class="row trial-controls">
       <button disabled={not @has_room} on.click={add_step()}>
         <Icon name={icons.plus}/>"Add a step"
       </button>
-      <button class="ghost" on.click={_ = @steps.pop()}>"Take back the last step"</button>
-      <button class="ghost" on.click={@steps.clear()}>"Start afresh"</button>
+      <button class="ghost" on.click={@work.keep_steps(@steps.size - 1)}>
+        "Take back the last step"
+      </button>
+      <button class="ghost" on.click={@work.keep_steps(0)}>"Start afresh"</button>
     </div>
     // The page would otherwise keep its own copy of the note on the device, past a closed tab.
     <form data-never-store="" on.submit={await pin_up()}>
@@ -114,4 +120,30 @@ pub view TrialBench(print: ShownPrint, edit borrowed: List<TrialStep>?, on.use: 
       }
     </ol>
   </section>
+}
+
+// Undo can end here, if a pin was copied into an empty trial.
+view EmptyTrial(edit work: Work, on.add) {
+  var listener = shortcuts.Listener()
+
+  <div
+    id="empty-trial"
+    class="empty stack"
+    tabindex="-1"
+    on.keydown={if @listener.press(event, toolbar.step_keys) is some(step) { @work.go(step) }}
+  >
+    <p>
+      "Try the remaining inks from the block as it stands, a step at a time. Nothing is carved or printed."
+    </p>
+    <button class="primary" on.click={on.add()}><Icon name={icons.plus}/>"Add a step"</button>
+    if @work.can_undo() or @work.can_redo() {
+      <div class="row toolbar">
+        <UndoButtons
+          can_undo={@work.can_undo()}
+          can_redo={@work.can_redo()}
+          on.step={@work.go(value)}
+        />
+      </div>
+    }
+  </div>
 }

@@ -11,25 +11,61 @@ import ../../src/prints { ShownPrint }
 import ../../src/turns { Move }
 import ./bench { Bench }
 import ./scores { ink_warning }
+import ./work { Work }
 
 // The cells that a player has ticked, with their ink and note, on a block that has had this many
 // layers.
 data Ticks { layer_count: Int = 0, cuts: Set<Int> = Set(), ink: Ink? = none, note: Text = "" }
 Ticks is Json
 
-// A step that's put in `used` is taken out again, and replaces the ticks and the ink.
-pub view Workbench(print: ShownPrint, turn_number: Int, edit used: TrialStep?) {
-  live design = print.design
-  live printed = print.layers.map(layer => layer.impression)
-  live inks_left = press.inks_left(@design, @printed)
+fn Ticks.step(self, inks_left: [Ink]) -> TrialStep {
+  ink = @ink else inks_left.first() else panic("a print on the press has an ink left")
+  TrialStep { ink, cuts: @cuts }
+}
+
+// Give this a new key when a layer is printed, and until then hide it by `is_shown`, so that Undo
+// lasts. A step that's put in `used` is taken out again, and replaces the ticks and the ink.
+pub view Workbench(print: ShownPrint, turn_number: Int, is_shown: Bool, edit used: TrialStep?) {
+  live inks_left = press.inks_left(print.design, print.layers.map(layer => layer.impression))
 
   // The choices outlast a reload or a look at another screen, until the block itself changes.
   live kept = storage.slot("ticks {print.id}", Ticks {}, area: :session)
-  live saved = if @kept.value.layer_count == @printed.size { @kept.value } else { Ticks {} }
-  var cuts = @saved.cuts
-  var ink = @saved.ink else @inks_left.first() else panic("a print on the press has an ink left")
-  var note = @saved.note
+  live saved = if @kept.value.layer_count == print.layers.size { @kept.value } else { Ticks {} }
+  var work = Work([@saved.step(@inks_left)])
 
+  task take_up {
+    restart on @used
+
+    if @used.take() is some(step) { @work.replace([step]) }
+  }
+
+  if is_shown {
+    <TurnBench
+      key={turn_number}
+      print={print}
+      turn_number={turn_number}
+      first_note={@saved.note}
+      work={edit @work}
+      on.keep={@kept.set(value)}
+    />
+  }
+}
+
+// The note is a var of this view, so that the page quotes it if the turn is taken away.
+view TurnBench(
+  print: ShownPrint,
+  turn_number: Int,
+  first_note: Text,
+  edit work: Work,
+  on.keep: Ticks,
+) {
+  var note = first_note
+
+  live design = print.design
+  live printed = print.layers.map(layer => layer.impression)
+  live inks_left = press.inks_left(@design, @printed)
+  live cuts = @work.last().cuts
+  live ink = @work.last().ink
   live so_far = scoring.assess(@design, @printed)
   live preview = scoring.assess(@design, @printed + [press.next_impression(@printed, @ink, @cuts)])
   live outcome = describe(
@@ -42,13 +78,7 @@ pub view Workbench(print: ShownPrint, turn_number: Int, edit used: TrialStep?) {
   task keep {
     restart on (@cuts, @ink, @note)
 
-    @kept.set(Ticks { layer_count: @printed.size, cuts: @cuts, ink: @ink, note: @note })
-  }
-
-  task take_up {
-    restart on @used
-
-    if @used.take() is some(step) { (@cuts, @ink) = (step.cuts, step.ink) }
+    on.keep(Ticks { layer_count: @printed.size, cuts: @cuts, ink: @ink, note: @note })
   }
 
   fn pull_the_press() {
@@ -71,8 +101,7 @@ pub view Workbench(print: ShownPrint, turn_number: Int, edit used: TrialStep?) {
     so_far={@so_far}
     preview={@preview}
     inks_left={@inks_left}
-    cuts={edit @cuts}
-    ink={edit @ink}
+    work={edit @work}
   >
     <h2><span class="step">"3"</span>"Pull the press"</h2>
     // The page would otherwise keep its own copy of the note on the device, past a closed tab.
