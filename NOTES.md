@@ -73,6 +73,7 @@ There are none.
 - A player's ticks, ink and note are kept in their tab, through a reload or a pass, until the block changes, the tab is closed or they sign out. No other tab or account is shown them. If the turn is taken from a page that's still open, a notice may quote the note until it's dismissed.
 - Wherever a turn or a step is previewed, and in the question before printing, a warning counts the cells that are the right color now and wouldn't be after this ink. The layer isn't refused, and nobody is told the best order.
 - On a phone, the preview and its likeness stay in view while cells are ticked, in a turn and in a trial.
+- With forced colors on, as in a contrast theme, cells and their marks, paints, inks and pictures look as they usually do. Text and buttons follow the theme, and the chosen paint and inks have its highlight.
 - Any member can build a trial on a print that's on the press. Each step follows a real layer's rules, and none follows once the inks or the block are used up. The last step is the one that's being worked on, and taking it back returns to the one before.
 - A trial and its note are separate from a player's ticks, but are kept as long and as privately. So a trial goes when a layer is printed, and only a pin carries on. A tab also remembers whether it was showing the press or the trial.
 - A pin's note has up to 200 characters. Pinning again replaces a member's pin, and counts as a new time of pinning. It's allowed on a print that has 20.
