@@ -287,3 +287,22 @@ figcaption { color: var(--muted-foreground); font-size: 0.9rem; text-align: cent
   .examples p { flex-basis: 100% }
   .paints > * { font-size: 0.7rem }
 }
+
+/* A contrast theme leaves the artwork alone too. Its colors could be any, so each paint and ink has
+   a rim, and the chosen ones have the theme's highlight. */
+@media (forced-colors: active) {
+  .cell-frame, .swatch, .dab { forced-color-adjust: none }
+  .cell { border: 0 }
+  .dab, .paints .swatch { box-shadow: 0 0 0 1px Canvas, 0 0 0 2px CanvasText }
+  .paints > * { padding: 3px; border: 1px solid ButtonText; border-radius: var(--radius) }
+  :is(.paints, .ink-choices) :is([aria-pressed=true], .chosen) {
+    forced-color-adjust: none;
+    border-color: Highlight;
+    outline-color: CanvasText;
+    background: Highlight;
+    color: HighlightText;
+    box-shadow: none;
+  }
+  .paints :is([aria-pressed=true], label) .swatch { outline: none }
+  .paints label:has(:focus-visible) { outline: 2px solid CanvasText; outline-offset: 2px }
+}

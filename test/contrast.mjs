@@ -26,15 +26,17 @@ function artwork() {
   })
 }
 
-// The share of a box's pixels that differ. The layout can shift a little, so a neighbor will do.
+// The share of a box's pixels that differ. A theme's borders move and shrink things a little, so
+// the box is scaled to fit, and a neighboring pixel will do.
 function difference(usual, from, forced, to) {
   const near = [-1, 0, 1].flatMap(across => [-1, 0, 1].map(down => [across, down]))
   let differing = 0
   for (let y = 0; y < from.height; y++) {
     for (let x = 0; x < from.width; x++) {
       const wanted = usual.at(from.x + x, from.y + y)
+      const [left, top] = [to.x + x * to.width / from.width, to.y + y * to.height / from.height]
       const matches = ([across, down]) =>
-        forced.at(to.x + x + across, to.y + y + down).every((it, i) => Math.abs(it - wanted[i]) <= 40)
+        forced.at(left + across, top + down).every((it, i) => Math.abs(it - wanted[i]) <= 40)
       if (!near.some(matches)) differing++
     }
   }
