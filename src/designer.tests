@@ -1,4 +1,5 @@
 // The host's picture while a print is starting.
+import test_server
 import test_tabs { BrowserTab, css }
 import server/scenarios { becomes_true, wait }
 import ./clubs { Owls, night_owls }
@@ -48,5 +49,83 @@ test "what the host draws while a print is starting stays in the designer" {
     tab.visit("/clubs/{id}/new")
     expect tab.is_visible("The paper is still blank, so there's nothing to print yet.")
     expect inks_of(tab) == ["Lemon", "Sky", "Ultramarine"]
+  })
+}
+
+type WhichTab = starter | other
+type Touch = paint | choose_toadstool | choose_sailboat | toggle_rose | resize | clear | undo
+
+// A tab that's frozen doesn't hear what another has stored.
+type Meanwhile = touch(WhichTab, Touch) | leave_and_return | store_unheard
+type Meanwhiles = List<Meanwhile> where it.size <= 5
+
+fn touch(tab: BrowserTab, what: Touch) {
+  match what {
+    :paint => tick(tab, [(8, 1)])
+    :choose_toadstool => choose(tab, "Toadstool")
+    :choose_sailboat => choose(tab, "Sailboat")
+    :toggle_rose => tab.click(css(".shelf button", text: "Rose"))
+    :resize => tab.type("Size", "16 × 16")
+    :clear => tab.click("Clear")
+    :undo => if tab.is_enabled("Undo") { tab.click("Undo") }
+  }
+}
+
+test "starting a print blanks the picture that was started, and no other" (
+  meanwhiles: Meanwhiles,
+  is_offline: Bool,
+) {
+  set_time_limit(3m)
+  play(() => {
+    Owls { id, ann, .. } = night_owls()
+    (path, key) = ("/clubs/{id}/new", "sketch {id}")
+    tabs = [ann.open_tab("/clubs/{id}"), ann.open_tab(path)]
+    tab = tabs[0]
+    tab.click("New print")
+    choose(tab, "Sunset")
+    sunset = tab.stored(:unsent, key)
+    tab.click("Undo")
+    blank = tab.stored(:unsent, key)
+    choose(tab, "Sailboat")
+    sailboat = tab.stored(:unsent, key)
+
+    tab.set_network(if is_offline { :offline } else { :lost_reply(test_server.every_time) })
+    press_start(tab, "Boat")
+    for meanwhile in meanwhiles {
+      match meanwhile {
+        :touch(which, what) => touch(tabs[Int(which)], what)
+        :leave_and_return => {
+          tab.back()
+          tab.forward()
+        }
+        :store_unheard => tab.store(:unsent, key, sunset, is_heard: false)
+      }
+    }
+
+    latest = tab.stored(:unsent, key)
+    tab.set_network(:ok)
+    wait(30s)
+    expect tab.stored(:unsent, key) == if latest == sailboat { blank } else { latest }
+    [started] = ann.send(Server.gallery.on_press(id)) else panic("one print has started")
+    design = ann.send(Server.prints.one(started.id)).design
+    expect design.inks == [:violet, :sky, :teal] and design.side == 8
+    expect (design.target[4], design.target[56]) == (0x395ea0, 0x319ea6)
+  })
+}
+
+test "a host whose device is full stays with later work that it couldn't store" {
+  play(() => {
+    Owls { id, ann, .. } = night_owls()
+    tab = ann.open_tab("/clubs/{id}/new")
+    choose(tab, "Sailboat")
+    tab.set_storage_full(true)
+    tab.set_network(:offline)
+    press_start(tab, "Boat")
+    draws_on = each(true, false)
+    if draws_on { choose(tab, "Toadstool") }
+    tab.set_network(:ok)
+    expect comes_to_a_print(tab) != draws_on
+    expect ann.send(Server.gallery.on_press(id)).map(it => it.target.size) == [64]
+    if draws_on { expect inks_of(tab) == ["Lemon", "Vermilion", "Teal"] }
   })
 }
