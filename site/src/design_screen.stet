@@ -4,6 +4,7 @@ import router
 import storage
 import extra/undo
 import widgets/shortcuts
+import widgets/toasts
 import ../../share/scoring
 import ../../src/clubs { ShownClub }
 import ../../src/prints { Title }
@@ -64,9 +65,22 @@ view Designer(club: ShownClub) {
   fn replace_with(other: Sketch) { @history.change(edit @drawing, it => it = copy other) }
 
   fn start(title: Title, first_player: Text) {
-    id = await Server.prints.start(club.id, @drawing.design(), title, first_player)
-    @kept.set(fresh_sketch())
-    router.push("/prints/{id}")
+    started = copy @drawing
+    id = await Server.prints.start(club.id, started.design(), title, first_player)
+
+    // The host may have gone on drawing meanwhile, in this tab or another.
+    has_later_work = @kept.change(latest => {
+      if latest != started { return true }
+      latest = fresh_sketch()
+      false
+    })
+
+    if has_later_work and @kept.has_failed {
+      // That work is only on this screen, and would go with it.
+      toasts.show("The print has started.", kind: :success)
+    } else {
+      router.push("/prints/{id}")
+    }
   }
 
   <div
