@@ -1,12 +1,13 @@
 import tasks
 import test_tabs { css }
 import server/scenarios { becomes_true }
-import ./account { joined }
+import ./account { joined, signed_in }
 import ./clubs { Owls, code_of, member_id, night_owls, relay_of }
 import ./main { play }
 import ./prints { start_meadow }
 import ./turns { whose_turn }
 import ./invitations
+import ./people
 
 with scenarios
 
@@ -74,6 +75,37 @@ test "the host can only leave after handing the club over" with test_tabs {
     expect not tab.is_visible("Copy link") and bo.send(Server.clubs.one(id)).is_host
     ann.send(Server.relay.leave(id))
     expect relay_of(bo, id) == ["bo", "cy"]
+  })
+}
+
+test "a club isn't handed to a disabled account, and only its host is told why" with test_tabs {
+  play(() => {
+    (owls, di, admin) = (night_owls(), joined("di"), signed_in("admin"))
+    Owls { id, ann, cy, .. } = owls
+    (bo_id, code) = (member_id(ann, id, "bo"), code_of(ann, id))
+    tab = ann.open_tab("/clubs/{id}")
+    tab.click("More for bo")
+    tab.click("Make host")
+    admin.send(Server.people.set_disabled(bo_id, true))
+    tab.click("Hand it over")
+    reason = "Their account is disabled, so they can't be the host."
+    expect ann.send(Server.clubs.one(id)).is_host and tab.screen().contains(reason)
+
+    handing_over = Server.relay.make_host(id, bo_id)
+    expect ann.send(handing_over) fails e and e.message == reason
+    expect cy.send(handing_over) fails e and e.message == "Only the club's host can do that."
+    expect di.send(handing_over) fails e
+      and e.message == "That club has closed, or you aren't in it."
+    _ = start_meadow(owls)
+    di.send(Server.invitations.accept(id, code))
+
+    // A host can't use this to learn about an account that's outside their club.
+    expect di.send(Server.relay.make_host(di.send(Server.clubs.found("Larks")), bo_id)) fails e
+      and e.message == "They aren't in the club any more."
+
+    admin.send(Server.people.set_disabled(bo_id, false))
+    ann.send(handing_over)
+    expect signed_in("bo").send(Server.clubs.one(id)).is_host
   })
 }
 
