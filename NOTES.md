@@ -53,6 +53,7 @@ There are none.
 - Nobody who has left a club, or been removed from it, gets back in by a link from before they went.
 - Removing a member replaces the invitation link.
 - Nobody joins a club while its host is disabled.
+- No club is ever handed to a disabled account.
 - A club only closes once its host is alone in it, and leaves no prints behind.
 
 ## Other rules
@@ -67,7 +68,7 @@ There are none.
 - A pass or a skip is refused if the relay has changed, and the turn would go to someone other than the question named.
 - The link that's current when someone leaves stops working for that account alone, which is refused as for a replaced link. They can come back by a newer one. Those who left before the app kept track of this aren't shut out.
 - While a club's host is disabled, everyone is refused its link as if it had been replaced, and the members play on. Once the host is enabled, the same link works again.
-- A member whose account is disabled stays in the relay until the host removes them.
+- A member whose account is disabled stays in the relay until the host removes them. Nothing shows that they're disabled, but a host who tries to hand them the club is told so.
 - A player is emailed once when their turn has waited 15 minutes, unless they've turned that off.
 - A picture is a square of 4 to 16 cells a side, isn't all bare paper, and has 2 to 5 different inks. The page offers 8, 12 and 16.
 - A host's unfinished picture is kept on their device, is the same in each of their tabs, and outlasts a sign-out. No other account is shown it.

@@ -61,3 +61,9 @@ pub fn grows_only_under_a_host(before: Club?, after: Club?, accounts: Members) -
   (some(club), some(changed)) = (before, after) else return true
   accounts.get(club.host_id)?.disabled != true or changed.relay.all(id => club.relay.has(id))
 }
+
+// Nobody could run the club then, or take it back.
+pub fn passes_only_to_enabled(before: Club?, after: Club?, accounts: Members) -> Bool {
+  (some(club), some(changed)) = (before, after) else return true
+  changed.host_id == club.host_id or accounts.get(changed.host_id)?.disabled != true
+}

@@ -4,7 +4,7 @@ import server/scenarios { TestClient, kill, start, wait }
 import ../share/color
 import ../share/inks { Ink }
 import ../share/trial { step_of }
-import ./account { joined }
+import ./account { joined, signed_in }
 import ./clubs { code_of, member_id, night_owls }
 import ./main { play }
 import ./pins { pin_id_of, proposal }
@@ -26,6 +26,7 @@ type Step =
   | replace_link(Who)
   | remove(Who, Person)
   | make_host(Who, Person)
+  | make_host_while_disabled(Who, Person)
   | move_last(Who, Person)
   | move_first(Who, Person)
   | start(Who, Person)
@@ -187,7 +188,8 @@ fn Model.apply(edit self, step: Step) -> Bool {
       @prints.push(ModelPrint { id: "", player: first })
     }
     :print(who, shade, cuts) => return @print(@who(who), ink_of(shade), cells_of(cuts))
-    :print_from_last_turn(_) | :pin_from_last_block(_) => return false
+    :print_from_last_turn(_) | :pin_from_last_block(_) | :make_host_while_disabled(_, _) =>
+      return false
     :pin(who, plan) => return @pin(@who(who), plan.steps())
     :take_down(who, author) => {
       taker = @who(who)
@@ -300,7 +302,7 @@ fn ModelPrint.likeness_after(self, pin: ModelPin) -> Int {
 data Game { club_id: Text, clients: List<TestClient>, ids: List<Text> }
 
 // Takes the same step on the server, and returns its status. `model` is as it was before the step.
-fn Game.send(self, model: Model, step: Step) -> Int {
+fn Game.send(edit self, model: Model, step: Step) -> Int {
   (id, number) = (model.prints.last()?.id else "none", model.prints.last()?.turn_number else 1)
   layer_count = model.prints.last()?.layers.size else 0
   reply = match step {
@@ -314,6 +316,15 @@ fn Game.send(self, model: Model, step: Step) -> Int {
       @client(model, who).post_call(Server.relay.remove(@club_id, @ids[Int(person)]))
     :make_host(who, person) =>
       @client(model, who).post_call(Server.relay.make_host(@club_id, @ids[Int(person)]))
+    :make_host_while_disabled(who, person) => {
+      admin = signed_in("admin")
+      admin.send(Server.people.set_disabled(@ids[Int(person)], true))
+      status =
+        @client(model, who).post_call(Server.relay.make_host(@club_id, @ids[Int(person)])).status()
+      admin.send(Server.people.set_disabled(@ids[Int(person)], false))
+      @clients[Int(person)] = signed_in(person.name)
+      return status
+    }
     :move_last(who, person) =>
       @client(model, who).post_call(Server.relay.move(@club_id, @ids[Int(person)], none))
     :move_first(who, person) => {
@@ -368,7 +379,7 @@ fn Game.send(self, model: Model, step: Step) -> Int {
 
 fn Game.client(self, model: Model, who: Who) -> TestClient { copy @clients[Int(model.who(who))] }
 
-fn Game.step(self, edit model: Model, step: Step) {
+fn Game.step(edit self, edit model: Model, step: Step) {
   status = @send(model, step)
   expect if model.apply(step) { status == 200 } else { 400 <= status < 500 }
 
@@ -441,7 +452,7 @@ fn compare_with_model(steps: [Step]) {
     (owls, di) = (night_owls(), joined("di"))
     di.send(Server.invitations.accept(owls.id, code_of(owls.ann, owls.id)))
     ids = Person.all.map(person => member_id(owls.ann, owls.id, person.name))
-    game = Game { club_id: owls.id, clients: [owls.ann, owls.bo, owls.cy, di], ids }
+    var game = Game { club_id: owls.id, clients: [owls.ann, owls.bo, owls.cy, di], ids }
     var model = Model { host: :ann, relay: [:ann, :bo, :cy, :di] }
     game.step(edit model, :start(:host, :bo))
     for step in steps { game.step(edit model, step) }

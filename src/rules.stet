@@ -65,6 +65,14 @@ pub State is saved_state.Stored {
     kept_has_host = tx.keeps_rule("nobody joins a club while its host is disabled", has_host)
     proved require kept_has_host
 
+    to_enabled = all_club_changes(
+      before,
+      after,
+      (was, now) => club_rules.passes_only_to_enabled(was, now, tx.members),
+    )
+    kept_to_enabled = tx.keeps_rule("no club is handed to a disabled account", to_enabled)
+    proved require kept_to_enabled
+
     by_member = all_print_changes(before, after, tx, it => it.is_by_member())
       and prints.all_changes(
         before.prints,

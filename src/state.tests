@@ -208,6 +208,29 @@ test "nobody joins a club while its host is disabled" {
     == if is_disabled { some("nobody joins a club while its host is disabled") } else { none }
 }
 
+test "no club is handed to a disabled account, though one that has it keeps it" {
+  (is_disabled, was_host) = (each(true, false), each(true, false))
+  var tx = saved_state.fake_tx("ann", Moment.epoch())
+  bo_id = members.add_account(edit tx, "bo", members.no_password(), database).id
+  if is_disabled {
+    members.disable(edit tx, bo_id, members.allowed_by_app(), database)
+  }
+
+  // Ann either leaves Bo's club, or hands him hers.
+  (anns, bos) = (owls(["ann", bo_id]), Club { ..owls(["ann", bo_id]), host_id: bo_id })
+  var before = State {}
+  before.save_club("owls", if was_host { bos } else { anns })
+  var after = copy before
+  after.save_club("owls", if was_host { left_by(["ann"], bos.without("ann")) } else { bos })
+  saved_state.run_rules(before, after, edit tx)
+  expect tx.broken_rule.map(rule => "{rule.text()}")
+    == if is_disabled and not was_host {
+      some("no club is handed to a disabled account")
+    } else {
+      none
+    }
+}
+
 test "a club's host is in it, and nobody is in it twice" {
   changed = with_new_link(each(["bo", "ed"], ["ann", "bo", "bo"]))
   expect broken_rule("ann", current => current.save_club("owls", changed))
