@@ -137,9 +137,20 @@ spec fn is_same_or_handed_on(
     }
 }
 
-export mutation make_host(user: User, edit db: State, club_id: Text, member_id: Text) {
+export mutation make_host(user: User, edit db: State, edit tx: Tx, club_id: Text, member_id: Text) {
+  claim succeeds
+    == ((old db).has_member(club_id, user.id)
+      and (old db).saved_club(club_id)?.host_id == user.id
+      and (old db).has_member(club_id, member_id)
+      and (old tx.members).get(member_id)?.disabled != true)
+  claim if succeeds { db.saved_club(club_id)?.host_id == member_id }
+
   host = access.hosting(db, user, club_id)
   host.club.check_has(member_id)
+  if tx.members.get(member_id)?.disabled == true {
+    fail calls.invalid("Their account is disabled, so they can't be the host.")
+  }
+
   db.save_club(club_id, Club { ..host.club, host_id: member_id })
 }
 

@@ -176,6 +176,27 @@ test "if the host closes the club just as Bo joins, only one of those happens" {
   })
 }
 
+test "if Bo is disabled just as he's made the host, the club is his only if that was accepted" {
+  play(() => {
+    (Owls { id, ann, .. }, admin) = (night_owls(), signed_in("admin"))
+    bo_id = member_id(ann, id, "bo")
+    simulate(only: [], () => {
+      replies = tasks.map_index(2, i => match i {
+        0 => ann.post_call(Server.relay.make_host(id, bo_id))
+        else => admin.post_call(Server.people.set_disabled(bo_id, true))
+      })
+
+      is_still_host = ann.send(Server.clubs.one(id)).is_host
+      expect replies[1].status() == 200
+      expect if is_still_host {
+        replies[0].contains("is disabled")
+      } else {
+        replies[0].status() == 200
+      }
+    })
+  })
+}
+
 test "a club of one plays every turn, and has nobody to pass to" {
   play(() => {
     owls = night_owls()
