@@ -2,17 +2,10 @@
 // Plays with forced colors on, as in a Windows contrast theme, and reads the screen's pixels.
 // With SHOTS set to a folder, it also saves what it looked at there.
 import { writeFileSync } from "node:fs"
-import { withTab } from "./support/chromium.mjs"
-
-function expect(holds, complaint) {
-  if (holds) return
-  console.error(complaint)
-  process.exitCode = 1
-}
+import { cell, expect, openDesigner, withTab } from "./support/chromium.mjs"
 
 const hex = color => "#" + Buffer.from(color).toString("hex")
 const middle = box => [box.x + box.width / 2, box.y + box.height / 2]
-const cell = (row, column) => `[aria-label="Row ${row}, column ${column}"]`
 
 // Whatever the page gives a color or draws as a picture, and where it is. A cell's box takes in the
 // ring that shows the focus. Any other leaves out its edge, which may follow the theme.
@@ -100,12 +93,7 @@ await withTab(async tab => {
 
   await tab.find(".demo")
   await check("welcome")
-  await tab.type("[name=email]", "admin@example.com")
-  await tab.type("[name=password]", "a-password")
-  await tab.click("form button", "Sign in")
-  await tab.type(".clubs input", "Night Owls")
-  await tab.click("button", "Found a club")
-  await tab.click("a", "New print")
+  await openDesigner(tab)
   await tab.click("button", "Sailboat")
   await check("designer", {
     [cell(1, 5)]: "#395ea0",

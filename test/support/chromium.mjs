@@ -7,7 +7,25 @@ import { join } from "node:path"
 import { setTimeout as sleep } from "node:timers/promises"
 import { inflateSync } from "node:zlib"
 
-export async function until(what, condition) {
+export function expect(holds, complaint) {
+  if (holds) return
+  console.error(complaint)
+  process.exitCode = 1
+}
+
+export const cell = (row, column) => `[aria-label="Row ${row}, column ${column}"]`
+
+// Signs in as the admin, founds a club of one, and begins a new print.
+export async function openDesigner(tab) {
+  await tab.type("[name=email]", "admin@example.com")
+  await tab.type("[name=password]", "a-password")
+  await tab.click("form button", "Sign in")
+  await tab.type(".clubs input", "Night Owls")
+  await tab.click("button", "Found a club")
+  await tab.click("a", "New print")
+}
+
+async function until(what, condition) {
   for (const start = Date.now(); Date.now() - start < 60_000; await sleep(50)) {
     const found = await condition().catch(() => false)
     if (found) return found
@@ -85,13 +103,23 @@ async function openTab(call) {
     return match?.getBoundingClientRect().toJSON()
   }, selector, name))
 
+  const mouse = (type, { x, y, width, height }) => send("Input.dispatchMouseEvent", {
+    type, x: x + width / 2, y: y + height / 2, button: "left", clickCount: 1,
+  })
+
   async function click(selector, name) {
     await sleep(750)  // The page drops a press on a control that has only just come or moved.
-    const { x, y, width, height } = await find(selector, name)
-    const at = { x: x + width / 2, y: y + height / 2, button: "left", clickCount: 1 }
-    await send("Input.dispatchMouseEvent", { type: "mousePressed", ...at })
-    await send("Input.dispatchMouseEvent", { type: "mouseReleased", ...at })
+    const box = await find(selector, name)
+    await mouse("mousePressed", box)
+    await mouse("mouseReleased", box)
     await send("Input.dispatchMouseEvent", { type: "mouseMoved", x: 0, y: 0 })
+  }
+
+  async function drag(from, to) {
+    await sleep(750)
+    await mouse("mousePressed", await find(from))
+    await mouse("mouseMoved", await find(to))
+    await mouse("mouseReleased", await find(to))
   }
 
   async function type(selector, text) {
@@ -113,7 +141,7 @@ async function openTab(call) {
     return decode(Buffer.from((await send("Page.captureScreenshot")).data, "base64"))
   }
 
-  return { send, run, find, click, type, press, screenshot }
+  return { send, run, find, click, drag, type, press, screenshot }
 }
 
 // Reads one of Chromium's PNGs. `at` gives a pixel's red, green and blue.
