@@ -72,6 +72,7 @@ There are none.
 - A player is emailed once when their turn has waited 15 minutes, unless they've turned that off.
 - A picture is a square of 4 to 16 cells a side, isn't all bare paper, and has 2 to 5 different inks. The page offers 8, 12 and 16.
 - A host's unfinished picture is kept on their device, is the same in each of their tabs, and outlasts a sign-out. No other account is shown it.
+- A press or a drag puts down the paint that's marked as chosen. For "Any color", that's what its swatch shows, however the picker is closed.
 - A print has the picture and inks as they were when the host pressed "Start the print". The page then goes to the print, and blanks the designer unless its picture or inks are different by then, from work in any tab. If the device couldn't store that later work, the page stays in the designer and says that the print has started.
 - A player's ticks, ink and note are kept in their tab, through a reload or a pass, until the block changes, the tab is closed or they sign out. No other tab or account is shown them. If the turn is taken from a page that's still open, a notice may quote the note until it's dismissed.
 - Wherever a turn or a step is previewed, and in the question before printing, a warning counts the cells that are the right color now and wouldn't be after this ink. The layer isn't refused, and nobody is told the best order.

@@ -1,4 +1,4 @@
-// The host's picture while a print is starting.
+// The host's picture while a print is starting, and the paints that color it.
 import test_server
 import test_tabs { BrowserTab, css }
 import server/scenarios { becomes_true, wait }
@@ -127,5 +127,25 @@ test "a host whose device is full stays with later work that it couldn't store" 
     expect comes_to_a_print(tab) != draws_on
     expect ann.send(Server.gallery.on_press(id)).map(it => it.target.size) == [64]
     if draws_on { expect inks_of(tab) == ["Lemon", "Vermilion", "Teal"] }
+  })
+}
+
+// test/paints.mjs tries the picker.
+test "a cell gets the paint that's marked as chosen, though the inks have changed since" {
+  play(() => {
+    Owls { id, ann, .. } = night_owls()
+    tab = ann.open_tab("/clubs/{id}/new")
+    choose(tab, "Sunset")
+    tab.click(each("Paper", "1 layer", "3 layers", "4 layers"))
+    choose(tab, "Sailboat")
+    tick(tab, [(1, 1)])
+    tab.click(css(".paints [aria-pressed=true]"))
+    tick(tab, [(1, 2)])
+
+    // Two paints that looked alike would come apart with another ink.
+    touch(tab, :toggle_rose)
+    press_start(tab, "Boat")
+    [started] = ann.send(Server.gallery.on_press(id)) else panic("one print has started")
+    expect started.target[0] == started.target[1]
   })
 }

@@ -1,7 +1,7 @@
 #!/usr/bin/env node
 // Paints with the browser's own color picker open, which a scene's tab can't do. The press that
 // closes it reaches the page before the picker's `change` does.
-import { cell, expect, openDesigner, withTab } from "./support/chromium.mjs"
+import { cell, expect, openDesigner, until, withTab } from "./support/chromium.mjs"
 
 // Each cell's color, such as "#80ffbf".
 function board() {
@@ -38,4 +38,30 @@ await withTab(async tab => {
   await openPickerAt("#ff8080")
   await tab.drag(cell(1, 1), cell(1, 6))
   await expectPainted("a drag", 6, "#ff8080")
+
+  // Here the picker itself is moved, by its keys. Escape takes the move back, and then closes it.
+  const closings = {
+    "nothing": [],
+    "Enter": [["Enter", 13]],
+    "Escape": [["Escape", 27], ["Escape", 27]],
+  }
+  const strokes = {
+    "a press": [1, () => tab.click(cell(1, 1))],
+    "a drag": [6, () => tab.drag(cell(1, 1), cell(1, 6))],
+  }
+  const swatch = () => tab.run(() => document.querySelector(".chosen .swatch").value)
+  for (const [closing, keys] of Object.entries(closings)) {
+    for (const [stroke, [count, make]] of Object.entries(strokes)) {
+      await tab.click("button", "Clear")
+      await tab.click("[type=color]")
+      const before = await swatch()
+      await until("the picker to move", async () => {
+        await tab.press("ArrowDown", 40)
+        return await swatch() !== before
+      })
+      for (const key of keys) await tab.press(...key)
+      await make()
+      await expectPainted(`${stroke} after ${closing}`, count, await swatch())
+    }
+  }
 })

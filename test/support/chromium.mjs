@@ -25,7 +25,7 @@ export async function openDesigner(tab) {
   await tab.click("a", "New print")
 }
 
-async function until(what, condition) {
+export async function until(what, condition) {
   for (const start = Date.now(); Date.now() - start < 60_000; await sleep(50)) {
     const found = await condition().catch(() => false)
     if (found) return found
