@@ -8,15 +8,24 @@ import ./grid
 import ./sketch { Paint, Sketch }
 import ./toolbar { Tool }
 
+// It holds no color, so it can't fall behind the picker, which may still be open during a press.
+type Brush = layers(Size) | any_color
+
 // `on.begin` comes just before each stroke, so that Undo can take back the whole of it.
 pub view DrawingBoard(edit sketch: Sketch, tool: Tool, on.begin) {
-  var brush = Paint.layers(1)
+  var brush = Brush.layers(1)
   var own_color = colors.rgb(60, 120, 90)
   live shades = inks.ramp(@sketch.order)
   live picture = @sketch.picture()
 
+  // This is both what's marked as chosen and what's put down.
+  live chosen: Paint = match @brush {
+    :layers(count) => :layers(min(count, @sketch.order.size))
+    :any_color => :own(Int(@own_color.rgba >> 8))
+  }
+
   fn paint(touched: [Int]) {
-    for cell in touched { @sketch.cells[cell] = @brush }
+    for cell in touched { @sketch.cells[cell] = @chosen }
   }
 
   fn begin_stroke(cell: Int) {
@@ -24,26 +33,24 @@ pub view DrawingBoard(edit sketch: Sketch, tool: Tool, on.begin) {
     if tool is :patch { paint(grid.patch(@sketch.side, @picture, cell)) } else { paint([cell]) }
   }
 
-  fn pick_own_color() { @brush = :own(Int(@own_color.rgba >> 8)) }
-
   <div class="paints" role="group" aria-label="Paint">
     for count, shade in @shades key count {
       <button
         class="plain"
-        aria-pressed={@brush is :layers(depth) and min(depth, @sketch.order.size) == count}
+        aria-pressed={@chosen == :layers(count)}
         on.click={@brush = :layers(count)}
       >
         <span class="swatch" style.background-color="{css_color(shade)}"></span>
         if count == 0 { "Paper" } else { {count.with_noun("layer", "layers")} }
       </button>
     }
-    <label class.chosen={@brush is :own(_)}>
+    <label class.chosen={@chosen is :own(_)}>
       <input
         type="color"
         class="swatch"
         value={edit @own_color}
-        on.click={pick_own_color()}
-        on.change={pick_own_color()}
+        on.click={@brush = :any_color}
+        on.input={@brush = :any_color}
       />
       "Any color"
     </label>
