@@ -3,7 +3,7 @@
 A relay printmaking game for clubs. The host colors a small grid as the target and chooses a few translucent inks. Members take turns to carve more from the same block and print another ink over all the earlier ones. The app shows the layered print, its likeness to the target, and the carved cells that are stuck at the wrong color. Any member can try the remaining inks in a private trial, and pin it up for the club to follow. Whoever takes a pin down has ten minutes to put it back.
 
     stet run --watch    # serves it at http://127.0.0.1:8081, and needs Node 22.15 or later
-    stet test           # runs the tests
+    stet test           # runs the tests, and with --scripts those in test/ too
     stet prove          # proves the claims
 
 It needs no settings and no data. Create an account with the code that `stet run` prints in place of mailing it, found a club, and start a print from one of the examples. You can play alone, or send others the club's invitation link. NOTES.md has the rules, and who may do what.
@@ -30,19 +30,20 @@ The proofs take the store and the sign-in library at their word, and say nothing
 - Only a club's members change its prints, and only its host starts or deletes one. None starts while the club's press is full. That it's full at 50 prints is only tested.
 - Nobody is put in a club by someone else. All that anyone but its host can do to the club itself is join the end of the relay, or leave. It only closes once its host is alone.
 - Removing a member replaces the invitation link. Someone who leaves can't join again until it's replaced. That a new link differs from the last is checked on every call, and that it differs from all earlier ones is only tested.
-- Nobody joins a club while its host is disabled.
+- Nobody joins a club while its host is disabled, and no club is handed to a disabled account.
 - Each new club or print is counted for the account that made it, on that day in UTC. No count goes down, and none goes past 20 clubs or 200 prints.
 - Nobody puts up a pin in someone else's name, or changes the note or the time of another's. Another's steps only change when a layer is printed. Unless a layer is printed or the print ends, only its author or the host takes it down.
 - A pin that's down only returns at the request of whoever took it down, within ten minutes, and with its author, note and time of pinning. Its steps too only change when a layer is printed.
 - A club's host is in it, nobody is in it twice, and each turn is with a member. A print has 20 pins at most, each by a different author and each printable from the block as it stands, and a finished print has none. These are proved from an empty store onward. Rows that another release saved are checked when the server starts.
 
-**Which requests are accepted** (src/turn_claims.stet, src/invitations.stet, src/allowance.stet):
+**Which requests are accepted** (src/turn_claims.stet, src/invitations.stet, src/relay.stet, src/allowance.stet):
 - A move is accepted exactly when it's that member's turn, it names the current turn, its ink is one of those left and its cuts are on the grid. The layer that's saved is the block as it stood, less those cuts. With the rule about the turn's number, this is why a screen that's out of date can't print.
 - A skip is accepted exactly when it names the current turn, the club has someone else to take it, any member that it names is the next one, and it comes from the player, the host, or any member after two days. Ending a print early is accepted exactly when it comes from the host and names the current turn.
 - A pin is accepted exactly when it comes from a member, the print is on the press, it names the current count of layers, its steps follow a layer's rules and fewer than 20 others have pins. It's saved with the note and the steps that were sent, less any cuts that are gone by then. Taking one down is accepted exactly when it's still up and the request is its author's or the host's, and no other member's pin goes.
 - A member can put back the last pin that they took down on a print, for less than ten minutes. The print has to be on the press with fewer than 20 pins, the author has to be in the club with no other pin up, and the steps have to be printable still. It's accepted exactly then, every other pin stays, and the offer is used up. That the pin has its old place, and that nothing else ends an offer early, are only tested.
 - Pinning, taking down and putting back change nothing about that print but its pins, up or down, and no other print, club or day's count.
 - An invitation is shown or accepted exactly when it has the club's current code, the person hasn't left the club since that link was made, and the host's account is enabled. That the preview is handed the current clubs and accounts is only tested.
+- Handing a club over is accepted exactly when it comes from the host and names a member whose account isn't disabled, who is then the host. What each refusal says is only tested.
 - A day's limits stop none of those requests. They stop an account's next club or print exactly when it has reached 20 or 200. That someone at a limit can still leave a club, and that nothing else wrongly stops a new club or print, are only tested.
 
 **Pictures and scores** (share/):
@@ -65,6 +66,8 @@ The proofs take the store and the sign-in library at their word, and say nothing
 
 **The page** (site/src/app.stet) only prints, skips, ends a print, takes down a pin, leaves, removes a member, hands over or closes a club, or replaces its link after a yes in a dialog. Its skips always name a next player. What the dialog says, and the rest of what's then sent, are only tested.
 
+When a turn's or a trial's steps are replaced, an Undo straight afterwards brings back every step's ticks and ink, and Redo replaces them again (site/src/work.stet). That using a step or copying a pin is such a replacement, what Undo does after further work, and how long it lasts are only tested.
+
 ## What's checked as each change is saved, and isn't proved
 - Each pin's author is in the club.
 - A closed club leaves no finished prints behind.
@@ -78,8 +81,9 @@ The proofs take the store and the sign-in library at their word, and say nothing
 - That no other reply tells an outsider what a club is printing, or gives a member someone's email address. The test of addresses names each route, so a new one has to be added to it.
 - That the compiler does refuse exports which would give a member the link (test/leaks.sh).
 - Two people acting at once, a question that's open while the turn moves, lost replies, and a crash or a failing disk while a layer is saved.
-- That a stroke marks just the cells that it passes over, that a host's unfinished picture isn't lost, and that a player's ink and note last as long as their ticks. These are tried on generated input.
+- That a stroke marks just the cells that it passes over, that a host's unfinished picture isn't lost, even while a print is starting, that Undo and Redo agree with a plain model, and that a player's ink and note last as long as their ticks. These are tried on generated input.
 - That a trial stays in its tab and changes nothing, what using or copying a pin does, that pins send no mail, the summary of them at the top of a print, and that a phone shows the block and its preview at once.
+- That cells, paints and inks keep their colors in a contrast theme (test/contrast.mjs), and that a stroke paints what the color picker shows, open or closed (test/paints.mjs). A scene can't do either, so these drive Chromium against the built server. They use its emulation of forced colors, and no other browser.
 - Accounts, and everything else that the page shows and does.
 
 ## The code
