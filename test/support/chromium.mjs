@@ -35,6 +35,7 @@ export async function until(what, condition) {
 
 // Runs `visit` with a tab at the sign-in form. The script is skipped if there's no Chromium.
 export async function withTab(visit) {
+  await sleep(10_000)  // so that play.sh can finish first, as leaks.sh explains
   const folder = mkdtempSync(join(tmpdir(), "one-block-"))
   const admin = { ADMIN_EMAIL: "admin@example.com", ADMIN_PASSWORD: "a-password" }
   const env = { ...process.env, ...admin, DATA: join(folder, "data") }
