@@ -5,11 +5,12 @@ import ../../share/design { Design }
 import ../../share/scoring { Assessment }
 import ./cell_grid { CellGrid, GridCell }
 import ./grid
-import ./toolbar { Step, Tool, Toolbar }
+import ./toolbar { Direction, Tool, Toolbar }
 import ./work { Work }
 
 // `so_far` is the print before this layer, and `stuck` is what would be stuck after it.
-pub view Carving(design: Design, so_far: Assessment, stuck: Set<Int>, edit work: Work) {
+// `on.empty` comes when Undo or Redo leaves no step to work on.
+pub view Carving(design: Design, so_far: Assessment, stuck: Set<Int>, edit work: Work, on.empty) {
   var tool = Tool.cell
   var shows_hints = false
   var listener = shortcuts.Listener()
@@ -38,22 +39,22 @@ pub view Carving(design: Design, so_far: Assessment, stuck: Set<Int>, edit work:
     if @tool is :patch { mark(grid.patch(design.side, design.target, cell)) } else { mark([cell]) }
   }
 
-  fn take_step(step: Step) {
-    @work.go(step)
-
-    // The block goes with the last step, and the keys should still reach Redo.
-    if @work.steps().is_empty() { Window.focus("empty-trial") }
+  fn undo_or_redo(direction: Direction) {
+    @work.go(direction)
+    if @work.steps().is_empty() { on.empty() }
   }
 
   <div
     class="stack carving"
-    on.keydown={if @listener.press(event, toolbar.step_keys) is some(step) { take_step(step) }}
+    on.keydown={
+      if @listener.press(event, toolbar.undo_keys) is some(direction) { undo_or_redo(direction) }
+    }
   >
     <Toolbar
       tool={edit @tool}
       can_undo={@work.can_undo()}
       can_redo={@work.can_redo()}
-      on.step={take_step(value)}
+      on.go={undo_or_redo(value)}
     >
       <button class="ghost end" disabled={@cuts.is_empty()} on.click={@work.clear_ticks()}>
         "Clear"

@@ -14,7 +14,7 @@ import ./examples { Example }
 import ./ink_shelf { InkShelf }
 import ./layout { Field, Shell }
 import ./sketch { Sketch }
-import ./toolbar { Step, Tool, Toolbar }
+import ./toolbar { Tool, Toolbar }
 
 view DesignScreen(id: Text) at "/clubs/{id}/new" in Shell {
   live club = await Server.clubs.one(id)
@@ -86,8 +86,8 @@ view Designer(club: ShownClub) {
   <div
     class="bench"
     on.keydown={
-      if @listener.press(event, toolbar.step_keys) is some(step) {
-        step.apply(edit @history, edit @drawing)
+      if @listener.press(event, toolbar.undo_keys) is some(direction) {
+        direction.apply(edit @history, edit @drawing)
       }
     }
   >
@@ -97,7 +97,7 @@ view Designer(club: ShownClub) {
         tool={edit @tool}
         can_undo={@history.can_undo()}
         can_redo={@history.can_redo()}
-        on.step={value.apply(edit @history, edit @drawing)}
+        on.go={value.apply(edit @history, edit @drawing)}
       >
         <SizeSelect side={@drawing.side} on.choose={replace_with(@drawing.resized(value))}/>
         <button

@@ -10,8 +10,8 @@ import ../../share/scoring
 import ../../share/trial { TrialStep }
 import ../../src/pins { Proposal }
 import ../../src/prints { ShownPrint }
-import ./bench { Bench }
 import ./step_card { StepCard }
+import ./step_editor { StepEditor }
 import ./toolbar { UndoButtons }
 import ./work { Work }
 
@@ -75,13 +75,15 @@ pub view TrialBench(
 
   under = @pulled[..@pulled.size - 1]
 
-  <Bench
+  <StepEditor
     heading="Tick the cells for step {@steps.size}"
     design={@design}
     so_far={scoring.assess(@design, under)}
     preview={scoring.assess(@design, @pulled)}
     inks_left={press.inks_left(@design, under)}
     work={edit @work}
+    // The block goes with the last step, and the keys should still reach Redo.
+    on.empty={Window.focus("empty-trial")}
   >
     <h2><span class="step">"3"</span>"Go on, or pin it up"</h2>
     <div class="row trial-controls">
@@ -106,7 +108,7 @@ pub view TrialBench(
       </div>
       <p class="muted">"The club will see it, in place of any pin that you have on this print."</p>
     </form>
-  </Bench>
+  </StepEditor>
   <section>
     <header>
       <h2>"Your trial, step by step"</h2>
@@ -130,7 +132,9 @@ view EmptyTrial(edit work: Work, on.add) {
     id="empty-trial"
     class="empty stack"
     tabindex="-1"
-    on.keydown={if @listener.press(event, toolbar.step_keys) is some(step) { @work.go(step) }}
+    on.keydown={
+      if @listener.press(event, toolbar.undo_keys) is some(direction) { @work.go(direction) }
+    }
   >
     <p>
       "Try the remaining inks from the block as it stands, a step at a time. Nothing is carved or printed."
@@ -141,7 +145,7 @@ view EmptyTrial(edit work: Work, on.add) {
         <UndoButtons
           can_undo={@work.can_undo()}
           can_redo={@work.can_redo()}
-          on.step={@work.go(value)}
+          on.go={@work.go(value)}
         />
       </div>
     }

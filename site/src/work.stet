@@ -3,7 +3,7 @@
 import extra/undo { History }
 import ../../share/inks { Ink }
 import ../../share/trial { TrialStep }
-import ./toolbar { Step }
+import ./toolbar { Direction }
 
 // `replacements` counts the times that all the steps have been replaced. Two versions in a row have
 // the same count if only a stroke came between them.
@@ -64,7 +64,7 @@ pub fn Work.can_undo(self) -> Bool { @history.can_undo() }
 pub fn Work.can_redo(self) -> Bool { @history.can_redo() }
 
 // Undoing or redoing a stroke leaves the ink that's chosen now.
-pub fn Work.go(edit self, direction: Step) {
+pub fn Work.go(edit self, direction: Direction) {
   (ink, replacements) = (@now.steps.last()?.ink, @now.replacements)
   direction.apply(edit @history, edit @now)
   if @now.replacements == replacements and ink is some(chosen) { @choose(chosen) }
@@ -77,7 +77,7 @@ fn Work.after_replacing(self, steps: [TrialStep]) -> Work {
   work
 }
 
-fn Work.after_going(self, direction: Step) -> Work {
+fn Work.after_going(self, direction: Direction) -> Work {
   var work = copy self
   work.go(direction)
   work

@@ -11,7 +11,7 @@ type Change =
   | add_step(Ink)
   | take_back
   | replace(Steps)
-  | go(Step)
+  | go(Direction)
 
 fn Work.make(edit self, change: Change) {
   match change {

@@ -9,8 +9,8 @@ import ../../share/scoring
 import ../../share/trial { TrialStep }
 import ../../src/prints { ShownPrint }
 import ../../src/turns { Move }
-import ./bench { Bench }
 import ./scores { ink_warning }
+import ./step_editor { StepEditor }
 import ./work { Work }
 
 // The cells that a player has ticked, with their ink and note, on a block that has had this many
@@ -95,7 +95,7 @@ view TurnBench(
     }
   }
 
-  <Bench
+  <StepEditor
     heading="Tick the cells to carve away"
     design={@design}
     so_far={@so_far}
@@ -117,7 +117,7 @@ view TurnBench(
         <button class="primary"><Icon name={icons.stamp}/>"Print in {@ink.label}"</button>
       </div>
     </form>
-  </Bench>
+  </StepEditor>
 }
 
 fn describe(cut_count: Int, newly_stuck: Int, cells_left: Int) -> Text {

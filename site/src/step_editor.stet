@@ -1,4 +1,5 @@
-// The tools for choosing one layer's cuts and ink, and the preview of what they'd print.
+// The tools for choosing one step's cuts and ink, and the preview of what they'd print. TurnBench
+// and TrialBench each draw one, for the last step of their work.
 import ../../share/design { Design }
 import ../../share/inks { Ink }
 import ../../share/scoring { Assessment }
@@ -7,8 +8,9 @@ import ./drawings { InkDab, Sheet }
 import ./scores { Scores, ink_warning }
 import ./work { Work }
 
-// `so_far` is the print before this layer, and `preview` is after it. The children come last.
-pub view Bench(
+// `so_far` is the print before this step, and `preview` is after it. The children come last.
+// `on.empty` comes when Undo or Redo leaves no step to work on.
+pub view StepEditor(
   heading: Str,
   design: Design,
   so_far: Assessment,
@@ -16,6 +18,7 @@ pub view Bench(
   inks_left: [Ink],
   edit work: Work,
   children: view(),
+  on.empty,
 ) {
   live ink = @work.last().ink
   live warning = ink_warning(design, so_far, preview) else ""
@@ -37,7 +40,13 @@ pub view Bench(
         </p>
         <p class="danger">{@warning}</p>
       </div>
-      <Carving design={design} so_far={so_far} stuck={preview.stuck} work={edit @work}/>
+      <Carving
+        design={design}
+        so_far={so_far}
+        stuck={preview.stuck}
+        work={edit @work}
+        on.empty={on.empty()}
+      />
     </div>
     <div class="stack">
       <h2><span class="step">"2"</span>"Choose an ink, and see how it prints"</h2>
