@@ -4,13 +4,14 @@ import ../../share/scoring
 import ../../src/prints { ShownPrint }
 import ./drawings { Block, InkDab, Sheet }
 import ./scores { Scores }
+import ./shown_print { impressions_of }
 
 pub view Easel(print: ShownPrint) {
   // It's counted from the top, so that the easel follows a new layer as it's printed.
   var peeled = 0
   var marks_stuck = true
   live side = print.design.side
-  live printed = print.layers.map(layer => layer.impression)
+  live printed = impressions_of(print)
   live depth = @printed.size - @peeled
   live shown = scoring.assess(print.design, @printed[..@depth])
 

@@ -6,9 +6,10 @@ import router
 import ../../share/color { Rgb }
 import ../../share/scoring
 import ../../src/prints { ShownPrint }
+import ./shown_print { impressions_of }
 
 pub view FinishedBar(print: ShownPrint) {
-  live outcome = scoring.assess(print.design, print.layers.map(layer => layer.impression))
+  live outcome = scoring.assess(print.design, impressions_of(print))
   live best = scoring.best_likeness(print.design)
 
   fn download() {

@@ -3,9 +3,10 @@ import widgets/relative_time { RelativeTime }
 import ../../share/scoring { Assessment }
 import ../../src/prints { ShownLayer, ShownPrint }
 import ./drawings { InkDab, Sheet }
+import ./shown_print { impressions_of }
 
 pub view Layers(print: ShownPrint) {
-  live printed = print.layers.map(layer => layer.impression)
+  live printed = impressions_of(print)
 
   // The first stage is the bare paper.
   live stages =

@@ -6,6 +6,7 @@ import ../../share/trial { TrialStep }
 import ../../src/pins
 import ../../src/prints { ShownPin, ShownPrint }
 import ./drawings { Block, InkDab, Sheet }
+import ./shown_print { impressions_of }
 import ./step_card { StepCard }
 
 // Leads to the Pinboard. It's a button, since a link that changed the address would have the page
@@ -60,7 +61,7 @@ pub view Pinboard(print: ShownPrint, on.use: TrialStep, on.borrow: List<TrialSte
 
 view PinCard(print: ShownPrint, pin: ShownPin, on.use, on.borrow) {
   var is_open = false
-  live printed = print.layers.map(layer => layer.impression)
+  live printed = impressions_of(print)
   live picture = press.picture(print.design, trial.pulled(@printed, pin.steps))
   live name = "{pin.author}'s pin"
 
@@ -109,7 +110,7 @@ view PinCard(print: ShownPrint, pin: ShownPin, on.use, on.borrow) {
 
 view Stepper(print: ShownPrint, pin: ShownPin, on.close) {
   var number = 1
-  live printed = print.layers.map(layer => layer.impression)
+  live printed = impressions_of(print)
 
   <dialog.Dialog class="stepper" aria-label="{pin.author}'s pin" on.close={on.close()}>
     <h2>"{pin.author}'s pin, step {@number} of {pin.steps.size}"</h2>

@@ -10,6 +10,7 @@ import ../../share/scoring
 import ../../share/trial { TrialStep }
 import ../../src/pins { Proposal }
 import ../../src/prints { ShownPrint }
+import ./shown_print { impressions_of }
 import ./step_card { StepCard }
 import ./step_editor { StepEditor }
 import ./toolbar { UndoButtons }
@@ -28,7 +29,7 @@ pub view TrialBench(
   on.use: TrialStep,
 ) {
   live design = print.design
-  live printed = print.layers.map(layer => layer.impression)
+  live printed = impressions_of(print)
 
   // It's kept just as a player's ticks are.
   live kept = storage.slot("trial {print.id}", KeptTrial {}, area: :session)

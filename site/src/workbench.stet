@@ -10,6 +10,7 @@ import ../../share/trial { TrialStep }
 import ../../src/prints { ShownPrint }
 import ../../src/turns { Move }
 import ./scores { ink_warning }
+import ./shown_print { impressions_of }
 import ./step_editor { StepEditor }
 import ./work { Work }
 
@@ -26,7 +27,7 @@ fn Ticks.step(self, inks_left: [Ink]) -> TrialStep {
 // Give this a new key when a layer is printed, and until then hide it by `is_shown`, so that Undo
 // lasts. A step that's put in `used` is taken out again, and replaces the ticks and the ink.
 pub view Workbench(print: ShownPrint, turn_number: Int, is_shown: Bool, edit used: TrialStep?) {
-  live inks_left = press.inks_left(print.design, print.layers.map(layer => layer.impression))
+  live inks_left = press.inks_left(print.design, impressions_of(print))
 
   // The choices outlast a reload or a look at another screen, until the block itself changes.
   live kept = storage.slot("ticks {print.id}", Ticks {}, area: :session)
@@ -62,7 +63,7 @@ view TurnBench(
   var note = first_note
 
   live design = print.design
-  live printed = print.layers.map(layer => layer.impression)
+  live printed = impressions_of(print)
   live inks_left = press.inks_left(@design, @printed)
   live cuts = @work.last().cuts
   live ink = @work.last().ink
