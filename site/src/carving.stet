@@ -5,12 +5,12 @@ import ../../share/design { Design }
 import ../../share/scoring { Assessment }
 import ./cell_grid { CellGrid, GridCell }
 import ./grid
+import ./kept_work { kept_work }
 import ./toolbar { Direction, Tool, Toolbar }
-import ./work { Work }
 
 // `so_far` is the print before this layer, and `stuck` is what would be stuck after it.
 // `on.empty` comes when Undo or Redo leaves no step to work on.
-pub view Carving(design: Design, so_far: Assessment, stuck: Set<Int>, edit work: Work, on.empty) {
+pub view Carving(design: Design, so_far: Assessment, stuck: Set<Int>, kept: kept_work, on.empty) {
   var tool = Tool.cell
   var shows_hints = false
   var listener = shortcuts.Listener()
@@ -18,7 +18,7 @@ pub view Carving(design: Design, so_far: Assessment, stuck: Set<Int>, edit work:
   // A stroke ticks if it begins on a cell that isn't ticked, and otherwise takes ticks off.
   var is_ticking = true
 
-  live cuts = @work.last().cuts
+  live cuts = kept.work.last().cuts
   live squares = List.filled_by(design.target.size, cell => GridCell {
     shade: design.target[cell],
     is_ticked: @cuts.has(cell),
@@ -29,19 +29,19 @@ pub view Carving(design: Design, so_far: Assessment, stuck: Set<Int>, edit work:
 
   fn mark(touched: [Int]) {
     for cell in touched {
-      if not so_far.carved.has(cell) { @work.mark(cell, @is_ticking) }
+      if not so_far.carved.has(cell) { kept.change(it => it.mark(cell, @is_ticking)) }
     }
   }
 
   fn begin_stroke(cell: Int) {
-    @work.begin_stroke()
+    kept.change(it => it.begin_stroke())
     @is_ticking = not @cuts.has(cell)
     if @tool is :patch { mark(grid.patch(design.side, design.target, cell)) } else { mark([cell]) }
   }
 
   fn undo_or_redo(direction: Direction) {
-    @work.go(direction)
-    if @work.steps().is_empty() { on.empty() }
+    kept.change(it => it.go(direction))
+    if kept.work.steps().is_empty() { on.empty() }
   }
 
   <div
@@ -52,11 +52,15 @@ pub view Carving(design: Design, so_far: Assessment, stuck: Set<Int>, edit work:
   >
     <Toolbar
       tool={edit @tool}
-      can_undo={@work.can_undo()}
-      can_redo={@work.can_redo()}
+      can_undo={kept.work.can_undo()}
+      can_redo={kept.work.can_redo()}
       on.go={undo_or_redo(value)}
     >
-      <button class="ghost end" disabled={@cuts.is_empty()} on.click={@work.clear_ticks()}>
+      <button
+        class="ghost end"
+        disabled={@cuts.is_empty()}
+        on.click={kept.change(it => it.clear_ticks())}
+      >
         "Clear"
       </button>
     </Toolbar>

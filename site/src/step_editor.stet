@@ -5,8 +5,8 @@ import ../../share/inks { Ink }
 import ../../share/scoring { Assessment }
 import ./carving { Carving }
 import ./drawings { InkDab, Sheet }
+import ./kept_work { kept_work }
 import ./scores { Scores, ink_warning }
-import ./work { Work }
 
 // `so_far` is the print before this step, and `preview` is after it. The children come last.
 // `on.empty` comes when Undo or Redo leaves no step to work on.
@@ -16,11 +16,11 @@ pub view StepEditor(
   so_far: Assessment,
   preview: Assessment,
   inks_left: [Ink],
-  edit work: Work,
+  kept: kept_work,
   children: view(),
   on.empty,
 ) {
-  live ink = @work.last().ink
+  live ink = kept.work.last().ink
   live warning = ink_warning(design, so_far, preview) else ""
 
   <div class="bench">
@@ -44,7 +44,7 @@ pub view StepEditor(
         design={design}
         so_far={so_far}
         stuck={preview.stuck}
-        work={edit @work}
+        kept={kept}
         on.empty={on.empty()}
       />
     </div>
@@ -52,7 +52,7 @@ pub view StepEditor(
       <h2><span class="step">"2"</span>"Choose an ink, and see how it prints"</h2>
       <div class="row ink-choices" role="group" aria-label="Ink">
         for choice in inks_left {
-          <button aria-pressed={choice == @ink} on.click={@work.choose(choice)}>
+          <button aria-pressed={choice == @ink} on.click={kept.change(it => it.choose(choice))}>
             <InkDab ink={choice}/>{choice.label}
           </button>
         }

@@ -1,8 +1,6 @@
 // Where any member tries out the layers that are still to come. Nothing leaves the page until they
 // pin it up.
 import icons { Icon }
-import json { Json }
-import storage
 import widgets/shortcuts
 import widgets/toasts
 import ../../share/press
@@ -10,52 +8,23 @@ import ../../share/scoring
 import ../../share/trial { TrialStep }
 import ../../src/pins { Proposal }
 import ../../src/prints { ShownPrint }
+import ./kept_work { kept_work }
+import ./note_form { NoteForm }
 import ./shown_print { impressions_of }
 import ./step_card { StepCard }
 import ./step_editor { StepEditor }
 import ./toolbar { UndoButtons }
-import ./work { Work }
 
-// A member's trial and its note, from a block that has had this many layers.
-data KeptTrial { layer_count: Int = 0, steps: List<TrialStep> = [], note: Text = "" }
-KeptTrial is Json
-
-// Give this a new key when a layer is printed, and until then hide it by `is_shown`, so that Undo
-// lasts. Steps that are put in `borrowed` are taken out again, and replace the trial's.
-pub view TrialBench(
-  print: ShownPrint,
-  is_shown: Bool,
-  edit borrowed: List<TrialStep>?,
-  on.use: TrialStep,
-) {
+// Give this a new key when a layer is printed. `on.use` gets the step that a player wants to print.
+pub view TrialBench(print: ShownPrint, kept: kept_work, on.use: TrialStep) {
   live design = print.design
   live printed = impressions_of(print)
-
-  // It's kept just as a player's ticks are.
-  live kept = storage.slot("trial {print.id}", KeptTrial {}, area: :session)
-  live saved = if @kept.value.layer_count == @printed.size { @kept.value } else { KeptTrial {} }
-  var work = Work(@saved.steps)
-  var note = @saved.note
-
-  live steps = @work.steps()
+  live steps = kept.work.steps()
   live pulled = trial.pulled(@printed, @steps)
   live has_room = trial.has_room(@design, @printed, @steps)
 
-  task keep {
-    run while is_shown
-    restart on (@steps, @note)
-
-    @kept.set(KeptTrial { layer_count: @printed.size, steps: @steps, note: @note })
-  }
-
-  task take_up {
-    restart on @borrowed
-
-    if @borrowed.take() is some(others) { @work.replace(others) }
-  }
-
-  fn pin_up() {
-    proposal = Proposal { layer_count: @printed.size, steps: @steps, note: @note.trim() }
+  fn pin_up(note: Str) {
+    proposal = Proposal { layer_count: @printed.size, steps: @steps, note }
     await Server.pins.put_up(print.id, proposal)
     toasts.show("Your trial is pinned up.", kind: :success)
   }
@@ -63,14 +32,12 @@ pub view TrialBench(
   fn add_step() {
     if not @has_room { return }
     ink = press.inks_left(@design, @pulled).first() else panic("there's room, so an ink is left")
-    @work.add_step(ink)
+    kept.change(it => it.add_step(ink))
     Window.scroll_into_view("block-side")
   }
 
-  if not is_shown { return }
-
   if @steps.is_empty() {
-    <EmptyTrial work={edit @work} on.add={add_step()}/>
+    <EmptyTrial kept={kept} on.add={add_step()}/>
     return
   }
 
@@ -82,7 +49,7 @@ pub view TrialBench(
     so_far={scoring.assess(@design, under)}
     preview={scoring.assess(@design, @pulled)}
     inks_left={press.inks_left(@design, under)}
-    work={edit @work}
+    kept={kept}
     // The block goes with the last step, and the keys should still reach Redo.
     on.empty={Window.focus("empty-trial")}
   >
@@ -91,24 +58,19 @@ pub view TrialBench(
       <button disabled={not @has_room} on.click={add_step()}>
         <Icon name={icons.plus}/>"Add a step"
       </button>
-      <button class="ghost" on.click={@work.keep_steps(@steps.size - 1)}>
+      <button class="ghost" on.click={kept.change(it => it.keep_steps(it.steps().size - 1))}>
         "Take back the last step"
       </button>
-      <button class="ghost" on.click={@work.keep_steps(0)}>"Start afresh"</button>
+      <button class="ghost" on.click={kept.change(it => it.keep_steps(0))}>"Start afresh"</button>
     </div>
-    // The page would otherwise keep its own copy of the note on the device, past a closed tab.
-    <form data-never-store="" on.submit={await pin_up()}>
-      <div class="row">
-        <input
-          aria-label="Note for the pin"
-          placeholder="A note for the club"
-          maxlength="200"
-          value={edit @note}
-        />
-        <button class="primary"><Icon name={icons.pin}/>"Pin it up"</button>
-      </div>
-      <p class="muted">"The club will see it, in place of any pin that you have on this print."</p>
-    </form>
+    <NoteForm
+      kept={kept}
+      label="Note for the pin"
+      hint="The club will see it, in place of any pin that you have on this print."
+      on.send={await pin_up(value)}
+    >
+      <Icon name={icons.pin}/>"Pin it up"
+    </NoteForm>
   </StepEditor>
   <section>
     <header>
@@ -126,7 +88,7 @@ pub view TrialBench(
 }
 
 // Undo can end here, if a pin was copied into an empty trial.
-view EmptyTrial(edit work: Work, on.add) {
+view EmptyTrial(kept: kept_work, on.add) {
   var listener = shortcuts.Listener()
 
   <div
@@ -134,19 +96,21 @@ view EmptyTrial(edit work: Work, on.add) {
     class="empty stack"
     tabindex="-1"
     on.keydown={
-      if @listener.press(event, toolbar.undo_keys) is some(direction) { @work.go(direction) }
+      if @listener.press(event, toolbar.undo_keys) is some(direction) {
+        kept.change(it => it.go(direction))
+      }
     }
   >
     <p>
       "Try the remaining inks from the block as it stands, a step at a time. Nothing is carved or printed."
     </p>
     <button class="primary" on.click={on.add()}><Icon name={icons.plus}/>"Add a step"</button>
-    if @work.can_undo() or @work.can_redo() {
+    if kept.work.can_undo() or kept.work.can_redo() {
       <div class="row toolbar">
         <UndoButtons
-          can_undo={@work.can_undo()}
-          can_redo={@work.can_redo()}
-          on.go={@work.go(value)}
+          can_undo={kept.work.can_undo()}
+          can_redo={kept.work.can_redo()}
+          on.go={kept.change(it => it.go(value))}
         />
       </div>
     }
