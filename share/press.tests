@@ -14,6 +14,9 @@ pub fn meadow() -> Design {
   Design { side: 4, target: rows.flat_map(shade => List.filled(4, shade)), inks: [:sky, :lemon] }
 }
 
+// The meadow, for a game that needs a third turn.
+pub fn three_inks() -> Design { Design { ..meadow(), inks: [:lemon, :rose, :sky] } }
+
 // Each digit is how many layers a cell of the page's Night owl has.
 const owl_depths = """
   3333333333333333

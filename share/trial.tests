@@ -3,7 +3,7 @@ import ./scoring
 
 pub fn step_of(ink: Ink, cuts: [Int]) -> TrialStep { TrialStep { ink, cuts: Set.of(cuts) } }
 
-// The ticket's two trials of the Night owl.
+// This prints the Night owl exactly.
 pub fn good_trial() -> List<TrialStep> {
   [
     step_of(:marigold, owl_cells(:paper)),
@@ -12,6 +12,7 @@ pub fn good_trial() -> List<TrialStep> {
   ]
 }
 
+// This skips Marigold, and leaves the Night owl at 30%.
 pub fn rash_trial() -> List<TrialStep> { [step_of(:umber, owl_cells(:paper))] }
 
 pub fn all_cells(count: Int) -> List<Int> { List.filled_by(count, cell => cell) }

@@ -5,15 +5,16 @@ import server/two_worlds
 import ../share/press { meadow }
 import ../share/trial { step_of }
 import ./account { joined, signed_in }
-import ./clubs { code_of, member_id, night_owls }
+import ./clubs
 import ./gallery
 import ./invitations
 import ./main { play }
 import ./people { invited }
-import ./pins { pin_id_of, proposal }
-import ./prints { start_meadow }
+import ./pins
+import ./prints
 import ./relay
-import ./turns { Move, move }
+import ./server_helpers { code_of, member_id, move, night_owls, pin_id_of, proposal, start_meadow }
+import ./turns { Move }
 
 // This fails if a user can see or change what's another's, or use what's only for staff. It finds
 // each export by itself.

@@ -5,13 +5,14 @@ import ../share/color
 import ../share/design { Design }
 import ../share/press { meadow }
 import ./account { joined }
-import ./clubs { Owls, code_of, member_id, night_owls }
+import ./clubs
 import ./gallery
 import ./invitations
 import ./main { play }
-import ./prints { start_meadow }
+import ./prints
 import ./relay
-import ./turns { move, whose_turn }
+import ./server_helpers { Owls, code_of, member_id, move, night_owls, start_meadow, whose_turn }
+import ./turns
 
 with scenarios
 

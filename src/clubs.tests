@@ -1,40 +1,15 @@
 import test_tabs { BrowserTab, css, open_tab }
-import server/scenarios { TestClient, stored_rows }
+import server/scenarios { stored_rows }
 import ../share/press { meadow }
 import ../share/trial { step_of }
 import ./account { join_by_form, joined }
-import ./invitations
 import ./main { play }
-import ./pins { pin }
-import ./prints { start_meadow }
+import ./prints
 import ./relay
-import ./turns { Move, move }
-
-// Ann is the host, and the relay goes Ann, Bo, Cy.
-pub data Owls { id: Text, ann: TestClient, bo: TestClient, cy: TestClient }
-
-pub fn night_owls() -> Owls {
-  (ann, bo, cy) = (joined("ann"), joined("bo"), joined("cy"))
-  id = ann.send(Server.clubs.found("Night Owls"))
-  for newcomer in [copy bo, copy cy] {
-    newcomer.send(Server.invitations.accept(id, code_of(ann, id)))
-  }
-
-  Owls { id, ann, bo, cy }
+import ./server_helpers {
+  Owls, code_of, member_id, move, night_owls, pin, relay_of, second_club, start_meadow,
 }
-
-pub fn code_of(host: TestClient, club_id: Str) -> Text {
-  host.send(Server.clubs.one(club_id)).invitation_code else panic("a host has the code")
-}
-
-pub fn member_id(member: TestClient, club_id: Str, name: Str) -> Text {
-  members = member.send(Server.clubs.one(club_id)).members
-  copy (members.first_where(it => it.name == name) else panic("they aren't in the club")).id
-}
-
-pub fn relay_of(member: TestClient, club_id: Str) -> List<Text> {
-  member.send(Server.clubs.one(club_id)).members.map(it => it.name)
-}
+import ./turns { Move }
 
 test "a newcomer founds a club, which nobody else has" with scenarios, test_tabs {
   play(() => {
@@ -86,8 +61,7 @@ test "a club only closes once its host is alone, and takes just its own prints"
     (done, begun) = (start_meadow(owls), start_meadow(owls))
     owls.bo.send(Server.turns.play(done, move(1, :lemon, [])))
     owls.cy.send(Server.turns.play(done, move(2, :sky, [])))
-    larks = Owls { ..owls, id: owls.ann.send(Server.clubs.found("Larks")) }
-    owls.bo.send(Server.invitations.accept(larks.id, code_of(owls.ann, larks.id)))
+    larks = second_club(owls)
     kept = start_meadow(larks)
 
     expect owls.bo.send(Server.clubs.close(owls.id)) fails e and e.kind is :forbidden
@@ -100,8 +74,7 @@ test "a club only closes once its host is alone, and takes just its own prints"
     tab.click("Close the club")
     tab.click("Close it")
     expect tab.texts(css(".clubs h3")) == ["Larks"]
-    expect stored_rows().filter(row => row.table == "prints").map(row => row.key.contains(kept))
-      == [true]
+    expect stored_rows("prints").map(row => row.key.contains(kept)) == [true]
     expect owls.ann.send(Server.prints.one(begun)) fails e and e.kind is :not_found
   })
 }

@@ -2,11 +2,11 @@
 import test_server
 import test_tabs { BrowserTab, css }
 import server/scenarios { becomes_true, wait }
-import ./clubs { Owls, night_owls }
 import ./gallery
 import ./main { play }
-import ./turns { tick }
 import ./prints
+import ./server_helpers { Owls, night_owls }
+import ./turns { tick }
 
 with scenarios, test_tabs
 

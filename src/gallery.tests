@@ -1,16 +1,12 @@
 import test_tabs { css }
 import server/scenarios
-import ./account { joined }
-import ./clubs { Owls, code_of, member_id, night_owls }
 import ../share/press { meadow }
-import ./invitations
+import ./account { joined }
+import ./clubs
 import ./main { play }
-import ./prints { drawn, start_meadow }
-import ./turns { move }
-
-fn start_titled(owls: Owls, title: Str, first: Str) -> Text {
-  owls.ann.send(Server.prints.start(owls.id, meadow(), title, member_id(owls.ann, owls.id, first)))
-}
+import ./prints { drawn }
+import ./server_helpers { member_id, move, night_owls, second_club, start_meadow, start_print }
+import ./turns
 
 test "the studio and the club list each print where it belongs" with scenarios, test_tabs {
   play(() => {
@@ -18,10 +14,10 @@ test "the studio and the club list each print where it belongs" with scenarios, 
     tab = owls.cy.open_tab("/")
     expect tab.is_visible("Nothing is waiting for you.")
 
-    _ = start_titled(owls, "Blank", "ann")
-    half = start_titled(owls, "Half", "bo")
+    _ = start_print(owls, meadow(), "Blank", "ann")
+    half = start_print(owls, meadow(), "Half", "bo")
     owls.bo.send(Server.turns.play(half, move(1, :lemon, [0, 1, 2, 3])))
-    done = start_titled(owls, "Done", "ann")
+    done = start_print(owls, meadow(), "Done", "ann")
     owls.ann.send(Server.turns.play(done, move(1, :lemon, [0, 1, 2, 3])))
     owls.bo.send(Server.turns.play(done, move(2, :sky, [4, 5, 6, 7])))
 
@@ -49,11 +45,10 @@ test "the studio shows fifty prints at most, and those that are waiting for you 
     with scenarios, test_tabs {
   play(() => {
     owls = night_owls()
-    larks = Owls { ..owls, id: owls.ann.send(Server.clubs.found("Larks")) }
-    owls.bo.send(Server.invitations.accept(larks.id, code_of(owls.ann, larks.id)))
-    for _ in 0..50 { _ = start_titled(owls, "Ann's", "ann") }
-    for _ in 0..2 { _ = start_titled(larks, "Bo's", "bo") }
-    _ = start_titled(larks, "Ann's", "ann")
+    larks = second_club(owls)
+    for _ in 0..50 { _ = start_print(owls, meadow(), "Ann's", "ann") }
+    for _ in 0..2 { _ = start_print(larks, meadow(), "Bo's", "bo") }
+    _ = start_print(larks, meadow(), "Ann's", "ann")
 
     rest = "Your clubs have 3 more prints on the press."
     bo = owls.bo.open_tab("/")
@@ -74,7 +69,7 @@ test "the studio shows fifty prints at most, and those that are waiting for you 
 test "the gallery goes by when prints were finished, a page at a time" with scenarios, test_tabs {
   play(() => {
     owls = night_owls()
-    ids = List.filled_by(13, i => start_titled(owls, "{i + 1}", "bo"))
+    ids = List.filled_by(13, i => start_print(owls, meadow(), "{i + 1}", "bo"))
     for id in reverse ids {
       owls.bo.send(Server.turns.play(id, move(1, :lemon, [])))
       owls.ann.send(Server.turns.end_early(id, 2))

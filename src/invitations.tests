@@ -1,13 +1,16 @@
 import tasks
 import test_tabs { css, open_tab }
 import server/scenarios { TestClient, becomes_true, kill, start }
+import ../share/press { three_inks }
 import ./account { join_by_form, joined, signed_in }
-import ./clubs { Owls, code_of, member_id, night_owls, relay_of }
+import ./clubs
 import ./main { play }
-import ./prints { start_meadow }
-import ./relay
-import ./turns { move, three_inks, whose_turn }
 import ./people
+import ./relay
+import ./server_helpers {
+  Owls, code_of, member_id, move, night_owls, relay_of, start_meadow, start_print, whose_turn,
+}
+import ./turns
 
 test "a visitor follows the host's link, makes an account and joins" with scenarios, test_tabs {
   play(() => {
@@ -85,9 +88,9 @@ fn expect_refused(person: TestClient, club_id: Str, code: Str) {
 test "Bo can't take Ann's turn by leaving and rejoining, and the link works for others"
     with scenarios {
   play(() => {
-    (Owls { id, ann, bo, cy }, di) = (night_owls(), joined("di"))
-    code = code_of(ann, id)
-    print_id = ann.send(Server.prints.start(id, three_inks(), "Meadow", member_id(ann, id, "bo")))
+    (owls, di) = (night_owls(), joined("di"))
+    Owls { id, ann, bo, cy } = owls
+    (code, print_id) = (code_of(ann, id), start_print(owls, three_inks(), "Meadow"))
     bo.send(Server.turns.play(print_id, move(1, :lemon, [])))
     bo.send(Server.relay.leave(id))
     expect_refused(bo, id, code)

@@ -1,11 +1,11 @@
 // What a tab keeps of a turn and of a trial, and for how long.
-import test_tabs { BrowserTab, css }
+import test_tabs { BrowserTab }
 import server/scenarios { becomes_true, wait }
-import ./clubs { night_owls }
 import ./main { play }
-import ./prints { scores, start_meadow, start_night_owl }
+import ./prints { scores }
+import ./server_helpers { move, night_owls, start_meadow, start_night_owl }
 import ./trials { build_rash_trial, results }
-import ./turns { move, tick, ticked }
+import ./turns { tick, ticked }
 
 with scenarios, test_tabs
 

@@ -2,12 +2,14 @@
 import test_tabs { BrowserTab, css }
 import server/scenarios { becomes_true, kill, start, wait }
 import ../share/trial { good_trial, rash_trial, step_of }
-import ./clubs { night_owls }
 import ./main { play }
-import ./pins { listed, not_yours, pin, pin_id_of, refusal }
-import ./prints { drawn, start_meadow, start_night_owl }
+import ./prints { drawn }
+import ./server_helpers {
+  layer_count, listed, move, night_owls, not_yours, pin, pin_id_of, refusal, start_meadow,
+  start_night_owl,
+}
 import ./trials { build_good_trial, build_rash_trial, results }
-import ./turns { layer_count, move, sees_block_and_preview, tick, ticked, warning }
+import ./turns { sees_block_and_preview, tick, ticked, warning }
 
 with scenarios, test_tabs
 

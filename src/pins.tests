@@ -2,41 +2,19 @@ import tasks
 import server/scenarios { TestClient, checkpoint, kill, start, stored_rows, wait }
 import ../share/press { owl_cells }
 import ../share/scoring
-import ../share/trial { TrialStep, all_cells, good_trial, rash_trial, step_of }
+import ../share/trial { all_cells, good_trial, rash_trial, step_of }
 import ./account { joined }
-import ./clubs { Owls, code_of, member_id, night_owls }
 import ./invitations
 import ./main { play }
-import ./prints { start_night_owl }
+import ./prints
 import ./relay
-import ./turns { move }
+import ./server_helpers {
+  code_of, listed, member_id, move, newcomer, night_owls, not_yours, pin, pin_id_of, proposal,
+  refusal, second_club, start_night_owl, take_down_pin_of,
+}
+import ./turns
 
 with scenarios
-
-pub fn proposal(layer_count: Int, steps: [TrialStep], note: Str = "") -> Proposal {
-  Proposal { layer_count, steps, note }
-}
-
-// Pins a trial of the uncarved block.
-pub fn pin(member: TestClient, id: Str, steps: [TrialStep], note: Str = "") {
-  member.send(Server.pins.put_up(id, proposal(0, steps, note)))
-}
-
-pub fn pin_id_of(member: TestClient, id: Str, author: Str) -> Text {
-  shown = member.send(Server.prints.one(id)).pins
-  copy (shown.first_where(it => it.author == author) else panic("they have no pin")).id
-}
-
-// Each pin's author and likeness.
-pub fn listed(member: TestClient, id: Str) -> List<Text> {
-  member.send(Server.prints.one(id)).pins.map(it => "{it.author} {it.likeness}%")
-}
-
-fn newcomer(owls: Owls, name: Str) -> TestClient {
-  client = joined(name)
-  client.send(Server.invitations.accept(owls.id, code_of(owls.ann, owls.id)))
-  client
-}
 
 test "a pin is refused if it's late or can't be printed, and that changes nothing" {
   play(() => {
@@ -46,7 +24,7 @@ test "a pin is refused if it's late or can't be printed, and that changes nothin
     pin(owls.cy, id, good_trial())
     owls.cy.send(Server.turns.play(id, move(2, :marigold, [])))
 
-    saved = stored_rows().filter(row => row.table == "prints")
+    saved = stored_rows("prints")
     (umber, unprintable) =
       (step_of(:umber, []), "That trial can't be printed from the block as it stands.")
     refusals: [(Proposal, Str)] = [
@@ -68,7 +46,7 @@ test "a pin is refused if it's late or can't be printed, and that changes nothin
 
     longest = Server.pins.put_up(id, proposal(1, [umber], "é".repeat(199) + "!"))
     expect owls.ann.post(longest.path, longest.body.replace("!", "!!")).status() == 400
-    expect stored_rows().filter(row => row.table == "prints") == saved
+    expect stored_rows("prints") == saved
     owls.ann.send(longest)
   })
 }
@@ -198,8 +176,7 @@ test "who takes pins down, when they go, and how many a print holds" {
 test "someone who goes loses their pins in that club alone, whether or not it's their turn" {
   play(() => {
     owls = night_owls()
-    larks = Owls { ..owls, id: owls.ann.send(Server.clubs.found("Larks")) }
-    owls.bo.send(Server.invitations.accept(larks.id, code_of(owls.ann, larks.id)))
+    larks = second_club(owls)
     ids = [start_night_owl(owls), start_night_owl(owls), start_night_owl(larks)]
     owls.bo.send(Server.turns.skip(ids[1], 1))
     for id in ids {
@@ -237,7 +214,7 @@ test "pins outlast a restart, and leave the turn, the mail and the day's limits 
     id = start_night_owl(owls)
     wait(1h)
     (since, turn) = (checkpoint(), owls.bo.send(Server.prints.one(id)).turn)
-    tallies = stored_rows().filter(row => row.table == "tallies")
+    tallies = stored_rows("tallies")
     for member in [copy owls.cy, copy owls.bo, copy owls.ann] { pin(member, id, good_trial()) }
 
     owls.bo.send(Server.pins.take_down(id, pin_id_of(owls.bo, id, "bo")))
@@ -247,7 +224,7 @@ test "pins outlast a restart, and leave the turn, the mail and the day's limits 
     expect listed(owls.bo, id) == ["cy 100%", "ann 100%"]
     expect owls.bo.send(Server.prints.one(id)).turn == turn
     expect since.outgoing_calls("MAIL").is_empty()
-    expect stored_rows().filter(row => row.table == "tallies") == tallies
+    expect stored_rows("tallies") == tallies
   })
 }
 
@@ -266,27 +243,6 @@ test "if two members pin at once on a print that has room for one, one is refuse
   })
 }
 
-// Takes down an author's pin, and returns its id.
-pub fn take_down_pin_of(member: TestClient, id: Str, author: Str) -> Text {
-  pin_id = pin_id_of(member, id, author)
-  member.send(Server.pins.take_down(id, pin_id))
-  pin_id
-}
-
-pub const not_yours =
-  "You can only put back the last pin that you took down, once and within ten minutes."
-
-// Asks to put a pin back, expects that to be refused and change nothing, and returns the reason.
-pub fn refusal(member: TestClient, id: Str, pin_id: Str) -> Text {
-  saved = stored_rows().filter(row => row.table == "prints")
-  member.send(Server.pins.put_back(id, pin_id)) catch e {
-    expect stored_rows().filter(row => row.table == "prints") == saved
-    return e.message
-  }
-
-  "It was put back."
-}
-
 test "a pin that's put back leaves the print as it was, with no mail or count" {
   play(() => {
     owls = night_owls()
@@ -297,14 +253,14 @@ test "a pin that's put back leaves the print as it was, with no mail or count" {
     }
 
     (since, shown) = (checkpoint(), owls.ann.send(Server.prints.one(id)))
-    tallies = stored_rows().filter(row => row.table == "tallies")
+    tallies = stored_rows("tallies")
     pin_id = take_down_pin_of(owls.ann, id, each("cy", "bo", "ann"))
     wait(1m)
     owls.ann.send(Server.pins.put_back(id, pin_id))
     expect owls.ann.send(Server.prints.one(id)) == shown
     wait(1h)
     expect since.outgoing_calls("MAIL").is_empty()
-    expect stored_rows().filter(row => row.table == "tallies") == tallies
+    expect stored_rows("tallies") == tallies
   })
 }
 

@@ -1,27 +1,15 @@
 import test_tabs { BrowserTab, css, open_tab }
 import server/scenarios
 import ../share/color { Rgb }
+import ../share/design { Design }
 import ../share/inks { Ink }
-import ../share/press { meadow, night_owl }
+import ../share/press { meadow }
 import ./account { joined, sign_in_by_form, signed_in }
-import ./clubs { Owls, member_id, night_owls }
 import ./gallery
 import ./main { play }
 import ./relay
-import ./turns { Move, move }
-
-// Ann starts a print of the meadow, and Bo goes first. Returns its id.
-pub fn start_meadow(owls: Owls) -> Text {
-  owls.ann.send(
-    Server.prints.start(owls.id, meadow(), "Meadow", member_id(owls.ann, owls.id, "bo"))
-  )
-}
-
-pub fn start_night_owl(owls: Owls) -> Text {
-  owls.ann.send(
-    Server.prints.start(owls.id, night_owl(), "Night owl", member_id(owls.ann, owls.id, "bo"))
-  )
-}
+import ./server_helpers { Owls, member_id, move, night_owls, start_meadow, start_print }
+import ./turns { Move }
 
 // Reads a drawing of the meadow's size back from the page, with a letter for each cell and a space
 // between rows. The letters are for Paper, Yellow, Green and Blue.
@@ -113,10 +101,9 @@ fn largest() -> Design {
 
 test "the largest design can be printed exactly" with scenarios {
   play(() => {
-    Owls { id: club_id, ann, bo, cy } = night_owls()
-    id = ann.send(
-      Server.prints.start(club_id, largest(), "Stripes", member_id(ann, club_id, "ann"))
-    )
+    owls = night_owls()
+    Owls { id: club_id, ann, bo, cy } = owls
+    id = start_print(owls, largest(), "Stripes", "ann")
     for layer, ink in largest().inks {
       row = List.filled_by(16, column => 16 * layer + column)
       [copy ann, copy bo, copy cy][layer % 3].send(Server.turns.play(id, move(layer + 1, ink, row)))

@@ -2,12 +2,13 @@ import tasks
 import test_tabs { css }
 import server/scenarios { becomes_true }
 import ./account { joined, signed_in }
-import ./clubs { Owls, code_of, member_id, night_owls, relay_of }
-import ./main { play }
-import ./prints { start_meadow }
-import ./turns { whose_turn }
+import ./clubs
 import ./invitations
+import ./main { play }
 import ./people
+import ./prints
+import ./server_helpers { Owls, code_of, member_id, night_owls, relay_of, start_meadow, whose_turn }
+import ./turns
 
 with scenarios
 
@@ -15,7 +16,7 @@ test "someone who leaves hands on their turns, and their layers stay" with test_
   play(() => {
     owls = night_owls()
     (printed, waiting) = (start_meadow(owls), start_meadow(owls))
-    owls.bo.send(Server.turns.play(printed, turns.move(1, :lemon, [])))
+    owls.bo.send(Server.turns.play(printed, server_helpers.move(1, :lemon, [])))
     owls.cy.send(Server.turns.skip(printed, 2))
 
     tab = owls.bo.open_tab("/clubs/{owls.id}")
@@ -39,7 +40,7 @@ test "someone who is removed can't print, look or come back by the old link" wit
     expect host.texts(css(".member-name")) == ["ann (you)", "cy"]
       and whose_turn(owls.ann, id) == "cy"
 
-    expect owls.bo.send(Server.turns.play(id, turns.move(1, :lemon, []))) fails e
+    expect owls.bo.send(Server.turns.play(id, server_helpers.move(1, :lemon, []))) fails e
       and e.kind is :not_found
     expect owls.bo.send(Server.prints.one(id)) fails e and e.kind is :not_found
     expect owls.bo.send(Server.invitations.accept(owls.id, old_code)) fails e
@@ -119,7 +120,7 @@ test "the host reorders the relay, and turns follow the new order" with test_tab
     tab.press("space")
     expect tab.texts(css(".member-name")) == ["ann (you)", "cy", "bo"]
     expect relay_of(owls.bo, owls.id) == ["ann", "cy", "bo"]
-    owls.bo.send(Server.turns.play(id, turns.move(1, :lemon, [])))
+    owls.bo.send(Server.turns.play(id, server_helpers.move(1, :lemon, [])))
     expect whose_turn(owls.bo, id) == "ann"
   })
 }
@@ -147,7 +148,7 @@ test "if the host removes Bo just as Bo prints, the turn only moves once" {
     (id, bo_id) = (start_meadow(owls), member_id(owls.ann, owls.id, "bo"))
     simulate(only: [], () => {
       replies = tasks.map_index(2, i => match i {
-        0 => owls.bo.post_call(Server.turns.play(id, turns.move(1, :lemon, [])))
+        0 => owls.bo.post_call(Server.turns.play(id, server_helpers.move(1, :lemon, [])))
         else => owls.ann.post_call(Server.relay.remove(owls.id, bo_id))
       })
 
@@ -204,11 +205,11 @@ test "a club of one plays every turn, and has nobody to pass to" {
     owls.bo.send(Server.relay.leave(owls.id))
     owls.cy.send(Server.relay.leave(owls.id))
     expect owls.ann.send(Server.turns.skip(id, 3)) fails e and e.message.contains("nobody else")
-    owls.ann.send(Server.turns.play(id, turns.move(3, :lemon, [])))
+    owls.ann.send(Server.turns.play(id, server_helpers.move(3, :lemon, [])))
     expect owls.ann.send(Server.prints.one(id)).turn is some(turn)
       and turn.is_mine
       and turn.next_player is none
-    owls.ann.send(Server.turns.play(id, turns.move(4, :sky, [])))
+    owls.ann.send(Server.turns.play(id, server_helpers.move(4, :sky, [])))
     expect owls.ann.send(Server.clubs.one(owls.id)).members[0].print_count == 1
   })
 }

@@ -1,12 +1,11 @@
 import test_tabs
 import server/scenarios { Checkpoint, checkpoint, wait }
 import ./account { signed_in }
-import ./clubs { member_id, night_owls }
 import ./main { play }
 import ./people
-import ./prints { start_meadow }
 import ./relay
-import ./turns { move }
+import ./server_helpers { member_id, move, night_owls, start_meadow }
+import ./turns
 
 with scenarios
 

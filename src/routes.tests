@@ -3,12 +3,11 @@
 import server/scenarios { TestClient, kill, start, wait }
 import ../share/color
 import ../share/inks { Ink }
+import ../share/press { three_inks }
 import ../share/trial { step_of }
-import ./account { joined, signed_in }
-import ./clubs { code_of, member_id, night_owls }
+import ./account { signed_in }
 import ./main { play }
-import ./pins { pin_id_of, proposal }
-import ./turns { move, three_inks }
+import ./server_helpers { code_of, member_id, move, newcomer, night_owls, pin, pin_id_of, proposal }
 
 type Person = ann | bo | cy | di
 
@@ -449,8 +448,8 @@ fn Game.compare_view(self, model: Model, person: Person) {
 // Ann hosts Bo, Cy and Di, and it's Bo's turn at a new print.
 fn compare_with_model(steps: [Step]) {
   play(() => {
-    (owls, di) = (night_owls(), joined("di"))
-    di.send(Server.invitations.accept(owls.id, code_of(owls.ann, owls.id)))
+    owls = night_owls()
+    di = newcomer(owls, "di")
     ids = Person.all.map(person => member_id(owls.ann, owls.id, person.name))
     var game = Game { club_id: owls.id, clients: [owls.ann, owls.bo, owls.cy, di], ids }
     var model = Model { host: :ann, relay: [:ann, :bo, :cy, :di] }

@@ -2,13 +2,14 @@
 import test_tabs { BrowserTab, css, open_tab }
 import server/scenarios { becomes_true, stored_rows, wait }
 import ../share/inks { Ink }
-import ../share/press { OwlColor }
-import ./clubs { member_id, night_owls }
+import ../share/press { OwlColor, three_inks }
 import ./main { play }
-import ./prints { drawn, scores, start_meadow, start_night_owl }
+import ./prints { drawn, scores }
+import ./server_helpers {
+  Meanwhile, go_round, move, night_owls, start_meadow, start_night_owl, start_print,
+}
 import ./turns {
-  Interruption, Meanwhile, go_round, interrupt, is_on_device, move, sees_block_and_preview,
-  three_inks, tick, tick_owl, ticked, warning,
+  Interruption, interrupt, is_on_device, sees_block_and_preview, tick, tick_owl, ticked, warning,
 }
 
 with scenarios, test_tabs
@@ -38,7 +39,7 @@ test "a member builds a trial that nobody else sees, and it's apart from a playe
   play(() => {
     owls = night_owls()
     path = "/prints/{start_night_owl(owls)}"
-    saved = stored_rows().filter(row => row.table == "prints")
+    saved = stored_rows("prints")
     cy = owls.cy.open_tab(path, browser: "cy")
     build_good_trial(cy)
     for _ in 0..2 {
@@ -49,7 +50,7 @@ test "a member builds a trial that nobody else sees, and it's apart from a playe
 
     cy.click("Take back the last step")
     expect results(cy) == ["17% · 0 stuck", "56% · 0 stuck"] and scores(cy)[0] == "56%"
-    expect stored_rows().filter(row => row.table == "prints") == saved
+    expect stored_rows("prints") == saved
 
     ann = owls.ann.open_tab(path, browser: "ann")
     expect ann.is_visible("bo's turn") and ann.count(css(".block rect")) == 256
@@ -152,8 +153,7 @@ test "a trial and its note stay in their tab until the block changes or their me
   set_time_limit(2m)
   play(() => {
     owls = night_owls()
-    bo_id = member_id(owls.ann, owls.id, "bo")
-    id = owls.ann.send(Server.prints.start(owls.id, three_inks(), "Meadow", bo_id))
+    id = start_print(owls, three_inks(), "Meadow")
     first = owls.bo.open_tab("/prints/{id}")
     first.click("Your trial")
     first.click("Add a step")

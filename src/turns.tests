@@ -1,34 +1,21 @@
 import tasks
 import test_tabs { BrowserTab, TabStorageArea, css, open_tab }
-import server/scenarios { TestClient, anonymous, becomes_true, kill, start, wait }
-import ../share/design { Design }
+import server/scenarios { anonymous, becomes_true, kill, start, wait }
 import ../share/inks { Ink }
-import ../share/press { OwlColor, meadow, owl_cells }
+import ../share/press { OwlColor, owl_cells, three_inks }
 import ./account { joined, sign_in_by_form }
-import ./clubs { Owls, code_of, member_id, night_owls }
-import ./invitations
-import ./main
-import ./prints { drawn, scores, start_meadow, start_night_owl }
+import ./main { play }
+import ./prints { drawn, scores }
 import ./relay
+import ./server_helpers {
+  Meanwhile, go_round, layer_count, member_id, move, newcomer, night_owls, start_meadow,
+  start_night_owl, start_print, whose_turn,
+}
 
 with scenarios
 
-pub fn move(turn_number: Int, ink: Ink, cuts: [Int]) -> Move {
-  Move { turn_number, ink, cuts: Set.of(cuts) }
-}
-
-pub fn whose_turn(member: TestClient, id: Str) -> Text? {
-  member.send(Server.prints.one(id)).turn?.player
-}
-
-pub fn three_inks() -> Design { Design { ..meadow(), inks: [:lemon, :rose, :sky] } }
-
-pub fn layer_count(member: TestClient, id: Str) -> Int {
-  member.send(Server.prints.one(id)).layers.size
-}
-
 test "each player carves on from the last, until the inks run out" {
-  main.play(() => {
+  play(() => {
     owls = night_owls()
     id = start_meadow(owls)
     owls.bo.send(Server.turns.play(id, move(1, :sky, [0, 1])))
@@ -46,7 +33,7 @@ test "each player carves on from the last, until the inks run out" {
 }
 
 test "carving the whole block away finishes the print" {
-  main.play(() => {
+  play(() => {
     owls = night_owls()
     id = start_meadow(owls)
     left = each(0, 1)
@@ -56,7 +43,7 @@ test "carving the whole block away finishes the print" {
 }
 
 test "nobody else can print on Bo's turn, even the host" {
-  main.play(() => {
+  play(() => {
     owls = night_owls()
     id = start_meadow(owls)
     playing = Server.turns.play(id, move(1, :lemon, []))
@@ -69,7 +56,7 @@ test "nobody else can print on Bo's turn, even the host" {
 }
 
 test "a move that can't be made says why" {
-  main.play(() => {
+  play(() => {
     owls = night_owls()
     id = start_meadow(owls)
     owls.bo.send(Server.turns.play(id, move(1, :lemon, [])))
@@ -90,7 +77,7 @@ test "a move that can't be made says why" {
 }
 
 test "if everyone prints at once, and Bo from two devices, one layer is printed" {
-  main.play(() => {
+  play(() => {
     owls = night_owls()
     id = start_meadow(owls)
     players = [owls.ann, owls.bo, owls.cy, owls.bo]
@@ -106,7 +93,7 @@ test "if everyone prints at once, and Bo from two devices, one layer is printed"
 }
 
 test "a layer is printed once, even if the server crashes or its disk fails" {
-  main.play(() => {
+  play(() => {
     owls = night_owls()
     id = start_meadow(owls)
     same_call = owls.bo.with_header("idempotency-key", "first-layer")
@@ -120,7 +107,7 @@ test "a layer is printed once, even if the server crashes or its disk fails" {
 }
 
 test "Bo can pass, the host can skip anyone, and others have to wait two days" {
-  main.play(() => {
+  play(() => {
     owls = night_owls()
     id = start_meadow(owls)
     owls.bo.send(Server.turns.skip(id, 1))
@@ -139,9 +126,9 @@ test "Bo can pass, the host can skip anyone, and others have to wait two days" {
 }
 
 test "however a turn reaches Cy, Cy has two days from then" {
-  main.play(() => {
-    (owls, di) = (night_owls(), joined("di"))
-    di.send(Server.invitations.accept(owls.id, code_of(owls.ann, owls.id)))
+  play(() => {
+    owls = night_owls()
+    di = newcomer(owls, "di")
     id = start_meadow(owls)
     wait(47h)
     match each("prints", "passes", "is skipped", "leaves", "is removed") {
@@ -161,7 +148,7 @@ test "however a turn reaches Cy, Cy has two days from then" {
 }
 
 test "a screen from Bo's last turn can't print on this one" {
-  main.play(() => {
+  play(() => {
     owls = night_owls()
     id = start_meadow(owls)
     owls.bo.send(Server.turns.skip(id, 1))
@@ -174,7 +161,7 @@ test "a screen from Bo's last turn can't print on this one" {
 }
 
 test "if the host skips Bo just as Bo prints, only one of those happens" {
-  main.play(() => {
+  play(() => {
     owls = night_owls()
     id = start_meadow(owls)
     simulate(only: [], () => {
@@ -191,7 +178,7 @@ test "if the host skips Bo just as Bo prints, only one of those happens" {
 }
 
 test "only the host ends a print early, and can't discard a layer unseen" {
-  main.play(() => {
+  play(() => {
     owls = night_owls()
     id = start_meadow(owls)
     expect owls.bo.send(Server.turns.end_early(id, 1)) fails e and e.kind is :forbidden
@@ -223,7 +210,7 @@ pub fn tick_owl(tab: BrowserTab, shade: OwlColor) {
 pub fn warning(tab: BrowserTab) -> Text { tab.texts(css(".ink-warning")).join("") }
 
 test "a player ticks, previews and prints, and the next carves on from there" with test_tabs {
-  main.play(() => {
+  play(() => {
     owls = night_owls()
     path = "/prints/{start_meadow(owls)}"
     (bo, cy) = (owls.bo.open_tab(path), owls.cy.open_tab(path, browser: "cy"))
@@ -270,7 +257,7 @@ test "a player ticks, previews and prints, and the next carves on from there" wi
 test "a player is warned of the cells that would lose their right color, and can still print"
     with test_tabs {
   set_time_limit(2m)
-  main.play(() => {
+  play(() => {
     owls = night_owls()
     id = start_night_owl(owls)
     bo = owls.bo.open_tab("/prints/{id}")
@@ -296,7 +283,7 @@ test "a player is warned of the cells that would lose their right color, and can
 }
 
 test "cells are ticked by the patch, by dragging and by the keys, and undone" with test_tabs {
-  main.play(() => {
+  play(() => {
     owls = night_owls()
     tab = owls.bo.open_tab("/prints/{start_meadow(owls)}")
     tab.click("Dot the cells that are right already")
@@ -324,7 +311,7 @@ test "cells are ticked by the patch, by dragging and by the keys, and undone" wi
 }
 
 test "a layer is printed once, whatever the network does" with test_tabs {
-  main.play(() => {
+  play(() => {
     owls = night_owls()
     id = start_meadow(owls)
     tab = owls.bo.open_tab("/prints/{id}")
@@ -338,7 +325,7 @@ test "a layer is printed once, whatever the network does" with test_tabs {
 }
 
 test "a print that's overtaken by one from another device is refused, and says so" with test_tabs {
-  main.play(() => {
+  play(() => {
     owls = night_owls()
     id = start_meadow(owls)
     tab = owls.bo.open_tab("/prints/{id}")
@@ -352,7 +339,7 @@ test "a print that's overtaken by one from another device is refused, and says s
 }
 
 test "a player passes, and the host skips the next and then discards the print" with test_tabs {
-  main.play(() => {
+  play(() => {
     owls = night_owls()
     path = "/prints/{start_meadow(owls)}"
     bo = owls.bo.open_tab(path)
@@ -382,11 +369,9 @@ fn answer_late(tab: BrowserTab, answer: Str, is_withdrawn: Bool) {
 }
 
 test "the host's answer about one turn isn't applied to the next" with test_tabs {
-  main.play(() => {
+  play(() => {
     owls = night_owls()
-    id = owls.ann.send(
-      Server.prints.start(owls.id, three_inks(), "Meadow", member_id(owls.ann, owls.id, "ann"))
-    )
+    id = start_print(owls, three_inks(), "Meadow", "ann")
     (button, answer, layers) =
       each(("Skip", "Hand it to cy", 0), ("Discard", "Discard it", 0), ("Finish", "Finish it", 1))
     if layers == 0 {
@@ -405,9 +390,9 @@ test "the host's answer about one turn isn't applied to the next" with test_tabs
 }
 
 test "a turn isn't handed to someone other than the question named" with test_tabs {
-  main.play(() => {
-    (owls, di) = (night_owls(), joined("di"))
-    di.send(Server.invitations.accept(owls.id, code_of(owls.ann, owls.id)))
+  play(() => {
+    owls = night_owls()
+    _ = newcomer(owls, "di")
     id = start_meadow(owls)
     (asked, button, answer) =
       each((copy owls.bo, "Pass", "Pass to cy"), (copy owls.ann, "Skip", "Hand it to cy"))
@@ -427,7 +412,7 @@ test "a turn isn't handed to someone other than the question named" with test_ta
 }
 
 test "a player's answer isn't applied once the turn has gone round to them again" with test_tabs {
-  main.play(() => {
+  play(() => {
     owls = night_owls()
     id = start_meadow(owls)
     (button, answer) = each(("Print in Lemon", "Carve and print"), ("Pass", "Pass to cy"))
@@ -447,7 +432,7 @@ test "a player's answer isn't applied once the turn has gone round to them again
 }
 
 test "ticks outlast a reload, but not a change to the block" with test_tabs {
-  main.play(() => {
+  play(() => {
     owls = night_owls()
     id = start_meadow(owls)
     tab = owls.bo.open_tab("/prints/{id}")
@@ -464,7 +449,7 @@ test "ticks outlast a reload, but not a change to the block" with test_tabs {
 }
 
 test "the ink and the note outlast a reload with the ticks, and go with them" with test_tabs {
-  main.play(() => {
+  play(() => {
     owls = night_owls()
     host = owls.ann.open_tab("/clubs/{owls.id}/new")
     host.click(css("button[aria-label=Sunset]"))
@@ -496,24 +481,8 @@ test "the ink and the note outlast a reload with the ticks, and go with them" wi
 }
 
 pub type Interruption = reload | link_back | go_back | reopen | sign_in_again
-pub type Meanwhile = nothing | all_pass | cy_prints
 type BenchStep = tick | choose_sky | write | interrupt(Interruption, Meanwhile)
 type BenchSteps = List<BenchStep> where it.size <= 6
-
-// The turn goes round to Bo again.
-pub fn go_round(owls: Owls, id: Str, meanwhile: Meanwhile) {
-  if meanwhile is :nothing { return }
-  number = owls.ann.send(Server.prints.one(id)).turn?.number else panic("it's on the press")
-  owls.ann.send(Server.turns.skip(id, number))
-  owls.cy.send(
-    if meanwhile is :cy_prints {
-      Server.turns.play(id, move(number + 1, :rose, []))
-    } else {
-      Server.turns.skip(id, number + 1)
-    }
-  )
-  owls.ann.send(Server.turns.skip(id, number + 2))
-}
 
 // Bo is away from the bench while the others play. Returns the tab that he comes back in.
 pub fn interrupt(tab: BrowserTab, how: Interruption, meanwhile: fn()) -> BrowserTab {
@@ -553,10 +522,9 @@ test "a player's ticks, ink and note stay in their tab until the block changes o
   steps: BenchSteps,
 ) with test_tabs {
   set_time_limit(3m)
-  main.play(() => {
+  play(() => {
     owls = night_owls()
-    bo_id = member_id(owls.ann, owls.id, "bo")
-    id = owls.ann.send(Server.prints.start(owls.id, three_inks(), "Meadow", bo_id))
+    id = start_print(owls, three_inks(), "Meadow")
     var tab = owls.bo.open_tab("/prints/{id}"), has_rose = false
     var ticks = 0, ink = Ink.lemon, note = ""
     for step in [BenchStep.tick, :choose_sky, :write] + steps {
@@ -623,7 +591,7 @@ pub fn sees_block_and_preview(tab: BrowserTab) -> Bool {
 test "on a phone, a player sees the whole block, the preview and its likeness at once"
     with test_tabs {
   set_time_limit(2m)
-  main.play(() => {
+  play(() => {
     owls = night_owls()
     path = "/prints/{start_night_owl(owls)}"
     bo = owls.bo.open_tab(path)
@@ -650,7 +618,7 @@ test "on a phone, a player sees the whole block, the preview and its likeness at
 }
 
 test "on a phone, a finger ticks a cell once and drags along a row" with test_tabs {
-  main.play(() => {
+  play(() => {
     owls = night_owls()
     tab = owls.bo.open_tab("/prints/{start_meadow(owls)}")
     tab.resize(360, 800)
@@ -664,7 +632,7 @@ test "on a phone, a finger ticks a cell once and drags along a row" with test_ta
 }
 
 test "a drag round the outside of the block doesn't tick across it" with test_tabs {
-  main.play(() => {
+  play(() => {
     owls = night_owls()
     tab = owls.bo.open_tab("/prints/{start_meadow(owls)}")
     (cells, far) = (css(".cells"), tab.bounding_box(css(".cells")).width)
@@ -685,7 +653,7 @@ test "a drag round the outside of the block doesn't tick across it" with test_ta
 }
 
 test "two fingers don't tick the cells between them" with test_tabs {
-  main.play(() => {
+  play(() => {
     owls = night_owls()
     tab = owls.bo.open_tab("/prints/{start_meadow(owls)}")
     tab.resize(360, 800)
@@ -761,7 +729,7 @@ fn offset(lane: Int, width: F64) -> F64 {
 test "a stroke marks just the cells that its finger passes over" (gestures: Gestures)
     with test_tabs {
   set_time_limit(3m)
-  main.play(() => {
+  play(() => {
     owls = night_owls()
     tab = owls.bo.open_tab("/prints/{start_meadow(owls)}")
     tab.resize(360, 800)
@@ -775,7 +743,7 @@ test "a stroke marks just the cells that its finger passes over" (gestures: Gest
 
 test "no screen breaks under random use" with test_tabs {
   set_time_limit(3m)
-  main.play(() => {
+  play(() => {
     owls = night_owls()
     id = start_meadow(owls)
     owls.bo.send(Server.turns.skip(id, 1))

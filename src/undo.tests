@@ -2,13 +2,13 @@
 import test_tabs { BrowserTab, css }
 import server/scenarios { wait }
 import ../share/inks { Ink }
+import ../share/press { three_inks }
 import ../share/trial { TrialStep, good_trial, rash_trial, step_of }
-import ./clubs { member_id, night_owls }
 import ./main { play }
-import ./pins { pin, proposal }
-import ./prints { start_night_owl }
+import ./pins
+import ./server_helpers { go_round, night_owls, pin, proposal, start_night_owl, start_print }
 import ./trials { build_good_trial, results }
-import ./turns { go_round, three_inks, tick, ticked }
+import ./turns { tick, ticked }
 
 with scenarios, test_tabs
 
@@ -290,8 +290,7 @@ fn offers(tab: BrowserTab, button: Str) -> Bool {
 fn compare_with_model(deeds: [Deed]) {
   play(() => {
     owls = night_owls()
-    bo_id = member_id(owls.ann, owls.id, "bo")
-    id = owls.ann.send(Server.prints.start(owls.id, three_inks(), "Meadow", bo_id))
+    id = start_print(owls, three_inks(), "Meadow")
     pin(owls.cy, id, pinned())
     tab = owls.bo.open_tab("/prints/{id}")
     var model = Model { inks: [:lemon, :rose, :sky] }
