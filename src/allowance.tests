@@ -1,5 +1,5 @@
 import tasks
-import test_tabs { css }
+import test_tabs
 import server/scenarios { TestClient, checkpoint, kill, start, wait }
 import ../share/color
 import ../share/design { Design }
@@ -9,6 +9,7 @@ import ./clubs
 import ./gallery
 import ./invitations
 import ./main { play }
+import ./page_helpers { choose_example, inks_of, press_start }
 import ./prints
 import ./relay
 import ./server_helpers { Owls, code_of, member_id, move, night_owls, start_meadow, whose_turn }
@@ -104,15 +105,13 @@ test "a host's starts add up over their clubs, stay theirs, and don't cost them 
     start_and_discard(bo, id, 1)
 
     tab = ann.open_tab("/clubs/{larks}/new")
-    tab.click(css("button[aria-label=Sailboat]"))
-    tab.type("Title", "Boat")
-    tab.click("Start the print")
+    choose_example(tab, "Sailboat")
+    press_start(tab, "Boat")
     expect tab.is_visible(no_more_prints)
     wait(until_midnight())
     tab.reload()
-    expect tab.texts(css(".ink-order li")) == ["Sky", "Teal", "Violet"]
-    tab.type("Title", "Boat")
-    tab.click("Start the print")
+    expect inks_of(tab) == ["Sky", "Teal", "Violet"]
+    press_start(tab, "Boat")
     expect ann.send(Server.gallery.on_press(larks)).map(it => (it.title, it.side)) == [("Boat", 8)]
   })
 }

@@ -6,9 +6,7 @@ import ./account { join_by_form, joined }
 import ./main { play }
 import ./prints
 import ./relay
-import ./server_helpers {
-  Owls, code_of, member_id, move, night_owls, pin, relay_of, second_club, start_meadow,
-}
+import ./server_helpers { Owls, code_of, member_id, move, night_owls, pin, relay_of, second_club, start_meadow }
 import ./turns { Move }
 
 test "a newcomer founds a club, which nobody else has" with scenarios, test_tabs {

@@ -4,20 +4,11 @@ import test_tabs { BrowserTab, css }
 import server/scenarios { becomes_true, wait }
 import ./gallery
 import ./main { play }
+import ./page_helpers { choose_example, inks_of, press_start, tick }
 import ./prints
 import ./server_helpers { Owls, night_owls }
-import ./turns { tick }
 
 with scenarios, test_tabs
-
-fn choose(tab: BrowserTab, example: Str) { tab.click(css("button[aria-label='{example}']")) }
-
-fn inks_of(tab: BrowserTab) -> List<Text> { tab.texts(css(".ink-order li")) }
-
-fn press_start(tab: BrowserTab, title: Str) {
-  tab.type("Title", title)
-  tab.click("Start the print")
-}
 
 fn comes_to_a_print(tab: BrowserTab) -> Bool {
   becomes_true(30s, () => tab.address().starts_with("/prints/"))
@@ -27,10 +18,10 @@ test "what the host draws while a print is starting stays in the designer" {
   play(() => {
     Owls { id, ann, .. } = night_owls()
     tab = ann.open_tab("/clubs/{id}/new")
-    choose(tab, "Sailboat")
+    choose_example(tab, "Sailboat")
     tab.set_network(:offline)
     press_start(tab, "Boat")
-    choose(tab, "Toadstool")
+    choose_example(tab, "Toadstool")
     tab.click("Paper")
     tick(tab, [(1, 1), (1, 2), (1, 3), (1, 4)])
     tab.set_network(:ok)
@@ -62,8 +53,8 @@ type Meanwhiles = List<Meanwhile> where it.size <= 5
 fn touch(tab: BrowserTab, what: Touch) {
   match what {
     :paint => tick(tab, [(8, 1)])
-    :choose_toadstool => choose(tab, "Toadstool")
-    :choose_sailboat => choose(tab, "Sailboat")
+    :choose_toadstool => choose_example(tab, "Toadstool")
+    :choose_sailboat => choose_example(tab, "Sailboat")
     :toggle_rose => tab.click(css(".shelf button", text: "Rose"))
     :resize => tab.type("Size", "16 × 16")
     :clear => tab.click("Clear")
@@ -82,11 +73,11 @@ test "starting a print blanks the picture that was started, and no other" (
     tabs = [ann.open_tab("/clubs/{id}"), ann.open_tab(path)]
     tab = tabs[0]
     tab.click("New print")
-    choose(tab, "Sunset")
+    choose_example(tab, "Sunset")
     sunset = tab.stored(:unsent, key)
     tab.click("Undo")
     blank = tab.stored(:unsent, key)
-    choose(tab, "Sailboat")
+    choose_example(tab, "Sailboat")
     sailboat = tab.stored(:unsent, key)
 
     tab.set_network(if is_offline { :offline } else { :lost_reply(test_server.every_time) })
@@ -117,12 +108,12 @@ test "a host whose device is full stays with later work that it couldn't store" 
   play(() => {
     Owls { id, ann, .. } = night_owls()
     tab = ann.open_tab("/clubs/{id}/new")
-    choose(tab, "Sailboat")
+    choose_example(tab, "Sailboat")
     tab.set_storage_full(true)
     tab.set_network(:offline)
     press_start(tab, "Boat")
     draws_on = each(true, false)
-    if draws_on { choose(tab, "Toadstool") }
+    if draws_on { choose_example(tab, "Toadstool") }
     tab.set_network(:ok)
     expect comes_to_a_print(tab) != draws_on
     expect ann.send(Server.gallery.on_press(id)).map(it => it.target.size) == [64]
@@ -135,9 +126,9 @@ test "a cell gets the paint that's marked as chosen, though the inks have change
   play(() => {
     Owls { id, ann, .. } = night_owls()
     tab = ann.open_tab("/clubs/{id}/new")
-    choose(tab, "Sunset")
+    choose_example(tab, "Sunset")
     tab.click(each("Paper", "1 layer", "3 layers", "4 layers"))
-    choose(tab, "Sailboat")
+    choose_example(tab, "Sailboat")
     tick(tab, [(1, 1)])
     tab.click(css(".paints [aria-pressed=true]"))
     tick(tab, [(1, 2)])

@@ -4,7 +4,7 @@ import ../share/press { meadow }
 import ./account { joined }
 import ./clubs
 import ./main { play }
-import ./prints { drawn }
+import ./page_helpers { drawn }
 import ./server_helpers { member_id, move, night_owls, second_club, start_meadow, start_print }
 import ./turns
 

@@ -2,10 +2,9 @@
 import test_tabs { BrowserTab }
 import server/scenarios { becomes_true, wait }
 import ./main { play }
-import ./prints { scores }
+import ./page_helpers { build_rash_trial, print_in, results, scores, tick, ticked }
 import ./server_helpers { move, night_owls, start_meadow, start_night_owl }
-import ./trials { build_rash_trial, results }
-import ./turns { tick, ticked }
+import ./turns
 
 with scenarios, test_tabs
 
@@ -53,8 +52,7 @@ test "two tabs of one browser each have their own ticks and ink" {
     expect ticked(first) == 2 and first.is_visible("Print in Marigold")
     expect ticked(second) == 1
 
-    second.click("Print in Umber")
-    second.click("Carve and print")
+    print_in(second, "Umber")
     expect becomes_true(10s, () => first.is_visible("cy's turn"))
     expect scores(first)[0] == "23%" and scores(first)[3] == "255"
   })

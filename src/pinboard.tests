@@ -3,23 +3,20 @@ import test_tabs { BrowserTab, css }
 import server/scenarios { becomes_true, kill, start, wait }
 import ../share/trial { good_trial, rash_trial, step_of }
 import ./main { play }
-import ./prints { drawn }
+import ./page_helpers {
+  build_good_trial, build_rash_trial, drawn, print_in, results, tick, ticked, warning,
+}
+import ./prints
 import ./server_helpers {
   layer_count, listed, move, night_owls, not_yours, pin, pin_id_of, refusal, start_meadow,
   start_night_owl,
 }
-import ./trials { build_good_trial, build_rash_trial, results }
-import ./turns { sees_block_and_preview, tick, ticked, warning }
+import ./turns { sees_block_and_preview }
 
 with scenarios, test_tabs
 
 fn comes_to_list(tab: BrowserTab, headings: [Text]) -> Bool {
   becomes_true(30s, () => tab.texts(css(".pins > li > div > h3")) == headings)
-}
-
-fn print_in(tab: BrowserTab, ink: Str) {
-  tab.click("Print in {ink}")
-  tab.click("Carve and print")
 }
 
 test "an open page lists the best pin first, and among equals the earliest" {

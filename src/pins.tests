@@ -8,10 +8,7 @@ import ./invitations
 import ./main { play }
 import ./prints
 import ./relay
-import ./server_helpers {
-  code_of, listed, member_id, move, newcomer, night_owls, not_yours, pin, pin_id_of, proposal,
-  refusal, second_club, start_night_owl, take_down_pin_of,
-}
+import ./server_helpers { code_of, listed, member_id, move, newcomer, night_owls, not_yours, pin, pin_id_of, proposal, refusal, second_club, start_night_owl, take_down_pin_of }
 import ./turns
 
 with scenarios

@@ -7,30 +7,10 @@ import ../share/press { meadow }
 import ./account { joined, sign_in_by_form, signed_in }
 import ./gallery
 import ./main { play }
+import ./page_helpers { choose_example, drawn, inks_of, press_start, scores }
 import ./relay
 import ./server_helpers { Owls, member_id, move, night_owls, start_meadow, start_print }
 import ./turns { Move }
-
-// Reads a drawing of the meadow's size back from the page, with a letter for each cell and a space
-// between rows. The letters are for Paper, Yellow, Green and Blue.
-pub fn drawn(tab: BrowserTab, figure: Str) -> Text {
-  var letters = ""
-  for cell in 0..16 {
-    if cell > 0 and cell % 4 == 0 { letters.add(" ") }
-    fill = tab.attribute(css("{figure} rect[x='{cell % 4}'][y='{cell / 4}']"), "fill")
-    letters.add(match fill else "" {
-      "#faf5ebff" => "P"
-      "#fbe668ff" => "Y"
-      "#9dca82ff" => "G"
-      "#9cd4e8ff" => "B"
-      else => "?"
-    })
-  }
-
-  letters
-}
-
-pub fn scores(tab: BrowserTab) -> List<Text> { tab.texts(css(".scores dd")) }
 
 test "a new print is bare paper beside its target, and its block is whole"
     with scenarios, test_tabs {
@@ -196,9 +176,8 @@ test "an example replaces the host's picture and inks, until it's undone"
   play(() => {
     Owls { id, ann, bo, .. } = night_owls()
     tab = ann.open_tab("/clubs/{id}/new")
-    tab.click(css("button[aria-label=Sailboat]"))
-    expect tab.count(css(".cell")) == 64
-      and tab.texts(css(".ink-order li")) == ["Sky", "Teal", "Violet"]
+    choose_example(tab, "Sailboat")
+    expect tab.count(css(".cell")) == 64 and inks_of(tab) == ["Sky", "Teal", "Violet"]
     tab.click("Undo")
     expect tab.count(css(".cell")) == 144
     expect bo.open_tab("/clubs/{id}/new", browser: "bo")
@@ -210,11 +189,11 @@ test "a tab that was left open doesn't wipe the picture from another" with scena
   play(() => {
     Owls { id, ann, .. } = night_owls()
     (forgotten, tab) = (ann.open_tab("/clubs/{id}/new"), ann.open_tab("/clubs/{id}/new"))
-    tab.click(css("button[aria-label=Sailboat]"))
+    choose_example(tab, "Sailboat")
     tab.close()
     forgotten.click("Row 1, column 1")
     forgotten.reload()
-    expect forgotten.texts(css(".ink-order li")) == ["Sky", "Teal", "Violet"]
+    expect inks_of(forgotten) == ["Sky", "Teal", "Violet"]
   })
 }
 
@@ -223,13 +202,13 @@ test "the host's picture outlasts a sign-out, and isn't shown to the next host t
   play(() => {
     Owls { id, ann, bo, .. } = night_owls()
     tab = ann.open_tab("/clubs/{id}/new")
-    tab.click(css("button[aria-label=Sailboat]"))
+    choose_example(tab, "Sailboat")
     ann.send(Server.relay.make_host(id, member_id(ann, id, "bo")))
     design_as(tab, "bo", id)
     expect tab.count(css(".cell")) == 144
     bo.send(Server.relay.make_host(id, member_id(bo, id, "ann")))
     design_as(tab, "ann", id)
-    expect tab.texts(css(".ink-order li")) == ["Sky", "Teal", "Violet"]
+    expect inks_of(tab) == ["Sky", "Teal", "Violet"]
   })
 }
 
@@ -237,11 +216,11 @@ test "a picture that an earlier release kept is still there" with scenarios, tes
   play(() => {
     Owls { id, ann, .. } = night_owls()
     (tab, key) = (ann.open_tab("/clubs/{id}/new"), "sketch {id}")
-    tab.click(css("button[aria-label=Sailboat]"))
+    choose_example(tab, "Sailboat")
     tab.store(:local, key, tab.stored(:unsent, key))
     tab.store(:unsent, key, none)
     tab.reload()
-    expect tab.texts(css(".ink-order li")) == ["Sky", "Teal", "Violet"]
+    expect inks_of(tab) == ["Sky", "Teal", "Violet"]
   })
 }
 
@@ -293,8 +272,7 @@ test "the host has one picture, whichever tab they work in" (sittings: Sittings)
       }
     }
 
-    tabs[1].type("Title", "Dots")
-    tabs[1].click("Start the print")
+    press_start(tabs[1], "Dots")
     started = signed_in("ann").send(Server.gallery.on_press(id))
     expect started.map(it => it.target)
       == [List.filled_by(144, cell => if cell < painted { 0xfbe668 } else { color.paper })]
@@ -359,9 +337,8 @@ test "the host's paints follow the order of their inks" with scenarios, test_tab
     tab.press_in(css(".ink-order li:first-child > button"), "space")
     tab.press("right")
     tab.press("space")
-    expect tab.texts(css(".ink-order li")) == ["Sky", "Lemon", "Ultramarine"]
-    tab.type("Title", "Dot")
-    tab.click("Start the print")
+    expect inks_of(tab) == ["Sky", "Lemon", "Ultramarine"]
+    press_start(tab, "Dot")
     expect drawn(tab, ".target") == "BPPP PPPP PPPP PPPP"
   })
 }

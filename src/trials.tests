@@ -1,38 +1,18 @@
 // Trials, which never leave the page until they're pinned up.
-import test_tabs { BrowserTab, css, open_tab }
+import test_tabs { css, open_tab }
 import server/scenarios { becomes_true, stored_rows, wait }
-import ../share/inks { Ink }
-import ../share/press { OwlColor, three_inks }
+import ../share/press { three_inks }
 import ./main { play }
-import ./prints { drawn, scores }
+import ./page_helpers {
+  add_step, build_good_trial, build_rash_trial, drawn, results, scores, tick, tick_owl, ticked,
+  warning,
+}
 import ./server_helpers {
   Meanwhile, go_round, move, night_owls, start_meadow, start_night_owl, start_print,
 }
-import ./turns {
-  Interruption, interrupt, is_on_device, sees_block_and_preview, tick, tick_owl, ticked, warning,
-}
+import ./turns { Interruption, interrupt, is_on_device, sees_block_and_preview }
 
 with scenarios, test_tabs
-
-fn add_step(tab: BrowserTab, carved: OwlColor, ink: Ink) {
-  tab.click("Add a step")
-  tick_owl(tab, carved)
-  tab.click(ink.label)
-}
-
-pub fn build_good_trial(tab: BrowserTab) {
-  tab.click("Your trial")
-  add_step(tab, :paper, :marigold)
-  add_step(tab, :gold, :umber)
-  add_step(tab, :brown, :ultramarine)
-}
-
-pub fn build_rash_trial(tab: BrowserTab) {
-  tab.click("Your trial")
-  add_step(tab, :paper, :umber)
-}
-
-pub fn results(tab: BrowserTab) -> List<Text> { tab.texts(css(".trial-steps .result")) }
 
 test "a member builds a trial that nobody else sees, and it's apart from a player's ticks" {
   set_time_limit(2m)

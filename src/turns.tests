@@ -2,10 +2,11 @@ import tasks
 import test_tabs { BrowserTab, TabStorageArea, css, open_tab }
 import server/scenarios { anonymous, becomes_true, kill, start, wait }
 import ../share/inks { Ink }
-import ../share/press { OwlColor, owl_cells, three_inks }
+import ../share/press { three_inks }
 import ./account { joined, sign_in_by_form }
 import ./main { play }
-import ./prints { drawn, scores }
+import ./page_helpers { choose_example, drawn, print_in, scores, tick, tick_owl, ticked, warning }
+import ./prints
 import ./relay
 import ./server_helpers {
   Meanwhile, go_round, layer_count, member_id, move, newcomer, night_owls, start_meadow,
@@ -191,24 +192,6 @@ test "only the host ends a print early, and can't discard a layer unseen" {
 
 // ## Through the page
 
-pub fn tick(tab: BrowserTab, cells: [(Int, Int)]) {
-  for (row, column) in cells { tab.click("Row {row}, column {column}") }
-}
-
-pub fn ticked(tab: BrowserTab) -> Int { tab.count(css(".cell[aria-checked=true]")) }
-
-// Ticks all of the Night owl's cells of one color, a patch at a time.
-pub fn tick_owl(tab: BrowserTab, shade: OwlColor) {
-  tab.click("Patch")
-  for cell in owl_cells(shade) {
-    if not tab.is_checked(css("#cell-{cell}")) { tab.click(css("#cell-{cell}")) }
-  }
-
-  tab.click("Cell")
-}
-
-pub fn warning(tab: BrowserTab) -> Text { tab.texts(css(".ink-warning")).join("") }
-
 test "a player ticks, previews and prints, and the next carves on from there" with test_tabs {
   play(() => {
     owls = night_owls()
@@ -231,8 +214,7 @@ test "a player ticks, previews and prints, and the next carves on from there" wi
     bo.click("Print in Lemon")
     bo.click("Not yet")
     expect drawn(cy, ".print") == "PPPP PPPP PPPP PPPP"
-    bo.click("Print in Lemon")
-    bo.click("Carve and print")
+    print_in(bo, "Lemon")
 
     expect drawn(bo, ".print") == "PPPY YYYY YYYY YYYP" and bo.count(css(".block rect")) == 12
     expect bo.count(css(".block rect[x='1'][y='0']")) == 0
@@ -247,8 +229,7 @@ test "a player ticks, previews and prints, and the next carves on from there" wi
     // The first of these is carved already, so it can't be ticked.
     tick(cy, [(1, 1), (2, 1), (2, 2), (2, 3), (2, 4)])
     expect cy.is_visible("You'll carve away 4 cells.")
-    cy.click("Print in Sky")
-    cy.click("Carve and print")
+    print_in(cy, "Sky")
     expect drawn(cy, ".print") == "PPPG YYYY GGGG GGGP"
     expect scores(cy) == ["87%", "14 of 16", "1", "8"]
   })
@@ -452,7 +433,7 @@ test "the ink and the note outlast a reload with the ticks, and go with them" wi
   play(() => {
     owls = night_owls()
     host = owls.ann.open_tab("/clubs/{owls.id}/new")
-    host.click(css("button[aria-label=Sunset]"))
+    choose_example(host, "Sunset")
     host.type("Title", "Sunset")
     host.type("Who goes first", "bo")
     host.click("Start the print")
@@ -465,8 +446,7 @@ test "the ink and the note outlast a reload with the ticks, and go with them" wi
     tab.reload()
     expect ticked(tab) == 1 and tab.is_checked("Row 7, column 8")
     expect tab.is_visible("Print in Tangerine") and tab.value("Note") == "Sun next"
-    tab.click("Print in Tangerine")
-    tab.click("Carve and print")
+    print_in(tab, "Tangerine")
     expect owls.ann.send(Server.prints.one(id)).layers.map(it => (it.impression.ink, it.note))
       == [(:tangerine, "Sun next")]
 
@@ -604,8 +584,7 @@ test "on a phone, a player sees the whole block, the preview and its likeness at
     block = bo.bounding_box(css(".cells"))
     tick_owl(bo, :paper)
     expect bo.has_text(css(".glance"), "likeness 17%") and bo.bounding_box(css(".cells")) == block
-    bo.click("Print in Marigold")
-    bo.click("Carve and print")
+    print_in(bo, "Marigold")
 
     cy = owls.cy.open_tab(path, browser: "cy")
     cy.resize(390, 800)

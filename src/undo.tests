@@ -5,10 +5,10 @@ import ../share/inks { Ink }
 import ../share/press { three_inks }
 import ../share/trial { TrialStep, good_trial, rash_trial, step_of }
 import ./main { play }
+import ./page_helpers { build_good_trial, results, tick, ticked }
 import ./pins
 import ./server_helpers { go_round, night_owls, pin, proposal, start_night_owl, start_print }
-import ./trials { build_good_trial, results }
-import ./turns { tick, ticked }
+import ./turns
 
 with scenarios, test_tabs
 
