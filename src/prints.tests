@@ -1,14 +1,14 @@
-import test_tabs { BrowserTab, css, open_tab }
+// Starting a print, and looking at one. designer.tests has the screen that starts it.
+import test_tabs { css }
 import server/scenarios
-import ../share/color { Rgb }
+import ../share/color
 import ../share/design { Design }
 import ../share/inks { Ink }
 import ../share/press { meadow }
-import ./account { joined, sign_in_by_form, signed_in }
+import ./account { joined, signed_in }
 import ./gallery
 import ./main { play }
-import ./page_helpers { choose_example, drawn, inks_of, press_start, scores }
-import ./relay
+import ./page_helpers { drawn, scores }
 import ./server_helpers { Owls, member_id, move, night_owls, start_meadow, start_print }
 import ./turns { Move }
 
@@ -132,153 +132,6 @@ test "a stranger or an admin can't tell a club's print from one that doesn't exi
   })
 }
 
-test "the host colors a target, chooses inks and starts the print" with scenarios, test_tabs {
-  play(() => {
-    Owls { id, ann, cy, .. } = night_owls()
-    tab = ann.open_tab("/clubs/{id}")
-    tab.click("New print")
-    expect tab.is_disabled("Start the print")
-    tab.type("Size", "8 × 8")
-    tab.click(css(".shelf button", text: "Ultramarine"))
-    expect tab.is_disabled(css(".shelf button", text: "Sky"))
-
-    tab.click("Patch")
-    tab.click("Row 1, column 1")
-    tab.click("Cell")
-    tab.click("2 layers")
-    tab.click("Row 1, column 2")
-    tab.click("Row 1, column 3")
-    tab.click("Undo")
-    tab.reload()
-    expect tab.is_visible("These inks can print your picture exactly.")
-    tab.type("Any color", "#000000")
-    tab.click("Row 8, column 8")
-    expect tab.is_visible(
-      "These inks can't match every cell. The best that the club can do is 98%."
-    )
-
-    tab.type("Title", "Dots")
-    tab.type("Who goes first", "cy")
-    tab.click("Start the print")
-    started = cy.send(Server.prints.one(tab.address().strip_prefix("/prints/") else ""))
-    var target: List<Rgb> = List.filled(64, 0xfbe668)
-    (target[1], target[63]) = (0x9dca82, 0x000000)
-    expect started.design == Design { side: 8, target, inks: [:lemon, :sky] }
-    expect started.title == "Dots" and started.turn?.is_mine == true
-
-    tab.visit("/clubs/{id}/new")
-    expect tab.is_disabled("Start the print")
-  })
-}
-
-test "an example replaces the host's picture and inks, until it's undone"
-    with scenarios, test_tabs {
-  play(() => {
-    Owls { id, ann, bo, .. } = night_owls()
-    tab = ann.open_tab("/clubs/{id}/new")
-    choose_example(tab, "Sailboat")
-    expect tab.count(css(".cell")) == 64 and inks_of(tab) == ["Sky", "Teal", "Violet"]
-    tab.click("Undo")
-    expect tab.count(css(".cell")) == 144
-    expect bo.open_tab("/clubs/{id}/new", browser: "bo")
-      .is_visible("Only the club's host can start a print.")
-  })
-}
-
-test "a tab that was left open doesn't wipe the picture from another" with scenarios, test_tabs {
-  play(() => {
-    Owls { id, ann, .. } = night_owls()
-    (forgotten, tab) = (ann.open_tab("/clubs/{id}/new"), ann.open_tab("/clubs/{id}/new"))
-    choose_example(tab, "Sailboat")
-    tab.close()
-    forgotten.click("Row 1, column 1")
-    forgotten.reload()
-    expect inks_of(forgotten) == ["Sky", "Teal", "Violet"]
-  })
-}
-
-test "the host's picture outlasts a sign-out, and isn't shown to the next host there"
-    with scenarios, test_tabs {
-  play(() => {
-    Owls { id, ann, bo, .. } = night_owls()
-    tab = ann.open_tab("/clubs/{id}/new")
-    choose_example(tab, "Sailboat")
-    ann.send(Server.relay.make_host(id, member_id(ann, id, "bo")))
-    design_as(tab, "bo", id)
-    expect tab.count(css(".cell")) == 144
-    bo.send(Server.relay.make_host(id, member_id(bo, id, "ann")))
-    design_as(tab, "ann", id)
-    expect inks_of(tab) == ["Sky", "Teal", "Violet"]
-  })
-}
-
-test "a picture that an earlier release kept is still there" with scenarios, test_tabs {
-  play(() => {
-    Owls { id, ann, .. } = night_owls()
-    (tab, key) = (ann.open_tab("/clubs/{id}/new"), "sketch {id}")
-    choose_example(tab, "Sailboat")
-    tab.store(:local, key, tab.stored(:unsent, key))
-    tab.store(:unsent, key, none)
-    tab.reload()
-    expect inks_of(tab) == ["Sky", "Teal", "Violet"]
-  })
-}
-
-fn design_as(tab: BrowserTab, name: Str, club_id: Str) {
-  tab.click("Sign out")
-  sign_in_by_form(tab, name, "a-password")
-  tab.visit("/clubs/{club_id}/new")
-}
-
-type WhichTab = left | right
-type Sitting = paint | undo | reload | reopen | sign_in_again
-type Sittings = List<(WhichTab, Sitting)> where it.size <= 6
-
-// Each stroke paints the next cell. A tab can undo its own strokes, until the other changes the
-// picture.
-test "the host has one picture, whichever tab they work in" (sittings: Sittings)
-    with scenarios, test_tabs {
-  set_time_limit(3m)
-  play(() => {
-    Owls { id, ann, .. } = night_owls()
-    path = "/clubs/{id}/new"
-    var tabs = [ann.open_tab(path), ann.open_tab(path)], undoable = [0, 0], painted = 0
-    for (which, sitting) in sittings + [(:left, :paint)] {
-      (this, other) = (Int(which), 1 - Int(which))
-      match sitting {
-        :paint => {
-          tabs[this].click(css("#cell-{painted}"))
-          (painted, undoable[this], undoable[other]) = (painted + 1, undoable[this] + 1, 0)
-        }
-        :undo => {
-          expect tabs[this].is_disabled("Undo") == (undoable[this] == 0)
-          if undoable[this] == 0 { continue }
-          tabs[this].click("Undo")
-          (painted, undoable[this]) = (painted - 1, undoable[this] - 1)
-        }
-        :reload => {
-          tabs[this].reload()
-          undoable[this] = 0
-        }
-        :reopen => {
-          tabs[this].close()
-          (tabs[this], undoable[this]) = (open_tab(path, browser: "ann"), 0)
-        }
-        :sign_in_again => {
-          design_as(tabs[this], "ann", id)
-          tabs[other].visit(path)
-          undoable = [0, 0]
-        }
-      }
-    }
-
-    press_start(tabs[1], "Dots")
-    started = signed_in("ann").send(Server.gallery.on_press(id))
-    expect started.map(it => it.target)
-      == [List.filled_by(144, cell => if cell < painted { 0xfbe668 } else { color.paper })]
-  })
-}
-
 test "a finished print tells its story, peels back, and can be downloaded"
     with scenarios, test_tabs {
   play(() => {
@@ -326,19 +179,5 @@ test "the host plays a finished print again, on a new block" with scenarios, tes
     expect tab.is_visible("cy's turn") and tab.count(css(".block rect")) == 16
     expect drawn(tab, ".target") == "PPPP YYYY GGGG GGGG"
     expect owls.ann.send(Server.prints.one(id)).layers.size == 1
-  })
-}
-
-test "the host's paints follow the order of their inks" with scenarios, test_tabs {
-  play(() => {
-    Owls { id, ann, .. } = night_owls()
-    tab = ann.open_tab("/clubs/{id}/new")
-    tab.click("Row 1, column 1")
-    tab.press_in(css(".ink-order li:first-child > button"), "space")
-    tab.press("right")
-    tab.press("space")
-    expect inks_of(tab) == ["Sky", "Lemon", "Ultramarine"]
-    press_start(tab, "Dot")
-    expect drawn(tab, ".target") == "BPPP PPPP PPPP PPPP"
   })
 }

@@ -3,13 +3,8 @@ import test_tabs { css, open_tab }
 import server/scenarios { becomes_true, stored_rows, wait }
 import ../share/press { three_inks }
 import ./main { play }
-import ./page_helpers {
-  add_step, build_good_trial, build_rash_trial, drawn, results, scores, tick, tick_owl, ticked,
-  warning,
-}
-import ./server_helpers {
-  Meanwhile, go_round, move, night_owls, start_meadow, start_night_owl, start_print,
-}
+import ./page_helpers { add_step, build_good_trial, build_rash_trial, drawn, results, scores, tick, tick_owl, ticked, warning }
+import ./server_helpers { Meanwhile, go_round, move, night_owls, start_meadow, start_night_owl, start_print }
 import ./turns { Interruption, interrupt, is_on_device, sees_block_and_preview }
 
 with scenarios, test_tabs

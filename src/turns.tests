@@ -8,10 +8,7 @@ import ./main { play }
 import ./page_helpers { choose_example, drawn, print_in, scores, tick, tick_owl, ticked, warning }
 import ./prints
 import ./relay
-import ./server_helpers {
-  Meanwhile, go_round, layer_count, member_id, move, newcomer, night_owls, start_meadow,
-  start_night_owl, start_print, whose_turn,
-}
+import ./server_helpers { Meanwhile, go_round, layer_count, member_id, move, newcomer, night_owls, start_meadow, start_night_owl, start_print, whose_turn }
 
 with scenarios
 
