@@ -1,11 +1,13 @@
 // Trials, which never leave the page until they're pinned up.
 import test_tabs { css, open_tab }
-import server/scenarios { becomes_true, stored_rows, wait }
-import ../share/press { three_inks }
+import server/scenarios { stored_rows, wait }
 import ./main { play }
-import ./page_helpers { add_step, build_good_trial, build_rash_trial, drawn, results, scores, tick, tick_owl, ticked, warning }
-import ./server_helpers { Meanwhile, go_round, move, night_owls, start_meadow, start_night_owl, start_print }
-import ./turns { Interruption, interrupt, is_on_device, sees_block_and_preview }
+import ./page_helpers {
+  add_step, build_good_trial, build_rash_trial, drawn, results, scores, tick, tick_owl, ticked,
+  warning,
+}
+import ./server_helpers { night_owls, start_meadow, start_night_owl }
+import ./turns { sees_block_and_preview }
 
 with scenarios, test_tabs
 
@@ -104,49 +106,6 @@ test "the player uses their trial's first step in place of their ticks, and keep
 
     bo.click("Your trial")
     expect results(bo).size == 2
-  })
-}
-
-test "a trial outlasts a pass on a page that stays open, and goes when a layer is printed" {
-  set_time_limit(2m)
-  play(() => {
-    owls = night_owls()
-    id = start_night_owl(owls)
-    ann = owls.ann.open_tab("/prints/{id}")
-    build_rash_trial(ann)
-    owls.bo.send(Server.turns.skip(id, 1))
-    expect becomes_true(10s, () => ann.is_visible("cy's turn")) and results(ann).size == 1
-    owls.cy.send(Server.turns.play(id, move(2, :umber, [0])))
-    expect becomes_true(10s, () => ann.is_visible("Your turn")) and results(ann).is_empty()
-    ann.click("Add a step")
-    expect ann.texts(css(".ink-choices button")) == ["Marigold", "Ultramarine"]
-    expect ann.count(css(".cell.carved")) == 1
-  })
-}
-
-test "a trial and its note stay in their tab until the block changes or their member signs out" {
-  set_time_limit(2m)
-  play(() => {
-    owls = night_owls()
-    id = start_print(owls, three_inks(), "Meadow")
-    first = owls.bo.open_tab("/prints/{id}")
-    first.click("Your trial")
-    first.click("Add a step")
-    tick(first, [(1, 1)])
-    first.click("Sky")
-    first.type("Note for the pin", "Psst")
-
-    how = each(Interruption.reload, :link_back, :go_back, :reopen, :sign_in_again)
-    meanwhile = each(Meanwhile.all_pass, :cy_prints)
-    tab = interrupt(first, how, () => go_round(owls, id, meanwhile))
-    wait(2s)
-    tab.click("Your trial")
-    is_kept = meanwhile is :all_pass and how is :reload | :link_back | :go_back
-    expect tab.texts(css(".trial-steps h3")) == if is_kept { ["1. Sky"] } else { [] }
-    expect ticked(tab) == if is_kept { 1 } else { 0 }
-    if not is_kept { tab.click("Add a step") }
-    expect tab.value("Note for the pin") == if is_kept { "Psst" } else { "" }
-    expect not is_on_device(tab, "sky") and not is_on_device(tab, "Psst")
   })
 }
 

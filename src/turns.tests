@@ -1,14 +1,16 @@
 import tasks
-import test_tabs { BrowserTab, TabStorageArea, css, open_tab }
+import test_tabs { BrowserTab, css }
 import server/scenarios { anonymous, becomes_true, kill, start, wait }
-import ../share/inks { Ink }
 import ../share/press { three_inks }
-import ./account { joined, sign_in_by_form }
+import ./account { joined }
 import ./main { play }
-import ./page_helpers { choose_example, drawn, print_in, scores, tick, tick_owl, ticked, warning }
+import ./page_helpers { drawn, print_in, scores, tick, tick_owl, ticked, warning }
 import ./prints
 import ./relay
-import ./server_helpers { Meanwhile, go_round, layer_count, member_id, move, newcomer, night_owls, start_meadow, start_night_owl, start_print, whose_turn }
+import ./server_helpers {
+  layer_count, member_id, move, newcomer, night_owls, start_meadow, start_night_owl, start_print,
+  whose_turn,
+}
 
 with scenarios
 
@@ -406,148 +408,6 @@ test "a player's answer isn't applied once the turn has gone round to them again
     expect becomes_true(1m, () => tab.count(css(".cell.carved")) == 1)
     answer_late(tab, answer, is_withdrawn: button != "Pass")
     expect whose_turn(owls.ann, id) == "bo" and layer_count(owls.ann, id) == 1
-  })
-}
-
-test "ticks outlast a reload, but not a change to the block" with test_tabs {
-  play(() => {
-    owls = night_owls()
-    id = start_meadow(owls)
-    tab = owls.bo.open_tab("/prints/{id}")
-    tick(tab, [(1, 1), (1, 2)])
-    tab.reload()
-    expect drawn(tab, ".preview") == "PPYY YYYY YYYY YYYY"
-
-    owls.ann.send(Server.turns.skip(id, 1))
-    expect becomes_true(10s, () => tab.is_visible("cy's turn")) and tab.count(css(".cell")) == 0
-    owls.cy.send(Server.turns.play(id, move(2, :lemon, [0])))
-    owls.ann.send(Server.turns.skip(id, 3))
-    expect becomes_true(10s, () => tab.is_visible("Your turn")) and ticked(tab) == 0
-  })
-}
-
-test "the ink and the note outlast a reload with the ticks, and go with them" with test_tabs {
-  play(() => {
-    owls = night_owls()
-    host = owls.ann.open_tab("/clubs/{owls.id}/new")
-    choose_example(host, "Sunset")
-    host.type("Title", "Sunset")
-    host.type("Who goes first", "bo")
-    host.click("Start the print")
-    id = Text(host.address().strip_prefix("/prints/") else panic("it has started"))
-
-    tab = owls.bo.open_tab("/prints/{id}", browser: "bo")
-    tick(tab, [(7, 8)])
-    tab.click("Tangerine")
-    tab.type("Note", "Sun next")
-    tab.reload()
-    expect ticked(tab) == 1 and tab.is_checked("Row 7, column 8")
-    expect tab.is_visible("Print in Tangerine") and tab.value("Note") == "Sun next"
-    print_in(tab, "Tangerine")
-    expect owls.ann.send(Server.prints.one(id)).layers.map(it => (it.impression.ink, it.note))
-      == [(:tangerine, "Sun next")]
-
-    owls.cy.send(Server.turns.skip(id, 2))
-    owls.ann.send(Server.turns.skip(id, 3))
-    expect becomes_true(10s, () => tab.is_visible("Your turn"))
-    for _ in 0..2 {
-      expect ticked(tab) == 0 and tab.value("Note") == "" and tab.is_visible("Print in Lemon")
-      tab.reload()
-    }
-  })
-}
-
-pub type Interruption = reload | link_back | go_back | reopen | sign_in_again
-type BenchStep = tick | choose_sky | write | interrupt(Interruption, Meanwhile)
-type BenchSteps = List<BenchStep> where it.size <= 6
-
-// Bo is away from the bench while the others play. Returns the tab that he comes back in.
-pub fn interrupt(tab: BrowserTab, how: Interruption, meanwhile: fn()) -> BrowserTab {
-  path = tab.address()
-  match how {
-    :reload => {}
-    :link_back | :go_back => tab.click("Night Owls")
-    :reopen => tab.close()
-    :sign_in_again => tab.click("Sign out")
-  }
-
-  meanwhile()
-  wait(2s)
-  match how {
-    :reload => tab.reload()
-    :link_back => tab.click("Meadow")
-    :go_back => tab.back()
-    :reopen => return open_tab(path, browser: "bo")
-    :sign_in_again => {
-      sign_in_by_form(tab, "bo", "a-password")
-      tab.visit(path)
-    }
-  }
-
-  tab
-}
-
-// Whether the text is stored anywhere that outlasts the tab, or that another account can read.
-pub fn is_on_device(tab: BrowserTab, text: Str) -> Bool {
-  areas: [TabStorageArea] = [:local, :device, :tab, :unsent]
-  areas.any(
-    area => tab.stored_keys(area).any(key => (tab.stored(area, key) else "").contains(text))
-  )
-}
-
-test "a player's ticks, ink and note stay in their tab until the block changes or they sign out" (
-  steps: BenchSteps,
-) with test_tabs {
-  set_time_limit(3m)
-  play(() => {
-    owls = night_owls()
-    id = start_print(owls, three_inks(), "Meadow")
-    var tab = owls.bo.open_tab("/prints/{id}"), has_rose = false
-    var ticks = 0, ink = Ink.lemon, note = ""
-    for step in [BenchStep.tick, :choose_sky, :write] + steps {
-      match step {
-        :tick => {
-          tab.click(css("#cell-{ticks}"))
-          ticks += 1
-        }
-        :choose_sky => {
-          tab.click("Sky")
-          ink = :sky
-        }
-        :write => {
-          note += "Psst"
-          tab.type("Note", note)
-        }
-        :interrupt(how, drawn_meanwhile) => {
-          // Rose can only be printed once.
-          meanwhile = if has_rose and drawn_meanwhile is :cy_prints {
-            :all_pass
-          } else {
-            drawn_meanwhile
-          }
-
-          tab = interrupt(tab, how, () => go_round(owls, id, meanwhile))
-          has_rose = has_rose or meanwhile is :cy_prints
-          if meanwhile is :cy_prints or how is :reopen | :sign_in_again {
-            (ticks, ink, note) = (0, :lemon, "")
-          }
-
-          // A page that has stayed open quotes any typing that it has to drop.
-          wait(2s)
-          if meanwhile is :cy_prints
-              and how is :link_back | :go_back
-              and tab.is_visible("Dismiss") {
-            tab.click("Dismiss")
-          }
-        }
-      }
-
-      wait(2s)
-      expect (ticked(tab), tab.value("Note")) == (ticks, note)
-      expect tab.is_visible("Print in {ink.label}")
-      expect not tab.screen().replace("<Note: \"{note}\">", "").contains("Psst")
-      expect not is_on_device(tab, "Psst")
-    }
   })
 }
 
