@@ -2,10 +2,7 @@
 import test_tabs { css, open_tab }
 import server/scenarios { stored_rows, wait }
 import ./main { play }
-import ./page_helpers {
-  add_step, build_good_trial, build_rash_trial, drawn, results, scores, tick, tick_owl, ticked,
-  warning,
-}
+import ./page_helpers { add_step, build_good_trial, build_rash_trial, drawn, results, scores, tick, tick_owl, ticked, warning }
 import ./server_helpers { night_owls, start_meadow, start_night_owl }
 import ./turns { sees_block_and_preview }
 
