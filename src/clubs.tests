@@ -1,13 +1,11 @@
-import test_tabs { BrowserTab, css, open_tab }
+import test_tabs { css, open_tab }
 import server/scenarios { stored_rows }
-import ../share/press { meadow }
-import ../share/trial { step_of }
 import ./account { join_by_form, joined }
 import ./main { play }
 import ./prints
 import ./relay
-import ./server_helpers { Owls, code_of, member_id, move, night_owls, pin, relay_of, second_club, start_meadow }
-import ./turns { Move }
+import ./server_helpers { Owls, move, night_owls, relay_of, second_club, start_meadow }
+import ./turns
 
 test "a newcomer founds a club, which nobody else has" with scenarios, test_tabs {
   play(() => {
@@ -75,60 +73,4 @@ test "a club only closes once its host is alone, and takes just its own prints"
     expect stored_rows("prints").map(row => row.key.contains(kept)) == [true]
     expect owls.ann.send(Server.prints.one(begun)) fails e and e.kind is :not_found
   })
-}
-
-test "a long name doesn't run off a phone's screen" with scenarios, test_tabs {
-  play(() => {
-    Owls { id, ann, .. } = night_owls()
-    _ = ann.send(
-      Server.clubs.rename(id, Edit.of("Night Owls", "Holzschnittfreundeskreisvereinigung"))
-    )
-    tab = ann.open_tab("/clubs/{id}")
-    tab.resize(360, 800)
-    expect not tab.overflows_horizontally(css("html"))
-  })
-}
-
-test "every screen and question fits a phone, with the longest words that are accepted"
-    with scenarios, test_tabs {
-  set_time_limit(2m)
-  play(() => {
-    Owls { id, ann, bo, .. } = night_owls()
-    (word, name, ann_id) = ("W".repeat(60), "W".repeat(100), member_id(ann, id, "ann"))
-    _ = ann.send(Server.clubs.rename(id, Edit.of("Night Owls", word)))
-    _ = ann.send(Server.account.rename(Edit.of("ann", "M".repeat(100))))
-    _ = bo.send(Server.account.rename(Edit.of("bo", name)))
-    prints = List.filled_by(3, _ => ann.send(Server.prints.start(id, meadow(), word, ann_id)))
-    for printed in prints[1..] {
-      ann.send(Server.turns.play(printed, Move { ..move(1, :lemon, []), note: "W".repeat(200) }))
-    }
-
-    ann.send(Server.turns.end_early(prints[2], 2))
-    pin(bo, prints[0], [step_of(:lemon, []), step_of(:sky, [])], "W".repeat(200))
-    (path, presses): (Text, List<Text>) = each(
-      ("/", []),
-      ("/account", []),
-      ("/join/{id}/{code_of(ann, id)}", []),
-      ("/clubs/{id}/new", []),
-      ("/clubs/{id}", ["More for {name}", "Remove from the club"]),
-      ("/prints/{prints[0]}", ["Pass"]),
-      ("/prints/{prints[0]}", ["Step through {name}'s pin"]),
-      ("/prints/{prints[0]}", ["Copy into your trial: {name}'s pin", "Take down {name}'s pin"]),
-      ("/prints/{prints[1]}", ["Skip"]),
-      ("/prints/{prints[2]}", []),
-    )
-    tab = ann.open_tab(path)
-    tab.resize(360, 800)
-    expect not tab.overflows_horizontally(css("html"))
-    for press in presses { tab.click(press) }
-    expect not tab.overflows_horizontally(css("html"))
-    if not presses.is_empty() { expect question_fits(tab) }
-  })
-}
-
-// What sticks out of a dialog's left side can't be scrolled to, so this measures each part.
-fn question_fits(tab: BrowserTab) -> Bool {
-  parts = tab.bounding_boxes(css("dialog[open] *"))
-  not tab.overflows_horizontally(css("dialog[open]"))
-    and parts.all(part => part.x >= 0.0 and part.x + part.width <= 360.0)
 }

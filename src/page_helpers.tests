@@ -83,3 +83,9 @@ pub fn drawn(tab: BrowserTab, figure: Str) -> Text {
 pub fn scores(tab: BrowserTab) -> List<Text> { tab.texts(css(".scores dd")) }
 
 pub fn warning(tab: BrowserTab) -> Text { tab.texts(css(".ink-warning")).join("") }
+
+// Whether all of it is between the top bar and the bottom of a window that's 800 high.
+pub fn is_in_view(tab: BrowserTab, selector: Str) -> Bool {
+  (bar, box) = (tab.bounding_box(css(".shell > header")), tab.bounding_box(css(selector)))
+  bar.y + bar.height <= box.y <= 800.0 - box.height
+}

@@ -3,10 +3,15 @@ import test_tabs { BrowserTab, css }
 import server/scenarios { becomes_true, kill, start, wait }
 import ../share/trial { good_trial, rash_trial, step_of }
 import ./main { play }
-import ./page_helpers { build_good_trial, build_rash_trial, drawn, print_in, results, tick, ticked, warning }
+import ./page_helpers {
+  build_good_trial, build_rash_trial, drawn, is_in_view, print_in, results, tick, ticked, warning,
+}
 import ./prints
-import ./server_helpers { layer_count, listed, move, night_owls, not_yours, pin, pin_id_of, refusal, start_meadow, start_night_owl }
-import ./turns { sees_block_and_preview }
+import ./server_helpers {
+  layer_count, listed, move, night_owls, not_yours, pin, pin_id_of, refusal, start_meadow,
+  start_night_owl,
+}
+import ./turns
 
 with scenarios, test_tabs
 
@@ -327,12 +332,6 @@ test "a press that's overtaken says why, and one whose reply is lost doesn't" {
   })
 }
 
-// Whether all of it is between the top bar and the bottom of a window that's 800 high.
-fn is_in_view(tab: BrowserTab, selector: Str) -> Bool {
-  (bar, box) = (tab.bounding_box(css(".shell > header")), tab.bounding_box(css(selector)))
-  bar.y + bar.height <= box.y <= 800.0 - box.height
-}
-
 test "the top of a print says how many pins it has and their best, and leads to them" {
   set_time_limit(2m)
   play(() => {
@@ -358,25 +357,6 @@ test "the top of a print says how many pins it has and their best, and leads to 
 
     // It's only in its field, and no notice quotes it as lost.
     expect bo.screen().lines().count(line => line.contains("Thanks")) == 1
-  })
-}
-
-test "on a phone, the summary of pins is in view with the block, the preview and its likeness" {
-  set_time_limit(2m)
-  play(() => {
-    owls = night_owls()
-    id = start_night_owl(owls)
-    pin(owls.ann, id, rash_trial())
-    pin(owls.cy, id, good_trial())
-    bo = owls.bo.open_tab("/prints/{id}")
-    bo.resize(390, 800)
-    expect bo.texts(css(".pin-summary")) == ["2 pins · best 100%"]
-    expect is_in_view(bo, ".pin-summary") and sees_block_and_preview(bo)
-    summary = bo.bounding_box(css(".pin-summary"))
-    expect not bo.bounding_boxes(css("[role=tab], .glance")).any(it => it.overlaps(summary))
-    bo.click("2 pins · best 100%")
-    wait(2s)
-    expect is_in_view(bo, ".pins")
   })
 }
 

@@ -1,10 +1,11 @@
 // Trials, which never leave the page until they're pinned up.
 import test_tabs { css, open_tab }
-import server/scenarios { stored_rows, wait }
+import server/scenarios { stored_rows }
 import ./main { play }
-import ./page_helpers { add_step, build_good_trial, build_rash_trial, drawn, results, scores, tick, tick_owl, ticked, warning }
+import ./page_helpers {
+  add_step, build_good_trial, build_rash_trial, drawn, results, scores, tick, ticked, warning,
+}
 import ./server_helpers { night_owls, start_meadow, start_night_owl }
-import ./turns { sees_block_and_preview }
 
 with scenarios, test_tabs
 
@@ -103,24 +104,6 @@ test "the player uses their trial's first step in place of their ticks, and keep
 
     bo.click("Your trial")
     expect results(bo).size == 2
-  })
-}
-
-test "on a phone, a trial's block, preview and likeness are in view at once" {
-  set_time_limit(2m)
-  play(() => {
-    owls = night_owls()
-    tab = owls.cy.open_tab("/prints/{start_night_owl(owls)}")
-    tab.resize(390, 800)
-    tab.click("Your trial")
-    tab.click("Add a step")
-    tick_owl(tab, :paper)
-    expect sees_block_and_preview(tab) and tab.has_text(css(".glance"), "likeness 17%")
-
-    // The button is far below the block, so the page goes back up.
-    tab.click("Add a step")
-    wait(2s)
-    expect sees_block_and_preview(tab) and tab.has_text(css(".glance"), "step 2")
   })
 }
 

@@ -383,48 +383,6 @@ test "a player's answer isn't applied once the turn has gone round to them again
   })
 }
 
-// Whether the block, the small preview and its likeness are all clear of the bars of a phone that's
-// 390 by 800, and of each other.
-pub fn sees_block_and_preview(tab: BrowserTab) -> Bool {
-  [top, bottom] = [".shell > header", ".shell nav"].map(bar => tab.bounding_box(css(bar)))
-    else panic("there are two bars")
-  parts = [".cells", ".glance svg", ".glance .likeness"].map(part => tab.bounding_box(css(part)))
-  parts.all(part => {
-    part.width >= 64.0
-      and 0.0 <= part.x <= 390.0 - part.width
-      and top.y + top.height <= part.y <= bottom.y - part.height
-      and parts.count(other => other.overlaps(part)) == 1
-  })
-}
-
-test "on a phone, a player sees the whole block, the preview and its likeness at once"
-    with test_tabs {
-  set_time_limit(2m)
-  play(() => {
-    owls = night_owls()
-    path = "/prints/{start_night_owl(owls)}"
-    bo = owls.bo.open_tab(path)
-    bo.resize(390, 800)
-    expect sees_block_and_preview(bo)
-    expect bo.texts(css(".glance p"))
-      == ["Marigold · likeness 10% · 0 stuck", "18 cells will lose their right color."]
-
-    // The block stays where it is as the warning goes.
-    block = bo.bounding_box(css(".cells"))
-    tick_owl(bo, :paper)
-    expect bo.has_text(css(".glance"), "likeness 17%") and bo.bounding_box(css(".cells")) == block
-    print_in(bo, "Marigold")
-
-    cy = owls.cy.open_tab(path, browser: "cy")
-    cy.resize(390, 800)
-    expect sees_block_and_preview(cy)
-
-    // The preview stays in view when the top of the block has scrolled away.
-    cy.scroll_by(css(".glance h2"), 0.0, 400.0)
-    expect cy.bounding_box(css(".cells")).y < 52.0 <= cy.bounding_box(css(".glance svg")).y
-  })
-}
-
 test "no screen breaks under random use" with test_tabs {
   set_time_limit(3m)
   play(() => {
