@@ -74,7 +74,7 @@ When a turn's or a trial's steps are replaced, an Undo straight afterwards bring
 - Only staff set someone else's name, and each person decides about their own mail.
 
 ## What's only tested
-- That the other requests are accepted when they should be, and do what was asked: founding, renaming, leaving, removing, reordering, starting a print and playing one again. src/routes.tests plays generated games against a plain model of a club and its pins. The model doesn't reach 20 pins.
+- That the other requests are accepted when they should be, and do what was asked: founding, renaming, leaving, removing, reordering, starting a print and playing one again. src/club_model.tests plays generated games against a plain model of a club and its pins. The model doesn't reach 20 pins.
 - That each rule about saved data refuses what it should (src/state.tests).
 - The colors of the paper and the inks, how they mix, and the best likeness that's possible.
 - Which prints are in each list, the studio's counts, and when a reminder is mailed and to what address.

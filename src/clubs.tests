@@ -1,3 +1,4 @@
+// Founding, renaming and closing a club.
 import test_tabs { css, open_tab }
 import server/scenarios { stored_rows }
 import ./account { join_by_form, joined }

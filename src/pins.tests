@@ -1,3 +1,4 @@
+// What the server does with pins. pinboard.tests goes through the page.
 import tasks
 import server/scenarios { TestClient, checkpoint, kill, start, stored_rows, wait }
 import ../share/press { owl_cells }
@@ -8,7 +9,10 @@ import ./invitations
 import ./main { play }
 import ./prints
 import ./relay
-import ./server_helpers { code_of, listed, member_id, move, newcomer, night_owls, not_yours, pin, pin_id_of, proposal, refusal, second_club, start_night_owl, take_down_pin_of }
+import ./server_helpers {
+  code_of, listed, member_id, move, newcomer, night_owls, not_yours, pin, pin_id_of, proposal,
+  refusal, second_club, start_night_owl, take_down_pin_of,
+}
 import ./turns
 
 with scenarios

@@ -5,9 +5,7 @@ import ./account { joined }
 import ./main { play }
 import ./prints
 import ./relay
-import ./server_helpers {
-  layer_count, member_id, move, newcomer, night_owls, start_meadow, whose_turn,
-}
+import ./server_helpers { layer_count, member_id, move, newcomer, night_owls, start_meadow, whose_turn }
 
 with scenarios
 

@@ -6,8 +6,16 @@ import ../share/inks { Ink }
 import ../share/press { three_inks }
 import ../share/trial { step_of }
 import ./account { signed_in }
+import ./clubs
+import ./gallery
+import ./invitations
 import ./main { play }
+import ./people
+import ./pins
+import ./prints
+import ./relay
 import ./server_helpers { code_of, member_id, move, newcomer, night_owls, pin, pin_id_of, proposal }
+import ./turns
 
 type Person = ann | bo | cy | di
 
