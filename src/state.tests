@@ -34,23 +34,31 @@ fn State.start(edit self, id: Str, club_id: Str, take print: Print) {
   @set_tally("ann", Tally { prints: @tally("ann", Moment.epoch()).prints + 1 })
 }
 
-// Returns the name of the rule that stops `user_id` from making this edit, if any does. Bo's turns
-// have `waited` that long.
-fn broken_rule(
-  user_id: Str,
-  role: Int = 0,
-  waited: Duration = 0s,
-  make_edit: fn(edit State),
-) -> Text? {
-  before = sample_state()
-  var after = copy before, tx = saved_state.fake_tx(user_id, Moment.epoch() + waited, role)
-  make_edit(edit after)
-  saved_state.run_rules(before, after, edit tx)
-  tx.broken_rule.map(rule => "{rule.text()}")
+// Someone who is about to make a change, and the data that they'd make it to.
+type Attempt { before: State, tx: saved_state.Tx }
+
+// Bo's turns in the sample have `waited` that long.
+fn by(user_id: Str, waited: Duration = 0s, role: Int = 0) -> Attempt {
+  Attempt {
+    before: sample_state(),
+    tx: saved_state.fake_tx(user_id, Moment.epoch() + waited, role),
+  }
 }
 
-fn is_allowed(user_id: Str, role: Int = 0, make_edit: fn(edit State)) -> Bool {
-  broken_rule(user_id, role, 0s, make_edit) is none
+// Returns the name of the first rule that the edit breaks, if it breaks any.
+fn Attempt.edits(take self, make_edit: fn(edit State)) -> Text? {
+  var after = copy @before
+  make_edit(edit after)
+  saved_state.run_rules(@before, after, edit @tx)
+  @tx.broken_rule.map(rule => "{rule.text()}")
+}
+
+fn Attempt.saves_club(take self, club: Club, id: Str = "owls") -> Text? {
+  @edits(current => current.save_club(id, club))
+}
+
+fn Attempt.saves_print(take self, print: Print, id: Str = "meadow") -> Text? {
+  @edits(current => current.save_print(id, "owls", print))
 }
 
 fn owls(relay: List<Text>) -> Club {
@@ -82,89 +90,79 @@ fn one_ink_left() -> Print {
   Print { ..bos_turn(), design: Design { ..meadow(), inks: [:lemon, :sky, :rose] } }
 }
 
-fn may_put(user_id: Str, changed: Print) -> Bool {
-  is_allowed(user_id, current => current.save_print("meadow", "owls", changed))
-}
-
-fn rule_against(user_id: Str, changed: Print, waited: Duration = 0s) -> Text? {
-  broken_rule(user_id, waited: waited, current => current.save_print("meadow", "owls", changed))
-}
-
 fn turn_of(member_id: Str, number: Int = 4, waited: Duration = 0s) -> Stage {
   :on_press(Turn { member_id, number, since: Moment.epoch() + waited })
 }
 
 fn at_stage(stage: Stage) -> Print { Print { ..bos_turn(), stage } }
 
-fn rule_against_layers(user_id: Str, layers: List<Layer>) -> Text? {
-  rule_against(user_id, Print { ..at_stage(turn_of("ed")), layers })
+// Bo has printed these, and it's Ed's turn.
+fn with_new_layers(added: List<Layer>) -> Print {
+  Print { ..at_stage(turn_of("ed")), layers: bos_turn().layers + added }
 }
 
-fn rule_against_adding(user_id: Str, added: List<Layer>) -> Text? {
-  rule_against_layers(user_id, bos_turn().layers + added)
-}
-
-fn may_save(user_id: Str, changed: Club) -> Bool {
-  is_allowed(user_id, current => current.save_club("owls", changed))
-}
+// ## Accounts
 
 test "only staff can set someone else's name" {
-  expect is_allowed("ann", current => current.names.put("ann", "Ann"))
-  expect not is_allowed("bo", current => current.names.put("ann", "Ann"))
-  expect is_allowed("bo", Role.staff.rank(), current => current.names.put("ann", "Ann"))
+  expect by("ann").edits(current => current.names.put("ann", "Ann")) is none
+  expect by("bo").edits(current => current.names.put("ann", "Ann"))
+    == "only staff can set someone else's name"
+  expect by("bo", role: Role.staff.rank()).edits(current => current.names.put("ann", "Ann")) is none
 }
 
 test "each person decides about their own mail" {
-  expect is_allowed("bo", current => current.unreminded.put("bo", true))
-  expect not is_allowed("ann", current => current.unreminded.put("bo", true))
+  expect by("bo").edits(current => current.unreminded.put("bo", true)) is none
+  expect by("ann").edits(current => current.unreminded.put("bo", true))
+    == "each person decides about their own mail"
 }
 
+// ## Clubs
+
 test "nobody is put in a club by someone else" {
-  expect may_save("cy", owls(["ann", "bo", "ed", "cy"]))
-  expect not may_save("ann", with_new_link(["ann", "bo", "cy"]))
-  expect broken_rule("ann", current => current.save_club("new", owls(["ann", "cy"])))
-    == "nobody is put in a club by someone else"
+  rule = "nobody is put in a club by someone else"
+  expect by("cy").saves_club(owls(["ann", "bo", "ed", "cy"])) is none
+  expect by("ann").saves_club(with_new_link(["ann", "bo", "cy"])) == rule
+  expect by("ann").saves_club(owls(["ann", "cy"]), "new") == rule
 }
 
 test "only its host runs a club" {
-  club = owls(["ann", "bo", "ed"])
+  (rule, club) = ("only its host runs a club", owls(["ann", "bo", "ed"]))
   changed = each(
     Club { ..club, name: "Larks" },
     Club { ..club, host_id: "bo" },
     Club { ..club, invitation_code: fixed_code("other") },
   )
-  expect may_save("ann", changed) and not may_save("bo", changed)
+  expect by("ann").saves_club(changed) is none and by("bo").saves_club(changed) == rule
   without_ed = left_by(["ed"], owls(["ann", "bo"]))
-  expect may_save("ed", without_ed)
-  expect broken_rule("bo", current => current.save_club("owls", without_ed))
-    == "only its host runs a club"
-  expect broken_rule("bo", current => current.clubs.remove("owls")) == "only its host runs a club"
+  expect by("ed").saves_club(without_ed) is none and by("bo").saves_club(without_ed) == rule
+  expect by("bo").edits(current => current.clubs.remove("owls")) == rule
 }
 
 test "nobody but the host chooses their own place in the relay" {
-  expect not may_save("ed", owls(["ann", "ed", "bo"]))
-  expect not may_save("cy", owls(["cy", "ann", "bo", "ed"]))
-  expect may_save("ann", owls(["ann", "ed", "bo"]))
+  rule = "only its host runs a club"
+  expect by("ed").saves_club(owls(["ann", "ed", "bo"])) == rule
+  expect by("cy").saves_club(owls(["cy", "ann", "bo", "ed"])) == rule
+  expect by("ann").saves_club(owls(["ann", "ed", "bo"])) is none
 }
 
 test "a club only closes once its host is alone" {
-  expect broken_rule("ann", current => current.clubs.remove("owls"))
+  expect by("ann").edits(current => current.clubs.remove("owls"))
     == "a club only closes once its host is alone"
 }
 
 test "a closed club leaves no prints behind" {
-  expect broken_rule("ann", current => current.clubs.remove("wrens"))
+  expect by("ann").edits(current => current.clubs.remove("wrens"))
     == "a closed club leaves no prints behind"
-  expect is_allowed("ann", current => {
+  expect by("ann").edits(current => {
     current.clubs.remove("wrens")
     current.prints.remove("solo")
-  })
+  }) is none
 }
 
 test "removing a member replaces the invitation link" {
-  expect broken_rule("ann", current => current.save_club("owls", owls(["ann", "bo"])))
+  expect by("ann").saves_club(owls(["ann", "bo"]))
     == "removing a member replaces the invitation link"
-  expect may_save("ann", with_new_link(["ann", "bo"]))
+  expect by("ann").saves_club(with_new_link(["ann", "bo"])) is none
 }
 
 test "a link's leavers are those who left while it was current" {
@@ -176,89 +174,81 @@ test "a link's leavers are those who left while it was current" {
     ("ann", "wrens", left_by(["bo"], with_new_link(["ann"]))),
     ("ann", "larks", left_by(["bo"], owls(["ann"]))),
   )
-  expect broken_rule(user_id, current => current.save_club(club_id, changed))
+  expect by(user_id).saves_club(changed, club_id)
     == "a link's leavers are those who left while it was current"
-  expect is_allowed("ann", current => current.save_club("wrens", with_new_link(["ann"])))
+  expect by("ann").saves_club(with_new_link(["ann"]), "wrens") is none
 }
 
 test "a link's leavers don't come back by it" {
-  expect is_allowed("cy", current => current.save_club("wrens", left_by(["bo"], owls([
-    "ann", "cy",
-  ]))))
-  expect broken_rule("bo", current => current.save_club("wrens", left_by(["bo"], owls([
-    "ann", "bo",
-  ])))) == "a link's leavers don't come back by it"
+  expect by("cy").saves_club(left_by(["bo"], owls(["ann", "cy"])), "wrens") is none
+  expect by("bo").saves_club(left_by(["bo"], owls(["ann", "bo"])), "wrens")
+    == "a link's leavers don't come back by it"
+}
+
+// Returns the new account's id.
+fn Attempt.add_account(edit self, name: Str, is_disabled: Bool) -> Text {
+  id = members.add_account(edit @tx, name, members.no_password(), database).id
+  if is_disabled {
+    members.disable(edit @tx, id, members.allowed_by_app(), database)
+  }
+
+  id
 }
 
 test "nobody joins a club while its host is disabled" {
   is_disabled = each(true, false)
-  var tx = saved_state.fake_tx("cy", Moment.epoch())
-  host_id = members.add_account(edit tx, "ann", members.no_password(), database).id
-  if is_disabled {
-    members.disable(edit tx, host_id, members.allowed_by_app(), database)
-  }
-
+  var cy = by("cy")
+  host_id = cy.add_account("ann", is_disabled)
   club = Club { ..owls([host_id]), host_id }
-  var before = State {}
-  before.save_club("owls", club)
-  var after = copy before
-  after.save_club("owls", Club { ..club, relay: [host_id, "cy"] })
-  saved_state.run_rules(before, after, edit tx)
-  expect tx.broken_rule.map(rule => "{rule.text()}")
+  cy.before.save_club("larks", club)
+  expect cy.saves_club(Club { ..club, relay: [host_id, "cy"] }, "larks")
     == if is_disabled { some("nobody joins a club while its host is disabled") } else { none }
 }
 
 test "no club is handed to a disabled account, though one that has it keeps it" {
   (is_disabled, was_host) = (each(true, false), each(true, false))
-  var tx = saved_state.fake_tx("ann", Moment.epoch())
-  bo_id = members.add_account(edit tx, "bo", members.no_password(), database).id
-  if is_disabled {
-    members.disable(edit tx, bo_id, members.allowed_by_app(), database)
-  }
+  var ann = by("ann")
+  bo_id = ann.add_account("bo", is_disabled)
 
   // Ann either leaves Bo's club, or hands him hers.
   (anns, bos) = (owls(["ann", bo_id]), Club { ..owls(["ann", bo_id]), host_id: bo_id })
-  var before = State {}
-  before.save_club("owls", if was_host { bos } else { anns })
-  var after = copy before
-  after.save_club("owls", if was_host { left_by(["ann"], bos.without("ann")) } else { bos })
-  saved_state.run_rules(before, after, edit tx)
-  expect tx.broken_rule.map(rule => "{rule.text()}")
-    == if is_disabled and not was_host {
-      some("no club is handed to a disabled account")
-    } else {
-      none
-    }
+  ann.before.save_club("larks", if was_host { bos } else { anns })
+  changed = if was_host { left_by(["ann"], bos.without("ann")) } else { bos }
+  rule = "no club is handed to a disabled account"
+  expect ann.saves_club(changed, "larks")
+    == if is_disabled and not was_host { some(rule) } else { none }
 }
 
 test "a club's host is in it, and nobody is in it twice" {
   changed = with_new_link(each(["bo", "ed"], ["ann", "bo", "bo"]))
-  expect broken_rule("ann", current => current.save_club("owls", changed))
-    == "a club's host is in it, and nobody is in it twice"
+  expect by("ann").saves_club(changed) == "a club's host is in it, and nobody is in it twice"
 }
 
+// ## Prints
+
 test "a print stays in its club, and only members change it" {
+  rule = "a print stays in its club, and only members change it"
   renamed = Print { ..bos_turn(), title: "Field" }
-  expect may_put("ann", renamed) and not may_put("di", renamed)
-  moving = broken_rule("ann", current => {
+  expect by("ann").saves_print(renamed) is none and by("di").saves_print(renamed) == rule
+  moving = by("ann").edits(current => {
     current.save_club("larks", owls(["ann"]))
     current.save_print("meadow", "larks", bos_turn())
   })
 
-  expect moving == "a print stays in its club, and only members change it"
+  expect moving == rule
 }
 
 test "only the host starts or deletes a print" {
   user_id = each("ann", "bo")
   rule = if user_id == "ann" { none } else { some("only the host starts or deletes a print") }
-  expect broken_rule(user_id, current => current.start("new", "owls", unprinted())) == rule
-  expect broken_rule(user_id, current => current.prints.remove("blank")) == rule
+  expect by(user_id).edits(current => current.start("new", "owls", unprinted())) == rule
+  expect by(user_id).edits(current => current.prints.remove("blank")) == rule
 }
 
 // The sample has three on the press, and one that's finished.
 test "a print only starts if its club's press has room" {
   added = each(47, 48)
-  broken = broken_rule("ann", current => {
+  broken = by("ann").edits(current => {
     for i in 0..added { current.start("new {i}", "owls", unprinted()) }
   })
 
@@ -266,9 +256,245 @@ test "a print only starts if its club's press has room" {
   expect broken == if added == 48 { some(rule) } else { none }
 }
 
+test "a print's target and inks never change" {
+  var changed = bos_turn()
+  if each(true, false) { changed.design.target[0] = 0 } else { changed.design.inks.push(:umber) }
+  expect by("ann").saves_print(changed) == "a print's target and inks never change"
+}
+
+test "a finished print never changes" {
+  expect by("ann").saves_print(bos_turn(), "done") == "a finished print never changes"
+}
+
+test "printed layers never change or change order" {
+  (lemon, sky) = (layer(:lemon, [0]), layer(:sky, [0]))
+  layers: List<Layer> =
+    each([sky, lemon], [lemon], [lemon, layer(:sky, [0, 1])], [layer(:rose, []), lemon, sky])
+  expect by("bo").saves_print(Print { ..at_stage(turn_of("ed")), layers })
+    == "printed layers never change or change order"
+}
+
+test "only the member whose turn it is can print" {
+  rule = "only the member whose turn it is can print"
+  expect by("bo").saves_print(with_new_layers([layer(:rose, [0])])) is none
+  expect by("ann").saves_print(with_new_layers([layer(:rose, [0], each("ann", "bo"))])) == rule
+  expect by("bo").saves_print(with_new_layers([layer(:rose, [0], "ann")])) == rule
+  expect by("bo").saves_print(with_new_layers([layer(:rose, [0]), layer(:teal, [0])])) == rule
+  expect by("ann").saves_print(bos_turn(), "new") == rule
+}
+
+test "a carved cell never takes ink again" {
+  expect by("bo").saves_print(with_new_layers([layer(:rose, [0, 1])])) is none
+  expect by("bo").saves_print(with_new_layers([layer(:rose, [1, 2])]))
+    == "a carved cell never takes ink again"
+}
+
+test "only the host's inks are printed, each once" {
+  added = layer(each(Ink.lemon, Ink.sky, Ink.umber), [0])
+  expect by("bo").saves_print(with_new_layers([added]))
+    == "only the host's inks are printed, each once"
+}
+
+test "for two days, only its player or the host ends a turn" {
+  waited = each(0s, 1h, 48h - 1ms, 48h, 1000h)
+  rule = "for two days, only its player or the host ends a turn"
+  skipped = at_stage(turn_of("ed", waited: waited))
+  expect by(each("bo", "ann"), waited).saves_print(skipped) is none
+  expect by("ed", waited).saves_print(skipped) == if waited < 48h { some(rule) } else { none }
+  expect by("ed", waited).saves_print(at_stage(:finished(Moment.epoch() + waited))) == rule
+}
+
+test "the turn's number goes up with each turn or layer" {
+  same_turn = Print { ..bos_turn(), layers: bos_turn().layers + [layer(:rose, [0])] }
+  changed = each(same_turn, at_stage(turn_of("ed", 3)), at_stage(turn_of("ed", 2)))
+  expect by("bo").saves_print(changed) == "the turn's number goes up with each turn or layer"
+}
+
+test "a turn's two days run from when it begins" {
+  rule = "a turn's two days run from when it begins"
+  expect by("bo", waited: 1h).saves_print(at_stage(turn_of("ed", waited: each(0s, 2h)))) == rule
+  expect by("ann", waited: 1h).saves_print(unprinted(), "new") == rule
+}
+
+test "the turn goes to the next member in the relay" {
+  expect by("ann").saves_print(at_stage(turn_of(each("ann", "bo"))))
+    == "the turn goes to the next member in the relay"
+}
+
+test "a print ends with its inks or block, or by its host" {
+  (rule, finished) =
+    ("a print ends with its inks or block, or by its host", Stage.finished(Moment.epoch()))
+  expect by("ann").saves_print(at_stage(finished)) is none
+  expect by("bo").saves_print(at_stage(finished)) == rule
+
+  cut_count = each(15, 16)
+  layers = bos_turn().layers + [layer(:rose, List.filled_by(cut_count, cell => cell))]
+  (due, undue) = if cut_count == 16 { (finished, turn_of("ed")) } else { (turn_of("ed"), finished) }
+  expect by("bo").saves_print(Print { ..at_stage(due), layers }) is none
+  expect by("bo").saves_print(Print { ..at_stage(undue), layers }) == rule
+
+  last_ink = Print { ..one_ink_left(), layers: one_ink_left().layers + [layer(:rose, [0])] }
+  expect by("bo").saves_print(Print { ..last_ink, stage: finished }, "late") is none
+  expect by("bo").saves_print(Print { ..last_ink, stage: turn_of("ed") }, "late") == rule
+}
+
+test "a print that has ink only goes with its club" {
+  expect by("ann").edits(current => current.prints.remove(each("meadow", "done")))
+    == "a print that has ink only goes with its club"
+}
+
+test "the turn is with someone who is in the club" {
+  rule = "the turn is with someone who is in the club"
+  expect by("ann").saves_club(with_new_link(["ann", "bo"])) is none
+  expect by("ann").saves_club(with_new_link(["ann", "ed"])) == rule
+  expect by("ann").saves_print(at_stage(turn_of("di")))
+    == "the turn goes to the next member in the relay"
+  strangers = Print { ..unprinted(), stage: turn_of("di") }
+  expect by("ann").edits(current => current.start("new", "owls", strangers)) == rule
+}
+
+// ## Pins
+
+fn pin_by(author_id: Str) -> Pin {
+  steps = [step_of(:rose, [1]), step_of(:teal, [2])]
+  Pin { id: "{author_id}'s", author_id, note: "", steps, pinned_at: Moment.epoch() }
+}
+
+fn with_pins(pins: List<Pin>) -> Print { Print { ..bos_turn(), pins } }
+
+// The club has grown by 20, whose ids are "0" to "19", and the meadow has been `saved` for an hour.
+fn an_hour_after(saved: Print, user_id: Str) -> Attempt {
+  var attempt = by(user_id, waited: 1h)
+  attempt.before.save_club("owls", owls(["ann", "bo", "ed"] + List.filled_by(20, i => "{i}")))
+  attempt.before.save_print("meadow", "owls", saved)
+  attempt
+}
+
+fn new_pin_by(author_id: Str) -> Pin {
+  Pin { ..pin_by(author_id), id: "new", pinned_at: Moment.epoch() + 1h }
+}
+
+// Bo has printed rose.
+fn after_rose(pins: List<Pin>) -> Print {
+  layers = bos_turn().layers + [layer(:rose, [0])]
+  Print { ..at_stage(turn_of("ed", waited: 1h)), layers, pins }
+}
+
+test "nobody pins or edits a pin in someone else's name" {
+  (rule, eds) = ("nobody pins or edits a pin in someone else's name", pin_by("ed"))
+  up = with_pins([eds])
+  expect an_hour_after(bos_turn(), "ed").saves_print(with_pins([new_pin_by("ed")])) is none
+  expect an_hour_after(bos_turn(), "ann").saves_print(with_pins([new_pin_by("ed")])) == rule
+  expect an_hour_after(bos_turn(), "ed").saves_print(with_pins([eds])) == rule
+
+  edited = each(
+    Pin { ..eds, note: "Forged" },
+    Pin { ..eds, steps: eds.steps[1..] },
+    Pin { ..eds, author_id: "bo" },
+    Pin { ..eds, pinned_at: Moment.epoch() + 1h },
+  )
+  expect an_hour_after(up, "ann").saves_print(with_pins([edited])) == rule
+
+  carried = Pin { ..eds, steps: eds.steps[1..] }
+  expect an_hour_after(up, "bo").saves_print(after_rose([carried])) is none
+  expect an_hour_after(up, "bo").saves_print(after_rose([Pin { ..carried, note: "Forged" }]))
+    == rule
+}
+
+test "only its author or the host takes a pin down" {
+  up = with_pins([pin_by("ed")])
+  expect an_hour_after(up, each("ed", "ann")).saves_print(bos_turn()) is none
+  expect an_hour_after(up, "bo").saves_print(after_rose([])) is none
+  expect an_hour_after(up, "bo").saves_print(each(bos_turn(), at_stage(turn_of("ed", waited: 1h))))
+    == "only its author or the host takes a pin down"
+}
+
+fn with_taken_down(pin: Pin, taker_id: Str, ago: Duration) -> Print {
+  Print {
+    ..bos_turn(),
+    taken_down: [TakenDown { pin, taker_id, taken_at: Moment.epoch() + 1h - ago }],
+  }
+}
+
+// Bo has printed rose, and left the pins that are down as they are in `changed`.
+fn down_after_rose(changed: Print) -> Print {
+  Print { ..after_rose([]), taken_down: changed.taken_down }
+}
+
+test "only its taker puts a pin back, unaltered and within ten minutes" {
+  (rule, eds) = ("nobody pins or edits a pin in someone else's name", pin_by("ed"))
+  down = with_taken_down(eds, "ann", 10m - 1ms)
+  expect an_hour_after(down, "ann").saves_print(with_pins([eds])) is none
+  expect an_hour_after(down, each("ed", "bo")).saves_print(with_pins([eds])) == rule
+  expect an_hour_after(with_taken_down(eds, "ann", 10m), "ann").saves_print(with_pins([eds]))
+    == rule
+
+  edited = each(Pin { ..eds, note: "Forged" }, Pin { ..eds, steps: eds.steps[1..] })
+  expect an_hour_after(down, "ann").saves_print(with_pins([edited])) == rule
+}
+
+test "a pin that's down is kept as it was, for its taker" {
+  (rule, eds) = ("a pin that's down is kept as it was, for its taker", pin_by("ed"))
+  (carried, forged) = (Pin { ..eds, steps: eds.steps[1..] }, Pin { ..eds, note: "Forged" })
+  down = with_taken_down(eds, "ann", 0s)
+  expect an_hour_after(with_pins([eds]), "ann").saves_print(down) is none
+  for slip in [
+    with_taken_down(forged, "ann", 0s),
+    with_taken_down(eds, "ed", 0s),
+    with_taken_down(eds, "ann", 1m),
+    Print { ..down, pins: [eds] },
+  ] {
+    expect an_hour_after(with_pins([eds]), "ann").saves_print(slip) == rule
+  }
+
+  expect an_hour_after(down, "ann").saves_print(with_taken_down(carried, "ann", 0s)) == rule
+  expect an_hour_after(down, "bo").saves_print(down_after_rose(with_taken_down(carried, "ann", 0s)))
+    is none
+  for slip in [
+    with_taken_down(forged, "ann", 0s),
+    with_taken_down(carried, "bo", 0s),
+    with_taken_down(carried, "ann", 1m),
+  ] {
+    expect an_hour_after(down, "bo").saves_print(down_after_rose(slip)) == rule
+  }
+
+  ready_made = Print { ..unprinted(), taken_down: down.taken_down }
+  expect by("ann").edits(current => current.start("new", "owls", ready_made)) == rule
+}
+
+test "a pin's author is in the club" {
+  smaller = with_new_link(["ann", "bo"])
+  expect an_hour_after(with_pins([pin_by("bo")]), "ann").saves_club(smaller) is none
+  expect an_hour_after(with_pins([pin_by("ed")]), "ann").saves_club(smaller)
+    == "a pin's author is in the club"
+}
+
+test "a print on the press has up to 20 printable pins, one each" {
+  up = with_pins([pin_by("ed")])
+  rule = "a print on the press has up to 20 printable pins, one each"
+  (eds, twenty) = (new_pin_by("ed"), List.filled_by(20, i => pin_by("{i}")))
+  expect an_hour_after(with_pins(twenty[1..]), "ed").saves_print(with_pins(twenty[1..] + [eds]))
+    is none
+  expect an_hour_after(with_pins(twenty), "ed").saves_print(with_pins(twenty + [eds])) == rule
+  expect an_hour_after(up, "ed").saves_print(with_pins([pin_by("ed"), eds])) == rule
+  expect an_hour_after(up, "bo").saves_print(after_rose([pin_by("ed")])) == rule
+
+  finished = Print { ..up, stage: :finished(Moment.epoch() + 1h) }
+  expect an_hour_after(up, "ann").saves_print(finished) == rule
+
+  unprintable = Pin {
+    ..eds,
+    steps: each([], [step_of(:sky, [])], [step_of(:rose, all_cells(16)), step_of(:teal, [])]),
+  }
+
+  expect an_hour_after(bos_turn(), "ed").saves_print(with_pins([unprintable])) == rule
+}
+
+// ## Tallies
+
 test "a tally counts just its account's new clubs and prints" {
   slip = each(0..8)
-  broken = broken_rule("ann", current => match slip {
+  broken = by("ann").edits(current => match slip {
     0 => current.save_club("larks", owls(["ann"]))
     1 => current.save_print("new", "owls", unprinted())
     2 => {
@@ -294,7 +520,7 @@ test "a tally counts just its account's new clubs and prints" {
 test "an account keeps to its limits for the day" {
   extra = each(0, 1)
   rule = if extra == 1 { some("an account keeps to its limits for the day") } else { none }
-  founding = broken_rule("di", current => {
+  founding = by("di").edits(current => {
     for i in 0..=extra {
       current.save_club("new {i}", Club { ..owls(["di"]), host_id: "di" })
     }
@@ -303,259 +529,11 @@ test "an account keeps to its limits for the day" {
   })
 
   anns_turn = Print { ..unprinted(), stage: turn_of("ann") }
-  starting = broken_rule("ann", current => {
+  starting = by("ann").edits(current => {
     for i in 0..50 + extra {
       current.start("new {i}", ["owls", "wrens"][i % 2], anns_turn)
     }
   })
 
   expect founding == rule and starting == rule
-}
-
-test "a print's target and inks never change" {
-  var changed = bos_turn()
-  if each(true, false) { changed.design.target[0] = 0 } else { changed.design.inks.push(:umber) }
-  expect not may_put("ann", changed)
-}
-
-test "a finished print never changes" {
-  expect not is_allowed("ann", current => current.save_print("done", "owls", bos_turn()))
-}
-
-test "printed layers never change or change order" {
-  (lemon, sky) = (layer(:lemon, [0]), layer(:sky, [0]))
-  layers: List<Layer> =
-    each([sky, lemon], [lemon], [lemon, layer(:sky, [0, 1])], [layer(:rose, []), lemon, sky])
-  expect rule_against_layers("bo", layers) == "printed layers never change or change order"
-}
-
-test "only the member whose turn it is can print" {
-  rule = "only the member whose turn it is can print"
-  expect rule_against_adding("bo", [layer(:rose, [0])]) is none
-  expect rule_against_adding("ann", [layer(:rose, [0], each("ann", "bo"))]) == rule
-  expect rule_against_adding("bo", [layer(:rose, [0], "ann")]) == rule
-  expect rule_against_adding("bo", [layer(:rose, [0]), layer(:teal, [0])]) == rule
-  expect broken_rule("ann", current => current.save_print("new", "owls", bos_turn())) == rule
-}
-
-test "a carved cell never takes ink again" {
-  expect rule_against_adding("bo", [layer(:rose, [0, 1])]) is none
-  expect rule_against_adding("bo", [layer(:rose, [1, 2])]) == "a carved cell never takes ink again"
-}
-
-test "only the host's inks are printed, each once" {
-  added = layer(each(Ink.lemon, Ink.sky, Ink.umber), [0])
-  expect rule_against_adding("bo", [added]) == "only the host's inks are printed, each once"
-}
-
-test "for two days, only its player or the host ends a turn" {
-  waited = each(0s, 1h, 48h - 1ms, 48h, 1000h)
-  rule = "for two days, only its player or the host ends a turn"
-  skipped = at_stage(turn_of("ed", waited: waited))
-  expect rule_against(each("bo", "ann"), skipped, waited) is none
-  expect rule_against("ed", skipped, waited) == if waited < 48h { some(rule) } else { none }
-  expect rule_against("ed", at_stage(:finished(Moment.epoch() + waited)), waited) == rule
-}
-
-test "the turn's number goes up with each turn or layer" {
-  same_turn = Print { ..bos_turn(), layers: bos_turn().layers + [layer(:rose, [0])] }
-  changed = each(same_turn, at_stage(turn_of("ed", 3)), at_stage(turn_of("ed", 2)))
-  expect rule_against("bo", changed) == "the turn's number goes up with each turn or layer"
-}
-
-test "a turn's two days run from when it begins" {
-  rule = "a turn's two days run from when it begins"
-  expect rule_against("bo", at_stage(turn_of("ed", waited: each(0s, 2h))), 1h) == rule
-  expect broken_rule("ann", waited: 1h, current => current.save_print("new", "owls", unprinted()))
-    == rule
-}
-
-test "the turn goes to the next member in the relay" {
-  expect rule_against("ann", at_stage(turn_of(each("ann", "bo"))))
-    == "the turn goes to the next member in the relay"
-}
-
-test "a print ends with its inks or block, or by its host" {
-  (rule, finished) =
-    ("a print ends with its inks or block, or by its host", Stage.finished(Moment.epoch()))
-  expect rule_against("ann", at_stage(finished)) is none
-  expect rule_against("bo", at_stage(finished)) == rule
-
-  cut_count = each(15, 16)
-  layers = bos_turn().layers + [layer(:rose, List.filled_by(cut_count, cell => cell))]
-  (due, undue) = if cut_count == 16 { (finished, turn_of("ed")) } else { (turn_of("ed"), finished) }
-  expect rule_against("bo", Print { ..at_stage(due), layers }) is none
-  expect rule_against("bo", Print { ..at_stage(undue), layers }) == rule
-
-  expect rule_against_last_ink(finished) is none and rule_against_last_ink(turn_of("ed")) == rule
-}
-
-fn rule_against_last_ink(stage: Stage) -> Text? {
-  layers = one_ink_left().layers + [layer(:rose, [0])]
-  broken_rule("bo", current => current.save_print("late", "owls", Print {
-    ..one_ink_left(),
-    layers,
-    stage,
-  }))
-}
-
-test "a print that has ink only goes with its club" {
-  expect not is_allowed("ann", current => current.prints.remove(each("meadow", "done")))
-}
-
-test "the turn is with someone who is in the club" {
-  expect may_save("ann", with_new_link(["ann", "bo"]))
-  expect not may_save("ann", with_new_link(["ann", "ed"]))
-  expect not may_put("ann", at_stage(turn_of("di")))
-  strangers = Print { ..unprinted(), stage: turn_of("di") }
-  expect broken_rule("ann", current => current.start("new", "owls", strangers))
-    == "the turn is with someone who is in the club"
-}
-
-fn pin_by(author_id: Str) -> Pin {
-  steps = [step_of(:rose, [1]), step_of(:teal, [2])]
-  Pin { id: "{author_id}'s", author_id, note: "", steps, pinned_at: Moment.epoch() }
-}
-
-fn with_pins(pins: List<Pin>) -> Print { Print { ..bos_turn(), pins } }
-
-// The club has grown by 20, whose ids are "0" to "19". An hour after `pins` went up on the meadow,
-// `user_id` makes an edit.
-fn rule_after_pinning(pins: List<Pin>, user_id: Str, make_edit: fn(edit State)) -> Text? {
-  rule_an_hour_after(with_pins(pins), user_id, make_edit)
-}
-
-fn rule_an_hour_after(saved: Print, user_id: Str, make_edit: fn(edit State)) -> Text? {
-  var before = sample_state()
-  before.save_club("owls", owls(["ann", "bo", "ed"] + List.filled_by(20, i => "{i}")))
-  before.save_print("meadow", "owls", saved)
-  var after = copy before, tx = saved_state.fake_tx(user_id, Moment.epoch() + 1h)
-  make_edit(edit after)
-  saved_state.run_rules(before, after, edit tx)
-  tx.broken_rule.map(rule => "{rule.text()}")
-}
-
-fn rule_against_pins(pins: List<Pin>, user_id: Str, changed: Print) -> Text? {
-  rule_after_pinning(pins, user_id, current => current.save_print("meadow", "owls", changed))
-}
-
-fn new_pin_by(author_id: Str) -> Pin {
-  Pin { ..pin_by(author_id), id: "new", pinned_at: Moment.epoch() + 1h }
-}
-
-// Bo has printed rose.
-fn after_rose(pins: List<Pin>) -> Print {
-  layers = bos_turn().layers + [layer(:rose, [0])]
-  Print { ..at_stage(turn_of("ed", waited: 1h)), layers, pins }
-}
-
-test "nobody pins or edits a pin in someone else's name" {
-  (rule, eds) = ("nobody pins or edits a pin in someone else's name", pin_by("ed"))
-  expect rule_against_pins([], "ed", with_pins([new_pin_by("ed")])) is none
-  expect rule_against_pins([], "ann", with_pins([new_pin_by("ed")])) == rule
-  expect rule_against_pins([], "ed", with_pins([eds])) == rule
-
-  edited = each(
-    Pin { ..eds, note: "Forged" },
-    Pin { ..eds, steps: eds.steps[1..] },
-    Pin { ..eds, author_id: "bo" },
-    Pin { ..eds, pinned_at: Moment.epoch() + 1h },
-  )
-  expect rule_against_pins([eds], "ann", with_pins([edited])) == rule
-
-  carried = Pin { ..eds, steps: eds.steps[1..] }
-  expect rule_against_pins([eds], "bo", after_rose([carried])) is none
-  expect rule_against_pins([eds], "bo", after_rose([Pin { ..carried, note: "Forged" }])) == rule
-}
-
-test "only its author or the host takes a pin down" {
-  expect rule_against_pins([pin_by("ed")], each("ed", "ann"), bos_turn()) is none
-  expect rule_against_pins([pin_by("ed")], "bo", after_rose([])) is none
-  expect rule_against_pins(
-    [pin_by("ed")],
-    "bo",
-    each(bos_turn(), at_stage(turn_of("ed", waited: 1h))),
-  ) == "only its author or the host takes a pin down"
-}
-
-fn rule_against_change(saved: Print, user_id: Str, changed: Print) -> Text? {
-  rule_an_hour_after(saved, user_id, current => current.save_print("meadow", "owls", changed))
-}
-
-fn with_taken_down(pin: Pin, taker_id: Str, ago: Duration) -> Print {
-  Print {
-    ..bos_turn(),
-    taken_down: [TakenDown { pin, taker_id, taken_at: Moment.epoch() + 1h - ago }],
-  }
-}
-
-// Bo prints rose, and leaves the pins that are down as they are in `changed`.
-fn rule_against_layer(saved: Print, changed: Print) -> Text? {
-  rule_against_change(saved, "bo", Print { ..after_rose([]), taken_down: changed.taken_down })
-}
-
-test "only its taker puts a pin back, unaltered and within ten minutes" {
-  (rule, eds) = ("nobody pins or edits a pin in someone else's name", pin_by("ed"))
-  down = with_taken_down(eds, "ann", 10m - 1ms)
-  expect rule_against_change(down, "ann", with_pins([eds])) is none
-  expect rule_against_change(down, each("ed", "bo"), with_pins([eds])) == rule
-  expect rule_against_change(with_taken_down(eds, "ann", 10m), "ann", with_pins([eds])) == rule
-
-  edited = each(Pin { ..eds, note: "Forged" }, Pin { ..eds, steps: eds.steps[1..] })
-  expect rule_against_change(down, "ann", with_pins([edited])) == rule
-}
-
-test "a pin that's down is kept as it was, for its taker" {
-  (rule, eds) = ("a pin that's down is kept as it was, for its taker", pin_by("ed"))
-  (carried, forged) = (Pin { ..eds, steps: eds.steps[1..] }, Pin { ..eds, note: "Forged" })
-  down = with_taken_down(eds, "ann", 0s)
-  expect rule_against_pins([eds], "ann", down) is none
-  for slip in [
-    with_taken_down(forged, "ann", 0s),
-    with_taken_down(eds, "ed", 0s),
-    with_taken_down(eds, "ann", 1m),
-    Print { ..down, pins: [eds] },
-  ] {
-    expect rule_against_pins([eds], "ann", slip) == rule
-  }
-
-  expect rule_against_change(down, "ann", with_taken_down(carried, "ann", 0s)) == rule
-  expect rule_against_layer(down, with_taken_down(carried, "ann", 0s)) is none
-  for slip in [
-    with_taken_down(forged, "ann", 0s),
-    with_taken_down(carried, "bo", 0s),
-    with_taken_down(carried, "ann", 1m),
-  ] {
-    expect rule_against_layer(down, slip) == rule
-  }
-
-  ready_made = Print { ..unprinted(), taken_down: down.taken_down }
-  expect broken_rule("ann", current => current.start("new", "owls", ready_made)) == rule
-}
-
-test "a pin's author is in the club" {
-  smaller = with_new_link(["ann", "bo"])
-  expect rule_after_pinning([pin_by("bo")], "ann", current => current.save_club("owls", smaller))
-    is none
-  expect rule_after_pinning([pin_by("ed")], "ann", current => current.save_club("owls", smaller))
-    == "a pin's author is in the club"
-}
-
-test "a print on the press has up to 20 printable pins, one each" {
-  rule = "a print on the press has up to 20 printable pins, one each"
-  (eds, twenty) = (new_pin_by("ed"), List.filled_by(20, i => pin_by("{i}")))
-  expect rule_against_pins(twenty[1..], "ed", with_pins(twenty[1..] + [eds])) is none
-  expect rule_against_pins(twenty, "ed", with_pins(twenty + [eds])) == rule
-  expect rule_against_pins([pin_by("ed")], "ed", with_pins([pin_by("ed"), eds])) == rule
-  expect rule_against_pins([pin_by("ed")], "bo", after_rose([pin_by("ed")])) == rule
-
-  finished = Print { ..with_pins([pin_by("ed")]), stage: :finished(Moment.epoch() + 1h) }
-  expect rule_against_pins([pin_by("ed")], "ann", finished) == rule
-
-  unprintable = Pin {
-    ..eds,
-    steps: each([], [step_of(:sky, [])], [step_of(:rose, all_cells(16)), step_of(:teal, [])]),
-  }
-
-  expect rule_against_pins([], "ed", with_pins([unprintable])) == rule
 }
