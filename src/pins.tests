@@ -1,17 +1,19 @@
 // What the server does with pins. pinboard.tests goes through the page.
+import calls { Edit }
 import tasks
 import server/scenarios { TestClient, checkpoint, kill, start, stored_rows, wait }
 import ../share/press { owl_cells }
 import ../share/scoring
 import ../share/trial { all_cells, good_trial, rash_trial, step_of }
-import ./account { joined }
+import ./account { joined, signed_in }
 import ./invitations
 import ./main { play }
+import ./people
 import ./prints
 import ./relay
 import ./server_helpers {
   code_of, listed, member_id, move, newcomer, night_owls, not_yours, pin, pin_id_of, proposal,
-  refusal, second_club, start_night_owl, take_down_pin_of,
+  refusal, second_club, start_night_owl, take_down_pin_of, whose_turn,
 }
 import ./turns
 
@@ -194,6 +196,63 @@ test "someone who goes loses their pins in that club alone, whether or not it's 
 
     expect ids.map(id => listed(owls.ann, id)) == [["ann 30%"], ["ann 30%"], ["bo 100%", "ann 30%"]]
     expect owls.ann.send(Server.prints.one(ids[1])).turn == turn
+  })
+}
+
+test "a disabled member's pin stays up and carries on, until they're removed" {
+  play(() => {
+    owls = night_owls()
+    (ann, id, cy_id) = (owls.ann, start_night_owl(owls), member_id(owls.ann, owls.id, "cy"))
+    pin(owls.cy, id, good_trial())
+    signed_in("admin").send(Server.people.set_disabled(cy_id, true))
+    expect listed(ann, id) == ["cy 100%"]
+
+    owls.bo.send(Server.turns.play(id, move(1, :marigold, owl_cells(:paper))))
+    expect whose_turn(ann, id) == "cy" and listed(ann, id) == ["cy 100%"]
+    expect ann.send(Server.prints.one(id)).pins[0].steps.map(it => it.ink) == [:umber, :ultramarine]
+    ann.send(Server.relay.remove(owls.id, cy_id))
+    expect whose_turn(ann, id) == "ann" and listed(ann, id).is_empty()
+  })
+}
+
+test "taking another member's name gives no right to their pin or their turn" {
+  play(() => {
+    owls = night_owls()
+    (bo, cy, id) = (owls.bo, owls.cy, start_night_owl(owls))
+    pin(cy, id, good_trial())
+    pin(bo, id, rash_trial())
+    cys = pin_id_of(bo, id, "cy")
+    _ = cy.send(Server.account.rename(Edit.of("cy", "bo")))
+    expect listed(bo, id) == ["bo 100%", "bo 30%"]
+    expect bo.send(Server.pins.take_down(id, cys)) fails e
+      and e.message == "Only its author or the host can take a pin down."
+    expect cy.send(Server.turns.play(id, move(1, :marigold, []))) fails e
+      and e.message == "It isn't your turn."
+  })
+}
+
+test "a finished print says so to each request, though its pins have gone" {
+  play(() => {
+    owls = night_owls()
+    (ann, bo, cy, id) = (owls.ann, owls.bo, owls.cy, start_night_owl(owls))
+    pin(cy, id, good_trial())
+    cys = pin_id_of(ann, id, "cy")
+    bo.send(Server.turns.play(id, move(1, :marigold, [])))
+    ann.send(Server.turns.end_early(id, 2))
+    for (member, request) in [
+      (cy, Server.turns.play(id, move(2, :umber, []))),
+      (cy, Server.turns.skip(id, 2)),
+      (ann, Server.turns.end_early(id, 2)),
+      (cy, Server.pins.put_up(id, proposal(0, []))),
+      (cy, Server.pins.take_down(id, cys)),
+      (bo, Server.pins.take_down(id, cys)),
+      (ann, Server.pins.put_back(id, cys)),
+    ] {
+      expect member.send(request) fails e and e.message == "This print is finished."
+    }
+
+    expect bo.send(Server.turns.end_early(id, 2)) fails e
+      and e.message == "Only the club's host can do that."
   })
 }
 

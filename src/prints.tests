@@ -4,7 +4,7 @@ import server/scenarios
 import ../share/color
 import ../share/design { Design }
 import ../share/inks { Ink }
-import ../share/press { meadow }
+import ../share/press { meadow, night_owl }
 import ./account { joined, signed_in }
 import ./gallery
 import ./main { play }
@@ -31,6 +31,16 @@ test "only the host starts a print, and a member goes first" with scenarios {
       and e.message == "Only the club's host can do that."
     expect ann.send(Server.prints.start(id, meadow(), "Meadow", "nobody")) fails e
       and e.field == "first_player"
+  })
+}
+
+test "a title has up to 60 characters, however many bytes they take" with scenarios {
+  play(() => {
+    Owls { id, ann, .. } = night_owls()
+    longest = Server.prints.start(id, night_owl(), "é".repeat(59) + "!", member_id(ann, id, "bo"))
+    reply = ann.post(longest.path, longest.body.replace("!", "!!"))
+    expect reply.status() == 400 and reply.contains("Enter a title of up to 60 characters.")
+    _ = ann.send(longest)
   })
 }
 

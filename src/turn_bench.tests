@@ -1,12 +1,45 @@
 // Taking a turn through the page.
 import test_tabs { css }
 import server/scenarios { becomes_true, wait }
+import ./account { joined }
 import ./main { play }
-import ./page_helpers { drawn, print_in, scores, tick, tick_owl, warning }
+import ./page_helpers {
+  choose_example, drawn, press_start, print_in, scores, tick, tick_owl, warning,
+}
 import ./server_helpers { layer_count, move, night_owls, start_meadow, start_night_owl }
 import ./turns
 
 with scenarios, test_tabs
+
+// README.md walks a newcomer through this game.
+test "a club of one prints the Sailboat exactly, and downloads it" {
+  play(() => {
+    tab = joined("ann").open_tab("/")
+    tab.type("Club name", "Night Owls")
+    tab.click("Found a club")
+    tab.click("New print")
+    choose_example(tab, "Sailboat")
+    press_start(tab, "Fish & <Chips>")
+    layers: [(List<(Int, Int)>, Str)] = [
+      ([(2, 4), (3, 6)], "Sky"),
+      ([(1, 1), (1, 8)], "Teal"),
+      ([(8, 1)], "Violet"),
+    ]
+    for (cells, ink) in layers {
+      tab.click("Patch")
+      tick(tab, cells)
+      tab.click(ink)
+      print_in(tab, ink)
+    }
+
+    expect tab.texts(css(".layers .work"))
+      == ["ann carved 9 cells", "ann carved 26 cells", "ann carved 14 cells"]
+    expect tab.texts(css(".layers .gain")) == ["16% → 54%", "54% → 85%", "85% → 100%"]
+    expect tab.is_visible("A perfect print")
+    tab.click("Download")
+    expect tab.downloads()[0].text().contains("<title>Fish &amp; &lt;Chips&gt;</title>")
+  })
+}
 
 test "a player ticks, previews and prints, and the next carves on from there" {
   play(() => {

@@ -5,7 +5,9 @@ import ./account { joined }
 import ./main { play }
 import ./prints
 import ./relay
-import ./server_helpers { layer_count, member_id, move, newcomer, night_owls, start_meadow, whose_turn }
+import ./server_helpers {
+  layer_count, member_id, move, newcomer, night_owls, start_meadow, start_night_owl, whose_turn,
+}
 
 with scenarios
 
@@ -68,6 +70,18 @@ test "a move that can't be made says why" {
     for (refused, reason) in refusals {
       expect owls.cy.send(Server.turns.play(id, refused)) fails e and e.message == reason
     }
+  })
+}
+
+test "a layer's note has up to 200 characters, however many bytes they take" {
+  play(() => {
+    owls = night_owls()
+    id = start_night_owl(owls)
+    longest = Server.turns.play(id, Move { ..move(1, :marigold, []), note: "é".repeat(199) + "!" })
+    reply = owls.bo.post(longest.path, longest.body.replace("!", "!!"))
+    expect reply.status() == 400 and reply.contains("Keep the note to 200 characters.")
+    expect whose_turn(owls.ann, id) == "bo"
+    owls.bo.send(longest)
   })
 }
 
