@@ -36,7 +36,7 @@ The proofs take the store and the sign-in library at their word, and say nothing
 - A pin that's down only returns at the request of whoever took it down, within ten minutes, and with its author, note and time of pinning. Its steps too only change when a layer is printed.
 - A club's host is in it, nobody is in it twice, and each turn is with a member. A print has 20 pins at most, each by a different author and each printable from the block as it stands, and a finished print has none. These are proved from an empty store onward. Rows that another release saved are checked when the server starts.
 
-**Which requests are accepted** (src/turn_claims.stet, src/invitations.stet, src/relay.stet, src/allowance.stet):
+**Which requests are accepted** (src/turn_claims.stet, src/pin_claims.stet, src/invitations.stet, src/relay.stet, src/allowance.stet):
 - A move is accepted exactly when it's that member's turn, it names the current turn, its ink is one of those left and its cuts are on the grid. The layer that's saved is the block as it stood, less those cuts. With the rule about the turn's number, this is why a screen that's out of date can't print.
 - A skip is accepted exactly when it names the current turn, the club has someone else to take it, any member that it names is the next one, and it comes from the player, the host, or any member after two days. Ending a print early is accepted exactly when it comes from the host and names the current turn.
 - A pin is accepted exactly when it comes from a member, the print is on the press, it names the current count of layers, its steps follow a layer's rules and fewer than 20 others have pins. It's saved with the note and the steps that were sent, less any cuts that are gone by then. Taking one down is accepted exactly when it's still up and the request is its author's or the host's, and no other member's pin goes.
@@ -52,7 +52,7 @@ The proofs take the store and the sign-in library at their word, and say nothing
 - The picture that's worked out for a print is the one that its layers make, and the likeness and the count of right cells are that picture's. The stuck cells are exactly the carved ones that don't match.
 - A print's screen is sent the saved design, each layer's ink and cuts, and the turn's number. A card in a list has the picture and likeness of the print that it's made from, and the studio is sent 50 cards at most. That the page passes these on and draws them correctly is only tested.
 
-**Trials and pins** (share/trial.stet, src/print_pins.stet, src/pin_claims.stet):
+**Trials and pins** (share/trial.stet, src/print_pins.stet, src/pin_promise.stet):
 - If a saved pin's steps are played as turns, the press accepts each, and every cell ends in the color that's worked out for the pin. Each pin that a print's screen is sent has its saved steps and that picture's likeness, and the highest is first. That the page draws that picture, and that the earliest comes first among equals, are only tested.
 - What's left of a pin after a layer is worked out like this. If its first step has another ink, nothing is left. If it has that ink, the step goes, its cuts that weren't made move to the next, and carved cells drop out. Later steps only go if the block is used up before them. That printing a layer does just this to each pin, up or down, is only tested.
 - A print's screen is only sent an offer to put back the last pin that its own member took down, and for less than ten minutes. That the offer is there whenever it would be accepted, and at no other time, is only tested.

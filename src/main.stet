@@ -18,6 +18,7 @@ import ./invitation_code { InvitationCode }
 import ./invitations
 import ./people
 import ./pin_claims
+import ./pin_promise
 import ./privacy
 import ./reminders
 import ./routes

@@ -1,86 +1,85 @@
-// Proves that a pin keeps its promise, by playing its steps as real turns. Nothing calls this code.
-import ../share/press { Impression }
-import ../share/trial { TrialStep }
-import ./print { Move, Print, can_print, is_carved_on_grid, printable_means_can_print }
+// Exactly which requests to pin, take down and put back are accepted, and what each one does. Nothing
+// calls this code. turn_claims.stet says why these claims aren't on the mutations themselves.
+import server/backend { Now, Tx, User }
+import ../share/trial
+import ./pins
+import ./print { Print, Proposal, TakenDown, are_all_and_one }
+import ./state { State }
 
-// The press accepts each step in turn, and the print then has the picture that the pin showed.
-// State.rules proves that every saved print has sound pins.
-pub fn follow_pin(edit print: Print, steps: [TrialStep], next_id: Str, now: Moment) {
-  proved require print.has_sound_pins() and any pin in print.pins { identical(pin.steps, steps) }
+pub fn put_up(user: User, now: Now, edit db: State, edit tx: Tx, id: Text, proposal: Proposal) {
+  spec was = (old db).saved_print(id)
   claim succeeds
-  claim every cell: Int {
-    press.color_at(print.impressions(), cell)
-      == press.color_at(trial.pulled((old print).impressions(), steps), cell)
+    == ((old db).shows_print_to(id, user.id)
+      and was is some(it)
+      and it.accepts_pin(user.id, proposal))
+  claim if succeeds { changes_only_pins(old db, db, id) }
+  claim if succeeds { identical(db.saved_print(id)?.taken_down, was?.taken_down) }
+  claim if succeeds {
+    was is some(earlier)
+      and db.saved_print(id)?.pins.last() is some(new)
+      and new.author_id == user.id
+      and new.note == proposal.note
+      and new.steps.size == proposal.steps.size
+      and trial.is_trimmed(new.steps, earlier.impressions(), proposal.steps)
   }
 
-  spec first = print
-  before = print.impressions()
-  prove can_print(first.design, first.layers, steps)
-  proof printable_means_can_print(first.design, first.layers, before, steps)
-  prove every i in 0..steps.size { trial.block_lasts(first.design, before, steps, i) }
-  for done, step in steps {
-    invariant identical(print.design, first.design)
-      and is_carved_on_grid(print.design, print.layers)
-    invariant print.layers.size == before.size + done
-    invariant every i, layer in before { identical(print.layers[i].impression, layer) }
-    invariant every i in 0..done {
-      print.layers[before.size + i].impression.ink == steps[i].ink and every cell: Int {
-        print.layers[before.size + i].impression.carved.has(cell)
-          == trial.is_carved_by(before, steps, i + 1, cell)
-      }
-    }
-
-    invariant done == steps.size or print.stage is :on_press(_)
-
-    turn = print.turn() else fail Finished {}
-    print.play(
-      turn.member_id,
-      Move { turn_number: turn.number, ink: step.ink, cuts: step.cuts },
-      next_id,
-      now,
-    )
-    spec carved = print.layers[print.layers.size - 1].impression.carved
-    prove every cell: Int {
-      carved.has(cell) == trial.is_carved_by(before, steps, done + 1, cell)
-    }
-
-    prove every cell in carved { 0 <= cell < print.design.target.size }
-    prove if done + 1 < steps.size { trial.block_lasts(first.design, before, steps, done + 1) }
-    prove if done + 1 < steps.size {
-      any cell in 0..print.design.target.size { not carved.has(cell) }
-    }
-
-    proof a_cell_left_is_not_all_carved(carved, print.design.target.size)
-  }
-
-  (real, shown) = (print.impressions(), trial.pulled(before, steps))
-  prove every cell: Int { press.color_at(real, cell) == press.color_at(shown, cell) } by {
-    same_layers_same_color(real, shown, cell)
-  }
+  pins.put_up(user, now, edit db, edit tx, id, proposal)
+  prove db.prints.differs_only_at((old db).prints, id)
 }
 
-type Finished {}
-
-proof fn a_cell_left_is_not_all_carved(carved: Set<Int>, cell_count: Size) {
-  require every cell in carved { 0 <= cell < cell_count }
-  claim if carved.size == cell_count {
-    every cell in 0..cell_count { carved.has(cell) }
+pub fn take_down(user: User, now: Now, edit db: State, id: Text, pin_id: Text) {
+  spec named = (old db).saved_print(id)?.pins.first_where(pin => pin.id == pin_id)
+  claim succeeds
+    == ((old db).club_of_print(id) is some(club)
+      and club.relay.has(user.id)
+      and (old db).saved_print(id)?.stage is some(:on_press(_))
+      and named is some(pin)
+      and (user.id == pin.author_id or user.id == club.host_id))
+  claim if succeeds { changes_only_pins(old db, db, id) }
+  claim if succeeds {
+    (old db).saved_print(id) is some(earlier)
+      and db.saved_print(id) is some(later)
+      and named is some(pin)
+      and later.is_unpinned(earlier, pin.author_id)
+      and identical(
+        later.taken_down_by(user.id),
+        some(TakenDown { pin, taker_id: user.id, taken_at: now }),
+      )
   }
 
-  grid = range_list(0, cell_count)
-  prove every cell in carved.keys() { grid[cell] == cell }
-  proof pigeonhole(carved.keys(), cell => cell, grid)
+  pins.take_down(user, now, edit db, id, pin_id)
 }
 
-proof fn same_layers_same_color(a: [Impression], b: [Impression], cell: Int) {
-  require a.size == b.size
-  require every i in 0..a.size {
-    a[i].ink == b[i].ink and a[i].carved.has(cell) == b[i].carved.has(cell)
+pub fn put_back(user: User, now: Now, edit db: State, id: Text, pin_id: Text) {
+  spec was = (old db).saved_print(id)
+  claim succeeds
+    == ((old db).club_of_print(id) is some(club)
+      and club.relay.has(user.id)
+      and was is some(it)
+      and it.stage is :on_press(_)
+      and it.taken_down_by(user.id) is some(taken)
+      and taken.pin.id == pin_id
+      and it.accepts_back(taken, club.relay, now))
+  claim if succeeds { changes_only_pins(old db, db, id) }
+
+  // The pin returns as it's kept, every other pin stays as it is, and the offer is used up.
+  claim if succeeds {
+    was is some(earlier)
+      and db.saved_print(id) is some(later)
+      and earlier.taken_down_by(user.id) is some(taken)
+      and are_all_and_one(later.pins, earlier.pins, taken.pin)
+      and later.taken_down_by(user.id) is none
   }
 
-  claim press.color_at(a, cell) == press.color_at(b, cell)
+  pins.put_back(user, now, edit db, id, pin_id)
+}
 
-  if a.size > 0 {
-    same_layers_same_color(a[..a.size - 1], b[..b.size - 1], cell)
-  }
+// So the block, the layers, the turn and its two days, and the day's tallies all stay as they were.
+spec fn changes_only_pins(before: State, after: State, id: Str) -> Bool {
+  identical(after.clubs, before.clubs)
+    and identical(after.tallies, before.tallies)
+    and after.prints.differs_only_at(before.prints, id)
+    and before.saved_print(id) is some(earlier)
+    and after.saved_print(id) is some(later)
+    and identical(later, Print { ..earlier, pins: later.pins, taken_down: later.taken_down })
 }

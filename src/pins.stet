@@ -1,5 +1,5 @@
-// Pinning a trial up for the club, taking it down and putting it back. turn_claims.stet has the
-// claims about these.
+// Pinning a trial up for the club, taking it down and putting it back. print_pins.stet does the
+// work, and pin_claims.stet has the claims about these.
 import calls
 import server/backend { Now, Tx, User }
 import ./access

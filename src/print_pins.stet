@@ -206,7 +206,7 @@ pub spec fn is_carved_on_grid(design: Design, layers: [Layer]) -> Bool {
   }
 }
 
-// The last of these is what lets the club print a pin. pin_claims.stet shows that it's enough.
+// The last of these is what lets the club print a pin. pin_promise.stet shows that it's enough.
 pub spec fn are_sound(design: Design, layers: [Layer], pins: [Pin]) -> Bool {
   opaque
 
