@@ -15,6 +15,7 @@ pub spec fn Print.accepts_pin(self, author_id: Str, proposal: Proposal) -> Bool 
 
 // Adds a pin after all the others, in place of any that its author had.
 pub fn Print.pin_up(edit self, id: Str, author_id: Str, proposal: Proposal, now: Moment) {
+  proved require @stage is :on_press(_)
   claim succeeds == (old self).accepts_pin(author_id, proposal)
   claim identical(self, Print { ..old self, pins: @pins })
   claim every pin in @pins {
@@ -34,7 +35,6 @@ pub fn Print.pin_up(edit self, id: Str, author_id: Str, proposal: Proposal, now:
 
   claim if succeeds and (old self).has_sound_pins() { @has_sound_pins() }
 
-  if @stage is :finished(_) { fail calls.invalid("This print is finished.") }
   if proposal.layer_count != @layers.size {
     fail calls.invalid("A layer has been printed since you saw the block. Have another look at it.")
   }
@@ -87,6 +87,7 @@ pub fn Print.without_pin_of(self, author_id: Str) -> Print {
 // Keeps the pin for `taker_id` to put back, in place of any that they took down before. Those that
 // it's too late to put back are dropped.
 pub fn Print.take_down(edit self, pin: Pin, taker_id: Str, now: Moment) {
+  proved require @stage is :on_press(_)
   claim identical(self, Print { ..old self, pins: @pins, taken_down: @taken_down })
   claim @is_unpinned(old self, pin.author_id) and not @pins.has(pin)
   claim every was in old @pins { was.author_id == pin.author_id or @pins.has(was) }
@@ -137,12 +138,13 @@ pub fn Print.why_not_put_back(self, taken: TakenDown, relay: [Text], now: Moment
 
 // Returns a pin to its old place, which uses up its taker's offer.
 pub fn Print.put_back(edit self, taken: TakenDown, relay: [Text], now: Moment) {
+  proved require @stage is :on_press(_)
   claim succeeds == (old self).accepts_back(taken, relay, now)
   claim identical(self, Print { ..old self, pins: @pins, taken_down: @taken_down })
   claim if succeeds { are_all_and_one(@pins, old @pins, taken.pin) }
   claim if succeeds { @taken_down_by(taken.taker_id) is none }
   claim every kept in @taken_down { (old @taken_down).has(kept) }
-  claim if succeeds and @stage is :on_press(_) and (old self).has_sound_pins() { @has_sound_pins() }
+  claim if succeeds and (old self).has_sound_pins() { @has_sound_pins() }
 
   if @why_not_put_back(taken, relay, now) is some(reason) { fail calls.invalid(reason) }
   place = @pins.find_where(it => it.id > taken.pin.id) else @pins.size
