@@ -7,7 +7,9 @@ import ./clubs
 import ./main { play }
 import ./people
 import ./relay
-import ./server_helpers { Owls, code_of, member_id, move, night_owls, relay_of, start_meadow, start_print, whose_turn }
+import ./server_helpers {
+  Owls, code_of, member_id, move, night_owls, relay_of, start_meadow, start_print, whose_turn,
+}
 import ./turns
 
 test "a visitor follows the host's link, makes an account and joins" with scenarios, test_tabs {

@@ -5,9 +5,13 @@ import ../share/inks { Ink }
 import ../share/press { three_inks }
 import ./account { sign_in_by_form }
 import ./main { play }
-import ./page_helpers { build_rash_trial, choose_example, drawn, print_in, results, scores, tick, ticked }
+import ./page_helpers {
+  build_rash_trial, choose_example, drawn, print_in, results, scores, tick, ticked,
+}
 import ./prints
-import ./server_helpers { Meanwhile, go_round, move, night_owls, start_meadow, start_night_owl, start_print }
+import ./server_helpers {
+  Meanwhile, go_round, move, night_owls, start_meadow, start_night_owl, start_print,
+}
 import ./turns
 
 with scenarios, test_tabs

@@ -1,11 +1,14 @@
-// What scenes share for working a tab and reading it back. server_helpers.tests sets up their games.
+// What scenes share for working a tab and reading it back. server_helpers.tests sets up their
+// games.
 import test_tabs { BrowserTab, css }
 import ../share/inks { Ink }
 import ../share/press { OwlColor, owl_cells }
 
 // ## The designer
 
-pub fn choose_example(tab: BrowserTab, example: Str) { tab.click(css("button[aria-label='{example}']")) }
+pub fn choose_example(tab: BrowserTab, example: Str) {
+  tab.click(css("button[aria-label='{example}']"))
+}
 
 pub fn inks_of(tab: BrowserTab) -> List<Text> { tab.texts(css(".ink-order li")) }
 

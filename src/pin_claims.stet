@@ -1,5 +1,6 @@
-// Exactly which requests to pin, take down and put back are accepted, and what each one does. Nothing
-// calls this code. turn_claims.stet says why these claims aren't on the mutations themselves.
+// Exactly which requests to pin, take down and put back are accepted, and what each one does.
+// Nothing calls this code. turn_claims.stet says why these claims aren't on the mutations
+// themselves.
 import server/backend { Now, Tx, User }
 import ../share/trial
 import ./pins

@@ -3,9 +3,14 @@ import test_tabs { BrowserTab, css }
 import server/scenarios { becomes_true, kill, start, wait }
 import ../share/trial { good_trial, rash_trial, step_of }
 import ./main { play }
-import ./page_helpers { build_good_trial, build_rash_trial, drawn, is_in_view, print_in, results, tick, ticked, warning }
+import ./page_helpers {
+  build_good_trial, build_rash_trial, drawn, is_in_view, print_in, results, tick, ticked, warning,
+}
 import ./prints
-import ./server_helpers { layer_count, listed, move, night_owls, not_yours, pin, pin_id_of, refusal, start_meadow, start_night_owl }
+import ./server_helpers {
+  layer_count, listed, move, night_owls, not_yours, pin, pin_id_of, refusal, start_meadow,
+  start_night_owl,
+}
 import ./turns
 
 with scenarios, test_tabs

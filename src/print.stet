@@ -112,18 +112,7 @@ pub fn Print.play(edit self, player_id: Str, move: Move, next_id: Str, now: Mome
   claim if succeeds { (@stage == :finished(now)) == @is_spent() }
   claim if succeeds { @stage is :on_press(_) or @stage == :finished(now) }
 
-  // A pin that stays up changes only in its steps.
-  claim every kept in @pins {
-    any pin in old @pins { identical(kept, Pin { ..pin, steps: kept.steps }) }
-  }
-
-  // So does one that's down.
-  claim every kept in @taken_down {
-    any was in old @taken_down {
-      identical(kept, TakenDown { ..was, pin: Pin { ..was.pin, steps: kept.pin.steps } })
-    }
-  }
-
+  claim @has_same_pins_but_for_steps(old self)
   claim if succeeds and (old self).has_sound_pins() { @has_sound_pins() }
 
   turn = @seen_turn(move.turn_number)
@@ -137,22 +126,7 @@ pub fn Print.play(edit self, player_id: Str, move: Move, next_id: Str, now: Mome
   is_last = @layers.size + 1 == @design.inks.size or impression.carved.size == @design.target.size
   @layers.push(Layer { impression, printer_id: player_id, note: move.note, printed_at: now })
   @stage = if is_last { :finished(now) } else { :on_press(turn.handed_to(next_id, now)) }
-  printed = @impressions()
-  @pins = if is_last { [] } else { carried_pins(@design, printed, @pins) }
-  @taken_down = if is_last { [] } else { @taken_down.map(it => it.carried_on(@design, printed)) }
-  prove every pin in old @pins {
-    can_print(@design, old @layers, pin.steps)
-      == (pin.steps.size >= 1
-        and trial.is_printable(@design, printed[..printed.size - 1], pin.steps))
-  } by {
-    printable_means_can_print(@design, old @layers, printed[..printed.size - 1], pin.steps)
-  }
-
-  prove every pin in @pins {
-    can_print(@design, @layers, pin.steps) == trial.is_printable(@design, printed, pin.steps)
-  } by {
-    printable_means_can_print(@design, @layers, printed, pin.steps)
-  }
+  @carry_pins_on()
 }
 
 fn Print.check_ink(self, ink: Ink) {

@@ -158,6 +158,51 @@ pub spec fn are_all_and_one(more: [Pin], pins: [Pin], added: Pin) -> Bool {
     and every pin in more { added == pin or pins.has(pin) }
 }
 
+// Brings each pin, up or down, into line with the layer that has just been printed.
+fn Print.carry_pins_on(edit self) {
+  proved require @layers.size > 0
+  claim identical(self, Print { ..old self, pins: @pins, taken_down: @taken_down })
+  claim @has_same_pins_but_for_steps(old self)
+  claim if is_carved_on_grid(@design, @layers)
+      and are_sound(@design, @layers[..@layers.size - 1], old @pins) {
+    @has_sound_pins()
+  }
+
+  (printed, under) = (@impressions(), @layers.size - 1)
+  is_finished = @stage is :finished(_)
+  @pins = if is_finished { [] } else { carried_pins(@design, printed, @pins) }
+  @taken_down = if is_finished {
+    []
+  } else {
+    @taken_down.map(it => it.carried_on(@design, printed))
+  }
+
+  prove every pin in old @pins {
+    can_print(@design, @layers[..under], pin.steps)
+      == (pin.steps.size >= 1 and trial.is_printable(@design, printed[..under], pin.steps))
+  } by {
+    printable_means_can_print(@design, @layers[..under], printed[..under], pin.steps)
+  }
+
+  prove every pin in @pins {
+    can_print(@design, @layers, pin.steps) == trial.is_printable(@design, printed, pin.steps)
+  } by {
+    printable_means_can_print(@design, @layers, printed, pin.steps)
+  }
+}
+
+// Whether each pin, up or down, is one that `earlier` had, and differs only in its steps.
+pub spec fn Print.has_same_pins_but_for_steps(self, earlier: Print) -> Bool {
+  every kept in @pins {
+    any pin in earlier.pins { identical(kept, Pin { ..pin, steps: kept.steps }) }
+  }
+    and every kept in @taken_down {
+      any was in earlier.taken_down {
+        identical(kept, TakenDown { ..was, pin: Pin { ..was.pin, steps: kept.pin.steps } })
+      }
+    }
+}
+
 // The pins that stay up after the last of `printed`, with the steps that they have left.
 fn carried_pins(design: Design, printed: [Impression], pins: [Pin]) -> List<Pin> {
   claim result.size <= pins.size

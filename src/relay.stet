@@ -50,7 +50,7 @@ fn withdraw_from_prints(
   now: Moment,
 ) {
   claim every key: Text {
-    is_same_or_handed_on((old db).prints.row(key), db.prints.row(key), member, leaver_id, now)
+    is_same_but_for_leaver((old db).prints.row(key), db.prints.row(key), member, leaver_id, now)
   }
 
   // The exception is a club of one, which its host can't leave.
@@ -77,7 +77,7 @@ fn withdraw_from_prints(
     }
 
     invariant every key: Text {
-      is_same_or_handed_on(before.row(key), db.prints.row(key), member, leaver_id, now)
+      is_same_but_for_leaver(before.row(key), db.prints.row(key), member, leaver_id, now)
     }
 
     saved = member.read(before.get(id) else continue)
@@ -85,11 +85,11 @@ fn withdraw_from_prints(
     if saved.stage is :on_press(turn) and turn.member_id == leaver_id {
       next_turn = turn.handed_to(next_id, now)
       db.save_print(id, member.club_id, Print { ..unpinned, stage: :on_press(next_turn) })
-      prove is_same_or_handed_on(before.row(id), db.prints.row(id), member, leaver_id, now)
+      prove is_same_but_for_leaver(before.row(id), db.prints.row(id), member, leaver_id, now)
       reminders.schedule(edit tx, id, next_turn)
     } else if saved.stage is :on_press(_) and saved.is_pinned_by(leaver_id) {
       db.save_print(id, member.club_id, unpinned)
-      prove is_same_or_handed_on(before.row(id), db.prints.row(id), member, leaver_id, now)
+      prove is_same_but_for_leaver(before.row(id), db.prints.row(id), member, leaver_id, now)
     }
 
     prove if is_waiting_for(db.prints.row(id), member.club_id, leaver_id) { next_id == leaver_id }
@@ -112,8 +112,9 @@ spec fn has_pin_of(row: Private<Print>?, club_id: Str, member_id: Str) -> Bool {
     and has_pin_by(pins, member_id)
 }
 
-// The proofs of the rules about prints need to know that only the leaver's turns and pins change.
-spec fn is_same_or_handed_on(
+// The proofs of the rules about prints need to know that a print is as it was, except that the
+// leaver's pin has gone, and their turn has been handed on.
+spec fn is_same_but_for_leaver(
   was: Private<Print>?,
   now: Private<Print>?,
   member: Membership,

@@ -2,7 +2,9 @@
 import test_tabs { css, open_tab }
 import server/scenarios { stored_rows }
 import ./main { play }
-import ./page_helpers { add_step, build_good_trial, build_rash_trial, drawn, results, scores, tick, ticked, warning }
+import ./page_helpers {
+  add_step, build_good_trial, build_rash_trial, drawn, results, scores, tick, ticked, warning,
+}
 import ./server_helpers { night_owls, start_meadow, start_night_owl }
 
 with scenarios, test_tabs

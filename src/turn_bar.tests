@@ -4,7 +4,9 @@ import server/scenarios { becomes_true, wait }
 import ../share/press { three_inks }
 import ./main { play }
 import ./relay
-import ./server_helpers { layer_count, member_id, move, newcomer, night_owls, start_meadow, start_print, whose_turn }
+import ./server_helpers {
+  layer_count, member_id, move, newcomer, night_owls, start_meadow, start_print, whose_turn,
+}
 import ./turns
 
 with scenarios, test_tabs

@@ -1,6 +1,6 @@
 // The rules about saved prints would all hold if every request were refused, or if other cuts were
-// saved than were sent. So these say exactly which requests about a turn are accepted, and what each one does.
-// pin_claims.stet does the same for pins.
+// saved than were sent. So these say exactly which requests about a turn are accepted, and what
+// each one does. pin_claims.stet does the same for pins.
 //
 // Nothing calls this code. The claims aren't on the mutations themselves, since the rules' proofs
 // then stop looking inside those.

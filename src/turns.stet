@@ -19,6 +19,10 @@ export mutation play(user: User, now: Now, edit db: State, edit tx: Tx, id: Text
 
 // Passes one's own turn, or skips someone else's. `next_id` is whom the person was told that it
 // would go to, which can change while the turn's number doesn't.
+//
+// The page always names someone. It's optional because it was added later, and a request that names
+// nobody still works as it did. That's safe, since the name never chooses who gets the turn, and
+// only keeps an answer from being applied to another question.
 export mutation skip(
   user: User,
   now: Now,
