@@ -1,12 +1,17 @@
 // How a saved print may change. State.rules asks each of these about every print that a change
 // touches. They don't share the mutations' helpers, so that a slip there is caught here.
 import ../share/trial
-import ./club { Club }
+import ./club { Club, max_on_press }
 import ./print { Pin, Print, max_pins, patience, time_to_put_back }
 
 // `before` is none for a print that's starting, and `after` for one that's being deleted. `club` is
 // the print's club, as it was before.
 pub data PrintChange { before: Print?, after: Print?, club: Club?, user_id: Text, time: Moment }
+
+// Each of these is the id of the print's club, or none if there's no print then.
+pub fn stays_in_its_club(before: Text?, after: Text?) -> Bool {
+  before is none or after is none or before == after
+}
 
 pub fn PrintChange.is_by_member(self) -> Bool { @club is some(club) and club.relay.has(@user_id) }
 
@@ -16,6 +21,9 @@ pub fn PrintChange.starts_or_deletes_as_host(self) -> Bool {
   (@before is not none and @after is not none) or @is_by_host()
 }
 
+// `print_count` is how many a club has on its press, once it has started another.
+pub fn fit_on_press(print_count: Int) -> Bool { print_count <= max_on_press }
+
 pub fn PrintChange.keeps_design(self) -> Bool {
   (some(was), some(now)) = (@before, @after) else return true
   now.design == was.design
@@ -24,6 +32,10 @@ pub fn PrintChange.keeps_design(self) -> Bool {
 pub fn PrintChange.leaves_finished_alone(self) -> Bool {
   (some(was), some(now)) = (@before, @after) else return true
   was.stage is :on_press(_) or now == was
+}
+
+pub fn may_be_deleted(deleted: Print?, club_remains: Bool) -> Bool {
+  deleted?.layers.size == 0 or not club_remains
 }
 
 pub fn PrintChange.keeps_layers_in_order(self) -> Bool {

@@ -1,5 +1,10 @@
-// The rules that every change to the saved data has to pass. Each that has a `proved require` is
-// also proved for every mutation. club_rules and print_rules say what they mean for one row.
+// The rules that every change to the saved data has to pass, each with its name and the rows that
+// it's asked about. club_rules, print_rules and tally_rules say what they mean. Only the two about
+// accounts, and the invariants that compare one table with another, are spelled out here.
+//
+// A rule that's proved for every mutation takes two lines. The first tests it as each change is
+// saved. The second, `proved require`, never runs, so it can't hold that test itself, and each rule
+// has its own so that a proof that fails says which rule is at fault.
 part of state
 
 pub State is saved_state.Stored {
@@ -17,6 +22,8 @@ pub State is saved_state.Stored {
     check_accounts(before, after, edit tx)
     check_clubs(before, after, edit tx)
     check_prints(before, after, edit tx)
+    check_layers(before, after, edit tx)
+    check_turns(before, after, edit tx)
     check_pins(before, after, edit tx)
     check_tallies(before, after, edit tx)
 
@@ -75,159 +82,222 @@ fn check_accounts(before: State, after: State, edit tx: saved_state.Tx) {
 }
 
 fn check_clubs(before: State, after: State, edit tx: saved_state.Tx) {
-  by_consent =
-    all_club_changes(before, after, (was, now) => club_rules.adds_nobody_else(was, now, tx.user_id))
-  kept_by_consent = tx.keeps_rule("nobody is put in a club by someone else", by_consent)
-  proved require kept_by_consent
-
-  by_host = all_club_changes(
-    before,
-    after,
-    (was, now) => club_rules.is_hosts_change_or_own_seat(was, now, tx.user_id),
+  joins_by_consent = tx.keeps_rule(
+    "nobody is put in a club by someone else",
+    all_club_changes(
+      before,
+      after,
+      (was, now) => club_rules.adds_nobody_else(was, now, tx.user_id),
+    ),
   )
-  kept_by_host = tx.keeps_rule("only its host runs a club", by_host)
-  proved require kept_by_host
+  proved require joins_by_consent
 
-  alone = all_club_changes(before, after, club_rules.closes_only_when_alone)
-  kept_alone = tx.keeps_rule("a club only closes once its host is alone", alone)
-  proved require kept_alone
-
-  shut_out = all_club_changes(
-    before,
-    after,
-    (was, now) => club_rules.replaces_link_on_removal(was, now, tx.user_id),
+  host_runs_club = tx.keeps_rule(
+    "only its host runs a club",
+    all_club_changes(
+      before,
+      after,
+      (was, now) => club_rules.is_hosts_change_or_own_seat(was, now, tx.user_id),
+    ),
   )
-  kept_shut_out = tx.keeps_rule("removing a member replaces the invitation link", shut_out)
-  proved require kept_shut_out
+  proved require host_runs_club
 
-  listed = all_club_changes(before, after, club_rules.lists_the_links_leavers)
-  kept_listed = tx.keeps_rule("a link's leavers are those who left while it was current", listed)
-  proved require kept_listed
-
-  stay_out = all_club_changes(before, after, club_rules.keeps_leavers_out)
-  kept_stay_out = tx.keeps_rule("a link's leavers don't come back by it", stay_out)
-  proved require kept_stay_out
-
-  has_host = all_club_changes(
-    before,
-    after,
-    (was, now) => club_rules.grows_only_under_a_host(was, now, tx.members),
+  closes_when_alone = tx.keeps_rule(
+    "a club only closes once its host is alone",
+    all_club_changes(before, after, club_rules.closes_only_when_alone),
   )
-  kept_has_host = tx.keeps_rule("nobody joins a club while its host is disabled", has_host)
-  proved require kept_has_host
+  proved require closes_when_alone
 
-  to_enabled = all_club_changes(
-    before,
-    after,
-    (was, now) => club_rules.passes_only_to_enabled(was, now, tx.members),
+  removal_replaces_link = tx.keeps_rule(
+    "removing a member replaces the invitation link",
+    all_club_changes(
+      before,
+      after,
+      (was, now) => club_rules.replaces_link_on_removal(was, now, tx.user_id),
+    ),
   )
-  kept_to_enabled = tx.keeps_rule("no club is handed to a disabled account", to_enabled)
-  proved require kept_to_enabled
+  proved require removal_replaces_link
+
+  leavers_are_listed = tx.keeps_rule(
+    "a link's leavers are those who left while it was current",
+    all_club_changes(before, after, club_rules.lists_the_links_leavers),
+  )
+  proved require leavers_are_listed
+
+  leavers_stay_out = tx.keeps_rule(
+    "a link's leavers don't come back by it",
+    all_club_changes(before, after, club_rules.keeps_leavers_out),
+  )
+  proved require leavers_stay_out
+
+  joins_under_enabled_host = tx.keeps_rule(
+    "nobody joins a club while its host is disabled",
+    all_club_changes(
+      before,
+      after,
+      (was, now) => club_rules.grows_only_under_a_host(was, now, tx.members),
+    ),
+  )
+  proved require joins_under_enabled_host
+
+  new_host_is_enabled = tx.keeps_rule(
+    "no club is handed to a disabled account",
+    all_club_changes(
+      before,
+      after,
+      (was, now) => club_rules.passes_only_to_enabled(was, now, tx.members),
+    ),
+  )
+  proved require new_host_is_enabled
 }
 
+// Who may start and change a print, and what never changes.
 fn check_prints(before: State, after: State, edit tx: saved_state.Tx) {
-  by_member = all_print_changes(before, after, tx, it => it.is_by_member())
-    and after.prints.all_changes(
-      before.prints,
-      (_, was, now) => was is none or now is none or was?.owner == now?.owner,
-    )
-  kept_by_member = tx.keeps_rule("a print stays in its club, and only members change it", by_member)
-  proved require kept_by_member
-
-  hosted = all_print_changes(before, after, tx, it => it.starts_or_deletes_as_host())
-  kept_hosted = tx.keeps_rule("only the host starts or deletes a print", hosted)
-  proved require kept_hosted
-
-  has_room = after.prints.all_new_values(
-    before.prints,
-    row => row.owner,
-    club_id => after.prints.count_by(it => it.on_press, club_id) <= max_on_press,
+  only_members_change = tx.keeps_rule(
+    "a print stays in its club, and only members change it",
+    all_print_changes(before, after, tx, it => it.is_by_member())
+      and after.prints.all_changes(
+        before.prints,
+        (_, was, now) => print_rules.stays_in_its_club(was?.owner, now?.owner),
+      ),
   )
-  kept_has_room = tx.keeps_rule("a print only starts if its club's press has room", has_room)
-  proved require kept_has_room
+  proved require only_members_change
 
-  same_design = all_print_changes(before, after, tx, it => it.keeps_design())
-  kept_same_design = tx.keeps_rule("a print's target and inks never change", same_design)
-  proved require kept_same_design
+  host_starts_and_deletes = tx.keeps_rule(
+    "only the host starts or deletes a print",
+    all_print_changes(before, after, tx, it => it.starts_or_deletes_as_host()),
+  )
+  proved require host_starts_and_deletes
 
-  stays_done = all_print_changes(before, after, tx, it => it.leaves_finished_alone())
-  kept_stays_done = tx.keeps_rule("a finished print never changes", stays_done)
-  proved require kept_stays_done
+  press_has_room = tx.keeps_rule(
+    "a print only starts if its club's press has room",
+    after.prints.all_new_values(
+      before.prints,
+      row => row.owner,
+      club_id => print_rules.fit_on_press(after.prints.count_by(it => it.on_press, club_id)),
+    ),
+  )
+  proved require press_has_room
 
-  in_order = all_print_changes(before, after, tx, it => it.keeps_layers_in_order())
-  kept_in_order = tx.keeps_rule("printed layers never change or change order", in_order)
-  proved require kept_in_order
+  design_is_fixed = tx.keeps_rule(
+    "a print's target and inks never change",
+    all_print_changes(before, after, tx, it => it.keeps_design()),
+  )
+  proved require design_is_fixed
 
-  in_turn = all_print_changes(before, after, tx, it => it.prints_only_in_turn())
-  kept_in_turn = tx.keeps_rule("only the member whose turn it is can print", in_turn)
-  proved require kept_in_turn
+  finished_is_fixed = tx.keeps_rule(
+    "a finished print never changes",
+    all_print_changes(before, after, tx, it => it.leaves_finished_alone()),
+  )
+  proved require finished_is_fixed
 
-  stays_bare = all_print_changes(before, after, tx, it => it.keeps_carved_cells_bare())
-  kept_stays_bare = tx.keeps_rule("a carved cell never takes ink again", stays_bare)
-  proved require kept_stays_bare
+  ink_goes_with_club = tx.keeps_rule(
+    "a print that has ink only goes with its club",
+    after.prints.all_changes(before.prints, (_, was, now) => {
+      now is not none
+        or print_rules.may_be_deleted(inside(was), after.clubs.has(was?.owner else ""))
+    }),
+  )
+  proved require ink_goes_with_club
+}
 
-  fresh_ink = all_print_changes(before, after, tx, it => it.uses_each_ink_once())
-  kept_fresh_ink = tx.keeps_rule("only the host's inks are printed, each once", fresh_ink)
-  proved require kept_fresh_ink
+fn check_layers(before: State, after: State, edit tx: saved_state.Tx) {
+  layers_keep_order = tx.keeps_rule(
+    "printed layers never change or change order",
+    all_print_changes(before, after, tx, it => it.keeps_layers_in_order()),
+  )
+  proved require layers_keep_order
 
-  by_right = all_print_changes(before, after, tx, it => it.moves_turn_by_right())
-  kept_by_right = tx.keeps_rule("for two days, only its player or the host ends a turn", by_right)
-  proved require kept_by_right
+  prints_in_turn = tx.keeps_rule(
+    "only the member whose turn it is can print",
+    all_print_changes(before, after, tx, it => it.prints_only_in_turn()),
+  )
+  proved require prints_in_turn
 
-  numbered = all_print_changes(before, after, tx, it => it.numbers_each_turn())
-  kept_numbered = tx.keeps_rule("the turn's number goes up with each turn or layer", numbered)
-  proved require kept_numbered
+  carved_stays_bare = tx.keeps_rule(
+    "a carved cell never takes ink again",
+    all_print_changes(before, after, tx, it => it.keeps_carved_cells_bare()),
+  )
+  proved require carved_stays_bare
 
-  timed = all_print_changes(before, after, tx, it => it.times_turn_from_now())
-  kept_timed = tx.keeps_rule("a turn's two days run from when it begins", timed)
-  proved require kept_timed
+  each_ink_once = tx.keeps_rule(
+    "only the host's inks are printed, each once",
+    all_print_changes(before, after, tx, it => it.uses_each_ink_once()),
+  )
+  proved require each_ink_once
+}
 
-  in_relay = all_print_changes(before, after, tx, it => it.follows_the_relay())
-  kept_in_relay = tx.keeps_rule("the turn goes to the next member in the relay", in_relay)
-  proved require kept_in_relay
+fn check_turns(before: State, after: State, edit tx: saved_state.Tx) {
+  player_has_two_days = tx.keeps_rule(
+    "for two days, only its player or the host ends a turn",
+    all_print_changes(before, after, tx, it => it.moves_turn_by_right()),
+  )
+  proved require player_has_two_days
 
-  when_due = all_print_changes(before, after, tx, it => it.finishes_when_due())
-  kept_when_due = tx.keeps_rule("a print ends with its inks or block, or by its host", when_due)
-  proved require kept_when_due
+  number_goes_up = tx.keeps_rule(
+    "the turn's number goes up with each turn or layer",
+    all_print_changes(before, after, tx, it => it.numbers_each_turn()),
+  )
+  proved require number_goes_up
 
-  ink_stays = after.prints.all_changes(before.prints, (_, was, now) => {
-    now is not none or inside(was)?.layers.size == 0 or not after.clubs.has(was?.owner else "")
-  })
+  time_runs_from_now = tx.keeps_rule(
+    "a turn's two days run from when it begins",
+    all_print_changes(before, after, tx, it => it.times_turn_from_now()),
+  )
+  proved require time_runs_from_now
 
-  kept_ink_stays = tx.keeps_rule("a print that has ink only goes with its club", ink_stays)
-  proved require kept_ink_stays
+  turn_follows_relay = tx.keeps_rule(
+    "the turn goes to the next member in the relay",
+    all_print_changes(before, after, tx, it => it.follows_the_relay()),
+  )
+  proved require turn_follows_relay
+
+  ends_when_due = tx.keeps_rule(
+    "a print ends with its inks or block, or by its host",
+    all_print_changes(before, after, tx, it => it.finishes_when_due()),
+  )
+  proved require ends_when_due
 }
 
 fn check_pins(before: State, after: State, edit tx: saved_state.Tx) {
-  own_name = all_print_changes(before, after, tx, it => it.pins_in_own_name())
-  kept_own_name = tx.keeps_rule("nobody pins or edits a pin in someone else's name", own_name)
-  proved require kept_own_name
+  pins_in_own_name = tx.keeps_rule(
+    "nobody pins or edits a pin in someone else's name",
+    all_print_changes(before, after, tx, it => it.pins_in_own_name()),
+  )
+  proved require pins_in_own_name
 
-  unpinned = all_print_changes(before, after, tx, it => it.unpins_by_right())
-  kept_unpinned = tx.keeps_rule("only its author or the host takes a pin down", unpinned)
-  proved require kept_unpinned
+  author_or_host_unpins = tx.keeps_rule(
+    "only its author or the host takes a pin down",
+    all_print_changes(before, after, tx, it => it.unpins_by_right()),
+  )
+  proved require author_or_host_unpins
 
-  as_taken = all_print_changes(before, after, tx, it => it.keeps_pins_as_taken_down())
-  kept_as_taken = tx.keeps_rule("a pin that's down is kept as it was, for its taker", as_taken)
-  proved require kept_as_taken
+  down_pin_is_unaltered = tx.keeps_rule(
+    "a pin that's down is kept as it was, for its taker",
+    all_print_changes(before, after, tx, it => it.keeps_pins_as_taken_down()),
+  )
+  proved require down_pin_is_unaltered
 }
 
 fn check_tallies(before: State, after: State, edit tx: saved_state.Tx) {
   (so_far, today) = (before.tally(tx.user_id, tx.now), after.tally(tx.user_id, tx.now))
-  (founded, started) = (today.clubs - so_far.clubs, today.prints - so_far.prints)
-  counted = gains_rows(before.clubs, after.clubs, founded)
-    and gains_rows(before.prints, after.prints, started)
-    and after.tallies.all_changes(
-      before.tallies,
-      (key, _, _) => key == (tx.user_id, time.date(tx.now)),
-    )
-  kept_counted = tx.keeps_rule("a tally counts just its account's new clubs and prints", counted)
-  proved require kept_counted
 
-  allowed = (founded == 0 or today.clubs <= allowance.max_clubs)
-    and (started == 0 or today.prints <= allowance.max_prints)
-  kept_allowed = tx.keeps_rule("an account keeps to its limits for the day", allowed)
-  proved require kept_allowed
+  counts_are_right = tx.keeps_rule(
+    "a tally counts just its account's new clubs and prints",
+    tally_rules.gains_rows(before.clubs, after.clubs, today.clubs - so_far.clubs)
+      and tally_rules.gains_rows(before.prints, after.prints, today.prints - so_far.prints)
+      and after.tallies.all_changes(
+        before.tallies,
+        (key, _, _) => tally_rules.is_own_for_today(key, tx.user_id, tx.now),
+      ),
+  )
+  proved require counts_are_right
+
+  within_limits = tx.keeps_rule(
+    "an account keeps to its limits for the day",
+    tally_rules.keeps_to_limits(so_far, today),
+  )
+  proved require within_limits
 }
 
 // A club's host is in it, and nobody is in it twice.
@@ -278,17 +348,6 @@ fn all_touched_prints(before: State, after: State, is_sound: fn(Private<Print>?)
 
 fn State.has_finished_prints(self, club_id: Str) -> Bool {
   @prints.all_by(it => it.finished).under(club_id).limit(1).count() > 0
-}
-
-// Whether a change adds exactly this many rows. It mustn't hide one by removing another.
-fn gains_rows<V: Copy + Owned + Equal, By: store.Indexes<Text, V>>(
-  before: store.Table<Text, V, store.InMemory, By>,
-  after: store.Table<Text, V, store.InMemory, By>,
-  count: Int,
-) -> Bool {
-  if after.all_changes(before, (_, was, _) => was is not none) { return count == 0 }
-  after.all_changes(before, (_, _, now) => now is not none)
-    and count == after.size() - before.size()
 }
 
 fn all_club_changes(before: State, after: State, is_allowed: fn(Club?, Club?) -> Bool) -> Bool {

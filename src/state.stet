@@ -8,11 +8,12 @@ import server/private_rows { Private }
 import server/saved_state
 import server/store
 import ./allowance { Tally }
-import ./club { Club, max_on_press }
+import ./club { Club }
 import ./club_rules
 import ./print { Print }
 import ./print_rules { PrintChange }
 import ./roles { Role }
+import ./tally_rules
 
 // A form shows the message that follows each `where`.
 pub type UserName = Text
