@@ -1,12 +1,10 @@
 #!/bin/sh
 # Adds exports that would give a plain member the invitation code to a copy of the project, one at a
 # time, and fails unless the compiler refuses each for the reason that's given.
-
-# play.sh runs beside this and takes a few seconds. On a busy machine, it can fail to remove
-# Chromium's folder, so let it finish first.
-sleep 20
-
 cd "$(dirname "$0")/.." || exit
+exec 9< test/support/lock.sh
+sh test/support/lock.sh --shared <&9 || exit
+
 copy=$(mktemp -d) || exit
 trap 'rm -rf "$copy"' EXIT
 cp -R package.stet saved share site src "$copy" || exit
@@ -15,7 +13,7 @@ status=0
 # Takes a pattern for the error, the export, and any import that it needs.
 expect_refused() {
   { echo "$3"; cat src/invitations.stet; echo "$2"; } > "$copy/src/invitations.stet"
-  if report=$(cd "$copy" && stet check src/main.stet 2>&1) ||
+  if report=$(cd "$copy" && stet check src/main.stet 2>&1 9<&-) ||
       ! printf '%s\n' "$report" | grep -q "error: $1"; then
     printf 'This should have been refused with "%s":\n%s\n%s\n\n' "$1" "$2" "$report"
     status=1

@@ -1,10 +1,11 @@
 // Drives Chromium against the built server, for what a scene's tab can't be set up to do.
-import { spawn } from "node:child_process"
+import { execFileSync, spawn } from "node:child_process"
 import { once } from "node:events"
-import { mkdtempSync, rmSync, writeFileSync } from "node:fs"
+import { mkdtempSync, openSync, rmSync, writeFileSync } from "node:fs"
 import { tmpdir } from "node:os"
 import { join } from "node:path"
 import { setTimeout as sleep } from "node:timers/promises"
+import { fileURLToPath } from "node:url"
 import { inflateSync } from "node:zlib"
 
 export function expect(holds, complaint) {
@@ -35,7 +36,9 @@ export async function until(what, condition) {
 
 // Runs `visit` with a tab at the sign-in form. The script is skipped if there's no Chromium.
 export async function withTab(visit) {
-  await sleep(10_000)  // so that play.sh can finish first, as leaks.sh explains
+  const lock = fileURLToPath(new URL("lock.sh", import.meta.url))
+  execFileSync("sh", [lock, "--shared"], { stdio: [openSync(lock), "inherit", "inherit"] })
+
   const folder = mkdtempSync(join(tmpdir(), "one-block-"))
   const admin = { ADMIN_EMAIL: "admin@example.com", ADMIN_PASSWORD: "a-password" }
   const env = { ...process.env, ...admin, DATA: join(folder, "data") }
