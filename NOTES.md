@@ -40,7 +40,7 @@ There are none.
 | Anyone who is signed in | Found a club, and be its host. See a club's name, host and size if its invitation link works for them, and join by that link. |
 | A member | See the club, its members' names, its prints and their pins. Print or pass on their own turn. Skip a turn that has waited two days. Build a trial, pin it up, and take their own pin down. Put back the last pin that they took down. Leave. |
 | The host | All that a member may. Start a print, play a finished one again, finish one early, and discard one that has no ink on it. Skip any turn. Take down any pin. Rename the club, order the relay, see and replace the invitation link, remove a member, and make another member the host. Close the club. |
-| The site's staff and admins | Look after accounts. Their role gives them no way into a club. |
+| The site's staff and admins | Invite people and disable them. Admins also give roles, and can demote or disable each other. Neither role gives a way into a club. |
 
 - Nobody outside a club sees its prints or pins, or can change anything in it.
 - Only the site's staff and admins see email addresses.
@@ -72,7 +72,7 @@ There are none.
 - The player chooses the next ink from those that haven't been printed yet, and needn't carve anything. A layer's note, or a pin's, has up to 200 characters.
 - A pass or a skip is refused if the relay has changed, and the turn would go to someone other than the question named.
 - Wherever a turn or a step is previewed, and in the question before printing, a warning counts the cells that are the right color now and wouldn't be after this ink. The layer can still be printed.
-- Any member can build a trial on a print that's on the press. Each step follows a real layer's rules, and none follows once the inks or the block are used up. The last step is the one that's being worked on, and taking it back returns to the one before.
+- A trial is built on a print that's on the press. Each step follows a real layer's rules, and none follows once the inks or the block are used up. The last step is the one that's being worked on, and taking it back returns to the one before.
 - A player's ticks, ink and note are kept in their tab, and so are a trial and its note, separately. They last through a reload or a pass, until the block changes, the tab is closed or the member signs out. No other tab or account is shown them. If the turn is taken from a page that's still open, a notice may quote the note until it's dismissed. A tab also remembers whether it was showing the press or the trial.
 - Using the first step of a pin or a trial replaces the player's ticks and ink, and copying a pin replaces the steps of the member's trial. The note stays, and later changes to the pin make no difference.
 - The press and the trial each have their own Undo, which lasts through a look at the other or a pass, until a layer is printed or the print's screen is left or reloaded. It never changes a note.

@@ -1,99 +1,88 @@
 # One Block, Many Colors
 
-A relay printmaking game for clubs. The host colors a small grid as the target and chooses a few translucent inks. Members take turns to carve more from the same block and print another ink over all the earlier ones. The app shows the layered print, its likeness to the target, and the carved cells that are stuck at the wrong color. Any member can try the remaining inks in a private trial, and pin it up for the club to follow. Whoever takes a pin down has ten minutes to put it back.
+This is a relay printmaking game for clubs, played in a browser. The host colors a small grid as the target and chooses a few translucent inks. Members then take turns to carve more from the same block and print another ink over all the earlier ones. A carved cell keeps the color that it has, so the club has to work out which cells to carve when, and in what order to print. Between turns, any member can try the remaining inks in a private trial, and pin it up for the others to follow.
 
-    stet run --watch    # serves it at http://127.0.0.1:8081, and needs Node 22.15 or later
-    stet test           # runs the tests, and with --scripts those in test/ too
-    stet prove          # proves the claims
+NOTES.md has the full rules, and says who may do what.
 
-It needs no settings and no data. Create an account with the code that `stet run` prints in place of mailing it, found a club, and start a print from one of the examples. You can play alone, or send others the club's invitation link. NOTES.md has the rules, and who may do what.
+## Make a print
+You need Stet, and Node 22.15 or later. There's nothing to set up first.
 
-## What it can't stop
-A link stops working for an account that leaves its club. The app can't recognize a second account, so the same person could still join by that link under another address, until the host replaces it.
+    stet run --watch
 
-An account can found 20 clubs and start 200 prints in a day. Someone with many accounts can still save more, and enough of that would fill the server. To stop strangers from making accounts, set `anyone_may_join` to false in share/joining.stet.
+1. Open http://127.0.0.1:8081 and press "Create an account". The terminal shows the code that would be mailed to you.
+2. Type a name for your club, and press "Found a club".
+3. Press "New print", and choose the Sailboat from the examples. Give it the title `Fish & <Chips>`, and press "Start the print".
+4. You're alone in the club, so every turn is yours. For each row below, choose "Patch", which ticks a whole area of one color. Tick the cells, counting from the top left, and choose the ink. Then press "Print in …" and "Carve and print".
 
-## How a print is scored
-A cell that's the right color scores 100. Any other scores 100 less the most that its red, green or blue is off by, and at least 0. The likeness is the average, rounded down. The host's paints are the colors that their inks make in one order, so a picture that uses only those can be printed exactly. The club isn't told that order.
+| Turn | Tick | Ink | Cells carved | Likeness |
+|-|-|-|-|-|
+| 1 | Row 2, column 4 and row 3, column 6 | Sky | 9 | 16% → 54% |
+| 2 | Row 1, column 1 and row 1, column 8 | Teal | 26 | 54% → 85% |
+| 3 | Row 8, column 1 | Violet | 14 | 85% → 100% |
+
+The page now says "A perfect print", and "Download" saves it as an SVG. To play with others, send them the invitation link from your club's screen.
+
+### How it's scored
+A cell is the right color if its red, green and blue are each within 12 of the target's, out of 255, and it then scores 100. Any other cell scores 100 less the most that one of them is off by, and at least 0. The likeness is the average, rounded down. A cell that's carved at the wrong color is *stuck*.
+
+The host's paints are the colors that their inks make in one order, so a picture that uses only those can be printed exactly. The club isn't told that order.
 
 ## What's proved
-The proofs take the store and the sign-in library at their word, and say nothing of a call that panics, which saves nothing. They cover who is saved as a layer's printer or a pin's author. That a screen shows the right name and note beside each is only tested.
+`stet prove` proves these for every input. The proofs take Stet's store and sign-in library at their word, and say nothing of a request that panics, which saves nothing.
 
-**For every request that saves something,** and also checked as each change is saved (src/rules.stet):
-- A new layer leaves bare every cell that was carved for the layer under it.
-- Printed layers are never changed, reordered or taken off. A print that has any is only deleted with its club.
-- Only the member whose turn it is adds a layer. It's one layer, in their own name, in one of the print's inks that hasn't been used.
-- While a print is on the press, the turn's number goes up with each new turn or layer.
-- A turn goes to the next member in the relay, and its time runs from that moment. Until it has waited two days, only its player or the host can end it.
-- A layer finishes a print exactly when it uses up the inks or the block. Without a layer, only the host can finish one.
-- A print's target and inks never change, and a finished print never changes at all.
-- Only a club's members change its prints, and only its host starts or deletes one. None starts while the club's press is full. That it's full at 50 prints is only tested.
-- Nobody is put in a club by someone else. All that anyone but its host can do to the club itself is join the end of the relay, or leave. It only closes once its host is alone.
-- Removing a member replaces the invitation link. Someone who leaves can't join again until it's replaced. That a new link differs from the last is checked on every call, and that it differs from all earlier ones is only tested.
-- Nobody joins a club while its host is disabled, and no club is handed to a disabled account.
-- Each new club or print is counted for the account that made it, on that day in UTC. No count goes down, and none goes past 20 clubs or 200 prints.
-- Nobody puts up a pin in someone else's name, or changes the note or the time of another's. Another's steps only change when a layer is printed. Unless a layer is printed or the print ends, only its author or the host takes it down.
-- A pin that's down only returns at the request of whoever took it down, within ten minutes, and with its author, note and time of pinning. Its steps too only change when a layer is printed.
-- A club's host is in it, nobody is in it twice, and each turn is with a member. A print has 20 pins at most, each by a different author and each printable from the block as it stands, and a finished print has none. These are proved from an empty store onward. Rows that another release saved are checked when the server starts.
+No request can break the brief's three rules:
+1. **A cell that has been carved away never takes ink again.** It keeps its color through any number of later layers.
+2. **Printed layers never change order.** Nor are they altered or taken off, and a print that has any is only deleted with its club.
+3. **Only the member whose turn it is can print, and only from the block as it stands.** The layer is saved in their name, and is that block less the cuts that they sent. A move from a screen that's out of date is refused.
 
-**Which requests are accepted** (src/turn_claims.stet, src/pin_claims.stet, src/invitations.stet, src/relay.stet, src/allowance.stet):
-- A move is accepted exactly when it's that member's turn, it names the current turn, its ink is one of those left and its cuts are on the grid. The layer that's saved is the block as it stood, less those cuts. With the rule about the turn's number, this is why a screen that's out of date can't print.
-- A skip is accepted exactly when it names the current turn, the club has someone else to take it, any member that it names is the next one, and it comes from the player, the host, or any member after two days. Ending a print early is accepted exactly when it comes from the host and names the current turn.
-- A pin is accepted exactly when it comes from a member, the print is on the press, it names the current count of layers, its steps follow a layer's rules and fewer than 20 others have pins. It's saved with the note and the steps that were sent, less any cuts that are gone by then. Taking one down is accepted exactly when it's still up and the request is its author's or the host's, and no other member's pin goes.
-- A member can put back the last pin that they took down on a print, for less than ten minutes. The print has to be on the press with fewer than 20 pins, the author has to be in the club with no other pin up, and the steps have to be printable still. It's accepted exactly then, every other pin stays, and the offer is used up. That the pin has its old place, and that nothing else ends an offer early, are only tested.
-- Pinning, taking down and putting back change nothing about that print but its pins, up or down, and no other print, club or day's count.
-- An invitation is shown or accepted exactly when it has the club's current code, the person hasn't left the club since that link was made, and the host's account is enabled. That the preview is handed the current clubs and accounts is only tested.
-- Handing a club over is accepted exactly when it comes from the host and names a member whose account isn't disabled, who is then the host. What each refusal says is only tested.
-- A day's limits stop none of those requests. They stop an account's next club or print exactly when it has reached 20 or 200. That someone at a limit can still leave a club, and that nothing else wrongly stops a new club or print, are only tested.
+Nor can any break the other rules about what's saved (src/rules.stet):
+- Only the host's inks are printed, each once. A print's target and inks never change, and a finished print never changes at all. It ends when the inks or the block are used up, or when the host says so.
+- The turn is always with a member, and goes to the next in the relay. For two days, only its player or the host can end it.
+- Only a club's members change its prints, and only its host starts or deletes one. All that anyone else can do to the club itself is join or leave. Nobody is put in a club by someone else, or is in it twice. A club always has its host, is never handed to a disabled account, and only closes once its host is alone.
+- Removing a member replaces the invitation link, and someone who leaves can't join again until it's replaced. Nobody joins while the host is disabled.
+- No account founds more than 20 clubs or starts more than 200 prints in a day, and no print starts while its club's press is full.
+- A print has 20 pins at most, one for each author, and a finished print has none. Nobody pins in another's name, and another's pin only changes when a layer is printed, and then only in its steps. Unless a layer is printed or the print ends, only its author or the host takes a pin down. Only whoever did that can put it back, within ten minutes, and they can't alter it.
 
-**Pictures and scores** (share/):
-- A carved cell keeps its color through any number of later layers, and a cell that's still on the block takes the ink.
-- Two colors match exactly when no channel is off by more than 12, and the likeness is worked out as above. It's 100% exactly when every cell matches.
-- The picture that's worked out for a print is the one that its layers make, and the likeness and the count of right cells are that picture's. The stuck cells are exactly the carved ones that don't match.
-- A print's screen is sent the saved design, each layer's ink and cuts, and the turn's number. A card in a list has the picture and likeness of the print that it's made from, and the studio is sent 50 cards at most. That the page passes these on and draws them correctly is only tested.
+These are proved too:
+- **The server accepts what it should.** A move, a skip, an early end, an invitation, a handover and each request about a pin are accepted exactly when their conditions are met (src/turn_claims.stet, src/pin_claims.stet, src/invitations.stet, src/relay.stet). A request about a pin changes nothing in that print but its pins, and no other print, club or day's count.
+- **The arithmetic is right.** The picture that's worked out for a print is the one that its layers make, and its likeness and stuck cells are as described above (share/). A print's screen is sent the saved design, each layer's ink and cuts, and each pin's steps and likeness, with the best pin first.
+- **A pin keeps its promise.** If its steps are played as turns, the press accepts each, and the print ends with the picture that's worked out for the pin (src/pin_promise.stet).
+- **Outsiders are turned away.** An outsider who asks for a club, its lists or one of its prints gets just what they would if it didn't exist. The reply for a club's screen only depends on the invitation code for its host, and the compiler checks that no other query or mutation can send or print that code (src/privacy.stet, src/main.stet).
+- **The page asks first.** It only prints, skips, ends a print, takes down a pin, leaves, removes a member, hands over or closes a club, or replaces its link after a yes in a dialog (site/src/app.stet).
+- **Undo restores replaced work.** Straight after a turn's or a trial's steps are replaced, Undo brings back every tick and ink, and Redo replaces them again (site/src/work.stet).
 
-**Trials and pins** (share/trial.stet, src/print_pins.stet, src/pin_promise.stet):
-- If a saved pin's steps are played as turns, the press accepts each, and every cell ends in the color that's worked out for the pin. Each pin that a print's screen is sent has its saved steps and that picture's likeness, and the highest is first. That the page draws that picture, and that the earliest comes first among equals, are only tested.
-- What's left of a pin after a layer is worked out like this. If its first step has another ink, nothing is left. If it has that ink, the step goes, its cuts that weren't made move to the next, and carved cells drop out. Later steps only go if the block is used up before them. That printing a layer does just this to each pin, up or down, is only tested.
-- A print's screen is only sent an offer to put back the last pin that its own member took down, and for less than ten minutes. That the offer is there whenever it would be accepted, and at no other time, is only tested.
-- Clearing a departing member from a club's prints leaves none of their pins up. That it's done whenever someone goes is checked as each change is saved. A pin of theirs that was already down can stay saved, out of sight.
-- The warning's count is that of the cells that match the target in one picture and not in the next. That the page gives it the right two pictures is only tested.
+## What's checked as it runs
+The rules about what's saved are also checked as each change is saved. A few more are checked in that way, and aren't proved. Each pin's author is in the club, a closed club leaves no prints behind, and a new invitation link differs from the last. Only staff set someone else's name, and each person decides about their own mail.
 
-**Who sees what** (src/access.stet, src/privacy.stet):
-- The compiler checks that only three functions can open a saved club or print, apart from the rules and the store's indexes. The first opens a club for its members, and the second for whomever its link works for. The third gives the reminder a print's title, and only for the member whose turn it is. Only invitations may use the second, and only reminders the third.
-- An outsider who asks for a club, its lists or one of its prints gets just what they would if it didn't exist. Pins are saved inside their print, so all of this covers them. That an outsider's attempt to pin, take down or put back is refused in the same words is only tested.
-- The compiler checks that no query or mutation, even a new one, can send or print a saved invitation code, other than by way of the reply for a club's screen. That reply doesn't depend on the code, for anyone but the club's host. This doesn't cover a change to src/invitation_code.stet, which holds the code's text, or what other code does with the host's reply, or how long a reply takes.
-
-**The page** (site/src/app.stet) only prints, skips, ends a print, takes down a pin, leaves, removes a member, hands over or closes a club, or replaces its link after a yes in a dialog. Its skips always name a next player. What the dialog says, and the rest of what's then sent, are only tested.
-
-When a turn's or a trial's steps are replaced, an Undo straight afterwards brings back every step's ticks and ink, and Redo replaces them again (site/src/work.stet). That using a step or copying a pin is such a replacement, what Undo does after further work, and how long it lasts are only tested.
-
-## What's checked as each change is saved, and isn't proved
-- Each pin's author is in the club.
-- A closed club leaves no finished prints behind.
-- Only staff set someone else's name, and each person decides about their own mail.
+The proofs don't cover data that another release saved, so the server checks its clubs, turns and pins when it starts.
 
 ## What's only tested
-- That the other requests are accepted when they should be, and do what was asked: founding, renaming, leaving, removing, reordering, starting a print and playing one again. src/club_model.tests plays generated games against a plain model of a club and its pins. The model doesn't reach 20 pins.
-- That each rule about saved data refuses what it should (src/state.tests).
-- The colors of the paper and the inks, how they mix, and the best likeness that's possible.
-- Which prints are in each list, the studio's counts, and when a reminder is mailed and to what address.
-- That no other reply tells an outsider what a club is printing, or gives a member someone's email address. The test of addresses names each route, so a new one has to be added to it.
-- That the compiler does refuse exports which would give a member the link (test/leaks.sh).
-- Two people acting at once, a question that's open while the turn moves, lost replies, and a crash or a failing disk while a layer is saved.
-- That a stroke marks just the cells that it passes over, that a host's unfinished picture isn't lost, even while a print is starting, that Undo and Redo agree with a plain model, and that a player's ink and note last as long as their ticks. These are tried on generated input.
-- That a trial stays in its tab and changes nothing, what using or copying a pin does, that pins send no mail, the summary of them at the top of a print, and that a phone shows the block and its preview at once.
-- That cells, paints and inks keep their colors in a contrast theme (test/contrast.mjs), and that a stroke paints what the color picker shows, open or closed (test/paints.mjs). A scene can't do either, so these drive Chromium against the built server. They use its emulation of forced colors, and no other browser.
-- Accounts, and everything else that the page shows and does.
+`stet test` runs the tests, and with `--scripts` those in test/ too. Most are scenes, in which several people use the real page and server.
+
+- **Everything that the page shows, keeps and sends** is only tested, apart from its asking first and that one Undo. That includes its drawings, the names and notes beside layers and pins, what its questions say, the designer, trials and phones. Strokes, Undo and what a tab keeps are compared with plain models on generated input.
+- **The other requests** are founding, renaming, leaving, removing, reordering, closing, starting a print and playing one again. Tests show that they're accepted when they should be and do what was asked. The words of every refusal are only tested too. src/club_model.tests plays generated games against a plain model of a club, though it doesn't reach 20 pins.
+- **Some details of pins** are only tested: that printing a layer carries each pin on as NOTES.md says, the order of pins that are equally good, that one that's put back has its old place, and that the offer to put it back is there whenever it would be accepted.
+- **The colors** of the paper and the inks, how they mix, and the best likeness that's possible are only tested.
+- **Lists, mail and accounts** are only tested: which prints are in each list, that a press is full at 50, when a reminder is sent and to whom, and signing in.
+- **The rest of privacy** is only tested: that no other reply tells an outsider what a club is printing, that no member is sent someone's email address, that an invitation's preview is handed the current clubs and accounts, and that a new link differs from all the earlier ones. test/leaks.sh shows that the compiler does refuse an export that would give a member the link.
+- **Bad luck** is simulated, with two people acting at once, a question that's open while the turn moves, lost replies, and a crash or a failing disk.
+- **That each rule about saved data refuses what it should** is tested by breaking it on purpose, in src/state.tests.
+- **A contrast theme and the color picker** are tried in Chromium alone, by test/contrast.mjs and test/paints.mjs.
+
+## Limits
+- A trial that isn't pinned goes when a layer is printed, and "Start afresh" can't be undone.
+- An example or a smaller size replaces the host's picture, and Undo doesn't outlast a reload.
+- A former host's link works until it's replaced.
+- A host can remove everyone and close the club, gallery and all.
+- A member can take another's name, and their layers then show it.
+- A pin that's down can stay on the disk, and can be put back after its author has pinned and taken down another.
+- The app can't recognize a second account, so someone who has left can still join by the old link under another address, until the host replaces it.
+- The limits on each day's clubs and prints are for one account, so someone with many could fill the server. To stop strangers from making accounts, set `anyone_may_join` to false in share/joining.stet. Staff then invite people.
 
 ## The code
-- share/ is the game's arithmetic, which the page and the server both use.
-- src/ is the server. Start with state.stet, rules.stet and access.stet. Its .tests files play scenes with several people, through the real page.
-- site/ is the page, which starts in site/src/app.stet.
+share/ is the game's arithmetic, which the page and the server both use. src/ is the server, and is best begun at state.stet, rules.stet and access.stet. site/ is the page, which starts in site/src/app.stet. AGENTS.md says where a change goes.
 
 The page uses Stet's look, dialogs, menus, tabs, toasts, tooltips, shortcuts, sortable lists and undo. The carving grid takes its arrow keys from extra/data_table, but isn't drawn by that package's `grid`, which edits rows of records as text. extra/zoomable is left out too, since it pans by the same drag that carves, and a picture is at most 16 cells wide. The offer to put a pin back isn't a toast, since it belongs in the list of pins and has to outlast a reload.
-
-Anyone can create an account, by a code that's mailed to them. The site's staff can invite and disable members, and its admins give roles and can demote or disable each other. Neither role gives a way into a club.
 
 ## Putting it online
 For a hosting service, run `stet release --verify --target x86_64-linux-gnu` and then `stet deploy docker`, which adds a Dockerfile and out/backup. Ship everything in out/, and give it these settings. `stet doc DEPLOY BACKUPS` has the rest.
