@@ -24,8 +24,8 @@ pub helper kept_work(key: Str, layer_count: Int, blank: [TrialStep], is_shown: B
   pub var work = Work(@saved.steps)
   pub var note = @saved.note
 
-  // How many layers the block had when the work began. The helper starts over by this, since a key on
-  // the view that holds it would also rebuild the tabs, and take the keyboard off them.
+  // How many layers the block had when the work began. The helper starts over by this, since a key
+  // on the view that holds it would also rebuild the tabs, and take the keyboard off them.
   var begun_after = layer_count
 
   task keep {
